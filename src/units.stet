@@ -10,3 +10,17 @@ pub const max_season_days = 366
 
 // A day of the season, whose first day is 0.
 pub type Day = Int where 0 <= it < max_season_days
+
+// One day's weather at a station.
+pub data Temperatures { mean: Celsius, max: Celsius }
+
+// The steepest lapse rate over the greatest difference in elevation stays within this.
+pub type AirShift = Tenths where -190 <= it <= 190
+pub type SunWarming = Tenths where -20 <= it <= 20
+
+// How a stand's temperatures differ from its station's.
+pub data Site {
+  station: Size,
+  air: AirShift,    // Added to the air's temperatures, for the stand's elevation.
+  sun: SunWarming,  // Added to that under the bark, for its exposure. It only affects growth.
+}

@@ -1,0 +1,39 @@
+import ./plain
+import ./samples { round_thresholds }
+import ./units { Site, Temperatures }
+
+const two_flights = Calendar { steps: [1, 2, 3, 6, 7, 9, 10, 11], rest: 24 }
+
+test "a calendar's steps are read as broods and flights" {
+  expect two_flights.flights() == [2, 10]
+  expect two_flights.ready_day(1) == 9 and two_flights.flight_day(1) == 10
+  expect two_flights.ready_day(2) is none and two_flights.flight_day(2) is none
+  expect two_flights.brood_on(-5) == (0, :young_adult)
+  expect two_flights.brood_on(2) == (0, :ready)
+  expect two_flights.brood_on(3) == (1, :egg)
+  expect two_flights.brood_on(10) == (1, :ready)
+  expect two_flights.brood_on(29) == (2, :larva)
+}
+
+test "the plain version, worked by hand" {
+  var weather = List.filled(30, Temperatures { mean: 20, max: 25 })
+  weather[10] = Temperatures { mean: 12, max: 16.4 }  // Too cold to fly.
+  weather[11] = Temperatures { mean: 12, max: 16.5 }
+  for day in 13..16 { weather[day] = Temperatures { mean: 7.9, max: 20 } }  // Day 13 is too early.
+
+  diary = plain.follow(round_thresholds(), weather, Site { station: 0, air: 0, sun: 0 })
+  expect diary.rest == 15
+  expect diary.entries == [
+    (1, :ready),
+    (2, :egg),
+    (3, :larva),
+    (6, :pupa),
+    (7, :young_adult),
+    (9, :ready),
+    (11, :egg),
+    (12, :larva),
+    (18, :pupa),
+    (19, :young_adult),
+    (21, :ready),
+  ]
+}
