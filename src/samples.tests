@@ -16,7 +16,8 @@ pub const thresholds_json = """
     },
     "winter_rest": \{
       "earliest": "2026-06-15", "latest": "2026-06-25", "temperature": 8, "cold_days": 2
-    }
+    },
+    "terrain": \{"cooling_per_100_m": 0.65, "exposures": \{"north": 0, "south": 3}}
   }
   """
 
@@ -55,6 +56,7 @@ fn random_thresholds(edit rng: random.Rng, size: Size) -> Thresholds {
   latest = max(rng.below(size), rng.below(size))
   most = rng.choice([1, 10, 100]) else panic("there are choices")
   Thresholds {
+    ..round_thresholds(),
     season: thresholds.Season { first_day: dates[0], last_day: dates[size - 1] },
     flight: thresholds.Flight {
       temperature: halves(edit rng, 10, 30),

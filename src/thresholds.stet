@@ -2,7 +2,7 @@
 // by species and region.
 import json { Json }
 import time
-import ./units { Celsius, Tenths, max_season_days }
+import ./units { Celsius, SunWarming, Tenths, max_season_days }
 
 // Warmth is counted in tenths of a degree-day in 16-bit lanes, which this leaves room for.
 pub const max_degree_days = 3000
@@ -10,7 +10,13 @@ pub const max_degree_days = 3000
 pub type DegreeDays = Tenths where 0.1 <= it <= max_degree_days
 pub type DayCount = Int where 1 <= it <= max_season_days
 
-pub data Thresholds { season: Season, flight: Flight, growth: Growth, winter_rest: WinterRest }
+pub data Thresholds {
+  season: Season,
+  flight: Flight,
+  growth: Growth,
+  winter_rest: WinterRest,
+  terrain: Terrain,
+}
   where season.has(winter_rest.earliest) and season.has(winter_rest.latest),
     "winter rest has to begin within the season"
 
@@ -46,6 +52,13 @@ pub data WinterRest {
   temperature: Celsius,
   cold_days: DayCount,
 } where earliest <= latest, "earliest can't be after latest"
+
+pub type LapseRate = Decimal(2) where -2 <= it <= 2
+
+pub data Terrain {
+  cooling_per_100_m: LapseRate,
+  exposures: Map<Text, SunWarming>,  // The team's own classes, such as "south" or "shaded".
+}
 
 Thresholds is Json
 

@@ -1,0 +1,42 @@
+import ./samples { round_thresholds }
+
+const header = "stand,station,elevation,exposure\n"
+
+fn stands_of(text: Str) -> Stands {
+  stations = read_stations("station,elevation\nvalley,500\nridge,1200\n")
+  read_stands(text, stations, round_thresholds().terrain)
+}
+
+fn refusal(text: Str) -> Text {
+  _ = stands_of(text) catch e { return e.message }
+  "accepted"
+}
+
+test "a stand is cooler above its station, and warmer below it" {
+  stands = stands_of("{header}a,valley,700,north\nb, ridge ,1000,south\n")
+  expect stands.names.all == ["a", "b"]
+  expect stands.sites
+    == [Site { station: 0, air: -1.3, sun: 0 }, Site { station: 1, air: 1.3, sun: 3 }]
+}
+
+test "the shift is rounded to the nearest tenth" {
+  expect air_shift(0.65, 0, 7) == 0 and air_shift(0.65, 0, 8) == -0.1
+  expect air_shift(0.65, 100, 0) == 0.7 and air_shift(0.65, 0, 100) == -0.6
+  expect air_shift(2, -500, 9000) == -190 and air_shift(-2, -500, 9000) == 190
+}
+
+test "columns may come in any order, among others" {
+  stands = stands_of("owner,exposure,elevation,station,stand\r\nx,south,500,valley,\"a,1\"\r\n")
+  expect stands.names.all == ["a,1"] and stands.sites == [Site { station: 0, air: 0, sun: 3 }]
+}
+
+test "a wrong row is refused, with its line" {
+  expect refusal("{header}a,valley,1,north\na,ridge,1,north") == "line 3: stand a is listed twice"
+  expect refusal("{header}a,hill,700,north") == "line 2: there's no station named hill"
+  expect refusal("{header}a,ridge,1,up") == "line 2: the thresholds have no exposure named up"
+  expect refusal("{header}a,ridge,9001,north").contains("line 2")
+  expect refusal("{header},ridge,900,north").contains("line 2")
+  expect refusal("{header}a,ridge,900").contains("line 2")
+  expect refusal("stand,station,elevation\n") == "there's no column named exposure"
+  expect refusal("") == "there's no column named stand"
+}

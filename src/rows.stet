@@ -1,0 +1,45 @@
+// Reads the rows of the input files, and says on which line one is wrong.
+import csv
+
+pub type Name = Text where not it.is_empty(), "can't be blank"
+
+// The failure for a row that can be read, but makes no sense.
+pub data Refusal { reason: Text }
+
+// The failure for a file, with a message that says where and why.
+pub data BadInput { message: Text }
+
+// Passes each row to `handle`. Columns are found by name, and any others are ignored.
+pub fn read<T: csv.Csv + Owned>(
+  text: Str,
+  handle: fn(T) fails Refusal,
+  optional_columns: [Str] = [],
+) fails BadInput {
+  options = csv.RecordOptions { trim_cells: true, allow_missing: optional_columns }
+  var reader = csv.named_reader(text, ',') catch e { fail BadInput { message: "{e}" } }
+  for column in csv.column_names<T>() {
+    if not optional_columns.has(column) and not reader.names.any(name => name.trim() == column) {
+      fail BadInput { message: "there's no column named {column}" }
+    }
+  }
+
+  while (reader.next() catch e { fail BadInput { message: "{e}" } }) {
+    row = reader.decode<T>(options) catch e { fail BadInput { message: "{e}" } }
+    handle(row) catch e { fail BadInput { message: "line {reader.line}: {e.reason}" } }
+  }
+}
+
+// The names of the stations or of the stands, numbered in the order of their file.
+pub type Names { kind: Text, pub readonly all: List<Text> = [], numbers: Map<Text, Size> = Map() }
+
+pub fn Names.new(kind: Str) -> Names { Names { kind } }
+
+pub fn Names.add(edit self, name: Str) {
+  if @numbers.has(name) { fail Refusal { reason: "{@kind} {name} is listed twice" } }
+  @numbers[name] = @all.size
+  @all.push(name)
+}
+
+pub fn Names.number_of(self, name: Str) -> Size {
+  @numbers.get(name) else fail Refusal { reason: "there's no {@kind} named {name}" }
+}
