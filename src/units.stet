@@ -24,3 +24,13 @@ pub data Site {
   air: AirShift,    // Added to the air's temperatures, for the stand's elevation.
   sun: SunWarming,  // Added to that under the bark, for its exposure. It only affects growth.
 }
+
+// Returns the temperature `passed` days along a straight line that takes `length` days, to the
+// nearest tenth. A half rounds up.
+pub fn along_line(start: Celsius, end: Celsius, passed: Size, length: u16) -> Celsius {
+  require passed < length
+  claim min(start, end) <= result <= max(start, end)
+
+  rise = (end - start).units
+  start + Tenths.units((2 * rise * passed + length).floor_div(2 * Int(length)))
+}
