@@ -8,6 +8,7 @@ import ./units { Celsius, SunWarming, Tenths, max_season_days }
 pub const max_degree_days = 3000
 
 pub type DegreeDays = Tenths where 0.1 <= it <= max_degree_days
+pub type GapDays = Int where 0 <= it <= max_season_days
 pub type DayCount = Int where 1 <= it <= max_season_days
 
 pub data Thresholds {
@@ -16,6 +17,7 @@ pub data Thresholds {
   growth: Growth,
   winter_rest: WinterRest,
   terrain: Terrain,
+  longest_gap_days: GapDays,  // A longer gap in the weather is filled from the normals.
 }
   where season.has(winter_rest.earliest) and season.has(winter_rest.latest),
     "winter rest has to begin within the season"
