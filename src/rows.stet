@@ -9,6 +9,10 @@ pub data Refusal { reason: Text }
 // The failure for a file, with a message that says where and why.
 pub data BadInput { message: Text }
 
+pub BadInput is Shown {
+  fn text(self) -> Text { @message }
+}
+
 // Passes each row to `handle`. Columns are found by name, and any others are ignored.
 pub fn read<T: csv.Csv + Owned>(
   text: Str,

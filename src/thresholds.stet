@@ -2,7 +2,7 @@
 // by species and region.
 import json { Json }
 import time
-import ./units { Celsius, SunWarming, Tenths, max_season_days }
+import ./units { Celsius, Day, SunWarming, Tenths, max_season_days }
 
 // Warmth is counted in tenths of a degree-day in 16-bit lanes, which this leaves room for.
 pub const max_degree_days = 3000
@@ -72,3 +72,7 @@ pub fn Season.has(self, date: time.Date) -> Bool { @first_day <= date <= @last_d
 
 // Returns how many days the date is after the season's first, which is negative for an earlier one.
 pub fn Season.day_of(self, date: time.Date) -> Int { date.day_number() - @first_day.day_number() }
+
+pub fn Season.date_of(self, day: Day) -> time.Date {
+  time.Date.from_day_number(@first_day.day_number() + day)
+}

@@ -1,0 +1,2 @@
+station,elevation
+valley,450
