@@ -18,7 +18,12 @@ pub const stage_count = 5
 pub data Calendar {
   steps: List<Day>,  // The days on which the beetles enter their next stage.
   rest: Day,         // The first day of winter rest.
-} where every i in 1..steps.size { steps[i - 1] < steps[i] }
+}
+  where every i in 1..steps.size { steps[i - 1] < steps[i] }
+    // The flights.
+    and every i in 0..steps.size {
+      if i % stage_count == 1 { steps[i] < rest }
+    }
 
 // Returns the day on which this brood has had all the warmth that it needs.
 pub fn Calendar.ready_day(self, brood: Size) -> Day? { @steps.get(stage_count * brood) }
@@ -34,6 +39,7 @@ pub fn Calendar.flights(self) -> List<Day> {
 
 // Returns the brood that's in the trees on the morning of a day, and its stage.
 pub fn Calendar.brood_on(self, day: Int) -> (Size, Stage) {
-  position = Int(Stage.young_adult) + @steps.count(step => step < day)
+  steps_taken = @steps.find_where(step => step >= day) else @steps.size
+  position = Int(Stage.young_adult) + steps_taken
   (position / stage_count, Stage.all[position % stage_count])
 }

@@ -6,6 +6,7 @@
 import cli
 import io
 import system
+import time
 import ./forecast { Forecast }
 import ./normals { Normals }
 import ./places
@@ -19,11 +20,18 @@ import ./weather
 data Options { command: Command }
 
 type Command =
-  | flights(folder: cli.File)  // list each stand's expected flights
+  | flights(folder: cli.File)           // list each stand's expected flights
+  | inspect(folder: cli.File, Inspect)  // list the stands by earliest removal deadline
+
+data Inspect {
+  on: time.Date,  // the day to plan from
+}
 
 Options is cli.Cli { command as "COMMAND" }
+Inspect is cli.Cli { on as "--on DATE" }
 
 data BadFile { name: Text, message: Text }
+data SeasonIsOver { last_day: time.Date }
 
 fn read_file<T: Owned, E: Shown>(folder: Path, name: Str, parse: fn(Str) -> T fails E) -> T {
   text = io.read_text("{folder}/{name}")
@@ -54,6 +62,12 @@ fn read_forecast(folder: Path) -> Forecast {
 fn run(command: Command) -> Sheet {
   match command {
     :flights(folder) => reports.flights(read_forecast(folder.path()))
+    :inspect(folder, options) => {
+      predicted = read_forecast(folder.path())
+      last_day = predicted.rules.season.last_day
+      if options.on > last_day { fail SeasonIsOver { last_day } }
+      reports.inspections(predicted, options.on)
+    }
   }
 }
 
@@ -62,6 +76,8 @@ fn main() -> u8 {
   report = run(options.command) catch e {
     return match e {
       BadFile(file) => io.report(1, "beetles: {file.name}: {system.unquoted_line(file.message)}")
+      SeasonIsOver(over) =>
+        io.report(2, "beetles: --on is after the season, which ends on {over.last_day}")
       io.Error(reason) => io.report(2, "beetles: {reason}")
     }
   }

@@ -57,6 +57,38 @@ test "flights are listed, and those after the measured weather are marked" with 
   )
 }
 
+test "stands are listed by deadline, which moves on once a brood has flown" with scenarios {
+  with_tool(() => {
+    expect_output(
+      "inspect in --on 2026-06-10",
+      """
+        stand   brood  stage        deadline     days_left
+        slope       1  young adult  2026-06-08          -2
+        shade       1  larva        2026-06-12*          2
+        summit      0  young adult  none*
+
+        * depends on filled-in weather
+        """,
+    )
+    expect_output(
+      "inspect in --on 2026-06-14",
+      """
+        stand   brood  stage         deadline     days_left
+        shade       1  young adult*  2026-06-12*         -2
+        slope       2  larva*        2026-06-16*          2
+        summit      0  young adult*  none*
+
+        * depends on filled-in weather
+        """,
+    )
+    expect_refusal(
+      "inspect in --on 2026-07-01",
+      2,
+      "--on is after the season, which ends on 2026-06-30",
+    )
+  })
+}
+
 test "a mistake in a file is reported with the file's name" with scenarios {
   with_tool(() => {
     write_file("in/normals.csv", "station,month,mean,max\n")

@@ -1,5 +1,7 @@
 // What each command lists.
+import time
 import ./forecast { Forecast }
+import ./inspection
 import ./sheet { Sheet, cell }
 
 pub fn flights(forecast: Forecast) -> Sheet {
@@ -16,6 +18,37 @@ pub fn flights(forecast: Forecast) -> Sheet {
       is_marked = outlook.coverage.is_filled_by(outlook.calendar.rest)
       report.rows.push([cell(name), cell(""), cell("none", is_marked)])
     }
+  }
+
+  report
+}
+
+pub fn inspections(forecast: Forecast, date: time.Date) -> Sheet {
+  season = forecast.rules.season
+  today = season.day_of(date)
+  var report = Sheet {
+    columns: [
+      :words("stand"),
+      :number("brood"),
+      :prediction("stage"),
+      :prediction("deadline"),
+      :number("days_left"),
+    ],
+  }
+
+  for visit in inspection.plan(forecast.outlooks, today, forecast.rules.removal_margin_days) {
+    outlook = forecast.outlooks[visit.stand]
+    (brood, stage) = outlook.calendar.brood_on(today)
+    report.rows.push([
+      cell(forecast.stands.all[visit.stand]),
+      cell("{brood}"),
+      cell(stage.label, outlook.coverage.is_filled_by(today - 1)),
+      cell(
+        visit.deadline.map(day => "{season.date_of(day)}") else "none",
+        outlook.coverage.is_filled_by(inspection.settled_by(outlook.calendar, today)),
+      ),
+      cell(visit.deadline.map(day => "{day - today}") else ""),
+    ])
   }
 
   report

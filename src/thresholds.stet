@@ -2,13 +2,13 @@
 // by species and region.
 import json { Json }
 import time
-import ./units { Celsius, Day, SunWarming, Tenths, max_season_days }
+import ./units { Celsius, SunWarming, Tenths, max_season_days }
 
 // Warmth is counted in tenths of a degree-day in 16-bit lanes, which this leaves room for.
 pub const max_degree_days = 3000
 
 pub type DegreeDays = Tenths where 0.1 <= it <= max_degree_days
-pub type GapDays = Int where 0 <= it <= max_season_days
+pub type Days = Int where 0 <= it <= max_season_days
 pub type DayCount = Int where 1 <= it <= max_season_days
 
 pub data Thresholds {
@@ -17,12 +17,16 @@ pub data Thresholds {
   growth: Growth,
   winter_rest: WinterRest,
   terrain: Terrain,
-  longest_gap_days: GapDays,  // A longer gap in the weather is filled from the normals.
+  longest_gap_days: Days,     // A longer gap in the weather is filled from the normals.
+  removal_margin_days: Days,  // How long before a brood is ready its trees should be out.
 }
   where season.has(winter_rest.earliest) and season.has(winter_rest.latest),
     "winter rest has to begin within the season"
 
-pub data Season { first_day: time.Date, last_day: time.Date }
+// A deadline can be up to a year before the season, and still has to be a date.
+pub type FirstDay = time.Date where it.year > 0, "there's no year 0"
+
+pub data Season { first_day: FirstDay, last_day: time.Date }
   where 0 <= last_day.day_number() - first_day.day_number() < max_season_days,
     "a season has to last from 1 to 366 days"
 
@@ -73,6 +77,6 @@ pub fn Season.has(self, date: time.Date) -> Bool { @first_day <= date <= @last_d
 // Returns how many days the date is after the season's first, which is negative for an earlier one.
 pub fn Season.day_of(self, date: time.Date) -> Int { date.day_number() - @first_day.day_number() }
 
-pub fn Season.date_of(self, day: Day) -> time.Date {
+pub fn Season.date_of(self, day: Int) -> time.Date {
   time.Date.from_day_number(@first_day.day_number() + day)
 }

@@ -17,6 +17,7 @@ test "thresholds that make no sense are refused" {
   expect refusal("2026-06-30", "2027-06-01") == "accepted"
   expect refusal("2026-06-30", "2027-06-02").contains("from 1 to 366 days")
   expect refusal("2026-06-30", "2026-05-31").contains("from 1 to 366 days")
+  expect refusal("2026-", "0000-").contains("no year 0")
   expect refusal("2026-06-25", "2026-07-01").contains("within the season")
   expect refusal("2026-06-15", "2026-06-26").contains("can't be after")
   expect refusal(`"ceiling": 30`, `"ceiling": 10`).contains("above the base")

@@ -3,7 +3,7 @@ import csv
 import time
 import ./normals { Normals }
 import ./rows { Name, Names, Refusal }
-import ./thresholds { GapDays, Thresholds }
+import ./thresholds { Days, Thresholds }
 import ./units { Celsius, Temperatures, along_line }
 
 data WeatherRow {
@@ -83,7 +83,7 @@ fn Record.on(self, day: Int) -> Reading { @by_day_number.get(day) else Reading {
 fn Record.given_or_bridged(
   self,
   day: time.DayNumber,
-  longest_gap: GapDays,
+  longest_gap: Days,
   value: fn(Reading) -> Celsius?,
 ) -> Celsius? {
   if value(@on(day)) is some(given) { return given }
