@@ -11,6 +11,7 @@
     "cooling_per_100_m": 0.65,
     "exposures": {"north": 0, "east": 1, "flat": 1.2, "west": 1.5, "south": 3}
   },
+  "traps": {"swarm_per_week": 500, "flight_days": 21},
   "longest_gap_days": 3,
   "removal_margin_days": 7
 }

@@ -13,6 +13,7 @@ import ./places
 import ./reports
 import ./sheet { Sheet }
 import ./thresholds
+import ./traps
 import ./weather
 
 // Predicts bark beetle flights, from a folder that has thresholds.json, stations.csv, stands.csv,
@@ -21,6 +22,7 @@ data Options { command: Command }
 
 type Command =
   | flights(folder: cli.File)           // list each stand's expected flights
+  | traps(folder: cli.File)             // compare the flights with the catches in traps.csv
   | inspect(folder: cli.File, Inspect)  // list the stands by earliest removal deadline
 
 data Inspect {
@@ -62,6 +64,11 @@ fn read_forecast(folder: Path) -> Forecast {
 fn run(command: Command) -> Sheet {
   match command {
     :flights(folder) => reports.flights(read_forecast(folder.path()))
+    :traps(folder) => {
+      predicted = read_forecast(folder.path())
+      catches = read_file(folder.path(), "traps.csv", text => traps.read(text, predicted.stands))
+      reports.catches(predicted, catches)
+    }
     :inspect(folder, options) => {
       predicted = read_forecast(folder.path())
       last_day = predicted.rules.season.last_day

@@ -9,6 +9,14 @@ const stands_csv = """
   slope,valley,500,south
   """
 
+const traps_csv = """
+  stand,first_day,last_day,beetles
+  slope,2026-06-01,2026-06-07,300
+  shade,2026-06-01,2026-06-07,4
+  shade,2026-06-08,2026-06-12,300
+  summit,2026-06-08,2026-06-14,0
+  """
+
 // The first 12 days of June were measured, and the normals carry on in the same way. That's 7
 // degree-days a day in the shade, 10 on the slope, and none on the summit.
 fn with_tool(scene: fn()) {
@@ -20,6 +28,7 @@ fn with_tool(scene: fn()) {
       ("in/thresholds.json", thresholds_json),
       ("in/stations.csv", "station,elevation\nunused,0\nvalley,500\n"),
       ("in/stands.csv", stands_csv),
+      ("in/traps.csv", traps_csv),
       ("in/weather.csv", "station,date,mean,max\n{measured.join("")}"),
       (
         "in/normals.csv",
@@ -86,6 +95,26 @@ test "stands are listed by deadline, which moves on once a brood has flown" with
       2,
       "--on is after the season, which ends on 2026-06-30",
     )
+  })
+}
+
+test "catches are compared with the flights" with scenarios {
+  with_tool(() => {
+    expect_output(
+      "traps in",
+      """
+        stand   first_day   last_day    beetles  flight  date         days_after  verdict
+        slope   2026-06-01  2026-06-07      300       1  2026-06-03            0  confirmed
+        shade   2026-06-01  2026-06-07        4       1  2026-06-04            0  not seen
+        shade   2026-06-08  2026-06-12      300       2  2026-06-15*          -3  unexpected
+        summit  2026-06-08  2026-06-14        0          none*                    quiet*
+
+        * depends on filled-in weather
+        """,
+    )
+
+    write_file("in/traps.csv", "{traps_csv}\nshade,2026-06-08,2026-06-07,1")
+    expect_refusal("traps in", 1, "traps.csv: line 6: first_day is after last_day")
   })
 }
 

@@ -3,6 +3,7 @@ import time
 import ./forecast { Forecast }
 import ./inspection
 import ./sheet { Sheet, cell }
+import ./traps { Catch }
 
 pub fn flights(forecast: Forecast) -> Sheet {
   var report = Sheet { columns: [:words("stand"), :number("flight"), :prediction("date")] }
@@ -48,6 +49,41 @@ pub fn inspections(forecast: Forecast, date: time.Date) -> Sheet {
         outlook.coverage.is_filled_by(inspection.settled_by(outlook.calendar, today)),
       ),
       cell(visit.deadline.map(day => "{day - today}") else ""),
+    ])
+  }
+
+  report
+}
+
+pub fn catches(forecast: Forecast, all: [Catch]) -> Sheet {
+  var report = Sheet {
+    columns: [
+      :words("stand"),
+      :words("first_day"),
+      :words("last_day"),
+      :number("beetles"),
+      :number("flight"),
+      :prediction("date"),
+      :number("days_after"),
+      :prediction("verdict"),
+    ],
+  }
+
+  for trapped in all {
+    outlook = forecast.outlooks[trapped.stand]
+    found = traps.compare(trapped, outlook.calendar, forecast.rules)
+    report.rows.push([
+      cell(forecast.stands.all[trapped.stand]),
+      cell("{trapped.first_day}"),
+      cell("{trapped.last_day}"),
+      cell("{trapped.beetles}"),
+      cell(found.flight.map(flight => "{flight.number}") else ""),
+      cell(
+        found.flight.map(flight => "{forecast.rules.season.date_of(flight.day)}") else "none",
+        outlook.coverage.is_filled_by(found.flight_settled_by),
+      ),
+      cell(found.flight.map(flight => "{flight.days_after}") else ""),
+      cell(found.verdict.label, outlook.coverage.is_filled_by(found.verdict_settled_by)),
     ])
   }
 

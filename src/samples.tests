@@ -18,6 +18,7 @@ pub const thresholds_json = """
       "earliest": "2026-06-15", "latest": "2026-06-25", "temperature": 8, "cold_days": 2
     },
     "terrain": \{"cooling_per_100_m": 0.65, "exposures": \{"north": 0, "south": 3}},
+    "traps": \{"swarm_per_week": 70, "flight_days": 3},
     "longest_gap_days": 2,
     "removal_margin_days": 2
   }

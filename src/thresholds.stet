@@ -17,6 +17,7 @@ pub data Thresholds {
   growth: Growth,
   winter_rest: WinterRest,
   terrain: Terrain,
+  traps: Traps,
   longest_gap_days: Days,     // A longer gap in the weather is filled from the normals.
   removal_margin_days: Days,  // How long before a brood is ready its trees should be out.
 }
@@ -64,6 +65,13 @@ pub type LapseRate = Decimal(2) where -2 <= it <= 2
 pub data Terrain {
   cooling_per_100_m: LapseRate,
   exposures: Map<Text, SunWarming>,  // The team's own classes, such as "south" or "shaded".
+}
+
+pub type Beetles = u32 where it > 0
+
+pub data Traps {
+  swarm_per_week: Beetles,  // A trap that catches at this rate has seen a swarm.
+  flight_days: DayCount,    // How long a flight goes on, counting its predicted date.
 }
 
 Thresholds is Json

@@ -1,0 +1,54 @@
+import random
+import ./development
+import ./samples { World, random_weather, random_world, round_thresholds }
+
+// The flights are on days 2 and 14. Each lasts 3 days, and a swarm is 70 beetles a week.
+const two_flights = Calendar { steps: [1, 2, 3, 6, 7, 9, 14], rest: 24 }
+
+fn catch_on(rules: Thresholds, first: Int, last: Int, beetles: u32) -> Catch {
+  season = rules.season
+  Catch { stand: 0, first_day: season.date_of(first), last_day: season.date_of(last), beetles }
+}
+
+fn compared(first: Int, last: Int, beetles: u32, stand: Calendar = two_flights) -> Comparison {
+  rules = round_thresholds()
+  compare(catch_on(rules, first, last, beetles), stand, rules)
+}
+
+test "a swarm is judged by the catch's rate, and by whether a flight is on" {
+  expect compared(0, 2, 30).verdict == :confirmed
+  expect compared(0, 2, 29).verdict == :not_seen
+  expect compared(0, 1, 20).verdict == :unexpected
+  expect compared(4, 10, 70).verdict == :confirmed
+  expect compared(4, 10, 69).verdict == :quiet
+  expect compared(5, 11, 70).verdict == :unexpected
+  expect compared(each(-1, 29), 29, u32.max_value()).verdict != :out_of_season
+  expect compared(-7, -1, 70).verdict == :out_of_season
+  expect compared(30, 36, 70).verdict == :out_of_season
+}
+
+test "a catch is set beside the flight that's on, or else the nearest" {
+  expect compared(4, 13, 0).flight == Flight { number: 1, day: 2, days_after: 2 }
+  expect compared(5, 13, 0).flight == Flight { number: 2, day: 14, days_after: -1 }
+  expect compared(5, 11, 0).flight == Flight { number: 1, day: 2, days_after: 3 }  // A tie.
+  expect compared(0, 20, 0).flight == Flight { number: 2, day: 14, days_after: 0 }
+  expect compared(0, 6, 70, Calendar { steps: [], rest: 24 }).flight is none
+}
+
+test "no later weather changes what's settled" (seed: u64) {
+  World { rules, weather, sites } = random_world(seed)
+  var rng = random.stream(seed, 1)
+  size = rules.season.size()
+  kept = rng.between(0, size)
+  other = weather.map(days => days[..kept] + random_weather(edit rng, size - kept))
+
+  others = development.predict(rules, other, sites)
+  for index, stand in development.predict(rules, weather, sites) {
+    last = kept + rng.between(-10, 3)
+    trapped = catch_on(rules, last - rng.below(7), last, u32(rng.below(80)))
+    a = compare(trapped, stand, rules)
+    b = compare(trapped, others[index], rules)
+    if a.flight_settled_by < kept { expect a.flight == b.flight }
+    if a.verdict_settled_by < kept { expect a.verdict == b.verdict }
+  }
+}
