@@ -18,7 +18,10 @@ import ./weather
 
 // Predicts bark beetle flights, from a folder that has thresholds.json, stations.csv, stands.csv,
 // weather.csv and normals.csv.
-data Options { command: Command }
+data Options {
+  csv: Bool,  // print CSV in place of a table
+  command: Command,
+}
 
 type Command =
   | flights(folder: cli.File)           // list each stand's expected flights
@@ -89,7 +92,8 @@ fn main() -> u8 {
     }
   }
 
-  io.with_stdout(add => add(report.for_terminal())) catch e {
+  output = if options.csv { report.as_csv() } else { report.for_terminal() }
+  io.with_stdout(add => add(output)) catch e {
     return io.report(3, "beetles: the output is incomplete: {e}")
   }
 

@@ -118,6 +118,25 @@ test "catches are compared with the flights" with scenarios {
   })
 }
 
+// The writer quotes a cell with a leading sign, as part of keeping formulas out of spreadsheets.
+test "CSV has the marks in their own columns" with scenarios {
+  with_tool(() => {
+    write_file("in/stands.csv", stands_csv.replace("shade", `"shade, upper"`))
+    expect_output(
+      "inspect in --on 2026-06-10 --csv",
+      """
+        stand,brood,stage,stage_filled_in,deadline,deadline_filled_in,days_left
+        slope,1,young adult,false,2026-06-08,false,"-2"
+        "shade, upper",1,larva,false,2026-06-12,true,2
+        summit,0,young adult,false,none,true,
+        """,
+    )
+
+    write_file("in/stands.csv", "stand,station,elevation,exposure\n")
+    expect_output("flights in --csv", "stand,flight,date,date_filled_in")
+  })
+}
+
 test "a mistake in a file is reported with the file's name" with scenarios {
   with_tool(() => {
     write_file("in/normals.csv", "station,month,mean,max\n")

@@ -1,4 +1,5 @@
 // The rows of a report, and how they're written.
+import csv
 import unicode
 
 // A prediction is marked if it depends on filled-in weather.
@@ -30,4 +31,23 @@ pub fn Sheet.for_terminal(self) -> Text {
   }
 
   text
+}
+
+// A star would stop a date from being read as one, so each prediction's mark has its own column.
+pub fn Sheet.as_csv(self) -> Text {
+  var writer = csv.Writer.for_people(',', line_ending: :lf)
+  for column in @columns {
+    writer.write_cell(column.heading())
+    if column is :prediction(name) { writer.write_cell("{name}_filled_in") }
+  }
+
+  for row in @rows {
+    writer.end_row()
+    for index, entry in row {
+      writer.write_cell(entry.text)
+      if @columns[index] is :prediction(_) { writer.write_cell("{entry.is_marked}") }
+    }
+  }
+
+  writer.take_text()
 }
