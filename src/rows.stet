@@ -13,7 +13,7 @@ pub BadInput is Shown {
   fn text(self) -> Text { @message }
 }
 
-// Passes each row to `handle`. Columns are found by name, and any others are ignored.
+// Passes each row to `handle`. Columns are found by name, in any case, and any others are ignored.
 pub fn read<T: csv.Csv + Owned>(
   text: Str,
   handle: fn(T) fails Refusal,
@@ -21,8 +21,14 @@ pub fn read<T: csv.Csv + Owned>(
 ) fails BadInput {
   options = csv.RecordOptions { trim_cells: true, allow_missing: optional_columns }
   var reader = csv.named_reader(text, ',') catch e { fail BadInput { message: "{e}" } }
+
+  // Otherwise a column headed "Estimated" would be ignored, and its forecasts pass as measured.
+  reader.rename_columns(name => name.trim().lower_ascii()) catch e {
+    fail BadInput { message: "{e}" }
+  }
+
   for column in csv.column_names<T>() {
-    if not optional_columns.has(column) and not reader.names.any(name => name.trim() == column) {
+    if not optional_columns.has(column) and not reader.names.has(column) {
       fail BadInput { message: "there's no column named {column}" }
     }
   }

@@ -43,7 +43,7 @@ test "half a reading is kept, and the other half is made to fit it" {
 
 test "an estimate is used, but counts as filled in" {
   filled = june("""
-    station,date,mean,max,estimated
+    station,date,mean,max,{each("estimated", " Estimated")}
     v,2026-06-01,20,26,
     v,2026-06-02,20,26,false
     v,2026-06-03,21,27,true
