@@ -21,3 +21,26 @@ SPEC.md is a brief, so these were decided without the owner.
 5. The inspection list has every stand once, with the earliest removal deadline first.
 6. A date without a mark stays the same whatever the filled-in days were really like.
 7. A measured temperature is never replaced, and input that makes no sense is refused.
+
+## Other rules
+- A season has at most 366 days, and may run over New Year. Winter rest has to begin within it.
+- Temperatures are from -90 to 60 °C, and elevations from -500 to 9,000 m. A lapse rate is within
+  2 °C per 100 m, and an exposure within 20 °C. A brood's stages need at most 3,000 degree-days in
+  all, and so does spring.
+- Shifts for elevation and filled-in values are rounded to a tenth of a degree, and a half rounds up.
+- Warmth left over from a stage counts toward the next, but not toward the next brood. Eggs start
+  to grow on the day after the flight.
+- `inspect` describes the morning of `--on`, which may be before the season but not after it.
+- Stands with the same deadline keep the order of stands.csv. So does `flights`, and `traps` keeps
+  that of traps.csv.
+- A brood that's ready but still waiting when winter rest begins loses its deadline the day after.
+- The mean and the maximum are filled in separately. A filled-in one is moved if it would put the
+  mean above the maximum.
+- A month's normal holds on its 15th, with a straight line to the next month's. A run is refused if
+  it needs a month that's missing. A station that no stand uses needs no weather.
+- A reading outside the season only serves as the end of a gap.
+- A repeated station, stand, reading or normal is refused, and so is an unknown name or setting.
+  Other columns are ignored, and so are the case of a column's name and the spaces around a cell.
+- A catch is shown beside the last flight that's on during it, or else the nearest, and the earlier
+  one in a tie. A catch that's wholly outside the season has the verdict `out of season`.
+- `--csv` puts a ' before a name that a spreadsheet would run as a formula.

@@ -1,10 +1,21 @@
 #!/bin/sh
-# Runs the built program, $PROGRAM, on the example in README.md.
+# Runs the built program, $PROGRAM, on each example in README.md.
 set -eu
-example=$(dirname "$0")/../example
+project=$(dirname "$0")/..
+cp -R "$project/example" .
 
-"$PROGRAM" flights "$example" > out
-grep -q '^sunny-slope  *3  2026-.*\*$' out
+# Checks that README.md shows the command, followed by just what it prints.
+expect_shown() {
+  { echo "\$ tmp/beetles $*"; "$PROGRAM" "$@"; } > printed
+  sed 's/^    //' "$project/README.md" \
+    | grep -xF -A "$(($(wc -l < printed) - 1))" "\$ tmp/beetles $*" \
+    | diff - printed
+  test "$(wc -l < printed)" -gt 2
+}
+
+expect_shown flights example
+expect_shown traps example
+expect_shown inspect example --on 2026-06-20
 
 code=0
 "$PROGRAM" flights missing 2> err || code=$?
