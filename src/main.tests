@@ -1,5 +1,10 @@
 // These tests run the real main on a simulated machine.
+import json
+import random
 import server/scenarios { CommandResult, run_command, start_command, write_file }
+import ./folders { pick, random_folder }
+import ./plain_reports { Report }
+import ./rows { BadInput }
 import ./samples { date, thresholds_json }
 
 const stands_csv = """
@@ -157,5 +162,38 @@ test "a reader that goes away ends the tool with 141" with scenarios {
     process = start_command("flights in")
     process.close_output()
     expect process.wait_for_exit(1m) == 141
+  })
+}
+
+fn expect_plain_output(arguments: Str, plain: fn() -> Report fails BadInput) {
+  report = plain() catch e {
+    return expect_refusal(arguments, 1, "{system.unquoted_line(e.message)}")
+  }
+
+  expect run_command(arguments) == CommandResult { stdout: report.for_terminal() }
+  expect run_command("{arguments} --csv") == CommandResult { stdout: report.as_csv() }
+}
+
+test "every report and every refusal is the plain version's" (seed: u64) with scenarios {
+  var rng = random.new(seed)
+  folder = random_folder(edit rng)
+  rules = folder.rules
+  day = rules.season.date_of(rng.between(pick(edit rng, [-2, -2, -9000]), rules.season.size() - 1))
+  with_tool(() => {
+    write_file("in/thresholds.json", json.encode(rules))
+    write_file("in/stations.csv", folder.stations)
+    write_file("in/stands.csv", folder.stands)
+    write_file("in/weather.csv", folder.weather)
+    write_file("in/normals.csv", folder.normals)
+    write_file("in/traps.csv", folder.traps)
+
+    stands = folder.read_stands() catch e { return expect_plain_output("flights in", () => fail e) }
+
+    expect_plain_output("flights in", () => plain_reports.flights(rules, stands))
+    expect_plain_output("traps in", () => plain_reports.catches(rules, folder.read_catches(stands)))
+    expect_plain_output(
+      "inspect in --on {day}",
+      () => plain_reports.inspections(rules, stands, day),
+    )
   })
 }

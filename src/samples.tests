@@ -54,7 +54,7 @@ pub fn random_weather(edit rng: random.Rng, size: Size) -> List<Temperatures> {
   })
 }
 
-fn random_thresholds(edit rng: random.Rng, size: Size) -> Thresholds {
+pub fn random_thresholds(edit rng: random.Rng, size: Size) -> Thresholds {
   dates = date("2028-01-01").through(date("2028-12-31"))
   latest = max(rng.below(size), rng.below(size))
   most = rng.choice([1, 10, 100]) else panic("there are choices")

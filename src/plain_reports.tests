@@ -1,0 +1,156 @@
+// The plain version of each report, which works from whole diaries and keeps every cell as text.
+import csv
+import time
+import unicode
+import ./plain_folder { Catch, Stand }
+import ./thresholds { Thresholds }
+
+pub type Cell = words(Text) | number(Int?) | prediction(text: Text, is_marked: Bool)
+
+pub data Report { headings: Text, rows: List<List<Cell>> }
+
+fn flight_days(stand: Stand) -> List<Int> {
+  stand.diary.entries.filter(entry => entry.1 is :egg).map(entry => entry.0)
+}
+
+fn rest(stand: Stand) -> Int { stand.diary.rest else panic("rest begins within the season") }
+
+fn date_cell(rules: Thresholds, stand: Stand, day: Int?, settled_by: Int) -> Cell {
+  text = day.map(known => "{rules.season.date_of(known)}") else "none"
+  :prediction(text, settled_by >= stand.measured_days)
+}
+
+pub fn flights(rules: Thresholds, stands: [Stand]) -> Report {
+  var rows = List<List<Cell>>()
+  for stand in stands {
+    days = flight_days(stand)
+    for earlier, day in days {
+      rows.push([:words(stand.name), :number(earlier + 1), date_cell(rules, stand, day, day)])
+    }
+
+    if days.is_empty() {
+      rows.push([:words(stand.name), :number(none), date_cell(rules, stand, none, rest(stand))])
+    }
+  }
+
+  Report { headings: "stand,flight,date,date_filled_in", rows }
+}
+
+pub fn inspections(rules: Thresholds, stands: [Stand], date: time.Date) -> Report {
+  today = rules.season.day_of(date)
+  var visits = List<(Int, List<Cell>)>()
+  for stand in stands {
+    past = stand.diary.entries.filter(entry => entry.0 < today)
+    brood = past.count(entry => entry.1 is :egg)
+    var deadline: Int? = none, settled_by = rest(stand)
+    if stand.diary.entries.filter(entry => entry.1 is :ready).get(brood) is some((ready, _)) {
+      if ready < rest(stand) and today <= rest(stand) {
+        (deadline, settled_by) = (ready - rules.removal_margin_days, max(ready, today - 1))
+      }
+    }
+
+    stage = past.last()?.1 else :young_adult
+    visits.push(
+      (
+        deadline else Int.max_value(),
+        [
+          :words(stand.name),
+          :number(brood),
+          :prediction(stage.label, today > stand.measured_days),
+          date_cell(rules, stand, deadline, settled_by),
+          :number(deadline.map(day => day - today)),
+        ],
+      )
+    )
+  }
+
+  Report {
+    headings: "stand,brood,stage,stage_filled_in,deadline,deadline_filled_in,days_left",
+    rows: visits.sorted_by(visit => visit.0).map(visit => visit.1),
+  }
+}
+
+data Flight { number: Int, day: Int, days_after: Int }
+
+pub fn catches(rules: Thresholds, all: [(Catch, Stand)]) -> Report {
+  var rows = List<List<Cell>>()
+  for (trapped, stand) in all {
+    first = rules.season.day_of(trapped.first_day)
+    last = rules.season.day_of(trapped.last_day)
+    var flown = List<Flight>()
+    for earlier, day in flight_days(stand) {
+      days_after = if day < first { first - day } else if day > last { last - day } else { 0 }
+      flown.push(Flight { number: earlier + 1, day, days_after })
+    }
+
+    ongoing = flown.last_where(flight => 0 <= flight.days_after < rules.traps.flight_days)
+    nearest = flown.min_by(flight => flight.days_after.abs())
+    shown = ongoing else nearest
+    reach = if ongoing is not none {
+      last
+    } else {
+      nearest.map(flight => last + flight.days_after.abs()) else rest(stand)
+    }
+
+    is_in_season = last >= 0 and first < rules.season.size()
+    verdict = if not is_in_season {
+      "out of season"
+    } else if Int(trapped.beetles) * 7 >= Int(rules.traps.swarm_per_week) * (last - first + 1) {
+      if ongoing is not none { "confirmed" } else { "unexpected" }
+    } else if flown.any(flight => flight.days_after == 0) {
+      "not seen"
+    } else {
+      "quiet"
+    }
+
+    rows.push([
+      :words(stand.name),
+      :words("{trapped.first_day}"),
+      :words("{trapped.last_day}"),
+      :number(Int(trapped.beetles)),
+      :number(shown?.number),
+      date_cell(rules, stand, shown?.day, min(reach, rest(stand))),
+      :number(shown?.days_after),
+      :prediction(verdict, is_in_season and min(last, rest(stand)) >= stand.measured_days),
+    ])
+  }
+
+  headings = "stand,first_day,last_day,beetles,flight,date,date_filled_in,days_after,verdict"
+  Report { headings: "{headings},verdict_filled_in", rows }
+}
+
+fn Cell.text(self) -> Text {
+  match self {
+    :words(text) | :prediction(text, _) => text
+    :number(value) => value.map(known => "{known}") else ""
+  }
+}
+
+pub fn Report.for_terminal(self) -> Text {
+  headings = @headings.split(',').filter(name => not name.ends_with("_filled_in"))
+  var lines: List<List<Text>> = [headings.map(name => copy name)]
+  for row in @rows {
+    lines.push(row.map(cell => cell.text() + if cell is :prediction(_, true) { "*" } else { "" }))
+  }
+
+  numbers = ["flight", "brood", "days_left", "beetles", "days_after"]
+  alignments: List<unicode.Align> =
+    headings.map(name => if numbers.has(name) { :right } else { :left })
+  has_marks = @rows.any(row => row.any(cell => cell is :prediction(_, true)))
+  unicode.format_table(lines, alignments)
+    + if has_marks { "\n* depends on filled-in weather\n" } else { "" }
+}
+
+pub fn Report.as_csv(self) -> Text {
+  var writer = csv.Writer.for_people(',', line_ending: :lf)
+  for heading in @headings.split(',') { writer.write_cell(heading) }
+  for row in @rows {
+    writer.end_row()
+    for cell in row {
+      writer.write_cell(cell.text())
+      if cell is :prediction(_, is_marked) { writer.write_cell("{is_marked}") }
+    }
+  }
+
+  writer.take_text()
+}
