@@ -9,8 +9,10 @@ import system
 import time
 import ./forecast { Forecast }
 import ./normals { Normals }
+import ./pieces { Source }
 import ./places
 import ./reports
+import ./rows { BadInput }
 import ./sheet { Sheet }
 import ./thresholds
 import ./traps
@@ -43,9 +45,19 @@ fn read_file<T: Owned, E: Shown>(folder: Path, name: Str, parse: fn(Str) -> T fa
   parse(text) catch e { fail BadFile { name, message: "{e}" } }
 }
 
+fn read_csv<T: Owned>(
+  folder: Path,
+  name: Str,
+  read: fn(Source) -> T fails BadInput | io.Error,
+) -> T {
+  read(Source { contents: :file("{folder}/{name}") }) catch BadInput(e) {
+    fail BadFile { name, message: e.message }
+  }
+}
+
 fn read_forecast(folder: Path) -> Forecast {
   rules = read_file(folder, "thresholds.json", thresholds.read)
-  stations = read_file(folder, "stations.csv", places.read_stations)
+  stations = read_csv(folder, "stations.csv", places.read_stations)
   stands =
     read_file(folder, "stands.csv", text => places.read_stands(text, stations, rules.terrain))
   records = read_file(folder, "weather.csv", text => weather.read(text, stations.names))

@@ -1,5 +1,7 @@
 // The weather stations and the stands, from stations.csv and stands.csv.
 import csv
+import ./cells { Cells }
+import ./pieces { Source }
 import ./rows { Name, Names, Refusal }
 import ./thresholds { LapseRate, Terrain }
 import ./units { AirShift, Site, Tenths }
@@ -13,16 +15,41 @@ data StandRow { stand: Name, station: Name, elevation: Elevation, exposure: Name
 StationRow is csv.Csv
 StandRow is csv.Csv
 
+StationRow is pieces.Row {
+  fn cells(self) -> List<Text> { [@station, "{@elevation}"] }
+}
+
 // In both of these, the list is in the order of the names.
 pub data Stations { names: Names, elevations: List<Elevation> }
 pub data Stands { names: Names, sites: List<Site> }
 
-pub fn read_stations(text: Str) -> Stations {
+pub fn read_stations(source: Source) -> Stations {
+  var seen = Names("station")
+  source.read(parse_stations, join_stations, (row: StationRow) => seen.add(row.station))
+}
+
+fn parse_stations(cells: Cells) -> List<StationRow>? {
+  [name, elevation] = cells.columns else panic("there's a column for each field")
+  var found = List<StationRow>()
+  for index in 0..cells.rows {
+    row = cells.row(index)
+    found.push(StationRow {
+      station: try Name.of(try row.cell(name).text().utf8()),
+      elevation: try Elevation.of(try row.cell(elevation).integer()),
+    })
+  }
+
+  found
+}
+
+fn join_stations(take parts: List<List<StationRow>>) -> Stations? {
   var stations = Stations { names: Names("station"), elevations: [] }
-  rows.read<StationRow>(text, row => {
-    stations.names.add(row.station)
-    stations.elevations.push(row.elevation)
-  })
+  for part in parts {
+    for row in part {
+      stations.names.add(row.station) catch Refusal(_) { return none }
+      stations.elevations.push(row.elevation)
+    }
+  }
 
   stations
 }

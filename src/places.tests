@@ -1,14 +1,14 @@
-import ./samples { round_thresholds }
+import ./samples { round_thresholds, source }
 
 const header = "stand,station,elevation,exposure\n"
 
 fn stands_of(text: Str) -> Stands {
-  stations = read_stations("station,elevation\nvalley,500\nridge,1200\n")
+  stations = read_stations(source("station,elevation\nvalley,500\nridge,1200\n"))
   read_stands(text, stations, round_thresholds().terrain)
 }
 
 fn refusal(text: Str) -> Text {
-  _ = stands_of(text) catch e { return e.message }
+  _ = stands_of(text) catch e { return "{e}" }
   "accepted"
 }
 

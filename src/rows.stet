@@ -13,13 +13,8 @@ pub BadInput is Shown {
   fn text(self) -> Text { @message }
 }
 
-// Passes each row to `handle`. Columns are found by name, in any case, and any others are ignored.
-pub fn read<T: csv.Csv + Owned>(
-  text: Str,
-  handle: fn(T) fails Refusal,
-  optional_columns: [Str] = [],
-) fails BadInput {
-  options = csv.RecordOptions { trim_cells: true, allow_missing: optional_columns }
+// Reads the header. Columns are found by name, in any case, and any others are ignored.
+pub fn open<T: csv.Csv>(text: Str, optional_columns: [Str]) -> csv.Reader fails BadInput {
   var reader = csv.named_reader(text, ',') catch e { fail BadInput { message: "{e}" } }
 
   // Otherwise a column headed "Estimated" would be ignored, and its forecasts pass as measured.
@@ -33,6 +28,17 @@ pub fn read<T: csv.Csv + Owned>(
     }
   }
 
+  reader
+}
+
+// Passes each row to `handle`.
+pub fn read<T: csv.Csv + Owned>(
+  text: Str,
+  handle: fn(T) fails Refusal,
+  optional_columns: [Str] = [],
+) fails BadInput {
+  options = csv.RecordOptions { trim_cells: true, allow_missing: optional_columns }
+  var reader = open<T>(text, optional_columns)
   while (reader.next() catch e { fail BadInput { message: "{e}" } }) {
     row = reader.decode<T>(options) catch e { fail BadInput { message: "{e}" } }
     handle(row) catch e { fail BadInput { message: "line {reader.line}: {e.reason}" } }

@@ -1,6 +1,7 @@
 // Inputs that several modules' tests share.
 import random
 import time
+import ./pieces { Source }
 import ./thresholds { Thresholds }
 import ./units { Site, Temperatures, Tenths }
 
@@ -27,6 +28,9 @@ pub const thresholds_json = """
 pub fn round_thresholds() -> Thresholds {
   thresholds.read(thresholds_json) catch e { panic("the sample is valid: {e}") }
 }
+
+// The pieces are so small that even a few rows make several.
+pub fn source(text: Str) -> Source { Source { contents: :text(text), piece_size: 40 } }
 
 pub fn date(text: Str) -> time.Date { time.Date.parse(text) else panic("that's a date") }
 

@@ -1,0 +1,189 @@
+// Reads a CSV file on all cores, in pieces that fit a core's cache.
+//
+// The quick readers only find out that a file has a mistake. It's then read again a row at a time,
+// to say what and where the first one is.
+import cores
+import csv
+import io
+import parallel
+import csv/split
+import ./cells { Cells, padding }
+import ./rows { BadInput, Refusal }
+
+pub type PieceSize = Size where it > 0
+
+pub const usual_size = 256 * 1024
+
+pub type Contents = file(Path) | text(Text)
+pub data Source { contents: Contents, piece_size: PieceSize = usual_size }
+
+pub trait Row {
+  // Returns the fields, spelled as the quick readers expect.
+  cells(self) -> List<Text>
+}
+
+// Calls `parse` on each piece, and `join` on their results. Either may return none for a mistake,
+// which the csv library or `check` then has to find. Only the last field can be optional.
+pub fn Source.read<R: Row + csv.Csv + Owned, P: Copy + Owned, T: Owned>(
+  self,
+  parse: pure fn(Cells) -> P?,
+  join: fn(take List<P>) -> T?,
+  check: fn(R) fails Refusal,
+  optional_columns: [Str] = [],
+) -> T {
+  text = match @contents {
+    :text(given) => given
+    :file(path) => {
+      if parse_file<R, P>(path, @piece_size, optional_columns, parse) is some(parts) {
+        if join(parts) is some(whole) { return whole }
+      }
+
+      io.read_text(path)
+    }
+  }
+
+  if parse_text<R, P>(text, @piece_size, optional_columns, parse) is some(parts) {
+    if join(parts) is some(whole) { return whole }
+  }
+
+  rows.read<R>(text, check, optional_columns)
+  panic("a file is refused only if it has a mistake")
+}
+
+data Unparsed {}
+
+// Cuts the file at line feeds. If one of those is in a quoted cell, the piece before it has a quote
+// that isn't closed, so this returns none. It also does for a pipe, or a file that's being changed.
+fn parse_file<R: Row + csv.Csv + Owned, P: Copy + Owned>(
+  path: Path,
+  piece_size: PieceSize,
+  optional_columns: [Str],
+  parse: pure fn(Cells) -> P?,
+) -> List<P>? {
+  before = try io.stat(path)
+  if before.kind is not :file { return none }
+
+  file = io.open(path)
+  beginning = try file.read_exact(0, min(before.size, 4096))
+  header = try Header.read<R>(beginning[..try header_size(beginning)], optional_columns)
+  count = (before.size - header.text.size).ceil_div(piece_size)
+  offsets = List.filled_by(count, index => header.text.size + index * piece_size)
+  parts = cores.map(offsets, at => {
+    piece = Piece.read(file, at, min(piece_size, before.size - at))
+    piece.parse<R, P>(header, optional_columns, parse) else fail Unparsed {}
+  }) catch Unparsed(_) {
+    return none
+  }
+
+  if file.stat() == before { parts } else { none }
+}
+
+fn parse_text<R: Row + csv.Csv + Owned, P: Copy + Owned>(
+  text: [u8],
+  piece_size: PieceSize,
+  optional_columns: [Str],
+  parse: pure fn(Cells) -> P?,
+) -> List<P>? {
+  header = try Header.read<R>(text[..header_size(text) else text.size], optional_columns)
+  body = text[header.text.size..]
+  cuts: List<Size> = [0] + split.split_offsets(body, piece_size) + [body.size]
+  parallel.filled_by(cuts.size - 1, index => {
+    lines = body[cuts[index]..cuts[index + 1]]
+    piece = Piece { bytes: lines + [0; padding + 1], from: 0, to: lines.size }
+    piece.parse<R, P>(header, optional_columns, parse) else fail Unparsed {}
+  }) catch Unparsed(_) {
+    return none
+  }
+}
+
+// `columns` has the position of each field's column, among `count` in all.
+data Header { text: Text, count: Size, columns: List<Size> }
+
+// Returns where the first row that isn't blank ends.
+fn header_size(text: [u8]) -> Size? {
+  mark = if text.starts_with("\u{feff}") { 3 } else { 0 }
+  var is_quoted = false
+  for at in text.skip(mark, ascii_set("\r\n"))..text.size {
+    if text[at] == '"' { is_quoted = not is_quoted }
+    if text[at] == '\n' and not is_quoted { return at + 1 }
+  }
+
+  none
+}
+
+fn Header.read<R: csv.Csv>(bytes: [u8], optional_columns: [Str]) -> Header? {
+  text = try bytes.utf8()
+  reader = rows.open<R>(text, optional_columns) catch BadInput(_) { return none }
+  columns = csv.column_names<R>().filter_map(name => Size.of(try reader.names.find(name)))
+  Header { text, count: reader.names.size, columns }
+}
+
+// Whole lines, which are `bytes[from..to]`. The rest is zeros, with more than `padding` at the end.
+data Piece { bytes: List<u8>, from: Size, to: Size }
+
+// Reads the lines that start within `size` bytes from `at`.
+fn Piece.read(file: io.File, at: Int, size: Size) -> Piece {
+  var wanted = size + 256
+  loop {
+    var bytes = List.filled(wanted + padding + 1, u8(0))
+    got = file.read_at(at - 1, edit bytes[..wanted])
+    from = line_end(bytes[..got], 0)
+    to = line_end(bytes[..got], min(size, got))
+    if to < wanted {
+      bytes[..from].fill(0)
+      bytes[to..].fill(0)
+      return Piece { bytes, from, to }
+    }
+
+    wanted *= 2
+  }
+}
+
+fn line_end(text: [u8], from: Size) -> Size {
+  min(from + text[from..].find_or_end('\n') + 1, text.size)
+}
+
+// Tries the quickest way first. The library then deals with quotes, and last with odd spellings.
+fn Piece.parse<R: Row + csv.Csv + Owned, P: Owned>(
+  take self,
+  header: Header,
+  optional_columns: [Str],
+  parse: pure fn(Cells) -> P?,
+) -> P? {
+  // The file's last line needn't have an ending, but it can't have half of one.
+  if @from < @to and @bytes[@to - 1] != '\n' {
+    if @bytes[@to - 1] == '\r' { return none }
+    @bytes[@to] = '\n'
+    @to += 1
+  }
+
+  if Cells.split(@bytes, @from, @to, header.count, header.columns) is some(tidy) {
+    if parse(tidy) is some(part) { return part }
+  }
+
+  text = header.text + try @bytes[@from..@to].utf8()
+  var unquoted = cells.Collected(header.columns.size)
+  {
+    var reader = csv.named_reader(text, ',')
+    while reader.next() {
+      for column in header.columns { unquoted.add(reader.row[column].trim_chars(blanks)) }
+    }
+  } catch csv.ParseError(_) {
+    return none
+  }
+
+  if unquoted.parse(parse) is some(part) { return part }
+
+  var respelled = cells.Collected(csv.column_names<R>().size)
+  rows.read<R>(
+    text,
+    row => for cell in row.cells() { respelled.add(cell) },
+    optional_columns,
+  ) catch BadInput(_) {
+    return none
+  }
+
+  respelled.parse(parse)
+}
+
+const blanks = ascii_set(" \t")
