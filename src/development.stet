@@ -6,7 +6,7 @@
 import masks
 import ./calendar { Calendar, Stage }
 import ./thresholds { Thresholds, max_degree_days }
-import ./units { Day, Site, Temperatures, Tenths, max_season_days }
+import ./units { Day, Degrees, Site, Temperatures, Tenths, max_season_days }
 
 const lanes = 16
 const days_per_word = 16
@@ -14,7 +14,6 @@ const max_words = (max_season_days + days_per_word - 1) / days_per_word
 
 // In a lane, temperatures are in tenths of a degree, and warmth is in tenths of a degree-day. The
 // ranges let the compiler prove that no sum overflows, so the loop has no guards.
-type Degrees = i16 where -900 <= it <= 600
 type Shift = i16 where -1900 <= it <= 1900
 type Warmth = i16 where -10 * max_degree_days <= it <= 10 * max_degree_days
 type Countdown = i16 where 0 <= it <= max_season_days

@@ -119,7 +119,7 @@ fn random_rules(edit rng: Rng) -> Thresholds {
   }
 }
 
-fn random_names(edit rng: Rng, count: Size) -> List<Text> {
+pub fn random_names(edit rng: Rng, count: Size) -> List<Text> {
   parts = name_parts[..pick(edit rng, [3, 4, 9, name_parts.size])]
   List.filled_by(count, number => {
     var name = "{number}x"

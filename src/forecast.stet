@@ -1,36 +1,32 @@
 // Brings the inputs together, and predicts each stand's season.
 import ./calendar { Calendar }
 import ./development
-import ./normals { Normals }
 import ./places { Stands }
 import ./rows { BadInput, Names }
 import ./thresholds { Thresholds }
-import ./units { Temperatures }
-import ./weather { Coverage, Record }
+import ./units { Temperatures, Tenths }
+import ./weather { Climate, Coverage }
 
 // The outlooks are in the order of the stands' names.
 pub data Forecast { rules: Thresholds, stands: Names, outlooks: List<Outlook> }
 
 pub data Outlook { calendar: Calendar, coverage: Coverage }
 
-pub fn make(
-  rules: Thresholds,
-  stations: Names,
-  take stands: Stands,
-  records: [Record],
-  usual: Normals,
-) -> Forecast {
+pub fn make(rules: Thresholds, stations: Names, take stands: Stands, climate: Climate) -> Forecast {
   // A station that no stand uses doesn't need any weather.
   in_use = Set.of(stands.sites.map(site => site.station))
-  var days = List.filled(records.size, List<Temperatures>()), coverages = Map<Size, Coverage>()
+  var days = List.filled(stations.all.size, List<Temperatures>()), coverages = Map<Size, Coverage>()
   for station in in_use {
-    filled = records[station].fill(rules, usual, station) catch e {
+    filled = climate.fill(station) catch e {
       lack = "station {stations.all[station]} needs month {e.month}"
       fail BadInput { message: "{lack}, to fill in its weather for {e.date}" }
     }
 
     coverages[station] = filled.coverage
-    days[station] = filled.days
+    days[station] = List.filled_by(filled.means.size, day => Temperatures {
+      mean: Tenths.units(filled.means[day]),
+      max: Tenths.units(filled.highs[day]),
+    })
   }
 
   var outlooks = List<Outlook>()

@@ -11,12 +11,13 @@ import ./forecast { Forecast }
 import ./normals { Normals }
 import ./pieces { Source }
 import ./places
+import ./readings
 import ./reports
 import ./rows { BadInput }
 import ./sheet { Sheet }
 import ./thresholds
 import ./traps
-import ./weather
+import ./weather { Climate }
 
 // Predicts bark beetle flights, from a folder that has thresholds.json, stations.csv, stands.csv,
 // weather.csv and normals.csv.
@@ -60,18 +61,18 @@ fn read_forecast(folder: Path) -> Forecast {
   stations = read_csv(folder, "stations.csv", places.read_stations)
   stands =
     read_file(folder, "stands.csv", text => places.read_stands(text, stations, rules.terrain))
-  records = read_file(folder, "weather.csv", text => weather.read(text, stations.names))
+  records = read_csv(folder, "weather.csv", file => readings.read(file, stations.names, rules))
 
   // A season whose weather is complete needs no normals.
-  usual = read_file(
+  usual = read_csv(
     folder,
     "normals.csv",
-    text => normals.read(text, stations.names),
+    file => normals.read(file, stations.names),
   ) catch io.Error { reason: :missing, .. } {
-    Normals.empty()
+    Normals.empty(stations.elevations.size)
   }
 
-  forecast.make(rules, stations.names, stands, records, usual) catch e {
+  forecast.make(rules, stations.names, stands, Climate(rules, records, usual)) catch e {
     fail BadFile { name: "normals.csv", message: e.message }
   }
 }

@@ -1,8 +1,12 @@
 // Each station's usual temperatures by month, from normals.csv.
 import csv
 import time
+import ./cells { Cells }
+import ./keys { Lookup }
+import ./pieces { Source }
 import ./rows { Name, Names, Refusal }
-import ./units { Celsius, Temperatures, along_line }
+import ./thresholds { Season }
+import ./units { Celsius, Degrees, along_line }
 
 // A month's normal is taken to hold on this day of it.
 const middle = 15
@@ -11,42 +15,118 @@ data NormalRow { station: Name, month: time.Month, mean: Celsius, max: Celsius }
 
 NormalRow is csv.Csv
 
-pub type Normals { by_station_and_month: Map<(Size, time.Month), Temperatures> }
+NormalRow is pieces.Row {
+  fn cells(self) -> List<Text> { [@station, "{@month}", "{@mean}", "{@max}"] }
+}
+
+data Normal { mean: Degrees, max: Degrees }
+
+// Each station has twelve entries in a row.
+pub type Normals { months: List<Normal?> }
 
 pub data MissingNormal { month: time.Month }
 
-pub fn Normals.empty() -> Normals { Normals { by_station_and_month: Map() } }
+pub fn Normals.empty(stations: Size) -> Normals {
+  Normals { months: List<Normal?>.filled(12 * stations, none) }
+}
 
-pub fn read(text: Str, stations: Names) -> Normals {
-  var normals = Normals.empty()
-  rows.read<NormalRow>(text, row => {
-    key = (stations.number_of(row.station), row.month)
-    if row.mean > row.max { fail Refusal { reason: "the mean is above the maximum" } }
-    if normals.by_station_and_month.has(key) {
-      fail Refusal { reason: "station {row.station} has month {row.month} twice" }
+pub fn read(source: Source, stations: Names) -> Normals {
+  lookup = Lookup(stations.all)
+  var seen = Set<(Size, time.Month)>()
+  source.read(
+    cells => parse(cells, lookup),
+    parts => join(parts, stations.all.size),
+    (row: NormalRow) => {
+      key = (stations.number_of(row.station), row.month)
+      if row.mean > row.max { fail Refusal { reason: "the mean is above the maximum" } }
+      if seen.has(key) {
+        fail Refusal { reason: "station {row.station} has month {row.month} twice" }
+      }
+
+      seen.add(key)
+    },
+  )
+}
+
+data Entry { position: Size, normal: Normal }
+
+fn parse(cells: Cells, stations: Lookup) -> List<Entry>? {
+  [station, month, mean, highest] = cells.columns else panic("there's a column for each field")
+  var entries = List<Entry>()
+  entries.reserve(cells.rows)
+  for index in 0..cells.rows {
+    row = cells.row(index)
+    normal = Normal {
+      mean: try Degrees.of(try row.cell(mean).tenths()),
+      max: try Degrees.of(try row.cell(highest).tenths()),
     }
 
-    normals.by_station_and_month[key] = Temperatures { mean: row.mean, max: row.max }
-  })
+    if normal.mean > normal.max { return none }
+    january = 12 * try stations.find(row.cell(station))
+    position = january - 1 + try time.Month.of(try row.cell(month).count())
+    entries.push(Entry { position, normal })
+  }
+
+  entries
+}
+
+fn join(parts: [List<Entry>], stations: Size) -> Normals? {
+  var normals = Normals.empty(stations)
+  for part in parts {
+    for entry in part {
+      if replace(edit normals.months[entry.position], entry.normal) is not none { return none }
+    }
+  }
 
   normals
 }
 
-// Returns the usual weather on a date, from a straight line between the middles of two months.
-pub fn Normals.on(self, station: Size, date: time.Date) -> Temperatures {
-  is_late = date.day >= middle
-  month = if is_late { date.month } else if date.month == 1 { 12 } else { date.month - 1 }
-  length = time.days_in_month(date.year, month)
-  passed = date.day - middle + if is_late { 0 } else { length }
+// The days from the middle of one month to that of the next. `start` may be before the season.
+pub data Stretch { month: time.Month, start: Int, length: Int where 28 <= it <= 31 }
 
-  start = @of_month(station, month)
-  end = @of_month(station, month % 12 + 1)
-  Temperatures {
-    mean: along_line(start.mean, end.mean, passed, u16(length)),
-    max: along_line(start.max, end.max, passed, u16(length)),
+// Returns the stretches that cover the season.
+pub fn stretches(season: Season) -> List<Stretch> {
+  var all = List<Stretch>(), day = 0
+  while day < season.size() {
+    date = season.date_of(day)
+    is_late = date.day >= middle
+    month = if is_late { date.month } else if date.month == 1 { 12 } else { date.month - 1 }
+    length = time.days_in_month(date.year, month)
+    start = day - (date.day - middle + if is_late { 0 } else { length })
+    all.push(Stretch { month, start, length })
+    day = start + length
+  }
+
+  all
+}
+
+// The usual weather on each day of a stretch.
+pub data Usual { means: [Degrees; 32], highs: [Degrees; 32] }
+
+// It follows a straight line between the middles of two months.
+pub fn Normals.during(self, station: Size, stretch: Stretch) -> Usual {
+  start = @of_month(station, stretch.month)
+  end = @of_month(station, stretch.month % 12 + 1)
+
+  // With a constant length, the divisions become multiplications.
+  match stretch.length {
+    28 => between(start, end, 28)
+    29 => between(start, end, 29)
+    30 => between(start, end, 30)
+    else => between(start, end, 31)
   }
 }
 
-fn Normals.of_month(self, station: Size, month: time.Month) -> Temperatures {
-  @by_station_and_month.get((station, month)) else fail MissingNormal { month }
+inline fn between(start: Normal, end: Normal, length: Size) -> Usual {
+  var means = [end.mean; 32], highs = [end.max; 32]
+  for passed in 0..length {
+    means[passed] = along_line(start.mean, end.mean, passed, length)
+    highs[passed] = along_line(start.max, end.max, passed, length)
+  }
+
+  Usual { means, highs }
+}
+
+fn Normals.of_month(self, station: Size, month: time.Month) -> Normal {
+  @months[12 * station + month - 1] else fail MissingNormal { month }
 }

@@ -1,9 +1,19 @@
-import ./samples { date }
+import ./samples { date, source }
+import ./units { Temperatures, Tenths }
 
 fn normals_of(lines: Str) -> Normals {
   var stations = Names("station")
   stations.add("valley")
-  read("station,month,mean,max\n{lines}", stations)
+  read(source("station,month,mean,max\n{lines}"), stations)
+}
+
+fn Normals.on(self, station: Size, day: time.Date) -> Temperatures {
+  stretch = stretches(Season { first_day: day, last_day: day })[0]
+  usual = @during(station, stretch)
+  Temperatures {
+    mean: Tenths.units(usual.means[-stretch.start]),
+    max: Tenths.units(usual.highs[-stretch.start]),
+  }
 }
 
 fn refusal(lines: Str) -> Text {
@@ -21,8 +31,8 @@ test "a day's normal lies between the middles of two months" {
 }
 
 test "a line is rounded to the nearest tenth, and a half rounds up" {
-  expect along_line(0, 0.1, 1, 3) == 0 and along_line(0, 0.1, 2, 3) == 0.1
-  expect along_line(0, 0.1, 1, 2) == 0.1 and along_line(0, -0.1, 1, 2) == 0
+  expect along_line(0, 1, 1, 3) == 0 and along_line(0, 1, 2, 3) == 1
+  expect along_line(0, 1, 1, 2) == 1 and along_line(0, -1, 1, 2) == 0
 }
 
 test "a wrong row is refused" {

@@ -6,6 +6,14 @@ pub type Tenths = Decimal(1)
 // The range is that of the weather on Earth. It refuses codes for "no reading", such as -999.
 pub type Celsius = Tenths where -90 <= it <= 60
 
+// The same in tenths of a degree, as a vector's lane holds it.
+pub type Degrees = i16 where -900 <= it <= 600
+
+// Degrees, or `missing`, which vectors handle better than an optional.
+pub type Given = i16 where missing <= it <= 600
+
+pub const missing = -901
+
 pub const max_season_days = 366
 
 // A day of the season, whose first day is 0.
@@ -27,10 +35,11 @@ pub data Site {
 
 // Returns the temperature `passed` days along a straight line that takes `length` days, to the
 // nearest tenth. A half rounds up.
-pub fn along_line(start: Celsius, end: Celsius, passed: Size, length: u16) -> Celsius {
-  require passed < length
-  claim min(start, end) <= result <= max(start, end)
+pub inline fn along_line(start: Degrees, end: Degrees, passed: Size, length: Size) -> Degrees {
+  require passed < length <= max_season_days + 1
+  tested claim min(start, end) <= result <= max(start, end)
 
-  rise = (end - start).units
-  start + Tenths.units((2 * rise * passed + length).floor_div(2 * Int(length)))
+  // Counting from the lowest temperature makes the division round down.
+  twice = 2 * ((i32(start) + 900) * i32(length) + (i32(end) - start) * i32(passed))
+  i16(u32(twice + i32(length)) / u32(2 * length)) - 900
 }

@@ -1,48 +1,9 @@
-// Reads weather.csv, and fills in the days that it lacks.
-import csv
+// Fills in the days that a station's readings lack.
 import time
-import ./normals { Normals }
-import ./rows { Name, Names, Refusal }
+import ./normals { Normals, Stretch }
+import ./readings { Record }
 import ./thresholds { Days, Thresholds }
-import ./units { Celsius, Temperatures, along_line }
-
-data WeatherRow {
-  station: Name,
-  date: time.Date,
-  mean: Celsius?,
-  max: Celsius?,
-  estimated: Bool?,  // For a forecast, or a day that the team has filled in itself.
-}
-
-WeatherRow is csv.Csv
-
-data Reading { mean: Celsius? = none, max: Celsius? = none, is_estimate: Bool = false }
-
-// One station's readings. Those outside the season only serve as the ends of a gap.
-pub type Record { by_day_number: Map<Int, Reading> }
-
-// Returns a record for each station.
-pub fn read(text: Str, stations: Names) -> List<Record> {
-  var records = List.filled(stations.all.size, Record { by_day_number: Map() })
-  rows.read<WeatherRow>(text, optional_columns: ["estimated"], handle: row => {
-    edit readings = records[stations.number_of(row.station)].by_day_number
-    if row.mean is some(mean) and row.max is some(highest) and mean > highest {
-      fail Refusal { reason: "the mean is above the maximum" }
-    }
-
-    if readings.has(row.date.day_number()) {
-      fail Refusal { reason: "station {row.station} has {row.date} twice" }
-    }
-
-    readings[row.date.day_number()] = Reading {
-      mean: row.mean,
-      max: row.max,
-      is_estimate: row.estimated == true,
-    }
-  })
-
-  records
-}
+import ./units { Degrees, Given, along_line, missing }
 
 // How many of a season's days at a station, from its first, were measured in full.
 pub data Coverage { measured_days: Size }
@@ -51,65 +12,108 @@ pub data Coverage { measured_days: Size }
 // adds up, so one filled-in day affects all the days after it.
 pub fn Coverage.is_filled_by(self, day: Int) -> Bool { day >= @measured_days }
 
-pub data Filled { days: List<Temperatures>, coverage: Coverage }
+// Each day's mean and maximum, of which none is missing.
+pub data Filled { means: List<Given>, highs: List<Given>, coverage: Coverage }
 
 // The failure for a day that only the normals could fill, if they had this month.
 pub data Unfillable { date: time.Date, month: time.Month }
 
-// Returns the station's weather for every day of the season.
-pub fn Record.fill(self, rules: Thresholds, usual: Normals, station: Size) -> Filled {
-  dates = rules.season.first_day.through(rules.season.last_day)
-  days = dates.map(date => {
-    day = date.day_number()
-    mean = @given_or_bridged(day, rules.longest_gap_days, reading => reading.mean)
-    highest = @given_or_bridged(day, rules.longest_gap_days, reading => reading.max)
-    guess = Temperatures {
-      mean: mean else usual.on(station, date).mean,
-      max: highest else usual.on(station, date).max,
-    } catch e {
-      fail Unfillable { date, month: e.month }
-    }
-
-    @on(day).completed(guess)
-  })
-
-  first_filled = dates.find_where(date => not @on(date.day_number()).is_measured())
-  Filled { days, coverage: Coverage { measured_days: first_filled else dates.size } }
+// All that's known of the weather at every station.
+pub type Climate {
+  rules: Thresholds,
+  stretches: List<Stretch>,
+  records: List<Record>,
+  usual: Normals,
 }
 
-fn Record.on(self, day: Int) -> Reading { @by_day_number.get(day) else Reading {} }
+pub fn Climate.new(rules: Thresholds, take records: List<Record>, take usual: Normals) -> Climate {
+  Climate { rules, stretches: normals.stretches(rules.season), records, usual }
+}
 
-// Returns the day's own value, or else one from a straight line across its gap, if that's short.
-fn Record.given_or_bridged(
-  self,
-  day: time.DayNumber,
-  longest_gap: Days,
-  value: fn(Reading) -> Celsius?,
-) -> Celsius? {
-  if value(@on(day)) is some(given) { return given }
-  for back in 1..=longest_gap {
-    start = value(@on(day - back)) else continue
-    for ahead in 1..=longest_gap + 1 - back {
-      end = value(@on(day + ahead)) else continue
-      return along_line(start, end, back, u16(back + ahead))
+// Returns the station's weather for every day of the season.
+pub simd fn Climate.fill(self, station: Size) -> Filled {
+  record = @records[station]
+  (size, gap) = (@rules.season.size(), @rules.longest_gap_days)
+  (given_means, given_highs) =
+    (padded(record.means, size + 2 * gap), padded(record.highs, size + 2 * gap))
+  var means = bridged(given_means, gap), highs = bridged(given_highs, gap)
+  for stretch in @stretches {
+    (from, to) = (max(stretch.start, 0), min(stretch.start + stretch.length, size))
+    known = min(first_missing(means[from..to]), first_missing(highs[from..to]))
+    if from + known == to { continue }
+
+    usual = @usual.during(station, stretch) catch e {
+      fail Unfillable { date: @rules.season.date_of(from + known), month: e.month }
     }
 
-    break
+    fill_missing(edit means[from..to], usual.means[from - stretch.start..])
+    fill_missing(edit highs[from..to], usual.highs[from - stretch.start..])
   }
 
-  none
+  complete(edit means, edit highs, given_means[gap..], given_highs[gap..])
+  Filled { means, highs, coverage: Coverage { measured_days: record.measured_days } }
 }
 
-fn Reading.is_measured(self) -> Bool { @mean is not none and @max is not none and not @is_estimate }
+inline fn padded(given: [Given], size: Size) -> List<Given> {
+  var values = List<Given>.filled(size, missing)
+  values[..given.size].copy_from(given)
+  values
+}
 
-// Takes what the reading lacks from the guess, moving a guess that would put the mean above the
-// maximum.
-fn Reading.completed(self, guess: Temperatures) -> Temperatures {
+inline fn first_missing(values: [Given]) -> Size {
+  values.find_where(value => value == missing) else values.size
+}
+
+// Returns the season's values, with a straight line across each short gap. `given` reaches as far
+// beyond each end of the season as such a gap can.
+inline fn bridged(given: [Given], longest_gap: Days) -> List<Given> {
+  var values = copy given[longest_gap..given.size - longest_gap], end: Size = 0
+  loop {
+    start = end + first_missing(given[end..])
+    end = start + (given[start..].find_where(value => value != missing) else return values)
+    if start == 0 or end - start > longest_gap { continue }
+    for at in max(start, longest_gap)..min(end, given.size - longest_gap) {
+      values[at - longest_gap] =
+        along_line(given[start - 1], given[end], at - start + 1, end - start + 1)
+    }
+  }
+}
+
+inline fn fill_missing(edit values: [Given], usual: [Degrees]) {
+  require values.size <= usual.size
+
+  for day in 0..values.size {
+    values[day] = if values[day] == missing { usual[day] } else { values[day] }
+  }
+}
+
+inline fn complete(
+  edit means: [Given],
+  edit highs: [Given],
+  given_means: [Given],
+  given_highs: [Given],
+) {
+  require means.size == highs.size, means.size <= given_means.size, means.size <= given_highs.size
+
+  for day in 0..means.size {
+    (means[day], highs[day]) = completed(given_means[day], given_highs[day], means[day], highs[day])
+  }
+}
+
+// Returns a day's mean and maximum. It takes what wasn't given from the guess, moving a guess that
+// would put the mean above the maximum.
+inline fn completed(
+  mean: Given,
+  high: Given,
+  guessed_mean: Given,
+  guessed_high: Given,
+) -> (Given, Given) {
   // A temperature that was given is never replaced.
-  claim if @mean is some(given) { result.mean == given }
-  claim if @max is some(given) { result.max == given }
-  claim if @mean is none or @max is none { result.mean <= result.max }
+  tested claim if mean != missing { result.0 == mean }
+  tested claim if high != missing { result.1 == high }
+  tested claim if mean == missing or high == missing { result.0 <= result.1 }
 
-  mean = @mean else min(guess.mean, @max else guess.max)
-  Temperatures { mean, max: @max else max(guess.max, mean) }
+  limit = if high == missing { guessed_high } else { high }
+  low = if mean == missing { min(guessed_mean, limit) } else { mean }
+  (low, if high == missing { max(guessed_high, low) } else { high })
 }

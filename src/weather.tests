@@ -1,4 +1,6 @@
-import ./samples { date, round_thresholds }
+import ./rows { Names }
+import ./samples { date, round_thresholds, source }
+import ./units { Temperatures, Tenths }
 
 const header = "station,date,mean,max\n"
 const flat_normals = "station,month,mean,max\nv,5,11,15\nv,6,11,15\nv,7,11,15\n"
@@ -12,32 +14,43 @@ fn one_station() -> Names {
 // The season is June, and a gap of up to 2 days is bridged.
 fn june(text: Str, normals_text: Str = flat_normals) -> Filled {
   stations = one_station()
-  read(text, stations)[0].fill(round_thresholds(), normals.read(normals_text, stations), 0)
+  records = readings.read(source(text), stations, round_thresholds())
+  Climate(round_thresholds(), records, normals.read(source(normals_text), stations)).fill(0)
+}
+
+fn Filled.days(self) -> List<Temperatures> {
+  List.filled_by(@means.size, day => {
+    Temperatures { mean: Tenths.units(@means[day]), max: Tenths.units(@highs[day]) }
+  })
 }
 
 fn refusal(lines: Str) -> Text {
   stations = one_station() catch _ { panic("its name is new") }
-  _ = read("{header}{lines}", stations) catch e { return e.message }
+  _ = readings.read(source("{header}{lines}"), stations, round_thresholds()) catch e {
+    return "{e}"
+  }
+
   "accepted"
 }
 
 test "a short gap is bridged, and a long one and the future come from the normals" {
   filled = june("{header}v,2026-06-08,5,9\nv,2026-06-01,20,26\nv,2026-06-04,23,29\n")
-  expect filled.days[..9].map(day => day.mean) == [20, 21, 22, 23, 11, 11, 11, 5, 11]
-  expect filled.days[..9].map(day => day.max) == [26, 27, 28, 29, 15, 15, 15, 9, 15]
-  expect filled.days.size == 30
+  expect filled.days()[..9].map(day => day.mean) == [20, 21, 22, 23, 11, 11, 11, 5, 11]
+  expect filled.days()[..9].map(day => day.max) == [26, 27, 28, 29, 15, 15, 15, 9, 15]
+  expect filled.days().size == 30
   expect not filled.coverage.is_filled_by(0) and filled.coverage.is_filled_by(1)
 }
 
 test "a reading outside the season can be the end of a gap" {
   filled = june("{header}v,2026-05-31,20,26\nv,2026-06-02,22,28\n")
-  expect filled.days[0] == Temperatures { mean: 21, max: 27 }
+  expect filled.days()[0] == Temperatures { mean: 21, max: 27 }
   expect filled.coverage.measured_days == 0
 }
 
 test "half a reading is kept, and the other half is made to fit it" {
   filled = june("{header}v,2026-06-01,,9\nv,2026-06-02,20,\n")
-  expect filled.days[..2] == [Temperatures { mean: 9, max: 9 }, Temperatures { mean: 20, max: 20 }]
+  expect filled.days()[..2]
+    == [Temperatures { mean: 9, max: 9 }, Temperatures { mean: 20, max: 20 }]
   expect filled.coverage.measured_days == 0
 }
 
@@ -49,7 +62,7 @@ test "an estimate is used, but counts as filled in" {
     v,2026-06-03,21,27,true
     """)
 
-  expect filled.days[2] == Temperatures { mean: 21, max: 27 }
+  expect filled.days()[2] == Temperatures { mean: 21, max: 27 }
   expect filled.coverage.measured_days == 2
 }
 
@@ -65,6 +78,7 @@ test "the normals are only needed where a day can't be bridged" {
 
 test "a wrong row is refused" {
   expect refusal("v,2026-06-01,1,2\nv,2026-06-01,,") == "line 3: station v has 2026-06-01 twice"
+  expect refusal("v,1999-06-01,1,2\nv,1999-06-01,,") == "line 3: station v has 1999-06-01 twice"
   expect refusal("v,2026-06-01,2.1,2") == "line 2: the mean is above the maximum"
   expect refusal("w,2026-06-01,1,2") == "line 2: there's no station named w"
   expect refusal("v,2026-06-01,-999,2").contains("line 2")

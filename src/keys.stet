@@ -1,0 +1,72 @@
+// Hashes and compares names sixteen bytes at a time, and finds one among a few thousand.
+import ./cells { Cell, padding }
+
+pub const key_size = 16
+
+// A name's first bytes. Any after its end are 0xff, which UTF-8 never has, so a name that's shorter
+// than a key shares its key with no other.
+pub data Key { low: u64, high: u64 }
+
+const fillers: List<u8> = List.filled(key_size, u8(0)) + List.filled(key_size, u8(0xff))
+
+pub inline fn key_of(name: Cell) -> Key {
+  bytes = name.bytes[name.start..name.start + key_size]
+  unused = key_size - min(name.size, key_size)
+  Key {
+    low: bytes.load_le64(0) | fillers.load_le64(unused),
+    high: bytes.load_le64(8) | fillers.load_le64(unused + 8),
+  }
+}
+
+pub inline fn hash_of(name: Cell) -> u64 {
+  var hash = mix(0, key_of(name)), done = key_size
+  while done < name.size {
+    hash = mix(hash, key_of(Cell { ..name, start: name.start + done, size: name.size - done }))
+    done += key_size
+  }
+
+  hash *% 0x9e37_79b9_7f4a_7c15
+}
+
+inline fn mix(hash: u64, key: Key) -> u64 {
+  (a, b) = (key.low ^ hash ^ 0xa076_1d64_78bd_642f, key.high ^ 0xe703_7ed1_a0b4_28db)
+  (a *% b) ^ a.mul_high(b)
+}
+
+// A hash table of names. A slot has a name's number plus one, or 0 if it's free.
+pub type Lookup { slots: List<u32>, keys: List<Key>, names: [Text] }
+
+// The names have to differ.
+pub fn Lookup.new(names: [Text]) -> Lookup {
+  // While it fits the cache, the table is kept so empty that the first slot is nearly always right.
+  size = max(2 * names.size, min(16 * names.size + 1024, 1 << 16))
+  var slots = List.filled(size, u32(0)), keys = List<Key>(), padded = List<u8>()
+  for name in names {
+    padded.clear()
+    padded.extend(name)
+    padded.grow_by(padding, 0)
+    cell = Cell { bytes: padded, start: 0, size: name.size }
+    keys.push(key_of(cell))
+
+    var at = Int(hash_of(cell).mul_high(u64(size)))
+    while slots[at] != 0 { at = (at + 1) % size }
+    slots[at] = u32(keys.size)
+  }
+
+  Lookup { slots, keys, names }
+}
+
+pub inline fn Lookup.find(self, name: Cell) -> Size? {
+  key = key_of(name)
+  var at = Int(hash_of(name).mul_high(u64(@slots.size)))
+  while @slots[at] != 0 {
+    number = Int(@slots[at]) - 1
+    if @keys[number] == key and (name.size < key_size or @names[number].bytes == name.text()) {
+      return number
+    }
+
+    at = if at + 1 < @slots.size { at + 1 } else { 0 }
+  }
+
+  none
+}

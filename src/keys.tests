@@ -1,0 +1,25 @@
+import random
+import ./folders { random_names }
+
+fn find(table: Lookup, name: Str) -> Size? {
+  table.find(Cell { bytes: name + "x".repeat(padding), start: 0, size: name.size })
+}
+
+test "a name is found only if all of it matches" (seed: u64) {
+  var rng = random.new(seed)
+  names = random_names(edit rng, 200)
+  table = Lookup(names)
+  for name in names {
+    for near in [name, "{name}\u{0}", "{name}x", name.first_bytes(15), name.first_bytes(16)] {
+      expect find(table, near) == names.find(near)
+    }
+  }
+}
+
+test "names that share a key and a slot are told apart" {
+  names = List.filled_by(2000, number => "sixteen-letters-{number}")
+  table = Lookup(names[..1000])
+  for number, name in names {
+    expect find(table, name) == if number < 1000 { some(number) } else { none }
+  }
+}

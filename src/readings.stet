@@ -1,0 +1,163 @@
+// Reads weather.csv, and sorts its readings by station and day.
+import csv
+import parallel
+import time
+import ./cells { Cell, Cells, DateReader }
+import ./grouping
+import ./keys { Lookup }
+import ./pieces { Source }
+import ./rows { Name, Names, Refusal }
+import ./thresholds { Thresholds }
+import ./units { Celsius, Degrees, Given, missing }
+
+data WeatherRow {
+  station: Name,
+  date: time.Date,
+  mean: Celsius?,
+  max: Celsius?,
+  estimated: Bool?,  // For a forecast, or a day that the team has filled in itself.
+}
+
+WeatherRow is csv.Csv
+
+WeatherRow is pieces.Row {
+  fn cells(self) -> List<Text> {
+    given = [@mean, @max].map(value => value.map(known => "{known}") else "")
+    [@station, "{@date}", given[0], given[1], "{@estimated == true}"]
+  }
+}
+
+// From its lowest bit, this has the mean and the maximum, in 11 bits each, and two flags. The
+// temperatures are counted from `missing`, so a day with no row is 0.
+type Reading = u32
+
+const is_measured = 1 << 22
+const has_row = 1 << 23
+
+inline fn encode(cell: Cell) -> Int? {
+  if cell.size == 0 { 0 } else { Int(try Degrees.of(try cell.tenths())) - missing }
+}
+
+// One station's readings by day, up to its last. They start `longest_gap_days` before the season,
+// since those outside it serve as the ends of a gap.
+pub type Record {
+  pub readonly means: List<Given>,
+  pub readonly highs: List<Given>,
+  pub readonly measured_days: Size,
+}
+
+simd fn Record.of(readings: [Reading], rules: Thresholds) -> Record {
+  season = readings[rules.longest_gap_days..][..rules.season.size()]
+  kept = readings[..1 + (readings.find_last_where(reading => reading != 0) else -1)]
+  Record {
+    means: kept.map(reading => Given(i16(reading & 0x7ff) + missing)),
+    highs: kept.map(reading => Given(i16((reading >> 11) & 0x7ff) + missing)),
+    measured_days: season.find_where(reading => (reading & is_measured) == 0) else season.size,
+  }
+}
+
+// Returns a record for each station.
+pub fn read(source: Source, stations: Names, rules: Thresholds) -> List<Record> {
+  lookup = Lookup(stations.all)
+  regions = Regions(stations.all.size)
+  var seen = Set<(Size, Int)>()
+  source.read(
+    cells => parse(cells, lookup, regions),
+    parts => join(parts, regions, rules),
+    (row: WeatherRow) => {
+      key = (stations.number_of(row.station), Int(row.date.day_number()))
+      if row.mean is some(mean) and row.max is some(highest) and mean > highest {
+        fail Refusal { reason: "the mean is above the maximum" }
+      }
+
+      if seen.has(key) {
+        fail Refusal { reason: "station {row.station} has {row.date} twice" }
+      }
+
+      seen.add(key)
+    },
+    optional_columns: ["estimated"],
+  )
+}
+
+// A region is `1 << shift` stations in a row, whose records one core puts together in its cache.
+data Regions { stations: Size, shift: Int where 0 <= it <= 18 }
+
+fn Regions.new(stations: Size) -> Regions {
+  Regions { stations, shift: min(u64(stations / 64).bit_width(), 18) }
+}
+
+fn Regions.count(self) -> Size { @stations.ceil_div(1 << @shift) }
+
+const first_day_number = -719_528
+
+// A piece's rows, in order of region. From its lowest bit, each has its Reading in 24 bits, its day
+// in 22, and its station's place in the region.
+data Part { rows: List<u64>, starts: List<u32> }
+
+simd fn parse(cells: Cells, stations: Lookup, regions: Regions) -> Part? {
+  [name, date, mean, highest, ..] = cells.columns else panic("there's a column for each field")
+  estimated = cells.columns.get(4)
+  var packed = List.filled(cells.rows, u64(0)), groups = List.filled(cells.rows, u16(0))
+  var dates = DateReader()
+  for index in 0..cells.rows {
+    row = cells.row(index)
+    station = try stations.find(row.cell(name))
+    day = (try dates.day_number(row.cell(date))) - first_day_number
+    low = try encode(row.cell(mean))
+    high = try encode(row.cell(highest))
+    if low > high and high != 0 { return none }
+
+    is_estimate = estimated is some(column) and try row.cell(column).flag()
+    is_lacking = is_estimate | (low == 0) | (high == 0)
+    bits = low | (high << 11) | has_row | if is_lacking { 0 } else { is_measured }
+    place = station & ((1 << regions.shift) - 1)
+    packed[index] = u64(bits) | (u64(day) << 24) | (u64(place) << 46)
+    groups[index] = u16(station >> regions.shift)
+  }
+
+  var sorted = List.filled(cells.rows, u64(0))
+  starts = grouping.arrange(groups, regions.count(), (from, to) => { sorted[to] = packed[from] })
+  Part { rows: sorted, starts }
+}
+
+data Repeated {}
+
+fn join(parts: [Part], regions: Regions, rules: Thresholds) -> List<Record>? {
+  by_region = parallel.filled_by(regions.count(), region => {
+    stations = min(1 << regions.shift, regions.stations - (region << regions.shift))
+    join_region(parts, region, stations, rules)
+  }) catch Repeated(_) {
+    return none
+  }
+
+  var records = List<Record>()
+  for region in take by_region { records.append(region) }
+  records
+}
+
+fn join_region(parts: [Part], region: Size, stations: Size, rules: Thresholds) -> List<Record> {
+  reach = rules.longest_gap_days
+  start = rules.season.first_day.day_number() - reach - first_day_number
+  days = rules.season.size() + 2 * reach
+  var grid = List.filled(stations * days, Reading(0)), far_off = List<u64>()
+  for part in parts {
+    for row in part.rows[part.starts[region]..part.starts[region + 1]] {
+      day = Int((row >> 24) & 0x3f_ffff) - start
+      if 0 <= day < days {
+        reading = u32(row & 0xff_ffff)
+        if replace(edit grid[Int(row >> 46) * days + day], reading) != 0 { fail Repeated {} }
+      } else {
+        far_off.push(row >> 24)
+      }
+    }
+  }
+
+  // Readings that are too far from the season to matter still can't be repeated.
+  far_off.sort_by_int(key => Int(key))
+  for at in 1..far_off.size {
+    if far_off[at - 1] == far_off[at] { fail Repeated {} }
+  }
+
+  grid.chunks(days).map(readings => Record.of(readings, rules))
+}
