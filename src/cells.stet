@@ -4,7 +4,7 @@
 import masks
 import time
 
-// This many bytes can be read from the start of any cell, so it can be loaded without a loop.
+// This many bytes can be read after any cell, so it can be loaded without a loop.
 pub const padding = 64
 
 const block = 64
@@ -122,6 +122,12 @@ simd fn find_starts(text: [u8], edit starts: [Size]) {
 }
 
 pub inline fn Cell.text(self) -> [u8] { @bytes[@start..@start + @size] }
+
+// Copies whole vectors, so it may change up to `padding` bytes after the copy.
+pub inline fn Cell.copy_to(self, edit to: [u8], at: Size) {
+  to[at..at + 32].copy_from(@bytes[@start..@start + 32])
+  if @size > 32 { to[at..at + @size].copy_from(@text()) }
+}
 
 // Reads digits with no sign.
 pub inline fn Cell.count(self) -> Int? {

@@ -121,15 +121,18 @@ fn random_rules(edit rng: Rng) -> Thresholds {
 
 pub fn random_names(edit rng: Rng, count: Size) -> List<Text> {
   parts = name_parts[..pick(edit rng, [3, 4, 9, name_parts.size])]
-  List.filled_by(count, number => {
-    var name = "{number}x"
+  var names = Set<Text>()
+  while names.size < count {
+    var name = "{names.size}x"
     for _ in 0..rng.below(4) {
       part = pick(edit rng, parts).repeat(if rng.chance(0.03) { rng.below(300) } else { 1 })
       name = if rng.chance(0.5) { part + name } else { name + part }
     }
 
-    copy name.trim_chars(ascii_set(" \t"))
-  })
+    names.add(name.trim_chars(ascii_set(" \t")))
+  }
+
+  names.keys()
 }
 
 fn temperatures(edit rng: Rng) -> List<Text> {

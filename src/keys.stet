@@ -1,21 +1,25 @@
 // Hashes and compares names sixteen bytes at a time, and finds one among a few thousand.
 import ./cells { Cell, padding }
 
-pub const key_size = 16
+const key_size = 16
 
 // A name's first bytes. Any after its end are 0xff, which UTF-8 never has, so a name that's shorter
 // than a key shares its key with no other.
-pub data Key { low: u64, high: u64 }
+data Key { low: u64, high: u64 }
 
 const fillers: List<u8> = List.filled(key_size, u8(0)) + List.filled(key_size, u8(0xff))
 
-pub inline fn key_of(name: Cell) -> Key {
+inline fn key_of(name: Cell) -> Key {
   bytes = name.bytes[name.start..name.start + key_size]
   unused = key_size - min(name.size, key_size)
   Key {
     low: bytes.load_le64(0) | fillers.load_le64(unused),
     high: bytes.load_le64(8) | fillers.load_le64(unused + 8),
   }
+}
+
+pub inline fn are_equal(a: Cell, b: Cell) -> Bool {
+  key_of(a) == key_of(b) and (a.size < key_size or a.text() == b.text())
 }
 
 pub inline fn hash_of(name: Cell) -> u64 {
