@@ -56,11 +56,14 @@ fn read_csv<T: Owned>(
   }
 }
 
-fn read_forecast(folder: Path) -> Forecast {
+fn read_forecast(folder: Path, needs_index: Bool = false) -> Forecast {
   rules = read_file(folder, "thresholds.json", thresholds.read)
   stations = read_csv(folder, "stations.csv", places.read_stations)
-  stands =
-    read_file(folder, "stands.csv", text => places.read_stands(text, stations, rules.terrain))
+  stands = read_csv(
+    folder,
+    "stands.csv",
+    file => places.read_stands(file, stations, rules.terrain, needs_index),
+  )
   records = read_csv(folder, "weather.csv", file => readings.read(file, stations.names, rules))
 
   // A season whose weather is complete needs no normals.
@@ -81,9 +84,13 @@ fn run(command: Command) -> Sheet {
   match command {
     :flights(folder) => reports.flights(read_forecast(folder.path()))
     :traps(folder) => {
-      predicted = read_forecast(folder.path())
-      catches = read_file(folder.path(), "traps.csv", text => traps.read(text, predicted.stands))
-      reports.catches(predicted, catches)
+      predicted = read_forecast(folder.path(), needs_index: true)
+      catches = read_csv(
+        folder.path(),
+        "traps.csv",
+        file => traps.read(file, predicted.stands, predicted.index, predicted.rules.season),
+      )
+      reports.catches(predicted, catches.flatten())
     }
     :inspect(folder, options) => {
       predicted = read_forecast(folder.path())

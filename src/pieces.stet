@@ -10,7 +10,8 @@ import csv/split
 import ./cells { Cells, padding }
 import ./rows { BadInput, Refusal }
 
-pub type PieceSize = Size where it > 0
+// A piece this small has fewer than 65,536 stands.
+pub type PieceSize = Size where 0 < it <= usual_size
 
 pub const usual_size = 256 * 1024
 

@@ -1,10 +1,23 @@
 import ./samples { round_thresholds, source }
+import ./units { Site }
 
 const header = "stand,station,elevation,exposure\n"
 
-fn stands_of(text: Str) -> Stands {
+data Unpacked { names: List<Text>, sites: List<Site> }
+
+fn stands_of(text: Str) -> Unpacked {
   stations = read_stations(source("station,elevation\nvalley,500\nridge,1200\n"))
-  read_stands(text, stations, round_thresholds().terrain)
+  stands = read_stands(source(text), stations, round_thresholds().terrain, false)
+  coding = Coding(round_thresholds().terrain)
+  var unpacked = Unpacked { names: [], sites: [] }
+  for piece, names in stands.roster.pieces {
+    for row in 0..names.count {
+      unpacked.names.push(names.get(row).text().utf8_lossy())
+      unpacked.sites.push(coding.site(stands.sites[piece].get(row)))
+    }
+  }
+
+  unpacked
 }
 
 fn refusal(text: Str) -> Text {
@@ -14,7 +27,7 @@ fn refusal(text: Str) -> Text {
 
 test "a stand is cooler above its station, and warmer below it" {
   stands = stands_of("{header}a,valley,700,north\nb, ridge ,1000,south\n")
-  expect stands.names.all == ["a", "b"]
+  expect stands.names == ["a", "b"]
   expect stands.sites
     == [Site { station: 0, air: -1.3, sun: 0 }, Site { station: 1, air: 1.3, sun: 3 }]
 }
@@ -27,7 +40,7 @@ test "the shift is rounded to the nearest tenth" {
 
 test "columns may come in any order, among others" {
   stands = stands_of("owner,exposure,elevation,station,stand\r\nx,south,500,valley,\"a,1\"\r\n")
-  expect stands.names.all == ["a,1"] and stands.sites == [Site { station: 0, air: 0, sun: 3 }]
+  expect stands.names == ["a,1"] and stands.sites == [Site { station: 0, air: 0, sun: 3 }]
 }
 
 test "a wrong row is refused, with its line" {

@@ -5,10 +5,14 @@ import ./inspection
 import ./sheet { Sheet, cell }
 import ./traps { Catch }
 
+fn name_of(forecast: Forecast, stand: Size) -> Text {
+  forecast.stands.name(forecast.stands.place_of(u32(stand))).text().utf8_lossy()
+}
+
 pub fn flights(forecast: Forecast) -> Sheet {
   var report = Sheet { columns: [:words("stand"), :number("flight"), :prediction("date")] }
   for index, outlook in forecast.outlooks {
-    name = forecast.stands.all[index]
+    name = name_of(forecast, index)
     days = outlook.calendar.flights()
     for earlier, day in days {
       date = cell("{forecast.rules.season.date_of(day)}", outlook.coverage.is_filled_by(day))
@@ -41,7 +45,7 @@ pub fn inspections(forecast: Forecast, date: time.Date) -> Sheet {
     outlook = forecast.outlooks[visit.stand]
     (brood, stage) = outlook.calendar.brood_on(today)
     report.rows.push([
-      cell(forecast.stands.all[visit.stand]),
+      cell(name_of(forecast, visit.stand)),
       cell("{brood}"),
       cell(stage.label, outlook.coverage.is_filled_by(today - 1)),
       cell(
@@ -73,9 +77,9 @@ pub fn catches(forecast: Forecast, all: [Catch]) -> Sheet {
     outlook = forecast.outlooks[trapped.stand]
     found = traps.compare(trapped, outlook.calendar, forecast.rules)
     report.rows.push([
-      cell(forecast.stands.all[trapped.stand]),
-      cell("{trapped.first_day}"),
-      cell("{trapped.last_day}"),
+      cell(name_of(forecast, trapped.stand)),
+      cell("{forecast.rules.season.date_of(trapped.first_day)}"),
+      cell("{forecast.rules.season.date_of(trapped.last_day)}"),
       cell("{trapped.beetles}"),
       cell(found.flight.map(flight => "{flight.number}") else ""),
       cell(

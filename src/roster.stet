@@ -36,7 +36,9 @@ pub fn Roster.new(take pieces: List<NameList>) -> Roster {
 
 pub inline fn Roster.name(self, place: Place) -> Cell { @pieces[place.piece].get(place.row) }
 
-inline fn Roster.place_of(self, stand: u32) -> Place {
+pub inline fn Roster.number_of(self, place: Place) -> u32 { u32(@firsts[place.piece] + place.row) }
+
+pub inline fn Roster.place_of(self, stand: u32) -> Place {
   var piece = @hints[stand / stands_per_hint]
   while @firsts[piece + 1] <= stand { piece += 1 }
   Place { piece, row: u16(stand - @firsts[piece]) }

@@ -2,27 +2,58 @@
 import csv
 import time
 import ./calendar { Calendar }
-import ./rows { Name, Names, Refusal }
-import ./thresholds { Thresholds }
+import ./cells { Cell, Cells, DateReader, padding }
+import ./pieces { Source }
+import ./roster { Index, Roster }
+import ./rows { Name, Refusal }
+import ./thresholds { Season, Thresholds }
 
 // The beetles that one trap caught, from the first day to the last, counting both.
 data CatchRow { stand: Name, first_day: time.Date, last_day: time.Date, beetles: u32 }
 
 CatchRow is csv.Csv
 
-pub data Catch { stand: Size, first_day: time.Date, last_day: time.Date, beetles: u32 }
+CatchRow is pieces.Row {
+  fn cells(self) -> List<Text> { [@stand, "{@first_day}", "{@last_day}", "{@beetles}"] }
+}
 
-pub fn read(text: Str, stands: Names) -> List<Catch> {
-  var catches = List<Catch>()
-  rows.read<CatchRow>(text, row => {
-    if row.first_day > row.last_day { fail Refusal { reason: "first_day is after last_day" } }
-    catches.push(Catch {
-      stand: stands.number_of(row.stand),
-      first_day: row.first_day,
-      last_day: row.last_day,
-      beetles: row.beetles,
-    })
-  })
+// Its days are counted from the season's first.
+pub data Catch { stand: u32, first_day: i32, last_day: i32, beetles: u32 }
+
+// Returns the catches in each piece of the file.
+pub fn read(source: Source, stands: Roster, index: Index, season: Season) -> List<List<Catch>> {
+  source.read(
+    cells => parse(cells, stands, index, season),
+    parts => some(parts),
+    (row: CatchRow) => {
+      if row.first_day > row.last_day { fail Refusal { reason: "first_day is after last_day" } }
+      padded = row.stand + " ".repeat(padding)
+      if index.find_all(stands, 1, _ => Cell { bytes: padded, start: 0, size: row.stand.size })
+          is none {
+        fail Refusal { reason: "there's no stand named {row.stand}" }
+      }
+    },
+  )
+}
+
+simd fn parse(cells: Cells, stands: Roster, index: Index, season: Season) -> List<Catch>? {
+  [name, first, last, beetles] = cells.columns else panic("there's a column for each field")
+  places = try index.find_all(stands, cells.rows, at => cells.row(at).cell(name))
+  start = season.first_day.day_number()
+  var catches = List<Catch>(), dates = DateReader()
+  catches.reserve_exact(places.size)
+  for at, place in places {
+    row = cells.row(at)
+    trapped = Catch {
+      stand: stands.number_of(place),
+      first_day: i32((try dates.day_number(row.cell(first))) - start),
+      last_day: i32((try dates.day_number(row.cell(last))) - start),
+      beetles: try u32.of(try row.cell(beetles).count()),
+    }
+
+    if trapped.first_day > trapped.last_day { return none }
+    catches.push(trapped)
+  }
 
   catches
 }
@@ -56,8 +87,8 @@ pub data Comparison {
 }
 
 pub fn compare(trapped: Catch, stand: Calendar, rules: Thresholds) -> Comparison {
-  first = rules.season.day_of(trapped.first_day)
-  last = rules.season.day_of(trapped.last_day)
+  first = Int(trapped.first_day)
+  last = Int(trapped.last_day)
   var flights = List<Flight>()
   for earlier, day in stand.flights() {
     days_after = if day < first { first - day } else if day > last { last - day } else { 0 }

@@ -5,14 +5,13 @@ import ./samples { World, random_weather, random_world, round_thresholds }
 // The flights are on days 2 and 14. Each lasts 3 days, and a swarm is 70 beetles a week.
 const two_flights = Calendar { steps: [1, 2, 3, 6, 7, 9, 14], rest: 24 }
 
-fn catch_on(rules: Thresholds, first: Int, last: Int, beetles: u32) -> Catch {
-  season = rules.season
-  Catch { stand: 0, first_day: season.date_of(first), last_day: season.date_of(last), beetles }
+fn catch_on(first: Int, last: Int, beetles: u32) -> Catch {
+  Catch { stand: 0, first_day: i32(first), last_day: i32(last), beetles }
 }
 
 fn compared(first: Int, last: Int, beetles: u32, stand: Calendar = two_flights) -> Comparison {
   rules = round_thresholds()
-  compare(catch_on(rules, first, last, beetles), stand, rules)
+  compare(catch_on(first, last, beetles), stand, rules)
 }
 
 test "a swarm is judged by the catch's rate, and by whether a flight is on" {
@@ -45,7 +44,7 @@ test "no later weather changes what's settled" (seed: u64) {
   others = development.predict(rules, other, sites)
   for index, stand in development.predict(rules, weather, sites) {
     last = kept + rng.between(-10, 3)
-    trapped = catch_on(rules, last - rng.below(7), last, u32(rng.below(80)))
+    trapped = catch_on(last - rng.below(7), last, u32(rng.below(80)))
     a = compare(trapped, stand, rules)
     b = compare(trapped, others[index], rules)
     if a.flight_settled_by < kept { expect a.flight == b.flight }
