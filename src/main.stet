@@ -14,7 +14,7 @@ import ./places
 import ./readings
 import ./reports
 import ./rows { BadInput }
-import ./sheet { Sheet }
+import ./sheet { OutputLost }
 import ./thresholds
 import ./traps
 import ./weather { Climate }
@@ -80,9 +80,9 @@ fn read_forecast(folder: Path, needs_index: Bool = false) -> Forecast {
   }
 }
 
-fn run(command: Command) -> Sheet {
+fn run(command: Command, is_csv: Bool) {
   match command {
-    :flights(folder) => reports.flights(read_forecast(folder.path()))
+    :flights(folder) => reports.flights(read_forecast(folder.path()), is_csv)
     :traps(folder) => {
       predicted = read_forecast(folder.path(), needs_index: true)
       catches = read_csv(
@@ -90,31 +90,27 @@ fn run(command: Command) -> Sheet {
         "traps.csv",
         file => traps.read(file, predicted.stands, predicted.index, predicted.rules.season),
       )
-      reports.catches(predicted, catches.flatten())
+      reports.catches(predicted, catches.flatten(), is_csv)
     }
     :inspect(folder, options) => {
       predicted = read_forecast(folder.path())
       last_day = predicted.rules.season.last_day
       if options.on > last_day { fail SeasonIsOver { last_day } }
-      reports.inspections(predicted, options.on)
+      reports.inspections(predicted, options.on, is_csv)
     }
   }
 }
 
 fn main() -> u8 {
   options = cli.read<Options>("beetles") catch e { return cli.report(e) }
-  report = run(options.command) catch e {
+  run(options.command, options.csv) catch e {
     return match e {
       BadFile(file) => io.report(1, "beetles: {file.name}: {system.unquoted_line(file.message)}")
       SeasonIsOver(over) =>
         io.report(2, "beetles: --on is after the season, which ends on {over.last_day}")
       io.Error(reason) => io.report(2, "beetles: {reason}")
+      OutputLost(lost) => io.report(3, "beetles: the output is incomplete: {lost.reason}")
     }
-  }
-
-  output = if options.csv { report.as_csv() } else { report.for_terminal() }
-  io.with_stdout(add => add(output)) catch e {
-    return io.report(3, "beetles: the output is incomplete: {e}")
   }
 
   0

@@ -1,5 +1,6 @@
 // The names in one piece of a file, packed end to end.
 import ./cells { Cell, padding }
+import ./spelling { Letters }
 
 const longest_packed = 255
 
@@ -9,6 +10,9 @@ pub type NameList {
   pub readonly sizes: List<u8>,  // A name that's in `long` has the size 0.
   starts: List<u32>,             // Of every eighth name.
   long: Map<Size, List<u8>>,
+  // Every name is packed, and is printed as it is, a byte to a column.
+  pub readonly is_simple: Bool,
+  pub readonly widest: Size,  // In a terminal's columns.
 }
 
 // No name may be empty.
@@ -28,13 +32,23 @@ pub inline fn NameList.of(count: Size, name_at: fn(Size) -> Cell) -> NameList {
     u32(replace(edit total, total + sum_of_bytes(sizes.load_le64(8 * eighth))))
   })
 
-  var bytes = List.filled(total + padding, u8(0)), at: Size = 0
+  var bytes = List.filled(total + padding, u8(0)), at: Size = 0, is_simple = long.is_empty()
   for index in 0..count {
-    Cell { ..name_at(index), size: sizes[index] }.copy_to(edit bytes, at)
-    at += sizes[index]
+    name = Cell { ..name_at(index), size: sizes[index] }
+    name.copy_to(edit bytes, at)
+    is_simple &= spelling.starts_plainly(name)
+    at += name.size
   }
 
-  NameList { count, bytes, sizes, starts, long }
+  is_simple &= Letters.of(Cell { bytes, start: 0, size: total }) == spelling.simple
+  var widest: Size = 0
+  if is_simple {
+    widest = sizes.max() else 0
+  } else {
+    for index in 0..count { widest = max(widest, spelling.width(name_at(index))) }
+  }
+
+  NameList { count, bytes, sizes, starts, long, is_simple, widest }
 }
 
 inline fn sum_of_bytes(word: u64) -> Size {

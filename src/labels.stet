@@ -1,0 +1,91 @@
+// The names that a page's rows start with, as they're printed.
+import ./cells { Cell, padding }
+import ./name_list { NameList }
+import ./spelling { Letters }
+
+// In a table, the names are padded to `width`.
+pub type Style = table(width: Size) | csv
+
+pub type Labels {
+  style: Style,
+  bytes: List<u8> = [],
+  ends: List<Size>,
+  quotes_rest: List<Bool>,  // Whether the other cells of that row are quoted.
+  count: Size = 0,
+}
+
+pub data Label { text: Cell, quotes_rest: Bool }
+
+// Makes room for `count` names.
+pub fn Labels.new(style: Style, count: Size) -> Labels {
+  Labels { style, ends: List<Size>.filled(count + 1, 0), quotes_rest: List.filled(count, false) }
+}
+
+pub inline fn Labels.get(self, index: Size) -> Label {
+  start = @ends[index]
+  Label {
+    text: Cell { bytes: @bytes, start, size: @ends[index + 1] - start },
+    quotes_rest: @quotes_rest[index],
+  }
+}
+
+pub fn Labels.total_size(self) -> Size { @ends[@count] }
+
+const spaces = [u8(' '); 32]
+
+pub inline fn Labels.add(edit self, names: NameList, from: Size, to: Size) {
+  width = if @style is :table(known) { known } else { 0 }
+  if from == to or not names.is_simple or width > spaces.size {
+    for index in from..to { @add_any(names.get(index)) }
+    return
+  }
+
+  var start = names.start(from), at = @ends[@count]
+  @make_room((to - from) * max(width, names.widest))
+  edit bytes = @bytes[..]
+  edit ends = @ends[@count + 1..][..to - from]
+  for index, size in names.sizes[from..to] {
+    Cell { bytes: names.bytes, start, size }.copy_to(edit bytes, at)
+    bytes[at + size..][..spaces.size].copy_from(spaces)
+    start += size
+    at += max(width, size)
+    ends[index] = at
+  }
+
+  @count += to - from
+}
+
+inline fn Labels.make_room(edit self, size: Size) {
+  needed = @ends[@count] + size + padding
+  if needed > @bytes.size { @bytes.grow_to(max(needed, 2 * @bytes.size), 0) }
+}
+
+simd fn Labels.add_any(edit self, name: Cell) {
+  letters = Letters.of(name)
+  match @style {
+    :table(width) if letters.is_exotic => {
+      (shown, used) = spelling.for_terminal(name)
+      @push(shown, after: width - used)
+    }
+    :table(width) => @push(name.text(), after: width - (name.size - letters.extra_bytes))
+    :csv if letters.is_exotic or letters.has_signs => {
+      (shown, quotes_rest) = spelling.for_csv(name)
+      @quotes_rest[@count] = quotes_rest
+      @push(shown)
+    }
+    :csv => {
+      @quotes_rest[@count] = not spelling.starts_plainly(name)
+      quotes = Int(@quotes_rest[@count] or letters.has_commas)
+      @push(name.text(), quotes, quotes, '"')
+    }
+  }
+}
+
+inline fn Labels.push(edit self, text: [u8], before: Size = 0, after: Size = 0, filler: u8 = ' ') {
+  (start, size) = (@ends[@count], before + text.size + after)
+  @make_room(size)
+  @bytes[start..start + size].fill(filler)
+  @bytes[start + before..][..text.size].copy_from(text)
+  @count += 1
+  @ends[@count] = start + size
+}

@@ -1,0 +1,56 @@
+import csv
+import random
+import unicode
+import ./folders { random_names }
+
+fn expect_as_the_libraries_print(names: [Text]) {
+  texts = names.map(name => name + "=".repeat(padding))
+  list = NameList.of(names.size, at => Cell { bytes: texts[at], start: 0, size: names[at].size })
+  var in_table = Labels(:table(list.widest), list.count), in_csv = Labels(:csv, list.count)
+  in_table.add(list, 0, list.count)
+  in_csv.add(list, 0, list.count)
+
+  var lines = "", rows = "", writer = csv.Writer.for_people(',', line_ending: :lf)
+  for at, name in names {
+    lines.add("{in_table.get(at).text.text().utf8_lossy()}  1\n")
+    label = in_csv.get(at)
+    rows.add("{label.text.text().utf8_lossy()},{if label.quotes_rest { `"1"` } else { "1" }}\n")
+    writer.write_cell(name)
+    writer.write_cell("1")
+    writer.end_row()
+  }
+
+  cells: List<List<Text>> = names.map(name => [name, "1"])
+  expect lines == unicode.format_table(cells, [])
+  expect rows == writer.take_text()
+}
+
+test "every character of one or two bytes is printed as the libraries would" {
+  for code in 0..0x810 {
+    letter = Char.of(u32(code)) else panic("it's below the surrogates")
+    for name in ["{letter}a", "I{letter}", "a{letter}-1", "a {letter}1", "a,{letter}b"] {
+      expect_as_the_libraries_print([name.trim_chars(ascii_set(" \t"))])
+    }
+  }
+}
+
+test "generated names are printed as the libraries would" (seed: u64) {
+  var rng = random.new(seed)
+  expect_as_the_libraries_print(random_names(edit rng, rng.below(30)))
+}
+
+test "a sign is judged by the letter before it, even across vectors" {
+  expect_as_the_libraries_print(["a".repeat(each(61..66)) + each("-1", " -1", "ö+1")])
+}
+
+test "a piece may have no names" { expect_as_the_libraries_print([]) }
+
+test "every short mix of letters and signs is printed as the libraries would" {
+  parts = ["a", "1", "ID", "ö", " ", ",", "-", "'", "(", "."]
+  for code in 0..10_000 {
+    name = [1, 10, 100, 1000].map(unit => parts[code / unit % 10]).join("")
+    if not name.is_blank() { expect_as_the_libraries_print([name.trim()]) }
+  }
+
+  expect_as_the_libraries_print(["'15x+"])
+}
