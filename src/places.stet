@@ -124,7 +124,7 @@ simd fn parse_stands(cells: Cells, known: Known) -> Part? {
   Part {
     names: NameList.of(cells.rows, index => cells.row(index).cell(name)),
     hashes: Hashes.of(cells.rows, index => cells.row(index).cell(name)),
-    sites: Codes.of(codes),
+    sites: known.coding.pack(codes),
   }
 }
 
