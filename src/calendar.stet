@@ -1,9 +1,8 @@
-// What happens in one stand in a season.
+// What the reports need to know of a stand's season.
 //
-// The beetles go round one cycle of stages, so a calendar only records the days on which they take
-// a step, and has no way to say that a stage was skipped. They start as the young adults that
-// overwintered, which are brood 0. Flight 1 is theirs, and its eggs are brood 1, and so on.
-import ./units { Day }
+// The beetles go round one cycle of stages. They start as the young adults that overwintered, which
+// are brood 0. Flight 1 is theirs, and its eggs are brood 1, and so on.
+import ./units { Day, max_season_days }
 
 pub table Stage | label: Str {
   egg           | "egg"
@@ -15,31 +14,25 @@ pub table Stage | label: Str {
 
 pub const stage_count = 5
 
-pub data Calendar {
-  steps: List<Day>,  // The days on which the beetles enter their next stage.
-  rest: Day,         // The first day of winter rest.
-}
-  where every i in 1..steps.size { steps[i - 1] < steps[i] }
-    // The flights.
-    and every i in 0..steps.size {
-      if i % stage_count == 1 { steps[i] < rest }
-    }
+// This is the day of something that doesn't happen, which is later than any other.
+pub const no_day = max_season_days
 
-// Returns the day on which this brood has had all the warmth that it needs.
-pub fn Calendar.ready_day(self, brood: Size) -> Day? { @steps.get(stage_count * brood) }
+// `days` are in order, and may be followed by some `no_day`. `rest` is the first day of winter
+// rest.
+pub data Flights { days: [u16], rest: u16 }
 
-// Returns the day on which this brood flies, and lays the next one.
-pub fn Calendar.flight_day(self, brood: Size) -> Day? { @steps.get(stage_count * brood + 1) }
+// For each site, this has its day of rest, and then the days of `most` flights.
+pub data FlightTable { most: Size = 0, rows: List<u16> = [] }
 
-pub fn Calendar.flights(self) -> List<Day> {
-  var days = List<Day>()
-  for step in 1..@steps.size by stage_count { days.push(@steps[step]) }
-  days
+pub inline fn FlightTable.of_site(self, rank: Size) -> Flights {
+  row = @rows.chunk(rank, @most + 1)
+  Flights { rest: row[0], days: row[1..] }
 }
 
-// Returns the brood that's in the trees on the morning of a day, and its stage.
-pub fn Calendar.brood_on(self, day: Int) -> (Size, Stage) {
-  steps_taken = @steps.find_where(step => step >= day) else @steps.size
-  position = Int(Stage.young_adult) + steps_taken
-  (position / stage_count, Stage.all[position % stage_count])
+// The brood that's in a stand's trees on the morning of some day.
+pub data Morning {
+  brood: Size,
+  stage: Stage,
+  ready: Day?,  // When it has had all the warmth that it needs, if that's before winter rest.
+  rest: Day,
 }

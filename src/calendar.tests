@@ -2,19 +2,6 @@ import ./plain
 import ./samples { round_thresholds }
 import ./units { Site, Temperatures }
 
-const two_flights = Calendar { steps: [1, 2, 3, 6, 7, 9, 10, 11], rest: 24 }
-
-test "a calendar's steps are read as broods and flights" {
-  expect two_flights.flights() == [2, 10]
-  expect two_flights.ready_day(1) == 9 and two_flights.flight_day(1) == 10
-  expect two_flights.ready_day(2) is none and two_flights.flight_day(2) is none
-  expect two_flights.brood_on(-5) == (0, :young_adult)
-  expect two_flights.brood_on(2) == (0, :ready)
-  expect two_flights.brood_on(3) == (1, :egg)
-  expect two_flights.brood_on(10) == (1, :ready)
-  expect two_flights.brood_on(29) == (2, :larva)
-}
-
 test "the plain version, worked by hand" {
   var weather = List.filled(30, Temperatures { mean: 20, max: 25 })
   weather[10] = Temperatures { mean: 12, max: 16.4 }  // Too cold to fly.

@@ -1,21 +1,19 @@
-// Steps the beetles through a season, with one stand in each of 16 vector lanes.
+// Steps the beetles through a season, with one site in each of 64 vector lanes.
 //
-// The stands in a vector share a station, so a day's weather is the same number in every lane. The
-// loop over the days has no branch on the data: each lane sets one bit for each day on which its
-// beetles take a step, and the bits become dates afterward.
-import masks
-import ./calendar { Calendar, Stage }
+// The sites in a vector share a station, so a day's weather is the same number in every lane, and
+// the loop over the days has no branch on the data.
+import ./calendar { FlightTable, Morning, Stage, no_day }
 import ./thresholds { Thresholds, max_degree_days }
-import ./units { Day, Degrees, Site, Temperatures, Tenths, max_season_days }
+import ./units { Day, Degrees, Site, Tenths, max_season_days }
+import ./weather { Filled }
 
-const lanes = 16
-const days_per_word = 16
-const max_words = (max_season_days + days_per_word - 1) / days_per_word
+const lanes = 64
 
 // In a lane, temperatures are in tenths of a degree, and warmth is in tenths of a degree-day. The
 // ranges let the compiler prove that no sum overflows, so the loop has no guards.
 type Shift = i16 where -1900 <= it <= 1900
 type Warmth = i16 where -10 * max_degree_days <= it <= 10 * max_degree_days
+type BarkShift = i16 where -2100 <= it <= 2100
 type Countdown = i16 where 0 <= it <= max_season_days
 type StageCode = i16 where egg <= it <= ready
 
@@ -26,7 +24,7 @@ const young_adult = i16(Int(Stage.young_adult))
 const ready = i16(Int(Stage.ready))
 
 // The thresholds, in a lane's units. Each stage ends at a total that's counted from the egg.
-data Limits {
+pub type Limits {
   flight: Degrees,
   base: Degrees,
   ceiling: Degrees,
@@ -41,7 +39,7 @@ data Limits {
   latest_rest: Day,
 } where base < ceiling
 
-fn Limits.new(rules: Thresholds) -> Limits {
+pub fn Limits.new(rules: Thresholds) -> Limits {
   needs = rules.growth.degree_days
   brood_end = needs.egg + needs.larva + needs.pupa + needs.young_adult
   Limits {
@@ -62,69 +60,150 @@ fn Limits.new(rules: Thresholds) -> Limits {
 
 fn in_lane(value: Tenths) -> i16 { i16(value.units) }
 
-// Returns a calendar for each site. `weather` has each station's days, for the whole season.
-pub fn predict(rules: Thresholds, weather: [List<Temperatures>], sites: [Site]) -> List<Calendar> {
-  limits = Limits(rules)
-  var by_station = List.filled(weather.size, List<Size>())
-  for index, site in sites { by_station[site.station].push(index) }
-
-  var calendars = List.filled(sites.size, Calendar { steps: [], rest: 0 })
-  for station, members in by_station {
-    days = weather[station].map(day => LaneDay { mean: in_lane(day.mean), max: in_lane(day.max) })
-    for group in members.chunks(lanes) {
-      // Any spare lanes follow the station itself, and are never read.
-      var air = [Shift(0); lanes], sun = [Shift(0); lanes]
-      for lane, index in group {
-        air[lane] = in_lane(sites[index].air)
-        sun[lane] = in_lane(sites[index].sun)
-      }
-
-      tracks = follow_lanes(limits, days, air, sun)
-      for lane, index in group { calendars[index] = tracks.calendar(lane) }
-    }
-  }
-
-  calendars
+// A lane can't have two flights in this many days.
+fn Limits.shortest_cycle(self) -> Size {
+  max(Int(@brood_end).ceil_div(@ceiling - @base) + 1, calendar.stage_count)
 }
 
-data LaneDay { mean: Degrees, max: Degrees }
-
-// Bit b of `steps[w][lane]` is set if that lane took a step on day 16w + b.
-data Tracks { steps: [[u16; lanes]; max_words], rest: [i16; lanes] }
-
-simd fn follow_lanes(
-  limits: Limits,
-  days: [LaneDay],
+data Lanes {
   air: [Shift; lanes],
-  sun: [Shift; lanes],
-) -> Tracks {
-  require limits.latest_rest < days.size <= max_season_days
+  bark: [BarkShift; lanes],
+  rest: [i16; lanes],  // The first day of winter rest.
+  stage: [StageCode; lanes],
+  warmth: [Warmth; lanes],
+  grown_on: [i16; lanes],  // The latest day of growth. For a ready brood, that's when it became so.
+  flown_on: [i16; lanes],  // The day of any flight in the latest `advance`.
+}
 
-  var steps = [[u16(0); lanes]; max_words], word = [u16(0); lanes], rest = [i16(0); lanes]
-  var stage = [StageCode(young_adult); lanes], warmth = [limits.spring_start; lanes]
-  var until_rest = [limits.cold_days; lanes]
-  for day, today in days {
-    bit = u16(1) << (day % days_per_word)
-    tomorrow = i16(day + 1)
+// Any spare lanes follow the first site, and are never read.
+inline fn Lanes.new(limits: Limits, days: Filled, sites: [Site]) -> Lanes {
+  require 0 < sites.size <= lanes
+
+  var air = [Shift(in_lane(sites[0].air)); lanes]
+  var bark = [BarkShift(in_lane(sites[0].air + sites[0].sun)); lanes]
+  for lane, site in sites {
+    (air[lane], bark[lane]) = (in_lane(site.air), in_lane(site.air + site.sun))
+  }
+
+  var rest = [i16(limits.earliest_rest); lanes], until_rest = [limits.cold_days; lanes]
+  for day in limits.earliest_rest..limits.latest_rest {
+    (mean, tomorrow) = (days.means[day], i16(day + 1))
     for k in 0..lanes {
-      mean = today.mean + air[k]
-      until_rest[k] = count_toward_rest(limits, day, mean, until_rest[k])
-      is_resting = until_rest[k] == 0
-      rest[k] = if is_resting { rest[k] } else { tomorrow }
-
-      before = stage[k]
-      (stage[k], warmth[k]) =
-        develop(limits, before, warmth[k], mean + sun[k], today.max + air[k], is_resting)
-      word[k] |= if stage[k] != before { bit } else { 0 }
-    }
-
-    if day % days_per_word == days_per_word - 1 or day == days.size - 1 {
-      steps[day / days_per_word] = word
-      word = [u16(0); lanes]
+      until_rest[k] = count_toward_rest(limits, day, mean + air[k], until_rest[k])
+      rest[k] = if until_rest[k] == 0 { rest[k] } else { tomorrow }
     }
   }
 
-  Tracks { steps, rest }
+  Lanes {
+    air,
+    bark,
+    rest,
+    stage: [young_adult; lanes],
+    warmth: [limits.spring_start; lanes],
+    grown_on: [0; lanes],
+    flown_on: [no_day; lanes],
+  }
+}
+
+// Nothing happens before this day, since it's too cold for any lane to grow.
+inline fn Lanes.first_warm_day(self, limits: Limits, days: Filled) -> Size {
+  var warmest = @bark[0]
+  for shift in @bark { warmest = max(warmest, shift) }
+  days.means.find_where(mean => mean + warmest > limits.base) else days.means.size
+}
+
+inline fn Lanes.advance(edit self, limits: Limits, days: Filled, from: Size, to: Size) {
+  require to <= days.means.size <= max_season_days, days.means.size == days.highs.size
+
+  var stage = @stage, warmth = @warmth, grown_on = @grown_on, flown_on = [i16(no_day); lanes]
+  for day in from..to {
+    (today, mean, high) = (i16(day), days.means[day], days.highs[day])
+    for k in 0..lanes {
+      was_ready = stage[k] == ready
+      (stage[k], warmth[k]) =
+        develop(limits, stage[k], warmth[k], mean + @bark[k], high + @air[k], today >= @rest[k])
+      grown_on[k] = if was_ready { grown_on[k] } else { today }
+      flown_on[k] = if was_ready & (stage[k] == egg) { today } else { flown_on[k] }
+    }
+  }
+
+  (@stage, @warmth, @grown_on, @flown_on) = (stage, warmth, grown_on, flown_on)
+}
+
+// Returns the flights at some sites of one station.
+pub simd fn flights(limits: Limits, days: Filled, sites: [Site]) -> FlightTable {
+  // Each group of sites has a row for its days of rest, one for its first flights, and so on.
+  var groups = List<List<[i16; lanes]>>()
+  cycle = limits.shortest_cycle()
+  for group in sites.chunks(lanes) {
+    var state = Lanes(limits, days, group), counts = [i16(0); lanes], most: i16 = 0
+    var rows: List<[i16; lanes]> = [state.rest]
+    rows.reserve(7)
+    for from in state.first_warm_day(limits, days)..limits.latest_rest by cycle {
+      state.advance(limits, days, from, min(from + cycle, limits.latest_rest))
+      for k in 0..lanes {
+        counts[k] += i16(Int(state.flown_on[k] != no_day))
+        most = max(most, counts[k])
+      }
+
+      rows.grow_to(most + 1, [no_day; lanes])
+      for number in 1..=most {
+        edit row = rows[number]
+        for k in 0..lanes {
+          row[k] = if counts[k] == i16(number) { min(row[k], state.flown_on[k]) } else { row[k] }
+        }
+      }
+    }
+
+    groups.push(rows)
+  }
+
+  width = max(groups.map(rows => rows.size).max() else 0, 2)
+  var by_site = List.filled(sites.size * width, u16(no_day))
+  for group, rows in groups {
+    edit part = by_site.chunk_up_to(group, lanes * width)
+    for column, row in rows {
+      for lane in 0..min(sites.size - group * lanes, lanes) {
+        part[lane * width + column] = u16(row[lane])
+      }
+    }
+  }
+
+  FlightTable { most: width - 1, rows: by_site }
+}
+
+// Returns how some sites of one station stand on the morning of a day.
+pub simd fn mornings(limits: Limits, days: Filled, sites: [Site], today: Int) -> List<Morning> {
+  var found = List<Morning>()
+  found.reserve_exact(sites.size)
+  cycle = limits.shortest_cycle()
+  for group in sites.chunks(lanes) {
+    var state = Lanes(limits, days, group), broods = [i16(0); lanes]
+    start = state.first_warm_day(limits, days)
+    for from in start..today by cycle {
+      state.advance(limits, days, from, min(from + cycle, today))
+      for k in 0..lanes { broods[k] += i16(Int(state.flown_on[k] != no_day)) }
+    }
+
+    // With flights ruled out, these broods stay in their lanes once they're ready.
+    (stages, rest) = (state.stage, replace(edit state.rest, [0; lanes]))
+    for from in max(start, today)..limits.latest_rest by cycle {
+      if state.stage == [ready; lanes] { break }
+      state.advance(limits, days, from, min(from + cycle, limits.latest_rest))
+    }
+
+    for k in 0..group.size {
+      is_ready = (state.stage[k] == ready) & (state.grown_on[k] < rest[k])
+      found.push(Morning {
+        brood: broods[k],
+        stage: Stage.all[stages[k]],
+        ready: if is_ready { Int(state.grown_on[k]) } else { none },
+        rest: rest[k],
+      })
+    }
+  }
+
+  found
 }
 
 // Returns how many more cold days in a row would start winter rest, or 0 if it has begun.
@@ -174,19 +253,4 @@ inline fn develop(
   grows = (stage != ready) & (total >= stage_end)
   flies = (stage == ready) & (air_max >= limits.flight) & (not is_resting)
   (if flies { egg } else if grows { stage + 1 } else { stage }, if flies { 0 } else { total })
-}
-
-fn Tracks.calendar(self, lane: masks.Lane16) -> Calendar {
-  var steps = List<Day>()
-  steps.reserve(@steps.sum(row => row[lane].count_ones()))
-  for word, row in @steps {
-    var bits = u64(row[lane])
-    while bits != 0 {
-      steps.push(word * days_per_word + masks.first_set_bit(bits))
-      bits = masks.clear_first_set_bit(bits)
-    }
-  }
-
-  // allow(slow-guard): a stand has only a dozen or so steps to check.
-  Calendar { steps, rest: @rest[lane] }
 }

@@ -1,14 +1,59 @@
-import ./plain
-import ./samples { World, random_world, round_thresholds }
+import ./plain { Diary }
+import ./samples { World, in_lanes, random_world, round_thresholds }
+import ./units { Temperatures }
+
+// Steps the lanes a day at a time, to see every change of stage.
+fn diaries(limits: Limits, days: Filled, sites: [Site]) -> List<Diary> {
+  sites.chunks(lanes).list().flat_map(group => {
+    var state = Lanes(limits, days, group)
+    var all = List.filled_by(group.size, k => Diary { entries: [], rest: Int(state.rest[k]) })
+    for day in 0..days.means.size {
+      before = state.stage
+      state.advance(limits, days, day, day + 1)
+      for k in 0..group.size {
+        if state.stage[k] != before[k] { all[k].entries.push((day, Stage.all[state.stage[k]])) }
+      }
+    }
+
+    all
+  })
+}
+
+fn flight_days(found: FlightTable, rank: Size) -> List<Int> {
+  found.of_site(rank).days.map(day => Int(day)).filter(day => day != no_day)
+}
+
+fn plain_morning(diary: Diary, today: Int) -> Morning {
+  rest = diary.rest else panic("rest begins within the season")
+  past = diary.entries.filter(entry => entry.0 < today)
+  brood = past.count(entry => entry.1 is :egg)
+  ready_days = diary.entries.filter(entry => entry.1 is :ready and entry.0 < rest)
+  Morning {
+    brood,
+    stage: past.last()?.1 else :young_adult,
+    ready: ready_days.get(brood).map(entry => Day(entry.0)),
+    rest,
+  }
+}
 
 fn expect_plain_dates(world: World) {
-  calendars = predict(world.rules, world.weather, world.sites)
-  expect calendars.size == world.sites.size
-  for index, site in world.sites {
-    found = calendars[index]
-    diary = plain.follow(world.rules, world.weather[site.station], site)
-    expect found.rest == diary.rest
-    expect found.steps.map(day => (Int(day), found.brood_on(day + 1).1)) == diary.entries
+  (limits, size) = (Limits(world.rules), world.rules.season.size())
+  for station, given in world.weather {
+    (days, sites) = (in_lanes(given), world.sites.filter(site => site.station == station))
+    expected = sites.map(site => plain.follow(world.rules, given, site))
+    expect diaries(limits, days, sites) == expected
+
+    found = flights(limits, days, sites)
+    for rank, diary in expected {
+      expect diary.rest == Int(found.of_site(rank).rest)
+      expect flight_days(found, rank)
+        == diary.entries.filter(entry => entry.1 is :egg).map(entry => entry.0)
+    }
+
+    for today in [-3, 0, size / 3, limits.latest_rest, size - 1] {
+      expect mornings(limits, days, sites, today)
+        == expected.map(diary => plain_morning(diary, today))
+    }
   }
 }
 
@@ -17,13 +62,13 @@ test "every date matches the plain version" (seed: u64) { expect_plain_dates(ran
 test "a flight needs a warm day, no winter rest, and a whole brood's warmth" (seed: u64) {
   World { rules, weather, sites } = random_world(seed)
   needs = rules.growth.degree_days
-  for index, found in predict(rules, weather, sites) {
-    site = sites[index]
-    days = weather[site.station]
+  tables = weather.map(days => flights(Limits(rules), in_lanes(days), sites))
+  for index, site in sites {
+    (days, found) = (weather[site.station], tables[site.station])
     var from = 0, needed: Tenths = rules.flight.spring_degree_days
-    for flight in found.flights() {
+    for flight in flight_days(found, index) {
       expect days[flight].max + site.air >= rules.flight.temperature
-      expect flight < found.rest
+      expect flight < found.of_site(index).rest
       expect needed <= days[from..flight].sum(day => {
         max(day.mean + site.air + site.sun - rules.growth.base, 0)
       })
@@ -36,9 +81,9 @@ test "a flight needs a warm day, no winter rest, and a whole brood's warmth" (se
 test "a sunny slope gets an extra flight" {
   weather = List.filled(30, Temperatures { mean: 17, max: 22 })
   shady = Site { station: 0, air: 0, sun: 0 }
-  calendars = predict(round_thresholds(), [weather], [shady, Site { ..shady, sun: 3 }])
-  expect calendars[0].flights() == [3, 14]
-  expect calendars[1].flights() == [2, 10, 18]
+  found = flights(Limits(round_thresholds()), in_lanes(weather), [shady, Site { ..shady, sun: 3 }])
+  expect flight_days(found, 0) == [3, 14]
+  expect flight_days(found, 1) == [2, 10, 18]
 }
 
 test "the extremes of every range match the plain version" {

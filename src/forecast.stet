@@ -1,60 +1,43 @@
-// Brings the inputs together, and predicts each stand's season.
+// Brings the sites and the weather together, a station at a time on all cores.
 import parallel
-import ./calendar { Calendar }
-import ./development
-import ./places { Stands }
-import ./roster { Index, Roster }
 import ./rows { BadInput, Names }
 import ./sites { Codes, Coding, SiteSet }
-import ./thresholds { Thresholds }
-import ./units { Site, Temperatures, Tenths }
-import ./weather { Climate, Coverage }
+import ./units { Site }
+import ./weather { Climate, Filled }
 
-// The outlooks are in the order of the stands' names.
-pub data Forecast { rules: Thresholds, stands: Roster, index: Index, outlooks: List<Outlook> }
+// `by_station` has something about each of a station's sites, in order of rank.
+pub data Forecast<T> { sites: SiteSet, by_station: List<T> }
 
-pub data Outlook { calendar: Calendar, coverage: Coverage }
+// The weather has to have passed `check`. A station that has none of the sites gets `nothing`.
+pub fn make<T: Copy + Owned>(
+  climate: Climate,
+  wanted: [Codes],
+  nothing: T,
+  predict: pure fn(Filled, [Site]) -> T,
+) -> Forecast<T> {
+  different = SiteSet(Coding(climate.rules.terrain), climate.station_count(), wanted)
+  by_station = parallel.filled_by(climate.station_count(), station => {
+    local = different.at_station(station)
+    if local.is_empty() { return nothing }
+    predict(climate.fill(station) catch _ { panic("the weather was checked") }, local)
+  })
 
-pub fn make(rules: Thresholds, stations: Names, take stands: Stands, climate: Climate) -> Forecast {
-  different = SiteSet(Coding(rules.terrain), stations.all.size, stands.sites)
-  by_station = parallel.filled_by(stations.all.size, station => {
-    // A station that no stand uses doesn't need any weather.
-    local = different.at_station(station).map(site => Site { ..site, station: 0 })
-    if local.is_empty() { return List<Outlook>() }
-
-    filled = climate.fill(station)
-    days = List.filled_by(filled.means.size, day => Temperatures {
-      mean: Tenths.units(filled.means[day]),
-      max: Tenths.units(filled.highs[day]),
-    })
-
-    development.predict(rules, [days], local)
-      .map(calendar => Outlook { calendar, coverage: filled.coverage })
-  }) catch _ {
-    fail first_lack(stations, different, stands.sites, climate)
-  }
-
-  var outlooks = List<Outlook>()
-  for codes in stands.sites {
-    different.locate(codes, (_, station, rank) => outlooks.push(by_station[station][rank]))
-  }
-
-  Forecast { rules, stands: stands.roster, index: stands.index, outlooks }
+  Forecast { sites: different, by_station }
 }
 
-// Describes the first stand's station whose weather can't be filled in.
-fn first_lack(stations: Names, different: SiteSet, pieces: [Codes], climate: Climate) -> BadInput {
-  var in_use = Set<Size>()
-  for codes in pieces {
-    different.locate(codes, (_, station, _) => { in_use.add(station) })
-  }
+// Fails for the first stand whose weather can't be filled in. A station that no stand uses doesn't
+// need any.
+pub fn check(climate: Climate, stations: Names, stands: [Codes]) fails BadInput {
+  lacks = parallel.filled_by(climate.station_count(), station => climate.lack(station))
+  if lacks.all(lack => lack is none) { return }
 
-  for station in in_use {
-    _ = climate.fill(station) catch e {
-      lack = "station {stations.all[station]} needs month {e.month}"
-      return BadInput { message: "{lack}, to fill in its weather for {e.date}" }
+  coding = Coding(climate.rules.terrain)
+  parallel.each_index(stands.size, piece => {
+    for row in 0..stands[piece].size() {
+      station = coding.station(stands[piece].get(row))
+      lack = lacks[station] else continue
+      need = "station {stations.all[station]} needs month {lack.month}"
+      fail BadInput { message: "{need}, to fill in its weather for {lack.date}" }
     }
-  }
-
-  panic("one of them failed before")
+  })
 }

@@ -1,27 +1,25 @@
 // Removal deadlines, and the order in which to inspect the stands.
-import ./calendar { Calendar, stage_count }
-import ./forecast { Outlook }
+import ./calendar { Morning, no_day }
+import ./grouping
 import ./thresholds { Days }
 import ./units { Day, max_season_days }
 
 // A day of the season, or one before it.
 pub type Deadline = Int where -max_season_days <= it < max_season_days
 
-pub data Visit { stand: Size, deadline: Deadline? }
-
 // Returns the day on which the brood that's in the trees this morning is, or was, ready to fly.
 // It's none if winter rest keeps that brood in.
-fn ready_day(stand: Calendar, today: Int) -> Day? {
-  ready = try stand.ready_day(stand.brood_on(today).0)
-  if ready < stand.rest and today <= stand.rest { ready } else { none }
+inline fn ready_day(stand: Morning, today: Int) -> Day? {
+  if today <= stand.rest { stand.ready } else { none }
 }
 
 // Returns the last day for removing the trees that are infested this morning. It may have passed.
-pub fn deadline(stand: Calendar, today: Int, margin: Days) -> Deadline? {
-  // If any flight is still to come, there's a deadline, and it's more than the margin before that.
-  claim every step in 0..stand.steps.size {
-    if step % stage_count == 1 and stand.steps[step] >= today {
-      result is some(day) and day + margin < stand.steps[step]
+pub inline fn deadline(stand: Morning, today: Int, margin: Days) -> Deadline? {
+  // If the brood can still fly on some day, there's a deadline, and it's more than the margin
+  // before that.
+  tested claim every flight in 0..stand.rest {
+    if flight >= today and stand.ready is some(ready) and flight > ready {
+      result is some(day) and day + margin < flight
     }
   }
 
@@ -30,31 +28,47 @@ pub fn deadline(stand: Calendar, today: Int, margin: Days) -> Deadline? {
 
 // Returns the last day whose weather can change the deadline. That's later than the deadline, and
 // it includes the days so far, on which the brood might have flown.
-pub fn settled_by(stand: Calendar, today: Int) -> Int {
+pub inline fn settled_by(stand: Morning, today: Int) -> Int {
   if ready_day(stand, today) is some(ready) { max(ready, today - 1) } else { stand.rest }
 }
 
-// Stands with the same deadline keep their order.
-pub fn plan(outlooks: [Outlook], today: Int, margin: Days) -> List<Visit> {
-  // Every stand is listed once, with its own deadline.
-  claim result.size == outlooks.size
-  claim every stand in 0..outlooks.size {
-    result.has(Visit { stand, deadline: deadline(outlooks[stand].calendar, today, margin) })
+// A stand's *turn* is its deadline plus the margin, which is a day of the season, or else `no_day`.
+pub inline fn turn(last_day: Deadline?, margin: Days) -> u16 {
+  u16(last_day.map(day => day + margin) else no_day)
+}
+
+// The rows of one piece of stands.csv by turn, and where among them each turn starts.
+pub data Queue { rows: List<u16>, starts: List<u32> }
+
+// Stands with the same turn keep their order.
+pub fn queue(turns: [u16]) -> Queue {
+  require turns.size <= 1 << 16, every day in turns { day <= no_day }
+
+  // Every stand is listed once, and none comes after one with a later turn.
+  tested claim result.rows.size == turns.size
+  tested claim every row in 0..turns.size { result.rows.has(u16(row)) }
+  tested claim every later in 1..turns.size {
+    turns[result.rows[later - 1]] <= turns[result.rows[later]]
   }
 
-  // No stand comes after one with a later deadline, or with none.
-  claim every later in 0..result.size {
-    every earlier in 0..later {
-      if result[later].deadline is some(day) {
-        result[earlier].deadline is some(first) and first <= day
+  var rows = List.filled(turns.size, u16(0))
+  starts = grouping.arrange(turns, no_day + 1, (row, position) => { rows[position] = u16(row) })
+  Queue { rows, starts }
+}
+
+// The positions in a piece's queue that have one turn.
+pub data Run { piece: u32, from: u32, to: u32 }
+
+// Merges the pieces' queues, given their `starts`.
+pub fn plan(queues: [[u32]]) -> List<Run> {
+  var runs = List<Run>()
+  for day in 0..=no_day {
+    for piece, starts in queues {
+      if starts[day] < starts[day + 1] {
+        runs.push(Run { piece: u32(piece), from: starts[day], to: starts[day + 1] })
       }
     }
   }
 
-  var visits = List.filled_by(outlooks.size, stand => {
-    Visit { stand, deadline: deadline(outlooks[stand].calendar, today, margin) }
-  })
-
-  visits.sort_by_int(visit => visit.deadline else max_season_days)
-  visits
+  runs
 }

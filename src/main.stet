@@ -7,10 +7,10 @@ import cli
 import io
 import system
 import time
-import ./forecast { Forecast }
+import ./forecast
 import ./normals { Normals }
 import ./pieces { Source }
-import ./places
+import ./places { Stands }
 import ./readings
 import ./reports
 import ./rows { BadInput }
@@ -56,7 +56,7 @@ fn read_csv<T: Owned>(
   }
 }
 
-fn read_forecast(folder: Path, needs_index: Bool = false) -> Forecast {
+fn read_folder(folder: Path, needs_index: Bool = false) -> (Stands, Climate) {
   rules = read_file(folder, "thresholds.json", thresholds.read)
   stations = read_csv(folder, "stations.csv", places.read_stations)
   stands = read_csv(
@@ -75,28 +75,39 @@ fn read_forecast(folder: Path, needs_index: Bool = false) -> Forecast {
     Normals.empty(stations.elevations.size)
   }
 
-  forecast.make(rules, stations.names, stands, Climate(rules, records, usual)) catch e {
+  climate = Climate(rules, records, usual)
+  forecast.check(climate, stations.names, stands.sites) catch e {
     fail BadFile { name: "normals.csv", message: e.message }
   }
+
+  (stands, climate)
 }
 
 fn run(command: Command, is_csv: Bool) {
   match command {
-    :flights(folder) => reports.flights(read_forecast(folder.path()), is_csv)
+    :flights(folder) => {
+      (stands, climate) = read_folder(folder.path())
+      reports.flights(climate, stands.roster.pieces, stands.sites, is_csv)
+    }
     :traps(folder) => {
-      predicted = read_forecast(folder.path(), needs_index: true)
-      catches = read_csv(
-        folder.path(),
-        "traps.csv",
-        file => traps.read(file, predicted.stands, predicted.index, predicted.rules.season),
-      )
-      reports.catches(predicted, catches.flatten(), is_csv)
+      (stands, climate) = read_folder(folder.path(), needs_index: true)
+      catches = read_csv(folder.path(), "traps.csv", file => {
+        traps.read(file, stands.roster, stands.index, climate.rules.season)
+      })
+
+      reports.catches(climate, stands.roster, stands.sites, catches, is_csv)
     }
     :inspect(folder, options) => {
-      predicted = read_forecast(folder.path())
-      last_day = predicted.rules.season.last_day
+      (stands, climate) = read_folder(folder.path())
+      last_day = climate.rules.season.last_day
       if options.on > last_day { fail SeasonIsOver { last_day } }
-      reports.inspections(predicted, options.on, is_csv)
+      reports.inspections(
+        climate,
+        (take stands.roster).into_pieces(),
+        take stands.sites,
+        options.on,
+        is_csv,
+      )
     }
   }
 }

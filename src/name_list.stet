@@ -71,3 +71,12 @@ fn NameList.get_long(self, index: Size) -> Cell {
   bytes = @long.get(index) else panic("only a long name has the size 0")
   Cell { bytes, start: 0, size: bytes.size - padding }
 }
+
+pub inline fn NameList.width(self, index: Size) -> Size {
+  if @is_simple { @sizes[index] } else { spelling.width(@get(index)) }
+}
+
+// `order` has each index once.
+pub inline fn NameList.reordered(self, order: [u16]) -> NameList {
+  NameList.of(order.size, at => @get(order[at]))
+}

@@ -100,6 +100,13 @@ pub fn stretches(season: Season) -> List<Stretch> {
   all
 }
 
+pub fn Normals.cover(self, station: Size, season: [Stretch]) -> Bool {
+  months = @months.chunk(station, 12)
+  season.all(
+    stretch => months[stretch.month - 1] is not none and months[stretch.month % 12] is not none
+  )
+}
+
 // The usual weather on each day of a stretch.
 pub data Usual { means: [Degrees; 32], highs: [Degrees; 32] }
 

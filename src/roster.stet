@@ -36,6 +36,14 @@ pub fn Roster.new(take pieces: List<NameList>) -> Roster {
 
 pub inline fn Roster.name(self, place: Place) -> Cell { @pieces[place.piece].get(place.row) }
 
+pub inline fn Roster.prefetch(self, places: [Place]) {
+  for place in places {
+    @pieces[place.piece].bytes.prefetch(@pieces[place.piece].start(place.row))
+  }
+}
+
+pub fn Roster.into_pieces(take self) -> List<NameList> { take @pieces }
+
 pub inline fn Roster.number_of(self, place: Place) -> u32 { u32(@firsts[place.piece] + place.row) }
 
 pub inline fn Roster.place_of(self, stand: u32) -> Place {
@@ -165,9 +173,7 @@ pub inline fn Index.find_all(
     places[at] = roster.place_of(try @find(hash, buckets[at], _ => true))
   }
 
-  for place in places {
-    roster.pieces[place.piece].bytes.prefetch(roster.name(place).start)
-  }
+  roster.prefetch(places)
 
   for at, hash in hashes {
     name = name_at(at)

@@ -4,6 +4,7 @@ import time
 import ./pieces { Source }
 import ./thresholds { Thresholds }
 import ./units { Site, Temperatures, Tenths }
+import ./weather { Coverage, Filled }
 
 // Round numbers, for working dates out by hand. A mean of 20 degrees gives 10 degree-days, so
 // spring takes 2 days, and a brood's stages take 1, 3, 1 and 2.
@@ -42,13 +43,21 @@ pub fn random_world(seed: u64) -> World {
   size = rng.choice([1, 15, 16, 17, 40, 100, 365, 366]) else panic("there are choices")
   rules = random_thresholds(edit rng, size)
   weather = List.filled_by(rng.between(1, 3), _ => random_weather(edit rng, size))
-  sites = List.filled_by(rng.below(40), _ => Site {
+  sites = List.filled_by(rng.below(if rng.chance(0.2) { 200 } else { 40 }), _ => Site {
     station: rng.below(weather.size),
     air: halves(edit rng, -8, 4),
     sun: halves(edit rng, -3, 3),
   })
 
   World { rules, weather, sites }
+}
+
+pub fn in_lanes(days: [Temperatures]) -> Filled {
+  Filled {
+    means: days.map(day => units.Given(i16(day.mean.units))),
+    highs: days.map(day => units.Given(i16(day.max.units))),
+    coverage: Coverage { measured_days: days.size },
+  }
 }
 
 pub fn random_weather(edit rng: random.Rng, size: Size) -> List<Temperatures> {

@@ -10,9 +10,13 @@ import ./labels { Label, Labels }
 // A prediction is marked if it depends on filled-in weather.
 pub type Kind = words | number | prediction
 
+pub data Column { heading: Text, kind: Kind, widest: Size }
+
 // `widest` is the size of its widest cell, with any mark. It can be left out if the heading is
 // wider.
-pub data Column { heading: Text, kind: Kind, widest: Size = 0 }
+pub fn Column.new(heading: Str, kind: Kind, widest: Size = 0) -> Column {
+  Column { heading, kind, widest }
+}
 
 // Any cell but a name. Its text has only letters, digits, spaces and minus signs.
 pub data Entry { text: Text, is_marked: Bool = false }
@@ -64,6 +68,10 @@ pub fn Sheet.phrase(self, first_column: Size, entries: [Entry]) -> Phrase {
   made
 }
 
+pub fn longest(phrases: [Phrase]) -> Size {
+  phrases.map(one => max(one.sizes[0], one.sizes[1])).max() else 0
+}
+
 fn Sheet.add_cell(self, edit text: Text, column: Size, entry: Entry, is_quoted: Bool) {
   kind = @columns[column].kind
   if @is_csv {
@@ -97,11 +105,6 @@ pub inline fn Page.add(edit self, phrase: Phrase) {
   @bytes[@size..@size + phrase_size].copy_from(phrase.forms[form])
   @size += phrase.sizes[form]
   @flags |= phrase.flags
-}
-
-// Takes back what was added after `size` bytes, unless it's wanted. That needs no branch.
-pub inline fn Page.keep_if(edit self, is_wanted: Bool, size: Size) {
-  @size = size + ((@size - size) & -Int(is_wanted))
 }
 
 // The digits of every number below 10,000, with zeros before them.

@@ -25,7 +25,7 @@ pub inline fn Coding.code(self, station: Size, air: Int, sun_number: Size) -> Si
   (station << @variant_bits) + (air + max_air_shift) * @suns.size + sun_number
 }
 
-inline fn Coding.station(self, code: Size) -> Size { code >> @variant_bits }
+pub inline fn Coding.station(self, code: Size) -> Size { code >> @variant_bits }
 inline fn Coding.variant(self, code: Size) -> Size { code & ((1 << @variant_bits) - 1) }
 
 pub inline fn Coding.site(self, code: Size) -> Site {
@@ -54,6 +54,8 @@ pub inline fn Coding.pack(self, codes: [Size]) -> Codes {
   high: List<u32> = if all_bits >> 32 == 0 { [] } else { codes.map(code => u32(code >> 32)) }
   Codes { low, high, least_variant, most_variant }
 }
+
+pub fn Codes.take(edit self) -> Codes { Codes { ..self, low: @low.take(), high: @high.take() } }
 
 pub inline fn Codes.size(self) -> Size { @low.size }
 

@@ -1,12 +1,12 @@
 // Compares the catches in traps.csv with the predicted flights.
 import csv
 import time
-import ./calendar { Calendar }
+import ./calendar { Flights, no_day }
 import ./cells { Cell, Cells, DateReader, padding }
 import ./pieces { Source }
 import ./roster { Index, Roster }
 import ./rows { Name, Refusal }
-import ./thresholds { Season, Thresholds }
+import ./thresholds { Season, Traps }
 
 // The beetles that one trap caught, from the first day to the last, counting both.
 data CatchRow { stand: Name, first_day: time.Date, last_day: time.Date, beetles: u32 }
@@ -86,37 +86,40 @@ pub data Comparison {
   verdict_settled_by: Int,
 }
 
-pub fn compare(trapped: Catch, stand: Calendar, rules: Thresholds) -> Comparison {
-  first = Int(trapped.first_day)
-  last = Int(trapped.last_day)
-  var flights = List<Flight>()
-  for earlier, day in stand.flights() {
-    days_after = if day < first { first - day } else if day > last { last - day } else { 0 }
-    flights.push(Flight { number: earlier + 1, day, days_after })
-  }
+// No two dates are this many days apart.
+const far = 1 << 30
 
-  ongoing = flights.last_where(flight => 0 <= flight.days_after < rules.traps.flight_days)
-  nearest = flights.min_by(flight => flight.days_after.abs())
-  is_swarm = Int(trapped.beetles) * 7 >= Int(rules.traps.swarm_per_week) * (last - first + 1)
-  flight_starts = flights.any(flight => flight.days_after == 0)
-  is_in_season = last >= 0 and first < rules.season.size()
+pub inline fn compare(
+  trapped: Catch,
+  stand: Flights,
+  rules: Traps,
+  season_days: Int,
+) -> Comparison {
+  (first, last, rest) = (Int(trapped.first_day), Int(trapped.last_day), Int(stand.rest))
+
+  // Only two flights can be shown: the last one up to the end of the catch, and the one after that.
+  flown = stand.days.count(day => day <= min(last, no_day - 1))
+  earlier = Int(stand.days.get(flown - 1) else no_day)
+  later = Int(stand.days.get(flown) else no_day)
+  since = if earlier == no_day { far } else { max(first - earlier, 0) }
+  until = if later == no_day { far } else { later - last }
+
+  is_on = since < rules.flight_days
+  is_swarm = Int(trapped.beetles) * 7 >= Int(rules.swarm_per_week) * (last - first + 1)
+  is_in_season = last >= 0 and first < season_days
+  shown = if is_on | (since <= until) {
+    Flight { number: flown, day: earlier, days_after: since }
+  } else {
+    Flight { number: flown + 1, day: later, days_after: -until }
+  }
 
   // Other weather could bring a nearer flight, up to as long after the catch as this one is from
   // it.
-  reach = if ongoing is not none {
-    last
-  } else {
-    nearest.map(flight => last + flight.days_after.abs()) else stand.rest
-  }
-
+  reach = if is_on { last } else { last + min(since, until) }
   Comparison {
-    flight: ongoing else nearest,
-    flight_settled_by: min(reach, stand.rest),
-    verdict: if is_in_season {
-      judge(is_swarm, flight_starts, ongoing is not none)
-    } else {
-      :out_of_season
-    },
-    verdict_settled_by: if is_in_season { min(last, stand.rest) } else { -1 },
+    flight: if shown.day == no_day { none } else { shown },
+    flight_settled_by: min(reach, rest),
+    verdict: if is_in_season { judge(is_swarm, since == 0, is_on) } else { :out_of_season },
+    verdict_settled_by: if is_in_season { min(last, rest) } else { -1 },
   }
 }

@@ -1,17 +1,22 @@
 import random
-import ./development
-import ./samples { World, random_weather, random_world, round_thresholds }
+import ./development { Limits }
+import ./samples { World, in_lanes, random_weather, random_world, round_thresholds }
 
 // The flights are on days 2 and 14. Each lasts 3 days, and a swarm is 70 beetles a week.
-const two_flights = Calendar { steps: [1, 2, 3, 6, 7, 9, 14], rest: 24 }
+const two_flights: List<u16> = [2, 14]
 
 fn catch_on(first: Int, last: Int, beetles: u32) -> Catch {
   Catch { stand: 0, first_day: i32(first), last_day: i32(last), beetles }
 }
 
-fn compared(first: Int, last: Int, beetles: u32, stand: Calendar = two_flights) -> Comparison {
+fn compared(first: Int, last: Int, beetles: u32, days: [u16] = two_flights) -> Comparison {
   rules = round_thresholds()
-  compare(catch_on(first, last, beetles), stand, rules)
+  compare(
+    catch_on(first, last, beetles),
+    Flights { days, rest: 24 },
+    rules.traps,
+    rules.season.size(),
+  )
 }
 
 test "a swarm is judged by the catch's rate, and by whether a flight is on" {
@@ -31,7 +36,7 @@ test "a catch is set beside the flight that's on, or else the nearest" {
   expect compared(5, 13, 0).flight == Flight { number: 2, day: 14, days_after: -1 }
   expect compared(5, 11, 0).flight == Flight { number: 1, day: 2, days_after: 3 }  // A tie.
   expect compared(0, 20, 0).flight == Flight { number: 2, day: 14, days_after: 0 }
-  expect compared(0, 6, 70, Calendar { steps: [], rest: 24 }).flight is none
+  expect compared(0, 6, 70, [no_day]).flight is none
 }
 
 test "no later weather changes what's settled" (seed: u64) {
@@ -41,12 +46,13 @@ test "no later weather changes what's settled" (seed: u64) {
   kept = rng.between(0, size)
   other = weather.map(days => days[..kept] + random_weather(edit rng, size - kept))
 
-  others = development.predict(rules, other, sites)
-  for index, stand in development.predict(rules, weather, sites) {
+  tables = weather.map(days => development.flights(Limits(rules), in_lanes(days), sites))
+  others = other.map(days => development.flights(Limits(rules), in_lanes(days), sites))
+  for index, site in sites {
     last = kept + rng.between(-10, 3)
     trapped = catch_on(last - rng.below(7), last, u32(rng.below(80)))
-    a = compare(trapped, stand, rules)
-    b = compare(trapped, others[index], rules)
+    a = compare(trapped, tables[site.station].of_site(index), rules.traps, size)
+    b = compare(trapped, others[site.station].of_site(index), rules.traps, size)
     if a.flight_settled_by < kept { expect a.flight == b.flight }
     if a.verdict_settled_by < kept { expect a.verdict == b.verdict }
   }

@@ -20,7 +20,7 @@ pub data Unfillable { date: time.Date, month: time.Month }
 
 // All that's known of the weather at every station.
 pub type Climate {
-  rules: Thresholds,
+  pub readonly rules: Thresholds,
   stretches: List<Stretch>,
   records: List<Record>,
   usual: Normals,
@@ -28,6 +28,15 @@ pub type Climate {
 
 pub fn Climate.new(rules: Thresholds, take records: List<Record>, take usual: Normals) -> Climate {
   Climate { rules, stretches: normals.stretches(rules.season), records, usual }
+}
+
+pub fn Climate.station_count(self) -> Size { @records.size }
+
+// Returns what `fill` would fail with.
+pub fn Climate.lack(self, station: Size) -> Unfillable? {
+  if @usual.cover(station, @stretches) { return none }
+  _ = @fill(station) catch e { return e }
+  none
 }
 
 // Returns the station's weather for every day of the season.

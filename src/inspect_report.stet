@@ -1,0 +1,136 @@
+part of reports
+
+// Both are marked. `step` counts through the stages of every brood.
+data Visit { step: u16, turn: u16 }
+
+inline fn Visit.new(
+  stand: Morning,
+  coverage: Coverage,
+  today: Int,
+  margin: thresholds.Days,
+) -> Visit {
+  Visit {
+    step: marked(stand.brood * stage_count + Int(stand.stage), coverage.is_filled_by(today - 1)),
+    turn: marked(
+      inspection.turn(inspection.deadline(stand, today, margin), margin),
+      coverage.is_filled_by(inspection.settled_by(stand, today)),
+    ),
+  }
+}
+
+// One piece of stands.csv, in the order of its queue.
+data Round { visits: List<Visit> = [], starts: List<u32> = [] }
+
+pub fn inspections(
+  climate: Climate,
+  take names: List<NameList>,
+  take codes: List<Codes>,
+  date: time.Date,
+  is_csv: Bool,
+) {
+  season = climate.rules.season
+  (today, margin, limits) =
+    (season.day_of(date), climate.rules.removal_margin_days, Limits(climate.rules))
+  found = forecast.make(climate, codes, List<Visit>(), (days, local) => {
+    development.mornings(limits, days, local, today)
+      .map(stand => Visit(stand, days.coverage, today, margin))
+  })
+
+  // The names are sorted too, while they're in the cache, so that the pages can read them in order.
+  var rounds = List.filled(names.size, Round {})
+  parallel.each_index(names.size, piece => {
+    rounds[piece] = sort_piece(edit names[piece], codes[piece].take(), found)
+  })
+
+  stages = with_marks(no_day + stage_count, step => Stage.all[step % stage_count].label)
+  deadlines = dates(season, margin)
+  report = Sheet {
+    is_csv,
+    columns: [
+      stand_column(names.map(piece => piece.widest)),
+      Column("brood", :number),
+      Column("stage", :prediction, widest(found, visit => stages[visit.step].width())),
+      Column("deadline", :prediction, widest(found, visit => deadlines[visit.turn].width())),
+      Column("days_left", :number),
+    ],
+  }
+
+  steps = List.filled_by(stages.size, at => report.phrase(1, [
+    Entry("{at / 2 / stage_count}"),
+    stages[at],
+  ]))
+  turns = List.filled_by(deadlines.size, at => {
+    days_left: Text = if at / 2 == no_day { "" } else { "{at / 2 - margin - today}" }
+    report.phrase(3, [deadlines[at], Entry(days_left)])
+  })
+
+  longest = sheet.longest(steps) + sheet.longest(turns)
+  runs = inspection.plan(rounds.map(round => round.starts[..]))
+  pages = in_pages(runs)
+  report.print(
+    pages.size,
+    number => visit_page(report, pages[number], names, rounds, steps, turns, longest),
+  )
+}
+
+simd fn sort_piece(edit names: NameList, codes: Codes, found: Forecast<List<Visit>>) -> Round {
+  var visits = List.filled(names.count, Visit { step: 0, turn: 0 })
+  found.sites.locate(codes, (row, station, rank) => {
+    visits[row] = found.by_station[station][rank]
+  })
+
+  queue = inspection.queue(visits.map(visit => visit.turn / 2))
+  names = names.reordered(queue.rows)
+  Round { visits: queue.rows.map(row => visits[row]), starts: queue.starts }
+}
+
+fn widest(found: Forecast<List<Visit>>, width: pure fn(Visit) -> Size) -> Size {
+  parallel
+      .map(found.by_station, visits => {
+        var most: Size = 0
+        for visit in visits { most = max(most, width(visit)) }
+        most
+      })
+      .max()
+    else 0
+}
+
+fn in_pages(runs: [Run]) -> List<[Run]> {
+  var pages = List<[Run]>(), first = 0, rows = 0
+  for at, run in runs {
+    rows += run.to - run.from
+    if rows >= 4096 or at == runs.size - 1 {
+      pages.push(runs[first..at + 1])
+      (first, rows) = (at + 1, 0)
+    }
+  }
+
+  pages
+}
+
+simd fn visit_page(
+  report: Sheet,
+  runs: [Run],
+  names: [NameList],
+  rounds: [Round],
+  steps: [Phrase],
+  turns: [Phrase],
+  longest: Size,
+) -> Page {
+  count = runs.sum(run => Int(run.to - run.from))
+  var stands = report.labels(count), visits = List<Visit>()
+  visits.reserve_exact(count)
+  for run in runs {
+    stands.add(names[run.piece], run.from, run.to)
+    visits.extend(rounds[run.piece].visits[run.from..run.to])
+  }
+
+  var page = Page(stands.total_size() + count * longest)
+  for row, visit in visits {
+    page.start_row(stands.get(row))
+    page.add(steps[visit.step])
+    page.add(turns[visit.turn])
+  }
+
+  page
+}
