@@ -94,7 +94,10 @@ pub fn Roster.index(self, hashes: [Hashes], is_kept: Bool) -> Index? {
   Index { shards, number_mask }
 }
 
-inline fn bucket_of(hash: u32, buckets: u32) -> Size { Int((u64(hash) * buckets) >> 32) }
+// A slot keeps the top of a hash, so this goes by the bottom.
+inline fn bucket_of(hash: u32, buckets: u32) -> Size {
+  Int((u64(hash.swap_bytes()) * buckets) >> 32)
+}
 
 simd fn Roster.build_shard(self, pieces: [Hashes], shard: Size, number_mask: u32) -> Shard {
   size = pieces.sum(piece => piece.starts[shard + 1] - piece.starts[shard])
