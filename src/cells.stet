@@ -3,6 +3,7 @@
 // Everything here returns none for what it doesn't know, and the csv library then decides.
 import masks
 import time
+import ./units { Given, missing }
 
 // This many bytes can be read after any cell, so it can be loaded without a loop.
 pub const padding = 64
@@ -11,25 +12,26 @@ const block = 64
 
 // Cell n starts at `starts[n]`, and one byte separates it from the next. A row has `width` cells,
 // and `columns` says where in it the wanted ones are.
-pub type Cells {
-  bytes: [u8],
-  starts: List<Size>,
-  width: Size,
-  pub readonly columns: List<Size>,
-  pub readonly rows: Size,
+pub type Cells { bytes: [u8], starts: List<Size>, width: Size, columns: List<Size>, rows: Size }
+
+// Values are read a column at a time, since short loops keep their state in registers.
+pub type Column { bytes: [u8], starts: [Size], width: Size, pub readonly rows: Size }
+
+pub data Cell { bytes: [u8], start: Int, size: Int }
+
+pub fn Cells.wanted(self) -> List<Column> {
+  @columns.map(first => Column {
+    bytes: @bytes,
+    starts: @starts[min(first, @starts.size)..],
+    width: @width,
+    rows: @rows,
+  })
 }
 
-pub data Cell { bytes: [u8], start: Size, size: Size }
-pub type Row { bytes: [u8], starts: [Size] }
-
-pub inline fn Cells.row(self, index: Size) -> Row {
-  first = index * @width
-  Row { bytes: @bytes, starts: @starts[first..first + @width + 1] }
-}
-
-pub inline fn Row.cell(self, column: Size) -> Cell {
-  start = @starts[column]
-  Cell { bytes: @bytes, start, size: @starts[column + 1] - start - 1 }
+pub inline fn Column.get(self, row: Int) -> Cell {
+  at = row * @width
+  start = @starts[at]
+  Cell { bytes: @bytes, start, size: @starts[at + 1] - start - 1 }
 }
 
 // Copies of the wanted cells of each row, for rows that something else has split.
@@ -48,6 +50,12 @@ pub fn Collected.parse<P: Owned>(take self, parse: fn(Cells) -> P?) -> P? {
   columns: List<Size> = List.filled_by(@width, column => column)
   rows = (@starts.size - 1) / @width
   parse(Cells { bytes: @bytes, starts: take @starts, width: @width, columns, rows })
+}
+
+pub fn as_column<P: Owned>(texts: [Text], read: fn(Column) -> P?) -> P? {
+  var collected = Collected(1)
+  for text in texts { collected.add(text) }
+  collected.parse(all => read(all.wanted()[0]))
 }
 
 // Splits the lines in `bytes[from..to]`, which has only zeros around it. Returns none unless
@@ -124,77 +132,142 @@ simd fn find_starts(text: [u8], edit starts: [Size]) {
 pub inline fn Cell.text(self) -> [u8] { @bytes[@start..@start + @size] }
 
 // Copies whole vectors, so it may change up to `padding` bytes after the copy.
-pub inline fn Cell.copy_to(self, edit to: [u8], at: Size) {
+pub inline fn Cell.copy_to(self, edit to: [u8], at: Int) {
   to[at..at + 32].copy_from(@bytes[@start..@start + 32])
   if @size > 32 { to[at..at + @size].copy_from(@text()) }
 }
 
+// Each cell's first eight bytes, and its size, or 9 if it's any longer.
+data Heads { words: List<u64>, sizes: List<u8> }
+
+fn Column.heads(self) -> Heads {
+  var words = List.filled(@rows, u64(0)), sizes = List.filled(@rows, u8(0))
+  for row in 0..@rows {
+    cell = @get(row)
+    (words[row], sizes[row]) = (@bytes.load_le64(cell.start), u8(min(cell.size, 9)))
+  }
+
+  Heads { words, sizes }
+}
+
+// Returns whether there's a minus, and the four bytes and the size that follow any.
+inline fn without_sign(word: u64, size: u8) -> (Bool, u32, i32) {
+  is_negative = (u32.wrap(word) & 0xff) == '-'
+  (
+    is_negative,
+    if is_negative { u32.wrap(word >> 8) } else { u32.wrap(word) },
+    i32(size) - if is_negative { 1 } else { 0 },
+  )
+}
+
+// Reads up to four digits, which may follow a minus.
+pub simd fn Column.integers(self, least: i16, most: i16) -> List<i16>? {
+  Heads { words, sizes } = @heads()
+  var values = List.filled(words.size, i16(0)), wrong: u32 = 0
+  for row, size in sizes[..words.size] {
+    (is_negative, text, count) = without_sign(words[row], size)
+    ones = (text ^ 0x3030_3030) <<% ((32 - 8 * count) & 31)
+    pairs = ((ones *% (1 + (10 << 8))) >> 8) & 0x00ff_00ff
+    number = i32((pairs *% (1 + (100 << 16))) >> 16)
+    value = if is_negative { -number } else { number }
+    is_usual = (count >= 1) & (count <= 4) & (value >= least) & (value <= most)
+    wrong |= if is_usual { ((ones +% 0x7676_7676) | ones) & 0x8080_8080 } else { 1 }
+    values[row] = i16(if is_usual { value } else { 0 })
+  }
+
+  if wrong == 0 { values } else { none }
+}
+
+// Reads one or two digits and perhaps a decimal, which may follow a minus. An empty cell is
+// missing.
+pub simd fn Column.temperatures(self) -> List<Given>? {
+  Heads { words, sizes } = @heads()
+  var values = List<Given>.filled(words.size, 0), wrong: u32 = 0
+  for row, size in sizes[..words.size] {
+    (is_negative, text, count) = without_sign(words[row], size)
+
+    // 7, 17 and 7.5 become 07.0, 17.0 and 07.5.
+    full = if count == 1 {
+      ((text & 0xff) << 8) | 0x302e_0030
+    } else if count == 2 {
+      (text & 0xffff) | 0x302e_0000
+    } else if count == 3 {
+      (text <<% 8) | 0x30
+    } else {
+      text
+    }
+
+    ones = full ^ 0x302e_3030
+    number = i32(100 * (ones & 0xf) + 10 * ((ones >> 8) & 0xf) + (ones >> 24))
+    value = if is_negative { -number } else { number }
+    is_usual = (count >= 1) & (count <= 4) & (value > missing) & (value <= 600)
+    wrong |= if is_usual { ((ones +% 0x767f_7676) | ones) & 0x8080_8080 } else { u32(size) }
+    values[row] = i16(if is_usual { value } else { missing })
+  }
+
+  if wrong == 0 { values } else { none }
+}
+
 // Reads digits with no sign.
-pub inline fn Cell.count(self) -> Int? {
-  if 1 <= @size <= 8 { digits(@bytes.load_le64(@start), @size) } else { @text().parse_digits(10) }
-}
+pub simd fn Column.counts(self) -> List<u32>? {
+  var values = List.filled(@rows, u32(0))
+  for row in 0..@rows {
+    cell = @get(row)
+    values[row] = if 1 <= cell.size <= 8 {
+      try digits(@bytes.load_le64(cell.start), cell.size)
+    } else {
+      try u32.of(try cell.text().parse_digits(10))
+    }
+  }
 
-// Reads up to 7 digits, which may follow a minus.
-pub inline fn Cell.integer(self) -> Int? {
-  (sign, word, size) = @without_sign()
-  if not (1 <= size <= 7) { return none }
-  sign * try digits(word, size)
-}
-
-inline fn Cell.without_sign(self) -> (Int, u64, Int) {
-  word = @bytes.load_le64(@start)
-  minus = Int(u8.wrap(word) == '-')
-  (1 - 2 * minus, word >> (8 * minus), @size - minus)
+  values
 }
 
 // Reads the first `count` bytes of a word, by joining its digits in pairs, fours and eights.
-inline fn digits(word: u64, count: Int) -> Int? {
+inline fn digits(word: u64, count: Int) -> u32? {
   require 1 <= count <= 8
 
   ones = (word ^ 0x3030_3030_3030_3030) <<% (64 - 8 * count)
   if (((ones +% 0x7676_7676_7676_7676) | ones) & 0x8080_8080_8080_8080) != 0 { return none }
   pairs = ((ones *% (1 + (10 << 8))) >> 8) & 0x00ff_00ff_00ff_00ff
   fours = ((pairs *% (1 + (100 << 16))) >> 16) & 0x0000_ffff_0000_ffff
-  Int((fours *% (1 + (10_000 << 32))) >> 32)
-}
-
-// These turn 7, 17, 7.5 and 17.5, by their sizes, into 07.0, 17.0, 07.5 and 17.5.
-const kept_bytes: [u32; 4] = [0xff, 0xffff, 0xff_ffff, 0xffff_ffff]
-const added_bytes: [u32; 4] = [0x302e_0030, 0x302e_0000, 0x30, 0]
-
-// Reads one or two digits and perhaps a decimal, which may follow a minus.
-pub inline fn Cell.tenths(self) -> Int? {
-  (sign, word, size) = @without_sign()
-  if not (1 <= size <= 4) { return none }
-  full = ((word & kept_bytes[size - 1]) << (8 * (size % 2))) | added_bytes[size - 1]
-  ones = full ^ 0x302e_3030
-  if (((ones + 0x767f_7676) | ones) & 0x8080_8080) != 0 { return none }
-  sign * Int(((ones * (1 + (10 << 16) + (100 << 24))) >> 24) & 0x3ff)
+  u32((fours *% (1 + (10_000 << 32))) >> 32)
 }
 
 // An empty cell is false.
-pub inline fn Cell.flag(self) -> Bool? {
-  if @size == 0 { false } else { (try @text().utf8()).to_bool() }
+pub fn Column.flags(self) -> List<Bool>? {
+  var values = List.filled(@rows, false)
+  for row in 0..@rows {
+    cell = @get(row)
+    if cell.size > 0 and cell.text() != "false" {
+      values[row] = try (try cell.text().utf8()).to_bool()
+    }
+  }
+
+  values
 }
 
 // `prefix` is the first eight bytes of the month's dates, such as "2026-04-".
 data Month { prefix: u64 = 0, day_zero: i32 = 0, days: u8 = 0 }
 
 // Reads dates, and remembers their months, since a file has few.
-pub type DateReader { months: [Month; 256] }
+pub fn Column.day_numbers(self) -> List<i32>? {
+  var values = List.filled(@rows, i32(0)), months = [Month {}; 256]
+  for row in 0..@rows {
+    cell = @get(row)
+    if cell.size != 10 { return none }
+    text = @bytes[cell.start..cell.start + 10]
+    prefix = text.load_le64(0)
+    edit month = months[Int((prefix *% 0x9e37_79b9_7f4a_7c15) >> 56)]
+    if month.prefix != prefix { month = try read_month(text) }
 
-pub fn DateReader.new() -> DateReader { DateReader { months: [Month {}; 256] } }
+    ones = i32(text[9]) - '0'
+    day = 10 * (i32(text[8]) - '0') + ones
+    if not (0 <= ones <= 9 and 1 <= day <= month.days) { return none }
+    values[row] = month.day_zero + day
+  }
 
-pub inline fn DateReader.day_number(edit self, cell: Cell) -> Int? {
-  if cell.size != 10 { return none }
-  text = cell.bytes[cell.start..cell.start + 10]
-  prefix = text.load_le64(0)
-  edit month = @months[Int((prefix *% 0x9e37_79b9_7f4a_7c15) >> 56)]
-  if month.prefix != prefix { month = try read_month(text) }
-
-  ones = Int(text[9]) - '0'
-  day = 10 * (Int(text[8]) - '0') + ones
-  if 0 <= ones <= 9 and 1 <= day <= month.days { month.day_zero + day } else { none }
+  values
 }
 
 fn read_month(text: [u8]) -> Month? {

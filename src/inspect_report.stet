@@ -80,7 +80,7 @@ simd fn sort_piece(edit names: NameList, codes: Codes, found: Forecast<List<Visi
   })
 
   queue = inspection.queue(visits.map(visit => visit.turn / 2))
-  names = names.reordered(queue.rows)
+  names.reorder(queue.rows)
   Round { visits: queue.rows.map(row => visits[row]), starts: queue.starts }
 }
 

@@ -2,7 +2,7 @@ import random
 import ./folders { random_names }
 
 fn find(table: Lookup, name: Str) -> Size? {
-  table.find(Cell { bytes: name + "x".repeat(padding), start: 0, size: name.size })
+  Size((try cells.as_column([name], column => table.find_all(column)))[0])
 }
 
 test "a name is found only if all of it matches" (seed: u64) {

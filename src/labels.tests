@@ -4,8 +4,7 @@ import unicode
 import ./folders { random_names }
 
 fn expect_as_the_libraries_print(names: [Text]) {
-  texts = names.map(name => name + "=".repeat(padding))
-  list = NameList.of(names.size, at => Cell { bytes: texts[at], start: 0, size: names[at].size })
+  list = cells.as_column(names, column => NameList.of(column)) else panic("none is empty")
   var in_table = Labels(:table(list.widest), list.count), in_csv = Labels(:csv, list.count)
   in_table.add(list, 0, list.count)
   in_csv.add(list, 0, list.count)

@@ -91,8 +91,9 @@ fn run(command: Command, is_csv: Bool) {
     }
     :traps(folder) => {
       (stands, climate) = read_folder(folder.path(), needs_index: true)
+      index = (take stands.index) else panic("it was asked for")
       catches = read_csv(folder.path(), "traps.csv", file => {
-        traps.read(file, stands.roster, stands.index, climate.rules.season)
+        traps.read(file, stands.roster, index, climate.rules.season)
       })
 
       reports.catches(climate, stands.roster, stands.sites, catches, is_csv)

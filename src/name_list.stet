@@ -1,6 +1,6 @@
 // The names in one piece of a file, packed end to end.
-import ./cells { Cell, padding }
-import ./spelling { Letters }
+import ./cells { Cell, Column, padding }
+import ./spelling
 
 const longest_packed = 255
 
@@ -15,40 +15,61 @@ pub type NameList {
   pub readonly widest: Size,  // In a terminal's columns.
 }
 
-// No name may be empty.
-pub inline fn NameList.of(count: Size, name_at: fn(Size) -> Cell) -> NameList {
+// Returns none if a name is empty.
+pub simd fn NameList.of(names: Column) -> NameList? {
+  count = names.rows
   var sizes = List.filled(count.round_up(8), u8(0)), long = Map<Size, List<u8>>()
   for index in 0..count {
-    name = name_at(index)
-    if name.size <= longest_packed {
-      sizes[index] = u8(name.size)
-    } else {
-      long[index] = name.bytes[name.start..name.start + name.size + padding]
+    size = names.get(index).size
+    sizes[index] = if size <= longest_packed { u8(size) } else { 0 }
+  }
+
+  if sizes[..count].has(0) {
+    for index in 0..count {
+      name = names.get(index)
+      if name.size == 0 { return none }
+      if sizes[index] == 0 {
+        long[index] = name.bytes[name.start..name.start + name.size + padding]
+      }
     }
   }
 
-  var total = 0
-  starts = List.filled_by(sizes.size / 8, eighth => {
-    u32(replace(edit total, total + sum_of_bytes(sizes.load_le64(8 * eighth))))
-  })
-
-  var bytes = List.filled(total + padding, u8(0)), at: Size = 0, is_simple = long.is_empty()
-  for index in 0..count {
-    name = Cell { ..name_at(index), size: sizes[index] }
-    name.copy_to(edit bytes, at)
-    is_simple &= spelling.starts_plainly(name)
-    at += name.size
-  }
-
-  is_simple &= Letters.of(Cell { bytes, start: 0, size: total }) == spelling.simple
+  (starts, total) = every_eighth_start(sizes)
+  var bytes = List.filled(total + padding, u8(0))
+  starts_plainly = pack(names, sizes[..count], edit bytes)
+  is_simple =
+    starts_plainly and long.is_empty() and spelling.is_simple(Cell { bytes, start: 0, size: total })
   var widest: Size = 0
   if is_simple {
     widest = sizes.max() else 0
   } else {
-    for index in 0..count { widest = max(widest, spelling.width(name_at(index))) }
+    for index in 0..count { widest = max(widest, spelling.width(names.get(index))) }
   }
 
   NameList { count, bytes, sizes, starts, long, is_simple, widest }
+}
+
+// Returns whether they all start plainly.
+simd fn pack(names: Column, sizes: [u8], edit bytes: [u8]) -> Bool {
+  var at = 0, are_plain = true
+  for index, size in sizes {
+    name = Cell { ..names.get(index), size }
+    name.copy_to(edit bytes, at)
+    are_plain &= spelling.starts_plainly(name)
+    at += size
+  }
+
+  are_plain
+}
+
+// Also returns the total.
+fn every_eighth_start(sizes: [u8]) -> (List<u32>, Size) {
+  var total: Size = 0
+  starts = List.filled_by(sizes.size / 8, eighth => {
+    u32(replace(edit total, total + sum_of_bytes(sizes.load_le64(8 * eighth))))
+  })
+
+  (starts, total)
 }
 
 inline fn sum_of_bytes(word: u64) -> Size {
@@ -60,6 +81,11 @@ inline fn sum_of_bytes(word: u64) -> Size {
 pub inline fn NameList.start(self, index: Size) -> Size {
   earlier = (u64(1) << (8 * (index % 8))) - 1
   @starts[index / 8] + sum_of_bytes(@sizes.load_le64(index / 8 * 8) & earlier)
+}
+
+pub inline fn NameList.prefetch_start(self, index: Size) {
+  @starts.prefetch(index / 8)
+  @sizes.prefetch(index)
 }
 
 pub inline fn NameList.get(self, index: Size) -> Cell {
@@ -77,6 +103,25 @@ pub inline fn NameList.width(self, index: Size) -> Size {
 }
 
 // `order` has each index once.
-pub inline fn NameList.reordered(self, order: [u16]) -> NameList {
-  NameList.of(order.size, at => @get(order[at]))
+pub simd fn NameList.reorder(edit self, order: [u16]) {
+  var end: u32 = 0
+  old_starts = @sizes.map(size => replace(edit end, end + size))
+  (old_bytes, old_sizes) = (copy @bytes, copy @sizes)
+  edit bytes = @bytes[..]
+  edit sizes = @sizes[..order.size]
+  var at = 0
+  for index, from in order {
+    size = old_sizes[from]
+    Cell { bytes: old_bytes, start: old_starts[from], size }.copy_to(edit bytes, at)
+    sizes[index] = size
+    at += size
+  }
+
+  @starts = every_eighth_start(@sizes).0
+  if @long.is_empty() { return }
+
+  old_long = replace(edit @long, Map())
+  for index, from in order {
+    if old_long.get(Size(from)) is some(name) { @long[index] = name }
+  }
 }

@@ -51,20 +51,15 @@ pub fn read(source: Source, stations: Names) -> Normals {
 data Entry { position: Size, normal: Normal }
 
 fn parse(cells: Cells, stations: Lookup) -> List<Entry>? {
-  [station, month, mean, highest] = cells.columns else panic("there's a column for each field")
+  [names, month, mean, highest] = cells.wanted() else panic("there's a column for each field")
+  (months, means, highs) =
+    (try month.integers(1, 12), try mean.temperatures(), try highest.temperatures())
   var entries = List<Entry>()
-  entries.reserve(cells.rows)
-  for index in 0..cells.rows {
-    row = cells.row(index)
-    normal = Normal {
-      mean: try Degrees.of(try row.cell(mean).tenths()),
-      max: try Degrees.of(try row.cell(highest).tenths()),
-    }
-
+  entries.reserve(names.rows)
+  for row, station in try stations.find_all(names) {
+    normal = Normal { mean: try Degrees.of(means[row]), max: try Degrees.of(highs[row]) }
     if normal.mean > normal.max { return none }
-    january = 12 * try stations.find(row.cell(station))
-    position = january - 1 + try time.Month.of(try row.cell(month).count())
-    entries.push(Entry { position, normal })
+    entries.push(Entry { position: 12 * Int(station) + months[row] - 1, normal })
   }
 
   entries

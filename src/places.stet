@@ -8,10 +8,12 @@ import ./roster { Hashes, Index, Roster }
 import ./rows { Name, Names, Refusal }
 import ./sites { Codes, Coding }
 import ./thresholds { LapseRate, Terrain }
-import ./units { AirShift, Tenths }
 
 // In whole meters. The range is that of the land on Earth.
-type Elevation = Int where -500 <= it <= 9000
+type Elevation = Int where lowest <= it <= highest
+
+const lowest = -500
+const highest = 9000
 
 data StationRow { station: Name, elevation: Elevation }
 data StandRow { stand: Name, station: Name, elevation: Elevation, exposure: Name }
@@ -28,8 +30,8 @@ StandRow is pieces.Row {
 }
 
 // In both of these, the list is in the order of the names.
-pub data Stations { names: Names, elevations: List<Elevation> }
-pub data Stands { roster: Roster, index: Index, sites: List<Codes> }
+pub data Stations { names: Names, elevations: List<i16> }
+pub data Stands { roster: Roster, index: Index?, sites: List<Codes> }
 
 pub fn read_stations(source: Source) -> Stations {
   var seen = Names("station")
@@ -37,14 +39,10 @@ pub fn read_stations(source: Source) -> Stations {
 }
 
 fn parse_stations(cells: Cells) -> List<StationRow>? {
-  [name, elevation] = cells.columns else panic("there's a column for each field")
+  [names, elevations] = cells.wanted() else panic("there's a column for each field")
   var found = List<StationRow>()
-  for index in 0..cells.rows {
-    row = cells.row(index)
-    found.push(StationRow {
-      station: try Name.of(try row.cell(name).text().utf8()),
-      elevation: try Elevation.of(try row.cell(elevation).integer()),
-    })
+  for row, elevation in try elevations.integers(lowest, highest) {
+    found.push(StationRow { station: try Name.of(try names.get(row).text().utf8()), elevation })
   }
 
   found
@@ -55,14 +53,14 @@ fn join_stations(take parts: List<List<StationRow>>) -> Stations? {
   for part in parts {
     for row in part {
       stations.names.add(row.station) catch Refusal(_) { return none }
-      stations.elevations.push(row.elevation)
+      stations.elevations.push(i16(row.elevation))
     }
   }
 
   stations
 }
 
-// The index takes memory, so it's only kept if `needs_index`.
+// The index takes time and memory, so it's only built if `needs_index`.
 pub fn read_stands(
   source: Source,
   stations: Stations,
@@ -75,14 +73,14 @@ pub fn read_stands(
     stations: Lookup(stations.names.all),
     elevations: stations.elevations,
     exposures: Lookup(exposures),
-    sun_numbers: terrain.exposures.values().map(sun => coding.number_of(sun)),
+    sun_numbers: terrain.exposures.values().map(sun => u16(coding.number_of(sun))),
     cooling_per_100_m: terrain.cooling_per_100_m,
     coding,
   }
 
   var seen = Names("stand")
   source.read(
-    cells => parse_stands(cells, known),
+    cells => parse_stands(cells, known, needs_index),
     parts => join_stands(parts, needs_index),
     (row: StandRow) => {
       _ = stations.names.number_of(row.station)
@@ -98,32 +96,29 @@ pub fn read_stands(
 // What a stand's row refers to.
 data Known {
   stations: Lookup,
-  elevations: [Elevation],
+  elevations: [i16],
   exposures: Lookup,
-  sun_numbers: List<Size>,
+  sun_numbers: List<u16>,
   cooling_per_100_m: LapseRate,
   coding: Coding,
 }
 
 data Part { names: NameList, hashes: Hashes, sites: Codes }
 
-simd fn parse_stands(cells: Cells, known: Known) -> Part? {
-  [name, station, elevation, exposure] = cells.columns else panic("there's a column for each field")
-  var codes = List<Size>.filled(cells.rows, 0)
-  for index in 0..cells.rows {
-    row = cells.row(index)
-    if row.cell(name).size == 0 { return none }
-
-    number = try known.stations.find(row.cell(station))
-    height = try Elevation.of(try row.cell(elevation).integer())
-    air = air_shift(known.cooling_per_100_m, known.elevations[number], height)
-    sun_number = known.sun_numbers[try known.exposures.find(row.cell(exposure))]
-    codes[index] = known.coding.code(number, air.units, sun_number)
-  }
-
+simd fn parse_stands(cells: Cells, known: Known, needs_index: Bool) -> Part? {
+  [names, station_names, elevations, exposure_names] =
+    cells.wanted() else panic("there's a column for each field")
+  stations = try known.stations.find_all(station_names)
+  heights = try elevations.integers(lowest, highest)
+  bases = stations.map(station => known.elevations[station])
+  suns = (try known.exposures.find_all(exposure_names)).map(exposure => known.sun_numbers[exposure])
+  airs =
+    List.filled_by(names.rows, row => air_shift(known.cooling_per_100_m, bases[row], heights[row]))
+  codes =
+    List<Size>.filled_by(names.rows, row => known.coding.code(stations[row], airs[row], suns[row]))
   Part {
-    names: NameList.of(cells.rows, index => cells.row(index).cell(name)),
-    hashes: Hashes.of(cells.rows, index => cells.row(index).cell(name)),
+    names: try NameList.of(names),
+    hashes: Hashes.of(names, needs_index),
     sites: known.coding.pack(codes),
   }
 }
@@ -137,16 +132,15 @@ fn join_stands(take parts: List<Part>, needs_index: Bool) -> Stands? {
   }
 
   all = Roster(names)
-  index = try all.index(hashes, needs_index)
+  if all.has_repeats(hashes) { return none }
+  index = if needs_index { some(all.index(hashes)) } else { none }
   Stands { roster: all, index, sites: codes }
 }
 
-// Returns how much warmer the air is at the stand, to the nearest tenth. A half rounds up.
-inline fn air_shift(
-  cooling_per_100_m: LapseRate,
-  station: Elevation,
-  stand: Elevation,
-) -> AirShift {
-  thousandths_of_a_tenth = cooling_per_100_m.units * (station - stand)
-  Tenths.units((thousandths_of_a_tenth + 500).floor_div(1000))
+// Returns how many tenths of a degree warmer the air is at the stand. A half rounds up.
+inline fn air_shift(cooling_per_100_m: LapseRate, station: i16, stand: i16) -> i16 {
+  thousandths = i32(cooling_per_100_m.units) * (i32(station) - stand)
+
+  // Adding 20,000 tenths makes the division round down.
+  i16(i32(u32(thousandths + 20_000_500) / 1000) - 20_000)
 }

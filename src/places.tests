@@ -33,9 +33,9 @@ test "a stand is cooler above its station, and warmer below it" {
 }
 
 test "the shift is rounded to the nearest tenth" {
-  expect air_shift(0.65, 0, 7) == 0 and air_shift(0.65, 0, 8) == -0.1
-  expect air_shift(0.65, 100, 0) == 0.7 and air_shift(0.65, 0, 100) == -0.6
-  expect air_shift(2, -500, 9000) == -190 and air_shift(-2, -500, 9000) == 190
+  expect air_shift(0.65, 0, 7) == 0 and air_shift(0.65, 0, 8) == -1
+  expect air_shift(0.65, 100, 0) == 7 and air_shift(0.65, 0, 100) == -6
+  expect air_shift(2, -500, 9000) == -1900 and air_shift(-2, -500, 9000) == 1900
 }
 
 test "columns may come in any order, among others" {

@@ -2,7 +2,7 @@
 import csv
 import parallel
 import time
-import ./cells { Cell, Cells, DateReader }
+import ./cells { Cells }
 import ./grouping
 import ./keys { Lookup }
 import ./pieces { Source }
@@ -34,8 +34,12 @@ type Reading = u32
 const is_measured = 1 << 22
 const has_row = 1 << 23
 
-inline fn encode(cell: Cell) -> Int? {
-  if cell.size == 0 { 0 } else { Int(try Degrees.of(try cell.tenths())) - missing }
+inline fn encode(mean: Given, high: Given, is_estimate: Bool) -> Reading {
+  is_lacking = is_estimate | (mean == missing) | (high == missing)
+  u32(mean - missing)
+    | (u32(high - missing) << 11)
+    | has_row
+    | if is_lacking { 0 } else { is_measured }
 }
 
 // One station's readings by day, up to its last. They start `longest_gap_days` before the season,
@@ -96,27 +100,30 @@ const first_day_number = -719_528
 data Part { rows: List<u64>, starts: List<u32> }
 
 simd fn parse(cells: Cells, stations: Lookup, regions: Regions) -> Part? {
-  [name, date, mean, highest, ..] = cells.columns else panic("there's a column for each field")
-  estimated = cells.columns.get(4)
-  var packed = List.filled(cells.rows, u64(0)), groups = List.filled(cells.rows, u16(0))
-  var dates = DateReader()
-  for index in 0..cells.rows {
-    row = cells.row(index)
-    station = try stations.find(row.cell(name))
-    day = (try dates.day_number(row.cell(date))) - first_day_number
-    low = try encode(row.cell(mean))
-    high = try encode(row.cell(highest))
-    if low > high and high != 0 { return none }
-
-    is_estimate = estimated is some(column) and try row.cell(column).flag()
-    is_lacking = is_estimate | (low == 0) | (high == 0)
-    bits = low | (high << 11) | has_row | if is_lacking { 0 } else { is_measured }
-    place = station & ((1 << regions.shift) - 1)
-    packed[index] = u64(bits) | (u64(day) << 24) | (u64(place) << 46)
-    groups[index] = u16(station >> regions.shift)
+  [names, dates, mean, highest, ..] = cells.wanted() else panic("there's a column for each field")
+  (numbers, days) = (try stations.find_all(names), try dates.day_numbers())
+  (means, highs) = (try mean.temperatures(), try highest.temperatures())
+  estimates = if cells.wanted().get(4) is some(column) {
+    try column.flags()
+  } else {
+    List.filled(names.rows, false)
   }
 
-  var sorted = List.filled(cells.rows, u64(0))
+  var upside_down = 0
+  for row in 0..names.rows {
+    upside_down += Int((means[row] > highs[row]) & (highs[row] != missing))
+  }
+
+  if upside_down > 0 { return none }
+
+  readings = List.filled_by(names.rows, row => encode(means[row], highs[row], estimates[row]))
+  packed = List.filled_by(names.rows, row => {
+    place = numbers[row] & ((u32(1) << regions.shift) - 1)
+    u64(readings[row]) | (u64(Int(days[row]) - first_day_number) << 24) | (u64(place) << 46)
+  })
+
+  groups = numbers.map(station => u16(station >> regions.shift))
+  var sorted = List.filled(names.rows, u64(0))
   starts = grouping.arrange(groups, regions.count(), (from, to) => { sorted[to] = packed[from] })
   Part { rows: sorted, starts }
 }

@@ -3,7 +3,7 @@
 // The table is cut into shards by the top bits of a hash, so that a core builds each in its cache.
 import masks
 import parallel
-import ./cells { Cell }
+import ./cells { Cell, Column }
 import ./grouping
 import ./keys { hash_of }
 import ./name_list { NameList }
@@ -13,6 +13,9 @@ const shard_count = 1 << shard_bits
 const names_per_bucket = 8
 const slots_per_vector = 16
 const stands_per_hint = 256
+
+// What's fetched ahead for this many names still fits the nearest cache.
+pub const batch_size = 256
 
 // Stands are numbered in the order of their file, which was read in pieces.
 pub type Roster {
@@ -34,17 +37,25 @@ pub fn Roster.new(take pieces: List<NameList>) -> Roster {
   Roster { pieces, firsts, hints }
 }
 
-pub inline fn Roster.name(self, place: Place) -> Cell { @pieces[place.piece].get(place.row) }
-
-pub inline fn Roster.prefetch(self, places: [Place]) {
-  for place in places {
-    @pieces[place.piece].bytes.prefetch(@pieces[place.piece].start(place.row))
-  }
-}
-
 pub fn Roster.into_pieces(take self) -> List<NameList> { take @pieces }
 
-pub inline fn Roster.number_of(self, place: Place) -> u32 { u32(@firsts[place.piece] + place.row) }
+// It starts to fetch the names too, so ask for about `batch_size` at a time.
+pub simd fn Roster.names(self, stands: [u32]) -> List<Cell> {
+  from self
+
+  places = stands.map(stand => {
+    place = @place_of(stand)
+    @pieces[place.piece].prefetch_start(place.row)
+    place
+  })
+
+  places.map(place => {
+    name = @pieces[place.piece].get(place.row)
+    name.bytes.prefetch(name.start)
+    name.bytes.prefetch(name.start + 31)
+    name
+  })
+}
 
 pub inline fn Roster.place_of(self, stand: u32) -> Place {
   var piece = @hints[stand / stands_per_hint]
@@ -55,22 +66,75 @@ pub inline fn Roster.place_of(self, stand: u32) -> Place {
 inline fn shard_of(hash: u64) -> u16 { u16(hash >> (64 - shard_bits)) }
 inline fn within_shard(hash: u64) -> u32 { u32.wrap(hash >> (32 - shard_bits)) }
 
-// The hashes of a piece's names, and their rows, in order of shard.
+// The hashes of a piece's names, in order of shard. `rows` is empty unless they're for an index.
 pub type Hashes { hashes: List<u32>, rows: List<u16>, starts: List<u32> }
 
-pub inline fn Hashes.of(count: Size, name_at: fn(Size) -> Cell) -> Hashes {
-  var by_row = List.filled(count, u32(0)), shards = List.filled(count, u16(0))
-  for row in 0..count {
-    hash = hash_of(name_at(row))
-    (by_row[row], shards[row]) = (within_shard(hash), shard_of(hash))
-  }
-
-  var hashes = List.filled(count, u32(0)), rows = List.filled(count, u16(0))
-  starts = grouping.arrange(shards, shard_count, (row, at) => {
-    (hashes[at], rows[at]) = (by_row[row], u16(row))
+pub simd fn Hashes.of(names: Column, needs_index: Bool) -> Hashes {
+  by_row = keys.hashes_of(names)
+  var rows = List.filled(names.rows, u16(0))
+  starts = grouping.arrange(by_row.map(hash => shard_of(hash)), shard_count, (row, at) => {
+    rows[at] = u16(row)
   })
 
-  Hashes { hashes, rows, starts }
+  hashes = rows.map(row => within_shard(by_row[row]))
+  Hashes { hashes, rows: if needs_index { rows } else { [] }, starts }
+}
+
+// Returns a piece's part of a shard, and starts to fetch that of a later piece.
+inline fn part_of(pieces: [Hashes], piece: Size, shard: Size) -> [u32] {
+  if pieces.get(piece + 4) is some(later) {
+    for at in later.starts[shard]..later.starts[shard + 1] + 15 by 16 {
+      later.hashes.prefetch(at)
+      if not later.rows.is_empty() { later.rows.prefetch(at) }
+    }
+  }
+
+  pieces[piece].hashes[pieces[piece].starts[shard]..pieces[piece].starts[shard + 1]]
+}
+
+fn shard_size(pieces: [Hashes], shard: Size) -> Size {
+  pieces.sum(piece => Int(piece.starts[shard + 1] - piece.starts[shard]))
+}
+
+pub fn Roster.has_repeats(self, hashes: [Hashes]) -> Bool {
+  parallel
+    .filled_by(shard_count, shard => {
+      repeated_hashes(hashes, shard).any(hash => @has_repeats_with(hashes, shard, hash))
+    })
+    .has(true)
+}
+
+// It also returns any hash that's 0, which it can't tell from a free slot.
+simd fn repeated_hashes(pieces: [Hashes], shard: Size) -> List<u32> {
+  var slots = List.filled(4 * shard_size(pieces, shard) + 1, u32(0)), repeated = List<u32>()
+  for piece in 0..pieces.size {
+    for hash in part_of(pieces, piece, shard) {
+      var at = Int((u64(hash) << 32).mul_high(u64(slots.size)))
+      while slots[at] != 0 and slots[at] != hash {
+        at = if at + 1 < slots.size { at + 1 } else { 0 }
+      }
+
+      if replace(edit slots[at], hash) == hash { repeated.push(hash) }
+    }
+  }
+
+  repeated
+}
+
+// Among millions of names, only a few share a hash by chance.
+fn Roster.has_repeats_with(self, hashes: [Hashes], shard: Size, hash: u32) -> Bool {
+  var seen = Set<List<u8>>()
+  for piece, names in @pieces {
+    if not part_of(hashes, piece, shard).has(hash) { continue }
+    for row in 0..names.count {
+      name = names.get(row)
+      if within_shard(hash_of(name)) != hash { continue }
+      if seen.has(name.text()) { return true }
+      seen.add(name.text())
+    }
+  }
+
+  false
 }
 
 // A slot has a stand's number, and as much of its hash as fits above that. The slots are in order
@@ -79,19 +143,12 @@ data Shard { slots: List<u32>, starts: List<u32> }
 
 pub type Index { shards: List<Shard>, number_mask: u32 }
 
-data Repeated {}
-
-// Returns none if a name is repeated. Unless `is_kept`, that's all it's for, and it finds no name.
-pub fn Roster.index(self, hashes: [Hashes], is_kept: Bool) -> Index? {
+pub fn Roster.index(self, hashes: [Hashes]) -> Index {
   number_mask = u32((1 << u64(@firsts[@pieces.size]).bit_width()) - 1)
-  shards = parallel.filled_by(shard_count, number => {
-    shard = @build_shard(hashes, number, number_mask)
-    if is_kept { shard } else { @build_shard([], number, number_mask) }
-  }) catch Repeated(_) {
-    return none
+  Index {
+    shards: parallel.filled_by(shard_count, shard => @build_shard(hashes, shard, number_mask)),
+    number_mask,
   }
-
-  Index { shards, number_mask }
 }
 
 // A slot keeps the top of a hash, so this goes by the bottom.
@@ -100,30 +157,23 @@ inline fn bucket_of(hash: u32, buckets: u32) -> Size {
 }
 
 simd fn Roster.build_shard(self, pieces: [Hashes], shard: Size, number_mask: u32) -> Shard {
-  size = pieces.sum(piece => piece.starts[shard + 1] - piece.starts[shard])
+  size = shard_size(pieces, shard)
   buckets = u32(size / names_per_bucket + 1)
-  var starts = List.filled(buckets + 1, u32(0))
-  for piece in pieces {
-    for hash in piece.hashes[piece.starts[shard]..piece.starts[shard + 1]] {
-      starts[bucket_of(hash, buckets)] += 1
-    }
+  var starts = List.filled(buckets + 1, u32(0)), total: u32 = 0
+  edit next = starts[1..]
+  for piece in 0..pieces.size {
+    for hash in part_of(pieces, piece, shard) { next[bucket_of(hash, buckets)] += 1 }
   }
 
-  var total: u32 = 0
-  for edit start in starts { total += replace(edit start, total) }
+  for edit start in next { total += replace(edit start, total) }
 
-  var slots = List.filled(size + slots_per_vector, u32(0)), ends = copy starts
+  var slots = List.filled(size + slots_per_vector, u32(0))
   for number, piece in pieces {
-    for at in piece.starts[shard]..piece.starts[shard + 1] {
-      (hash, row) = (piece.hashes[at], piece.rows[at])
-      bucket = bucket_of(hash, buckets)
-      twin = search(slots, starts[bucket], ends[bucket], hash, number_mask, other => {
-        @name(@place_of(other)).text() == @pieces[number].get(row).text()
-      })
-
-      if twin is not none { fail Repeated {} }
-      slots[ends[bucket]] = (hash & ~number_mask) | u32(@firsts[number] + row)
-      ends[bucket] += 1
+    (from, to, first) = (piece.starts[shard], piece.starts[shard + 1], u32(@firsts[number]))
+    rows = piece.rows[from..to]
+    for at, hash in piece.hashes[from..to] {
+      edit position = next[bucket_of(hash, buckets)]
+      slots[replace(edit position, position + 1)] = (hash & ~number_mask) | (first + rows[at])
     }
   }
 
@@ -155,41 +205,36 @@ inline fn search(
   }
 }
 
-// Returns the place of each name, or none if one isn't there. Each step is a loop of its own, so
+// Returns the number of each stand, or none if one isn't there. Each step is a loop of its own, so
 // that many names wait for memory at once.
-pub inline fn Index.find_all(
-  self,
-  roster: Roster,
-  count: Size,
-  name_at: fn(Size) -> Cell,
-) -> List<Place>? {
-  hashes = List.filled_by(count, at => hash_of(name_at(at)))
-  buckets = hashes.map(hash => {
-    shard = @shards[shard_of(hash)]
-    bucket = bucket_of(within_shard(hash), u32(shard.starts.size - 1))
-    shard.slots.prefetch(shard.starts[bucket])
-    (shard.starts[bucket], shard.starts[bucket + 1])
-  })
+pub simd fn Index.find_all(self, roster: Roster, names: Column) -> List<u32>? {
+  var found = List<u32>()
+  found.reserve_exact(names.rows)
+  for hashes in keys.hashes_of(names).chunks(batch_size) {
+    for hash in hashes { @shards[shard_of(hash)].starts.prefetch(@bucket(hash)) }
+    buckets = hashes.map(hash => {
+      shard = @shards[shard_of(hash)]
+      (from, to) = (shard.starts[@bucket(hash)], shard.starts[@bucket(hash) + 1])
+      shard.slots.prefetch(from)
+      shard.slots.prefetch(Int(from) + slots_per_vector - 1)
+      (from, to)
+    })
 
-  var places = List.filled(count, Place { piece: 0, row: 0 })
-  for at, hash in hashes {
-    places[at] = roster.place_of(try @find(hash, buckets[at], _ => true))
+    first = found.size
+    for at, hash in hashes { found.push(try @find(hash, buckets[at], _ => true)) }
+    for at, likely in roster.names(found[first..]) {
+      name = names.get(first + at)
+      if keys.are_equal(likely, name) { continue }
+      found[first + at] =
+        try @find(hashes[at], buckets[at], other => roster.names([other])[0].text() == name.text())
+    }
   }
 
-  roster.prefetch(places)
+  found
+}
 
-  for at, hash in hashes {
-    name = name_at(at)
-    if keys.are_equal(roster.name(places[at]), name) { continue }
-    stand = try @find(
-      hash,
-      buckets[at],
-      other => roster.name(roster.place_of(other)).text() == name.text(),
-    )
-    places[at] = roster.place_of(stand)
-  }
-
-  places
+inline fn Index.bucket(self, hash: u64) -> Size {
+  bucket_of(within_shard(hash), u32(@shards[shard_of(hash)].starts.size - 1))
 }
 
 inline fn Index.find(self, hash: u64, bucket: (u32, u32), test: fn(u32) -> Bool) -> u32? {

@@ -1,19 +1,25 @@
 import random
+import ./cells { as_column }
 import ./folders { random_names }
 
-fn padded(names: [Text]) -> List<Text> { names.map(name => name + "x".repeat(cells.padding)) }
-
-fn cell_of(text: Str) -> Cell {
-  Cell { bytes: text, start: 0, size: text.size - cells.padding }
+fn hashed(pieces: [List<Text>]) -> (Roster, List<Hashes>) {
+  lists = pieces.filter_map(piece => as_column(piece, names => NameList.of(names)))
+  (
+    Roster(lists),
+    pieces.filter_map(piece => as_column(piece, names => some(Hashes.of(names, true)))),
+  )
 }
 
 // Returns none if a name is repeated, or a wanted one is unknown.
 fn find(pieces: [List<Text>], wanted: [Text]) -> List<Place>? {
-  texts = pieces.map(piece => padded(piece))
-  roster = Roster(texts.map(piece => NameList.of(piece.size, row => cell_of(piece[row]))))
-  hashes = texts.map(piece => Hashes.of(piece.size, row => cell_of(piece[row])))
-  sought = padded(wanted)
-  (try roster.index(hashes, true)).find_all(roster, sought.size, at => cell_of(sought[at]))
+  (roster, hashes) = hashed(pieces)
+  if roster.has_repeats(hashes) { return none }
+  found = try as_column(wanted, names => roster.index(hashes).find_all(roster, names))
+  found.map(stand => roster.place_of(stand))
+}
+
+fn hash_text(name: Str) -> u64 {
+  hash_of(Cell { bytes: name.pad_end(99), start: 0, size: name.size })
 }
 
 test "every name is found in its place, and a repeat is noticed" (seed: u64) {
@@ -30,7 +36,7 @@ test "every name is found in its place, and a repeat is noticed" (seed: u64) {
 test "names that have the same shard and bucket are told apart" {
   var crowd = List<Text>(), number = 0
   while crowd.size < 40 {
-    hash = hash_of(cell_of(padded(["{number}"])[0]))
+    hash = hash_text("{number}")
     if hash >> 55 == 0 { crowd.push("{number}") }
     number += 1
   }
@@ -39,9 +45,13 @@ test "names that have the same shard and bucket are told apart" {
   expect find([crowd, [crowd[39]]], []) is none
 
   // With no room in a slot for any of the hash, only the names themselves differ.
-  texts = padded(crowd)
-  roster = Roster([NameList.of(40, row => cell_of(texts[row]))])
-  shard = roster.build_shard([Hashes.of(40, row => cell_of(texts[row]))], 0, u32.max_value())
-  index = Index { shards: [shard], number_mask: u32.max_value() }
-  expect index.find_all(roster, 40, row => cell_of(texts[row])) == find([crowd], crowd)
+  (roster, hashes) = hashed([crowd])
+  index = Index {
+    shards: [roster.build_shard(hashes, 0, u32.max_value())],
+    number_mask: u32.max_value(),
+  }
+
+  expect as_column(crowd, names => index.find_all(roster, names))
+    == List.filled_by(40, row => u32(row))
+  expect not roster.has_repeats_with(hashes, 0, within_shard(hash_text(crowd[0])))
 }

@@ -8,7 +8,7 @@ const max_air_shift = 1900
 
 // A site's code has its station above its *variant*, which counts through every shift of the air,
 // and within that through the different amounts of sun.
-pub type Coding { suns: List<SunWarming>, variant_bits: Int where 0 <= it < 32 }
+pub type Coding { suns: List<SunWarming>, variant_bits: Int where 0 <= it <= 21 }
 
 pub fn Coding.new(terrain: Terrain) -> Coding {
   var suns = terrain.exposures.values().sorted()
@@ -21,8 +21,8 @@ pub fn Coding.number_of(self, sun: SunWarming) -> Size {
 }
 
 // `air` is in tenths of a degree.
-pub inline fn Coding.code(self, station: Size, air: Int, sun_number: Size) -> Size {
-  (station << @variant_bits) + (air + max_air_shift) * @suns.size + sun_number
+pub inline fn Coding.code(self, station: u32, air: i16, sun_number: u16) -> Size {
+  (Int(station) << @variant_bits) + Int((i32(air) + max_air_shift) * i16(@suns.size) + sun_number)
 }
 
 pub inline fn Coding.station(self, code: Size) -> Size { code >> @variant_bits }

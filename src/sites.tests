@@ -4,7 +4,9 @@ import ./samples { round_thresholds }
 
 fn expect_each_site_once(stations: Size, given: [Site]) {
   coding = Coding(round_thresholds().terrain)
-  codes = given.map(site => coding.code(site.station, site.air.units, coding.number_of(site.sun)))
+  codes = given.map(
+    site => coding.code(u32(site.station), i16(site.air.units), u16(coding.number_of(site.sun)))
+  )
   different = SiteSet(coding, stations, codes.chunks(50).map(piece => coding.pack(piece)))
   var found = List<Site>()
   different.locate(

@@ -40,7 +40,10 @@ pub inline fn Letters.of(text: Cell) -> Letters {
   Letters { is_exotic: exotic != 0, extra_bytes, has_signs: signs != 0, has_commas: commas != 0 }
 }
 
-pub const simple = Letters { is_exotic: false, extra_bytes: 0, has_signs: false, has_commas: false }
+pub simd fn is_simple(text: Cell) -> Bool {
+  Letters.of(text)
+    == Letters { is_exotic: false, extra_bytes: 0, has_signs: false, has_commas: false }
+}
 
 const may_come_first: List<Bool> =
   List.filled_by(256, byte => u8(byte).is_letter() or u8(byte).is_digit() or byte >= 0x80)

@@ -2,7 +2,7 @@
 import csv
 import time
 import ./calendar { Flights, no_day }
-import ./cells { Cell, Cells, DateReader, padding }
+import ./cells { Cells, as_column }
 import ./pieces { Source }
 import ./roster { Index, Roster }
 import ./rows { Name, Refusal }
@@ -27,9 +27,7 @@ pub fn read(source: Source, stands: Roster, index: Index, season: Season) -> Lis
     parts => some(parts),
     (row: CatchRow) => {
       if row.first_day > row.last_day { fail Refusal { reason: "first_day is after last_day" } }
-      padded = row.stand + " ".repeat(padding)
-      if index.find_all(stands, 1, _ => Cell { bytes: padded, start: 0, size: row.stand.size })
-          is none {
+      if as_column([row.stand], name => index.find_all(stands, name)) is none {
         fail Refusal { reason: "there's no stand named {row.stand}" }
       }
     },
@@ -37,25 +35,19 @@ pub fn read(source: Source, stands: Roster, index: Index, season: Season) -> Lis
 }
 
 simd fn parse(cells: Cells, stands: Roster, index: Index, season: Season) -> List<Catch>? {
-  [name, first, last, beetles] = cells.columns else panic("there's a column for each field")
-  places = try index.find_all(stands, cells.rows, at => cells.row(at).cell(name))
-  start = season.first_day.day_number()
-  var catches = List<Catch>(), dates = DateReader()
-  catches.reserve_exact(places.size)
-  for at, place in places {
-    row = cells.row(at)
-    trapped = Catch {
-      stand: stands.number_of(place),
-      first_day: i32((try dates.day_number(row.cell(first))) - start),
-      last_day: i32((try dates.day_number(row.cell(last))) - start),
-      beetles: try u32.of(try row.cell(beetles).count()),
-    }
-
-    if trapped.first_day > trapped.last_day { return none }
-    catches.push(trapped)
+  [names, first, last, beetles] = cells.wanted() else panic("there's a column for each field")
+  (firsts, lasts, counts) = (try first.day_numbers(), try last.day_numbers(), try beetles.counts())
+  for row, day in firsts {
+    if day > lasts[row] { return none }
   }
 
-  catches
+  (found, start) = (try index.find_all(stands, names), i32(season.first_day.day_number()))
+  List.filled_by(found.size, row => Catch {
+    stand: found[row],
+    first_day: firsts[row] - start,
+    last_day: lasts[row] - start,
+    beetles: counts[row],
+  })
 }
 
 pub table Verdict | label: Str {

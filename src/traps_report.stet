@@ -158,7 +158,6 @@ simd fn catch_page(
 ) -> Page {
   var names = report.labels(piece.size)
   places = piece.map(caught => stands.place_of(caught.stand))
-  stands.prefetch(places)
   for place in places {
     names.add(stands.pieces[place.piece], place.row, Int(place.row) + 1)
   }
