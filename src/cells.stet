@@ -74,7 +74,7 @@ pub fn Cells.split(bytes: [u8], from: Size, to: Size, count: Size, columns: [Siz
 
   var starts = List<Size>.filled(rows * width + 1 + block, 0)
   starts[0] = from
-  find_starts(bytes[..to.round_up(block)], edit starts[1..])
+  find_starts(found.ends, edit starts[1..])
   for row in 1..=rows {
     end = starts[row * width]
     if bytes[end - 1] != '\n' or width > count and bytes[end - 2] != '\r' { return none }
@@ -83,18 +83,27 @@ pub fn Cells.split(bytes: [u8], from: Size, to: Size, count: Size, columns: [Siz
   Cells { bytes, starts, width, columns, rows }
 }
 
-data Survey { commas: Int, line_feeds: Int, returns: Int, is_untidy: Bool, is_ascii: Bool }
+// `ends` has a bit for each byte that ends a cell.
+data Survey {
+  ends: List<u64>,
+  commas: Int,
+  line_feeds: Int,
+  returns: Int,
+  is_untidy: Bool,
+  is_ascii: Bool,
+}
 
 simd fn survey(text: [u8]) -> Survey {
   var commas = 0, line_feeds = 0, returns = 0, untidy: u64 = 0, wide: u64 = 0
-  var last_end: u64 = 1, last_blank: u64 = 0
+  var ends = List.filled(text.size / block, u64(0)), last_end: u64 = 1, last_blank: u64 = 0
   for index in 0..text.size / block {
     bytes = text.chunk(index, block)
     comma = masks.bitmask_x64(k => bytes[k] == ',')
     line_feed = masks.bitmask_x64(k => bytes[k] == '\n')
     carriage = masks.bitmask_x64(k => bytes[k] == '\r')
     blank = masks.bitmask_x64(k => (bytes[k] == ' ') | (bytes[k] == '\t'))
-    end = comma | line_feed | carriage | masks.bitmask_x64(k => bytes[k] == 0)
+    ends[index] = comma | line_feed | carriage
+    end = ends[index] | masks.bitmask_x64(k => bytes[k] == 0)
 
     untidy |= masks.bitmask_x64(k => bytes[k] == '"')
     untidy |= (blank & ((end <<% 1) | last_end)) | (end & ((blank <<% 1) | last_blank))
@@ -105,24 +114,24 @@ simd fn survey(text: [u8]) -> Survey {
     returns += carriage.count_ones()
   }
 
-  Survey { commas, line_feeds, returns, is_untidy: untidy != 0, is_ascii: wide == 0 }
+  Survey { ends, commas, line_feeds, returns, is_untidy: untidy != 0, is_ascii: wide == 0 }
 }
 
-simd fn find_starts(text: [u8], edit starts: [Size]) {
+simd fn find_starts(blocks: [u64], edit starts: [Size]) {
   var count: Size = 0
-  for index in 0..text.size / block {
-    bytes = text.chunk(index, block)
-    var ends = masks.bitmask_x64(k => (bytes[k] == ',') | (bytes[k] == '\n') | (bytes[k] == '\r'))
+  for index, bits in blocks {
+    var ends = bits
     edit found = starts[count..count + block]
     count += ends.count_ones()
 
     // Writing a few too many is quicker than a branch on how many there are.
-    for k in 0..14 {
+    for k in 0..12 {
       found[k] = index * block + 1 + ends.trailing_zeros()
       ends = masks.clear_first_set_bit(ends)
     }
 
-    for k in 14..14 + ends.count_ones() {
+    if ends == 0 { continue }
+    for k in 12..12 + ends.count_ones() {
       found[k] = index * block + 1 + ends.trailing_zeros()
       ends = masks.clear_first_set_bit(ends)
     }

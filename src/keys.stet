@@ -1,6 +1,6 @@
 // Hashes and compares names sixteen bytes at a time, and finds one among a few thousand.
 import hint
-import ./cells { Cell, Column, padding }
+import ./cells { Cell, Column }
 
 const key_size = 16
 
@@ -50,60 +50,90 @@ pub simd fn hashes_of(names: Column) -> List<u64> {
   List.filled_by(names.rows, row => hash_of(names.get(row)))
 }
 
-// A hash table of names. A slot has a name's number plus one, or 0 if it's free.
-pub type Lookup { slots: List<u32>, keys: List<Key>, names: [Text] }
+// A hash table with no collisions. A name's hash picks a multiplier, and each of those was chosen
+// so that it sends its own names to free slots. A slot has a name's number.
+pub type Lookup {
+  names: [Text],
+  keys: List<Key>,
+  are_short: Bool,  // Every name fits in half a key, which then serves as its hash.
+  bits: Bits,
+  multipliers: List<u64>,
+  slots: List<u32>,
+}
+
+type Bits = Int where 1 <= it <= 40
+
+const golden = 0x9e37_79b9_7f4a_7c15
+const slots_per_bucket_bits = 2
+
+inline fn top_bits(hash: u64, multiplier: u64, bits: Int) -> Size {
+  Int((hash *% multiplier) >> (64 - bits))
+}
 
 // The names have to differ.
 pub fn Lookup.new(names: [Text]) -> Lookup {
-  // While it fits the cache, the table is kept so empty that the first slot is nearly always right.
-  size = max(2 * names.size, min(16 * names.size + 1024, 1 << 15))
-  var slots = List.filled(size, u32(0)), keys = List<Key>(), padded = List<u8>()
+  are_short = names.all(name => name.size < key_size / 2)
+  var keys = List<Key>(), hashes = List<u64>(), padded = List<u8>()
   for name in names {
     padded.clear()
     padded.extend(name)
-    padded.grow_by(padding, 0)
+    padded.grow_by(key_size, 0)
     cell = Cell { bytes: padded, start: 0, size: name.size }
     keys.push(key_of(cell))
-
-    var at = Int(hash_of(cell).mul_high(u64(size)))
-    while slots[at] != 0 { at = (at + 1) % size }
-    slots[at] = u32(keys.size)
+    hashes.push(if are_short { key_of(cell).low } else { hash_of(cell) })
   }
 
-  Lookup { slots, keys, names }
+  bits: Bits = u64(names.size / 2 + 1).bit_width()
+  var order = List.filled_by(names.size, number => u32(number))
+  order.sort_by_int(number => top_bits(hashes[number], golden, bits))
+
+  var multipliers = List.filled(1 << bits, u64(0)), chosen = List<Size>()
+  var slots = List.filled(1 << (bits + slots_per_bucket_bits), u32.max_value())
+  for bucket in order.chunks_by(number => top_bits(hashes[number], golden, bits)) {
+    // No multiplier can part two names with the same hash. Their bucket is then left out.
+    var multiplier: u64 = golden
+    for _ in 0..10_000 {
+      multiplier = multiplier *% golden
+      chosen.clear()
+      for number in bucket {
+        slot = top_bits(hashes[number], multiplier, bits + slots_per_bucket_bits)
+        if slots[slot] == u32.max_value() { chosen.push_unique(slot) }
+      }
+
+      if chosen.size < bucket.size { continue }
+      for at, number in bucket { slots[chosen[at]] = number }
+      multipliers[top_bits(hashes[bucket[0]], golden, bits)] = multiplier
+      break
+    }
+  }
+
+  Lookup { names, keys, are_short, bits, multipliers, slots }
 }
 
 // Returns the number of each name, or none if one isn't there.
 pub simd fn Lookup.find_all(self, names: Column) -> List<u32>? {
+  if @are_short { @find_each(names, true) } else { @find_each(names, false) }
+}
+
+inline fn Lookup.find_each(self, names: Column, are_short: Bool) -> List<u32>? {
   var numbers = List.filled(names.rows, u32(0))
-  (slots, keys) = (@slots[..], @keys[..])
   for row in 0..names.rows {
     name = names.get(row)
     key = key_of(name)
-    first = Int(slots[Int(mix(0, key).mul_high(u64(slots.size)))]) - 1
-    numbers[row] = if name.size < key_size and keys.get(first) == key {
-      u32(first)
-    } else {
-      try @find(names, row)
-    }
+    hash = if are_short { key.low } else { hash_of(name) }
+    multiplier = @multipliers[top_bits(hash, golden, @bits)]
+    number = @slots[top_bits(hash, multiplier, @bits + slots_per_bucket_bits)]
+    is_right = @keys.get(number) is some(known)
+      and known.low == key.low
+      and (are_short
+        or known.high == key.high and (name.size < key_size or @names[number].bytes == name.text()))
+    numbers[row] = if is_right { number } else { try @search(names, row) }
   }
 
   numbers
 }
 
-fn Lookup.find(self, names: Column, row: Size) -> u32? {
+fn Lookup.search(self, names: Column, row: Size) -> u32? {
   hint.no_inline()
-  name = names.get(row)
-  key = key_of(name)
-  var at = Int(hash_of(name).mul_high(u64(@slots.size)))
-  while @slots[at] != 0 {
-    number = @slots[at] - 1
-    if @keys[number] == key and (name.size < key_size or @names[number].bytes == name.text()) {
-      return number
-    }
-
-    at = if at + 1 < @slots.size { at + 1 } else { 0 }
-  }
-
-  none
+  u32(try @names.find_where(known => known.bytes == names.get(row).text()))
 }

@@ -16,10 +16,17 @@ test "a name is found only if all of it matches" (seed: u64) {
   }
 }
 
-test "names that share a key and a slot are told apart" {
+test "names that share a key are told apart" {
   names = List.filled_by(2000, number => "sixteen-letters-{number}")
   table = Lookup(names[..1000])
   for number, name in names {
     expect find(table, name) == if number < 1000 { some(number) } else { none }
   }
+}
+
+test "a name that was left out of the slots is still found" {
+  names: List<Text> = ["valley", "ridge"]
+  var table = Lookup(names)
+  table.slots.fill(u32.max_value())
+  expect find(table, "ridge") == 1 and find(table, "hill") is none
 }
