@@ -65,6 +65,14 @@ fn Limits.shortest_cycle(self) -> Size {
   max(Int(@brood_end).ceil_div(@ceiling - @base) + 1, calendar.stage_count)
 }
 
+// Whether no day is warm enough to take a brood past the ends of two stages. That's so for any real
+// beetle, and its stage then follows from its warmth.
+fn Limits.has_long_stages(self) -> Bool {
+  shortest =
+    min(min(Int(@larva_end) - @egg_end, Int(@pupa_end) - @larva_end), Int(@brood_end) - @pupa_end)
+  @egg_end > 0 and shortest >= @ceiling - @base
+}
+
 data Lanes {
   air: [Shift; lanes],
   bark: [BarkShift; lanes],
@@ -116,14 +124,33 @@ inline fn Lanes.advance(edit self, limits: Limits, days: Filled, from: Size, to:
   require to <= days.means.size <= max_season_days, days.means.size == days.highs.size
 
   var stage = @stage, warmth = @warmth, grown_on = @grown_on, flown_on = [i16(no_day); lanes]
-  for day in from..to {
-    (today, mean, high) = (i16(day), days.means[day], days.highs[day])
+  if limits.has_long_stages() {
+    for day in from..to {
+      (today, mean, high) = (i16(day), days.means[day], days.highs[day])
+      for k in 0..lanes {
+        was_ready = warmth[k] == limits.brood_end
+        may_fly = is_fit_to_fly(limits, high + @air[k], today >= @rest[k])
+        warmth[k] = warm_up(limits, warmth[k], mean + @bark[k], may_fly)
+        grown_on[k] = if was_ready { grown_on[k] } else { today }
+        flown_on[k] = if was_ready & may_fly { today } else { flown_on[k] }
+      }
+    }
+
+    // The overwintered adults may have too little warmth for their stage.
     for k in 0..lanes {
-      was_ready = stage[k] == ready
-      (stage[k], warmth[k]) =
-        develop(limits, stage[k], warmth[k], mean + @bark[k], high + @air[k], today >= @rest[k])
-      grown_on[k] = if was_ready { grown_on[k] } else { today }
-      flown_on[k] = if was_ready & (stage[k] == egg) { today } else { flown_on[k] }
+      stage[k] =
+        max(stage_with(limits, warmth[k]), if flown_on[k] == no_day { stage[k] } else { egg })
+    }
+  } else {
+    for day in from..to {
+      (today, mean, high) = (i16(day), days.means[day], days.highs[day])
+      for k in 0..lanes {
+        was_ready = stage[k] == ready
+        (stage[k], warmth[k]) =
+          develop(limits, stage[k], warmth[k], mean + @bark[k], high + @air[k], today >= @rest[k])
+        grown_on[k] = if was_ready { grown_on[k] } else { today }
+        flown_on[k] = if was_ready & (stage[k] == egg) { today } else { flown_on[k] }
+      }
     }
   }
 
@@ -253,4 +280,49 @@ inline fn develop(
   grows = (stage != ready) & (total >= stage_end)
   flies = (stage == ready) & (air_max >= limits.flight) & (not is_resting)
   (if flies { egg } else if grows { stage + 1 } else { stage }, if flies { 0 } else { total })
+}
+
+inline fn is_fit_to_fly(limits: Limits, air_max: i16, is_resting: Bool) -> Bool {
+  (air_max >= limits.flight) & (not is_resting)
+}
+
+// One day in one stand, if its stages are long. Returns its brood's warmth in the evening.
+inline fn warm_up(limits: Limits, warmth: Warmth, bark_mean: i16, may_fly: Bool) -> Warmth {
+  gain = min(max(bark_mean, limits.base), limits.ceiling) - limits.base
+  if (warmth == limits.brood_end) & may_fly { 0 } else { min(warmth + gain, limits.brood_end) }
+}
+
+inline fn stage_with(limits: Limits, warmth: Warmth) -> StageCode {
+  if warmth >= limits.brood_end {
+    ready
+  } else if warmth >= limits.pupa_end {
+    young_adult
+  } else if warmth >= limits.larva_end {
+    pupa
+  } else if warmth >= limits.egg_end {
+    larva
+  } else {
+    egg
+  }
+}
+
+// With long stages, `warm_up` and `stage_with` take the same step as `develop`, and keep the lane
+// in a state for which that holds again.
+pub proof fn warmth_gives_the_stage(
+  limits: Limits,
+  stage: StageCode,
+  warmth: Warmth,
+  bark_mean: i16,
+  air_max: i16,
+  is_resting: Bool,
+) {
+  require limits.has_long_stages(), warmth <= limits.brood_end
+  require stage == stage_with(limits, warmth) or stage == young_adult and warmth < limits.brood_end
+
+  spec step = develop(limits, stage, warmth, bark_mean, air_max, is_resting)
+  spec may_fly = is_fit_to_fly(limits, air_max, is_resting)
+  spec flies = warmth == limits.brood_end and may_fly
+  claim step.1 == warm_up(limits, warmth, bark_mean, may_fly) and step.1 <= limits.brood_end
+  claim step.0 == max(stage_with(limits, step.1), if flies { egg } else { stage })
+  claim step.0 == stage_with(limits, step.1) or step.0 == young_adult and step.1 < limits.brood_end
 }
