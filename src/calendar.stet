@@ -17,16 +17,21 @@ pub const stage_count = 5
 // This is the day of something that doesn't happen, which is later than any other.
 pub const no_day = max_season_days
 
-// `days` are in order, and may be followed by some `no_day`. `rest` is the first day of winter
+// The days are in order, and may be followed by some `no_day`. `rest` is the first day of winter
 // rest.
-pub data Flights { days: [u16], rest: u16 }
+pub data Flights { rows: [[u16; flights_per_row]], rest: u16 }
 
-// For each site, this has its day of rest, and then the days of `most` flights.
-pub data FlightTable { most: Size = 0, rows: List<u16> = [] }
+pub const flights_per_row = 4
+
+// Each site has a day of rest, and the same number of rows for the days of its flights.
+pub data FlightTable {
+  rest: List<u16> = [],
+  rows_per_site: Size = 0,
+  rows: List<[u16; flights_per_row]> = [],
+}
 
 pub inline fn FlightTable.of_site(self, rank: Size) -> Flights {
-  row = @rows.chunk(rank, @most + 1)
-  Flights { rest: row[0], days: row[1..] }
+  Flights { rest: @rest[rank], rows: @rows.chunk(rank, @rows_per_site) }
 }
 
 // The brood that's in a stand's trees on the morning of some day.

@@ -2,7 +2,7 @@
 //
 // The sites in a vector share a station, so a day's weather is the same number in every lane, and
 // the loop over the days has no branch on the data.
-import ./calendar { FlightTable, Morning, Stage, no_day }
+import ./calendar { FlightTable, Morning, Stage, flights_per_row, no_day }
 import ./thresholds { Thresholds, max_degree_days }
 import ./units { Day, Degrees, Site, Tenths, max_season_days }
 import ./weather { Filled }
@@ -185,18 +185,27 @@ pub simd fn flights(limits: Limits, days: Filled, sites: [Site]) -> FlightTable 
     groups.push(rows)
   }
 
-  width = max(groups.map(rows => rows.size).max() else 0, 2)
-  var by_site = List.filled(sites.size * width, u16(no_day))
+  most = (groups.map(rows => rows.size).max() else 0) - 1
+  rows_per_site = max(most, 1).ceil_div(flights_per_row)
+  var found = FlightTable {
+    rest: List.filled(sites.size, u16(0)),
+    rows_per_site,
+    rows: List.filled(sites.size * rows_per_site, [u16(no_day); flights_per_row]),
+  }
+
   for group, rows in groups {
-    edit part = by_site.chunk_up_to(group, lanes * width)
-    for column, row in rows {
-      for lane in 0..min(sites.size - group * lanes, lanes) {
-        part[lane * width + column] = u16(row[lane])
+    edit rest = found.rest.chunk_up_to(group, lanes)
+    edit by_site = found.rows.chunk_up_to(group, lanes * rows_per_site)
+    for k in 0..rest.size { rest[k] = u16(rows[0][k]) }
+    for earlier, row in rows[1..] {
+      for k in 0..rest.size {
+        by_site[k * rows_per_site + earlier / flights_per_row][earlier % flights_per_row] =
+          u16(row[k])
       }
     }
   }
 
-  FlightTable { most: width - 1, rows: by_site }
+  found
 }
 
 // Returns how some sites of one station stand on the morning of a day.

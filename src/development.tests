@@ -20,7 +20,7 @@ fn diaries(limits: Limits, days: Filled, sites: [Site]) -> List<Diary> {
 }
 
 fn flight_days(found: FlightTable, rank: Size) -> List<Int> {
-  found.of_site(rank).days.map(day => Int(day)).filter(day => day != no_day)
+  found.of_site(rank).rows.flat_map(row => row.map(day => Int(day))).filter(day => day != no_day)
 }
 
 fn plain_morning(diary: Diary, today: Int) -> Morning {

@@ -55,30 +55,19 @@ pub fn inspections(
     ],
   }
 
-  steps = List.filled_by(stages.size, at => report.phrase(1, [
-    Entry("{at / 2 / stage_count}"),
-    stages[at],
-  ]))
-  turns = List.filled_by(deadlines.size, at => {
-    days_left: Text = if at / 2 == no_day { "" } else { "{at / 2 - margin - today}" }
-    report.phrase(3, [deadlines[at], Entry(days_left)])
-  })
-
-  longest = sheet.longest(steps) + sheet.longest(turns)
+  broods = List.filled_by(stages.size, at => Entry("{at / 2 / stage_count}"))
+  days_left = List.filled_by(
+    deadlines.size,
+    at => Entry(if at / 2 == no_day { "" } else { "{at / 2 - margin - today}" }),
+  )
+  (steps, turns) = (report.phrases(1, [broods, stages]), report.phrases(3, [deadlines, days_left]))
   runs = inspection.plan(rounds.map(round => round.starts[..]))
   pages = in_pages(runs)
-  report.print(
-    pages.size,
-    number => visit_page(report, pages[number], names, rounds, steps, turns, longest),
-  )
+  report.print(pages.size, number => visit_page(report, pages[number], names, rounds, steps, turns))
 }
 
 simd fn sort_piece(edit names: NameList, codes: Codes, found: Forecast<List<Visit>>) -> Round {
-  var visits = List.filled(names.count, Visit { step: 0, turn: 0 })
-  found.sites.locate(codes, (row, station, rank) => {
-    visits[row] = found.by_station[station][rank]
-  })
-
+  visits = found.sites.locate(codes, (station, rank) => found.by_station[station][rank])
   queue = inspection.queue(visits.map(visit => visit.turn / 2))
   names.reorder(queue.rows)
   Round { visits: queue.rows.map(row => visits[row]), starts: queue.starts }
@@ -113,23 +102,26 @@ simd fn visit_page(
   runs: [Run],
   names: [NameList],
   rounds: [Round],
-  steps: [Phrase],
-  turns: [Phrase],
-  longest: Size,
+  steps: Phrases,
+  turns: Phrases,
 ) -> Page {
   count = runs.sum(run => Int(run.to - run.from))
   var stands = report.labels(count), visits = List<Visit>()
   visits.reserve_exact(count)
-  for run in runs {
+  for at, run in runs {
+    if runs.get(at + 2) is some(later) {
+      names[later.piece].bytes.prefetch(names[later.piece].start(later.from))
+      rounds[later.piece].visits.prefetch(later.from)
+    }
+
     stands.add(names[run.piece], run.from, run.to)
     visits.extend(rounds[run.piece].visits[run.from..run.to])
   }
 
-  var page = Page(stands.total_size() + count * longest)
+  var page = Page(stands.total_size() + count * (steps.longest + turns.longest))
   for row, visit in visits {
-    page.start_row(stands.get(row))
-    page.add(steps[visit.step])
-    page.add(turns[visit.turn])
+    name = page.start_row(stands.get(row))
+    page.add_row(name, [page.pick(steps, visit.step), page.pick(turns, visit.turn)])
   }
 
   page

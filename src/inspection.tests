@@ -74,8 +74,10 @@ test "no other weather on the filled-in days changes what isn't marked" (seed: u
       (in_lanes(days), in_lanes(days[..kept] + random_weather(edit rng, size - kept)))
     (found, others) = (flights(limits, given, local), flights(limits, other, local))
     for rank in 0..local.size {
-      expect found.of_site(rank).days.filter(day => not coverage.is_filled_by(day))
-        == others.of_site(rank).days.filter(day => day < kept)
+      expect found.of_site(rank).rows
+          .flat_map(row => row.list())
+          .filter(day => not coverage.is_filled_by(day))
+        == others.of_site(rank).rows.flat_map(row => row.list()).filter(day => day < kept)
     }
 
     for today in max(kept - 8, 0)..min(kept + 8, size) {

@@ -33,26 +33,50 @@ pub fn Labels.total_size(self) -> Size { @ends[@count] }
 
 const spaces = [u8(' '); 32]
 
-pub inline fn Labels.add(edit self, names: NameList, from: Size, to: Size) {
-  width = if @style is :table(known) { known } else { 0 }
-  if from == to or not names.is_simple or width > spaces.size {
+pub simd fn Labels.add(edit self, names: NameList, from: Size, to: Size) {
+  if from == to or not names.is_simple or @width() > spaces.size {
     for index in from..to { @add_any(names.get(index)) }
     return
   }
 
-  var start = names.start(from), at = @ends[@count]
-  @make_room((to - from) * max(width, names.widest))
+  var start = names.start(from)
+  sizes = names.sizes[from..to]
+  @add_simple(sizes.size, names.widest, index => {
+    Cell {
+      bytes: names.bytes,
+      start: replace(edit start, start + sizes[index]),
+      size: sizes[index],
+    }
+  })
+}
+
+pub simd fn Labels.add_each(edit self, names: [Cell], are_simple: Bool) {
+  if are_simple and @width() <= spaces.size {
+    @add_simple(names.size, names.max_by(name => name.size)?.size else 0, index => names[index])
+  } else {
+    for name in names { @add_any(name) }
+  }
+}
+
+inline fn Labels.width(self) -> Size {
+  if @style is :table(known) { known } else { 0 }
+}
+
+inline fn Labels.add_simple(edit self, count: Size, longest: Size, name_at: fn(Size) -> Cell) {
+  width = @width()
+  var at = Int(@ends[@count])
+  @make_room(count * max(width, longest))
   edit bytes = @bytes[..]
-  edit ends = @ends[@count + 1..][..to - from]
-  for index, size in names.sizes[from..to] {
-    Cell { bytes: names.bytes, start, size }.copy_to(edit bytes, at)
-    bytes[at + size..][..spaces.size].copy_from(spaces)
-    start += size
-    at += max(width, size)
+  edit ends = @ends[@count + 1..][..count]
+  for index in 0..count {
+    name = name_at(index)
+    name.copy_to(edit bytes, at)
+    bytes[at + name.size..at + name.size + spaces.size].copy_from(spaces)
+    at += max(width, name.size)
     ends[index] = at
   }
 
-  @count += to - from
+  @count += count
 }
 
 inline fn Labels.make_room(edit self, size: Size) {

@@ -3,14 +3,14 @@ part flights_report, inspect_report, traps_report
 
 import parallel
 import time
-import ./calendar { FlightTable, Morning, Stage, no_day, stage_count }
+import ./calendar { FlightTable, Morning, Stage, flights_per_row, no_day, stage_count }
 import ./development { Limits }
 import ./forecast { Forecast }
 import ./inspection { Run }
-import ./labels
+import ./labels { Labels }
 import ./name_list { NameList }
 import ./roster { Roster }
-import ./sheet { Column, Entry, Page, Phrase, Sheet }
+import ./sheet { Column, Entry, Page, Phrases, Sheet }
 import ./sites { Codes, Coding }
 import ./thresholds { Season, Thresholds }
 import ./traps { Catch, Verdict }
@@ -31,23 +31,12 @@ fn dates(season: Season, days_earlier: Int = 0) -> List<Entry> {
 
 fn stand_column(widths: [Size]) -> Column { Column("stand", :words, widths.max() else 0) }
 
-// The flights at each of a station's sites.
-data Outlook {
-  flights: FlightTable = FlightTable {},
-  coverage: Coverage = Coverage { measured_days: 0 },
+// A phrase for each flight's number and date, which is at `flight_phrase`. Number 0 is no flight.
+fn flight_phrases(report: Sheet, column: Size, season: Season, most: Size) -> Phrases {
+  numbers = List.filled_by(most + 1, number => Entry(if number == 0 { "" } else { "{number}" }))
+  report.phrases(column, [numbers]).followed_by(report.phrases(column + 1, [dates(season)]))
 }
 
-fn outlooks(climate: Climate, wanted: [Codes]) -> Forecast<Outlook> {
-  limits = Limits(climate.rules)
-  forecast.make(climate, wanted, Outlook {}, (days, local) => {
-    Outlook { flights: development.flights(limits, days, local), coverage: days.coverage }
-  })
-}
-
-// The first of these is for no flight.
-fn flight_numbers(report: Sheet, column: Size, found: Forecast<Outlook>) -> List<Phrase> {
-  most = found.by_station.map(outlook => outlook.flights.most).max() else 0
-  List.filled_by(most + 1, number => report.phrase(column, [
-    Entry(if number == 0 { "" } else { "{number}" }),
-  ]))
+inline fn flight_phrase(number: Int, day: Int, is_marked: Bool) -> u16 {
+  marked(number * (no_day + 1) + day, is_marked)
 }

@@ -4,7 +4,7 @@
 // once, and then only copied. Pages of rows are made on all cores, and printed in order.
 import cores
 import io
-import ./cells { padding }
+import ./cells { Cell }
 import ./labels { Label, Labels }
 
 // A prediction is marked if it depends on filled-in weather.
@@ -42,34 +42,71 @@ const phrase_size = 32
 const is_quoting = 1
 const has_mark = 2
 
-pub type Phrase { forms: [[u8; phrase_size]; 2], sizes: [u8; 2], flags: u8 }
+data Traits { sizes: [u8; 2], flags: u16 }
 
-// Formats the cells from a column on. After the last column, that includes the end of the line.
-pub fn Sheet.phrase(self, first_column: Size, entries: [Entry]) -> Phrase {
-  var made = Phrase { forms: [[0; phrase_size]; 2], sizes: [0, 0], flags: 0 }
-  if entries.any(entry => entry.is_marked) { made.flags |= has_mark }
-  for form in 0..=Int(@is_csv) {
-    var text = "", is_quoted = form == is_quoting
-    for offset, entry in entries {
-      column = first_column + offset
-      if @is_csv and entry.text.starts_with("-") {
-        is_quoted = true
-        made.flags |= is_quoting
+pub type Phrases {
+  forms: [List<[u8; phrase_size]>; 2] = [[], []],
+  traits: List<Traits> = [],
+  pub readonly longest: Size = 0,  // Of those that aren't quoted.
+}
+
+// Formats the cells from a column on, given each of those columns' entries. After the last column,
+// that includes the end of the line.
+pub fn Sheet.phrases(self, first_column: Size, columns: [List<Entry>]) -> Phrases {
+  var made = Phrases {}, text = ""
+  for row in 0..columns[0].size {
+    var traits = Traits { sizes: [0, 0], flags: 0 }
+    for form in 0..=Int(@is_csv) {
+      var is_quoted = form == is_quoting
+      text.clear()
+      for offset, entries in columns {
+        if entries[row].is_marked { traits.flags |= has_mark }
+        if @is_csv and entries[row].text.starts_with("-") {
+          is_quoted = true
+          traits.flags |= is_quoting
+        }
+
+        @add_cell(edit text, first_column + offset, entries[row], is_quoted)
       }
 
-      @add_cell(edit text, column, entry, is_quoted)
+      if first_column + columns.size == @columns.size {
+        text.truncate(text.trim_end().size)
+        text.push('\n')
+      }
+
+      var bytes = [u8(0); phrase_size]
+      bytes[..text.size].copy_from(text)
+      made.forms[form].push(bytes)
+      traits.sizes[form] = u8(text.size)
     }
 
-    if first_column + entries.size == @columns.size { text = "{text.trim_end()}\n" }
-    made.forms[form][..text.size].copy_from(text)
-    made.sizes[form] = u8(text.size)
+    made.traits.push(traits)
+    made.longest = max(made.longest, traits.sizes[0])
   }
 
   made
 }
 
-pub fn longest(phrases: [Phrase]) -> Size {
-  phrases.map(one => max(one.sizes[0], one.sizes[1])).max() else 0
+pub inline fn Phrases.count(self) -> Size { @traits.size }
+
+// Joins each of these, none of which may have a sign, with each of the others in turn.
+pub fn Phrases.followed_by(self, others: Phrases) -> Phrases {
+  var made = Phrases { longest: @longest + others.longest }
+  for first, before in @traits {
+    for second, after in others.traits {
+      sizes = [before.sizes[0] + after.sizes[0], before.sizes[1] + after.sizes[1]]
+      made.traits.push(Traits { sizes, flags: before.flags | after.flags })
+      for form, texts in @forms {
+        var bytes = texts.get(first) else continue
+        bytes[before.sizes[form]..sizes[form]].copy_from(
+          others.forms[form][second][..after.sizes[form]]
+        )
+        made.forms[form].push(bytes)
+      }
+    }
+  }
+
+  made
 }
 
 fn Sheet.add_cell(self, edit text: Text, column: Size, entry: Entry, is_quoted: Bool) {
@@ -90,45 +127,77 @@ fn Sheet.add_cell(self, edit text: Text, column: Size, entry: Entry, is_quoted: 
   }
 }
 
-pub type Page { bytes: List<u8>, pub readonly size: Size = 0, flags: u8 = 0 }
+pub type Page { bytes: List<u8>, flags: u16 = 0 }
 
-pub fn Page.new(room: Size) -> Page { Page { bytes: List.filled(room + padding, u8(0)) } }
-
-pub inline fn Page.start_row(edit self, name: Label) {
-  name.text.copy_to(edit @bytes, @size)
-  @size += name.text.size
-  @flags = (@flags & has_mark) | u8(Int(name.quotes_rest))
+// The size needn't be exact.
+pub inline fn Page.new(size: Size) -> Page {
+  var bytes = List<u8>()
+  bytes.reserve(size + size / 4 + phrase_size)
+  Page { bytes }
 }
 
-pub inline fn Page.add(edit self, phrase: Phrase) {
-  form = @flags & is_quoting
-  @bytes[@size..@size + phrase_size].copy_from(phrase.forms[form])
-  @size += phrase.sizes[form]
-  @flags |= phrase.flags
+pub type Phrase { text: [u8; phrase_size], size: u8 }
+
+// A row's phrases are all picked before any is written. On many servers, a load has to wait until
+// the address of every store before it is known.
+pub inline fn Page.start_row(edit self, name: Label) -> Cell {
+  from name
+
+  @flags = (@flags & has_mark) | u16(Int(name.quotes_rest))
+  name.text
+}
+
+pub inline fn Page.pick(edit self, phrases: Phrases, number: Int) -> Phrase {
+  (traits, form) = (phrases.traits[number], @flags & is_quoting)
+  @flags |= traits.flags
+  Phrase {
+    text: phrases.forms[form][number],
+    size: if form == 0 { traits.sizes[0] } else { traits.sizes[1] },
+  }
+}
+
+// Adding a whole vector and taking some back is quicker than adding just enough.
+pub inline fn Page.add_row<n>(edit self, name: Cell, phrases: [Phrase; n]) {
+  if name.size <= phrase_size {
+    @add(name.bytes[name.start..name.start + phrase_size], name.size)
+  } else {
+    @bytes.extend(name.text())
+  }
+
+  for k in 0..n { @add(phrases[k].text, phrases[k].size) }
+}
+
+inline fn Page.add(edit self, vector: [u8], size: Int) {
+  end = @bytes.size + size
+  @bytes.extend(vector)
+  @bytes.truncate(end)
 }
 
 // The digits of every number below 10,000, with zeros before them.
 const four_digits: List<u32> =
   List.filled_by(10_000, number => number.zero_pad(4).bytes.load_le32(0))
 
-// Adds the cell of a column that has too many values for each to have a phrase.
-pub inline fn Page.add_count(edit self, sheet: Sheet, column: Size, count: u32) {
-  if count >= 10_000_000 or (@flags & is_quoting) != 0 {
-    return @add(sheet.phrase(column, [Entry("{count}")]))
-  }
+// For a value that's too rare to have a phrase ready.
+pub inline fn Page.pick_entry(edit self, sheet: Sheet, column: Size, entry: Entry) -> Phrase {
+  @pick(sheet.phrases(column, [[entry]]), 0)
+}
+
+// For a column that has too many values for each to have a phrase.
+pub inline fn Page.pick_count(edit self, sheet: Sheet, column: Size, count: u32) -> Phrase {
+  if count >= 10_000_000 { return @pick_entry(sheet, column, Entry("{count}")) }
 
   digits = u64(four_digits[count / 10_000]) | (u64(four_digits[count % 10_000]) << 32)
   zeros = ((digits ^ 0x3030_3030_3030_3030) | (1 << 56)).trailing_zeros() / 8
-  edit room = @bytes[@size..@size + phrase_size]
+  var text = [u8(' '); phrase_size]
   if sheet.is_csv {
-    room[0] = ','
-    room.store_le64(1, digits >> (8 * zeros))
-    @size += 9 - zeros
+    quotes = Int(@flags & is_quoting)
+    text[..2].copy_from(",\"")
+    text.store_le64(1 + quotes, (digits >> (8 * zeros)) | (u64('"') << (64 - 8 * zeros)))
+    Phrase { text, size: u8(9 - zeros + 2 * quotes) }
   } else {
     size = 2 + sheet.width(column)
-    room.store_le64(0, 0x2020_2020_2020_2020)
-    room.store_le64(size - 8, digits ^ (0x1010_1010_1010_1010 & ((u64(1) << (8 * zeros)) - 1)))
-    @size += size
+    text.store_le64(size - 8, digits ^ (0x1010_1010_1010_1010 & ((u64(1) << (8 * zeros)) - 1)))
+    Phrase { text, size: u8(size) }
   }
 }
 
@@ -154,10 +223,10 @@ pub fn Sheet.print(self, pages: Size, make: pure fn(Size) -> Page) fails OutputL
   flags = cores.fold(
     numbers,
     :in_order,
-    u8(0),
+    u16(0),
     number => make(number),
     (edit all, take page) => {
-      write(page.bytes[..page.size])
+      write(page.bytes)
       all |= page.flags
     },
   )

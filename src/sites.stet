@@ -157,20 +157,20 @@ pub simd fn SiteSet.at_station(self, station: Size) -> List<Site> {
   }
 }
 
-// Calls `visit(row, station, rank)` for each of these codes, which have to be in the set.
-pub inline fn SiteSet.locate(self, codes: Codes, visit: fn(Size, Size, Size)) {
+// Returns `find(station, rank)` for each of these codes, which have to be in the set.
+pub inline fn SiteSet.locate<T>(self, codes: Codes, find: fn(Size, Size) -> T) -> List<T> {
   match @members {
-    :sparse(by_station) => for row in 0..codes.size() {
+    :sparse(by_station) => List.filled_by(codes.size(), row => {
       code = codes.get(row)
       station = @coding.station(code)
-      visit(row, station, by_station[station].partition_point(other => other < code))
-    }
-    :dense(bitmap) => for row in 0..codes.size() {
+      find(station, by_station[station].partition_point(other => other < code))
+    })
+    :dense(bitmap) => List.filled_by(codes.size(), row => {
       code = codes.get(row)
       station = @coding.station(code)
-      bit: Size = @coding.variant(code) - bitmap.least
+      bit = u32(@coding.variant(code) - bitmap.least)
       word = bitmap.words[station * bitmap.span + bit / 32]
-      visit(row, station, word.rank + (word.bits & ((u32(1) << (bit % 32)) - 1)).count_ones())
-    }
+      find(station, word.rank + (word.bits & ((u32(1) << (bit % 32)) - 1)).count_ones())
+    })
   }
 }

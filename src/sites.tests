@@ -8,11 +8,8 @@ fn expect_each_site_once(stations: Size, given: [Site]) {
     site => coding.code(u32(site.station), i16(site.air.units), u16(coding.number_of(site.sun)))
   )
   different = SiteSet(coding, stations, codes.chunks(50).map(piece => coding.pack(piece)))
-  var found = List<Site>()
-  different.locate(
-    coding.pack(codes),
-    (_, station, rank) => found.push(different.at_station(station)[rank]),
-  )
+  found =
+    different.locate(coding.pack(codes), (station, rank) => different.at_station(station)[rank])
   expect found == given
 
   in_use = Set.of(given.map(site => site.station)).keys()

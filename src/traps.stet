@@ -90,10 +90,17 @@ pub inline fn compare(
   (first, last, rest) = (Int(trapped.first_day), Int(trapped.last_day), Int(stand.rest))
 
   // Only two flights can be shown: the last one up to the end of the catch, and the one after that.
-  flown = stand.days.count(day => day <= min(last, no_day - 1))
-  earlier = Int(stand.days.get(flown - 1) else no_day)
-  later = Int(stand.days.get(flown) else no_day)
-  since = if earlier == no_day { far } else { max(first - earlier, 0) }
+  var flown = 0, earlier = -1, later = no_day
+  for row in stand.rows {
+    for day in row {
+      is_over = Int(day <= min(last, no_day - 1))
+      flown += is_over
+      earlier = max(earlier, is_over * (day + 1) - 1)
+      later = min(later, day + is_over * no_day)
+    }
+  }
+
+  since = if flown == 0 { far } else { max(first - earlier, 0) }
   until = if later == no_day { far } else { later - last }
 
   is_on = since < rules.flight_days
@@ -109,7 +116,7 @@ pub inline fn compare(
   // it.
   reach = if is_on { last } else { last + min(since, until) }
   Comparison {
-    flight: if shown.day == no_day { none } else { shown },
+    flight: if min(since, until) == far { none } else { shown },
     flight_settled_by: min(reach, rest),
     verdict: if is_in_season { judge(is_swarm, since == 0, is_on) } else { :out_of_season },
     verdict_settled_by: if is_in_season { min(last, rest) } else { -1 },

@@ -5,19 +5,22 @@ const date_size = 10
 // What's needed of one piece's catches before any can be printed.
 data Extent { widest_name: Size = 0, most_beetles: u32 = 0, first_day: Int = 0, last_day: Int = 0 }
 
-// `date` and `verdict` are marked, and `number` is 0 if there's no flight.
-data CatchRow { number: u16, date: u16, verdict: u16, days_after: i32 }
+// The flights at each of a station's sites.
+data Outlook {
+  flights: FlightTable = FlightTable {},
+  coverage: Coverage = Coverage { measured_days: 0 },
+}
 
-// A phrase for each number from `first` on.
-data Series { first: Int, phrases: List<Phrase> }
+data CatchRow { flight: u16, verdict: u16, days_after: i32? }
 
+// `days` starts at `first_day`. `gaps` has a blank, and then starts at `first_gap`.
 data Wording {
-  days: Series,
-  numbers: List<Phrase>,
-  dates: List<Phrase>,
-  gaps: Series,
-  no_gap: Phrase,
-  verdicts: List<Phrase>,
+  first_day: Int,
+  days: Phrases,
+  flights: Phrases,
+  first_gap: Int,
+  gaps: Phrases,
+  verdicts: Phrases,
 }
 
 pub fn catches(
@@ -36,7 +39,11 @@ pub fn catches(
   })
 
   // Only the stands that have traps are followed.
-  found = outlooks(climate, trapped)
+  limits = Limits(rules)
+  found = forecast.make(climate, trapped, Outlook {}, (days, local) => {
+    Outlook { flights: development.flights(limits, days, local), coverage: days.coverage }
+  })
+
   flown = dates(rules.season)
   day_width = if pieces.all(piece => piece.is_empty()) { 0 } else { date_size }
   date_width = if is_csv {
@@ -44,7 +51,7 @@ pub fn catches(
   } else {
     widest_date(pieces.size, piece => {
       catch_rows(pieces[piece], trapped[piece], found, rules)
-          .map(row => flown[row.date].width())
+          .map(row => flown[row.flight % flown.size].width())
           .max()
         else 0
     })
@@ -67,14 +74,17 @@ pub fn catches(
   // A day that's more than ten years off is formatted when it comes up.
   first = max(extents.map(extent => extent.first_day).min() else 0, -10 * no_day)
   last = min(extents.map(extent => extent.last_day).max() else 0, 10 * no_day)
+  first_gap = first - rules.season.size()
+  days = List.filled_by(last - first + 1, at => Entry("{rules.season.date_of(first + at)}"))
+  gaps = [Entry("")] + List.filled_by(last - first_gap + 1, at => Entry("{first_gap + at}"))
+  rows_per_site = found.by_station.map(outlook => outlook.flights.rows_per_site).max() else 0
   wording = Wording {
-    days: Series.of(first, last, day => day_phrase(report, rules.season, day)),
-    numbers: flight_numbers(report, 4, found),
-    dates: flown.map(entry => report.phrase(5, [entry])),
-    gaps: Series.of(first - rules.season.size(), last, days => gap_phrase(report, days)),
-    no_gap: report.phrase(6, [Entry("")]),
-    verdicts: with_marks(Verdict.all.size, at => Verdict.all[at].label)
-      .map(entry => report.phrase(7, [entry])),
+    first_day: first,
+    days: report.phrases(1, [days]),
+    flights: flight_phrases(report, 4, rules.season, flights_per_row * rows_per_site),
+    first_gap,
+    gaps: report.phrases(6, [gaps]),
+    verdicts: report.phrases(7, [with_marks(Verdict.all.size, at => Verdict.all[at].label)]),
   }
 
   report.print(pieces.size, piece => {
@@ -83,32 +93,24 @@ pub fn catches(
   })
 }
 
-fn Series.of(first: Int, last: Int, phrase: fn(Int) -> Phrase) -> Series {
-  Series { first, phrases: List.filled_by(last - first + 1, at => phrase(first + at)) }
-}
-
-// The columns for the first and last days look alike.
-fn day_phrase(report: Sheet, season: Season, day: Int) -> Phrase {
-  report.phrase(1, [Entry("{season.date_of(day)}")])
-}
-
-fn gap_phrase(report: Sheet, days: Int) -> Phrase { report.phrase(6, [Entry("{days}")]) }
-
 // Also returns the site of each catch.
 simd fn survey(piece: [Catch], stands: Roster, codes: [Codes], coding: Coding) -> (Codes, Extent) {
-  var extent = Extent {}, trapped = List<Size>.filled(piece.size, 0)
-  for row, caught in piece {
-    place = stands.place_of(caught.stand)
-    trapped[row] = codes[place.piece].get(place.row)
+  var extent = Extent {}
+  for caught in piece {
     extent.most_beetles = max(extent.most_beetles, caught.beetles)
     extent.first_day = min(extent.first_day, caught.first_day)
     extent.last_day = max(extent.last_day, caught.last_day)
-    if stands.pieces[place.piece].widest > extent.widest_name {
-      extent.widest_name = max(extent.widest_name, stands.pieces[place.piece].width(place.row))
+  }
+
+  places = piece.map(caught => stands.place_of(caught.stand))
+  for place in places {
+    names = stands.pieces[place.piece]
+    if names.widest > extent.widest_name {
+      extent.widest_name = max(extent.widest_name, names.width(place.row))
     }
   }
 
-  (coding.pack(trapped), extent)
+  (coding.pack(places.map(place => codes[place.piece].get(place.row))), extent)
 }
 
 // Nothing is wider than a marked date, and the latest catches nearly always have one.
@@ -123,30 +125,26 @@ simd fn catch_rows(
   found: Forecast<Outlook>,
   rules: Thresholds,
 ) -> List<CatchRow> {
-  var rows = List.filled(piece.size, CatchRow { number: 0, date: 0, verdict: 0, days_after: 0 })
   season_days = rules.season.size()
-  found.sites.locate(trapped, (row, station, rank) => {
-    outlook = found.by_station[station]
-    compared = traps.compare(piece[row], outlook.flights.of_site(rank), rules.traps, season_days)
-    rows[row] = CatchRow {
-      number: u16(compared.flight?.number else 0),
-      date: marked(
-        compared.flight?.day else no_day,
-        outlook.coverage.is_filled_by(compared.flight_settled_by),
-      ),
-      verdict: marked(
-        Int(compared.verdict),
-        outlook.coverage.is_filled_by(compared.verdict_settled_by),
-      ),
-      days_after: i32(compared.flight?.days_after else 0),
-    }
+  wanted = found.sites.locate(trapped, (station, rank) => {
+    (found.by_station[station].flights.of_site(rank), found.by_station[station].coverage)
   })
 
-  rows
+  List.filled_by(piece.size, row => {
+    if wanted.get(row + 16) is some(later) { later.0.rows.prefetch(0) }
+    (site, coverage) = wanted[row]
+    compared = traps.compare(piece[row], site, rules.traps, season_days)
+    CatchRow {
+      flight: flight_phrase(
+        compared.flight?.number else 0,
+        compared.flight?.day else no_day,
+        coverage.is_filled_by(compared.flight_settled_by),
+      ),
+      verdict: marked(Int(compared.verdict), coverage.is_filled_by(compared.verdict_settled_by)),
+      days_after: compared.flight.map(shown => i32(shown.days_after)),
+    }
+  })
 }
-
-// No row has more than this after its name.
-const longest_catch = 104
 
 simd fn catch_page(
   report: Sheet,
@@ -157,37 +155,46 @@ simd fn catch_page(
   rows: [CatchRow],
 ) -> Page {
   var names = report.labels(piece.size)
-  places = piece.map(caught => stands.place_of(caught.stand))
-  for place in places {
-    names.add(stands.pieces[place.piece], place.row, Int(place.row) + 1)
+  are_simple = stands.pieces.all(list => list.is_simple)
+  for batch in piece.chunks(roster.batch_size) {
+    names.add_each(stands.names(batch.map(caught => caught.stand)), are_simple)
   }
 
-  var page = Page(names.total_size() + piece.size * longest_catch)
+  var page = Page(names.total_size() + piece.size * 72)
   for at, row in rows {
-    page.start_row(names.get(at))
-    for day in [piece[at].first_day, piece[at].last_day] {
-      wording.days.add_to(edit page, day, () => day_phrase(report, season, day))
-    }
-
-    page.add_count(report, 3, piece[at].beetles)
-    page.add(wording.numbers[row.number])
-    page.add(wording.dates[row.date])
-    if row.number == 0 {
-      page.add(wording.no_gap)
-    } else {
-      wording.gaps.add_to(edit page, row.days_after, () => gap_phrase(report, row.days_after))
-    }
-
-    page.add(wording.verdicts[row.verdict])
+    name = page.start_row(names.get(at))
+    first_day = wording.pick_day(edit page, report, season, piece[at].first_day)
+    last_day = wording.pick_day(edit page, report, season, piece[at].last_day)
+    beetles = page.pick_count(report, 3, piece[at].beetles)
+    flight = page.pick(wording.flights, row.flight)
+    gap = wording.pick_gap(edit page, report, row.days_after)
+    page.add_row(name, [
+      first_day,
+      last_day,
+      beetles,
+      flight,
+      gap,
+      page.pick(wording.verdicts, row.verdict),
+    ])
   }
 
   page
 }
 
-inline fn Series.add_to(self, edit page: Page, number: Int, otherwise: fn() -> Phrase) {
-  if @phrases.get(number - @first) is some(phrase) {
-    page.add(phrase)
-  } else {
-    page.add(otherwise())
-  }
+// The columns for the first and last days look alike.
+inline fn Wording.pick_day(
+  self,
+  edit page: Page,
+  report: Sheet,
+  season: Season,
+  day: Int,
+) -> sheet.Phrase {
+  if 0 <= day - @first_day < @days.count() { return page.pick(@days, day - @first_day) }
+  page.pick_entry(report, 1, Entry("{season.date_of(day)}"))
+}
+
+inline fn Wording.pick_gap(self, edit page: Page, report: Sheet, days_after: i32?) -> sheet.Phrase {
+  gap = days_after else return page.pick(@gaps, 0)
+  if 0 <= gap - @first_gap < @gaps.count() - 1 { return page.pick(@gaps, gap - @first_gap + 1) }
+  page.pick_entry(report, 6, Entry("{gap}"))
 }
