@@ -4,6 +4,7 @@
 // mistake in a file, with 2 for a wrong command line or a file that can't be read, and with 3 if
 // output was lost.
 import cli
+import cores
 import io
 import system
 import time
@@ -57,6 +58,10 @@ fn read_csv<T: Owned>(
 }
 
 fn read_folder(folder: Path, needs_index: Bool = false) -> (Stands, Climate) {
+  // Huge pages save a tenth of a large run's time, but would slow down a small one.
+  stands_size = (io.stat("{folder}/stands.csv") catch _ { none })?.size else 0
+  if stands_size > 8 << 20 { cores.use_huge_pages() }
+
   rules = read_file(folder, "thresholds.json", thresholds.read)
   stations = read_csv(folder, "stations.csv", places.read_stations)
   stands = read_csv(
