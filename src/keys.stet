@@ -31,6 +31,8 @@ pub inline fn hash_of(name: Cell) -> u64 {
   }
 }
 
+pub const hash_of_nothing = mix(0, Key { low: u64.max_value(), high: u64.max_value() })
+
 fn hash_of_long(bytes: [u8], start: Int, size: Int) -> u64 {
   hint.no_inline()
   var hash: u64 = 0

@@ -52,22 +52,18 @@ fn read_csv<T: Owned>(
   name: Str,
   read: fn(Source) -> T fails BadInput | io.Error,
 ) -> T {
-  read(Source { contents: :file("{folder}/{name}") }) catch BadInput(e) {
+  read(pieces.open("{folder}/{name}")) catch BadInput(e) {
     fail BadFile { name, message: e.message }
   }
 }
 
-fn read_folder(folder: Path, needs_index: Bool = false) -> (Stands, Climate) {
-  // Huge pages save a tenth of a large run's time, but would slow down a small one.
-  stands_size = (io.stat("{folder}/stands.csv") catch _ { none })?.size else 0
-  if stands_size > 8 << 20 { cores.use_huge_pages() }
-
+fn read_folder(folder: Path, take purpose: places.Purpose = :listing) -> (Stands, Climate) {
   rules = read_file(folder, "thresholds.json", thresholds.read)
   stations = read_csv(folder, "stations.csv", places.read_stations)
   stands = read_csv(
     folder,
     "stands.csv",
-    file => places.read_stands(file, stations, rules.terrain, needs_index),
+    file => places.read_stands(file, stations, rules.terrain, purpose),
   )
   records = read_csv(folder, "weather.csv", file => readings.read(file, stations.names, rules))
 
@@ -88,21 +84,43 @@ fn read_folder(folder: Path, needs_index: Bool = false) -> (Stands, Climate) {
   (stands, climate)
 }
 
+// Few stands have a trap, so a first look at traps.csv saves keeping the rest.
+fn compare_traps(folder: Path, is_csv: Bool, may_sift: Bool) {
+  path: Path = "{folder}/traps.csv"
+  before = io.stat(path) catch _ { none }
+  (stands, climate) =
+    read_folder(folder, :lookup(if may_sift { traps.sieve_for(path) } else { none }))
+  index = (take stands.index) else panic("it was asked for")
+  catches = read_csv(folder, "traps.csv", file => {
+    traps.read(file, stands.roster, index, climate.rules.season)
+  }) catch BadFile(mistake) {
+    // If the file has changed since that look, it may name a stand that wasn't kept.
+    if not may_sift or io.stat(path) == before { fail mistake }
+    return compare_traps(folder, is_csv, may_sift: false)
+  }
+
+  reports.catches(climate, stands.roster, stands.sites, catches, is_csv)
+}
+
+// Huge pages save a tenth of a large run's time. They'd slow down a small one, and so would
+// threads.
+fn prepare_for(folder: Path) {
+  size = ["stands", "weather", "traps"].sum(
+    name => (io.stat("{folder}/{name}.csv") catch _ { none })?.size else 0
+  )
+  if size > 16 << 20 { cores.use_huge_pages() }
+  if size < 64 << 10 { cores.at_most(1) }
+}
+
 fn run(command: Command, is_csv: Bool) {
+  :flights(given) | :traps(given) | :inspect(given, _) = command
+  prepare_for(given.path())
   match command {
     :flights(folder) => {
       (stands, climate) = read_folder(folder.path())
       reports.flights(climate, stands.roster.pieces, stands.sites, is_csv)
     }
-    :traps(folder) => {
-      (stands, climate) = read_folder(folder.path(), needs_index: true)
-      index = (take stands.index) else panic("it was asked for")
-      catches = read_csv(folder.path(), "traps.csv", file => {
-        traps.read(file, stands.roster, index, climate.rules.season)
-      })
-
-      reports.catches(climate, stands.roster, stands.sites, catches, is_csv)
-    }
+    :traps(folder) => compare_traps(folder.path(), is_csv, may_sift: true)
     :inspect(folder, options) => {
       (stands, climate) = read_folder(folder.path())
       last_day = climate.rules.season.last_day

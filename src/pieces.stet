@@ -18,6 +18,13 @@ pub const usual_size = 256 * 1024
 pub type Contents = file(Path) | text(Text)
 pub data Source { contents: Contents, piece_size: PieceSize = usual_size }
 
+// A pipe is read now, since it can't be read twice.
+pub fn open(path: Path) -> Source {
+  Source {
+    contents: if io.stat(path)?.kind is :file { :file(path) } else { :text(io.read_text(path)) },
+  }
+}
+
 pub trait Row {
   // Returns the fields, spelled as the quick readers expect.
   cells(self) -> List<Text>
@@ -49,6 +56,14 @@ pub fn Source.read<R: Row + csv.Csv + Owned, P: Copy + Owned, T: Owned>(
 
   rows.read<R>(text, check, optional_columns)
   panic("a file is refused only if it has a mistake")
+}
+
+// Only tries the quick way, and returns none if anything stands in it.
+pub fn skim<R: Row + csv.Csv + Owned, P: Copy + Owned>(
+  path: Path,
+  parse: pure fn(Cells) -> P?,
+) -> List<P>? {
+  parse_file<R, P>(path, usual_size, [], parse) catch io.Error(_) { none }
 }
 
 data Unparsed {}

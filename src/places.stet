@@ -1,11 +1,12 @@
 // The weather stations and the stands, from stations.csv and stands.csv.
 import csv
-import ./cells { Cells }
+import ./cells { Cells, Collected }
 import ./keys { Lookup }
 import ./name_list { NameList }
 import ./pieces { Source }
 import ./roster { Hashes, Index, Roster }
 import ./rows { Name, Names, Refusal }
+import ./sieve { Sieve }
 import ./sites { Codes, Coding }
 import ./thresholds { LapseRate, Terrain }
 
@@ -60,12 +61,14 @@ fn join_stations(take parts: List<List<StationRow>>) -> Stations? {
   stations
 }
 
-// The index takes time and memory, so it's only built if `needs_index`.
+// With a sieve, every stand is checked, but only those that get through it are kept.
+pub type Purpose = listing | lookup(Sieve?)
+
 pub fn read_stands(
   source: Source,
   stations: Stations,
   terrain: Terrain,
-  needs_index: Bool,
+  purpose: Purpose,
 ) -> Stands {
   coding = Coding(terrain)
   exposures = terrain.exposures.keys()
@@ -79,9 +82,9 @@ pub fn read_stands(
   }
 
   var seen = Names("stand")
-  source.read(
-    cells => parse_stands(cells, known, needs_index),
-    parts => join_stands(parts, needs_index),
+  (stands, is_sure) = source.read(
+    cells => parse_stands(cells, known, purpose),
+    parts => join_stands(parts, purpose),
     (row: StandRow) => {
       _ = stations.names.number_of(row.station)
       if not terrain.exposures.has(row.exposure) {
@@ -91,6 +94,8 @@ pub fn read_stands(
       seen.add(row.stand)
     },
   )
+
+  if is_sure { stands } else { read_stands(source, stations, terrain, :lookup(none)) }
 }
 
 // What a stand's row refers to.
@@ -103,38 +108,69 @@ data Known {
   coding: Coding,
 }
 
-data Part { names: NameList, hashes: Hashes, sites: Codes }
+// With a sieve, `unsifted` has the hashes of all the piece's names.
+data Part { names: NameList, hashes: Hashes, sites: Codes, unsifted: Hashes? = none }
 
-simd fn parse_stands(cells: Cells, known: Known, needs_index: Bool) -> Part? {
+simd fn parse_stands(cells: Cells, known: Known, purpose: Purpose) -> Part? {
   [names, station_names, elevations, exposure_names] =
     cells.wanted() else panic("there's a column for each field")
   stations = try known.stations.find_all(station_names)
   heights = try elevations.integers(lowest, highest)
-  bases = stations.map(station => known.elevations[station])
-  suns = (try known.exposures.find_all(exposure_names)).map(exposure => known.sun_numbers[exposure])
-  airs =
-    List.filled_by(names.rows, row => air_shift(known.cooling_per_100_m, bases[row], heights[row]))
-  codes =
-    List<Size>.filled_by(names.rows, row => known.coding.code(stations[row], airs[row], suns[row]))
-  Part {
+  exposures = try known.exposures.find_all(exposure_names)
+  hashes = keys.hashes_of(names)
+  :lookup(some(wanted)) = purpose else return Part {
     names: try NameList.of(names),
-    hashes: Hashes.of(names, needs_index),
-    sites: known.coding.pack(codes),
+    hashes: Hashes.of(hashes, if purpose is :listing { :nothing } else { :row }),
+    sites: known.codes(stations, heights, exposures),
+  }
+
+  // The hashes are the quickest place to look for a blank name.
+  if hashes.has(keys.hash_of_nothing) and NameList.of(names) is none { return none }
+
+  kept = wanted.sift(hashes)
+  var kept_names = Collected(1)
+  for row in kept { kept_names.add(names.get(row).text()) }
+  Part {
+    names: try kept_names.parse(few => NameList.of(few.wanted()[0])),
+    hashes: Hashes.of(kept.map(row => hashes[row]), :row),
+    sites: known.codes(
+      kept.map(row => stations[row]),
+      kept.map(row => heights[row]),
+      kept.map(row => exposures[row]),
+    ),
+    unsifted: Hashes.of(hashes, :more_hash),
   }
 }
 
-fn join_stands(take parts: List<Part>, needs_index: Bool) -> Stands? {
-  var names = List<NameList>(), hashes = List<Hashes>(), codes = List<Codes>()
+simd fn Known.codes(self, stations: [u32], heights: [i16], exposures: [u32]) -> Codes {
+  require heights.size == stations.size, exposures.size == stations.size
+
+  bases = stations.map(station => @elevations[station])
+  suns = exposures.map(exposure => @sun_numbers[exposure])
+  airs =
+    List.filled_by(stations.size, row => air_shift(@cooling_per_100_m, bases[row], heights[row]))
+  @coding.pack(
+    List<Size>.filled_by(stations.size, row => @coding.code(stations[row], airs[row], suns[row]))
+  )
+}
+
+// Also returns whether it's sure that no name is repeated.
+fn join_stands(take parts: List<Part>, purpose: Purpose) -> (Stands, Bool)? {
+  var names = List<NameList>()
+  var hashes = List<Hashes>()
+  var codes = List<Codes>()
+  var unsifted = List<Hashes>()
   for part in take parts {
     names.push(take part.names)
     hashes.push(take part.hashes)
     codes.push(take part.sites)
+    if take part.unsifted is some(more) { unsifted.push(more) }
   }
 
-  all = Roster(names)
-  if all.has_repeats(hashes) { return none }
-  index = if needs_index { some(all.index(hashes)) } else { none }
-  Stands { roster: all, index, sites: codes }
+  kept = Roster(names)
+  if kept.has_repeats(hashes) { return none }
+  index = if purpose is :listing { none } else { some(kept.index(hashes)) }
+  (Stands { roster: kept, index, sites: codes }, not roster.may_have_repeats(unsifted))
 }
 
 // Returns how many tenths of a degree warmer the air is at the stand. A half rounds up.

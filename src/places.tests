@@ -7,7 +7,7 @@ data Unpacked { names: List<Text>, sites: List<Site> }
 
 fn stands_of(text: Str) -> Unpacked {
   stations = read_stations(source("station,elevation\nvalley,500\nridge,1200\n"))
-  stands = read_stands(source(text), stations, round_thresholds().terrain, false)
+  stands = read_stands(source(text), stations, round_thresholds().terrain, :listing)
   coding = Coding(round_thresholds().terrain)
   var unpacked = Unpacked { names: [], sites: [] }
   for piece, names in stands.roster.pieces {
@@ -52,4 +52,20 @@ test "a wrong row is refused, with its line" {
   expect refusal("{header}a,ridge,900").contains("line 2")
   expect refusal("stand,station,elevation\n") == "there's no column named exposure"
   expect refusal("") == "there's no column named stand"
+}
+
+test "a sieve keeps the stands that are wanted, and the others are still checked" {
+  stations = read_stations(source("station,elevation\nv,500\n"))
+  prints = cells.as_column(List.filled(999, "b"), names => sieve.Prints.of(names))
+    else panic("it's a name")
+  purpose: Purpose = :lookup(Sieve([prints]))
+  (text, terrain) = ("{header}a,v,1,north\nb,v,2,north\nc,v,3,north\n", round_thresholds().terrain)
+  kept = read_stands(source(text), stations, terrain, purpose).roster
+  expect kept.pieces.sum(names => names.count) == 1 and kept.names([0])[0].text() == "b"
+
+  for row in [
+    "a,v,4,north", "b,v,4,north", ",v,4,north", "d,w,4,north", "d,v,9001,north", "d,v,4,up",
+  ] {
+    expect read_stands(source(text + row), stations, terrain, purpose) fails rows.BadInput(_)
+  }
 }

@@ -1,6 +1,6 @@
-// The names of all the stands, and the hash table that finds one and shows that none is repeated.
+// The stands' names, and the hash tables that show that none is repeated, and that find one.
 //
-// The table is cut into shards by the top bits of a hash, so that a core builds each in its cache.
+// A table is cut into shards by the top bits of a hash, so that a core builds each in its cache.
 import masks
 import parallel
 import ./cells { Cell, Column }
@@ -66,27 +66,34 @@ pub inline fn Roster.place_of(self, stand: u32) -> Place {
 inline fn shard_of(hash: u64) -> u16 { u16(hash >> (64 - shard_bits)) }
 inline fn within_shard(hash: u64) -> u32 { u32.wrap(hash >> (32 - shard_bits)) }
 
-// The hashes of a piece's names, in order of shard. `rows` is empty unless they're for an index.
-pub type Hashes { hashes: List<u32>, rows: List<u16>, starts: List<u32> }
+// The hashes of a piece's names, in order of shard. Each may have a `Detail` too.
+pub type Hashes { hashes: List<u32>, details: List<u16>, starts: List<u32> }
 
-pub simd fn Hashes.of(names: Column, needs_index: Bool) -> Hashes {
-  by_row = keys.hashes_of(names)
-  var rows = List.filled(names.rows, u16(0))
+pub type Detail =
+  | nothing
+  | row        // For `index`.
+  | more_hash  // For `may_have_repeats`.
+
+pub simd fn Hashes.of(by_row: [u64], detail: Detail) -> Hashes {
+  var rows = List.filled(by_row.size, u16(0))
   starts = grouping.arrange(by_row.map(hash => shard_of(hash)), shard_count, (row, at) => {
     rows[at] = u16(row)
   })
 
   hashes = rows.map(row => within_shard(by_row[row]))
-  Hashes { hashes, rows: if needs_index { rows } else { [] }, starts }
+  details: List<u16> = match detail {
+    :nothing => []
+    :row => rows
+    :more_hash => rows.map(row => u16.wrap(by_row[row] >> (16 - shard_bits)))
+  }
+
+  Hashes { hashes, details, starts }
 }
 
 // Returns a piece's part of a shard, and starts to fetch that of a later piece.
 inline fn part_of(pieces: [Hashes], piece: Size, shard: Size) -> [u32] {
   if pieces.get(piece + 4) is some(later) {
-    for at in later.starts[shard]..later.starts[shard + 1] + 15 by 16 {
-      later.hashes.prefetch(at)
-      if not later.rows.is_empty() { later.rows.prefetch(at) }
-    }
+    for at in later.starts[shard]..later.starts[shard + 1] + 15 by 16 { later.hashes.prefetch(at) }
   }
 
   pieces[piece].hashes[pieces[piece].starts[shard]..pieces[piece].starts[shard + 1]]
@@ -101,6 +108,22 @@ pub fn Roster.has_repeats(self, hashes: [Hashes]) -> Bool {
     .filled_by(shard_count, shard => {
       repeated_hashes(hashes, shard).any(hash => @has_repeats_with(hashes, shard, hash))
     })
+    .has(true)
+}
+
+// This needs no names. With two million, it's true by chance for about one file in 10,000.
+pub fn may_have_repeats(hashes: [Hashes]) -> Bool {
+  parallel
+    .filled_by(shard_count, shard => repeated_hashes(hashes, shard).any(hash => {
+      var details = List<u16>()
+      for number, piece in hashes {
+        for at, other in part_of(hashes, number, shard) {
+          if other == hash { details.push(piece.details[piece.starts[shard] + at]) }
+        }
+      }
+
+      Set.of(details).size < details.size
+    }))
     .has(true)
 }
 
@@ -170,7 +193,7 @@ simd fn Roster.build_shard(self, pieces: [Hashes], shard: Size, number_mask: u32
   var slots = List.filled(size + slots_per_vector, u32(0))
   for number, piece in pieces {
     (from, to, first) = (piece.starts[shard], piece.starts[shard + 1], u32(@firsts[number]))
-    rows = piece.rows[from..to]
+    rows = piece.details[from..to]
     for at, hash in piece.hashes[from..to] {
       edit position = next[bucket_of(hash, buckets)]
       slots[replace(edit position, position + 1)] = (hash & ~number_mask) | (first + rows[at])

@@ -6,7 +6,9 @@ fn hashed(pieces: [List<Text>]) -> (Roster, List<Hashes>) {
   lists = pieces.filter_map(piece => as_column(piece, names => NameList.of(names)))
   (
     Roster(lists),
-    pieces.filter_map(piece => as_column(piece, names => some(Hashes.of(names, true)))),
+    pieces.filter_map(
+      piece => as_column(piece, names => some(Hashes.of(keys.hashes_of(names), :row)))
+    ),
   )
 }
 

@@ -6,6 +6,7 @@ import ./cells { Cells, as_column }
 import ./pieces { Source }
 import ./roster { Index, Roster }
 import ./rows { Name, Refusal }
+import ./sieve { Prints, Sieve }
 import ./thresholds { Season, Traps }
 
 // The beetles that one trap caught, from the first day to the last, counting both.
@@ -19,6 +20,11 @@ CatchRow is pieces.Row {
 
 // Its days are counted from the season's first.
 pub data Catch { stand: u32, first_day: i32, last_day: i32, beetles: u32 }
+
+// Returns a sieve for the stands that the file names. It leaves any mistake for `read` to find.
+pub fn sieve_for(path: Path) -> Sieve? {
+  Sieve(try pieces.skim<CatchRow, Prints>(path, cells => Prints.of(cells.wanted()[0])))
+}
 
 // Returns the catches in each piece of the file.
 pub fn read(source: Source, stands: Roster, index: Index, season: Season) -> List<List<Catch>> {
