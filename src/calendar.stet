@@ -2,6 +2,7 @@
 //
 // The beetles go round one cycle of stages. They start as the young adults that overwintered, which
 // are brood 0. Flight 1 is theirs, and its eggs are brood 1, and so on.
+import ./thresholds { Days }
 import ./units { Day, max_season_days }
 
 pub table Stage | label: Str {
@@ -17,21 +18,40 @@ pub const stage_count = 5
 // This is the day of something that doesn't happen, which is later than any other.
 pub const no_day = max_season_days
 
-// The days are in order, and may be followed by some `no_day`. `rest` is the first day of winter
-// rest.
-pub data Flights { rows: [[u16; flights_per_row]], rest: u16 }
+pub const flights_per_word = 4
 
-pub const flights_per_row = 4
+// Multiplying by this repeats a number in each 16 bits of a word.
+pub const in_each_field = 0x0001_0001_0001_0001
 
-// Each site has a day of rest, and the same number of rows for the days of its flights.
-pub data FlightTable {
-  rest: List<u16> = [],
-  rows_per_site: Size = 0,
-  rows: List<[u16; flights_per_row]> = [],
+// The flights' days are in order, in 16 bits each, and any spare ones are `no_day`. `rest` is the
+// first day of winter rest.
+pub data Flights { words: [u64], rest: u16 }
+
+pub inline fn Flights.day(self, earlier: Int) -> Int {
+  Int(((@words.get(earlier >> 2) else no_day * in_each_field) >> (16 * (earlier & 3))) & 0xffff)
 }
 
+pub inline fn Flights.count_before(self, day: Days) -> Size {
+  var count: Size = 0
+  for word in @words {
+    later = from_day_on(word, day).count_ones()
+    count += flights_per_word - later
+    if later > 0 { break }
+  }
+
+  count
+}
+
+// Returns 1 in each field of the word that's on or after the day, and 0 in the others.
+pub inline fn from_day_on(word: u64, day: Days) -> u64 {
+  ((word + u64(0x8000 - day) * in_each_field) >> 15) & in_each_field
+}
+
+// Each site has a day of rest, and the same number of words.
+pub data FlightTable { rest: List<u16> = [], words_per_site: Size = 0, words: List<u64> = [] }
+
 pub inline fn FlightTable.of_site(self, rank: Size) -> Flights {
-  Flights { rest: @rest[rank], rows: @rows.chunk(rank, @rows_per_site) }
+  Flights { rest: @rest[rank], words: @words.chunk(rank, @words_per_site) }
 }
 
 // The brood that's in a stand's trees on the morning of some day.

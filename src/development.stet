@@ -2,7 +2,7 @@
 //
 // The sites in a vector share a station, so a day's weather is the same number in every lane, and
 // the loop over the days has no branch on the data.
-import ./calendar { FlightTable, Morning, Stage, flights_per_row, no_day }
+import ./calendar { FlightTable, Morning, Stage, flights_per_word, no_day }
 import ./thresholds { Thresholds, max_degree_days }
 import ./units { Day, Degrees, Site, Tenths, max_season_days }
 import ./weather { Filled }
@@ -93,8 +93,15 @@ inline fn Lanes.new(limits: Limits, days: Filled, sites: [Site]) -> Lanes {
     (air[lane], bark[lane]) = (in_lane(site.air), in_lane(site.air + site.sun))
   }
 
-  var rest = [i16(limits.earliest_rest); lanes], until_rest = [limits.cold_days; lanes]
-  for day in limits.earliest_rest..limits.latest_rest {
+  // Nothing counts toward rest until a day is cold in some lane.
+  var coldest = air[0]
+  for shift in air { coldest = min(coldest, shift) }
+  autumn = days.means[limits.earliest_rest..limits.latest_rest]
+  first_cold = limits.earliest_rest
+    + (autumn.find_where(mean => mean + coldest < limits.cold) else autumn.size)
+
+  var rest = [i16(first_cold); lanes], until_rest = [limits.cold_days; lanes]
+  for day in first_cold..limits.latest_rest {
     (mean, tomorrow) = (days.means[day], i16(day + 1))
     for k in 0..lanes {
       until_rest[k] = count_toward_rest(limits, day, mean + air[k], until_rest[k])
@@ -185,27 +192,30 @@ pub simd fn flights(limits: Limits, days: Filled, sites: [Site]) -> FlightTable 
     groups.push(rows)
   }
 
-  most = (groups.map(rows => rows.size).max() else 0) - 1
-  rows_per_site = max(most, 1).ceil_div(flights_per_row)
-  var found = FlightTable {
-    rest: List.filled(sites.size, u16(0)),
-    rows_per_site,
-    rows: List.filled(sites.size * rows_per_site, [u16(no_day); flights_per_row]),
-  }
+  by_site(groups, sites.size)
+}
 
+inline fn by_site(groups: [List<[i16; lanes]>], sites: Size) -> FlightTable {
+  most = (groups.map(rows => rows.size).max() else 0) - 1
+  words_per_site = max(most, 1).ceil_div(flights_per_word)
+  var rest = List.filled(sites, u16(0)), words = List.filled(sites * words_per_site, u64(0))
   for group, rows in groups {
-    edit rest = found.rest.chunk_up_to(group, lanes)
-    edit by_site = found.rows.chunk_up_to(group, lanes * rows_per_site)
-    for k in 0..rest.size { rest[k] = u16(rows[0][k]) }
-    for earlier, row in rows[1..] {
-      for k in 0..rest.size {
-        by_site[k * rows_per_site + earlier / flights_per_row][earlier % flights_per_row] =
-          u16(row[k])
+    edit rest_days = rest.chunk_up_to(group, lanes)
+    for k in 0..rest_days.size { rest_days[k] = u16(rows[0][k]) }
+
+    edit own_words = words.chunk_up_to(group, lanes * words_per_site)
+    for part in 0..words_per_site {
+      var packed = [u64(0); lanes]
+      for field in 0..flights_per_word {
+        days: [i16; lanes] = rows.get(1 + part * flights_per_word + field) else [no_day; lanes]
+        for k in 0..lanes { packed[k] |= u64(u16(days[k])) << (16 * field) }
       }
+
+      for k in 0..rest_days.size { own_words[k * words_per_site + part] = packed[k] }
     }
   }
 
-  found
+  FlightTable { rest, words_per_site, words }
 }
 
 // Returns how some sites of one station stand on the morning of a day.

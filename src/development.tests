@@ -1,5 +1,5 @@
 import ./plain { Diary }
-import ./samples { World, in_lanes, random_world, round_thresholds }
+import ./samples { World, days_before, in_lanes, random_world, round_thresholds }
 import ./units { Temperatures }
 
 // Steps the lanes a day at a time, to see every change of stage.
@@ -20,7 +20,7 @@ fn diaries(limits: Limits, days: Filled, sites: [Site]) -> List<Diary> {
 }
 
 fn flight_days(found: FlightTable, rank: Size) -> List<Int> {
-  found.of_site(rank).rows.flat_map(row => row.map(day => Int(day))).filter(day => day != no_day)
+  days_before(found.of_site(rank), no_day)
 }
 
 fn plain_morning(diary: Diary, today: Int) -> Morning {

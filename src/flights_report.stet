@@ -21,36 +21,44 @@ pub fn flights(climate: Climate, names: [NameList], codes: [Codes], is_csv: Bool
     ],
   }
 
-  most = flights_per_row * (found.by_station.map(one => one.per_site).max() else 0)
+  most = flights_per_word * (found.by_station.map(one => one.per_site).max() else 0)
   endings = flight_phrases(report, 1, climate.rules.season, most)
-  report.print(names.size, piece => {
-    var stands = report.labels(names[piece].count)
-    stands.add(names[piece], 0, names[piece].count)
-    flight_page(flight_rows(found, codes[piece]), stands, endings)
+  pages = cut_into_pages(names.map(piece => piece.count), 2048)
+  report.print(pages.size, number => {
+    Run { piece, from, to } = pages[number]
+    var stands = report.labels(to - from)
+    stands.add(names[piece], from, to)
+    flight_page(flight_rows(found, codes[piece].part(from, to)), stands, endings)
   })
 }
 
 simd fn ended(flown: FlightTable, coverage: Coverage) -> Ended {
-  var words = List.filled(flown.rows.size, Endings(0))
-  for rank, rest in flown.rest {
-    for part in 0..flown.rows_per_site {
-      at = rank * flown.rows_per_site + part
-      var word: Endings = 0
-      for k, day in flown.rows[at] {
-        ending = flight_phrase(part * flights_per_row + k + 1, day, coverage.is_filled_by(day))
-        word |= (u64(ending) * u64(Int(day != no_day))) << (16 * k)
-      }
+  per_site = flown.words_per_site
+  var first_four: Endings = 0
+  for field in 0..flights_per_word {
+    first_four |= u64(flight_phrase(field + 1, 0, false)) << (16 * field)
+  }
 
-      words[at] = word
+  // This works out `flight_phrase` for four flights at once.
+  marked_from: thresholds.Days = coverage.measured_days
+  var words = flown.words.map(days => {
+    spare = from_day_on(days, no_day)
+    (first_four + 2 * days + from_day_on(days, marked_from)) & ~(spare * 0xffff)
+  })
+
+  for rank, rest in flown.rest {
+    edit own = words.chunk(rank, per_site)
+    if own[0] == 0 {
+      own[0] = flight_phrase(0, no_day, coverage.is_filled_by(rest))
     }
 
-    edit first = words[rank * flown.rows_per_site]
-    if first == 0 {
-      first = flight_phrase(0, no_day, coverage.is_filled_by(rest))
+    for part in 1..per_site {
+      in_use = from_day_on(flown.words[rank * per_site + part], no_day) ^ in_each_field
+      own[part] += in_use * flight_phrase(part * flights_per_word, 0, false)
     }
   }
 
-  Ended { per_site: flown.rows_per_site, words }
+  Ended { per_site, words }
 }
 
 // Each row has 16 bits in both lists, so that four can be stored at once.
@@ -66,7 +74,7 @@ simd fn flight_rows(found: Forecast<Ended>, codes: Codes) -> FlightRows {
   for stand, words in wanted {
     if wanted.get(stand + 48) is some(later) { later.prefetch(0) }
     for word in words {
-      stands.store_le64(at, u64(u16(stand)) * 0x0001_0001_0001_0001)
+      stands.store_le64(at, u64(u16(stand)) * in_each_field)
       endings.store_le64(at, word)
       at += (word.bit_width() + 15) / 16 * 2
     }
@@ -76,7 +84,7 @@ simd fn flight_rows(found: Forecast<Ended>, codes: Codes) -> FlightRows {
 }
 
 simd fn flight_page(rows: FlightRows, stands: Labels, endings: Phrases) -> Page {
-  var page = Page(stands.total_size() + rows.count * endings.longest)
+  var page = Page(rows.count * (stands.mean_size() + endings.longest))
   for row in 0..rows.count {
     name = page.start_row(stands.get(rows.stands.load_le16(2 * row)))
     page.add_row(name, [page.pick(endings, rows.endings.load_le16(2 * row))])

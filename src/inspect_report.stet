@@ -118,7 +118,7 @@ simd fn visit_page(
     visits.extend(rounds[run.piece].visits[run.from..run.to])
   }
 
-  var page = Page(stands.total_size() + count * (steps.longest + turns.longest))
+  var page = Page(count * (stands.mean_size() + steps.longest + turns.longest))
   for row, visit in visits {
     name = page.start_row(stands.get(row))
     page.add_row(name, [page.pick(steps, visit.step), page.pick(turns, visit.turn)])

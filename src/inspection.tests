@@ -1,7 +1,7 @@
 import random
 import ./development { Limits, flights, mornings }
 import ./plain
-import ./samples { World, in_lanes, random_weather, random_world, round_thresholds }
+import ./samples { World, days_before, in_lanes, random_weather, random_world, round_thresholds }
 import ./units { Site, Temperatures }
 import ./weather { Coverage }
 
@@ -74,10 +74,8 @@ test "no other weather on the filled-in days changes what isn't marked" (seed: u
       (in_lanes(days), in_lanes(days[..kept] + random_weather(edit rng, size - kept)))
     (found, others) = (flights(limits, given, local), flights(limits, other, local))
     for rank in 0..local.size {
-      expect found.of_site(rank).rows
-          .flat_map(row => row.list())
-          .filter(day => not coverage.is_filled_by(day))
-        == others.of_site(rank).rows.flat_map(row => row.list()).filter(day => day < kept)
+      expect days_before(found.of_site(rank), no_day).filter(day => not coverage.is_filled_by(day))
+        == days_before(others.of_site(rank), kept)
     }
 
     for today in max(kept - 8, 0)..min(kept + 8, size) {

@@ -29,7 +29,7 @@ pub inline fn Labels.get(self, index: Size) -> Label {
   }
 }
 
-pub fn Labels.total_size(self) -> Size { @ends[@count] }
+pub fn Labels.mean_size(self) -> Size { @ends[@count].ceil_div(max(@count, 1)) }
 
 const spaces = [u8(' '); 32]
 

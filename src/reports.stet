@@ -3,7 +3,9 @@ part flights_report, inspect_report, traps_report
 
 import parallel
 import time
-import ./calendar { FlightTable, Morning, Stage, flights_per_row, no_day, stage_count }
+import ./calendar {
+  FlightTable, Morning, Stage, flights_per_word, from_day_on, in_each_field, no_day, stage_count,
+}
 import ./development { Limits }
 import ./forecast { Forecast }
 import ./inspection { Run }
@@ -39,4 +41,16 @@ fn flight_phrases(report: Sheet, column: Size, season: Season, most: Size) -> Ph
 
 inline fn flight_phrase(number: Int, day: Int, is_marked: Bool) -> u16 {
   marked(number * (no_day + 1) + day, is_marked)
+}
+
+// Cuts pieces of these sizes into pages, which are small enough to stay in the cache.
+fn cut_into_pages(sizes: [Size], most: Size) -> List<Run> {
+  var pages = List<Run>()
+  for piece, size in sizes {
+    for from in 0..size by most {
+      pages.push(Run { piece: u32(piece), from: u32(from), to: u32(min(from + most, size)) })
+    }
+  }
+
+  pages
 }

@@ -12,7 +12,7 @@ const shard_bits = 6
 const shard_count = 1 << shard_bits
 const names_per_bucket = 8
 const slots_per_vector = 16
-const stands_per_hint = 256
+const stands_per_hint = 16
 
 // What's fetched ahead for this many names still fits the nearest cache.
 pub const batch_size = 256
@@ -22,7 +22,7 @@ pub type Roster {
   pub readonly pieces: List<NameList>,
   // The number of each piece's first stand, and then how many there are in all.
   firsts: List<Size>,
-  hints: List<u32>,  // The piece of every 256th stand.
+  hints: List<u32>,  // The piece of every 16th stand.
 }
 
 pub data Place { piece: u32, row: u16 }

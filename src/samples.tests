@@ -1,6 +1,7 @@
 // Inputs that several modules' tests share.
 import random
 import time
+import ./calendar { Flights }
 import ./pieces { Source }
 import ./thresholds { Thresholds }
 import ./units { Site, Temperatures, Tenths }
@@ -58,6 +59,10 @@ pub fn in_lanes(days: [Temperatures]) -> Filled {
     highs: days.map(day => units.Given(i16(day.max.units))),
     coverage: Coverage { measured_days: days.size },
   }
+}
+
+pub fn days_before(flights: Flights, day: Size) -> List<Int> {
+  List.filled_by(flights.count_before(day), earlier => flights.day(earlier))
 }
 
 pub fn random_weather(edit rng: random.Rng, size: Size) -> List<Temperatures> {

@@ -57,6 +57,11 @@ pub inline fn Coding.pack(self, codes: [Size]) -> Codes {
 
 pub fn Codes.take(edit self) -> Codes { Codes { ..self, low: @low.take(), high: @high.take() } }
 
+pub fn Codes.part(self, from: Size, to: Size) -> Codes {
+  high: List<u32> = if @high.is_empty() { [] } else { @high[from..to] }
+  Codes { low: @low[from..to], high, least_variant: @least_variant, most_variant: @most_variant }
+}
+
 pub inline fn Codes.size(self) -> Size { @low.size }
 
 pub inline fn Codes.get(self, index: Size) -> Size {

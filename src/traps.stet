@@ -96,16 +96,8 @@ pub inline fn compare(
   (first, last, rest) = (Int(trapped.first_day), Int(trapped.last_day), Int(stand.rest))
 
   // Only two flights can be shown: the last one up to the end of the catch, and the one after that.
-  var flown = 0, earlier = -1, later = no_day
-  for row in stand.rows {
-    for day in row {
-      is_over = Int(day <= min(last, no_day - 1))
-      flown += is_over
-      earlier = max(earlier, is_over * (day + 1) - 1)
-      later = min(later, day + is_over * no_day)
-    }
-  }
-
+  flown = stand.count_before(min(max(last + 1, 0), no_day))
+  (earlier, later) = (stand.day(max(flown - 1, 0)), stand.day(flown))
   since = if flown == 0 { far } else { max(first - earlier, 0) }
   until = if later == no_day { far } else { later - last }
 

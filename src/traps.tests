@@ -3,17 +3,17 @@ import ./development { Limits }
 import ./samples { World, in_lanes, random_weather, random_world, round_thresholds }
 
 // The flights are on days 2 and 14. Each lasts 3 days, and a swarm is 70 beetles a week.
-const two_flights: [u16; 4] = [2, 14, no_day, no_day]
+const two_flights: u64 = 2 + (14 << 16) + (no_day << 32) + (no_day << 48)
 
 fn catch_on(first: Int, last: Int, beetles: u32) -> Catch {
   Catch { stand: 0, first_day: i32(first), last_day: i32(last), beetles }
 }
 
-fn compared(first: Int, last: Int, beetles: u32, days: [u16; 4] = two_flights) -> Comparison {
+fn compared(first: Int, last: Int, beetles: u32, days: u64 = two_flights) -> Comparison {
   rules = round_thresholds()
   compare(
     catch_on(first, last, beetles),
-    Flights { rows: [days], rest: 24 },
+    Flights { words: [days], rest: 24 },
     rules.traps,
     rules.season.size(),
   )
@@ -36,7 +36,7 @@ test "a catch is set beside the flight that's on, or else the nearest" {
   expect compared(5, 13, 0).flight == Flight { number: 2, day: 14, days_after: -1 }
   expect compared(5, 11, 0).flight == Flight { number: 1, day: 2, days_after: 3 }  // A tie.
   expect compared(0, 20, 0).flight == Flight { number: 2, day: 14, days_after: 0 }
-  expect compared(0, 6, 70, [no_day; 4]).flight is none
+  expect compared(0, 6, 70, no_day * calendar.in_each_field).flight is none
 }
 
 test "no later weather changes what's settled" (seed: u64) {

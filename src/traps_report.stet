@@ -77,19 +77,21 @@ pub fn catches(
   first_gap = first - rules.season.size()
   days = List.filled_by(last - first + 1, at => Entry("{rules.season.date_of(first + at)}"))
   gaps = [Entry("")] + List.filled_by(last - first_gap + 1, at => Entry("{first_gap + at}"))
-  rows_per_site = found.by_station.map(outlook => outlook.flights.rows_per_site).max() else 0
+  words_per_site = found.by_station.map(outlook => outlook.flights.words_per_site).max() else 0
   wording = Wording {
     first_day: first,
     days: report.phrases(1, [days]),
-    flights: flight_phrases(report, 4, rules.season, flights_per_row * rows_per_site),
+    flights: flight_phrases(report, 4, rules.season, flights_per_word * words_per_site),
     first_gap,
     gaps: report.phrases(6, [gaps]),
     verdicts: report.phrases(7, [with_marks(Verdict.all.size, at => Verdict.all[at].label)]),
   }
 
-  report.print(pieces.size, piece => {
-    rows = catch_rows(pieces[piece], trapped[piece], found, rules)
-    catch_page(report, wording, rules.season, stands, pieces[piece], rows)
+  pages = cut_into_pages(pieces.map(piece => Size(piece.size)), 2048)
+  report.print(pages.size, number => {
+    Run { piece, from, to } = pages[number]
+    rows = catch_rows(pieces[piece][from..to], trapped[piece].part(from, to), found, rules)
+    catch_page(report, wording, rules.season, stands, pieces[piece][from..to], rows)
   })
 }
 
@@ -131,7 +133,7 @@ simd fn catch_rows(
   })
 
   List.filled_by(piece.size, row => {
-    if wanted.get(row + 16) is some(later) { later.0.rows.prefetch(0) }
+    if wanted.get(row + 16) is some(later) { later.0.words.prefetch(0) }
     (site, coverage) = wanted[row]
     compared = traps.compare(piece[row], site, rules.traps, season_days)
     CatchRow {
@@ -160,7 +162,7 @@ simd fn catch_page(
     names.add_each(stands.names(batch.map(caught => caught.stand)), are_simple)
   }
 
-  var page = Page(names.total_size() + piece.size * 72)
+  var page = Page(piece.size * (names.mean_size() + 72))
   for at, row in rows {
     name = page.start_row(names.get(at))
     first_day = wording.pick_day(edit page, report, season, piece[at].first_day)
