@@ -39,6 +39,11 @@ pub type Collected { width: Size, bytes: List<u8> = [], starts: List<Size> = [0]
 
 pub fn Collected.new(width: Size) -> Collected { Collected { width } }
 
+pub fn Collected.reserve(edit self, rows: Size, size: Size) {
+  @bytes.reserve_exact(size + padding)
+  @starts.reserve_exact(rows * @width)
+}
+
 pub fn Collected.add(edit self, cell: [u8]) {
   @bytes.extend(cell)
   @bytes.push(',')
@@ -147,9 +152,9 @@ pub inline fn Cell.copy_to(self, edit to: [u8], at: Int) {
 }
 
 // Each cell's first eight bytes, and its size, or 9 if it's any longer.
-data Heads { words: List<u64>, sizes: List<u8> }
+pub data Heads { words: List<u64>, sizes: List<u8> }
 
-fn Column.heads(self) -> Heads {
+pub fn Column.heads(self) -> Heads {
   var words = List.filled(@rows, u64(0)), sizes = List.filled(@rows, u8(0))
   for row in 0..@rows {
     cell = @get(row)

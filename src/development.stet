@@ -84,7 +84,10 @@ data Lanes {
 }
 
 // Any spare lanes follow the first site, and are never read.
-inline fn Lanes.new(limits: Limits, days: Filled, sites: [Site]) -> Lanes {
+//
+// With this and `by_site` inlined, the prover can't follow `flights`, and a build then keeps every
+// guard in the program.
+simd fn Lanes.new(limits: Limits, days: Filled, sites: [Site]) -> Lanes {
   require 0 < sites.size <= lanes
 
   var air = [Shift(in_lane(sites[0].air)); lanes]
@@ -195,7 +198,7 @@ pub simd fn flights(limits: Limits, days: Filled, sites: [Site]) -> FlightTable 
   by_site(groups, sites.size)
 }
 
-inline fn by_site(groups: [List<[i16; lanes]>], sites: Size) -> FlightTable {
+simd fn by_site(groups: [List<[i16; lanes]>], sites: Size) -> FlightTable {
   most = (groups.map(rows => rows.size).max() else 0) - 1
   words_per_site = max(most, 1).ceil_div(flights_per_word)
   var rest = List.filled(sites, u16(0)), words = List.filled(sites * words_per_site, u64(0))

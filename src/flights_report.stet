@@ -66,13 +66,14 @@ data FlightRows { count: Size, stands: List<u8>, endings: List<u8> }
 
 simd fn flight_rows(found: Forecast<Ended>, codes: Codes) -> FlightRows {
   wanted = found.sites.locate(codes, (station, rank) => {
-    found.by_station[station].words.chunk(rank, found.by_station[station].per_site)
+    words = found.by_station[station].words.chunk(rank, found.by_station[station].per_site)
+    words.prefetch(0)
+    words
   })
 
   room = 8 * wanted.sum(words => words.size)
   var stands = List.filled(room, u8(0)), endings = List.filled(room, u8(0)), at = 0
   for stand, words in wanted {
-    if wanted.get(stand + 48) is some(later) { later.prefetch(0) }
     for word in words {
       stands.store_le64(at, u64(u16(stand)) * in_each_field)
       endings.store_le64(at, word)

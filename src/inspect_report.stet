@@ -67,7 +67,14 @@ pub fn inspections(
 }
 
 simd fn sort_piece(edit names: NameList, codes: Codes, found: Forecast<List<Visit>>) -> Round {
-  visits = found.sites.locate(codes, (station, rank) => found.by_station[station][rank])
+  places = found.sites.locate(codes, (station, rank) => {
+    found.by_station[station].prefetch(rank)
+    found.by_station[station][rank..]
+  })
+
+  visits = places.map(place => place[0])
+
+  // allow(slow-guard): it's one vector pass over a list that's in the cache.
   queue = inspection.queue(visits.map(visit => visit.turn / 2))
   names.reorder(queue.rows)
   Round { visits: queue.rows.map(row => visits[row]), starts: queue.starts }

@@ -114,7 +114,27 @@ pub fn Lookup.new(names: [Text]) -> Lookup {
 
 // Returns the number of each name, or none if one isn't there.
 pub simd fn Lookup.find_all(self, names: Column) -> List<u32>? {
+  if @are_short and @keys.size <= 16 { return @compare_with_each(names) }
   if @are_short { @find_each(names, true) } else { @find_each(names, false) }
+}
+
+// With a few short names, vector code can try them all in less time than it takes to hash one.
+inline fn Lookup.compare_with_each(self, names: Column) -> List<u32>? {
+  heads = names.heads()
+  lows = List.filled_by(names.rows, row => {
+    size = heads.sizes[row]
+    heads.words[row] | if size < 8 { u64.max_value() <<% (8 * Int(size & 7)) } else { 0 }
+  })
+
+  var numbers = List.filled(lows.size, u32.max_value())
+  for number, key in @keys {
+    (low, found) = (key.low, u32(number))
+    for row in 0..lows.size {
+      numbers[row] = if lows[row] == low { found } else { numbers[row] }
+    }
+  }
+
+  if numbers.has(u32.max_value()) { none } else { numbers }
 }
 
 inline fn Lookup.find_each(self, names: Column, are_short: Bool) -> List<u32>? {

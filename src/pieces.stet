@@ -85,7 +85,8 @@ fn parse_file<R: Row + csv.Csv + Owned, P: Copy + Owned>(
   count = (before.size - header.text.size).ceil_div(piece_size)
   offsets = List.filled_by(count, index => header.text.size + index * piece_size)
   parts = cores.map(offsets, at => {
-    piece = Piece.read(file, at, min(piece_size, before.size - at))
+    piece = Piece.read(file, before.size, at, min(piece_size, before.size - at))
+      else fail Unparsed {}
     piece.parse<R, P>(header, optional_columns, parse) else fail Unparsed {}
   }) catch Unparsed(_) {
     return none
@@ -137,17 +138,17 @@ fn Header.read<R: csv.Csv>(bytes: [u8], optional_columns: [Str]) -> Header? {
 // Whole lines, which are `bytes[from..to]`. The rest is zeros, with more than `padding` at the end.
 data Piece { bytes: List<u8>, from: Size, to: Size }
 
-// Reads the lines that start within `size` bytes from `at`.
-fn Piece.read(file: io.File, at: Int, size: Size) -> Piece {
+// Reads the lines that start within `size` bytes from `at`. Returns none if the file has shrunk.
+fn Piece.read(file: io.File, file_size: Int, at: Int, size: Size) -> Piece? {
   var wanted = size + 256
   loop {
-    var bytes = List.filled(wanted + padding + 1, u8(0))
-    got = file.read_at(at - 1, edit bytes[..wanted])
-    from = line_end(bytes[..got], 0)
-    to = line_end(bytes[..got], min(size, got))
-    if to < wanted {
+    available = min(wanted, file_size - at + 1)
+    var bytes = try file.read_exact(at - 1, available)
+    (from, to) = (line_end(bytes, 0), line_end(bytes, size))
+    if to < available - padding or available < wanted {
       bytes[..from].fill(0)
       bytes[to..].fill(0)
+      bytes.grow_to(to + padding + 1, 0)
       return Piece { bytes, from, to }
     }
 
@@ -179,10 +180,11 @@ fn Piece.parse<R: Row + csv.Csv + Owned, P: Owned>(
 
   text = header.text + try @bytes[@from..@to].utf8()
   var unquoted = cells.Collected(header.columns.size)
+  unquoted.reserve(text.bytes.count(byte => byte == '\n'), text.size)
   {
     var reader = csv.named_reader(text, ',')
     while reader.next() {
-      for column in header.columns { unquoted.add(reader.row[column].trim_chars(blanks)) }
+      for column in header.columns { unquoted.add(trimmed(reader.row[column])) }
     }
   } catch csv.ParseError(_) {
     return none
@@ -203,3 +205,11 @@ fn Piece.parse<R: Row + csv.Csv + Owned, P: Owned>(
 }
 
 const blanks = ascii_set(" \t")
+
+inline fn trimmed(cell: [u8]) -> [u8] {
+  if not cell.is_empty() and cell[0] > ' ' and cell[cell.size - 1] > ' ' {
+    cell
+  } else {
+    cell.trim_chars(blanks)
+  }
+}

@@ -129,12 +129,15 @@ simd fn catch_rows(
 ) -> List<CatchRow> {
   season_days = rules.season.size()
   wanted = found.sites.locate(trapped, (station, rank) => {
-    (found.by_station[station].flights.of_site(rank), found.by_station[station].coverage)
+    flown = found.by_station[station].flights
+    flown.rest.prefetch(rank)
+    flown.words.prefetch(rank * flown.words_per_site)
+    (station, rank)
   })
 
   List.filled_by(piece.size, row => {
-    if wanted.get(row + 16) is some(later) { later.0.words.prefetch(0) }
-    (site, coverage) = wanted[row]
+    outlook = found.by_station[wanted[row].0]
+    (site, coverage) = (outlook.flights.of_site(wanted[row].1), outlook.coverage)
     compared = traps.compare(piece[row], site, rules.traps, season_days)
     CatchRow {
       flight: flight_phrase(
