@@ -3,12 +3,9 @@ part of reports
 // The phrases that end up to four of a stand's rows, in 16 bits each, with 0 for no row.
 type Endings = u64
 
-// A site has `per_site` words of endings in a row.
-data Ended { per_site: Size = 0, words: List<Endings> = [] }
-
 pub fn flights(climate: Climate, names: [NameList], codes: [Codes], is_csv: Bool) {
   limits = Limits(climate.rules)
-  found = forecast.make(climate, codes, Ended {}, (days, local) => {
+  found = forecast.make(climate, codes, (days, local) => {
     ended(development.flights(limits, days, local), days.coverage)
   })
 
@@ -21,7 +18,7 @@ pub fn flights(climate: Climate, names: [NameList], codes: [Codes], is_csv: Bool
     ],
   }
 
-  most = flights_per_word * (found.by_station.map(one => one.per_site).max() else 0)
+  most = flights_per_word * found.most_per_site()
   endings = flight_phrases(report, 1, climate.rules.season, most)
   pages = cut_into_pages(names.map(piece => piece.count), 2048)
   report.print(pages.size, number => {
@@ -32,7 +29,7 @@ pub fn flights(climate: Climate, names: [NameList], codes: [Codes], is_csv: Bool
   })
 }
 
-simd fn ended(flown: FlightTable, coverage: Coverage) -> Ended {
+simd fn ended(flown: FlightTable, coverage: Coverage) -> List<Endings> {
   per_site = flown.words_per_site
   var first_four: Endings = 0
   for field in 0..flights_per_word {
@@ -58,19 +55,14 @@ simd fn ended(flown: FlightTable, coverage: Coverage) -> Ended {
     }
   }
 
-  Ended { per_site, words }
+  words
 }
 
 // Each row has 16 bits in both lists, so that four can be stored at once.
 data FlightRows { count: Size, stands: List<u8>, endings: List<u8> }
 
-simd fn flight_rows(found: Forecast<Ended>, codes: Codes) -> FlightRows {
-  wanted = found.sites.locate(codes, (station, rank) => {
-    words = found.by_station[station].words.chunk(rank, found.by_station[station].per_site)
-    words.prefetch(0)
-    words
-  })
-
+simd fn flight_rows(found: Forecast<Endings>, codes: Codes) -> FlightRows {
+  wanted = found.find(codes)
   room = 8 * wanted.sum(words => words.size)
   var stands = List.filled(room, u8(0)), endings = List.filled(room, u8(0)), at = 0
   for stand, words in wanted {

@@ -5,24 +5,57 @@ import ./sites { Codes, Coding, SiteSet }
 import ./units { Site }
 import ./weather { Climate, Filled }
 
-// `by_station` has something about each of a station's sites, in order of rank.
-pub data Forecast<T> { sites: SiteSet, by_station: List<T> }
+// Thousands of short lists would waste memory, so this many stations share one.
+const stations_per_shelf = 64
 
-// The weather has to have passed `check`. A station that has none of the sites gets `nothing`.
-pub fn make<T: Copy + Owned>(
+// A station's part of its shelf has `per_site` items for each site, in order of rank.
+data Span { start: u32, per_site: u32 }
+
+// Some items for each of the different sites.
+pub type Forecast<T> { sites: SiteSet, spans: List<Span>, pub readonly shelves: List<List<T>> }
+
+// The weather has to have passed `check`. `predict` returns the same number of items for each site.
+pub fn make<T: Plain>(
   climate: Climate,
   wanted: [Codes],
-  nothing: T,
-  predict: pure fn(Filled, [Site]) -> T,
+  predict: pure fn(Filled, [Site]) -> List<T>,
 ) -> Forecast<T> {
-  different = SiteSet(Coding(climate.rules.terrain), climate.station_count(), wanted)
-  by_station = parallel.filled_by(climate.station_count(), station => {
-    local = different.at_station(station)
-    if local.is_empty() { return nothing }
-    predict(climate.fill(station) catch _ { panic("the weather was checked") }, local)
+  stations = climate.station_count()
+  different = SiteSet(Coding(climate.rules.terrain), stations, wanted)
+  var spans = List.filled(stations, Span { start: 0, per_site: 0 })
+  var shelves = List.filled(stations.ceil_div(stations_per_shelf), List<T>())
+  parallel.each_index(shelves.size, shelf => {
+    var lists = List<List<T>>(), size = 0
+    for at, edit span in spans.chunk_up_to(shelf, stations_per_shelf) {
+      station = shelf * stations_per_shelf + at
+      local = different.at_station(station)
+      if local.is_empty() { continue }
+
+      items = predict(climate.fill(station) catch _ { panic("the weather was checked") }, local)
+      span = Span { start: u32(size), per_site: u32(items.size / local.size) }
+      size += items.size
+      lists.push(items)
+    }
+
+    shelves[shelf].reserve_exact(size)
+    for items in lists { shelves[shelf].extend(items) }
   })
 
-  Forecast { sites: different, by_station }
+  Forecast { sites: different, spans, shelves }
+}
+
+pub fn Forecast.most_per_site(self) -> Size { @spans.map(span => span.per_site).max() else 0 }
+
+// Returns the items for each of these sites, and starts to fetch them.
+pub inline fn Forecast.find(self, codes: Codes) -> List<[T]> {
+  from self
+
+  @sites.locate(codes, (station, rank) => {
+    (shelf, span) = (@shelves[station / stations_per_shelf][..], @spans[station])
+    start = span.start + rank * span.per_site
+    shelf.prefetch(start)
+    shelf[start..start + span.per_site]
+  })
 }
 
 // Fails for the first stand whose weather can't be filled in. A station that no stand uses doesn't

@@ -31,7 +31,7 @@ pub fn inspections(
   season = climate.rules.season
   (today, margin, limits) =
     (season.day_of(date), climate.rules.removal_margin_days, Limits(climate.rules))
-  found = forecast.make(climate, codes, List<Visit>(), (days, local) => {
+  found = forecast.make(climate, codes, (days, local) => {
     development.mornings(limits, days, local, today)
       .map(stand => Visit(stand, days.coverage, today, margin))
   })
@@ -66,13 +66,8 @@ pub fn inspections(
   report.print(pages.size, number => visit_page(report, pages[number], names, rounds, steps, turns))
 }
 
-simd fn sort_piece(edit names: NameList, codes: Codes, found: Forecast<List<Visit>>) -> Round {
-  places = found.sites.locate(codes, (station, rank) => {
-    found.by_station[station].prefetch(rank)
-    found.by_station[station][rank..]
-  })
-
-  visits = places.map(place => place[0])
+simd fn sort_piece(edit names: NameList, codes: Codes, found: Forecast<Visit>) -> Round {
+  visits = found.find(codes).map(own => own[0])
 
   // allow(slow-guard): it's one vector pass over a list that's in the cache.
   queue = inspection.queue(visits.map(visit => visit.turn / 2))
@@ -80,9 +75,9 @@ simd fn sort_piece(edit names: NameList, codes: Codes, found: Forecast<List<Visi
   Round { visits: queue.rows.map(row => visits[row]), starts: queue.starts }
 }
 
-fn widest(found: Forecast<List<Visit>>, width: pure fn(Visit) -> Size) -> Size {
+fn widest(found: Forecast<Visit>, width: pure fn(Visit) -> Size) -> Size {
   parallel
-      .map(found.by_station, visits => {
+      .map(found.shelves, visits => {
         var most: Size = 0
         for visit in visits { most = max(most, width(visit)) }
         most

@@ -44,24 +44,49 @@ inline fn encode(mean: Given, high: Given, is_estimate: Bool) -> Reading {
 
 // One station's readings by day, up to its last. They start `longest_gap_days` before the season,
 // since those outside it serve as the ends of a gap.
-pub type Record {
-  pub readonly means: List<Given>,
-  pub readonly highs: List<Given>,
-  pub readonly measured_days: Size,
-}
+pub data Record { means: [Given], highs: [Given], measured_days: Size }
 
-simd fn Record.of(readings: [Reading], rules: Thresholds) -> Record {
-  season = readings[rules.longest_gap_days..][..rules.season.size()]
-  kept = readings[..1 + (readings.find_last_where(reading => reading != 0) else -1)]
+pub type Records { regions: Regions, by_region: List<Region> }
+
+// A station's means are at `start` in `values`, and its maximums follow them.
+data Region { values: List<Given>, stations: List<Extent> }
+data Extent { start: Size, days: Size, measured_days: Size }
+
+pub fn Records.station_count(self) -> Size { @regions.stations }
+
+pub fn Records.of(self, station: Size) -> Record {
+  region = @by_region[station >> @regions.shift]
+  Extent { start, days, measured_days } = region.stations[station & ((1 << @regions.shift) - 1)]
   Record {
-    means: kept.map(reading => Given(i16(reading & 0x7ff) + missing)),
-    highs: kept.map(reading => Given(i16((reading >> 11) & 0x7ff) + missing)),
-    measured_days: season.find_where(reading => (reading & is_measured) == 0) else season.size,
+    means: region.values[start..][..days],
+    highs: region.values[start + days..][..days],
+    measured_days,
   }
 }
 
-// Returns a record for each station.
-pub fn read(source: Source, stations: Names, rules: Thresholds) -> List<Record> {
+simd fn Region.of(stations: [[Reading]], rules: Thresholds) -> Region {
+  var size: Size = 0
+  extents = stations.map(readings => {
+    season = readings[rules.longest_gap_days..][..rules.season.size()]
+    days = 1 + (readings.find_last_where(reading => reading != 0) else -1)
+    measured_days = season.find_where(reading => (reading & is_measured) == 0) else season.size
+    Extent { start: replace(edit size, size + 2 * days), days, measured_days }
+  })
+
+  var values = List<Given>.filled(size, 0)
+  for station, extent in extents {
+    for half in 0..2 {
+      edit own = values[extent.start + half * extent.days..][..extent.days]
+      for day, reading in stations[station][..extent.days] {
+        own[day] = i16((reading >> (11 * half)) & 0x7ff) + missing
+      }
+    }
+  }
+
+  Region { values, stations: extents }
+}
+
+pub fn read(source: Source, stations: Names, rules: Thresholds) -> Records {
   lookup = Lookup(stations.all)
   regions = Regions(stations.all.size)
   var seen = Set<(Size, Int)>()
@@ -130,7 +155,7 @@ simd fn parse(cells: Cells, stations: Lookup, regions: Regions) -> Part? {
 
 data Repeated {}
 
-fn join(parts: [Part], regions: Regions, rules: Thresholds) -> List<Record>? {
+fn join(parts: [Part], regions: Regions, rules: Thresholds) -> Records? {
   by_region = parallel.filled_by(regions.count(), region => {
     stations = min(1 << regions.shift, regions.stations - (region << regions.shift))
     join_region(parts, region, stations, rules)
@@ -138,12 +163,10 @@ fn join(parts: [Part], regions: Regions, rules: Thresholds) -> List<Record>? {
     return none
   }
 
-  var records = List<Record>()
-  for region in take by_region { records.append(region) }
-  records
+  Records { regions, by_region }
 }
 
-fn join_region(parts: [Part], region: Size, stations: Size, rules: Thresholds) -> List<Record> {
+fn join_region(parts: [Part], region: Size, stations: Size, rules: Thresholds) -> Region {
   reach = rules.longest_gap_days
   start = rules.season.first_day.day_number() - reach - first_day_number
   days = rules.season.size() + 2 * reach
@@ -166,5 +189,5 @@ fn join_region(parts: [Part], region: Size, stations: Size, rules: Thresholds) -
     if far_off[at - 1] == far_off[at] { fail Repeated {} }
   }
 
-  grid.chunks(days).map(readings => Record.of(readings, rules))
+  Region.of(grid.chunks(days).list(), rules)
 }

@@ -4,7 +4,8 @@ part flights_report, inspect_report, traps_report
 import parallel
 import time
 import ./calendar {
-  FlightTable, Morning, Stage, flights_per_word, from_day_on, in_each_field, no_day, stage_count,
+  FlightTable, Flights, Morning, Stage, flights_per_word, from_day_on, in_each_field, no_day,
+  stage_count,
 }
 import ./development { Limits }
 import ./forecast { Forecast }

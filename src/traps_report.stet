@@ -5,12 +5,6 @@ const date_size = 10
 // What's needed of one piece's catches before any can be printed.
 data Extent { widest_name: Size = 0, most_beetles: u32 = 0, first_day: Int = 0, last_day: Int = 0 }
 
-// The flights at each of a station's sites.
-data Outlook {
-  flights: FlightTable = FlightTable {},
-  coverage: Coverage = Coverage { measured_days: 0 },
-}
-
 data CatchRow { flight: u16, verdict: u16, days_after: i32? }
 
 // `days` starts at `first_day`. `gaps` has a blank, and then starts at `first_gap`.
@@ -40,10 +34,11 @@ pub fn catches(
 
   // Only the stands that have traps are followed.
   limits = Limits(rules)
-  found = forecast.make(climate, trapped, Outlook {}, (days, local) => {
-    Outlook { flights: development.flights(limits, days, local), coverage: days.coverage }
-  })
-
+  found = forecast.make(
+    climate,
+    trapped,
+    (days, local) => outlooks(development.flights(limits, days, local), days.coverage),
+  )
   flown = dates(rules.season)
   day_width = if pieces.all(piece => piece.is_empty()) { 0 } else { date_size }
   date_width = if is_csv {
@@ -77,11 +72,15 @@ pub fn catches(
   first_gap = first - rules.season.size()
   days = List.filled_by(last - first + 1, at => Entry("{rules.season.date_of(first + at)}"))
   gaps = [Entry("")] + List.filled_by(last - first_gap + 1, at => Entry("{first_gap + at}"))
-  words_per_site = found.by_station.map(outlook => outlook.flights.words_per_site).max() else 0
   wording = Wording {
     first_day: first,
     days: report.phrases(1, [days]),
-    flights: flight_phrases(report, 4, rules.season, flights_per_word * words_per_site),
+    flights: flight_phrases(
+      report,
+      4,
+      rules.season,
+      flights_per_word * max(found.most_per_site() - 1, 0),
+    ),
     first_gap,
     gaps: report.phrases(6, [gaps]),
     verdicts: report.phrases(7, [with_marks(Verdict.all.size, at => Verdict.all[at].label)]),
@@ -93,6 +92,25 @@ pub fn catches(
     rows = catch_rows(pieces[piece][from..to], trapped[piece].part(from, to), found, rules)
     catch_page(report, wording, rules.season, stands, pieces[piece][from..to], rows)
   })
+}
+
+// Each site gets a word for its day of rest and its station's coverage, and then its flights.
+fn outlooks(flown: FlightTable, coverage: Coverage) -> List<u64> {
+  var words = List<u64>()
+  words.reserve_exact(flown.rest.size + flown.words.size)
+  for rank, rest in flown.rest {
+    words.push(u64(rest) | (u64(coverage.measured_days) << 16))
+    words.extend(flown.of_site(rank).words)
+  }
+
+  words
+}
+
+inline fn read_outlook(words: [u64]) -> (Flights, Coverage) {
+  (
+    Flights { words: words[1..], rest: u16(words[0] & 0xffff) },
+    Coverage { measured_days: Int(words[0] >> 16) },
+  )
 }
 
 // Also returns the site of each catch.
@@ -124,20 +142,13 @@ fn widest_date(pieces: Size, widest_in: pure fn(Size) -> Size) -> Size {
 simd fn catch_rows(
   piece: [Catch],
   trapped: Codes,
-  found: Forecast<Outlook>,
+  found: Forecast<u64>,
   rules: Thresholds,
 ) -> List<CatchRow> {
   season_days = rules.season.size()
-  wanted = found.sites.locate(trapped, (station, rank) => {
-    flown = found.by_station[station].flights
-    flown.rest.prefetch(rank)
-    flown.words.prefetch(rank * flown.words_per_site)
-    (station, rank)
-  })
-
+  wanted = found.find(trapped)
   List.filled_by(piece.size, row => {
-    outlook = found.by_station[wanted[row].0]
-    (site, coverage) = (outlook.flights.of_site(wanted[row].1), outlook.coverage)
+    (site, coverage) = read_outlook(wanted[row])
     compared = traps.compare(piece[row], site, rules.traps, season_days)
     CatchRow {
       flight: flight_phrase(

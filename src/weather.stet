@@ -1,7 +1,7 @@
 // Fills in the days that a station's readings lack.
 import time
 import ./normals { Normals, Stretch }
-import ./readings { Record }
+import ./readings { Records }
 import ./thresholds { Days, Thresholds }
 import ./units { Degrees, Given, along_line, missing }
 
@@ -22,15 +22,15 @@ pub data Unfillable { date: time.Date, month: time.Month }
 pub type Climate {
   pub readonly rules: Thresholds,
   stretches: List<Stretch>,
-  records: List<Record>,
+  records: Records,
   usual: Normals,
 }
 
-pub fn Climate.new(rules: Thresholds, take records: List<Record>, take usual: Normals) -> Climate {
+pub fn Climate.new(rules: Thresholds, take records: Records, take usual: Normals) -> Climate {
   Climate { rules, stretches: normals.stretches(rules.season), records, usual }
 }
 
-pub fn Climate.station_count(self) -> Size { @records.size }
+pub fn Climate.station_count(self) -> Size { @records.station_count() }
 
 // Returns what `fill` would fail with.
 pub fn Climate.lack(self, station: Size) -> Unfillable? {
@@ -41,7 +41,7 @@ pub fn Climate.lack(self, station: Size) -> Unfillable? {
 
 // Returns the station's weather for every day of the season.
 pub simd fn Climate.fill(self, station: Size) -> Filled {
-  record = @records[station]
+  record = @records.of(station)
   (size, gap) = (@rules.season.size(), @rules.longest_gap_days)
   (given_means, given_highs) =
     (padded(record.means, size + 2 * gap), padded(record.highs, size + 2 * gap))
