@@ -3,7 +3,7 @@ import parallel
 import ./rows { BadInput, Names }
 import ./sites { Codes, Coding, SiteSet }
 import ./units { Site }
-import ./weather { Climate, Filled }
+import ./weather { Climate, Filled, Unfillable }
 
 // Thousands of short lists would waste memory, so this many stations share one.
 const stations_per_shelf = 64
@@ -58,17 +58,19 @@ pub inline fn Forecast.find(self, codes: Codes) -> List<[T]> {
   })
 }
 
+// Returns what keeps each station's weather from being filled in.
+pub fn lacks(climate: Climate) -> List<Unfillable?> {
+  parallel.filled_by(climate.station_count(), station => climate.lack(station))
+}
+
 // Fails for the first stand whose weather can't be filled in. A station that no stand uses doesn't
 // need any.
-pub fn check(climate: Climate, stations: Names, stands: [Codes]) fails BadInput {
-  lacks = parallel.filled_by(climate.station_count(), station => climate.lack(station))
-  if lacks.all(lack => lack is none) { return }
-
-  coding = Coding(climate.rules.terrain)
+pub fn check(by_station: [Unfillable?], stations: Names, coding: Coding, stands: [Codes])
+    fails BadInput {
   parallel.each_index(stands.size, piece => {
     for row in 0..stands[piece].size() {
       station = coding.station(stands[piece].get(row))
-      lack = lacks[station] else continue
+      lack = by_station[station] else continue
       need = "station {stations.all[station]} needs month {lack.month}"
       fail BadInput { message: "{need}, to fill in its weather for {lack.date}" }
     }

@@ -11,12 +11,13 @@ import time
 import ./forecast
 import ./normals { Normals }
 import ./pieces { Source }
-import ./places { Stands }
+import ./places { Purpose, Stands, Stations }
 import ./readings
 import ./reports
 import ./rows { BadInput }
 import ./sheet { OutputLost }
-import ./thresholds
+import ./sites { Coding }
+import ./thresholds { Terrain, Thresholds }
 import ./traps
 import ./weather { Climate }
 
@@ -42,9 +43,9 @@ Inspect is cli.Cli { on as "--on DATE" }
 data BadFile { name: Text, message: Text }
 data SeasonIsOver { last_day: time.Date }
 
-fn read_file<T: Owned, E: Shown>(folder: Path, name: Str, parse: fn(Str) -> T fails E) -> T {
-  text = io.read_text("{folder}/{name}")
-  parse(text) catch e { fail BadFile { name, message: "{e}" } }
+fn read_thresholds(folder: Path) -> Thresholds {
+  text = io.read_text("{folder}/thresholds.json")
+  thresholds.read(text) catch e { fail BadFile { name: "thresholds.json", message: "{e}" } }
 }
 
 fn read_csv<T: Owned>(
@@ -52,19 +53,19 @@ fn read_csv<T: Owned>(
   name: Str,
   read: fn(Source) -> T fails BadInput | io.Error,
 ) -> T {
-  read(pieces.open("{folder}/{name}")) catch BadInput(e) {
+  read(Source { contents: :file("{folder}/{name}") }) catch BadInput(e) {
     fail BadFile { name, message: e.message }
   }
 }
 
-fn read_folder(folder: Path, take purpose: places.Purpose = :listing) -> (Stands, Climate) {
-  rules = read_file(folder, "thresholds.json", thresholds.read)
+fn read_stands(folder: Path, stations: Stations, terrain: Terrain, purpose: Purpose) -> Stands {
+  read_csv(folder, "stands.csv", file => places.read_stands(file, stations, terrain, purpose))
+}
+
+fn read_folder(folder: Path, take purpose: Purpose = :listing) -> (Stands, Climate) {
+  rules = read_thresholds(folder)
   stations = read_csv(folder, "stations.csv", places.read_stations)
-  stands = read_csv(
-    folder,
-    "stands.csv",
-    file => places.read_stands(file, stations, rules.terrain, purpose),
-  )
+  var stands = read_stands(folder, stations, rules.terrain, purpose)
   records = read_csv(folder, "weather.csv", file => readings.read(file, stations.names, rules))
 
   // A season whose weather is complete needs no normals.
@@ -77,7 +78,15 @@ fn read_folder(folder: Path, take purpose: places.Purpose = :listing) -> (Stands
   }
 
   climate = Climate(rules, records, usual)
-  forecast.check(climate, stations.names, stands.sites) catch e {
+  lacks = forecast.lacks(climate)
+  if lacks.all(lack => lack is none) { return (stands, climate) }
+
+  // A stand needs weather even if it has no trap, so this takes the ones that were sifted out too.
+  if purpose is :lookup(some(_)) {
+    stands = read_stands(folder, stations, rules.terrain, :lookup(none))
+  }
+
+  forecast.check(lacks, stations.names, Coding(rules.terrain), stands.sites) catch e {
     fail BadFile { name: "normals.csv", message: e.message }
   }
 

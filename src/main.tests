@@ -157,6 +157,18 @@ test "a mistake in a file is reported with the file's name" with scenarios {
   })
 }
 
+test "traps refuses a stand that lacks weather, even if it has no trap" with scenarios {
+  with_tool(() => {
+    write_file("in/stands.csv", "{stands_csv}\nfar,unused,1,north")
+    write_file("in/traps.csv", "stand,first_day,last_day,beetles\n")
+    expect_refusal(
+      "traps in",
+      1,
+      "normals.csv: station unused needs month 5, to fill in its weather for 2026-06-01",
+    )
+  })
+}
+
 test "a reader that goes away ends the tool with 141" with scenarios {
   with_tool(() => {
     process = start_command("flights in")
@@ -187,7 +199,13 @@ test "every report and every refusal is the plain version's" (seed: u64) with sc
     write_file("in/normals.csv", folder.normals)
     write_file("in/traps.csv", folder.traps)
 
-    stands = folder.read_stands() catch e { return expect_plain_output("flights in", () => fail e) }
+    stands = folder.read_stands() catch e {
+      for arguments in ["flights in", "traps in", "inspect in --on {day}"] {
+        expect_plain_output(arguments, () => fail e)
+      }
+
+      return
+    }
 
     expect_plain_output("flights in", () => plain_reports.flights(rules, stands))
     expect_plain_output("traps in", () => plain_reports.catches(rules, folder.read_catches(stands)))

@@ -18,13 +18,6 @@ pub const usual_size = 256 * 1024
 pub type Contents = file(Path) | text(Text)
 pub data Source { contents: Contents, piece_size: PieceSize = usual_size }
 
-// A pipe is read now, since it can't be read twice.
-pub fn open(path: Path) -> Source {
-  Source {
-    contents: if io.stat(path)?.kind is :file { :file(path) } else { :text(io.read_text(path)) },
-  }
-}
-
 pub trait Row {
   // Returns the fields, spelled as the quick readers expect.
   cells(self) -> List<Text>
@@ -69,7 +62,7 @@ pub fn skim<R: Row + csv.Csv + Owned, P: Copy + Owned>(
 data Unparsed {}
 
 // Cuts the file at line feeds. If one of those is in a quoted cell, the piece before it has a quote
-// that isn't closed, so this returns none. It also does for a pipe, or a file that's being changed.
+// that isn't closed, so this returns none. It also does for a file that's being changed.
 fn parse_file<R: Row + csv.Csv + Owned, P: Copy + Owned>(
   path: Path,
   piece_size: PieceSize,
@@ -145,7 +138,7 @@ fn Piece.read(file: io.File, file_size: Int, at: Int, size: Size) -> Piece? {
     available = min(wanted, file_size - at + 1)
     var bytes = try file.read_exact(at - 1, available)
     (from, to) = (line_end(bytes, 0), line_end(bytes, size))
-    if to < available - padding or available < wanted {
+    if from > size or to < available - padding or available < wanted {
       bytes[..from].fill(0)
       bytes[to..].fill(0)
       bytes.grow_to(to + padding + 1, 0)

@@ -71,12 +71,15 @@ pub fn read_stands(
   purpose: Purpose,
 ) -> Stands {
   coding = Coding(terrain)
-  exposures = terrain.exposures.keys()
+
+  // A stand's exposure can't be blank, even if the thresholds have one that is.
+  named = terrain.exposures.entry_list().filter(entry => not entry.key.is_empty())
+  exposures = named.map(entry => entry.key)
   known = Known {
     stations: Lookup(stations.names.all),
     elevations: stations.elevations,
     exposures: Lookup(exposures),
-    sun_numbers: terrain.exposures.values().map(sun => u16(coding.number_of(sun))),
+    sun_numbers: named.map(entry => u16(coding.number_of(entry.value))),
     cooling_per_100_m: terrain.cooling_per_100_m,
     coding,
   }

@@ -69,3 +69,10 @@ test "a sieve keeps the stands that are wanted, and the others are still checked
     expect read_stands(source(text + row), stations, terrain, purpose) fails rows.BadInput(_)
   }
 }
+
+test "a blank exposure is refused, even if the thresholds have one" {
+  var terrain = round_thresholds().terrain
+  terrain.exposures[""] = 1
+  stations = read_stations(source("station,elevation\nv,500\n"))
+  expect read_stands(source("{header}a,v,1,"), stations, terrain, :listing) fails rows.BadInput(_)
+}

@@ -1,0 +1,63 @@
+import system { FakeDisk }
+
+with Fs, Disk, FileInfo, FileControl = FakeDisk.new()
+
+data Pair { name: Text, count: u32 }
+
+Pair is csv.Csv
+
+Pair is Row {
+  fn cells(self) -> List<Text> { [@name, "{@count}"] }
+}
+
+fn parse_pairs(all: Cells) -> List<Pair>? {
+  [names, numbers] = all.wanted() else panic("there's a column for each field")
+  counts = try numbers.counts()
+  List.filled_by(names.rows, row => Pair {
+    name: names.get(row).text().utf8_lossy(),
+    count: counts[row],
+  })
+}
+
+fn read_pairs(contents: [u8], piece_size: PieceSize) -> List<Pair> {
+  io.save("pairs.csv", contents)
+  Source { contents: :file("pairs.csv"), piece_size }.read(
+    parse_pairs,
+    parts => some(parts.flatten()),
+    (_: Pair) => {},
+  )
+}
+
+test "a file has the same rows wherever it's cut" {
+  text = each(
+    "name,count",
+    "name,count\na,1\nbö,22\nc,333",
+    "count,name\r\n1,a\r\n\r\n2,\u{feff}b\r\n+3,c\r\n",
+    "\u{feff}\nname,count\n\"a,1\nb,2\nc\",3\nd,4\n",
+    "name,count\na,1\n{"b".repeat(700)},2\nc,3\n",
+  )
+
+  for size in 1..40 { expect read_pairs(text, size) == csv.decode<Pair>(text, ',') }
+}
+
+test "a file whose cells have no line breaks is never read whole" {
+  io.save("pairs.csv", "name,count\n" + "a,1\n\"b\", 2\n".repeat(50))
+  expect parse_file<Pair, List<Pair>>("pairs.csv", each(1..15), [], parse_pairs)?.flatten().size
+    == 100
+}
+
+test "the first mistake is reported, whichever piece has it" {
+  size = each(1, 5, 100)
+  expect read_pairs("name,count\na,1\nb,2\r", size) fails BadInput(_)
+  expect read_pairs(concat(["name,count\na,x\n", [0xff], ",2\n"]), size) fails io.Error {
+    reason: :not_utf8,
+    ..,
+  }
+
+  _ = read_pairs("name,count\na,1\nb,x\nc\n", size) catch BadInput(mistake) {
+    expect mistake.message.contains("line 3")
+    return
+  }
+
+  expect false
+}

@@ -1,0 +1,33 @@
+#!/bin/sh
+# Runs the built program, $PROGRAM, on a whole country, whose pieces all the cores read and print at
+# once. It checks that no row is lost or out of order, and that a mistake far into a file is found.
+set -eu
+export LC_ALL=C
+python3 "$(dirname "$0")/../bench/country.py" .
+
+cut -d, -f1 stands.csv > names
+"$PROGRAM" flights . | cut -d' ' -f1 | uniq | head -n 2000001 | cmp - names
+"$PROGRAM" traps . --csv | cut -d, -f1-4 | cmp - traps.csv
+
+# A name ends in its stand's number, and "none" sorts after every date.
+"$PROGRAM" inspect . --on 2026-08-19 --csv | cut -d, -f1,5 | cut -d- -f2- | tail -n +2 > visits
+sort -c -t, -k2,2 -k1,1n visits
+seq 0 1999999 > numbers
+cut -d, -f1 visits | sort -n | cmp - numbers
+
+expect_refusal() {
+  code=0
+  "$PROGRAM" "$1" . > printed 2> complaint || code=$?
+  test "$code" = 1
+  test ! -s printed
+  echo "beetles: $2" | cmp - complaint
+}
+
+echo "nowhere,2026-05-01,2026-05-07,1" >> traps.csv
+expect_refusal traps "traps.csv: line 1000002: there's no stand named nowhere"
+
+first=$(sed -n 2p stands.csv)
+echo "$first" >> stands.csv
+for report in flights traps; do
+  expect_refusal $report "stands.csv: line 2000002: stand ${first%%,*} is listed twice"
+done
