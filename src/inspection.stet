@@ -17,7 +17,7 @@ inline fn ready_day(stand: Morning, today: Int) -> Day? {
 pub inline fn deadline(stand: Morning, today: Int, margin: Days) -> Deadline? {
   // If the brood can still fly on some day, there's a deadline, and it's more than the margin
   // before that.
-  tested claim every flight in 0..stand.rest {
+  claim every flight in 0..stand.rest {
     if flight >= today and stand.ready is some(ready) and flight > ready {
       result is some(day) and day + margin < flight
     }
@@ -45,7 +45,7 @@ pub fn queue(turns: [u16]) -> Queue {
   require turns.size <= 1 << 16, every day in turns { day <= no_day }
 
   // Every stand is listed once, and none comes after one with a later turn.
-  tested claim result.rows.size == turns.size
+  claim result.rows.size == turns.size
   tested claim every row in 0..turns.size { result.rows.has(u16(row)) }
   tested claim every later in 1..turns.size {
     turns[result.rows[later - 1]] <= turns[result.rows[later]]

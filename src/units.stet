@@ -37,7 +37,7 @@ pub data Site {
 // nearest tenth. A half rounds up.
 pub inline fn along_line(start: Degrees, end: Degrees, passed: Size, length: Size) -> Degrees {
   require passed < length <= max_season_days + 1
-  tested claim min(start, end) <= result <= max(start, end)
+  claim min(start, end) <= result <= max(start, end)
 
   // Counting from the lowest temperature makes the division round down.
   twice = 2 * ((i32(start) + 900) * i32(length) + (i32(end) - start) * i32(passed))

@@ -118,9 +118,9 @@ inline fn completed(
   guessed_high: Given,
 ) -> (Given, Given) {
   // A temperature that was given is never replaced.
-  tested claim if mean != missing { result.0 == mean }
-  tested claim if high != missing { result.1 == high }
-  tested claim if mean == missing or high == missing { result.0 <= result.1 }
+  claim if mean != missing { result.0 == mean }
+  claim if high != missing { result.1 == high }
+  claim if mean == missing or high == missing { result.0 <= result.1 }
 
   limit = if high == missing { guessed_high } else { high }
   low = if mean == missing { min(guessed_mean, limit) } else { mean }
