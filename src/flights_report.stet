@@ -20,7 +20,7 @@ pub fn flights(climate: Climate, names: [NameList], codes: [Codes], is_csv: Bool
 
   most = flights_per_word * found.most_per_site()
   endings = flight_phrases(report, 1, climate.rules.season, most)
-  pages = cut_into_pages(names.map(piece => piece.count), 2048)
+  pages = cut_into_pages(names.map(piece => piece.count))
   report.print(pages.size, number => {
     Run { piece, from, to } = pages[number]
     var stands = report.labels(to - from)

@@ -76,21 +76,20 @@ simd fn sort_piece(edit names: NameList, codes: Codes, found: Forecast<Visit>) -
 }
 
 fn widest(found: Forecast<Visit>, width: pure fn(Visit) -> Size) -> Size {
-  parallel
-      .map(found.shelves, visits => {
-        var most: Size = 0
-        for visit in visits { most = max(most, width(visit)) }
-        most
-      })
-      .max()
-    else 0
+  by_shelf = parallel.map(found.shelves, visits => {
+    var most: Size = 0
+    for visit in visits { most = max(most, width(visit)) }
+    most
+  })
+
+  by_shelf.max() else 0
 }
 
 fn in_pages(runs: [Run]) -> List<[Run]> {
   var pages = List<[Run]>(), first = 0, rows = 0
   for at, run in runs {
     rows += run.to - run.from
-    if rows >= 4096 or at == runs.size - 1 {
+    if rows >= stands_per_page or at == runs.size - 1 {
       pages.push(runs[first..at + 1])
       (first, rows) = (at + 1, 0)
     }

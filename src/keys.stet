@@ -1,5 +1,4 @@
 // Hashes and compares names sixteen bytes at a time, and finds one among a few thousand.
-import hint
 import ./cells { Cell, Column }
 
 const key_size = 16
@@ -34,7 +33,6 @@ pub inline fn hash_of(name: Cell) -> u64 {
 pub const hash_of_nothing = mix(0, Key { low: u64.max_value(), high: u64.max_value() })
 
 fn hash_of_long(bytes: [u8], start: Int, size: Int) -> u64 {
-  hint.no_inline()
   var hash: u64 = 0
   for done in 0..size by key_size {
     hash = mix(hash, key_of(Cell { bytes, start: start + done, size: size - done }))
@@ -156,6 +154,5 @@ inline fn Lookup.find_each(self, names: Column, are_short: Bool) -> List<u32>? {
 }
 
 fn Lookup.search(self, names: Column, row: Size) -> u32? {
-  hint.no_inline()
   u32(try @names.find_where(known => known.bytes == names.get(row).text()))
 }

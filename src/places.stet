@@ -30,8 +30,10 @@ StandRow is pieces.Row {
   fn cells(self) -> List<Text> { [@stand, @station, "{@elevation}", @exposure] }
 }
 
-// In both of these, the list is in the order of the names.
+// The elevations are in the order of the names.
 pub data Stations { names: Names, elevations: List<i16> }
+
+// `sites` has the same pieces as the roster. There's only an index if the purpose was a lookup.
 pub data Stands { roster: Roster, index: Index?, sites: List<Codes> }
 
 pub fn read_stations(source: Source) -> Stations {

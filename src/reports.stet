@@ -44,12 +44,19 @@ inline fn flight_phrase(number: Int, day: Int, is_marked: Bool) -> u16 {
   marked(number * (no_day + 1) + day, is_marked)
 }
 
-// Cuts pieces of these sizes into pages, which are small enough to stay in the cache.
-fn cut_into_pages(sizes: [Size], most: Size) -> List<Run> {
+// A page for this many stands or catches stays in the cache.
+const stands_per_page = 2048
+
+// Cuts pieces of these sizes into pages.
+fn cut_into_pages(sizes: [Size]) -> List<Run> {
   var pages = List<Run>()
   for piece, size in sizes {
-    for from in 0..size by most {
-      pages.push(Run { piece: u32(piece), from: u32(from), to: u32(min(from + most, size)) })
+    for from in 0..size by stands_per_page {
+      pages.push(Run {
+        piece: u32(piece),
+        from: u32(from),
+        to: u32(min(from + stands_per_page, size)),
+      })
     }
   }
 

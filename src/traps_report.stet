@@ -86,7 +86,7 @@ pub fn catches(
     verdicts: report.phrases(7, [with_marks(Verdict.all.size, at => Verdict.all[at].label)]),
   }
 
-  pages = cut_into_pages(pieces.map(piece => Size(piece.size)), 2048)
+  pages = cut_into_pages(pieces.map(piece => Size(piece.size)))
   report.print(pages.size, number => {
     Run { piece, from, to } = pages[number]
     rows = catch_rows(pieces[piece][from..to], trapped[piece].part(from, to), found, rules)
