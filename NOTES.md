@@ -41,6 +41,8 @@ SPEC.md is a brief, so these were decided without the owner.
 - A reading outside the season only serves as the end of a gap.
 - A repeated station, stand, reading or normal is refused, and so is an unknown name or setting.
   Other columns are ignored, and so are the case of a column's name and the spaces around a cell.
+- Only the first mistake is reported, taking the files in the order of README.md's table. `traps`
+  refuses all that the other commands do, even in a stand that has no trap.
 - A catch is shown beside the last flight that's on during it, or else the nearest, and the earlier
   one in a tie. A catch that's wholly outside the season has the verdict `out of season`.
 - `--csv` puts a ' before a name that a spreadsheet would run as a formula.

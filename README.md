@@ -74,28 +74,48 @@ and elevations are in whole meters.
   `days_after` is negative if the catch came before the flight's date.
 
 ## Speed
-Each of 16 vector lanes follows one stand, which is about 20 times as fast as the plain version.
-Most of a run goes on reading and printing. On one core with AVX2, a year for 10,000 stands and 40
-stations takes 0.02 s, or 0.9 s if there are 10,000 stations. A million stands take under 2 s and
-800 MB.
+A whole country, with 2,000,000 stands, 4,000 stations and 1,000,000 catches, takes this on four
+cores with AVX-512, as a table or as CSV:
+
+| Report | Time | Memory |
+|-|-|-|
+| `flights` | 45 ms | 75 MB |
+| `traps` | 50 ms | 47 MB |
+| `inspect` | 45 ms | 73 MB |
+
+That's with the files in the system's cache and the output thrown away. Saving the 140 MB that
+`flights` prints brings it to about 80 ms. With only AVX2 a report takes a tenth longer, and on one
+core up to 200 ms. Quoted cells with long, accented names take about three times as long. A file
+that has a mistake is read again a row at a time, which takes up to a second.
+
+    bench/country.py tmp/country && bench/measure.py tmp/country tmp/beetles
+
+The files are read in pieces on all cores. Stands that have the same station, shift in temperature
+and sun share one of 64 vector lanes, which follows them day by day. `traps` checks every stand, but
+only follows those that have a catch.
 
 ## What's proved
 - In a lane's step for one day, a brood stays in its stage or enters the next. It flies exactly when
-  it's ready, the maximum that it's given reaches the threshold, and it isn't resting. The countdown
-  to winter rest ends by the latest date, and stays ended.
-- If a stand's calendar has a flight still to come, the stand has a deadline, and that's more than
-  the margin before the flight.
-- The inspection plan has every stand once, with its own deadline. The earliest comes first, and
-  stands with none come last.
+  it's ready, the maximum that it's given reaches the threshold, and it isn't resting. Once the
+  countdown to winter rest has ended, it stays ended.
+- If no day can be warm enough to finish two stages, a quicker step is used. For one day, it gives
+  the same stage and warmth.
+- If the brood that's in the trees can still fly before winter rest, the stand has a deadline, and
+  that's more than the margin before any day on which it could. Finding that brood, and the day that
+  it's ready, is only tested.
 - Completing a day's reading never replaces a temperature that was given, and a value on a straight
   line stays between its ends.
 
-It's checked on every run that a stand takes at most one step a day, and has no flight from the
-start of its winter rest.
-
 ## What's only tested
 - That every date matches a plain day-by-day version (src/plain.tests), on generated seasons and at
-  the ends of every range. That covers the loop around a lane's step, and the temperatures that it's
-  given. test/large.py compares the built program with a second plain version, on 10,000 stands.
+  the ends of every range. That covers the loop around a lane's step, the temperatures that it's
+  given, and the day that winter rest begins.
+- That every report and refusal matches a plain version's, byte for byte, on generated folders
+  (src/plain_folder.tests and src/plain_reports.tests). test/large.py compares the built program
+  with a second plain version on 10,000 stands, and test/country.sh checks the rows' order at full
+  size.
+- That the inspection list has every stand once, with its own deadline, earliest first and with none
+  last.
+- That a deadline comes before every later flight.
 - That other weather on the filled-in days changes no unmarked date or verdict.
 - The deadline's exact day, the trap verdicts, the filled-in values, reading the files and printing.
