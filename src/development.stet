@@ -2,7 +2,10 @@
 //
 // The sites in a vector share a station, so a day's weather is the same number in every lane, and
 // the loop over the days has no branch on the data.
+part proofs/development
+
 import ./calendar { FlightTable, Morning, Stage, flights_per_word, no_day }
+import ./model { Rules, Stand }
 import ./thresholds { Thresholds, max_degree_days }
 import ./units { Day, Degrees, Site, Tenths, max_season_days }
 import ./weather { Filled }
@@ -38,8 +41,40 @@ pub type Limits {
   earliest_rest: Day,
   latest_rest: Day,
 } where base < ceiling
+  claim 0 < @egg_end < @larva_end < @pupa_end < @brood_end, @spring_start < @brood_end
+  claim @cold_days > 0, @earliest_rest <= @latest_rest
+
+pub spec fn Limits.rules(self) -> Rules {
+  Rules {
+    flight: @flight,
+    base: @base,
+    ceiling: @ceiling,
+    spring: @brood_end - @spring_start,
+    egg: @egg_end,
+    larva: @larva_end - @egg_end,
+    pupa: @pupa_end - @larva_end,
+    young_adult: @brood_end - @pupa_end,
+    cold: @cold,
+    cold_days: @cold_days,
+    earliest_rest: @earliest_rest,
+    latest_rest: @latest_rest,
+  }
+}
+
+// The model of a stand at this site, with no other beside it.
+pub spec fn stand_at(limits: Limits, days: Filled, site: Site) -> Stand {
+  Stand {
+    rules: limits.rules(),
+    means: days.means,
+    highs: days.highs,
+    air: site.air.units,
+    sun: site.sun.units,
+  }
+}
 
 pub fn Limits.new(rules: Thresholds) -> Limits {
+  claim result.rules() == Rules.of(rules)
+
   needs = rules.growth.degree_days
   brood_end = needs.egg + needs.larva + needs.pupa + needs.young_adult
   Limits {
@@ -90,23 +125,56 @@ data Lanes {
 simd fn Lanes.new(limits: Limits, days: Filled, sites: [Site]) -> Lanes {
   require 0 < sites.size <= lanes
 
+  // Each lane's winter rest begins on the model's day.
+  claim every k, site in sites { result.rest[k] == stand_at(limits, days, site).rest() }
+  claim result.are_sound(limits)
+
   var air = [Shift(in_lane(sites[0].air)); lanes]
   var bark = [BarkShift(in_lane(sites[0].air + sites[0].sun)); lanes]
   for lane, site in sites {
+    invariant every k in 0..lane {
+      air[k] == sites[k].air.units and bark[k] == air[k] + sites[k].sun.units
+    }
+
     (air[lane], bark[lane]) = (in_lane(site.air), in_lane(site.air + site.sun))
   }
 
   // Nothing counts toward rest until a day is cold in some lane.
   var coldest = air[0]
   for shift in air { coldest = min(coldest, shift) }
+  prove every k in 0..lanes { coldest <= air[k] }
   autumn = days.means[limits.earliest_rest..limits.latest_rest]
   first_cold = limits.earliest_rest
     + (autumn.find_where(mean => mean + coldest < limits.cold) else autumn.size)
 
+  prove every day in limits.earliest_rest..first_cold { days.means[day] + coldest >= limits.cold }
+  prove every site in sites {
+    is_countdown(stand_at(limits, days, site), first_cold, limits.cold_days, first_cold)
+  } by {
+    countdown_waits_for_cold(stand_at(limits, days, site), first_cold)
+  }
+
   var rest = [i16(first_cold); lanes], until_rest = [limits.cold_days; lanes]
   for day in first_cold..limits.latest_rest {
+    invariant every k, site in sites {
+      is_countdown(stand_at(limits, days, site), day, until_rest[k], rest[k])
+    }
+
     (mean, tomorrow) = (days.means[day], i16(day + 1))
     for k in 0..lanes {
+      invariant every lane, site in sites {
+        is_countdown(
+          stand_at(limits, days, site),
+          if lane < k { day + 1 } else { day },
+          until_rest[lane],
+          rest[lane],
+        )
+      }
+
+      proof if k < sites.size {
+        countdown_goes_on(limits, days, sites[k], day, until_rest[k], rest[k])
+      }
+
       until_rest[k] = count_toward_rest(limits, day, mean + air[k], until_rest[k])
       rest[k] = if until_rest[k] == 0 { rest[k] } else { tomorrow }
     }
@@ -132,12 +200,32 @@ inline fn Lanes.first_warm_day(self, limits: Limits, days: Filled) -> Size {
 
 inline fn Lanes.advance(edit self, limits: Limits, days: Filled, from: Size, to: Size) {
   require to <= days.means.size <= max_season_days, days.means.size == days.highs.size
+  proved require @are_sound(limits)
+
+  // With either step, each lane ends up where `develop` would take it, a day at a time.
+  claim every k in 0..lanes { @lane(k) == (old self).lane(k).after(limits, days, from, to) }
+  claim @are_sound(limits)
+
+  prove every k in 0..lanes { @lane(k).after(limits, days, from, to).is_sound(limits) } by {
+    warmth_gives_the_last_stage(limits, days, @lane(k), from, to)
+  }
 
   var stage = @stage, warmth = @warmth, grown_on = @grown_on, flown_on = [i16(no_day); lanes]
   if limits.has_long_stages() {
     for day in from..to {
+      invariant every k in 0..lanes {
+        @lane(k).after(limits, days, from, day).has(warmth[k], grown_on[k], flown_on[k])
+      }
+
       (today, mean, high) = (i16(day), days.means[day], days.highs[day])
       for k in 0..lanes {
+        invariant every j in 0..lanes {
+          @lane(j)
+            .after(limits, days, from, day + Int(j < k))
+            .has(warmth[j], grown_on[j], flown_on[j])
+        }
+
+        proof quick_step_is_the_same(limits, days, @lane(k), from, day)
         was_ready = warmth[k] == limits.brood_end
         may_fly = is_fit_to_fly(limits, high + @air[k], today >= @rest[k])
         warmth[k] = warm_up(limits, warmth[k], mean + @bark[k], may_fly)
@@ -148,13 +236,28 @@ inline fn Lanes.advance(edit self, limits: Limits, days: Filled, from: Size, to:
 
     // The overwintered adults may have too little warmth for their stage.
     for k in 0..lanes {
+      invariant every j in 0..k { stage[j] == @lane(j).after(limits, days, from, to).stage }
+      invariant every j in k..lanes { stage[j] == @stage[j] }
+
+      proof warmth_gives_the_last_stage(limits, days, @lane(k), from, to)
       stage[k] =
         max(stage_with(limits, warmth[k]), if flown_on[k] == no_day { stage[k] } else { egg })
     }
   } else {
     for day in from..to {
+      invariant every k in 0..lanes {
+        lane = @lane(k).after(limits, days, from, day)
+        lane.stage == stage[k] and lane.has(warmth[k], grown_on[k], flown_on[k])
+      }
+
       (today, mean, high) = (i16(day), days.means[day], days.highs[day])
       for k in 0..lanes {
+        invariant every j in 0..lanes {
+          lane = @lane(j).after(limits, days, from, day + Int(j < k))
+          lane.stage == stage[j] and lane.has(warmth[j], grown_on[j], flown_on[j])
+        }
+
+        proof after_one_more(limits, days, @lane(k), from, day)
         was_ready = stage[k] == ready
         (stage[k], warmth[k]) =
           develop(limits, stage[k], warmth[k], mean + @bark[k], high + @air[k], today >= @rest[k])
@@ -177,6 +280,8 @@ pub simd fn flights(limits: Limits, days: Filled, sites: [Site]) -> FlightTable 
     var rows: List<[i16; lanes]> = [state.rest]
     rows.reserve(7)
     for from in state.first_warm_day(limits, days)..limits.latest_rest by cycle {
+      invariant state.are_sound(limits)
+
       state.advance(limits, days, from, min(from + cycle, limits.latest_rest))
       for k in 0..lanes {
         counts[k] += i16(Int(state.flown_on[k] != no_day))
@@ -230,6 +335,8 @@ pub simd fn mornings(limits: Limits, days: Filled, sites: [Site], today: Int) ->
     var state = Lanes(limits, days, group), broods = [i16(0); lanes]
     start = state.first_warm_day(limits, days)
     for from in start..today by cycle {
+      invariant state.are_sound(limits)
+
       state.advance(limits, days, from, min(from + cycle, today))
       for k in 0..lanes { broods[k] += i16(Int(state.flown_on[k] != no_day)) }
     }
@@ -237,6 +344,8 @@ pub simd fn mornings(limits: Limits, days: Filled, sites: [Site], today: Int) ->
     // With flights ruled out, these broods stay in their lanes once they're ready.
     (stages, rest) = (state.stage, replace(edit state.rest, [0; lanes]))
     for from in max(start, today)..limits.latest_rest by cycle {
+      invariant state.are_sound(limits)
+
       if state.stage == [ready; lanes] { break }
       state.advance(limits, days, from, min(from + cycle, limits.latest_rest))
     }
@@ -257,8 +366,9 @@ pub simd fn mornings(limits: Limits, days: Filled, sites: [Site], today: Int) ->
 
 // Returns how many more cold days in a row would start winter rest, or 0 if it has begun.
 inline fn count_toward_rest(limits: Limits, day: Day, mean: i16, left: Countdown) -> Countdown {
-  // Winter rest begins by the latest date, and never ends.
-  claim if left == 0 or day >= limits.latest_rest { result == 0 }
+  // Winter rest begins on the latest date or the last of the cold days, no sooner, and never ends.
+  spec is_last_cold_day = left == 1 and day >= limits.earliest_rest and mean < limits.cold
+  claim (result == 0) == (left == 0 or day >= limits.latest_rest or is_last_cold_day)
 
   is_cold = (day >= limits.earliest_rest) & (mean < limits.cold)
   if (left == 0) | (day >= limits.latest_rest) {
