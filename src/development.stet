@@ -127,7 +127,7 @@ simd fn Lanes.new(limits: Limits, days: Filled, sites: [Site]) -> Lanes {
 
   // Each lane's winter rest begins on the model's day.
   claim every k, site in sites { result.rest[k] == stand_at(limits, days, site).rest() }
-  claim result.are_sound(limits)
+  claim result.are_sound(limits), result.follow(limits, days, sites, 0)
 
   var air = [Shift(in_lane(sites[0].air)); lanes]
   var bark = [BarkShift(in_lane(sites[0].air + sites[0].sun)); lanes]
@@ -193,6 +193,11 @@ simd fn Lanes.new(limits: Limits, days: Filled, sites: [Site]) -> Lanes {
 
 // Nothing happens before this day, since it's too cold for any lane to grow.
 inline fn Lanes.first_warm_day(self, limits: Limits, days: Filled) -> Size {
+  claim result <= days.means.size
+  claim every k in 0..lanes {
+    every day in 0..result { days.means[day] + @bark[k] <= limits.base }
+  }
+
   var warmest = @bark[0]
   for shift in @bark { warmest = max(warmest, shift) }
   days.means.find_where(mean => mean + warmest > limits.base) else days.means.size
@@ -270,6 +275,29 @@ inline fn Lanes.advance(edit self, limits: Limits, days: Filled, from: Size, to:
   (@stage, @warmth, @grown_on, @flown_on) = (stage, warmth, grown_on, flown_on)
 }
 
+// Advances lanes that follow these sites, by no more than the shortest cycle.
+inline fn Lanes.take_batch(
+  edit self,
+  limits: Limits,
+  days: Filled,
+  sites: ProofOnly<List<Site>>,
+  from: Size,
+  to: Size,
+) {
+  require to <= days.means.size <= max_season_days, days.means.size == days.highs.size
+  proved require from <= to <= from + limits.shortest_cycle()
+  proved require @are_sound(limits), @follow(limits, days, sites, from)
+  claim @are_sound(limits), @follow(limits, days, sites, to)
+
+  // No lane has two flights in a batch, so none is lost.
+  claim every k, site in sites {
+    has_one_flight(stand_at(limits, days, site), from, to, @flown_on[k])
+  }
+
+  @advance(limits, days, from, to)
+  proof batch_follows_the_model(limits, days, sites, old self, self, from, to)
+}
+
 // Returns the flights at some sites of one station.
 pub simd fn flights(limits: Limits, days: Filled, sites: [Site]) -> FlightTable {
   // Each group of sites has a row for its days of rest, one for its first flights, and so on.
@@ -279,10 +307,12 @@ pub simd fn flights(limits: Limits, days: Filled, sites: [Site]) -> FlightTable 
     var state = Lanes(limits, days, group), counts = [i16(0); lanes], most: i16 = 0
     var rows: List<[i16; lanes]> = [state.rest]
     rows.reserve(7)
-    for from in state.first_warm_day(limits, days)..limits.latest_rest by cycle {
-      invariant state.are_sound(limits)
+    start = state.first_warm_day(limits, days)
+    proof lanes_wait_for_warmth(limits, days, group, state, start)
+    for from in start..limits.latest_rest by cycle {
+      invariant state.are_sound(limits), state.follow(limits, days, group, from)
 
-      state.advance(limits, days, from, min(from + cycle, limits.latest_rest))
+      state.take_batch(limits, days, proof_only(group), from, min(from + cycle, limits.latest_rest))
       for k in 0..lanes {
         counts[k] += i16(Int(state.flown_on[k] != no_day))
         most = max(most, counts[k])
@@ -334,10 +364,11 @@ pub simd fn mornings(limits: Limits, days: Filled, sites: [Site], today: Int) ->
   for group in sites.chunks(lanes) {
     var state = Lanes(limits, days, group), broods = [i16(0); lanes]
     start = state.first_warm_day(limits, days)
+    proof lanes_wait_for_warmth(limits, days, group, state, start)
     for from in start..today by cycle {
-      invariant state.are_sound(limits)
+      invariant state.are_sound(limits), state.follow(limits, days, group, from)
 
-      state.advance(limits, days, from, min(from + cycle, today))
+      state.take_batch(limits, days, proof_only(group), from, min(from + cycle, today))
       for k in 0..lanes { broods[k] += i16(Int(state.flown_on[k] != no_day)) }
     }
 

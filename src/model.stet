@@ -5,7 +5,7 @@
 // Temperatures are in tenths of a degree, and warmth is in tenths of a degree-day.
 part proofs/model
 
-import ./calendar { Stage, stage_count }
+import ./calendar { Morning, Stage, stage_count }
 import ./thresholds { Thresholds }
 
 pub spec data Rules {
@@ -139,6 +139,32 @@ pub spec fn Stand.steps_before(self, day: Int) -> List<(Int, Stage)> {
 
 // The days of all the season's flights.
 pub spec fn Stand.flights(self) -> List<Int> { @flights_before(@rules.latest_rest) }
+
+// Whether a brood gets the last of the warmth that it needs on this day.
+pub spec fn Stand.matures(self, number: Int, day: Int) -> Bool {
+  @brood(day).number == number
+    and @brood(day).stage is not :ready
+    and @brood(day + 1).stage is :ready
+}
+
+// The day on which a brood matures, if that's before winter rest.
+pub spec fn Stand.ready_day(self, number: Int) -> Int? {
+  opaque
+
+  claim if result is some(day) { 0 <= day < @rest() and @matures(number, day) }
+  claim if result is none {
+    every day in 0..@rest() { not @matures(number, day) }
+  }
+
+  range_list(0, @rest()).find_where(day => @matures(number, day))
+}
+
+pub spec fn Stand.has_morning(self, today: Int, morning: Morning) -> Bool {
+  morning.brood == @brood(today).number
+    and morning.stage == @brood(today).stage
+    and morning.ready == @ready_day(morning.brood)
+    and morning.rest == @rest()
+}
 
 // Winter rest begins on the day that completes the first long enough cold spell, or else on the
 // latest date, and never sooner.

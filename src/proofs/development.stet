@@ -147,3 +147,159 @@ proof fn quick_step_is_the_same(limits: Limits, days: Filled, lane: Lane, from: 
   warmth_gives_the_last_stage(limits, days, lane, from, day)
   after_one_more(limits, days, lane, from, day)
 }
+
+// The lane has the model's brood on the morning of this day.
+spec fn Lane.follows(self, limits: Limits, stand: Stand, day: Int) -> Bool {
+  brood = stand.brood(day)
+  stage_end = match brood.stage {
+    :egg => limits.egg_end
+    :larva => limits.larva_end
+    :pupa => limits.pupa_end
+    :young_adult | :ready => limits.brood_end
+  }
+
+  @air == stand.air
+    and @bark == stand.air + stand.sun
+    and @stage == Int(brood.stage)
+    and @warmth == min(stage_end - brood.needed, limits.brood_end)
+    and (@stage != ready or brood.needed <= 0 and stand.matures(brood.number, @grown_on))
+}
+
+spec fn Lanes.follow(self, limits: Limits, days: Filled, sites: [Site], day: Int) -> Bool {
+  sites.size <= lanes and every k, site in sites {
+    stand = stand_at(limits, days, site)
+    @rest[k] == stand.rest() and @lane(k).follows(limits, stand, day)
+  }
+}
+
+proof fn day_follows_the_model(limits: Limits, days: Filled, site: Site, lane: Lane, day: Int) {
+  spec stand = stand_at(limits, days, site)
+
+  require day >= 0,
+    lane.follows(limits, stand, day),
+    lane.rest == stand.rest() or lane.stage != ready
+
+  spec next = lane.next(limits, days, day)
+  claim next.follows(limits, stand, day + 1) by { cases stand.brood(day).stage }
+  claim next.flown_on == if stand.flies(day) { day } else { lane.flown_on }
+}
+
+// Since its flight, a brood has had at most one stage and the most warmth on each day.
+proof fn growth_is_limited(limits: Limits, days: Filled, lane: Lane, from: Int, to: Int) {
+  require to <= no_day
+  decreases to - from
+
+  spec last = lane.after(limits, days, from, to)
+  spec age = to - 1 - last.flown_on
+  claim if last.flown_on != no_day {
+    last.flown_on >= from
+      and last.stage <= age
+      and last.warmth <= age * (limits.ceiling - limits.base)
+  }
+
+  if from < to {
+    growth_is_limited(limits, days, lane, from, to - 1)
+    after_one_more(limits, days, lane, from, to - 1)
+  }
+}
+
+proof fn no_brood_is_ready_again(limits: Limits, days: Filled, lane: Lane, from: Int, to: Int) {
+  require to <= no_day, to - from < limits.shortest_cycle()
+
+  spec last = lane.after(limits, days, from, to)
+  claim last.flown_on == no_day or last.stage < ready or last.warmth < limits.brood_end
+
+  growth_is_limited(limits, days, lane, from, to)
+  if last.flown_on != no_day { cycle_is_short_enough(limits, to - 1 - last.flown_on) }
+}
+
+proof fn cycle_is_short_enough(limits: Limits, age: Int) {
+  require age < limits.shortest_cycle() - 1
+  claim age < ready or age * (limits.ceiling - limits.base) < limits.brood_end
+}
+
+// A batch has at most one of the model's flights, and that's the one that the lane keeps.
+proof fn batch_loses_no_flight(
+  limits: Limits,
+  days: Filled,
+  site: Site,
+  lane: Lane,
+  from: Int,
+  to: Int,
+) {
+  spec stand = stand_at(limits, days, site)
+
+  require 0 <= from <= to <= no_day, to - from <= limits.shortest_cycle()
+  require lane.follows(limits, stand, from), lane.rest == stand.rest()
+  decreases to - from
+
+  spec last = lane.after(limits, days, from, to)
+  claim last.follows(limits, stand, to)
+  claim has_one_flight(stand, from, to, last.flown_on)
+
+  if from < to {
+    before = lane.after(limits, days, from, to - 1)
+    batch_loses_no_flight(limits, days, site, lane, from, to - 1)
+    no_brood_is_ready_again(limits, days, lane, from, to - 1)
+    after_one_more(limits, days, lane, from, to - 1)
+    day_follows_the_model(limits, days, site, before, to - 1)
+  }
+}
+
+// The only flight in `from..to` is on this day, or there's none and it's `no_day`.
+spec fn has_one_flight(stand: Stand, from: Int, to: Int, day: Int) -> Bool {
+  earlier = stand.flights_before(from)
+  stand.flights_before(to) == if day == no_day { earlier } else { earlier + [day] }
+}
+
+proof fn batch_follows_the_model(
+  limits: Limits,
+  days: Filled,
+  sites: [Site],
+  before: Lanes,
+  after: Lanes,
+  from: Int,
+  to: Int,
+) {
+  require 0 <= from <= to <= no_day, to - from <= limits.shortest_cycle()
+  require before.follow(limits, days, sites, from)
+  require every k in 0..lanes {
+    after.lane(k) == before.lane(k).after(limits, days, from, to)
+  }
+
+  claim after.follow(limits, days, sites, to)
+  claim every k, site in sites {
+    has_one_flight(stand_at(limits, days, site), from, to, after.flown_on[k])
+  }
+
+  prove every k, site in sites {
+    stand = stand_at(limits, days, site)
+    after.rest[k] == stand.rest()
+      and after.lane(k).follows(limits, stand, to)
+      and has_one_flight(stand, from, to, after.flown_on[k])
+  } by {
+    batch_loses_no_flight(limits, days, site, before.lane(k), from, to)
+  }
+}
+
+proof fn lanes_wait_for_warmth(
+  limits: Limits,
+  days: Filled,
+  sites: [Site],
+  state: Lanes,
+  until: Int,
+) {
+  require state.follow(limits, days, sites, 0), until <= days.means.size
+  require every k in 0..lanes {
+    every day in 0..until { days.means[day] + state.bark[k] <= limits.base }
+  }
+
+  claim state.follow(limits, days, sites, until)
+  claim every site in sites { stand_at(limits, days, site).brood(until).number == 0 }
+
+  prove every site in sites {
+    stand_at(limits, days, site).brood(until) == stand_at(limits, days, site).brood(0)
+  } by {
+    model.nothing_happens_in_the_cold(stand_at(limits, days, site), until)
+  }
+}

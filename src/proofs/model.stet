@@ -17,3 +17,29 @@ proof fn active_until_a_cold_spell(stand: Stand, days: Int) {
 
   if days > 0 { active_until_a_cold_spell(stand, days - 1) }
 }
+
+pub proof fn matures_once(stand: Stand, number: Int, day: Int) {
+  require stand.matures(number, day)
+  claim stand.ready_day(number) == if day < stand.rest() { some(day) } else { none }
+
+  if stand.ready_day(number) is some(other) and other != day {
+    steps_are_in_order(stand, min(day, other) + 1, max(day, other))
+  }
+}
+
+pub proof fn matures_later(stand: Stand, today: Int) {
+  require stand.brood(today).stage is not :ready
+  claim if stand.ready_day(stand.brood(today).number) is some(day) { day >= today }
+
+  if stand.ready_day(stand.brood(today).number) is some(day) and day < today {
+    steps_are_in_order(stand, day + 1, today)
+  }
+}
+
+pub proof fn nothing_happens_in_the_cold(stand: Stand, until: Int) {
+  require stand.rules.spring > 0
+  require every day in 0..until { stand.mean(day) + stand.sun <= stand.rules.base }
+  claim stand.brood(until) == stand.brood(0)
+
+  if until > 0 { nothing_happens_in_the_cold(stand, until - 1) }
+}
