@@ -358,30 +358,44 @@ simd fn by_site(groups: [List<[i16; lanes]>], sites: Size) -> FlightTable {
 
 // Returns how some sites of one station stand on the morning of a day.
 pub simd fn mornings(limits: Limits, days: Filled, sites: [Site], today: Int) -> List<Morning> {
+  // Each site has the model's brood and stage, and its days for that brood's being ready and for
+  // rest.
+  claim result.size == sites.size
+  claim every rank, site in sites {
+    stand_at(limits, days, site).has_morning(today, result[rank])
+  }
+
   var found = List<Morning>()
   found.reserve_exact(sites.size)
   cycle = limits.shortest_cycle()
-  for group in sites.chunks(lanes) {
-    var state = Lanes(limits, days, group), broods = [i16(0); lanes]
+  for number in 0..sites.size.ceil_div(lanes) {
+    invariant found.size == min(number * lanes, sites.size)
+    invariant every rank, morning in found {
+      stand_at(limits, days, sites[rank]).has_morning(today, morning)
+    }
+
+    group = sites.chunk_up_to(number, lanes)
+    var state = Lanes(limits, days, group)
     start = state.first_warm_day(limits, days)
     proof lanes_wait_for_warmth(limits, days, group, state, start)
-    for from in start..today by cycle {
-      invariant state.are_sound(limits), state.follow(limits, days, group, from)
-
-      state.take_batch(limits, days, proof_only(group), from, min(from + cycle, today))
-      for k in 0..lanes { broods[k] += i16(Int(state.flown_on[k] != no_day)) }
-    }
+    proof lanes_wait_for_warmth(limits, days, group, state, min(start, today))
+    broods = state.count_broods(limits, days, proof_only(group), cycle, start, today)
 
     // With flights ruled out, these broods stay in their lanes once they're ready.
+    spec now = state
     (stages, rest) = (state.stage, replace(edit state.rest, [0; lanes]))
-    for from in max(start, today)..limits.latest_rest by cycle {
-      invariant state.are_sound(limits)
-
-      if state.stage == [ready; lanes] { break }
-      state.advance(limits, days, from, min(from + cycle, limits.latest_rest))
-    }
+    state.mature(limits, days, proof_only(group), proof_only(broods), cycle, max(start, today))
 
     for k in 0..group.size {
+      invariant found.size == number * lanes + k
+      invariant every rank, morning in found {
+        stand_at(limits, days, sites[rank]).has_morning(today, morning)
+      }
+
+      prove group[k] == sites[found.size]
+      spec stand = stand_at(limits, days, group[k])
+      prove stand.brood(today) == stand.brood(max(start, today))
+      prove stages[k] == Int(stand.brood(today).stage), rest[k] == stand.rest()
       is_ready = (state.stage[k] == ready) & (state.grown_on[k] < rest[k])
       found.push(Morning {
         brood: broods[k],
@@ -393,6 +407,75 @@ pub simd fn mornings(limits: Limits, days: Filled, sites: [Site], today: Int) ->
   }
 
   found
+}
+
+// Advances the lanes from their first warm day to this morning, and returns their broods' numbers.
+inline fn Lanes.count_broods(
+  edit self,
+  limits: Limits,
+  days: Filled,
+  sites: ProofOnly<List<Site>>,
+  cycle: Size,
+  start: Size,
+  today: Int,
+) -> [i16; lanes] {
+  proved require cycle == limits.shortest_cycle(),
+    @are_sound(limits),
+    @follow(limits, days, sites, start)
+  proved require every site in sites { stand_at(limits, days, site).brood(start).number == 0 }
+  claim @are_sound(limits), @follow(limits, days, sites, max(start, today))
+  claim every k, site in sites {
+    result[k] == stand_at(limits, days, site).brood(max(start, today)).number
+  }
+
+  var broods = [i16(0); lanes]
+  for from in start..today by cycle {
+    invariant @are_sound(limits), @follow(limits, days, sites, from)
+    invariant every k, site in sites {
+      broods[k] == stand_at(limits, days, site).brood(from).number
+    }
+
+    @take_batch(limits, days, sites, from, min(from + cycle, today))
+    count_flights(edit broods, @flown_on)
+  }
+
+  broods
+}
+
+inline fn count_flights(edit counts: [i16; lanes], flown_on: [i16; lanes]) {
+  claim every k in 0..lanes { counts[k] == (old counts)[k] + Int(flown_on[k] != no_day) }
+
+  for k in 0..lanes { counts[k] += i16(Int(flown_on[k] != no_day)) }
+}
+
+// Advances lanes that can't fly, until their broods are all ready or winter rest must have begun.
+inline fn Lanes.mature(
+  edit self,
+  limits: Limits,
+  days: Filled,
+  sites: ProofOnly<List<Site>>,
+  broods: ProofOnly<[i16; lanes]>,
+  cycle: Size,
+  start: Size,
+) {
+  proved require cycle > 0, @are_sound(limits), @wait(limits, days, sites, broods, start)
+  claim every k, site in sites {
+    @lane(k).has_ready_day(stand_at(limits, days, site), broods[k])
+  }
+
+  spec var reached = start
+  for from in start..limits.latest_rest by cycle {
+    invariant reached == from, @are_sound(limits), @wait(limits, days, sites, broods, from)
+
+    if @stage == [ready; lanes] { break }
+    to = min(from + cycle, limits.latest_rest)
+    spec before = self
+    @advance(limits, days, from, to)
+    proof lanes_go_on_waiting(limits, days, sites, broods, before, self, from, to)
+    spec reached = to
+  }
+
+  proof lanes_have_waited_enough(limits, days, sites, broods, self, reached)
 }
 
 // Returns how many more cold days in a row would start winter rest, or 0 if it has begun.

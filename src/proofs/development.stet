@@ -295,11 +295,111 @@ proof fn lanes_wait_for_warmth(
   }
 
   claim state.follow(limits, days, sites, until)
-  claim every site in sites { stand_at(limits, days, site).brood(until).number == 0 }
+  claim every site in sites {
+    stand_at(limits, days, site).brood(until) == stand_at(limits, days, site).brood(0)
+  }
 
   prove every site in sites {
     stand_at(limits, days, site).brood(until) == stand_at(limits, days, site).brood(0)
   } by {
     model.nothing_happens_in_the_cold(stand_at(limits, days, site), until)
+  }
+}
+
+// The lane can't fly, and has followed this brood until it matured, or else up to this day.
+spec fn Lane.waits(self, limits: Limits, stand: Stand, brood: Int, day: Int) -> Bool {
+  @rest == 0
+    and if @stage == ready {
+      stand.matures(brood, @grown_on)
+    } else {
+      @follows(limits, stand, day) and stand.brood(day).number == brood
+    }
+}
+
+spec fn Lanes.wait(
+  self,
+  limits: Limits,
+  days: Filled,
+  sites: [Site],
+  broods: [i16; lanes],
+  day: Int,
+) -> Bool {
+  sites.size <= lanes and every k, site in sites {
+    @lane(k).waits(limits, stand_at(limits, days, site), broods[k], day)
+  }
+}
+
+spec fn Lane.has_ready_day(self, stand: Stand, brood: Int) -> Bool {
+  stand.ready_day(brood)
+    == if @stage == ready and @grown_on < stand.rest() { some(@grown_on) } else { none }
+}
+
+proof fn lane_goes_on_waiting(
+  limits: Limits,
+  days: Filled,
+  site: Site,
+  brood: Int,
+  lane: Lane,
+  from: Int,
+  to: Int,
+) {
+  spec stand = stand_at(limits, days, site)
+
+  require 0 <= from <= to, lane.waits(limits, stand, brood, from)
+  decreases to - from
+
+  claim lane.after(limits, days, from, to).waits(limits, stand, brood, to)
+
+  if from < to {
+    before = lane.after(limits, days, from, to - 1)
+    lane_goes_on_waiting(limits, days, site, brood, lane, from, to - 1)
+    after_one_more(limits, days, lane, from, to - 1)
+    if before.stage != ready { day_follows_the_model(limits, days, site, before, to - 1) }
+  }
+}
+
+proof fn lanes_go_on_waiting(
+  limits: Limits,
+  days: Filled,
+  sites: [Site],
+  broods: [i16; lanes],
+  before: Lanes,
+  after: Lanes,
+  from: Int,
+  to: Int,
+) {
+  require 0 <= from <= to, before.wait(limits, days, sites, broods, from)
+  require every k in 0..lanes {
+    after.lane(k) == before.lane(k).after(limits, days, from, to)
+  }
+
+  claim after.wait(limits, days, sites, broods, to)
+
+  prove every k, site in sites {
+    after.lane(k).waits(limits, stand_at(limits, days, site), broods[k], to)
+  } by {
+    lane_goes_on_waiting(limits, days, site, broods[k], before.lane(k), from, to)
+  }
+}
+
+proof fn lanes_have_waited_enough(
+  limits: Limits,
+  days: Filled,
+  sites: [Site],
+  broods: [i16; lanes],
+  state: Lanes,
+  day: Int,
+) {
+  require state.wait(limits, days, sites, broods, day)
+  require day >= limits.latest_rest or every k in 0..lanes { state.stage[k] == ready }
+  claim every k, site in sites {
+    state.lane(k).has_ready_day(stand_at(limits, days, site), broods[k])
+  } by {
+    stand = stand_at(limits, days, site)
+    if state.stage[k] == ready {
+      model.matures_once(stand, broods[k], state.grown_on[k])
+    } else {
+      model.matures_later(stand, day)
+    }
   }
 }
