@@ -27,6 +27,25 @@ pub const in_each_field = 0x0001_0001_0001_0001
 // first day of winter rest.
 pub data Flights { words: [u64], rest: u16 }
 
+pub spec fn word_of(a: Int, b: Int, c: Int, d: Int) -> Int { a + (b << 16) + (c << 32) + (d << 48) }
+
+// The word that has four of these days.
+pub spec fn packed(days: [Int], part: Int) -> Int {
+  first = part * flights_per_word
+  word_of(
+    days.get(first) else no_day,
+    days.get(first + 1) else no_day,
+    days.get(first + 2) else no_day,
+    days.get(first + 3) else no_day,
+  )
+}
+
+// The words have all these days, and no others.
+pub spec fn Flights.are(self, days: [Int]) -> Bool {
+  days.size <= @words.size * flights_per_word
+    and every part, word in @words { word == packed(days, part) }
+}
+
 pub inline fn Flights.day(self, earlier: Int) -> Int {
   Int(((@words.get(earlier >> 2) else no_day * in_each_field) >> (16 * (earlier & 3))) & 0xffff)
 }

@@ -2,7 +2,7 @@
 //
 // The sites in a vector share a station, so a day's weather is the same number in every lane, and
 // the loop over the days has no branch on the data.
-part proofs/development
+part flight_rows, proofs/development, proofs/flight_rows
 
 import ./calendar { FlightTable, Morning, Stage, flights_per_word, no_day }
 import ./model { Rules, Stand }
@@ -300,60 +300,71 @@ inline fn Lanes.take_batch(
 
 // Returns the flights at some sites of one station.
 pub simd fn flights(limits: Limits, days: Filled, sites: [Site]) -> FlightTable {
-  // Each group of sites has a row for its days of rest, one for its first flights, and so on.
-  var groups = List<List<[i16; lanes]>>()
-  cycle = limits.shortest_cycle()
-  for group in sites.chunks(lanes) {
-    var state = Lanes(limits, days, group), counts = [i16(0); lanes], most: i16 = 0
-    var rows: List<[i16; lanes]> = [state.rest]
-    rows.reserve(7)
-    start = state.first_warm_day(limits, days)
-    proof lanes_wait_for_warmth(limits, days, group, state, start)
-    for from in start..limits.latest_rest by cycle {
-      invariant state.are_sound(limits), state.follow(limits, days, group, from)
-
-      state.take_batch(limits, days, proof_only(group), from, min(from + cycle, limits.latest_rest))
-      for k in 0..lanes {
-        counts[k] += i16(Int(state.flown_on[k] != no_day))
-        most = max(most, counts[k])
-      }
-
-      rows.grow_to(most + 1, [no_day; lanes])
-      for number in 1..=most {
-        edit row = rows[number]
-        for k in 0..lanes {
-          row[k] = if counts[k] == i16(number) { min(row[k], state.flown_on[k]) } else { row[k] }
-        }
-      }
-    }
-
-    groups.push(rows)
+  // Each site has the model's flights and its day of rest.
+  claim result.rest.size == sites.size,
+    result.words.size == sites.size * result.words_per_site,
+    result.words_per_site > 0
+  claim every rank, site in sites {
+    stand_at(limits, days, site).has_flights(result.of_site(rank))
   }
 
-  by_site(groups, sites.size)
+  var groups = List<Rows>()
+  cycle = limits.shortest_cycle()
+  for number in 0..sites.size.ceil_div(lanes) {
+    invariant groups.size == number
+    invariant every rank in 0..min(number * lanes, sites.size) {
+      has_season(
+        groups[rank / lanes],
+        rank % lanes,
+        stand_at(limits, days, sites[rank]),
+        limits.latest_rest,
+      )
+    }
+
+    groups.push(group_flights(limits, days, sites.chunk_up_to(number, lanes), cycle))
+  }
+
+  table = by_site(groups, sites.size)
+  prove every rank, site in sites {
+    stand_at(limits, days, site).has_flights(table.of_site(rank))
+  } by {
+    site_reads_back(table, rank, groups[rank / lanes], rank % lanes, stand_at(limits, days, site))
+  }
+
+  table
 }
 
-simd fn by_site(groups: [List<[i16; lanes]>], sites: Size) -> FlightTable {
-  most = (groups.map(rows => rows.size).max() else 0) - 1
-  words_per_site = max(most, 1).ceil_div(flights_per_word)
-  var rest = List.filled(sites, u16(0)), words = List.filled(sites * words_per_site, u64(0))
-  for group, rows in groups {
-    edit rest_days = rest.chunk_up_to(group, lanes)
-    for k in 0..rest_days.size { rest_days[k] = u16(rows[0][k]) }
+inline fn group_flights(limits: Limits, days: Filled, sites: [Site], cycle: Size) -> Rows {
+  proved require cycle == limits.shortest_cycle()
+  claim every k, site in sites {
+    k < lanes and has_season(result, k, stand_at(limits, days, site), limits.latest_rest)
+  }
 
-    edit own_words = words.chunk_up_to(group, lanes * words_per_site)
-    for part in 0..words_per_site {
-      var packed = [u64(0); lanes]
-      for field in 0..flights_per_word {
-        days: [i16; lanes] = rows.get(1 + part * flights_per_word + field) else [no_day; lanes]
-        for k in 0..lanes { packed[k] |= u64(u16(days[k])) << (16 * field) }
-      }
+  var state = Lanes(limits, days, sites), counts = [i16(0); lanes]
+  var rows: Rows = [state.rest]
+  rows.reserve(7)
+  start = min(state.first_warm_day(limits, days), limits.latest_rest)
+  proof lanes_wait_for_warmth(limits, days, sites, state, start)
+  for from in start..limits.latest_rest by cycle {
+    invariant state.are_sound(limits), state.follow(limits, days, sites, from), rows.size > 0
+    invariant every k, site in sites {
+      counts[k] == stand_at(limits, days, site).brood(from).number
+    }
 
-      for k in 0..rest_days.size { own_words[k * words_per_site + part] = packed[k] }
+    invariant every k, site in sites { has_season(rows, k, stand_at(limits, days, site), from) }
+
+    to = min(from + cycle, limits.latest_rest)
+    state.take_batch(limits, days, proof_only(sites), from, to)
+    count_flights(edit counts, state.flown_on)
+    spec before = rows
+    record(edit rows, counts, state.flown_on)
+    prove every k, site in sites { counts[k] == stand_at(limits, days, site).brood(to).number }
+    prove every k, site in sites { has_season(rows, k, stand_at(limits, days, site), to) } by {
+      flight_is_recorded(before, rows, k, stand_at(limits, days, site), from, to, state.flown_on[k])
     }
   }
 
-  FlightTable { rest, words_per_site, words }
+  rows
 }
 
 // Returns how some sites of one station stand on the morning of a day.

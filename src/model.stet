@@ -5,7 +5,7 @@
 // Temperatures are in tenths of a degree, and warmth is in tenths of a degree-day.
 part proofs/model
 
-import ./calendar { Morning, Stage, stage_count }
+import ./calendar { Flights, Morning, Stage, stage_count }
 import ./thresholds { Thresholds }
 
 pub spec data Rules {
@@ -139,6 +139,10 @@ pub spec fn Stand.steps_before(self, day: Int) -> List<(Int, Stage)> {
 
 // The days of all the season's flights.
 pub spec fn Stand.flights(self) -> List<Int> { @flights_before(@rules.latest_rest) }
+
+pub spec fn Stand.has_flights(self, flights: Flights) -> Bool {
+  flights.are(@flights()) and flights.rest == @rest()
+}
 
 // Whether a brood gets the last of the warmth that it needs on this day.
 pub spec fn Stand.matures(self, number: Int, day: Int) -> Bool {
