@@ -43,11 +43,19 @@ pub spec fn packed(days: [Int], part: Int) -> Int {
 // The words have all these days, and no others.
 pub spec fn Flights.are(self, days: [Int]) -> Bool {
   days.size <= @words.size * flights_per_word
+    and days.all(day => 0 <= day < no_day)
     and every part, word in @words { word == packed(days, part) }
 }
 
 pub inline fn Flights.day(self, earlier: Int) -> Int {
   Int(((@words.get(earlier >> 2) else no_day * in_each_field) >> (16 * (earlier & 3))) & 0xffff)
+}
+
+pub proof fn day_reads_back(flights: Flights, days: [Int], earlier: Size) {
+  require flights.are(days)
+  claim flights.day(earlier) == (days.get(earlier) else no_day) by {
+    cases earlier % flights_per_word
+  }
 }
 
 pub inline fn Flights.count_before(self, day: Days) -> Size {

@@ -1,6 +1,7 @@
 // Removal deadlines, and the order in which to inspect the stands.
 import ./calendar { Morning, no_day }
 import ./grouping
+import ./model { Stand }
 import ./thresholds { Days }
 import ./units { Day, max_season_days }
 
@@ -21,6 +22,11 @@ pub inline fn deadline(stand: Morning, today: Int, margin: Days) -> Deadline? {
     if flight >= today and stand.ready is some(ready) and flight > ready {
       result is some(day) and day + margin < flight
     }
+  }
+
+  // It's exactly the model's day.
+  claim every modeled: Stand {
+    if modeled.has_morning(today, stand) { result == modeled.deadline(today, margin) }
   }
 
   try ready_day(stand, today) - margin

@@ -170,6 +170,12 @@ pub spec fn Stand.has_morning(self, today: Int, morning: Morning) -> Bool {
     and morning.rest == @rest()
 }
 
+// The last day for removing the trees that are infested this morning.
+pub spec fn Stand.deadline(self, today: Int, margin: Int) -> Int? {
+  if today > @rest() { return none }
+  try @ready_day(@brood(today).number) - margin
+}
+
 // Winter rest begins on the day that completes the first long enough cold spell, or else on the
 // latest date, and never sooner.
 pub proof fn rest_begins_on_time(stand: Stand) {
@@ -203,8 +209,8 @@ pub proof fn steps_are_in_order(stand: Stand, from: Int, to: Int) {
   if from < to { steps_are_in_order(stand, from, to - 1) }
 }
 
-// The flights are in order, one for each brood. Each is that of a brood that's ready, on a day
-// that's warm enough at the stand, before winter rest.
+// The flights are in order, with a day for every stage between them. Each is that of a brood that's
+// ready, on a day that's warm enough at the stand, before winter rest.
 pub proof fn flights_are_possible(stand: Stand, until: Int) {
   spec flights = stand.flights_before(until)
   claim every number, day in flights {
@@ -213,8 +219,23 @@ pub proof fn flights_are_possible(stand: Stand, until: Int) {
 
   claim every day in flights { stand.high(day) >= stand.rules.flight and day < stand.rest() }
   claim every later in 0..flights.size {
-    every earlier in 0..later { flights[earlier] < flights[later] }
+    every earlier in 0..later { flights[earlier] + stage_count <= flights[later] }
   }
 
   if until > 0 { flights_are_possible(stand, until - 1) }
+  if until > 0 and stand.flies(until - 1) {
+    prove every day in stand.flights_before(until - 1) { day + stage_count < until } by {
+      steps_are_in_order(stand, day, until - 1)
+    }
+  }
+}
+
+// If any flight is still to come, there's a deadline, and it's more than the margin before that.
+pub proof fn deadline_comes_first(stand: Stand, today: Int, margin: Int, flight: Int) {
+  require stand.flights().has(flight), flight >= today
+  claim stand.deadline(today, margin) is some(day) and day + margin < flight
+
+  flights_are_possible(stand, stand.rules.latest_rest)
+  steps_are_in_order(stand, today, flight)
+  has_matured(stand, stand.brood(today).number, flight)
 }

@@ -151,7 +151,7 @@ proof fn site_reads_back(
 ) {
   require table.words.size == table.rest.size * table.words_per_site
   require is_packed(table.rest, table.words, table.words_per_site, rank, rows, k)
-  require has_season(rows, k, stand, stand.rules.latest_rest)
+  require has_season(rows, k, stand, stand.rules.latest_rest), stand.rules.latest_rest <= no_day
   require rows.size - 1 <= table.words_per_site * flights_per_word
   claim stand.has_flights(table.of_site(rank))
 

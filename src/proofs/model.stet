@@ -43,3 +43,22 @@ pub proof fn nothing_happens_in_the_cold(stand: Stand, until: Int) {
 
   if until > 0 { nothing_happens_in_the_cold(stand, until - 1) }
 }
+
+proof fn has_matured(stand: Stand, number: Int, today: Int) {
+  require 0 <= number, today <= stand.rest()
+  require stand.brood(today).step() >= number * stage_count + Int(Stage.ready)
+  claim stand.ready_day(number) is some(day) and day < today
+
+  if stand.matures(number, today - 1) {
+    matures_once(stand, number, today - 1)
+  } else if today > 0 {
+    has_matured(stand, number, today - 1)
+  }
+}
+
+pub proof fn flights_end_at_rest(stand: Stand, until: Int) {
+  require until >= stand.rest()
+  claim stand.flights_before(until) == stand.flights_before(stand.rest())
+
+  if until > stand.rest() { flights_end_at_rest(stand, until - 1) }
+}
