@@ -17,9 +17,7 @@ pub proof fn flights_match_the_plain_version(
   sites: [Site],
   rank: Size,
 ) {
-  require rank < sites.size
-  require days.means == weather.map(day => day.mean.units),
-    days.highs == weather.map(day => day.max.units)
+  require rank < sites.size, is_same_weather(weather, days)
 
   claim if flights(Limits(rules), days, sites) returns table
       and plain.follow(rules, weather, sites[rank]) returns diary {
@@ -31,6 +29,41 @@ pub proof fn flights_match_the_plain_version(
   stand = stand_at(Limits(rules), days, sites[rank])
   model.flights_end_at_rest(stand, rules.season.size())
   model.flights_end_at_rest(stand, stand.rules.latest_rest)
+}
+
+// A site has the plain version's brood and stage, and its deadline is exactly the margin before the
+// day on which that brood is ready there.
+pub proof fn mornings_match_the_plain_version(
+  rules: Thresholds,
+  weather: [Temperatures],
+  days: Filled,
+  sites: [Site],
+  rank: Size,
+  today: Int,
+  margin: Days,
+) {
+  require rank < sites.size, today <= rules.season.size(), is_same_weather(weather, days)
+
+  claim if mornings(Limits(rules), days, sites, today) returns found
+      and plain.follow(rules, weather, sites[rank]) returns diary {
+    morning = found[rank]
+    past = diary.entries.filter(entry => entry.0 < today)
+    ready = diary.entries.filter(entry => entry.1 is :ready).get(morning.brood)?.0 else no_day
+    diary.rest == Int(morning.rest)
+      and morning.brood == past.filter(entry => entry.1 is :egg).size
+      and morning.stage == (past.last()?.1 else :young_adult)
+      and deadline(morning, today, margin)
+        == if ready < morning.rest and today <= morning.rest { some(ready - margin) } else { none }
+  }
+
+  stand = stand_at(Limits(rules), days, sites[rank])
+  model.earlier_steps(stand, today, rules.season.size())
+  model.ready_day_is_a_step(stand, stand.brood(today).number, rules.season.size())
+}
+
+spec fn is_same_weather(weather: [Temperatures], days: Filled) -> Bool {
+  days.means == weather.map(day => day.mean.units)
+    and days.highs == weather.map(day => day.max.units)
 }
 
 // A listed flight is on a day that's warm enough at its site, and before winter rest. Since the one

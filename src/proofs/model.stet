@@ -62,3 +62,40 @@ pub proof fn flights_end_at_rest(stand: Stand, until: Int) {
 
   if until > stand.rest() { flights_end_at_rest(stand, until - 1) }
 }
+
+pub proof fn earlier_steps(stand: Stand, today: Int, until: Int) {
+  require today <= until
+  decreases until - today
+  claim stand.steps_before(until).filter(step => step.0 < today) == stand.steps_before(today)
+  claim (stand.steps_before(today).last()?.1 else :young_adult) == stand.brood(today).stage
+
+  steps_so_far(stand, today)
+  filter_all(stand.steps_before(today), step => step.0 < today)
+  if until > today { earlier_steps(stand, today, until - 1) }
+}
+
+proof fn steps_so_far(stand: Stand, until: Int) {
+  spec (steps, brood) = (stand.steps_before(until), stand.brood(until))
+  spec matured = steps.filter(step => step.1 is :ready)
+  claim every step in steps { step.0 < until }
+  claim (steps.last()?.1 else :young_adult) == brood.stage
+  claim matured.size == brood.number + Int(brood.stage is :ready)
+  claim every number, step in matured { stand.matures(number, step.0) }
+
+  if until > 0 { steps_so_far(stand, until - 1) }
+}
+
+pub proof fn ready_day_is_a_step(stand: Stand, number: Int, until: Int) {
+  require number >= 0, until >= stand.rest()
+
+  spec ready = stand.steps_before(until).filter(step => step.1 is :ready).get(number)
+  claim stand.ready_day(number)
+    == if ready is some((day, _)) and day < stand.rest() { some(day) } else { none }
+
+  steps_so_far(stand, until)
+  if ready is some((day, _)) {
+    matures_once(stand, number, day)
+  } else if stand.ready_day(number) is some(day) {
+    steps_are_in_order(stand, day + 1, until)
+  }
+}
