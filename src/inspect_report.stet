@@ -9,6 +9,24 @@ inline fn Visit.new(
   today: Int,
   margin: thresholds.Days,
 ) -> Visit {
+  claim every modeled: Stand {
+    if modeled.has_morning(today, stand) { result.is_right(modeled, coverage, today, margin) }
+  }
+
+  spec known = coverage.measured_days
+  prove every modeled: Stand {
+    every other: Stand {
+      if modeled.has_morning(today, stand) and modeled.starts_like(other, known) {
+        (today > known or modeled.brood(today) == other.brood(today))
+          and (inspection.settled_by(stand, today) >= known
+            or modeled.deadline(today, margin) == other.deadline(today, margin))
+      }
+    }
+  } by {
+    model.past_is_settled(modeled, other, known, min(today, known))
+    inspection.later_weather_keeps_the_deadline(modeled, other, known, stand, today, margin)
+  }
+
   Visit {
     step: marked(stand.brood * stage_count + Int(stand.stage), coverage.is_filled_by(today - 1)),
     turn: marked(
@@ -16,6 +34,39 @@ inline fn Visit.new(
       coverage.is_filled_by(inspection.settled_by(stand, today)),
     ),
   }
+}
+
+spec fn Visit.deadline(self, margin: Int) -> Int? {
+  if @turn / 2 == no_day { none } else { @turn / 2 - margin }
+}
+
+// It has the stand's own brood, stage and deadline. Any that isn't marked would be the same with
+// any other weather after the measured days.
+spec fn Visit.is_right(self, stand: Stand, coverage: Coverage, today: Int, margin: Int) -> Bool {
+  @step / 2 == stand.brood(today).step()
+    and @deadline(margin) == stand.deadline(today, margin)
+    and every other: Stand {
+      if stand.starts_like(other, coverage.measured_days) {
+        (@step % 2 == 1 or @step / 2 == other.brood(today).step())
+          and (@turn % 2 == 1 or @deadline(margin) == other.deadline(today, margin))
+      }
+    }
+}
+
+inline fn visits_at(
+  limits: Limits,
+  days: Filled,
+  sites: [Site],
+  today: Int,
+  margin: thresholds.Days,
+) -> List<Visit> {
+  claim result.size == sites.size
+  claim every rank, site in sites {
+    result[rank].is_right(stand_at(limits, days, site), days.coverage, today, margin)
+  }
+
+  development.mornings(limits, days, sites, today)
+    .map(stand => Visit(stand, days.coverage, today, margin))
 }
 
 // One piece of stands.csv, in the order of its queue.
@@ -31,10 +82,8 @@ pub fn inspections(
   season = climate.rules.season
   (today, margin, limits) =
     (season.day_of(date), climate.rules.removal_margin_days, Limits(climate.rules))
-  found = forecast.make(climate, codes, (days, local) => {
-    development.mornings(limits, days, local, today)
-      .map(stand => Visit(stand, days.coverage, today, margin))
-  })
+  found =
+    forecast.make(climate, codes, (days, local) => visits_at(limits, days, local, today, margin))
 
   // The names are sorted too, while they're in the cache, so that the pages can read them in order.
   var rounds = List.filled(names.size, Round {})

@@ -35,7 +35,26 @@ pub inline fn deadline(stand: Morning, today: Int, margin: Days) -> Deadline? {
 // Returns the last day whose weather can change the deadline. That's later than the deadline, and
 // it includes the days so far, on which the brood might have flown.
 pub inline fn settled_by(stand: Morning, today: Int) -> Int {
-  if ready_day(stand, today) is some(ready) { max(ready, today - 1) } else { stand.rest }
+  if ready_day(stand, today) is some(ready) { max(ready + 1, today) - 1 } else { stand.rest }
+}
+
+pub proof fn later_weather_keeps_the_deadline(
+  stand: Stand,
+  other: Stand,
+  known: Int,
+  morning: Morning,
+  today: Int,
+  margin: Days,
+) {
+  require stand.has_morning(today, morning), stand.starts_like(other, known)
+  claim if settled_by(morning, today) < known {
+    other.deadline(today, margin) == stand.deadline(today, margin)
+  }
+
+  model.past_is_settled(stand, other, known, min(today, known))
+  if (stand.ready_day(morning.brood) else stand.rest()) < known {
+    model.ready_day_is_settled(stand, other, known, morning.brood)
+  }
 }
 
 // A stand's *turn* is its deadline plus the margin, which is a day of the season, or else `no_day`.

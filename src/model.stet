@@ -176,6 +176,13 @@ pub spec fn Stand.deadline(self, today: Int, margin: Int) -> Int? {
   try @ready_day(@brood(today).number) - margin
 }
 
+// They differ only in their weather after this many days.
+pub spec fn Stand.starts_like(self, other: Stand, days: Int) -> Bool {
+  @rules == other.rules and @air == other.air and @sun == other.sun and every day in 0..days {
+    @mean(day) == other.mean(day) and @high(day) == other.high(day)
+  }
+}
+
 // Winter rest begins on the day that completes the first long enough cold spell, or else on the
 // latest date, and never sooner.
 pub proof fn rest_begins_on_time(stand: Stand) {
@@ -238,4 +245,16 @@ pub proof fn deadline_comes_first(stand: Stand, today: Int, margin: Int, flight:
   flights_are_possible(stand, stand.rules.latest_rest)
   steps_are_in_order(stand, today, flight)
   has_matured(stand, stand.brood(today).number, flight)
+}
+
+// Nothing that has happened by some morning depends on the weather from that day on.
+pub proof fn past_is_settled(stand: Stand, other: Stand, known: Int, today: Int) {
+  require stand.starts_like(other, known), today <= known
+  decreases today
+  claim min(stand.rest(), known) == min(other.rest(), known)
+  claim stand.brood(today) == other.brood(today)
+  claim stand.flights_before(today) == other.flights_before(today)
+
+  rest_is_settled(stand, other, known)
+  if today > 0 { past_is_settled(stand, other, known, today - 1) }
 }

@@ -7,17 +7,19 @@ import ./calendar {
   FlightTable, Flights, Morning, Stage, flights_per_word, from_day_on, in_each_field, no_day,
   stage_count,
 }
-import ./development { Limits }
+import ./development { Limits, stand_at }
 import ./forecast { Forecast }
 import ./inspection { Run }
 import ./labels { Labels }
+import ./model { Stand }
 import ./name_list { NameList }
 import ./roster { Roster }
 import ./sheet { Column, Entry, Page, Phrases, Sheet }
 import ./sites { Codes, Coding }
 import ./thresholds { Season, Thresholds }
 import ./traps { Catch, Verdict }
-import ./weather { Climate, Coverage }
+import ./units { Site }
+import ./weather { Climate, Coverage, Filled }
 
 // Returns an entry for each value and mark, which is at `marked(value, is_marked)`.
 fn with_marks(count: Size, text: fn(Size) -> Text) -> List<Entry> {
