@@ -123,6 +123,7 @@ pub spec fn Stand.flies(self, day: Int) -> Bool {
 pub spec fn Stand.flights_before(self, day: Int) -> List<Int> {
   claim result.size == @brood(day).number
   claim every flight in result { 0 <= flight < day }
+  claim calendar.are_in_order(result)
 
   if day <= 0 { return [] }
   if @flies(day - 1) { @flights_before(day - 1) + [day - 1] } else { @flights_before(day - 1) }
@@ -257,4 +258,24 @@ pub proof fn past_is_settled(stand: Stand, other: Stand, known: Int, today: Int)
 
   rest_is_settled(stand, other, known)
   if today > 0 { past_is_settled(stand, other, known, today - 1) }
+}
+
+// Later weather doesn't move, renumber or add a flight in the days that are known. If winter rest
+// begins in them, it changes no flight at all.
+pub proof fn flights_are_settled(stand: Stand, other: Stand, known: Int) {
+  require stand.starts_like(other, known)
+  claim every earlier, day in stand.flights() {
+    day >= known or other.flights().get(earlier) == day
+  }
+
+  claim every earlier, day in other.flights() {
+    day >= known or stand.flights().get(earlier) == day
+  }
+
+  claim if stand.rest() < known { stand.flights() == other.flights() }
+
+  today = min(known, stand.rules.latest_rest)
+  past_is_settled(stand, other, known, today)
+  later_flights_follow(stand, today, stand.rules.latest_rest)
+  later_flights_follow(other, today, stand.rules.latest_rest)
 }

@@ -1,8 +1,11 @@
 // Compares the catches in traps.csv with the predicted flights.
+part proofs/traps
+
 import csv
 import time
 import ./calendar { Flights, no_day }
 import ./cells { Cells, as_column }
+import ./model { Stand }
 import ./pieces { Source }
 import ./roster { Index, Roster }
 import ./rows { Name, Refusal }
@@ -85,7 +88,28 @@ pub data Comparison {
 }
 
 // No two dates are this many days apart.
-const far = 1 << 30
+const far = 1 << 33
+
+// Only two flights can be shown: the last one up to the end of the catch, and the one after that.
+data Neighbors { flown: Size, earlier: Int, later: Int }
+
+spec fn Neighbors.are_from(self, days: [Int], last: Int) -> Bool {
+  calendar.are_before(days, @flown, last + 1)
+    and @earlier == (days.get(max(@flown - 1, 0)) else no_day)
+    and @later == (days.get(@flown) else no_day)
+}
+
+inline fn Neighbors.new(stand: Flights, last: i32) -> Neighbors {
+  claim every days: List<Int> {
+    if stand.are(days) { result.are_from(days, last) }
+  } by {
+    calendar.day_reads_back(stand, days, max(result.flown - 1, 0))
+    calendar.day_reads_back(stand, days, result.flown)
+  }
+
+  flown = stand.count_before(min(max(Int(last) + 1, 0), no_day))
+  Neighbors { flown, earlier: stand.day(max(flown - 1, 0)), later: stand.day(flown) }
+}
 
 pub inline fn compare(
   trapped: Catch,
@@ -93,11 +117,29 @@ pub inline fn compare(
   rules: Traps,
   season_days: Int,
 ) -> Comparison {
-  (first, last, rest) = (Int(trapped.first_day), Int(trapped.last_day), Int(stand.rest))
+  // The flight that's shown is one of the stand's, with its own number, if the stand has any.
+  claim every days: List<Int> {
+    if stand.are(days) {
+      if result.flight is some(shown) {
+        days.get(shown.number - 1) == shown.day
+      } else {
+        days.is_empty()
+      }
+    }
+  }
 
-  // Only two flights can be shown: the last one up to the end of the catch, and the one after that.
-  flown = stand.count_before(min(max(last + 1, 0), no_day))
-  (earlier, later) = (stand.day(max(flown - 1, 0)), stand.day(flown))
+  Neighbors(stand, trapped.last_day).compare(trapped, stand.rest, rules, season_days)
+}
+
+inline fn Neighbors.compare(
+  self,
+  trapped: Catch,
+  rest: Int,
+  rules: Traps,
+  season_days: Int,
+) -> Comparison {
+  Neighbors { flown, earlier, later } = self
+  (first, last) = (Int(trapped.first_day), Int(trapped.last_day))
   since = if flown == 0 { far } else { max(first - earlier, 0) }
   until = if later == no_day { far } else { later - last }
 
@@ -118,5 +160,38 @@ pub inline fn compare(
     flight_settled_by: min(reach, rest),
     verdict: if is_in_season { judge(is_swarm, since == 0, is_on) } else { :out_of_season },
     verdict_settled_by: if is_in_season { min(last, rest) } else { -1 },
+  }
+}
+
+// No weather after the day that settles a part of a comparison can change that part.
+pub proof fn later_weather_keeps_the_comparison(
+  trapped: Catch,
+  rules: Traps,
+  season_days: Int,
+  known: Int,
+  stand: Stand,
+  flights: Flights,
+  other: Stand,
+  other_flights: Flights,
+) {
+  require stand.has_flights(flights),
+    other.has_flights(other_flights),
+    stand.starts_like(other, known)
+
+  claim if compare(trapped, flights, rules, season_days) returns a
+      and compare(trapped, other_flights, rules, season_days) returns b {
+    (a.flight_settled_by >= known or a.flight == b.flight)
+      and (a.verdict_settled_by >= known or a.verdict == b.verdict)
+  }
+
+  if Neighbors(flights, trapped.last_day) returns a
+      and Neighbors(other_flights, trapped.last_day) returns b {
+    model.flights_are_settled(stand, other, known)
+    model.past_is_settled(stand, other, known, known)
+    sure = if stand.rest() < known { 1 << 40 } else { known }
+    neighbors_are_settled(a, stand.flights(), b, other.flights(), trapped.last_day, sure)
+    comparison_is_settled(
+      trapped, rules, season_days, known, sure, a, flights.rest, b, other_flights.rest,
+    )
   }
 }

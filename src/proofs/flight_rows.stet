@@ -155,6 +155,7 @@ proof fn site_reads_back(
   require rows.size - 1 <= table.words_per_site * flights_per_word
   claim stand.has_flights(table.of_site(rank))
 
+  model.steps_are_in_order(stand, 0, max(stand.rules.latest_rest, 0))
   prove every part in 0..table.words_per_site {
     word_in(rows, part, k) == calendar.packed(stand.flights(), part)
   } by {

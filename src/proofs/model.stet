@@ -128,3 +128,14 @@ pub proof fn ready_day_is_settled(stand: Stand, other: Stand, known: Int, number
     matures_once(other, number, day)
   }
 }
+
+proof fn later_flights_follow(stand: Stand, today: Int, until: Int) {
+  require today <= until
+  decreases until - today
+
+  spec (past, all) = (stand.flights_before(today), stand.flights_before(until))
+  claim past.is_prefix_of(all), today < stand.rest() or past == all
+  claim every later in past.size..all.size { all[later] >= today }
+
+  if today < until { later_flights_follow(stand, today, until - 1) }
+}
