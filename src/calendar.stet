@@ -144,6 +144,11 @@ inline fn count_from(word: u64, day: Days) -> Size {
 
 // Returns 1 in each field of the word that's on or after the day, and 0 in the others.
 pub inline fn from_day_on(word: u64, day: Days) -> u64 {
+  claim result & in_each_field == result
+  claim if has_days_in_order(word) {
+    every at in 0..4 { field(result, at) == Int(field(word, at) >= day) }
+  } by bits
+
   ((word + u64(0x8000 - day) * in_each_field) >> 15) & in_each_field
 }
 

@@ -5,9 +5,7 @@ type Endings = u64
 
 pub fn flights(climate: Climate, names: [NameList], codes: [Codes], is_csv: Bool) {
   limits = Limits(climate.rules)
-  found = forecast.make(climate, codes, (days, local) => {
-    ended(development.flights(limits, days, local), days.coverage)
-  })
+  found = forecast.make(climate, codes, (days, local) => endings_at(limits, days, local))
 
   report = Sheet {
     is_csv,
@@ -29,33 +27,166 @@ pub fn flights(climate: Climate, names: [NameList], codes: [Codes], is_csv: Bool
   })
 }
 
-simd fn ended(flown: FlightTable, coverage: Coverage) -> List<Endings> {
-  per_site = flown.words_per_site
-  var first_four: Endings = 0
-  for field in 0..flights_per_word {
-    first_four |= u64(flight_phrase(field + 1, 0, false)) << (16 * field)
+// The phrase that ends one of a stand's rows, or 0 if it has no such row.
+spec fn ending(stand: Stand, coverage: Coverage, row: Int) -> Int {
+  if stand.flights().get(row) is some(day) {
+    return 2 * ((row + 1) * (no_day + 1) + day) + Int(day >= coverage.measured_days)
   }
 
-  // This works out `flight_phrase` for four flights at once.
-  marked_from: thresholds.Days = coverage.measured_days
-  var words = flown.words.map(days => {
-    spare = from_day_on(days, no_day)
-    (first_four + 2 * days + from_day_on(days, marked_from)) & ~(spare * 0xffff)
-  })
+  if row == 0 { 2 * no_day + Int(stand.rest() >= coverage.measured_days) } else { 0 }
+}
 
-  for rank, rest in flown.rest {
-    edit own = words.chunk(rank, per_site)
-    if own[0] == 0 {
-      own[0] = flight_phrase(0, no_day, coverage.is_filled_by(rest))
+spec fn are_endings(words: [Endings], stand: Stand, coverage: Coverage) -> Bool {
+  opaque
+
+  max(stand.flights().size, 1) <= words.size * flights_per_word and every part, word in words {
+    every at in 0..flights_per_word {
+      field(word, at) == ending(stand, coverage, part * flights_per_word + at)
+    }
+  }
+}
+
+// A row that isn't marked would be the same with any other weather after the measured days.
+pub proof fn unmarked_flights_are_settled(
+  stand: Stand,
+  other: Stand,
+  coverage: Coverage,
+  row: Int,
+) {
+  require stand.starts_like(other, coverage.measured_days)
+
+  spec phrase = ending(stand, coverage, row)
+  claim if phrase != 0 and phrase % 2 == 0 { ending(other, coverage, row) == phrase }
+
+  model.flights_are_settled(stand, other, coverage.measured_days)
+  model.past_is_settled(stand, other, coverage.measured_days, 0)
+}
+
+inline fn endings_at(limits: Limits, days: Filled, sites: [Site]) -> List<Endings> {
+  // Each site has a row for each of the model's flights, or else one that says that it has none.
+  claim every rank, site in sites {
+    are_endings(
+      own_part(result, rank, result.size / sites.size),
+      stand_at(limits, days, site),
+      days.coverage,
+    )
+  }
+
+  flown = development.flights(limits, days, sites)
+  words = ended(flown, days.coverage, proof_only(sites.map(site => stand_at(limits, days, site))))
+  prove if sites.size > 0 { words.size / sites.size == flown.words_per_site }
+  words
+}
+
+simd fn ended(
+  flown: FlightTable,
+  coverage: Coverage,
+  stands: ProofOnly<List<Stand>>,
+) -> List<Endings> {
+  proved require flown.rest.size == stands.size,
+    flown.words.size == stands.size * flown.words_per_site
+  proved require every rank, stand in stands { stand.has_flights(flown.of_site(rank)) }
+  claim result.size == flown.words.size
+  claim every rank, stand in stands {
+    are_endings(own_part(result, rank, flown.words_per_site), stand, coverage)
+  }
+
+  per_site = flown.words_per_site
+  marked_from: thresholds.Days = coverage.measured_days
+  var words = flown.words.map(days => as_first_four(days, marked_from))
+  for rank in 0..flown.rest.size {
+    invariant words.size == flown.words.size
+    invariant every done in 0..rank {
+      are_endings(own_part(words, done, per_site), stands[done], coverage)
     }
 
-    for part in 1..per_site {
-      in_use = from_day_on(flown.words[rank * per_site + part], no_day) ^ in_each_field
-      own[part] += in_use * flight_phrase(part * flights_per_word, 0, false)
+    invariant every at in rank * per_site..words.size {
+      is_first_four(words[at], flown.words[at], marked_from)
+    }
+
+    spec before = words
+    finish_site(
+      edit words.chunk(rank, per_site),
+      flown.of_site(rank),
+      coverage,
+      proof_only(stands[rank]),
+    )
+    prove own_part(words, rank, per_site) == words.chunk(rank, per_site)
+    prove every done in 0..rank {
+      own_part(words, done, per_site) == own_part(before, done, per_site)
+    } by {
+      earlier_part_is_kept(before, words, done, rank, per_site)
     }
   }
 
   words
+}
+
+const first_four: Endings =
+  [0, 1, 2, 3].sum(at => u64(flight_phrase(at + 1, 0, false)) << (16 * at))
+
+// Works out `flight_phrase` for four flights at once, as if they were a stand's first.
+inline fn as_first_four(days: u64, marked_from: thresholds.Days) -> Endings {
+  claim is_first_four(result, days, marked_from)
+
+  (marks, spare) = (from_day_on(days, marked_from), from_day_on(days, no_day))
+  phrases = first_four + 2 * days + marks
+  proof if has_days_in_order(days) { fields_add_up(phrases, days, marks) }
+  proof fields_are_cleared(phrases, spare)
+  phrases & ~(spare * 0xffff)
+}
+
+// Gives a site with no flight its one row, and any flight after the fourth its number.
+inline fn finish_site(
+  edit own: [Endings],
+  flown: Flights,
+  coverage: Coverage,
+  stand: ProofOnly<Stand>,
+) {
+  proved require own.size == flown.words.size, stand.has_flights(flown)
+  proved require every part, word in own {
+    is_first_four(word, flown.words[part], coverage.measured_days)
+  }
+
+  claim are_endings(own, stand, coverage)
+
+  prove every part, word in own {
+    is_unnumbered(word, flown.words[part], stand, coverage, part)
+  } by {
+    calendar.word_reads_back(flown, stand.flights(), part)
+  }
+
+  proof fields_of_a_small_word(own.get(0) else 0)
+  if own[0] == 0 {
+    own[0] = flight_phrase(0, no_day, coverage.is_filled_by(flown.rest))
+  }
+
+  proof fields_of_a_small_word(own[0])
+  for part in 1..own.size {
+    invariant every done in 0..part {
+      every at in 0..flights_per_word {
+        field(own[done], at) == ending(stand, coverage, done * flights_per_word + at)
+      }
+    }
+
+    invariant every later in part..own.size { own[later] == (old own)[later] }
+
+    own[part] =
+      renumbered(own[part], flown.words[part], flight_phrase(part * flights_per_word, 0, false))
+  }
+}
+
+inline fn renumbered(word: Endings, days: u64, step: u16) -> Endings {
+  claim if has_days_in_order(days)
+      and (every at in 0..4 {
+        field(days, at) == no_day or field(word, at) + step <= 0xffff
+      }) {
+    every at in 0..4 {
+      field(result, at) == field(word, at) + if field(days, at) == no_day { 0 } else { step }
+    }
+  } by bits
+
+  word + (from_day_on(days, no_day) ^ in_each_field) * step
 }
 
 // Each row has 16 bits in both lists, so that four can be stored at once.

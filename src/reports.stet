@@ -1,11 +1,11 @@
 // What each command lists.
-part flights_report, inspect_report, traps_report
+part flights_report, inspect_report, traps_report, proofs/flights_report
 
 import parallel
 import time
 import ./calendar {
-  FlightTable, Flights, Morning, Stage, flights_per_word, from_day_on, in_each_field, no_day,
-  stage_count,
+  FlightTable, Flights, Morning, Stage, field, has_days_in_order, flights_per_word, from_day_on,
+  in_each_field, no_day, stage_count,
 }
 import ./development { Limits, stand_at }
 import ./forecast { Forecast }
