@@ -69,15 +69,16 @@ pub data Queue { rows: List<u16>, starts: List<u32> }
 pub fn queue(turns: [u16]) -> Queue {
   require turns.size <= 1 << 16, every day in turns { day <= no_day }
 
-  // Every stand is listed once, and none comes after one with a later turn.
-  claim result.rows.size == turns.size
-  tested claim every row in 0..turns.size { result.rows.has(u16(row)) }
-  tested claim every later in 1..turns.size {
-    turns[result.rows[later - 1]] <= turns[result.rows[later]]
-  }
+  // Each turn's part has just the stands with that turn, once each and in their first order.
+  claim result.rows.size == turns.size, result.starts.size == no_day + 2
+  claim grouping.is_order(turns, result.rows, result.starts)
 
-  var rows = List.filled(turns.size, u16(0))
-  starts = grouping.arrange(turns, no_day + 1, (row, position) => { rows[position] = u16(row) })
+  // Every stand is listed once, and none comes after one with a later turn.
+  claim every row in 0..turns.size { result.rows.has(u16(row)) }
+  claim every later in 1..turns.size { turns[result.rows[later - 1]] <= turns[result.rows[later]] }
+
+  (rows, starts) = grouping.order(turns, no_day + 1)
+  proof grouping.order_is_sorted(turns, rows, starts)
   Queue { rows, starts }
 }
 

@@ -75,11 +75,7 @@ pub type Detail =
   | more_hash  // For `may_have_repeats`.
 
 pub simd fn Hashes.of(by_row: [u64], detail: Detail) -> Hashes {
-  var rows = List.filled(by_row.size, u16(0))
-  starts = grouping.arrange(by_row.map(hash => shard_of(hash)), shard_count, (row, at) => {
-    rows[at] = u16(row)
-  })
-
+  (rows, starts) = grouping.order(by_row.map(hash => shard_of(hash)), shard_count)
   hashes = rows.map(row => within_shard(by_row[row]))
   details: List<u16> = match detail {
     :nothing => []
