@@ -69,8 +69,36 @@ inline fn visits_at(
     .map(stand => Visit(stand, days.coverage, today, margin))
 }
 
-// One piece of stands.csv, in the order of its queue.
-data Round { visits: List<Visit> = [], starts: List<u32> = [] }
+// One piece of stands.csv, in the order of its queue. `by_row` is in that of the file.
+data Round {
+  visits: List<Visit> = [],
+  starts: List<u32> = [],
+  by_row: ProofOnly<List<Visit>> = proof_only([]),
+  rows: ProofOnly<List<u16>> = proof_only([]),
+}
+
+spec fn Round.piece(self) -> Piece {
+  Piece { turns: @by_row.map(visit => u16(visit.turn / 2)), rows: @rows }
+}
+
+spec fn Round.is_queued(self) -> Bool {
+  @piece().is_queued(@starts)
+    and @visits.size == @rows.size
+    and every at, row in @rows { @by_row.get(row) == @visits[at] }
+}
+
+spec fn shown(rounds: [Round], runs: [Run]) -> List<Visit> {
+  run = runs.last() else return []
+  fits = run.piece < rounds.size and run.from <= run.to <= rounds[run.piece].visits.size
+  shown(rounds, runs[..runs.size - 1])
+    + if fits { rounds[run.piece].visits[run.from..run.to] } else { [] }
+}
+
+spec fn has_own_visits(rounds: [Round], stands: [inspection.Place], visits: [Visit]) -> Bool {
+  visits.size == stands.size and every at, stand in stands {
+    0 <= stand.piece < rounds.size and rounds[stand.piece].by_row.get(stand.row) == visits[at]
+  }
+}
 
 pub fn inspections(
   climate: Climate,
@@ -85,12 +113,7 @@ pub fn inspections(
   found =
     forecast.make(climate, codes, (days, local) => visits_at(limits, days, local, today, margin))
 
-  // The names are sorted too, while they're in the cache, so that the pages can read them in order.
-  var rounds = List.filled(names.size, Round {})
-  parallel.each_index(names.size, piece => {
-    rounds[piece] = sort_piece(edit names[piece], codes[piece].take(), found)
-  })
-
+  (rounds, runs) = put_in_order(edit names, edit codes, found)
   stages = with_marks(no_day + stage_count, step => Stage.all[step % stage_count].label)
   deadlines = dates(season, margin)
   report = Sheet {
@@ -110,18 +133,79 @@ pub fn inspections(
     at => Entry(if at / 2 == no_day { "" } else { "{at / 2 - margin - today}" }),
   )
   (steps, turns) = (report.phrases(1, [broods, stages]), report.phrases(3, [deadlines, days_left]))
-  runs = inspection.plan(rounds.map(round => round.starts[..]))
   pages = in_pages(runs)
   report.print(pages.size, number => visit_page(report, pages[number], names, rounds, steps, turns))
 }
 
+// The names are sorted too, while they're in the cache, so that the pages can read them in order.
+fn put_in_order(
+  edit names: [NameList],
+  edit codes: [Codes],
+  found: Forecast<Visit>,
+) -> (List<Round>, List<Run>) {
+  spec pieces = result.0.map(round => round.piece())
+  spec stands = inspection.listed(pieces, result.1)
+  spec visits = shown(result.0, result.1)
+
+  // Every stand is listed once, with its own deadline.
+  claim result.0.size == names.size,
+    every piece, round in result.0 {
+      round.by_row.size == (old codes).get(piece).map(own => own.size())
+    }
+
+  claim inspection.is_inspection_order(pieces, stands), has_own_visits(result.0, stands, visits)
+
+  // No stand comes after one with a later deadline, or with none.
+  claim every margin: thresholds.Days { are_earliest_first(visits, margin) } by {
+    turns_order_deadlines(result.0, stands, visits, margin)
+  }
+
+  var rounds = List.filled(names.size, Round {})
+  parallel.each_index(names.size, piece => {
+    invariant rounds.size == names.size
+    invariant every done in 0..piece {
+      rounds[done].is_queued()
+        and done < codes.size
+        and rounds[done].by_row.size == (old codes)[done].size()
+    }
+
+    invariant every later in piece..codes.size { codes[later] == (old codes)[later] }
+
+    rounds[piece] = sort_piece(edit names[piece], codes[piece].take(), found)
+  })
+
+  runs = inspection.plan(
+    rounds.map(round => round.starts[..]),
+    proof_only(rounds.map(round => round.piece())),
+  )
+  proof runs_show_their_own_visits(rounds, runs)
+  (rounds, runs)
+}
+
+spec fn are_earliest_first(visits: [Visit], margin: Int) -> Bool {
+  every later in 0..visits.size {
+    every earlier in 0..later {
+      if visits[later].deadline(margin) is some(day) {
+        visits[earlier].deadline(margin) is some(first) and first <= day
+      }
+    }
+  }
+}
+
 simd fn sort_piece(edit names: NameList, codes: Codes, found: Forecast<Visit>) -> Round {
+  claim result.is_queued(), result.by_row.size == codes.size()
+
   visits = found.find(codes).map(own => own[0])
 
   // allow(slow-guard): it's one vector pass over a list that's in the cache.
   queue = inspection.queue(visits.map(visit => visit.turn / 2))
   names.reorder(queue.rows)
-  Round { visits: queue.rows.map(row => visits[row]), starts: queue.starts }
+  Round {
+    visits: queue.rows.map(row => visits[row]),
+    starts: queue.starts,
+    by_row: proof_only(visits),
+    rows: proof_only(queue.rows),
+  }
 }
 
 fn widest(found: Forecast<Visit>, width: pure fn(Visit) -> Size) -> Size {
@@ -135,8 +219,14 @@ fn widest(found: Forecast<Visit>, width: pure fn(Visit) -> Size) -> Size {
 }
 
 fn in_pages(runs: [Run]) -> List<[Run]> {
+  claim result.flat_map(page => page) == runs
+
   var pages = List<[Run]>(), first = 0, rows = 0
   for at, run in runs {
+    invariant 0 <= first <= at,
+      pages.flat_map(page => page) == runs[..first],
+      at < runs.size or first == at
+
     rows += run.to - run.from
     if rows >= stands_per_page or at == runs.size - 1 {
       pages.push(runs[first..at + 1])
@@ -156,9 +246,32 @@ simd fn visit_page(
   turns: Phrases,
 ) -> Page {
   count = runs.sum(run => Int(run.to - run.from))
-  var stands = report.labels(count), visits = List<Visit>()
+  var stands = report.labels(count)
+  visits = gather(edit stands, runs, names, rounds, count)
+  var page = Page(count * (stands.mean_size() + steps.longest + turns.longest))
+  for row, visit in visits {
+    name = page.start_row(stands.get(row))
+    page.add_row(name, [page.pick(steps, visit.step), page.pick(turns, visit.turn)])
+  }
+
+  page
+}
+
+// Returns the runs' visits, and adds their names.
+inline fn gather(
+  edit stands: Labels,
+  runs: [Run],
+  names: [NameList],
+  rounds: [Round],
+  count: Size,
+) -> List<Visit> {
+  claim result == shown(rounds, runs)
+
+  var visits = List<Visit>()
   visits.reserve_exact(count)
   for at, run in runs {
+    invariant visits == shown(rounds, runs[..at])
+
     if runs.get(at + 2) is some(later) {
       names[later.piece].bytes.prefetch(names[later.piece].start(later.from))
       rounds[later.piece].visits.prefetch(later.from)
@@ -168,11 +281,5 @@ simd fn visit_page(
     visits.extend(rounds[run.piece].visits[run.from..run.to])
   }
 
-  var page = Page(count * (stands.mean_size() + steps.longest + turns.longest))
-  for row, visit in visits {
-    name = page.start_row(stands.get(row))
-    page.add_row(name, [page.pick(steps, visit.step), page.pick(turns, visit.turn)])
-  }
-
-  page
+  visits
 }

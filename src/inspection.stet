@@ -1,4 +1,6 @@
 // Removal deadlines, and the order in which to inspect the stands.
+part proofs/inspection
+
 import ./calendar { Morning, no_day }
 import ./grouping
 import ./model { Stand }
@@ -85,14 +87,71 @@ pub fn queue(turns: [u16]) -> Queue {
 // The positions in a piece's queue that have one turn.
 pub data Run { piece: u32, from: u32, to: u32 }
 
+// One piece of stands.csv: each row's turn, and the `rows` of its queue.
+pub spec data Piece { turns: List<u16>, rows: List<u16> }
+
+pub spec fn Piece.is_queued(self, starts: [u32]) -> Bool {
+  starts.size == no_day + 2
+    and @turns.all(day => day <= no_day)
+    and grouping.is_order(@turns, @rows, starts)
+}
+
+pub spec data Place { piece: Int, row: Int }
+
+// It's none if there's no stand there.
+pub spec fn Place.turn(self, pieces: [Piece]) -> Int? {
+  Int(try (try pieces.get(@piece)).turns.get(@row))
+}
+
+pub spec fn Run.fits(self, pieces: [Piece]) -> Bool {
+  @piece < pieces.size and @from <= @to <= pieces[@piece].rows.size
+}
+
+pub spec fn Run.places(self, pieces: [Piece]) -> List<Place> {
+  if not @fits(pieces) { return [] }
+  pieces[@piece].rows[@from..@to].map(row => Place { piece: @piece, row })
+}
+
+pub spec fn listed(pieces: [Piece], runs: [Run]) -> List<Place> {
+  runs.flat_map(run => run.places(pieces))
+}
+
+// By turn, and then as in stands.csv. No stand comes before itself.
+pub spec fn comes_before(pieces: [Piece], a: Place, b: Place) -> Bool {
+  a.turn(pieces) is some(first)
+    and b.turn(pieces) is some(second)
+    and (first < second
+      or first == second and (a.piece < b.piece or a.piece == b.piece and a.row < b.row))
+}
+
+// The list has every stand once and nothing else, in order.
+pub spec fn is_inspection_order(pieces: [Piece], list: [Place]) -> Bool {
+  (every place: Place { list.has(place) == (place.turn(pieces) is not none) })
+    and every later in 0..list.size {
+      every earlier in 0..later { comes_before(pieces, list[earlier], list[later]) }
+    }
+}
+
 // Merges the pieces' queues, given their `starts`.
-pub fn plan(queues: [[u32]]) -> List<Run> {
+pub fn plan(queues: [[u32]], pieces: ProofOnly<List<Piece>>) -> List<Run> {
+  proved require pieces.size == queues.size,
+    every number, piece in pieces { piece.is_queued(queues[number]) }
+  claim is_inspection_order(pieces, listed(pieces, result)),
+    every run in result { run.fits(pieces) }
+
   var runs = List<Run>()
-  for day in 0..=no_day {
+  for day in 0..no_day + 1 {
+    invariant is_merged(pieces, runs, day, 0)
+
     for piece, starts in queues {
+      invariant is_merged(pieces, runs, day, piece)
+
+      spec before = runs
       if starts[day] < starts[day + 1] {
         runs.push(Run { piece: u32(piece), from: starts[day], to: starts[day + 1] })
       }
+
+      proof one_more_is_merged(pieces, starts, before, runs, day, piece)
     }
   }
 

@@ -1,5 +1,5 @@
 // What each command lists.
-part flights_report, inspect_report, traps_report, proofs/flights_report
+part flights_report, inspect_report, traps_report, proofs/flights_report, proofs/inspect_report
 
 import parallel
 import time
@@ -9,7 +9,7 @@ import ./calendar {
 }
 import ./development { Limits, stand_at }
 import ./forecast { Forecast }
-import ./inspection { Run }
+import ./inspection { Piece, Run }
 import ./labels { Labels }
 import ./model { Stand }
 import ./name_list { NameList }

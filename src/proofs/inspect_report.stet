@@ -1,0 +1,36 @@
+part of reports
+
+proof fn runs_show_their_own_visits(rounds: [Round], runs: [Run]) {
+  spec pieces = rounds.map(round => round.piece())
+
+  require every round in rounds { round.is_queued() }
+  require every run in runs { run.fits(pieces) }
+  decreases runs.size
+
+  claim has_own_visits(rounds, inspection.listed(pieces, runs), shown(rounds, runs))
+
+  if runs.last() is some(run) {
+    earlier = runs[..runs.size - 1]
+    runs_show_their_own_visits(rounds, earlier)
+    prove inspection.listed(pieces, runs) == inspection.listed(pieces, earlier) + run.places(pieces)
+    prove has_own_visits(rounds, run.places(pieces), rounds[run.piece].visits[run.from..run.to])
+  }
+}
+
+proof fn turns_order_deadlines(
+  rounds: [Round],
+  stands: [inspection.Place],
+  visits: [Visit],
+  margin: Int,
+) {
+  spec pieces = rounds.map(round => round.piece())
+
+  require every round in rounds { round.is_queued() }
+  require inspection.is_inspection_order(pieces, stands), has_own_visits(rounds, stands, visits)
+
+  claim are_earliest_first(visits, margin)
+
+  prove every at, visit in visits {
+    stands[at].turn(pieces) == Int(visit.turn / 2) and visit.turn / 2 <= no_day
+  }
+}

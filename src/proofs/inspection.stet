@@ -1,0 +1,77 @@
+part of inspection
+
+// The runs have just the stands with an earlier turn than `day`, or that turn and an earlier piece.
+spec fn is_merged(pieces: [Piece], runs: [Run], day: Int, piece: Int) -> Bool {
+  runs.all(run => run.fits(pieces)) and is_listed_up_to(pieces, listed(pieces, runs), day, piece)
+}
+
+spec fn is_listed_up_to(pieces: [Piece], list: [Place], day: Int, piece: Int) -> Bool {
+  is_complete = every place: Place {
+    list.has(place)
+      == (place.turn(pieces) is some(own) and (own < day or own == day and place.piece < piece))
+  }
+
+  is_complete and every later in 0..list.size {
+    every earlier in 0..later { comes_before(pieces, list[earlier], list[later]) }
+  }
+}
+
+spec fn is_run(pieces: [Piece], more: [Place], day: Int, piece: Int) -> Bool {
+  is_complete = every place: Place {
+    more.has(place) == (place.turn(pieces) == day and place.piece == piece)
+  }
+
+  is_complete and every later in 0..more.size {
+    every earlier in 0..later { more[earlier].row < more[later].row }
+  }
+}
+
+proof fn members_make_a_run(pieces: [Piece], more: [Place], day: Int, piece: Int) {
+  require 0 <= piece < pieces.size
+
+  spec rows = grouping.members(pieces[piece].turns, day, pieces[piece].turns.size)
+
+  require more.size == rows.size, every at, row in rows { more[at] == Place { piece, row } }
+
+  claim is_run(pieces, more, day, piece)
+
+  prove every place: Place {
+    more.has(place) == (place.piece == piece and rows.has(place.row))
+  }
+}
+
+proof fn run_follows_the_list(pieces: [Piece], list: [Place], more: [Place], day: Int, piece: Int) {
+  require is_listed_up_to(pieces, list, day, piece), is_run(pieces, more, day, piece)
+  claim is_listed_up_to(pieces, list + more, day, piece + 1)
+
+  prove every place in list { list.has(place) }
+  prove every place in more { more.has(place) }
+  prove every a in list {
+    every b in more { comes_before(pieces, a, b) }
+  }
+}
+
+proof fn one_more_is_merged(
+  pieces: [Piece],
+  starts: [u32],
+  before: [Run],
+  after: [Run],
+  day: Int,
+  piece: Int,
+) {
+  require 0 <= day <= no_day, 0 <= piece < pieces.size, pieces[piece].is_queued(starts)
+  require is_merged(pieces, before, day, piece)
+  require if starts[day] < starts[day + 1] {
+    piece <= u32.max_value()
+      and after == before + [Run { piece: u32(piece), from: starts[day], to: starts[day + 1] }]
+  } else {
+    after == before
+  }
+
+  claim is_merged(pieces, after, day, piece + 1)
+
+  more = pieces[piece].rows[starts[day]..starts[day + 1]].map(row => Place { piece, row })
+  prove listed(pieces, after) == listed(pieces, before) + more
+  members_make_a_run(pieces, more, day, piece)
+  run_follows_the_list(pieces, listed(pieces, before), more, day, piece)
+}
