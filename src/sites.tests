@@ -1,4 +1,6 @@
 import random
+import sim
+import tasks
 import ./folders { pick }
 import ./samples { round_thresholds }
 
@@ -31,4 +33,15 @@ test "there can be more stations than fit in a code of 32 bits" {
     Site { station: 599_999, air: 190, sun: 3 },
     Site { station: 599_999 - (1 << 19), air: each(190, -190), sun: 3 },
   ])
+}
+
+test "a site that isn't in the set never gets another's rank" {
+  coding = Coding(round_thresholds().terrain)
+  highest = i16(each(4, max_air_shift))  // The first makes a bitmap, and the second a list.
+  different = SiteSet(coding, 2, [
+    coding.pack([coding.code(0, 0, 0), coding.code(0, highest, 0), coding.code(1, 0, 0)]),
+  ])
+  absent = coding.pack([coding.code(0, i16(each(1, 16)), 0)])
+  sim.allow_panics(1)
+  expect tasks.isolated(() => different.locate(absent, (_, rank) => rank)) fails tasks.StopReport(_)
 }
