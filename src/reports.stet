@@ -8,7 +8,7 @@ import ./calendar {
   in_each_field, no_day, stage_count,
 }
 import ./development { Limits, stand_at }
-import ./forecast { Forecast }
+import ./forecast { Forecast, own_part }
 import ./inspection { Piece, Run }
 import ./labels { Labels }
 import ./model { Stand }

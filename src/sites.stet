@@ -144,6 +144,8 @@ data Bitmap { stations: Size, least: Size, span: Size, words: List<Word> }
 data Word { bits: u32, rank: u32 }
 
 pub fn SiteSet.new(coding: Coding, stations: Size, pieces: [Codes]) -> SiteSet {
+  claim result.coding == coding
+
   most: Size = pieces.map(codes => codes.most_variant).max() else 0
   least: Size = min(pieces.map(codes => codes.least_variant).min() else 0, most)
   span = (most - least) / 32 + 1

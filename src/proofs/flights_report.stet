@@ -1,15 +1,5 @@
 part of reports
 
-spec fn own_part(words: [Endings], rank: Int, size: Int) -> [Endings] {
-  opaque
-
-  if 0 <= rank * size <= rank * size + size <= words.size {
-    words[rank * size..rank * size + size]
-  } else {
-    []
-  }
-}
-
 proof fn earlier_part_is_kept(
   before: [Endings],
   after: [Endings],
