@@ -4,9 +4,7 @@ part of reports
 type Endings = u64
 
 pub fn flights(climate: Climate, names: [NameList], codes: [Codes], is_csv: Bool) {
-  limits = Limits(climate.rules)
-  found = forecast.make(climate, codes, (days, local) => endings_at(limits, days, local))
-
+  found = forecast_endings(climate, codes)
   report = Sheet {
     is_csv,
     columns: [
@@ -62,7 +60,34 @@ pub proof fn unmarked_flights_are_settled(
   model.past_is_settled(stand, other, coverage.measured_days, 0)
 }
 
-inline fn endings_at(limits: Limits, days: Filled, sites: [Site]) -> List<Endings> {
+spec fn are_endings_for(words: [Endings], climate: Climate, coding: Coding, code: Size) -> Bool {
+  opaque
+
+  if climate.fill(coding.station(code)) returns days {
+    are_endings(words, stand_with(climate.rules, days, coding, code), days.coverage)
+  }
+}
+
+fn forecast_endings(climate: Climate, codes: [Codes]) -> Forecast<Endings> {
+  spec coding = result.sites.coding
+  claim coding == Coding(climate.rules.terrain)
+
+  // Each stand's rows are the model's, for its own site and station.
+  claim every code: Size {
+    if result.has(code) { are_endings_for(result.at(code), climate, coding, code) }
+  } by {
+    if result.has(code)
+        and climate.fill(coding.station(code)) returns days
+        and result.sites.at_station(coding.station(code)) returns local {
+      site_has_its_model(climate.rules, days, coding, code, local[result.sites.rank(code)])
+    }
+  }
+
+  limits = Limits(climate.rules)
+  forecast.make(climate, codes, (days, local) => endings_at(limits, days, local))
+}
+
+simd fn endings_at(limits: Limits, days: Filled, sites: [Site]) -> List<Endings> {
   // Each site has a row for each of the model's flights, or else one that says that it has none.
   claim every rank, site in sites {
     are_endings(
@@ -73,27 +98,11 @@ inline fn endings_at(limits: Limits, days: Filled, sites: [Site]) -> List<Ending
   }
 
   flown = development.flights(limits, days, sites)
-  words = ended(flown, days.coverage, proof_only(sites.map(site => stand_at(limits, days, site))))
-  prove if sites.size > 0 { words.size / sites.size == flown.words_per_site }
-  words
-}
-
-simd fn ended(
-  flown: FlightTable,
-  coverage: Coverage,
-  stands: ProofOnly<List<Stand>>,
-) -> List<Endings> {
-  proved require flown.rest.size == stands.size,
-    flown.words.size == stands.size * flown.words_per_site
-  proved require every rank, stand in stands { stand.has_flights(flown.of_site(rank)) }
-  claim result.size == flown.words.size
-  claim every rank, stand in stands {
-    are_endings(own_part(result, rank, flown.words_per_site), stand, coverage)
-  }
-
+  spec stands = sites.map(site => stand_at(limits, days, site))
+  coverage = days.coverage
   per_site = flown.words_per_site
   marked_from: thresholds.Days = coverage.measured_days
-  var words = flown.words.map(days => as_first_four(days, marked_from))
+  var words = flown.words.map(word => as_first_four(word, marked_from))
   for rank in 0..flown.rest.size {
     invariant words.size == flown.words.size
     invariant every done in 0..rank {
@@ -119,6 +128,7 @@ simd fn ended(
     }
   }
 
+  prove if sites.size > 0 { words.size / sites.size == per_site }
   words
 }
 

@@ -45,8 +45,9 @@ pub spec fn own_part<T: Exact>(items: [T], rank: Int, size: Int) -> [T] {
 
 pub data Predicted<T> { per_site: Size, items: List<T> }
 
-// Returns none if the station has sites, and its weather can't be filled in.
-pub inline fn predict_station<T: Plain>(
+// Returns none if the station has sites, and its weather can't be filled in. If this is inlined,
+// the reports' proofs no longer know that `predict` has returned.
+pub fn predict_station<T: Plain>(
   climate: Climate,
   different: SiteSet,
   station: Size,

@@ -108,12 +108,8 @@ pub fn inspections(
   is_csv: Bool,
 ) {
   season = climate.rules.season
-  (today, margin, limits) =
-    (season.day_of(date), climate.rules.removal_margin_days, Limits(climate.rules))
-  found =
-    forecast.make(climate, codes, (days, local) => visits_at(limits, days, local, today, margin))
-
-  (rounds, runs) = put_in_order(edit names, edit codes, found)
+  (today, margin) = (season.day_of(date), climate.rules.removal_margin_days)
+  Agenda { found, rounds, runs } = Agenda(climate, edit names, edit codes, today)
   stages = with_marks(no_day + stage_count, step => Stage.all[step % stage_count].label)
   deadlines = dates(season, margin)
   report = Sheet {
@@ -137,36 +133,62 @@ pub fn inspections(
   report.print(pages.size, number => visit_page(report, pages[number], names, rounds, steps, turns))
 }
 
-// The names are sorted too, while they're in the cache, so that the pages can read them in order.
-fn put_in_order(
-  edit names: [NameList],
-  edit codes: [Codes],
-  found: Forecast<Visit>,
-) -> (List<Round>, List<Run>) {
-  spec pieces = result.0.map(round => round.piece())
-  spec stands = inspection.listed(pieces, result.1)
-  spec visits = shown(result.0, result.1)
+data Agenda { found: Forecast<Visit>, rounds: List<Round>, runs: List<Run> }
 
-  // Every stand is listed once, with its own deadline.
-  claim result.0.size == names.size,
-    every piece, round in result.0 {
-      round.by_row.size == (old codes).get(piece).map(own => own.size())
+spec fn Visit.is_for(self, climate: Climate, coding: Coding, code: Size, today: Int) -> Bool {
+  opaque
+
+  if climate.fill(coding.station(code)) returns days {
+    @is_right(
+      stand_with(climate.rules, days, coding, code),
+      days.coverage,
+      today,
+      climate.rules.removal_margin_days,
+    )
+  }
+}
+
+fn forecast_visits(climate: Climate, codes: [Codes], today: Int) -> Forecast<Visit> {
+  claim result.sites.coding == Coding(climate.rules.terrain)
+  claim every code: Size {
+    if result.has(code) and result.at(code).first() is some(visit) {
+      visit.is_for(climate, result.sites.coding, code, today)
     }
-
-  claim inspection.is_inspection_order(pieces, stands), has_own_visits(result.0, stands, visits)
-
-  // No stand comes after one with a later deadline, or with none.
-  claim every margin: thresholds.Days { are_earliest_first(visits, margin) } by {
-    turns_order_deadlines(result.0, stands, visits, margin)
   }
 
+  (limits, margin) = (Limits(climate.rules), climate.rules.removal_margin_days)
+  forecast.make(climate, codes, (days, local) => visits_at(limits, days, local, today, margin))
+}
+
+// The names are sorted too, while they're in the cache, so that the pages can read them in order.
+fn Agenda.new(climate: Climate, edit names: [NameList], edit codes: [Codes], today: Int) -> Agenda {
+  spec pieces = result.rounds.map(round => round.piece())
+  spec stands = inspection.listed(pieces, result.runs)
+  spec visits = shown(result.rounds, result.runs)
+
+  // Each stand's brood, stage and deadline are the model's, for its own site and station.
+  claim result.rounds.size == names.size, result.found.sites.coding == Coding(climate.rules.terrain)
+  claim every piece, round in result.rounds {
+    (old codes).get(piece) is some(own)
+      and round.is_for(climate, result.found.sites.coding, own, today)
+  }
+
+  // Every stand is listed once, with those.
+  claim inspection.is_inspection_order(pieces, stands),
+    has_own_visits(result.rounds, stands, visits)
+
+  // No stand comes after one with a later deadline, or with none.
+  claim are_earliest_first(visits, climate.rules.removal_margin_days) by {
+    turns_order_deadlines(result.rounds, stands, visits, climate.rules.removal_margin_days)
+  }
+
+  found = forecast_visits(climate, codes, today)
   var rounds = List.filled(names.size, Round {})
   parallel.each_index(names.size, piece => {
-    invariant rounds.size == names.size
+    invariant rounds.size == names.size, piece <= codes.size
     invariant every done in 0..piece {
       rounds[done].is_queued()
-        and done < codes.size
-        and rounds[done].by_row.size == (old codes)[done].size()
+        and rounds[done].is_for(climate, found.sites.coding, (old codes)[done], today)
     }
 
     invariant every later in piece..codes.size { codes[later] == (old codes)[later] }
@@ -179,7 +201,12 @@ fn put_in_order(
     proof_only(rounds.map(round => round.piece())),
   )
   proof runs_show_their_own_visits(rounds, runs)
-  (rounds, runs)
+  Agenda { found, rounds, runs }
+}
+
+spec fn Round.is_for(self, climate: Climate, coding: Coding, codes: Codes, today: Int) -> Bool {
+  @by_row.size == codes.size()
+    and every row, visit in @by_row { visit.is_for(climate, coding, codes.at(row), today) }
 }
 
 spec fn are_earliest_first(visits: [Visit], margin: Int) -> Bool {
@@ -194,6 +221,9 @@ spec fn are_earliest_first(visits: [Visit], margin: Int) -> Bool {
 
 simd fn sort_piece(edit names: NameList, codes: Codes, found: Forecast<Visit>) -> Round {
   claim result.is_queued(), result.by_row.size == codes.size()
+  claim every row, visit in result.by_row {
+    found.has(codes.at(row)) and found.at(codes.at(row)).first() == visit
+  }
 
   visits = found.find(codes).map(own => own[0])
 

@@ -21,6 +21,17 @@ import ./traps { Catch, Verdict }
 import ./units { Site }
 import ./weather { Climate, Coverage, Filled }
 
+// The model of the stand with this code, given its station's weather.
+spec fn stand_with(rules: Thresholds, days: Filled, coding: Coding, code: Size) -> Stand {
+  Stand {
+    rules: model.Rules.of(rules),
+    means: days.means,
+    highs: days.highs,
+    air: coding.air(code),
+    sun: coding.sun(code),
+  }
+}
+
 // Returns an entry for each value and mark, which is at `marked(value, is_marked)`.
 fn with_marks(count: Size, text: fn(Size) -> Text) -> List<Entry> {
   List.filled_by(2 * count, at => Entry(text(at / 2), at % 2 == 1))

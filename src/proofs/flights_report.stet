@@ -108,3 +108,14 @@ proof fn field_is_masked(word: u64, mask: u64, at: Int) {
   claim if field(mask, at) == 0 { field(word & ~mask, at) == field(word, at) } by { cases at }
   claim if field(mask, at) == 0xffff { field(word & ~mask, at) == 0 } by { cases at }
 }
+
+proof fn site_has_its_model(
+  rules: Thresholds,
+  days: Filled,
+  coding: Coding,
+  code: Size,
+  site: Site,
+) {
+  require coding.means(code, site)
+  claim stand_at(Limits(rules), days, site) == stand_with(rules, days, coding, code)
+}
