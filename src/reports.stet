@@ -1,5 +1,6 @@
 // What each command lists.
-part flights_report, inspect_report, traps_report, proofs/flights_report, proofs/inspect_report
+part flights_report, inspect_report, traps_report
+part proofs/reports, proofs/flights_report, proofs/inspect_report
 
 import parallel
 import time

@@ -33,12 +33,7 @@ pub fn catches(
   })
 
   // Only the stands that have traps are followed.
-  limits = Limits(rules)
-  found = forecast.make(
-    climate,
-    trapped,
-    (days, local) => outlooks(development.flights(limits, days, local), days.coverage),
-  )
+  found = forecast_outlooks(climate, trapped)
   flown = dates(rules.season)
   day_width = if pieces.all(piece => piece.is_empty()) { 0 } else { date_size }
   date_width = if is_csv {
@@ -94,15 +89,79 @@ pub fn catches(
   })
 }
 
+fn forecast_outlooks(climate: Climate, codes: [Codes]) -> Forecast<u64> {
+  spec coding = result.sites.coding
+  claim coding == Coding(climate.rules.terrain)
+
+  // Each stand's flights are the model's, for its own site and station.
+  claim every code: Size {
+    if result.has(code) and climate.fill(coding.station(code)) returns days {
+      is_outlook(result.at(code), stand_with(climate.rules, days, coding, code), days.coverage)
+    }
+  } by {
+    if result.has(code)
+        and climate.fill(coding.station(code)) returns days
+        and result.sites.at_station(coding.station(code)) returns local {
+      site_has_its_model(climate.rules, days, coding, code, local[result.sites.rank(code)])
+    }
+  }
+
+  limits = Limits(climate.rules)
+  forecast.make(climate, codes, (days, local) => outlooks_at(limits, days, local))
+}
+
 // Each site gets a word for its day of rest and its station's coverage, and then its flights.
-fn outlooks(flown: FlightTable, coverage: Coverage) -> List<u64> {
+spec fn is_outlook(words: [u64], stand: Stand, coverage: Coverage) -> Bool {
+  opaque
+
+  0 < words.size <= 1 << 48
+    and stand.has_flights(read_outlook(words).0)
+    and read_outlook(words).1 == coverage
+}
+
+fn outlooks_at(limits: Limits, days: Filled, sites: [Site]) -> List<u64> {
+  claim every rank, site in sites {
+    is_outlook(
+      own_part(result, rank, result.size / sites.size),
+      stand_at(limits, days, site),
+      days.coverage,
+    )
+  }
+
+  flown = development.flights(limits, days, sites)
+  measured_days: thresholds.Days = days.coverage.measured_days
+  spec per_site = 1 + flown.words_per_site
   var words = List<u64>()
   words.reserve_exact(flown.rest.size + flown.words.size)
   for rank, rest in flown.rest {
-    words.push(u64(rest) | (u64(coverage.measured_days) << 16))
+    invariant words.size == rank * per_site
+    invariant every done in 0..rank {
+      is_outlook(
+        own_part(words, done, per_site),
+        stand_at(limits, days, sites[done]),
+        days.coverage,
+      )
+    }
+
+    spec before = words
+    head = u64(rest) + (u64(measured_days) << 16)
+    words.push(head)
     words.extend(flown.of_site(rank).words)
+    prove own_part(words, rank, per_site) == [head] + flown.of_site(rank).words
+    proof outlook_reads_back(
+      own_part(words, rank, per_site),
+      flown.of_site(rank),
+      stand_at(limits, days, sites[rank]),
+      days.coverage,
+    )
+    prove every done in 0..rank {
+      own_part(words, done, per_site) == own_part(before, done, per_site)
+    } by {
+      earlier_part_is_kept(before, words, done, rank, per_site)
+    }
   }
 
+  prove if sites.size > 0 { words.size / sites.size == per_site }
   words
 }
 
@@ -145,21 +204,76 @@ simd fn catch_rows(
   found: Forecast<u64>,
   rules: Thresholds,
 ) -> List<CatchRow> {
+  // Each catch is compared with its own stand's flights.
+  claim result.size == piece.size
+  claim every row, caught in piece {
+    found.has(trapped.at(row)) and result[row].is_from(caught, found.at(trapped.at(row)), rules)
+  }
+
   season_days = rules.season.size()
   wanted = found.find(trapped)
-  List.filled_by(piece.size, row => {
-    (site, coverage) = read_outlook(wanted[row])
-    compared = traps.compare(piece[row], site, rules.traps, season_days)
-    CatchRow {
-      flight: flight_phrase(
-        compared.flight?.number else 0,
-        compared.flight?.day else no_day,
-        coverage.is_filled_by(compared.flight_settled_by),
-      ),
-      verdict: marked(Int(compared.verdict), coverage.is_filled_by(compared.verdict_settled_by)),
-      days_after: compared.flight.map(shown => i32(shown.days_after)),
-    }
-  })
+  List.filled_by(piece.size, row => CatchRow(piece[row], wanted[row], rules.traps, season_days))
+}
+
+spec fn CatchRow.is_from(self, caught: Catch, outlook: [u64], rules: Thresholds) -> Bool {
+  if outlook.size <= 1 << 48
+      and CatchRow(caught, outlook, rules.traps, rules.season.size()) returns row {
+    self == row
+  }
+}
+
+inline fn CatchRow.new(
+  caught: Catch,
+  outlook: [u64],
+  rules: thresholds.Traps,
+  season_days: Int,
+) -> CatchRow {
+  (site, coverage) = read_outlook(outlook)
+  compared = traps.compare(caught, site, rules, season_days)
+  CatchRow {
+    flight: flight_phrase(
+      compared.flight?.number else 0,
+      compared.flight?.day else no_day,
+      coverage.is_filled_by(compared.flight_settled_by),
+    ),
+    verdict: marked(Int(compared.verdict), coverage.is_filled_by(compared.verdict_settled_by)),
+    days_after: compared.flight.map(shown => i32(shown.days_after)),
+  }
+}
+
+// A flight or a verdict that isn't marked would be the same with any other weather after the
+// measured days.
+pub proof fn unmarked_comparisons_are_settled(
+  caught: Catch,
+  rules: thresholds.Traps,
+  season_days: Int,
+  coverage: Coverage,
+  stand: Stand,
+  outlook: [u64],
+  other: Stand,
+  other_outlook: [u64],
+) {
+  require is_outlook(outlook, stand, coverage), is_outlook(other_outlook, other, coverage)
+  require stand.starts_like(other, coverage.measured_days)
+
+  claim if CatchRow(caught, outlook, rules, season_days) returns a
+      and CatchRow(caught, other_outlook, rules, season_days) returns b {
+    (a.flight % 2 == 1 or a.flight / 2 == b.flight / 2 and a.days_after == b.days_after)
+      and (a.verdict % 2 == 1 or a.verdict / 2 == b.verdict / 2)
+  }
+
+  unfold is_outlook(outlook, stand, coverage)
+  unfold is_outlook(other_outlook, other, coverage)
+  traps.later_weather_keeps_the_comparison(
+    caught,
+    rules,
+    season_days,
+    coverage.measured_days,
+    stand,
+    read_outlook(outlook).0,
+    other,
+    read_outlook(other_outlook).0,
+  )
 }
 
 simd fn catch_page(

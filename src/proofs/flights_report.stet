@@ -1,19 +1,5 @@
 part of reports
 
-proof fn earlier_part_is_kept(
-  before: [Endings],
-  after: [Endings],
-  earlier: Int,
-  rank: Int,
-  size: Int,
-) {
-  require 0 <= earlier < rank, size >= 0, rank * size <= before.size, before.size == after.size
-  require every at in 0..rank * size { after[at] == before[at] }
-  claim own_part(after, earlier, size) == own_part(before, earlier, size)
-
-  prove earlier * size + size <= rank * size
-}
-
 spec fn is_first_four(word: Endings, days: u64, marked_from: Int) -> Bool {
   not has_days_in_order(days) or every at in 0..4 {
     day = field(days, at)
@@ -107,15 +93,4 @@ proof fn field_is_masked(word: u64, mask: u64, at: Int) {
   require 0 <= at < 4
   claim if field(mask, at) == 0 { field(word & ~mask, at) == field(word, at) } by { cases at }
   claim if field(mask, at) == 0xffff { field(word & ~mask, at) == 0 } by { cases at }
-}
-
-proof fn site_has_its_model(
-  rules: Thresholds,
-  days: Filled,
-  coding: Coding,
-  code: Size,
-  site: Site,
-) {
-  require coding.means(code, site)
-  claim stand_at(Limits(rules), days, site) == stand_with(rules, days, coding, code)
 }
