@@ -180,6 +180,8 @@ fn join_stands(take parts: List<Part>, purpose: Purpose) -> (Stands, Bool)? {
 
 // Returns how many tenths of a degree warmer the air is at the stand. A half rounds up.
 inline fn air_shift(cooling_per_100_m: LapseRate, station: i16, stand: i16) -> i16 {
+  claim -500 < 1000 * result - cooling_per_100_m.units * (station - stand) <= 500
+
   thousandths = i32(cooling_per_100_m.units) * (i32(station) - stand)
 
   // Adding 20,000 tenths makes the division round down.

@@ -35,6 +35,10 @@ const is_measured = 1 << 22
 const has_row = 1 << 23
 
 inline fn encode(mean: Given, high: Given, is_estimate: Bool) -> Reading {
+  // Only a day with both temperatures, and no estimate, counts as measured.
+  claim (result & is_measured != 0) == (mean != missing and high != missing and not is_estimate)
+  claim (result & 0x7ff) + missing == mean, ((result >> 11) & 0x7ff) + missing == high
+
   is_lacking = is_estimate | (mean == missing) | (high == missing)
   u32(mean - missing)
     | (u32(high - missing) << 11)

@@ -41,6 +41,19 @@ pub fn Climate.lack(self, station: Size) -> Unfillable? {
 
 // Returns the station's weather for every day of the season.
 pub simd fn Climate.fill(self, station: Size) -> Filled {
+  spec given = @records.of(station)
+  claim if succeeds {
+    result.means.size == @rules.season.size() and result.highs.size == @rules.season.size()
+  }
+
+  claim if succeeds { result.coverage.measured_days == given.measured_days }
+
+  // Every temperature that was given is kept, on its own day.
+  claim if succeeds {
+    keeps(result.means, given.means, @rules.longest_gap_days)
+      and keeps(result.highs, given.highs, @rules.longest_gap_days)
+  }
+
   record = @records.of(station)
   (size, gap) = (@rules.season.size(), @rules.longest_gap_days)
   (given_means, given_highs) =
@@ -63,7 +76,16 @@ pub simd fn Climate.fill(self, station: Size) -> Filled {
   Filled { means, highs, coverage: Coverage { measured_days: record.measured_days } }
 }
 
+// `given` starts this many days before the season.
+spec fn keeps(values: [Given], given: [Given], lead: Int) -> Bool {
+  every day, value in values {
+    if given.get(lead + day) is some(known) and known != missing { value == known }
+  }
+}
+
 inline fn padded(given: [Given], size: Size) -> List<Given> {
+  claim result.size == size, given.is_prefix_of(result)
+
   var values = List<Given>.filled(size, missing)
   values[..given.size].copy_from(given)
   values
@@ -76,6 +98,8 @@ inline fn first_missing(values: [Given]) -> Size {
 // Returns the season's values, with a straight line across each short gap. `given` reaches as far
 // beyond each end of the season as such a gap can.
 inline fn bridged(given: [Given], longest_gap: Days) -> List<Given> {
+  claim result.size == given.size - 2 * longest_gap
+
   var values = copy given[longest_gap..given.size - longest_gap], end: Size = 0
   loop {
     start = end + first_missing(given[end..])
@@ -103,6 +127,7 @@ inline fn complete(
   given_highs: [Given],
 ) {
   require means.size == highs.size, means.size <= given_means.size, means.size <= given_highs.size
+  claim keeps(means, given_means, 0), keeps(highs, given_highs, 0)
 
   for day in 0..means.size {
     (means[day], highs[day]) = completed(given_means[day], given_highs[day], means[day], highs[day])
