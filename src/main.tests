@@ -5,7 +5,7 @@ import server/scenarios { CommandResult, run_command, start_command, write_file 
 import ./folders { pick, random_folder }
 import ./plain_reports { Report }
 import ./rows { BadInput }
-import ./samples { date, thresholds_json }
+import ./samples { date, random_weather, round_thresholds, thresholds_json }
 
 const stands_csv = """
   stand,station,elevation,exposure
@@ -213,5 +213,90 @@ test "every report and every refusal is the plain version's" (seed: u64) with sc
       "inspect in --on {day}",
       () => plain_reports.inspections(rules, stands, day),
     )
+  })
+}
+
+// Returns the cells of a report's rows, without the header.
+fn csv_rows(arguments: Str) -> List<List<Text>> {
+  printed = run_command("{arguments} --csv")
+  expect printed.exit_code == 0
+  printed.stdout.replace("\"", "").lines()[1..].map(line => line.split(',').map(cell => copy cell))
+}
+
+// The plain version has the same idea of what to mark, so this doesn't ask it.
+test "an unmarked answer stands once the real weather has come in" (seed: u64) with scenarios {
+  var rng = random.new(seed)
+  june = date("2026-06-01").through(date("2026-06-30"))
+  real = random_weather(edit rng, june.size)
+  first_gap = rng.below(20)
+  var early = "station,date,mean,max,estimated\n"
+  var late = copy early, catches = "stand,first_day,last_day,beetles\n"
+  for day, when in june {
+    whole = "valley,{when},{real[day].mean},{real[day].max},\n"
+    lacking: List<Text> = [
+      "",
+      "valley,{when},{real[day].mean},,\n",
+      "valley,{when},,{real[day].max},\n",
+      "valley,{when},{pick(edit rng, ["0,0", "30,30"])},true\n",
+    ]
+    is_measured = day < first_gap or day > first_gap and rng.chance(0.5)
+    early.add(if is_measured { whole } else { pick(edit rng, lacking) })
+    late.add(whole)
+    catches.add("s{day},{when},{when},{rng.below(20)}\n")
+  }
+
+  stands = List.filled_by(60, at => "s{at},valley,{30 * at},{["north", "south"][at % 2]}\n")
+  inspect = "inspect in --on {june[first_gap + rng.below(2)]}"
+  with_tool(() => {
+    write_file("in/stands.csv", "stand,station,elevation,exposure\n{stands.join("")}")
+    write_file("in/traps.csv", catches)
+    write_file("in/weather.csv", early)
+    (flown, caught, visits) = (csv_rows("flights in"), csv_rows("traps in"), csv_rows(inspect))
+
+    write_file("in/weather.csv", late)
+    expect_unmarked_cells_kept(flown, csv_rows("flights in"), [0, 1, 2], mark: 3)
+    (real_catches, real_visits) = (csv_rows("traps in"), csv_rows(inspect))
+    expect_unmarked_cells_kept(caught, real_catches, [0, 4, 5, 7], mark: 6)
+    expect_unmarked_cells_kept(caught, real_catches, [0, 8], mark: 9)
+    expect_unmarked_cells_kept(visits, real_visits, [0, 1, 2], mark: 3)
+    expect_unmarked_cells_kept(visits, real_visits, [0, 4, 6], mark: 5)
+  })
+}
+
+fn expect_unmarked_cells_kept(early: [List<Text>], late: [List<Text>], columns: [Int], mark: Int) {
+  expect late.all(row => row[mark] == "false")
+  kept = late.map(row => columns.map(column => row[column]))
+  expect early.filter(
+    row => row[mark] == "false" and not kept.has(columns.map(column => row[column]))
+  ) == []
+}
+
+test "a season can have a flight every fifth day" with scenarios {
+  var rules = round_thresholds()
+  rules.season.last_day = date("2027-06-01")
+  rules.winter_rest.latest = rules.season.last_day
+  rules.flight.spring_degree_days = 0.1
+  rules.growth.degree_days = thresholds.StageNeeds {
+    egg: 0.1,
+    larva: 0.1,
+    pupa: 0.1,
+    young_adult: 0.1,
+  }
+
+  days = rules.season.first_day.through(rules.season.last_day)
+  with_tool(() => {
+    write_file("in/thresholds.json", json.encode(rules))
+    write_file(
+      "in/weather.csv",
+      "station,date,mean,max\n{days.map(day => "valley,{day},17,22\n").join("")}",
+    )
+    write_file(
+      "in/traps.csv",
+      "stand,first_day,last_day,beetles\nslope,2027-05-29,2027-05-30,300\n",
+    )
+    expect csv_rows("flights in").filter(row => row[0] == "slope").map(row => row.join(","))
+      == List.filled_by(73, earlier => "slope,{earlier + 1},{days[1 + 5 * earlier]},false")
+    expect csv_rows("traps in").map(row => row[4..].join(","))
+      == ["73,2027-05-28,false,1,confirmed,false"]
   })
 }

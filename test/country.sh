@@ -15,6 +15,19 @@ sort -c -t, -k2,2 -k1,1n visits
 seq 0 1999999 > numbers
 cut -d, -f1 visits | sort -n | cmp - numbers
 
+# Names are sorted and printed apart from their dates, which no proof covers. So a sample of stands
+# has to get the same rows among the two million as it does in a folder of its own.
+sample() { grep -E '^(stand|[^,]*777),'; }
+mkdir few
+cp thresholds.json stations.csv weather.csv normals.csv few
+sample < stands.csv > few/stands.csv
+sample < traps.csv > few/traps.csv
+for report in flights traps "inspect --on 2026-06-20"; do
+  "$PROGRAM" $report few --csv > alone
+  test "$(wc -l < alone)" -gt 20
+  "$PROGRAM" $report . --csv | sample | cmp - alone
+done
+
 expect_refusal() {
   code=0
   "$PROGRAM" "$1" . > printed 2> complaint || code=$?

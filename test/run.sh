@@ -21,3 +21,10 @@ code=0
 "$PROGRAM" flights missing 2> err || code=$?
 test "$code" = 2
 grep -q 'no such file or folder' err
+
+if [ -w /dev/full ]; then
+  code=0
+  "$PROGRAM" flights example > /dev/full 2> err || code=$?
+  test "$code" = 3
+  grep -q 'the output is incomplete' err
+fi
