@@ -78,17 +78,13 @@ pub inline fn Flights.day(self, earlier: Int) -> Int {
 
 pub proof fn day_reads_back(flights: Flights, days: [Int], earlier: Size) {
   require flights.are(days)
-  claim flights.day(earlier) == (days.get(earlier) else no_day) by {
-    cases earlier % flights_per_word
-  }
+  claim flights.day(earlier) == (days.get(earlier) else no_day)
 }
 
 pub proof fn word_reads_back(flights: Flights, days: [Int], part: Int) {
   require flights.are(days), 0 <= part < flights.words.size
   claim every at in 0..flights_per_word {
     field(flights.words[part], at) == (days.get(part * flights_per_word + at) else no_day)
-  } by {
-    cases at
   }
 
   claim has_days_in_order(flights.words[part])
@@ -121,7 +117,6 @@ pub inline fn Flights.count_before(self, day: Days) -> Size {
       }
     } by {
       word_reads_back(self, days, part)
-      cases later
     }
 
     count += flights_per_word - later

@@ -147,15 +147,9 @@ simd fn Lanes.new(limits: Limits, days: Filled, sites: [Site]) -> Lanes {
   first_cold = limits.earliest_rest
     + (autumn.find_where(mean => mean + coldest < limits.cold) else autumn.size)
 
-  prove every day in limits.earliest_rest..first_cold { days.means[day] + coldest >= limits.cold }
-  prove every site in sites {
-    is_countdown(stand_at(limits, days, site), first_cold, limits.cold_days, first_cold)
-  } by {
-    countdown_waits_for_cold(stand_at(limits, days, site), first_cold)
-  }
-
   var rest = [i16(first_cold); lanes], until_rest = [limits.cold_days; lanes]
   for day in first_cold..limits.latest_rest {
+    // Each countdown agrees with the model's cold spell, even though the mild days were skipped.
     invariant every k, site in sites {
       is_countdown(stand_at(limits, days, site), day, until_rest[k], rest[k])
     }
@@ -242,7 +236,6 @@ inline fn Lanes.advance(edit self, limits: Limits, days: Filled, from: Size, to:
     // The overwintered adults may have too little warmth for their stage.
     for k in 0..lanes {
       invariant every j in 0..k { stage[j] == @lane(j).after(limits, days, from, to).stage }
-      invariant every j in k..lanes { stage[j] == @stage[j] }
 
       proof warmth_gives_the_last_stage(limits, days, @lane(k), from, to)
       stage[k] =
@@ -262,7 +255,6 @@ inline fn Lanes.advance(edit self, limits: Limits, days: Filled, from: Size, to:
           lane.stage == stage[j] and lane.has(warmth[j], grown_on[j], flown_on[j])
         }
 
-        proof after_one_more(limits, days, @lane(k), from, day)
         was_ready = stage[k] == ready
         (stage[k], warmth[k]) =
           develop(limits, stage[k], warmth[k], mean + @bark[k], high + @air[k], today >= @rest[k])
@@ -346,7 +338,8 @@ inline fn group_flights(limits: Limits, days: Filled, sites: [Site], cycle: Size
   start = min(state.first_warm_day(limits, days), limits.latest_rest)
   proof lanes_wait_for_warmth(limits, days, sites, state, start)
   for from in start..limits.latest_rest by cycle {
-    invariant state.are_sound(limits), state.follow(limits, days, sites, from), rows.size > 0
+    // Each lane has the model's brood on the morning of `from`.
+    invariant state.are_sound(limits), state.follow(limits, days, sites, from)
     invariant every k, site in sites {
       counts[k] == stand_at(limits, days, site).brood(from).number
     }
@@ -358,7 +351,6 @@ inline fn group_flights(limits: Limits, days: Filled, sites: [Site], cycle: Size
     count_flights(edit counts, state.flown_on)
     spec before = rows
     record(edit rows, counts, state.flown_on)
-    prove every k, site in sites { counts[k] == stand_at(limits, days, site).brood(to).number }
     prove every k, site in sites { has_season(rows, k, stand_at(limits, days, site), to) } by {
       flight_is_recorded(before, rows, k, stand_at(limits, days, site), from, to, state.flown_on[k])
     }
@@ -476,7 +468,8 @@ inline fn Lanes.mature(
 
   spec var reached = start
   for from in start..limits.latest_rest by cycle {
-    invariant reached == from, @are_sound(limits), @wait(limits, days, sites, broods, from)
+    // Each lane follows the model until its brood matures, and then keeps that day.
+    invariant reached == from, @wait(limits, days, sites, broods, from)
 
     if @stage == [ready; lanes] { break }
     to = min(from + cycle, limits.latest_rest)

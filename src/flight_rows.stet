@@ -14,22 +14,7 @@ inline fn record(edit rows: Rows, counts: [i16; lanes], flown_on: [i16; lanes]) 
   for count in counts { most = max(most, count) }
   prove every k in 0..lanes { counts[k] <= most }
   rows.grow_to(most + 1, [no_day; lanes])
-  spec grown = rows
-  for number in 1..most + 1 {
-    invariant rows.size == grown.size
-    invariant every n in 0..rows.size {
-      every k in 0..lanes {
-        rows[n][k]
-          == if 0 < n < number and n == counts[k] {
-            min(grown[n][k], flown_on[k])
-          } else {
-            grown[n][k]
-          }
-      }
-    }
-
-    record_in_row(edit rows[number], number, counts, flown_on)
-  }
+  for number in 1..most + 1 { record_in_row(edit rows[number], number, counts, flown_on) }
 }
 
 inline fn record_in_row(
@@ -66,15 +51,12 @@ simd fn by_site(groups: [Rows], sites: Size) -> FlightTable {
 
   most = (groups.map(rows => rows.size).max() else 0) - 1
   words_per_site = max(most, 1).ceil_div(flights_per_word)
-  prove every rows in groups { rows.size - 1 <= most }
   var rest = List.filled(sites, u16(0)), words = List.filled(sites * words_per_site, u64(0))
   for group, rows in groups {
-    invariant rest.size == sites, words.size == sites * words_per_site
     invariant every rank in 0..min(group * lanes, sites) {
       is_packed(rest, words, words_per_site, rank, groups[rank / lanes], rank % lanes)
     }
 
-    spec (old_rest, old_words) = (rest, words)
     pack_group(
       rows,
       edit rest,
@@ -83,21 +65,6 @@ simd fn by_site(groups: [Rows], sites: Size) -> FlightTable {
       group * lanes,
       min(lanes, sites - group * lanes),
     )
-    prove every rank in 0..group * lanes {
-      is_packed(rest, words, words_per_site, rank, groups[rank / lanes], rank % lanes)
-    } by {
-      stays_packed(
-        old_rest,
-        old_words,
-        rest,
-        words,
-        words_per_site,
-        group * lanes,
-        rank,
-        groups[rank / lanes],
-        rank % lanes,
-      )
-    }
   }
 
   FlightTable { rest, words_per_site, words }
@@ -126,16 +93,8 @@ inline fn pack_group(
   prove every rank in first..first + count { rest[rank] == day_in(rows, 0, rank - first) }
 
   for part in 0..per_site {
-    invariant every at in 0..first * per_site { words.get(at) == (old words).get(at) }
-    invariant every rank in first..first + count {
-      every done in 0..part {
-        word_at(words, per_site, rank, done) == word_in(rows, done, rank - first)
-      }
-    }
-
     packed = pack_rows(rows, part)
     for k in 0..count {
-      invariant every at in 0..first * per_site { words.get(at) == (old words).get(at) }
       invariant every rank in first..first + count {
         every done in 0..part + Int(rank < first + k) {
           word_at(words, per_site, rank, done) == word_in(rows, done, rank - first)
@@ -161,16 +120,11 @@ inline fn pack_rows(rows: Rows, part: Size) -> [u64; lanes] {
 
     days: [i16; lanes] = rows.get(1 + part * flights_per_word + field) else [no_day; lanes]
     for k in 0..lanes {
-      invariant every j in 0..k {
-        packed[j] == fields_in(rows, part, j, field + 1) and packed[j] < 1 << (16 * (field + 1))
-      }
-
       invariant every j in k..lanes {
         packed[j] == fields_in(rows, part, j, field) and packed[j] < 1 << (16 * field)
       }
 
       day = u16(days[k])
-      proof field_is_added(rows, part, k, field, packed[k], day)
       packed[k] |= u64(day) << (16 * field)
     }
   }

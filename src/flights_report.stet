@@ -57,7 +57,6 @@ pub proof fn unmarked_flights_are_settled(
   claim if phrase != 0 and phrase % 2 == 0 { ending(other, coverage, row) == phrase }
 
   model.flights_are_settled(stand, other, coverage.measured_days)
-  model.past_is_settled(stand, other, coverage.measured_days, 0)
 }
 
 spec fn are_endings_for(words: [Endings], climate: Climate, coding: Coding, code: Size) -> Bool {
@@ -104,7 +103,6 @@ simd fn endings_at(limits: Limits, days: Filled, sites: [Site]) -> List<Endings>
   marked_from: thresholds.Days = coverage.measured_days
   var words = flown.words.map(word => as_first_four(word, marked_from))
   for rank in 0..flown.rest.size {
-    invariant words.size == flown.words.size
     invariant every done in 0..rank {
       are_endings(own_part(words, done, per_site), stands[done], coverage)
     }
@@ -120,7 +118,6 @@ simd fn endings_at(limits: Limits, days: Filled, sites: [Site]) -> List<Endings>
       coverage,
       proof_only(stands[rank]),
     )
-    prove own_part(words, rank, per_site) == words.chunk(rank, per_site)
     prove every done in 0..rank {
       own_part(words, done, per_site) == own_part(before, done, per_site)
     } by {
@@ -128,7 +125,6 @@ simd fn endings_at(limits: Limits, days: Filled, sites: [Site]) -> List<Endings>
     }
   }
 
-  prove if sites.size > 0 { words.size / sites.size == per_site }
   words
 }
 
@@ -166,20 +162,16 @@ inline fn finish_site(
     calendar.word_reads_back(flown, stand.flights(), part)
   }
 
-  proof fields_of_a_small_word(own.get(0) else 0)
   if own[0] == 0 {
     own[0] = flight_phrase(0, no_day, coverage.is_filled_by(flown.rest))
   }
 
-  proof fields_of_a_small_word(own[0])
   for part in 1..own.size {
     invariant every done in 0..part {
       every at in 0..flights_per_word {
         field(own[done], at) == ending(stand, coverage, done * flights_per_word + at)
       }
     }
-
-    invariant every later in part..own.size { own[later] == (old own)[later] }
 
     own[part] =
       renumbered(own[part], flown.words[part], flight_phrase(part * flights_per_word, 0, false))

@@ -89,7 +89,6 @@ pub fn make<T: Plain>(
   var spans = List.filled(stations, Span { start: 0, per_site: 0 })
   var shelves = List.filled(stations.ceil_div(stations_per_shelf), List<T>())
   parallel.each_index(shelves.size, shelf => {
-    invariant spans.size == stations, shelves.size == stations.ceil_div(stations_per_shelf)
     invariant every station in 0..min(shelf * stations_per_shelf, stations) {
       is_shelved(
         predict_station(climate, different, station, predict),
@@ -142,9 +141,7 @@ fn fill_shelf<T: Plain>(
       predict_station(climate, different, first + at, predict) else panic("the weather was checked")
     spans[at] = Span { start: u32(size), per_site: u32(own.per_site) }
     size += own.items.size
-    spec (before, items) = (joined(lists), own.items)
     lists.push(take own.items)
-    prove identical(joined(lists), before + items)
   }
 
   var shelf = List<T>()

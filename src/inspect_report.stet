@@ -23,7 +23,6 @@ inline fn Visit.new(
       }
     }
   } by {
-    model.past_is_settled(modeled, other, known, min(today, known))
     inspection.later_weather_keeps_the_deadline(modeled, other, known, stand, today, margin)
   }
 
@@ -191,8 +190,6 @@ fn Agenda.new(climate: Climate, edit names: [NameList], edit codes: [Codes], tod
         and rounds[done].is_for(climate, found.sites.coding, (old codes)[done], today)
     }
 
-    invariant every later in piece..codes.size { codes[later] == (old codes)[later] }
-
     rounds[piece] = sort_piece(edit names[piece], codes[piece].take(), found)
   })
 
@@ -300,8 +297,6 @@ inline fn gather(
   var visits = List<Visit>()
   visits.reserve_exact(count)
   for at, run in runs {
-    invariant visits == shown(rounds, runs[..at])
-
     if runs.get(at + 2) is some(later) {
       names[later.piece].bytes.prefetch(names[later.piece].start(later.from))
       rounds[later.piece].visits.prefetch(later.from)

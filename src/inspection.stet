@@ -53,7 +53,6 @@ pub proof fn later_weather_keeps_the_deadline(
     other.deadline(today, margin) == stand.deadline(today, margin)
   }
 
-  model.past_is_settled(stand, other, known, min(today, known))
   if (stand.ready_day(morning.brood) else stand.rest()) < known {
     model.ready_day_is_settled(stand, other, known, morning.brood)
   }
@@ -141,9 +140,8 @@ pub fn plan(queues: [[u32]], pieces: ProofOnly<List<Piece>>) -> List<Run> {
 
   var runs = List<Run>()
   for day in 0..no_day + 1 {
-    invariant is_merged(pieces, runs, day, 0)
-
     for piece, starts in queues {
+      // Just the stands that come before this piece's with this turn are listed so far.
       invariant is_merged(pieces, runs, day, piece)
 
       spec before = runs

@@ -231,11 +231,6 @@ pub proof fn flights_are_possible(stand: Stand, until: Int) {
   }
 
   if until > 0 { flights_are_possible(stand, until - 1) }
-  if until > 0 and stand.flies(until - 1) {
-    prove every day in stand.flights_before(until - 1) { day + stage_count < until } by {
-      steps_are_in_order(stand, day, until - 1)
-    }
-  }
 }
 
 // If any flight is still to come, there's a deadline, and it's more than the margin before that.
@@ -256,7 +251,6 @@ pub proof fn past_is_settled(stand: Stand, other: Stand, known: Int, today: Int)
   claim stand.brood(today) == other.brood(today)
   claim stand.flights_before(today) == other.flights_before(today)
 
-  rest_is_settled(stand, other, known)
   if today > 0 { past_is_settled(stand, other, known, today - 1) }
 }
 

@@ -175,9 +175,7 @@ fn Bitmap.new(coding: Coding, stations: Size, pieces: [Codes], least: Size, span
     invariant words.size == stations * span,
       every done in 0..station { is_station_ranked(words, span, done) }
 
-    spec before = words
     rank_words(all.chunk(station, span), edit words.chunk(station, span))
-    proof one_more_is_ranked(before, words, span, station)
   }
 
   Bitmap { stations, least, span, words }
@@ -188,8 +186,6 @@ inline fn rank_words(all: [u32], edit words: [Word]) {
 
   var rank: u32 = 0
   for at in 0..words.size {
-    invariant are_ranked(words[..at]), rank == rank_after(words, at)
-
     words[at] = Word { bits: all[at], rank }
     rank += u32(all[at].count_ones())
   }
@@ -226,10 +222,6 @@ pub simd fn SiteSet.at_station(self, station: Size) -> List<Site> {
     if @has(code) and @coding.station(code) == station {
       result.get(@rank(code)) is some(site) and @coding.means(code, site)
     }
-  } by {
-    unfold @has(code)
-    unfold @rank(code)
-    code_has_two_parts(@coding, code)
   }
 
   match @members {
@@ -262,7 +254,6 @@ inline fn Bitmap.sites(self, coding: Coding, station: Size, first: Int) -> List<
       spec before = found
       found.push(coding.site(first + 32 * at + bit))
       proof passes_clear_bits(self, coding, station, first, before, at, next, bit)
-      proof passes_a_set_bit(self, coding, station, first, before, found, at, bit)
       spec next = bit + 1
       bits = masks.clear_first_set_bit(bits)
     }

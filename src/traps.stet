@@ -104,7 +104,6 @@ inline fn Neighbors.new(stand: Flights, last: i32) -> Neighbors {
     if stand.are(days) { result.are_from(days, last) }
   } by {
     calendar.day_reads_back(stand, days, max(result.flown - 1, 0))
-    calendar.day_reads_back(stand, days, result.flown)
   }
 
   flown = stand.count_before(min(max(Int(last) + 1, 0), no_day))
@@ -187,7 +186,6 @@ pub proof fn later_weather_keeps_the_comparison(
   if Neighbors(flights, trapped.last_day) returns a
       and Neighbors(other_flights, trapped.last_day) returns b {
     model.flights_are_settled(stand, other, known)
-    model.past_is_settled(stand, other, known, known)
     sure = if stand.rest() < known { 1 << 40 } else { known }
     neighbors_are_settled(a, stand.flights(), b, other.flights(), trapped.last_day, sure)
     comparison_is_settled(

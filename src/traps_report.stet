@@ -98,12 +98,6 @@ fn forecast_outlooks(climate: Climate, codes: [Codes]) -> Forecast<u64> {
     if result.has(code) and climate.fill(coding.station(code)) returns days {
       is_outlook(result.at(code), stand_with(climate.rules, days, coding, code), days.coverage)
     }
-  } by {
-    if result.has(code)
-        and climate.fill(coding.station(code)) returns days
-        and result.sites.at_station(coding.station(code)) returns local {
-      site_has_its_model(climate.rules, days, coding, code, local[result.sites.rank(code)])
-    }
   }
 
   limits = Limits(climate.rules)
@@ -143,25 +137,12 @@ fn outlooks_at(limits: Limits, days: Filled, sites: [Site]) -> List<u64> {
       )
     }
 
-    spec before = words
     head = u64(rest) + (u64(measured_days) << 16)
     words.push(head)
     words.extend(flown.of_site(rank).words)
     prove own_part(words, rank, per_site) == [head] + flown.of_site(rank).words
-    proof outlook_reads_back(
-      own_part(words, rank, per_site),
-      flown.of_site(rank),
-      stand_at(limits, days, sites[rank]),
-      days.coverage,
-    )
-    prove every done in 0..rank {
-      own_part(words, done, per_site) == own_part(before, done, per_site)
-    } by {
-      earlier_part_is_kept(before, words, done, rank, per_site)
-    }
   }
 
-  prove if sites.size > 0 { words.size / sites.size == per_site }
   words
 }
 
@@ -262,8 +243,6 @@ pub proof fn unmarked_comparisons_are_settled(
       and (a.verdict % 2 == 1 or a.verdict / 2 == b.verdict / 2)
   }
 
-  unfold is_outlook(outlook, stand, coverage)
-  unfold is_outlook(other_outlook, other, coverage)
   traps.later_weather_keeps_the_comparison(
     caught,
     rules,

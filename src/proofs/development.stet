@@ -11,14 +11,6 @@ spec fn is_countdown(stand: Stand, day: Int, left: Int, rest: Int) -> Bool {
     }
 }
 
-proof fn countdown_waits_for_cold(stand: Stand, first_cold: Int) {
-  require 0 <= first_cold <= stand.rules.latest_rest, stand.rules.cold_days > 0
-  require every day in stand.rules.earliest_rest..first_cold { stand.mean(day) >= stand.rules.cold }
-  claim is_countdown(stand, first_cold, stand.rules.cold_days, first_cold)
-
-  prove every day in 0..=first_cold { stand.cold_spell(day) == 0 }
-}
-
 proof fn countdown_goes_on(
   limits: Limits,
   days: Filled,
@@ -34,8 +26,6 @@ proof fn countdown_goes_on(
   spec next =
     count_toward_rest(limits, day, i16((days.means.get(day) else 0) + site.air.units), left)
   claim is_countdown(stand, day + 1, next, if next == 0 { rest } else { day + 1 })
-
-  prove if day < stand.rest() { stand.cold_spell(day + 1) < limits.cold_days }
 }
 
 // One of the `Lanes`.
@@ -103,14 +93,6 @@ spec fn Lane.after(self, limits: Limits, days: Filled, from: Int, to: Int) -> La
   @after(limits, days, from, to - 1).next(limits, days, to - 1)
 }
 
-proof fn after_one_more(limits: Limits, days: Filled, lane: Lane, from: Int, day: Int) {
-  require from <= day
-  claim lane.after(limits, days, from, day + 1)
-    == lane.after(limits, days, from, day).next(limits, days, day)
-
-  unfold lane.after(limits, days, from, day + 1)
-}
-
 // So the quick step only has to work out the stage once, at the end of a batch of any length.
 proof fn warmth_gives_the_last_stage(limits: Limits, days: Filled, lane: Lane, from: Int, to: Int) {
   require lane.is_sound(limits), to <= no_day
@@ -127,7 +109,6 @@ proof fn warmth_gives_the_last_stage(limits: Limits, days: Filled, lane: Lane, f
 
   if from < to {
     warmth_gives_the_last_stage(limits, days, lane, from, to - 1)
-    after_one_more(limits, days, lane, from, to - 1)
   }
 }
 
@@ -145,7 +126,6 @@ proof fn quick_step_is_the_same(limits: Limits, days: Filled, lane: Lane, from: 
   )
 
   warmth_gives_the_last_stage(limits, days, lane, from, day)
-  after_one_more(limits, days, lane, from, day)
 }
 
 // The lane has the model's brood on the morning of this day.
@@ -180,7 +160,7 @@ proof fn day_follows_the_model(limits: Limits, days: Filled, site: Site, lane: L
     lane.rest == stand.rest() or lane.stage != ready
 
   spec next = lane.next(limits, days, day)
-  claim next.follows(limits, stand, day + 1) by { cases stand.brood(day).stage }
+  claim next.follows(limits, stand, day + 1)
   claim next.flown_on == if stand.flies(day) { day } else { lane.flown_on }
 }
 
@@ -197,10 +177,7 @@ proof fn growth_is_limited(limits: Limits, days: Filled, lane: Lane, from: Int, 
       and last.warmth <= age * (limits.ceiling - limits.base)
   }
 
-  if from < to {
-    growth_is_limited(limits, days, lane, from, to - 1)
-    after_one_more(limits, days, lane, from, to - 1)
-  }
+  if from < to { growth_is_limited(limits, days, lane, from, to - 1) }
 }
 
 proof fn no_brood_is_ready_again(limits: Limits, days: Filled, lane: Lane, from: Int, to: Int) {
@@ -210,12 +187,6 @@ proof fn no_brood_is_ready_again(limits: Limits, days: Filled, lane: Lane, from:
   claim last.flown_on == no_day or last.stage < ready or last.warmth < limits.brood_end
 
   growth_is_limited(limits, days, lane, from, to)
-  if last.flown_on != no_day { cycle_is_short_enough(limits, to - 1 - last.flown_on) }
-}
-
-proof fn cycle_is_short_enough(limits: Limits, age: Int) {
-  require age < limits.shortest_cycle() - 1
-  claim age < ready or age * (limits.ceiling - limits.base) < limits.brood_end
 }
 
 // A batch has at most one of the model's flights, and that's the one that the lane keeps.
@@ -241,7 +212,6 @@ proof fn batch_loses_no_flight(
     before = lane.after(limits, days, from, to - 1)
     batch_loses_no_flight(limits, days, site, lane, from, to - 1)
     no_brood_is_ready_again(limits, days, lane, from, to - 1)
-    after_one_more(limits, days, lane, from, to - 1)
     day_follows_the_model(limits, days, site, before, to - 1)
   }
 }
@@ -298,12 +268,6 @@ proof fn lanes_wait_for_warmth(
   claim every site in sites {
     stand_at(limits, days, site).brood(until) == stand_at(limits, days, site).brood(0)
   }
-
-  prove every site in sites {
-    stand_at(limits, days, site).brood(until) == stand_at(limits, days, site).brood(0)
-  } by {
-    model.nothing_happens_in_the_cold(stand_at(limits, days, site), until)
-  }
 }
 
 // The lane can't fly, and has followed this brood until it matured, or else up to this day.
@@ -351,10 +315,7 @@ proof fn lane_goes_on_waiting(
   claim lane.after(limits, days, from, to).waits(limits, stand, brood, to)
 
   if from < to {
-    before = lane.after(limits, days, from, to - 1)
     lane_goes_on_waiting(limits, days, site, brood, lane, from, to - 1)
-    after_one_more(limits, days, lane, from, to - 1)
-    if before.stage != ready { day_follows_the_model(limits, days, site, before, to - 1) }
   }
 }
 

@@ -40,10 +40,6 @@ proof fn flight_is_recorded(
     has_one_flight(stand, from, to, flown_on)
   require is_recorded(before, after, k, stand.brood(to).number, flown_on)
   claim has_season(after, k, stand, to)
-
-  flown = stand.flights_before(to)
-  prove flown_on == no_day or flown_on == flown[flown.size - 1]
-  prove flown_on <= no_day
 }
 
 // The first few of the four flights in one of a lane's words.
@@ -61,20 +57,6 @@ spec fn fields_in(rows: [[i16; lanes]], part: Int, k: Int, count: Int) -> Int {
 
 spec fn word_in(rows: [[i16; lanes]], part: Int, k: Int) -> Int {
   fields_in(rows, part, k, flights_per_word)
-}
-
-proof fn field_is_added(rows: [[i16; lanes]], part: Int, k: Int, field: Int, word: u64, day: u16) {
-  require 0 <= field < flights_per_word, day == day_in(rows, 1 + part * flights_per_word + field, k)
-  require word == fields_in(rows, part, k, field), word < 1 << (16 * field)
-
-  spec longer = word | (u64(day) << (16 * field))
-  claim longer == fields_in(rows, part, k, field + 1) and longer < 1 << (16 * (field + 1)) by {
-    cases field
-  }
-
-  prove longer == word + (day << (16 * field)) by bits
-  unfold fields_in(rows, part, k, field)
-  unfold fields_in(rows, part, k, field + 1)
 }
 
 spec fn word_at(words: [u64], per_site: Int, rank: Int, part: Int) -> Int {
@@ -118,30 +100,6 @@ spec fn is_packed(
   }
 }
 
-proof fn stays_packed(
-  old_rest: [u16],
-  old_words: [u64],
-  rest: [u16],
-  words: [u64],
-  per_site: Int,
-  kept: Int,
-  rank: Int,
-  rows: [[i16; lanes]],
-  k: Int,
-) {
-  require is_packed(old_rest, old_words, per_site, rank, rows, k),
-    rank < kept,
-    rest.get(rank) == old_rest.get(rank)
-  require every at in 0..kept * per_site { words.get(at) == old_words.get(at) }
-  claim is_packed(rest, words, per_site, rank, rows, k)
-
-  prove every part in 0..per_site {
-    word_at(words, per_site, rank, part) == word_at(old_words, per_site, rank, part)
-  } by {
-    prove 0 <= rank * per_site + part < kept * per_site
-  }
-}
-
 proof fn site_reads_back(
   table: FlightTable,
   rank: Size,
@@ -156,13 +114,4 @@ proof fn site_reads_back(
   claim stand.has_flights(table.of_site(rank))
 
   model.steps_are_in_order(stand, 0, max(stand.rules.latest_rest, 0))
-  prove every part in 0..table.words_per_site {
-    word_in(rows, part, k) == calendar.packed(stand.flights(), part)
-  } by {
-    unfold fields_in(rows, part, k, flights_per_word)
-  }
-
-  prove every part, word in table.of_site(rank).words {
-    word == word_at(table.words, table.words_per_site, rank, part)
-  }
 }

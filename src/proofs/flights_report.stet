@@ -33,25 +33,6 @@ spec fn is_unnumbered(
   }
 }
 
-proof fn fields_of_a_small_word(word: u64) {
-  claim (word <= 0xffff)
-    == (field(word, 1) == 0 and field(word, 2) == 0 and field(word, 3) == 0) by bits
-  claim word > 0xffff or field(word, 0) == word by bits
-}
-
-proof fn fields_make_the_word(word: u64) {
-  claim word
-    == calendar.word_of(field(word, 0), field(word, 1), field(word, 2), field(word, 3)) by bits
-}
-
-proof fn word_gives_the_fields(word: u64, a: Int, b: Int, c: Int, d: Int) {
-  require 0 <= a <= 0xffff, 0 <= b <= 0xffff, 0 <= c <= 0xffff, 0 <= d <= 0xffff
-  require word == calendar.word_of(a, b, c, d)
-  claim field(word, 0) == a, field(word, 1) == b, field(word, 2) == c, field(word, 3) == d
-
-  fields_make_the_word(word)
-}
-
 spec fn first_phrase(days: u64, marks: u64, at: Int) -> Int {
   2 * ((at + 1) * (no_day + 1) + field(days, at)) + field(marks, at)
 }
@@ -60,19 +41,9 @@ proof fn fields_add_up(phrases: u64, days: u64, marks: u64) {
   require has_days_in_order(days),
     marks & in_each_field == marks,
     phrases == first_four + 2 * days + marks
-  claim every at in 0..4 { field(phrases, at) == first_phrase(days, marks, at) } by { cases at }
+  claim every at in 0..4 { field(phrases, at) == first_phrase(days, marks, at) }
 
   prove every at in 0..4 { field(marks, at) <= 1 } by bits
-
-  fields_make_the_word(days)
-  fields_make_the_word(marks)
-  word_gives_the_fields(
-    phrases,
-    first_phrase(days, marks, 0),
-    first_phrase(days, marks, 1),
-    first_phrase(days, marks, 2),
-    first_phrase(days, marks, 3),
-  )
 }
 
 proof fn fields_are_cleared(word: u64, spare: u64) {
@@ -91,6 +62,6 @@ proof fn fields_are_cleared(word: u64, spare: u64) {
 
 proof fn field_is_masked(word: u64, mask: u64, at: Int) {
   require 0 <= at < 4
-  claim if field(mask, at) == 0 { field(word & ~mask, at) == field(word, at) } by { cases at }
-  claim if field(mask, at) == 0xffff { field(word & ~mask, at) == 0 } by { cases at }
+  claim if field(mask, at) == 0 { field(word & ~mask, at) == field(word, at) }
+  claim if field(mask, at) == 0xffff { field(word & ~mask, at) == 0 }
 }

@@ -17,9 +17,4 @@ proof fn site_is_on_its_shelf<T>(found: Forecast<T>, code: Size, all: Predicted<
   require 0 <= rank < sites, all.per_site == all.items.size / sites
 
   claim identical(found.at(code), own_part(all.items, rank, all.per_site))
-
-  prove 0 <= rank * all.per_site,
-    rank * all.per_site + all.per_site <= sites * all.per_site <= all.items.size
-  unfold found.at(code)
-  unfold own_part(all.items, rank, all.per_site)
 }

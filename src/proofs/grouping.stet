@@ -58,19 +58,7 @@ proof fn one_more_is_placed(groups: [u16], count: Int, before: [u16], after: [u1
     members_grow(groups, group, item, groups.size)
     if group != groups[item] {
       starts_grow(groups, min(group, groups[item]) + 1, max(group, groups[item]))
-      prove position < start_of(groups, group) or position >= next_position(groups, group, item)
     }
-  }
-}
-
-proof fn all_are_placed(groups: [u16], count: Int, items: [u16], starts: [u32]) {
-  require items.size == groups.size, are_placed(groups, count, items, groups.size)
-  require starts.size == count + 1,
-    every group, start in starts { start == start_of(groups, group) }
-  claim is_order(groups, items, starts)
-
-  prove every group in 0..starts.size { start_of(groups, group) <= groups.size } by {
-    starts_are_counts(groups, group)
   }
 }
 
@@ -82,11 +70,7 @@ proof fn position_has_a_group(groups: [u16], items: [u16], starts: [u32], at: In
     and start_of(groups, groups[items[at]]) <= at < start_of(groups, groups[items[at]] + 1)
 
   start = start_of(groups, end - 1)
-  if at < start {
-    position_has_a_group(groups, items, starts, at, end - 1)
-  } else {
-    prove at < items.size and items[at] == members(groups, end - 1, groups.size)[at - start]
-  }
+  if at < start { position_has_a_group(groups, items, starts, at, end - 1) }
 }
 
 pub proof fn order_is_sorted(groups: [u16], items: [u16], starts: [u32]) {
@@ -94,7 +78,6 @@ pub proof fn order_is_sorted(groups: [u16], items: [u16], starts: [u32]) {
   require starts.size > 0, every group in groups { group < starts.size - 1 }
   claim every item in 0..groups.size { items.has(u16(item)) } by {
     prove members(groups, groups[item], groups.size).has(item)
-    prove items[starts[groups[item]]..starts[groups[item] + 1]].has(u16(item))
   }
 
   claim every later in 1..items.size {
@@ -103,11 +86,7 @@ pub proof fn order_is_sorted(groups: [u16], items: [u16], starts: [u32]) {
   } by {
     position_has_a_group(groups, items, starts, later - 1, starts.size - 1)
     position_has_a_group(groups, items, starts, later, starts.size - 1)
-    if groups[items[later]] < groups[items[later - 1]] {
-      starts_grow(groups, groups[items[later]] + 1, groups[items[later - 1]])
-    }
   }
 
   starts_are_counts(groups, starts.size - 1)
-  prove start_of(groups, starts.size - 1) == groups.size
 }

@@ -12,8 +12,6 @@ proof fn runs_show_their_own_visits(rounds: [Round], runs: [Run]) {
   if runs.last() is some(run) {
     earlier = runs[..runs.size - 1]
     runs_show_their_own_visits(rounds, earlier)
-    prove inspection.listed(pieces, runs) == inspection.listed(pieces, earlier) + run.places(pieces)
-    prove has_own_visits(rounds, run.places(pieces), rounds[run.piece].visits[run.from..run.to])
   }
 }
 
@@ -29,8 +27,4 @@ proof fn turns_order_deadlines(
   require inspection.is_inspection_order(pieces, stands), has_own_visits(rounds, stands, visits)
 
   claim are_earliest_first(visits, margin)
-
-  prove every at, visit in visits {
-    stands[at].turn(pieces) == Int(visit.turn / 2) and visit.turn / 2 <= no_day
-  }
 }

@@ -34,21 +34,6 @@ proof fn members_make_a_run(pieces: [Piece], more: [Place], day: Int, piece: Int
   require more.size == rows.size, every at, row in rows { more[at] == Place { piece, row } }
 
   claim is_run(pieces, more, day, piece)
-
-  prove every place: Place {
-    more.has(place) == (place.piece == piece and rows.has(place.row))
-  }
-}
-
-proof fn run_follows_the_list(pieces: [Piece], list: [Place], more: [Place], day: Int, piece: Int) {
-  require is_listed_up_to(pieces, list, day, piece), is_run(pieces, more, day, piece)
-  claim is_listed_up_to(pieces, list + more, day, piece + 1)
-
-  prove every place in list { list.has(place) }
-  prove every place in more { more.has(place) }
-  prove every a in list {
-    every b in more { comes_before(pieces, a, b) }
-  }
 }
 
 proof fn one_more_is_merged(
@@ -71,7 +56,5 @@ proof fn one_more_is_merged(
   claim is_merged(pieces, after, day, piece + 1)
 
   more = pieces[piece].rows[starts[day]..starts[day + 1]].map(row => Place { piece, row })
-  prove listed(pieces, after) == listed(pieces, before) + more
   members_make_a_run(pieces, more, day, piece)
-  run_follows_the_list(pieces, listed(pieces, before), more, day, piece)
 }

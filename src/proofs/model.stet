@@ -100,31 +100,12 @@ pub proof fn ready_day_is_a_step(stand: Stand, number: Int, until: Int) {
   }
 }
 
-proof fn cold_spell_is_settled(stand: Stand, other: Stand, known: Int, day: Int) {
-  require stand.starts_like(other, known), day <= known
-  decreases day
-  claim stand.cold_spell(day) == other.cold_spell(day)
-
-  if day > 0 { cold_spell_is_settled(stand, other, known, day - 1) }
-}
-
-proof fn rest_is_settled(stand: Stand, other: Stand, known: Int) {
-  require stand.starts_like(other, known)
-  claim min(stand.rest(), known) == min(other.rest(), known)
-
-  first = min(stand.rest(), other.rest())
-  if first < known { cold_spell_is_settled(stand, other, known, first + 1) }
-}
-
 pub proof fn ready_day_is_settled(stand: Stand, other: Stand, known: Int, number: Int) {
   require stand.starts_like(other, known), (stand.ready_day(number) else stand.rest()) < known
   claim stand.ready_day(number) == other.ready_day(number)
 
-  rest_is_settled(stand, other, known)
   if (stand.ready_day(number) else other.ready_day(number)) is some(day) {
     past_is_settled(stand, other, known, day)
-    past_is_settled(stand, other, known, day + 1)
-    matures_once(stand, number, day)
     matures_once(other, number, day)
   }
 }

@@ -1,9 +1,5 @@
 part of sites
 
-proof fn code_has_two_parts(coding: Coding, code: Size) {
-  claim code == (coding.station(code) << coding.variant_bits) + coding.variant(code)
-}
-
 spec fn words_of(words: [Word], span: Int, station: Int) -> [Word] {
   opaque
 
@@ -27,24 +23,6 @@ spec fn is_station_ranked(words: [Word], span: Int, station: Int) -> Bool {
 spec fn Bitmap.is_ranked(self) -> Bool {
   @words.size == @stations * @span
     and every station in 0..@stations { is_station_ranked(@words, @span, station) }
-}
-
-proof fn one_more_is_ranked(before: [Word], after: [Word], span: Int, station: Int) {
-  spec start = station * span
-
-  require station >= 0, span >= 0, 0 <= start, start + span <= after.size, before.size == after.size
-  require every done in 0..station { is_station_ranked(before, span, done) }
-  require every at in 0..start { after[at] == before[at] }
-  require are_ranked(after[start..start + span])
-
-  claim every done in 0..station + 1 { is_station_ranked(after, span, done) } by {
-    unfold words_of(after, span, done)
-    if done < station {
-      prove done * span + span <= start
-      unfold words_of(before, span, done)
-      prove words_of(after, span, done) == words_of(before, span, done)
-    }
-  }
 }
 
 spec fn Bitmap.has(self, station: Int, bit: Int) -> Bool {
@@ -98,33 +76,7 @@ proof fn passes_clear_bits(
 
   if from < to {
     passes_clear_bits(bitmap, coding, station, first, found, at, from, to - 1)
-    prove not bitmap.has(station, 32 * at + to - 1)
   }
-}
-
-proof fn passes_a_set_bit(
-  bitmap: Bitmap,
-  coding: Coding,
-  station: Int,
-  first: Int,
-  before: [Site],
-  after: [Site],
-  at: Int,
-  bit: Int,
-) {
-  spec words = words_of(bitmap.words, bitmap.span, station)
-  spec code = first + 32 * at + bit
-
-  require 0 <= at < min(words.size, bitmap.span), 0 <= bit < 32, has_bit(u64(words[at].bits), bit)
-  require bitmap.lists(coding, station, first, before, 32 * at + bit)
-  require Size.of(code) is some(own)
-    and after.last() is some(site)
-    and after == before + [site]
-    and coding.means(own, site)
-
-  claim bitmap.lists(coding, station, first, after, 32 * at + bit + 1)
-
-  prove bitmap.has(station, 32 * at + bit)
 }
 
 spec fn ones_below(bits: u32, end: Int) -> Int {
@@ -151,7 +103,6 @@ proof fn count_in_a_word(bitmap: Bitmap, station: Int, at: Int, end: Int) {
   if end > 0 {
     count_in_a_word(bitmap, station, at, end - 1)
     one_more_bit(words[at].bits, end - 1)
-    prove bitmap.has(station, 32 * at + end - 1) == has_bit(u64(words[at].bits), end - 1)
   } else if at > 0 {
     count_in_a_word(bitmap, station, at - 1, 32)
   }
@@ -165,10 +116,5 @@ proof fn rank_counts_the_bits(bitmap: Bitmap, station: Size, bit: u32, word: Wor
   claim bitmap.has(station, bit)
   claim bitmap.count_below(station, bit) == word.rank + ones_below(word.bits, bit % 32)
 
-  prove station < bitmap.stations
-  prove station * bitmap.span + bitmap.span <= bitmap.words.size
-  prove words_of(bitmap.words, bitmap.span, station).get(bit / 32) == word
-
   count_in_a_word(bitmap, station, bit / 32, bit % 32)
-  one_more_bit(word.bits, bit % 32)
 }

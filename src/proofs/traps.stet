@@ -29,9 +29,6 @@ proof fn neighbors_are_settled(
   }
 
   claim are_alike(a, b, last, sure)
-
-  prove if a.flown < b.flown { others[a.flown] >= sure }
-  prove if b.flown < a.flown { days[b.flown] >= sure }
 }
 
 proof fn comparison_is_settled(
