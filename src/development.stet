@@ -385,7 +385,6 @@ pub simd fn mornings(limits: Limits, days: Filled, sites: [Site], today: Int) ->
     broods = state.count_broods(limits, days, proof_only(group), cycle, start, today)
 
     // With flights ruled out, these broods stay in their lanes once they're ready.
-    spec now = state
     (stages, rest) = (state.stage, replace(edit state.rest, [0; lanes]))
     state.mature(limits, days, proof_only(group), proof_only(broods), cycle, max(start, today))
 

@@ -1,5 +1,5 @@
-// The rules in NOTES.md that compare what several functions return. Their claims name only code
-// that runs, so a mistake in the model can't make one true.
+// The rules in NOTES.md that compare what several functions return. Only the proofs use the model,
+// and not the claims, so a mistake in the model can't make one true.
 import ./calendar { no_day, stage_count }
 import ./development { Limits, flights, mornings, stand_at }
 import ./inspection { deadline }

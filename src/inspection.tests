@@ -42,6 +42,8 @@ test "a deadline is more than the margin before any flight that's still to come"
 // Returns the stands' numbers in the order of inspection, when they come in pieces of three.
 fn planned(deadlines: [Deadline?], margin: Days) -> List<Int> {
   queues = deadlines.chunks(3).map(piece => queue(piece.map(day => turn(day, margin))))
+
+  // A test never works out a proof-only argument.
   plan(queues.map(one => one.starts[..]), proof_only([])).flat_map(run => {
     queues[run.piece].rows[run.from..run.to].map(row => 3 * Int(run.piece) + row)
   })

@@ -38,6 +38,7 @@ pub data Site {
 pub inline fn along_line(start: Degrees, end: Degrees, passed: Size, length: Size) -> Degrees {
   require passed < length <= max_season_days + 1
   claim min(start, end) <= result <= max(start, end)
+  claim -length < 2 * ((result - start) * length - (end - start) * passed) <= length
 
   // Counting from the lowest temperature makes the division round down.
   twice = 2 * ((i32(start) + 900) * i32(length) + (i32(end) - start) * i32(passed))
