@@ -95,27 +95,47 @@ and sun share one of 64 vector lanes, which follows them day by day. `traps` che
 only follows those that have a catch.
 
 ## What's proved
-- In a lane's step for one day, a brood stays in its stage or enters the next. It flies exactly when
-  it's ready, the maximum that it's given reaches the threshold, and it isn't resting. Once the
-  countdown to winter rest has ended, it stays ended.
-- If no day can be warm enough to finish two stages, a quicker step is used. For one day, it gives
-  the same stage and warmth.
-- If the brood that's in the trees can still fly before winter rest, the stand has a deadline, and
-  that's more than the margin before any day on which it could. Finding that brood, and the day that
-  it's ready, is only tested.
-- Completing a day's reading never replaces a temperature that was given, and a value on a straight
-  line stays between its ends.
+src/model.stet states the model for one stand, a day at a time. The vector lanes and a plain version
+(src/plain.stet) are each proved to follow it, for any thresholds, weather and stands, and
+src/guarantees.stet sets their results side by side.
+
+- **Dates.** Each stand gets the plain version's flights, day of winter rest, brood and stage, for
+  its own site and its own station's weather. That covers sharing a lane, the quick step, the
+  batches of days, none of which can have two flights, and packing the flights.
+- **Flights.** A listed flight is on a day that's warm enough at that stand, and before its winter
+  rest. No brood skips a stage, and each stage takes at least a day.
+- **Winter rest** begins on the day that completes the first long enough cold spell, or else on the
+  latest date, and never sooner.
+- **The deadline** is exactly the margin before the brood that's in the trees is ready, and is none
+  only if winter rest keeps that brood in. If any listed flight is still to come, there's a
+  deadline, and it's more than the margin before that flight.
+- **The inspection list** has every stand once, with its own deadline, earliest first and with none
+  last. Ties keep the order of stands.csv. Cutting it into pages loses and repeats nothing.
+- **Marks.** An unmarked flight, stage, deadline, `none` or trap verdict stays the same whatever the
+  weather is from its station's first filled-in day on. Finding that day is only tested.
+- **Traps.** The flight beside a catch is one of that stand's, with its own number.
+- **Weather.** Filling in keeps every temperature that was read for a day of the season. A value on
+  a straight line, and a shift for elevation, are rounded to the nearest tenth.
+
+The proofs start from what has been read from the files: the thresholds, each stand's site, and each
+station's readings. They stop at the numbers that stand for a row's cells, before those are given a
+name and turned into text. They're about runs that finish, and don't rule out a crash.
+
+## What's checked as it runs
+A stand's site has to be among those that were followed, and indexes and sums have to be in range.
+Otherwise the program stops with the exit code 101, and doesn't print a wrong date.
 
 ## What's only tested
-- That every date matches a plain day-by-day version (src/plain.tests), on generated seasons and at
-  the ends of every range. That covers the loop around a lane's step, the temperatures that it's
-  given, and the day that winter rest begins.
-- That every report and refusal matches a plain version's, byte for byte, on generated folders
-  (src/plain_folder.tests and src/plain_reports.tests). test/large.py compares the built program
-  with a second plain version on 10,000 stands, and test/country.sh checks the rows' order at full
-  size.
-- That the inspection list has every stand once, with its own deadline, earliest first and with none
-  last.
-- That a deadline comes before every later flight.
-- That other weather on the filled-in days changes no unmarked date or verdict.
-- The deadline's exact day, the trap verdicts, the filled-in values, reading the files and printing.
+- Reading the files, and refusing mistakes. That includes finding each stand's station and exposure,
+  each catch's stand, and each station's first filled-in day.
+- Which days get a straight line and which the normals, and the values that go into those.
+- The trap verdicts, which flight is shown beside a catch, and that `inspect` and `traps` mark
+  nothing needlessly.
+- Printing: that each row is printed once, in order, beside its own stand's name, with its numbers
+  spelled as the right dates and marks.
+
+For those, every report and refusal is compared with a plain version's, byte for byte, on generated
+folders (src/plain_folder.tests and src/plain_reports.tests). Another test supplies the weather that
+was missing, and checks that no unmarked answer changes. test/large.py compares the built program
+with a second plain version on 10,000 stands. test/country.sh checks the rows' order at full size,
+and that a sample of stands gets the same rows there as alone.
