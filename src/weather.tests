@@ -66,6 +66,12 @@ test "an estimate is used, but counts as filled in" {
   expect filled.coverage.measured_days == 2
 }
 
+test "an estimate counts as filled in, though its heading has a character that can't be seen" {
+  heading = each("estimated\u{a0}", "\u{feff}estimated", "estimated\u{200b}")
+  filled = june("station,date,mean,max,{heading}\nv,2026-06-01,20,26,true\n")
+  expect filled.coverage.measured_days == 0
+}
+
 test "the normals are only needed where a day can't be bridged" {
   no_normals = "station,month,mean,max\n"
   whole = date("2026-06-01").through(date("2026-06-30")).map(day => "v,{day},20,25\n")
