@@ -1,5 +1,6 @@
 // Reads the rows of the input files, and says on which line one is wrong.
 import csv
+import unicode
 
 pub type Name = Text where not it.is_empty(), "can't be blank"
 
@@ -13,14 +14,16 @@ pub BadInput is Shown {
   fn text(self) -> Text { @message }
 }
 
+// Otherwise a column headed "Estimated", or with a no-break space after that, would be ignored, and
+// its forecasts pass as measured.
+fn column_name(heading: Str) -> Text {
+  unicode.trim_where(heading, c => c.is_space() or unicode.is_default_ignorable(c)).lower_ascii()
+}
+
 // Reads the header. Columns are found by name, in any case, and any others are ignored.
 pub fn open<T: csv.Csv>(text: Str, optional_columns: [Str]) -> csv.Reader fails BadInput {
   var reader = csv.named_reader(text, ',') catch e { fail BadInput { message: "{e}" } }
-
-  // Otherwise a column headed "Estimated" would be ignored, and its forecasts pass as measured.
-  reader.rename_columns(name => name.trim().lower_ascii()) catch e {
-    fail BadInput { message: "{e}" }
-  }
+  reader.rename_columns(column_name) catch e { fail BadInput { message: "{e}" } }
 
   for column in csv.column_names<T>() {
     if not optional_columns.has(column) and not reader.names.has(column) {
