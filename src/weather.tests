@@ -72,6 +72,11 @@ test "an estimate counts as filled in, though its heading has a character that c
   expect filled.coverage.measured_days == 0
 }
 
+test "other columns are ignored, even if two have the same heading" {
+  filled = june("station,date,mean,flag,max,{each("flag", "Flag")}\nv,2026-06-01,20,ok,26,ok\n")
+  expect filled.days()[0] == Temperatures { mean: 20, max: 26 }
+}
+
 test "the normals are only needed where a day can't be bridged" {
   no_normals = "station,month,mean,max\n"
   whole = date("2026-06-01").through(date("2026-06-30")).map(day => "v,{day},20,25\n")
