@@ -1,8 +1,9 @@
 // These tests run the real main on a simulated machine.
+import csv
 import json
 import random
-import server/scenarios { CommandResult, run_command, start_command, write_file }
-import ./folders { pick, random_folder }
+import server/scenarios { CommandResult, read_file, run_command, start_command, write_file }
+import ./folders { name_parts, pick, random_folder }
 import ./plain_reports { Report }
 import ./rows { BadInput }
 import ./samples { date, random_weather, round_thresholds, thresholds_json }
@@ -213,6 +214,52 @@ test "every report and every refusal is the plain version's" (seed: u64) with sc
       "inspect in --on {day}",
       () => plain_reports.inspections(rules, stands, day),
     )
+  })
+}
+
+// Returns the same rows, with other columns among their own, and their headings typed in other
+// ways.
+fn with_other_columns(edit rng: random.Rng, text: Str) -> Text {
+  var lines = csv.rows(text, ',')
+  unseen = ["", "", " ", "\t", "\u{a0}", "\u{200b}", "\u{feff}"]
+  for edit heading in lines[0] {
+    typed: Text = if rng.chance(0.5) { heading.upper_ascii() } else { heading }
+    heading = "{pick(edit rng, unseen)}{typed}{pick(edit rng, unseen)}"
+  }
+
+  others = ["", "flag", "Flag", pick(edit rng, name_parts)]
+  for _ in 0..rng.below(6) {
+    at = rng.between(0, lines[0].size)
+    for edit line in lines { line.insert(at, pick(edit rng, others)) }
+  }
+
+  var writer = csv.Writer.for_programs(',')
+  for line in lines { writer.write_row(line) }
+  "\n".repeat(rng.below(3)) + writer.take_text()
+}
+
+// The plain version finds its columns with the same function, so this doesn't ask it.
+test "other columns change no report, and hide no mistake" (seed: u64) with scenarios {
+  var rng = random.new(seed)
+  with_tool(() => {
+    write_file("in/weather.csv", "station,date,mean,max,estimated\nvalley,2026-06-01,30,30,true\n")
+    commands = ["flights in", "traps in", "inspect in --on 2026-06-02"]
+    before = commands.map(arguments => csv_rows(arguments))
+    for name in ["stations", "stands", "weather", "normals", "traps"] {
+      text = read_file("in/{name}.csv") else panic("it was written")
+      write_file("in/{name}.csv", with_other_columns(edit rng, text))
+    }
+
+    expect commands.map(arguments => csv_rows(arguments)) == before
+
+    twice = with_other_columns(edit rng, "station,elevation,elevation\nvalley,500,900\n")
+    write_file("in/stations.csv", twice)
+    expect run_command("flights in").stderr.contains("two columns")
+
+    valid = with_other_columns(edit rng, "station,elevation\nvalley,500\n")
+    write_file("in/stations.csv", "{valid}\"")
+    line = valid.count("\n") + 1
+    expect_refusal("flights in", 1, "stations.csv: a quote isn't closed, on line {line}")
   })
 }
 
