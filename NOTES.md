@@ -40,8 +40,8 @@ SPEC.md is a brief, so these were decided without the owner.
   it needs a month that's missing. A station that no stand uses needs no weather.
 - A reading outside the season only serves as the end of a gap.
 - A repeated station, stand, reading or normal is refused, and so is an unknown name or setting.
-- Other columns are ignored. So are the spaces and tabs around a cell, the case of a heading, and
-  any invisible characters around one.
+- A column that's used can't be there twice, and any others are ignored. So are the spaces and tabs
+  around a cell, the case of a heading, and any invisible characters around one.
 - Only the first mistake is reported, taking the files in the order of README.md's table. `traps`
   refuses all that the other commands do, even in a stand that has no trap.
 - A catch is shown beside the last flight that's on during it, or else the nearest, and the earlier

@@ -254,7 +254,7 @@ test "other columns change no report, and hide no mistake" (seed: u64) with scen
 
     twice = with_other_columns(edit rng, "station,elevation,elevation\nvalley,500,900\n")
     write_file("in/stations.csv", twice)
-    expect run_command("flights in").stderr.contains("two columns")
+    expect_refusal("flights in", 1, "stations.csv: two columns are named elevation")
 
     valid = with_other_columns(edit rng, "station,elevation\nvalley,500\n")
     write_file("in/stations.csv", "{valid}\"")

@@ -8,7 +8,7 @@ import io
 import parallel
 import csv/split
 import ./cells { Cells, padding }
-import ./rows { BadInput, Refusal }
+import ./rows { BadInput, Header, Refusal }
 
 // A piece this small has fewer than 65,536 stands.
 pub type PieceSize = Size where 0 < it <= usual_size
@@ -74,9 +74,10 @@ fn parse_file<R: Row + csv.Csv + Owned, P: Copy + Owned>(
 
   file = io.open(path)
   beginning = try file.read_exact(0, min(before.size, 4096))
-  header = try Header.read<R>(beginning[..try header_size(beginning)], optional_columns)
-  count = (before.size - header.text.size).ceil_div(piece_size)
-  offsets = List.filled_by(count, index => header.text.size + index * piece_size)
+  headings = try beginning[..try rows.header_size(beginning)].utf8()
+  header = Header.read<R>(headings, optional_columns) catch BadInput(_) { return none }
+  count = (before.size - header.size).ceil_div(piece_size)
+  offsets = List.filled_by(count, index => header.size + index * piece_size)
   parts = cores.map(offsets, at => {
     piece = Piece.read(file, before.size, at, min(piece_size, before.size - at))
       else fail Unparsed {}
@@ -89,13 +90,13 @@ fn parse_file<R: Row + csv.Csv + Owned, P: Copy + Owned>(
 }
 
 fn parse_text<R: Row + csv.Csv + Owned, P: Copy + Owned>(
-  text: [u8],
+  text: Str,
   piece_size: PieceSize,
   optional_columns: [Str],
   parse: pure fn(Cells) -> P?,
 ) -> List<P>? {
-  header = try Header.read<R>(text[..header_size(text) else text.size], optional_columns)
-  body = text[header.text.size..]
+  header = Header.read<R>(text, optional_columns) catch BadInput(_) { return none }
+  body = text.bytes[header.size..]
   cuts: List<Size> = [0] + split.split_offsets(body, piece_size) + [body.size]
   parallel.filled_by(cuts.size - 1, index => {
     lines = body[cuts[index]..cuts[index + 1]]
@@ -104,28 +105,6 @@ fn parse_text<R: Row + csv.Csv + Owned, P: Copy + Owned>(
   }) catch Unparsed(_) {
     return none
   }
-}
-
-// `columns` has the position of each field's column, among `count` in all.
-data Header { text: Text, count: Size, columns: List<Size> }
-
-// Returns where the first row that isn't blank ends.
-fn header_size(text: [u8]) -> Size? {
-  mark = if text.starts_with("\u{feff}") { 3 } else { 0 }
-  var is_quoted = false
-  for at in text.skip(mark, ascii_set("\r\n"))..text.size {
-    if text[at] == '"' { is_quoted = not is_quoted }
-    if text[at] == '\n' and not is_quoted { return at + 1 }
-  }
-
-  none
-}
-
-fn Header.read<R: csv.Csv>(bytes: [u8], optional_columns: [Str]) -> Header? {
-  text = try bytes.utf8()
-  reader = rows.open<R>(text, optional_columns) catch BadInput(_) { return none }
-  columns = csv.column_names<R>().filter_map(name => Size.of(try reader.names.find(name)))
-  Header { text, count: reader.names.size, columns }
 }
 
 // Whole lines, which are `bytes[from..to]`. The rest is zeros, with more than `padding` at the end.

@@ -20,18 +20,49 @@ fn column_name(heading: Str) -> Text {
   unicode.trim_where(heading, c => c.is_space() or unicode.is_default_ignorable(c)).lower_ascii()
 }
 
-// Reads the header. Columns are found by name, in any case, and any others are ignored.
-pub fn open<T: csv.Csv>(text: Str, optional_columns: [Str]) -> csv.Reader fails BadInput {
-  var reader = csv.named_reader(text, ',') catch e { fail BadInput { message: "{e}" } }
-  reader.rename_columns(column_name) catch e { fail BadInput { message: "{e}" } }
+pub data Header {
+  size: Size,           // In the file.
+  text: Text,           // It has as many lines as in the file, but only the fields' names.
+  count: Size,          // Of all the columns.
+  columns: List<Size>,  // Where each field's is among them.
+}
 
-  for column in csv.column_names<T>() {
-    if not optional_columns.has(column) and not reader.names.has(column) {
-      fail BadInput { message: "there's no column named {column}" }
+// Returns where the first row that isn't blank ends.
+pub fn header_size(text: [u8]) -> Size? {
+  mark = if text.starts_with("\u{feff}") { 3 } else { 0 }
+  var is_quoted = false
+  for at in text.skip(mark, ascii_set("\r\n"))..text.size {
+    if text[at] == '"' { is_quoted = not is_quoted }
+    if text[at] == '\n' and not is_quoted { return at + 1 }
+  }
+
+  none
+}
+
+// Columns are found by name, and any others are ignored.
+pub fn Header.read<T: csv.Csv>(text: Str, optional_columns: [Str]) -> Header fails BadInput {
+  lines = text[..header_size(text) else text.size]
+  var reader = csv.reader(lines, ',')
+  _ = reader.next() catch e { fail BadInput { message: "{e}" } }
+
+  // The csv library only lets a blank name be repeated.
+  fields = csv.column_names<T>()
+  names: List<Text> =
+    reader.row.map(column_name).map(name => if fields.has(name) { name } else { "" })
+  for field in fields {
+    count = names.count(name => name == field)
+    if count > 1 { fail BadInput { message: "two columns are named {field}" } }
+    if count == 0 and not optional_columns.has(field) {
+      fail BadInput { message: "there's no column named {field}" }
     }
   }
 
-  reader
+  Header {
+    size: lines.size,
+    text: names.join(",") + "\n".repeat(lines.count("\n")),
+    count: names.size,
+    columns: fields.filter_map(field => Size(try names.find(field))),
+  }
 }
 
 // Passes each row to `handle`.
@@ -41,7 +72,9 @@ pub fn read<T: csv.Csv + Owned>(
   optional_columns: [Str] = [],
 ) fails BadInput {
   options = csv.RecordOptions { trim_cells: true, allow_missing: optional_columns }
-  var reader = open<T>(text, optional_columns)
+  header = Header.read<T>(text, optional_columns)
+  renamed = header.text + text[header.size..]
+  var reader = csv.named_reader(renamed, ',') catch e { panic("the header was checked: {e}") }
   while (reader.next() catch e { fail BadInput { message: "{e}" } }) {
     row = reader.decode<T>(options) catch e { fail BadInput { message: "{e}" } }
     handle(row) catch e { fail BadInput { message: "line {reader.line}: {e.reason}" } }
