@@ -158,6 +158,18 @@ test "a mistake in a file is reported with the file's name" with scenarios {
   })
 }
 
+test "a season that ends on a 15th doesn't need the next month's normal" with scenarios {
+  with_tool(() => {
+    write_file(
+      "in/thresholds.json",
+      thresholds_json.replace("06-30", "06-15").replace("06-25", "06-15"),
+    )
+    with_july = csv_rows("flights in")
+    write_file("in/normals.csv", "station,month,mean,max\nvalley,5,17,22\nvalley,6,17,22\n")
+    expect csv_rows("flights in") == with_july
+  })
+}
+
 test "traps refuses a stand that lacks weather, even if it has no trap" with scenarios {
   with_tool(() => {
     write_file("in/stands.csv", "{stands_csv}\nfar,unused,1,north")
