@@ -1,3 +1,4 @@
+import random
 import ./rows { Names }
 import ./samples { date, round_thresholds, source }
 import ./units { Temperatures, Tenths }
@@ -12,10 +13,14 @@ fn one_station() -> Names {
 }
 
 // The season is June, and a gap of up to 2 days is bridged.
-fn june(text: Str, normals_text: Str = flat_normals) -> Filled {
+fn june_climate(text: Str, normals_text: Str) -> Climate {
   stations = one_station()
   records = readings.read(source(text), stations, round_thresholds())
-  Climate(round_thresholds(), records, normals.read(source(normals_text), stations)).fill(0)
+  Climate(round_thresholds(), records, normals.read(source(normals_text), stations))
+}
+
+fn june(text: Str, normals_text: Str = flat_normals) -> Filled {
+  june_climate(text, normals_text).fill(0)
 }
 
 fn Filled.days(self) -> List<Temperatures> {
@@ -84,6 +89,35 @@ test "the normals are only needed where a day can't be bridged" {
   expect june(header + whole[..29].join(""), no_normals) fails Unfillable {
     date: time.Date { day: 30, .. },
     month: 6,
+  }
+}
+
+// Every month has the same normal, except one, which has this one or none.
+fn normals_with(month: Int, degrees: Int?) -> Text {
+  var text = "station,month,mean,max\n"
+  for other in 1..=12 {
+    normal = if other == month { degrees else continue } else { 11 }
+    text.add("v,{other},{normal},{normal}\n")
+  }
+
+  text
+}
+
+test "a missing normal is refused only for the first day that it would change" (seed: u64) {
+  var rng = random.new(seed)
+  gaps = List.filled_by(rng.below(3), _ => (rng.between(1, 30), rng.below(8)))
+  var text: Text = header
+  for day in date("2026-06-01").through(date("2026-06-30")) {
+    if gaps.any(((last, size)) => last - size < day.day <= last) { continue }
+    text.add("v,{day},20,25\n")
+  }
+
+  for month in 4..=8 {
+    (cold, hot) = (june(text, normals_with(month, -90)), june(text, normals_with(month, 60)))
+    changed = List.filled_by(30, day => cold.means[day] != hot.means[day]).find(true)
+    expected =
+      changed.map(day => Unfillable { date: round_thresholds().season.date_of(day), month })
+    expect june_climate(text, normals_with(month, none)).lack(0) == expected
   }
 }
 
