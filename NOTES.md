@@ -37,7 +37,8 @@ SPEC.md is a brief, so these were decided without the owner.
 - The mean and the maximum are filled in separately. A filled-in one is moved if it would put the
   mean above the maximum.
 - A month's normal holds on its 15th, with a straight line to the next month's. A run is refused if
-  it needs a month that's missing. A station that no stand uses needs no weather.
+  filling in any day of the season needs a month that's missing, even a day in winter rest. A
+  station that no stand uses needs no weather.
 - A reading outside the season only serves as the end of a gap.
 - A repeated station, stand, reading or normal is refused, and so is an unknown name or setting.
 - A column that's used can't be there twice, and any others are ignored. So are the spaces and tabs

@@ -76,8 +76,15 @@ fn join(parts: [List<Entry>], stations: Size) -> Normals? {
   normals
 }
 
-// The days from the middle of one month to that of the next. `start` may be before the season.
-pub data Stretch { month: time.Month, start: Int, length: Int where 28 <= it <= 31 }
+// Days of the season that depend on the same normals: either the middle of a month, which needs
+// only that month's, or the days between that and the middle of the next.
+pub data Stretch {
+  from: Int,
+  to: Int,
+  months: (time.Month, time.Month),
+  start: Int,                        // The first month's middle, which may be before the season.
+  length: Int where 28 <= it <= 31,  // Of that month.
+}
 
 // Returns the stretches that cover the season.
 pub fn stretches(season: Season) -> List<Stretch> {
@@ -88,8 +95,14 @@ pub fn stretches(season: Season) -> List<Stretch> {
     month = if is_late { date.month } else if date.month == 1 { 12 } else { date.month - 1 }
     length = time.days_in_month(date.year, month)
     start = day - (date.day - middle + if is_late { 0 } else { length })
-    all.push(Stretch { month, start, length })
-    day = start + length
+    (next, to) = if day == start {
+      (month, day + 1)
+    } else {
+      (month % 12 + 1, min(start + length, season.size()))
+    }
+
+    all.push(Stretch { from: day, to, months: (month, next), start, length })
+    day = to
   }
 
   all
@@ -98,17 +111,17 @@ pub fn stretches(season: Season) -> List<Stretch> {
 pub fn Normals.cover(self, station: Size, season: [Stretch]) -> Bool {
   months = @months.chunk(station, 12)
   season.all(
-    stretch => months[stretch.month - 1] is not none and months[stretch.month % 12] is not none
+    stretch => months[stretch.months.0 - 1] is not none and months[stretch.months.1 - 1] is not none
   )
 }
 
-// The usual weather on each day of a stretch.
+// The usual weather on each day from a stretch's `start`.
 pub data Usual { means: [Degrees; 32], highs: [Degrees; 32] }
 
 // It follows a straight line between the middles of two months.
 pub fn Normals.during(self, station: Size, stretch: Stretch) -> Usual {
-  start = @of_month(station, stretch.month)
-  end = @of_month(station, stretch.month % 12 + 1)
+  start = @of_month(station, stretch.months.0)
+  end = @of_month(station, stretch.months.1)
 
   // With a constant length, the divisions become multiplications.
   match stretch.length {

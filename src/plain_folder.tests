@@ -155,6 +155,8 @@ fn Station.usual(self, date: time.Date) -> Temperatures {
   passed = date.day - 15 + if is_late { 0 } else { length }
 
   start = @normals.get(month) else fail MissingNormal { month }
+  if passed == 0 { return start }
+
   end = @normals.get(month % 12 + 1) else fail MissingNormal { month: month % 12 + 1 }
   Temperatures {
     mean: between(start.mean, end.mean, passed, length),

@@ -60,7 +60,7 @@ pub simd fn Climate.fill(self, station: Size) -> Filled {
     (padded(record.means, size + 2 * gap), padded(record.highs, size + 2 * gap))
   var means = bridged(given_means, gap), highs = bridged(given_highs, gap)
   for stretch in @stretches {
-    (from, to) = (max(stretch.start, 0), min(stretch.start + stretch.length, size))
+    Stretch { from, to, .. } = stretch
     known = min(first_missing(means[from..to]), first_missing(highs[from..to]))
     if from + known == to { continue }
 
