@@ -1,3 +1,4 @@
+import random
 import ./samples { round_thresholds, source }
 import ./units { Site }
 
@@ -75,4 +76,20 @@ test "a blank exposure is refused, even if the thresholds have one" {
   terrain.exposures[""] = 1
   stations = read_stations(source("station,elevation\nv,500\n"))
   expect read_stands(source("{header}a,v,1,"), stations, terrain, :listing) fails rows.BadInput(_)
+}
+
+// Otherwise a file's author could choose names that all go to one place, whatever the hash is.
+test "the names alone don't decide where they go in a table" (seed: u64) {
+  var rng = random.new(seed)
+  stem = "x".repeat(rng.below(40))
+  names = List.filled_by(200, number => "{stem}{number}")
+  expect Lookup(names) != Lookup(names)
+
+  stations = read_stations(source("station,elevation\nv,500\n"))
+  file = source(header + names.map(name => "{name},v,1,north\n").join(""))
+  indexes = List.filled_by(
+    2,
+    _ => read_stands(file, stations, round_thresholds().terrain, :lookup(none)).index,
+  )
+  expect indexes[0] != indexes[1]
 }
