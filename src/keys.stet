@@ -22,32 +22,42 @@ pub inline fn are_equal(a: Cell, b: Cell) -> Bool {
   key_of(a) == key_of(b) and (a.size < key_size or a.text() == b.text())
 }
 
-pub inline fn hash_of(name: Cell) -> u64 {
+// Each has a secret of its own, so that nobody can choose names that crowd a table.
+pub type Hasher { secret: Key }
+
+pub fn Hasher.new() -> Hasher {
+  bytes = Random.bytes(key_size)
+  Hasher { secret: Key { low: bytes.load_le64(0), high: bytes.load_le64(8) } }
+}
+
+pub inline fn Hasher.hash_of(self, name: Cell) -> u64 {
   if name.size <= key_size {
-    mix(0, key_of(name))
+    @mix(0, key_of(name))
   } else {
-    hash_of_long(name.bytes, name.start, name.size)
+    @hash_of_long(name.bytes, name.start, name.size)
   }
 }
 
-pub const hash_of_nothing = mix(0, Key { low: u64.max_value(), high: u64.max_value() })
+pub fn Hasher.hash_of_nothing(self) -> u64 {
+  @mix(0, Key { low: u64.max_value(), high: u64.max_value() })
+}
 
-fn hash_of_long(bytes: [u8], start: Int, size: Int) -> u64 {
+fn Hasher.hash_of_long(self, bytes: [u8], start: Int, size: Int) -> u64 {
   var hash: u64 = 0
   for done in 0..size by key_size {
-    hash = mix(hash, key_of(Cell { bytes, start: start + done, size: size - done }))
+    hash = @mix(hash, key_of(Cell { bytes, start: start + done, size: size - done }))
   }
 
   hash
 }
 
-inline fn mix(hash: u64, key: Key) -> u64 {
-  (a, b) = (key.low ^ hash ^ 0xa076_1d64_78bd_642f, key.high ^ 0xe703_7ed1_a0b4_28db)
-  ((a *% b) ^ a.mul_high(b)) *% 0x9e37_79b9_7f4a_7c15
+inline fn Hasher.mix(self, hash: u64, key: Key) -> u64 {
+  (a, b) = (key.low ^ hash ^ @secret.low, key.high ^ @secret.high)
+  ((a *% b) ^ a.mul_high(b)) *% golden
 }
 
-pub simd fn hashes_of(names: Column) -> List<u64> {
-  List.filled_by(names.rows, row => hash_of(names.get(row)))
+pub simd fn Hasher.hashes_of(self, names: Column) -> List<u64> {
+  List.filled_by(names.rows, row => @hash_of(names.get(row)))
 }
 
 // A hash table with no collisions. A name's hash picks a multiplier, and each of those was chosen
@@ -55,7 +65,8 @@ pub simd fn hashes_of(names: Column) -> List<u64> {
 pub type Lookup {
   names: [Text],
   keys: List<Key>,
-  are_short: Bool,  // Every name fits in half a key, which then serves as its hash.
+  are_short: Bool,  // Every name fits in half a key.
+  hasher: Hasher,
   bits: Bits,
   multipliers: List<u64>,
   slots: List<u32>,
@@ -73,6 +84,7 @@ inline fn top_bits(hash: u64, multiplier: u64, bits: Int) -> Size {
 // The names have to differ.
 pub fn Lookup.new(names: [Text]) -> Lookup {
   are_short = names.all(name => name.size < key_size / 2)
+  hasher = Hasher()
   var keys = List<Key>(), hashes = List<u64>(), padded = List<u8>()
   for name in names {
     padded.clear()
@@ -80,7 +92,7 @@ pub fn Lookup.new(names: [Text]) -> Lookup {
     padded.grow_by(key_size, 0)
     cell = Cell { bytes: padded, start: 0, size: name.size }
     keys.push(key_of(cell))
-    hashes.push(if are_short { key_of(cell).low } else { hash_of(cell) })
+    hashes.push(hasher.hash_of(cell))
   }
 
   bits: Bits = u64(names.size / 2 + 1).bit_width()
@@ -107,7 +119,7 @@ pub fn Lookup.new(names: [Text]) -> Lookup {
     }
   }
 
-  Lookup { names, keys, are_short, bits, multipliers, slots }
+  Lookup { names, keys, are_short, hasher, bits, multipliers, slots }
 }
 
 // Returns the number of each name, or none if one isn't there.
@@ -140,7 +152,7 @@ inline fn Lookup.find_each(self, names: Column, are_short: Bool) -> List<u32>? {
   for row in 0..names.rows {
     name = names.get(row)
     key = key_of(name)
-    hash = if are_short { key.low } else { hash_of(name) }
+    hash = if are_short { @hasher.mix(0, key) } else { @hasher.hash_of(name) }
     multiplier = @multipliers[top_bits(hash, golden, @bits)]
     number = @slots[top_bits(hash, multiplier, @bits + slots_per_bucket_bits)]
     is_right = @keys.get(number) is some(known)

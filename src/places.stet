@@ -1,7 +1,7 @@
 // The weather stations and the stands, from stations.csv and stands.csv.
 import csv
 import ./cells { Cells, Collected }
-import ./keys { Lookup }
+import ./keys { Hasher, Lookup }
 import ./name_list { NameList }
 import ./pieces { Source }
 import ./roster { Hashes, Index, Roster }
@@ -84,12 +84,13 @@ pub fn read_stands(
     sun_numbers: named.map(entry => u16(coding.number_of(entry.value))),
     cooling_per_100_m: terrain.cooling_per_100_m,
     coding,
+    hasher: if purpose is :lookup(some(wanted)) { wanted.hasher } else { Hasher() },
   }
 
   var seen = Names("stand")
   (stands, is_sure) = source.read(
     cells => parse_stands(cells, known, purpose),
-    parts => join_stands(parts, purpose),
+    parts => join_stands(parts, purpose, known.hasher),
     (row: StandRow) => {
       _ = stations.names.number_of(row.station)
       if not terrain.exposures.has(row.exposure) {
@@ -111,6 +112,7 @@ data Known {
   sun_numbers: List<u16>,
   cooling_per_100_m: LapseRate,
   coding: Coding,
+  hasher: Hasher,  // For the stand's own name.
 }
 
 // With a sieve, `unsifted` has the hashes of all the piece's names.
@@ -122,7 +124,7 @@ simd fn parse_stands(cells: Cells, known: Known, purpose: Purpose) -> Part? {
   stations = try known.stations.find_all(station_names)
   heights = try elevations.integers(lowest, highest)
   exposures = try known.exposures.find_all(exposure_names)
-  hashes = keys.hashes_of(names)
+  hashes = known.hasher.hashes_of(names)
   :lookup(some(wanted)) = purpose else return Part {
     names: try NameList.of(names),
     hashes: Hashes.of(hashes, if purpose is :listing { :nothing } else { :row }),
@@ -130,7 +132,7 @@ simd fn parse_stands(cells: Cells, known: Known, purpose: Purpose) -> Part? {
   }
 
   // The hashes are the quickest place to look for a blank name.
-  if hashes.has(keys.hash_of_nothing) and NameList.of(names) is none { return none }
+  if hashes.has(known.hasher.hash_of_nothing()) and NameList.of(names) is none { return none }
 
   kept = wanted.sift(hashes)
   var kept_names = Collected(1)
@@ -160,7 +162,7 @@ simd fn Known.codes(self, stations: [u32], heights: [i16], exposures: [u32]) -> 
 }
 
 // Also returns whether it's sure that no name is repeated.
-fn join_stands(take parts: List<Part>, purpose: Purpose) -> (Stands, Bool)? {
+fn join_stands(take parts: List<Part>, purpose: Purpose, hasher: Hasher) -> (Stands, Bool)? {
   var names = List<NameList>()
   var hashes = List<Hashes>()
   var codes = List<Codes>()
@@ -172,7 +174,7 @@ fn join_stands(take parts: List<Part>, purpose: Purpose) -> (Stands, Bool)? {
     if take part.unsifted is some(more) { unsifted.push(more) }
   }
 
-  kept = Roster(names)
+  kept = Roster(names, hasher)
   if kept.has_repeats(hashes) { return none }
   index = if purpose is :listing { none } else { some(kept.index(hashes)) }
   (Stands { roster: kept, index, sites: codes }, not roster.may_have_repeats(unsifted))

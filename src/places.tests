@@ -57,9 +57,10 @@ test "a wrong row is refused, with its line" {
 
 test "a sieve keeps the stands that are wanted, and the others are still checked" {
   stations = read_stations(source("station,elevation\nv,500\n"))
-  prints = cells.as_column(List.filled(999, "b"), names => sieve.Prints.of(names))
+  hasher = Hasher()
+  prints = cells.as_column(List.filled(999, "b"), names => sieve.Prints.of(names, hasher))
     else panic("it's a name")
-  purpose: Purpose = :lookup(Sieve([prints]))
+  purpose: Purpose = :lookup(Sieve([prints], hasher))
   (text, terrain) = ("{header}a,v,1,north\nb,v,2,north\nc,v,3,north\n", round_thresholds().terrain)
   kept = read_stands(source(text), stations, terrain, purpose).roster
   expect kept.pieces.sum(names => names.count) == 1 and kept.names([0])[0].text() == "b"

@@ -5,7 +5,7 @@ import masks
 import parallel
 import ./cells { Cell, Column }
 import ./grouping
-import ./keys { hash_of }
+import ./keys { Hasher }
 import ./name_list { NameList }
 
 const shard_bits = 6
@@ -23,18 +23,19 @@ pub type Roster {
   // The number of each piece's first stand, and then how many there are in all.
   firsts: List<Size>,
   hints: List<u32>,  // The piece of every 16th stand.
+  hasher: Hasher,    // The one that made any `Hashes` that it's given.
 }
 
 pub data Place { piece: u32, row: u16 }
 
-pub fn Roster.new(take pieces: List<NameList>) -> Roster {
+pub fn Roster.new(take pieces: List<NameList>, hasher: Hasher) -> Roster {
   var firsts: List<Size> = [0], hints = List<u32>()
   for number, piece in pieces {
     firsts.push(firsts[number] + piece.count)
     hints.grow_to(firsts[number + 1].ceil_div(stands_per_hint), u32(number))
   }
 
-  Roster { pieces, firsts, hints }
+  Roster { pieces, firsts, hints, hasher }
 }
 
 pub fn Roster.into_pieces(take self) -> List<NameList> { take @pieces }
@@ -147,7 +148,7 @@ fn Roster.has_repeats_with(self, hashes: [Hashes], shard: Size, hash: u32) -> Bo
     if not part_of(hashes, piece, shard).has(hash) { continue }
     for row in 0..names.count {
       name = names.get(row)
-      if within_shard(hash_of(name)) != hash { continue }
+      if within_shard(@hasher.hash_of(name)) != hash { continue }
       if seen.has(name.text()) { return true }
       seen.add(name.text())
     }
@@ -229,7 +230,7 @@ inline fn search(
 pub simd fn Index.find_all(self, roster: Roster, names: Column) -> List<u32>? {
   var found = List<u32>()
   found.reserve_exact(names.rows)
-  for hashes in keys.hashes_of(names).chunks(batch_size) {
+  for hashes in roster.hasher.hashes_of(names).chunks(batch_size) {
     for hash in hashes { @shards[shard_of(hash)].starts.prefetch(@bucket(hash)) }
     buckets = hashes.map(hash => {
       shard = @shards[shard_of(hash)]

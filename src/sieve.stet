@@ -1,22 +1,22 @@
 // Tells quickly that a name isn't in a set. It lets through all that are, and a few others.
 import parallel
 import ./cells { Column }
-import ./keys
+import ./keys { Hasher }
 
-pub type Sieve { words: List<u32> } where words.size > 0
+pub type Sieve { pub readonly hasher: Hasher, words: List<u32> } where words.size > 0
 
 // What a sieve needs to know of some names.
 pub type Prints { hashes: List<u32> }
 
-pub fn Prints.of(names: Column) -> Prints {
-  Prints { hashes: keys.hashes_of(names).map(hash => print_of(hash)) }
+pub fn Prints.of(names: Column, hasher: Hasher) -> Prints {
+  Prints { hashes: hasher.hashes_of(names).map(hash => print_of(hash)) }
 }
 
 inline fn print_of(hash: u64) -> u32 { u32(hash >> 32) }
 inline fn word_of(print: u32, words: Size) -> Size { Int((u64(print) << 32).mul_high(u64(words))) }
 inline fn bit_of(print: u32) -> u32 { u32(1) << (print % 32) }
 
-pub fn Sieve.new(pieces: [Prints]) -> Sieve {
+pub fn Sieve.new(pieces: [Prints], hasher: Hasher) -> Sieve {
   size = pieces.sum(piece => piece.hashes.size) / 16 + 1
   words = parallel.fold(
     pieces.size,
@@ -28,7 +28,7 @@ pub fn Sieve.new(pieces: [Prints]) -> Sieve {
     (edit all, take more) => for at, bits in more { all[at] |= bits },
   )
 
-  Sieve { words }
+  Sieve { hasher, words }
 }
 
 // Returns the positions of the hashes that get through.

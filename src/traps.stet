@@ -5,6 +5,7 @@ import csv
 import time
 import ./calendar { Flights, no_day }
 import ./cells { Cells, as_column }
+import ./keys { Hasher }
 import ./model { Stand }
 import ./pieces { Source }
 import ./roster { Index, Roster }
@@ -26,7 +27,9 @@ pub data Catch { stand: u32, first_day: i32, last_day: i32, beetles: u32 }
 
 // Returns a sieve for the stands that the file names. It leaves any mistake for `read` to find.
 pub fn sieve_for(path: Path) -> Sieve? {
-  Sieve(try pieces.skim<CatchRow, Prints>(path, cells => Prints.of(cells.wanted()[0])))
+  hasher = Hasher()
+  prints = try pieces.skim<CatchRow, Prints>(path, cells => Prints.of(cells.wanted()[0], hasher))
+  Sieve(prints, hasher)
 }
 
 // Returns the catches in each piece of the file.

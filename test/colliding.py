@@ -1,5 +1,5 @@
 #!/usr/bin/env python3
-"""Runs the built program on names that all have one hash, if it takes no random key.
+"""Runs the built program on names that were made to share a hash that has no secret.
 
 Each run should take a fraction of a second. Comparing the names in pairs would take minutes.
 """
