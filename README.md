@@ -113,7 +113,8 @@ src/guarantees.stet sets their results side by side.
   last. Ties keep the order of stands.csv. Cutting it into pages loses and repeats nothing.
 - **Marks.** An unmarked flight, stage, deadline, `none` or trap verdict stays the same whatever the
   weather is from its station's first filled-in day on. Finding that day is only tested.
-- **Traps.** The flight beside a catch is one of that stand's, with its own number.
+- **Traps.** A catch's verdict follows the rule above, for all its stand's flights. The flight
+  beside it is the last one that's on, or else the nearest, with its own number and `days_after`.
 - **Weather.** Filling in keeps every temperature that was read for a day of the season. A value on
   a straight line, and a shift for elevation, are rounded to the nearest tenth.
 
@@ -129,8 +130,7 @@ Otherwise the program stops with the exit code 101, and doesn't print a wrong da
 - Reading the files, and refusing mistakes. That includes finding each stand's station and exposure,
   each catch's stand, and each station's first filled-in day.
 - Which days get a straight line and which the normals, and the values that go into those.
-- The trap verdicts, which flight is shown beside a catch, and that `inspect` and `traps` mark
-  nothing needlessly.
+- That `inspect` and `traps` mark nothing needlessly.
 - Printing: that each row is printed once, in order, beside its own stand's name, with its numbers
   spelled as the right dates and marks.
 

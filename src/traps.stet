@@ -113,6 +113,33 @@ inline fn Neighbors.new(stand: Flights, last: i32) -> Neighbors {
   Neighbors { flown, earlier: stand.day(max(flown - 1, 0)), later: stand.day(flown) }
 }
 
+// Whether the flight that starts on this day is on during the catch.
+spec fn Catch.overlaps(self, flight: Int, rules: Traps) -> Bool {
+  flight <= @last_day and @first_day < flight + rules.flight_days
+}
+
+spec fn Catch.days_after(self, flight: Int) -> Int {
+  if flight > @last_day { @last_day - flight } else { max(@first_day - flight, 0) }
+}
+
+// The later of two flights that are on, or else the one that is, the nearer or the earlier.
+spec fn Catch.prefers(self, flight: Int, other: Int, rules: Traps) -> Bool {
+  if @overlaps(other, rules) { return @overlaps(flight, rules) and flight > other }
+  nearer_by = @days_after(other).abs() - @days_after(flight).abs()
+  @overlaps(flight, rules) or nearer_by > 0 or nearer_by == 0 and flight < other
+}
+
+// README.md's rule, given the days of all the stand's flights.
+spec fn verdict_for(trapped: Catch, flights: [Int], rules: Traps, season_days: Int) -> Verdict {
+  Catch { first_day, last_day, beetles, .. } = trapped
+  if last_day < 0 or first_day >= season_days { return :out_of_season }
+  if 7 * beetles < rules.swarm_per_week * (last_day - first_day + 1) {
+    return if flights.any(day => first_day <= day <= last_day) { :not_seen } else { :quiet }
+  }
+
+  if flights.any(day => trapped.overlaps(day, rules)) { :confirmed } else { :unexpected }
+}
+
 pub inline fn compare(
   trapped: Catch,
   stand: Flights,
@@ -127,6 +154,21 @@ pub inline fn compare(
       } else {
         days.is_empty()
       }
+    }
+  }
+
+  // No other flight should be shown in its place, and its distance from the catch is right.
+  claim every days: List<Int> {
+    if stand.are(days) and trapped.first_day <= trapped.last_day and result.flight is some(shown) {
+      shown.days_after == trapped.days_after(shown.day)
+        and every other in days { not trapped.prefers(other, shown.day, rules) }
+    }
+  }
+
+  // The verdict takes all the stand's flights into account.
+  claim every days: List<Int> {
+    if stand.are(days) {
+      result.verdict == verdict_for(trapped, days, rules, season_days)
     }
   }
 
