@@ -6,10 +6,22 @@ SPEC.md is a brief, so these were decided without the owner.
 - **What is the removal deadline measured from?** From the day that the brood is ready to fly, and
   not from its flight. Cold days can hold a flight back, but nobody should count on that.
 - **What about a brood that spends the winter in the tree?** A run covers one season, so that brood
-  has no deadline, and its stand is listed last.
+  has no deadline, and its stand is listed last. Winter rest never ends, even in a season that runs
+  on into spring. The alternative is a deadline in spring, from a new setting.
+- **What about a brood that only just fails to be ready, on filled-in weather?** It gets `none*` and
+  is listed last too, though a warmer summer would let it fly. Such stands could be put in the order
+  of how far their broods get.
 - **How is weather filled in?** A short gap by a straight line, and anything else, including the
   future, from the station's monthly normals. Normals have no warm spells, so a flight that's
-  predicted from them tends to be late.
+  predicted from them tends to be late, and a marked deadline can fall after the real flight. The
+  alternative is to plan deadlines for a warm year.
+- **Should a date be marked if the filled-in value made no difference to it?** It is. One missing
+  maximum on a season's first day marks all that station's dates. The alternative is to mark only
+  those that other weather could have changed.
+- **Is a flight still on once winter rest has begun?** For `traps` it is, for all its `flight_days`,
+  so a swarm early in rest can be `confirmed`. It could be `unexpected` instead.
+- **What if `estimated` is misspelled?** It's ignored like any other column, so its forecasts pass
+  as measured. The alternative is to require that column.
 - **What starts winter rest?** A date, which stands for the short days, or a cold spell before it.
 - **Are there sister broods?** No. A brood starts only when the one before it flies.
 
@@ -43,6 +55,8 @@ SPEC.md is a brief, so these were decided without the owner.
 - A repeated station, stand, reading or normal is refused, and so is an unknown name or setting.
 - A column that's used can't be there twice, and any others are ignored. So are the spaces and tabs
   around a cell, the case of a heading, and any invisible characters around one.
+- A file that isn't UTF-8, a pipe, and a link that leads out of the folder all count as files that
+  can't be read.
 - Only the first mistake is reported, taking the files in the order of README.md's table. `traps`
   refuses all that the other commands do, even in a stand that has no trap.
 - A catch is shown beside the last flight that's on during it, or else the nearest, and the earlier

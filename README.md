@@ -37,7 +37,7 @@ for removing infested trees. The numbers in example/ are made up, so use your ow
     * depends on filled-in weather
 
 `--csv` prints CSV, with each mark in a column of its own. The exit code is 1 for a mistake in a
-file, and 2 for a wrong command line or a file that can't be read.
+file, 2 for a wrong command line or a file that can't be read, and 3 if the output is incomplete.
 
 ## The folder
 The CSV files are UTF-8, with commas and a header. Temperatures are in °C, to a tenth of a degree,
@@ -128,14 +128,16 @@ Otherwise the program stops with the exit code 101, and doesn't print a wrong da
 
 ## What's only tested
 - Reading the files, and refusing mistakes. That includes finding each stand's station and exposure,
-  each catch's stand, and each station's first filled-in day.
-- Which days get a straight line and which the normals, and the values that go into those.
-- That `inspect` and `traps` mark nothing needlessly.
+  each catch's stand and that stand's site, and each station's readings and first filled-in day.
+- That every missing day is filled in, whether by a straight line or the normals, and with what
+  values. Also that a run is refused only for a normal that it needs.
+- That `inspect` and `traps` don't mark what's settled before the first filled-in day.
 - Printing: that each row is printed once, in order, beside its own stand's name, with its numbers
   spelled as the right dates and marks.
 
 For those, every report and refusal is compared with a plain version's, byte for byte, on generated
-folders (src/plain_folder.tests and src/plain_reports.tests). Another test supplies the weather that
-was missing, and checks that no unmarked answer changes. test/large.py compares the built program
-with a second plain version on 10,000 stands. test/country.sh checks the rows' order at full size,
-and that a sample of stands gets the same rows there as alone.
+folders (src/plain_folder.tests and src/plain_reports.tests). The two find their columns with the
+same code, which has tests of its own. Another test supplies the weather that was missing, and
+checks that no unmarked answer changes. test/large.py compares the built program with a second plain
+version on 10,000 stands. test/country.sh checks the rows' order at full size, and that a sample of
+stands gets the same rows there as alone.
