@@ -359,3 +359,86 @@ test "a season can have a flight every fifth day" with scenarios {
       == ["73,2027-05-28,false,1,confirmed,false"]
   })
 }
+
+const may_thresholds = """
+  \{
+    "season": \{"first_day": "2026-05-01", "last_day": "2026-05-12"},
+    "flight": \{"temperature": 16.5, "spring_degree_days": 20},
+    "growth": \{
+      "base": 8, "ceiling": 30,
+      "degree_days": \{"egg": 10, "larva": 10, "pupa": 10, "young_adult": 10}
+    },
+    "winter_rest": \{
+      "earliest": "2026-05-12", "latest": "2026-05-12", "temperature": 0, "cold_days": 5
+    },
+    "terrain": \{"cooling_per_100_m": 0.65, "exposures": \{"north": 0}},
+    "traps": \{"swarm_per_week": 500, "flight_days": 3},
+    "longest_gap_days": 3,
+    "removal_margin_days": 1
+  }
+  """
+
+const may_commands = ["flights in", "traps in", "inspect in --on 2026-05-04"]
+const one_stand = "stand,station,elevation,exposure\nridge,valley,500,north\n"
+
+// Each row has the station and the date, and then the `early` cells, or from 6 May the `late` ones.
+fn may_weather(headings: Str, early: Str, late: Str) -> Text {
+  days = date("2026-05-01").through(date("2026-05-12"))
+  lines = days.map(day => "valley,{day},{if day.day < 6 { early } else { late }}\n")
+  "station,date,{headings}\n{lines.join("")}"
+}
+
+// A season of 12 warm days, with flights on 3 and 8 May.
+fn in_may(scene: fn()) {
+  scenarios.run(
+    main,
+    autostart: false,
+    files: [
+      ("in/thresholds.json", may_thresholds),
+      ("in/stations.csv", "station,elevation\nvalley,500\n"),
+      ("in/stands.csv", one_stand),
+      ("in/weather.csv", may_weather("mean,max", "18,24", "18,24")),
+      ("in/traps.csv", "stand,first_day,last_day,beetles\nridge,2026-05-01,2026-05-07,900\n"),
+    ],
+    scene,
+  )
+}
+
+fn expect_all_to_refuse(message: Str) {
+  for arguments in may_commands { expect_refusal(arguments, 1, message) }
+}
+
+const needs_estimated = "weather.csv: there's no column named estimated, which a file with other "
+  + "columns needs (an empty column will do if everything was measured)"
+
+test "weather that has another column is refused without estimated" with scenarios {
+  weather = each(
+    may_weather("mean,max,estimate", "18,24,", "18,24,true"),
+    may_weather("mean,flag,max,flag", "18,ok,24,ok", "18,ok,24,ok"),
+    may_weather("mean,max,", "18,24,", "18,24,true"),
+  )
+
+  in_may(() => {
+    write_file("in/weather.csv", weather)
+    expect_all_to_refuse(needs_estimated)
+  })
+}
+
+test "weather that has estimated may have other columns too" with scenarios {
+  in_may(() => {
+    write_file(
+      "in/weather.csv",
+      may_weather("mean,flag,max,flag,Estimated", "18,ok,24,ok,", "18,ok,24,ok,true"),
+    )
+    expect_output(
+      "flights in",
+      """
+        stand  flight  date
+        ridge       1  2026-05-03
+        ridge       2  2026-05-08*
+
+        * depends on filled-in weather
+        """,
+    )
+  })
+}
