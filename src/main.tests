@@ -442,3 +442,31 @@ test "weather that has estimated may have other columns too" with scenarios {
     )
   })
 }
+
+// The plain version finds its columns with the same function, so this doesn't ask it.
+test "forecasts are marked or refused, whatever their heading is" (seed: u64) with scenarios {
+  var rng = random.new(seed)
+  from = rng.between(0, 9)
+  to = rng.between(from, 9)
+  slip = pick(edit rng, ["", "", "e", "d", "_", "?", "é", "a b", "a\u{200b}b", "forecast"])
+  mistyped = "estimated"[..from] + slip + "estimated"[to..]
+  heading: Text = pick(edit rng, [mistyped, mistyped, "estimated", ""])
+  flagged = may_weather("mean,max,{heading}", "18,24,", "18,24,true")
+  measured = with_other_columns(edit rng, may_weather("mean,max", "18,24", "18,24"))
+  in_may(() => {
+    unmarked = may_commands.map(arguments => csv_rows(arguments))
+    write_file("in/weather.csv", measured)
+    if csv.rows(measured, ',')[0].size == 4 {
+      expect may_commands.map(arguments => csv_rows(arguments)) == unmarked
+    } else {
+      expect_all_to_refuse(needs_estimated)
+    }
+
+    write_file("in/weather.csv", with_other_columns(edit rng, flagged))
+    if heading == "estimated" {
+      expect csv_rows("flights in").map(row => row[3]) == ["false", "true"]
+    } else {
+      expect_all_to_refuse(needs_estimated)
+    }
+  })
+}
