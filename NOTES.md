@@ -20,8 +20,6 @@ SPEC.md is a brief, so these were decided without the owner.
   those that other weather could have changed.
 - **Is a flight still on once winter rest has begun?** For `traps` it is, for all its `flight_days`,
   so a swarm early in rest can be `confirmed`. It could be `unexpected` instead.
-- **What if `estimated` is misspelled?** It's ignored like any other column, so its forecasts pass
-  as measured. The alternative is to require that column.
 - **What starts winter rest?** A date, which stands for the short days, or a cold spell before it.
 - **Are there sister broods?** No. A brood starts only when the one before it flies.
 
@@ -33,6 +31,7 @@ SPEC.md is a brief, so these were decided without the owner.
 5. The inspection list has every stand once, with the earliest removal deadline first.
 6. A date without a mark stays the same whatever the filled-in days were really like.
 7. A measured temperature is never replaced, and input that makes no sense is refused.
+8. However the heading `estimated` is misspelled, a flagged forecast never passes as measured.
 
 ## Other rules
 - A season has at most 366 days, and may run over New Year. Winter rest has to begin within it.
@@ -53,8 +52,8 @@ SPEC.md is a brief, so these were decided without the owner.
   station that no stand uses needs no weather.
 - A reading outside the season only serves as the end of a gap.
 - A repeated station, stand, reading or normal is refused, and so is an unknown name or setting.
-- A column that's used can't be there twice, and any others are ignored. So are the spaces and tabs
-  around a cell, the case of a heading, and any invisible characters around one.
+- A column that's used can't be there twice, and the cells of any others are ignored. So are the
+  spaces and tabs around a cell, the case of a heading, and any invisible characters around one.
 - A file that isn't UTF-8, a pipe, and a link that leads out of the folder all count as files that
   can't be read.
 - Only the first mistake is reported, taking the files in the order of README.md's table. `traps`

@@ -52,6 +52,11 @@ and elevations are in whole meters.
 | normals.csv | `station`, `month`, `mean`, `max`. Only needed to fill in weather, including the future |
 | traps.csv | `stand`, `first_day`, `last_day`, `beetles`. Only needed by `traps` |
 
+A weather.csv that has any column besides those five has to have `estimated` too, or it's refused,
+since that column could be `estimated` misspelled. That includes quality flags and a column with a
+blank heading. An empty `estimated` column will do if everything was measured. A forecast that isn't
+flagged in that column counts as measured, and gets no mark.
+
 ## The model
 - **Temperature.** A stand's air is its station's, less `cooling_per_100_m` of height. Its exposure
   adds some degrees under the bark, which speeds growth but doesn't make a day fit for flying.

@@ -39,7 +39,8 @@ pub fn header_size(text: [u8]) -> Size? {
   none
 }
 
-// Columns are found by name, and any others are ignored.
+// Columns are found by name, and any others are ignored. But one of those could be an optional
+// column that's misspelled, so only a file that has no others can leave that out.
 pub fn Header.read<T: csv.Csv>(text: Str, optional_columns: [Str]) -> Header fails BadInput {
   lines = text[..header_size(text) else text.size]
   var reader = csv.reader(lines, ',')
@@ -52,8 +53,12 @@ pub fn Header.read<T: csv.Csv>(text: Str, optional_columns: [Str]) -> Header fai
   for field in fields {
     count = names.count(name => name == field)
     if count > 1 { fail BadInput { message: "two columns are named {field}" } }
-    if count == 0 and not optional_columns.has(field) {
-      fail BadInput { message: "there's no column named {field}" }
+    if count == 1 { continue }
+    lack = "there's no column named {field}"
+    if not optional_columns.has(field) { fail BadInput { message: lack } }
+    if names.has("") {
+      remedy = "an empty column will do if everything was measured"
+      fail BadInput { message: "{lack}, which a file with other columns needs ({remedy})" }
     }
   }
 

@@ -78,7 +78,8 @@ test "an estimate counts as filled in, though its heading has a character that c
 }
 
 test "other columns are ignored, even if two have the same heading" {
-  filled = june("station,date,mean,flag,max,{each("flag", "Flag")}\nv,2026-06-01,20,ok,26,ok\n")
+  headings = "station,date,mean,flag,max,{each("flag", "Flag")},estimated"
+  filled = june("{headings}\nv,2026-06-01,20,ok,26,ok,\n")
   expect filled.days()[0] == Temperatures { mean: 20, max: 26 }
 }
 
