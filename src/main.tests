@@ -470,3 +470,51 @@ test "forecasts are marked or refused, whatever their heading is" (seed: u64) wi
     }
   })
 }
+
+fn name_has_line_break(line: Int) -> Text {
+  "stands.csv: stand: can't have a line break in it, on line {line}"
+}
+
+fn name_is_too_long(line: Int) -> Text {
+  "stands.csv: stand: can't be longer than 200 characters, on line {line}"
+}
+
+test "stray quotes can't join stands into one name" with scenarios {
+  in_may(() => {
+    joined = "\"mill,valley,500,north\nbrook,valley,500,north\npass\",valley,500,north\n"
+    write_file("in/stands.csv", one_stand + joined)
+    expect_all_to_refuse(name_has_line_break(3))
+  })
+}
+
+test "a stand's name can have 200 characters, and no more" with scenarios {
+  in_may(() => {
+    name = "ü".repeat(200)
+    write_file("in/stands.csv", one_stand.replace("ridge", " {name} "))
+    expect_output(
+      "flights in --csv",
+      "stand,flight,date,date_filled_in\n{name},1,2026-05-03,false\n{name},2,2026-05-08,false",
+    )
+
+    write_file("in/stands.csv", "{one_stand}{"x".repeat(each(201, 100_000))},valley,500,north\n")
+    expect_all_to_refuse(name_is_too_long(3))
+  })
+}
+
+test "a column that isn't used may have line breaks and long text" with scenarios {
+  in_may(() => {
+    note = "\"two\nlines {"x".repeat(300)}\""
+    write_file(
+      "in/stands.csv",
+      "stand,station,elevation,exposure,notes\nridge,valley,500,north,{note}\n",
+    )
+    expect_output(
+      "flights in",
+      """
+        stand  flight  date
+        ridge       1  2026-05-03
+        ridge       2  2026-05-08
+        """,
+    )
+  })
+}
