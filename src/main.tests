@@ -518,3 +518,41 @@ test "a column that isn't used may have line breaks and long text" with scenario
     )
   })
 }
+
+// Each name starts with its row's own letter, and is built to a known number of code points.
+test "every stand is listed, or the first runaway name is refused" (seed: u64) with scenarios {
+  var rng = random.new(seed)
+  ending = pick(edit rng, ["\n", "\r\n"])
+  note = pick(edit rng, ["", "x".repeat(300), "\"two{ending}lines\""])
+  letters = ["a", "ö", "森", "🌲", "\u{301}", "\u{2028}", ",", "\""][..rng.between(1, 8)]
+  var text = "station,stand,elevation,exposure,notes{ending}"
+  var names = List<Text>(), mistakes = List<Text>()
+  for initial in "rstuvw".chars {
+    line = text.count("\n") + 1
+    length = if rng.chance(0.1) { rng.between(201, 203) } else { pick(edit rng, [1, 32, 65, 200]) }
+    var parts: List<Text> = ["{initial}"] + List.filled_by(length - 1, _ => pick(edit rng, letters))
+    if rng.chance(0.1) {
+      hidden_rows = ",500,north,{ending}valley,hidden".repeat(rng.between(1, 9))
+      parts.insert(rng.between(0, length), pick(edit rng, ["\n", "\r", hidden_rows]))
+      mistakes.push(name_has_line_break(line))
+    } else if length > 200 {
+      mistakes.push(name_is_too_long(line))
+    }
+
+    name = parts.join("")
+    var cell = "{pick(edit rng, ["", "", " \t"])}{name}{pick(edit rng, ["", "", "\t "])}"
+    if cell.find_in(ascii_set(",\"\r\n")) is not none { cell = "\"{cell.replace("\"", "\"\"")}\"" }
+    text.add("valley,{cell},{pick(edit rng, ["500", "500", "+500"])},north,{note}{ending}")
+    names.push(name)
+  }
+
+  in_may(() => {
+    write_file("in/stands.csv", text)
+    write_file("in/traps.csv", "stand,first_day,last_day,beetles\n")
+    if mistakes.first() is some(first) { return expect_all_to_refuse(first) }
+
+    listed = csv.rows(run_command("inspect in --on 2026-05-04 --csv").stdout, ',')
+    expect listed[1..].map(row => row[0]) == names
+    expect csv_rows("traps in") == []
+  })
+}
