@@ -32,6 +32,7 @@ SPEC.md is a brief, so these were decided without the owner.
 6. A date without a mark stays the same whatever the filled-in days were really like.
 7. A measured temperature is never replaced, and input that makes no sense is refused.
 8. However the heading `estimated` is misspelled, a flagged forecast never passes as measured.
+9. No row of stands.csv is ever swallowed by another stand's name.
 
 ## Other rules
 - A season has at most 366 days, and may run over New Year. Winter rest has to begin within it.
@@ -52,6 +53,8 @@ SPEC.md is a brief, so these were decided without the owner.
   station that no stand uses needs no weather.
 - A reading outside the season only serves as the end of a gap.
 - A repeated station, stand, reading or normal is refused, and so is an unknown name or setting.
+- A stand's name that has a line break and is too long as well is refused for the line break. The
+  names of stations and exposures may have line breaks, and be any length.
 - A column that's used can't be there twice, and the cells of any others are ignored. So are the
   spaces and tabs around a cell, the case of a heading, and any invisible characters around one.
 - A file that isn't UTF-8, a pipe, and a link that leads out of the folder all count as files that

@@ -57,6 +57,11 @@ since that column could be `estimated` misspelled. That includes quality flags a
 blank heading. An empty `estimated` column will do if everything was measured. A forecast that isn't
 flagged in that column counts as measured, and gets no mark.
 
+A stand's name in stands.csv is refused if it has a line break in it, or more than 200 characters
+(Unicode code points, without the CSV quoting and the spaces and tabs around it). A line break there
+usually means a stray quote on the line that's reported. Columns that aren't used may hold line
+breaks and long text, so stray quotes in those can still hide the rows between them.
+
 ## The model
 - **Temperature.** A stand's air is its station's, less `cooling_per_100_m` of height. Its exposure
   adds some degrees under the bark, which speeds growth but doesn't make a day fit for flying.

@@ -12,10 +12,23 @@ const block = 64
 
 // Cell n starts at `starts[n]`, and one byte separates it from the next. A row has `width` cells,
 // and `columns` says where in it the wanted ones are.
-pub type Cells { bytes: [u8], starts: List<Size>, width: Size, columns: List<Size>, rows: Size }
+pub type Cells {
+  bytes: [u8],
+  starts: List<Size>,
+  width: Size,
+  columns: List<Size>,
+  rows: Size,
+  has_line_breaks: Bool,  // Inside any wanted cell.
+}
 
 // Values are read a column at a time, since short loops keep their state in registers.
-pub type Column { bytes: [u8], starts: [Size], width: Size, pub readonly rows: Size }
+pub type Column {
+  bytes: [u8],
+  starts: [Size],
+  width: Size,
+  pub readonly rows: Size,
+  may_have_line_breaks: Bool,
+}
 
 pub data Cell { bytes: [u8], start: Int, size: Int }
 
@@ -25,6 +38,7 @@ pub fn Cells.wanted(self) -> List<Column> {
     starts: @starts[min(first, @starts.size)..],
     width: @width,
     rows: @rows,
+    may_have_line_breaks: @has_line_breaks,
   })
 }
 
@@ -54,7 +68,15 @@ pub fn Collected.parse<P: Owned>(take self, parse: fn(Cells) -> P?) -> P? {
   @bytes.grow_by(padding, 0)
   columns: List<Size> = List.filled_by(@width, column => column)
   rows = (@starts.size - 1) / @width
-  parse(Cells { bytes: @bytes, starts: take @starts, width: @width, columns, rows })
+  has_line_breaks = has_line_break(@bytes)
+  parse(Cells {
+    bytes: @bytes,
+    starts: take @starts,
+    width: @width,
+    columns,
+    rows,
+    has_line_breaks,
+  })
 }
 
 pub fn as_column<P: Owned>(texts: [Text], read: fn(Column) -> P?) -> P? {
@@ -85,7 +107,7 @@ pub fn Cells.split(bytes: [u8], from: Size, to: Size, count: Size, columns: [Siz
     if bytes[end - 1] != '\n' or width > count and bytes[end - 2] != '\r' { return none }
   }
 
-  Cells { bytes, starts, width, columns, rows }
+  Cells { bytes, starts, width, columns, rows, has_line_breaks: false }
 }
 
 // `ends` has a bit for each byte that ends a cell.
@@ -149,6 +171,21 @@ pub inline fn Cell.text(self) -> [u8] { @bytes[@start..@start + @size] }
 pub inline fn Cell.copy_to(self, edit to: [u8], at: Int) {
   to[at..at + 32].copy_from(@bytes[@start..@start + 32])
   if @size > 32 { to[at..at + @size].copy_from(@text()) }
+}
+
+pub fn has_line_break(text: [u8]) -> Bool { text.has('\n') or text.has('\r') }
+
+// Returns whether every cell is one line, of at most this many code points.
+pub simd fn Column.are_short_lines(self, longest: Size) -> Bool {
+  for row in 0..@rows {
+    cell = @get(row)
+    if @may_have_line_breaks and has_line_break(cell.text()) { return false }
+    if cell.size > longest and cell.text().count(byte => (byte & 0xc0) != 0x80) > longest {
+      return false
+    }
+  }
+
+  true
 }
 
 // Each cell's first eight bytes, and its size, or 9 if it's any longer.

@@ -44,7 +44,8 @@ pub fn random_folder(edit rng: Rng) -> Folder {
   rules = random_rules(edit rng)
   season = rules.season
   stations = random_names(edit rng, rng.between(1, 4))
-  stands = random_names(edit rng, pick(edit rng, [0, 1, 9, 40, 90]))
+  drawn = random_names(edit rng, pick(edit rng, [0, 1, 9, 40, 90]))
+  stands = if rng.chance(0.15) { drawn } else { Set.of(drawn.map(fit_for_a_stand)).keys() }
   exposures = rules.terrain.exposures.keys()
   (lowest, highest) = pick(edit rng, [(500, 520), (100, 1500), (100, 1500), (-500, 9000)])
 
@@ -133,6 +134,12 @@ pub fn random_names(edit rng: Rng, count: Size) -> List<Text> {
   }
 
   names.keys()
+}
+
+// Without this, a folder with many odd names would hardly ever get as far as a report.
+fn fit_for_a_stand(name: Text) -> Text {
+  letters = name.replace("\n", "\u{b}").replace("\r", "\u{c}").char_list()
+  letters.first_items(200).map(letter => "{letter}").join("").trim_chars(ascii_set(" \t"))
 }
 
 fn temperatures(edit rng: Rng) -> List<Text> {

@@ -19,9 +19,11 @@ pub data Stand { name: Text, diary: plain.Diary, measured_days: Int }
 pub data Catch { stand: Name, first_day: time.Date, last_day: time.Date, beetles: u32 }
 
 type Elevation = Int where -500 <= it <= 9000
+type OneLine = Name where it.chars.all(c => c is not '\n' | '\r'), "can't have a line break in it"
+type StandName = OneLine where it.char_list().size <= 200, "can't be longer than 200 characters"
 
 data StationRow { station: Name, elevation: Elevation }
-data StandRow { stand: Name, station: Name, elevation: Elevation, exposure: Name }
+data StandRow { stand: StandName, station: Name, elevation: Elevation, exposure: Name }
 data NormalRow { station: Name, month: time.Month, mean: Celsius, max: Celsius }
 data Reading { station: Name, date: time.Date, mean: Celsius?, max: Celsius?, estimated: Bool? }
 
