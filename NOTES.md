@@ -1,28 +1,5 @@
 # Notes
 
-## Open questions
-SPEC.md is a brief, so these were decided without the owner.
-
-- **What is the removal deadline measured from?** From the day that the brood is ready to fly, and
-  not from its flight. Cold days can hold a flight back, but nobody should count on that.
-- **What about a brood that spends the winter in the tree?** A run covers one season, so that brood
-  has no deadline, and its stand is listed last. Winter rest never ends, even in a season that runs
-  on into spring. The alternative is a deadline in spring, from a new setting.
-- **What about a brood that only just fails to be ready, on filled-in weather?** It gets `none*` and
-  is listed last too, though a warmer summer would let it fly. Such stands could be put in the order
-  of how far their broods get.
-- **How is weather filled in?** A short gap by a straight line, and anything else, including the
-  future, from the station's monthly normals. Normals have no warm spells, so a flight that's
-  predicted from them tends to be late, and a marked deadline can fall after the real flight. The
-  alternative is to plan deadlines for a warm year.
-- **Should a date be marked if the filled-in value made no difference to it?** It is. One missing
-  maximum on a season's first day marks all that station's dates. The alternative is to mark only
-  those that other weather could have changed.
-- **Is a flight still on once winter rest has begun?** For `traps` it is, for all its `flight_days`,
-  so a swarm early in rest can be `confirmed`. It could be `unexpected` instead.
-- **What starts winter rest?** A date, which stands for the short days, or a cold spell before it.
-- **Are there sister broods?** No. A brood starts only when the one before it flies.
-
 ## Rules that must always hold
 1. Every predicted date is the one that a plain day-by-day calculation gives for that stand alone.
 2. No brood skips a stage.
@@ -32,6 +9,7 @@ SPEC.md is a brief, so these were decided without the owner.
 6. A date without a mark stays the same whatever the filled-in days were really like.
 7. A measured temperature is never replaced, and input that makes no sense is refused.
 8. However the heading `estimated` is misspelled, a flagged forecast never passes as measured.
+   In a file that does have `estimated`, only that column flags one.
 9. No row of stands.csv is ever swallowed by another stand's name.
 
 ## Other rules
@@ -45,12 +23,18 @@ SPEC.md is a brief, so these were decided without the owner.
 - `inspect` describes the morning of `--on`, which may be before the season but not after it.
 - Stands with the same deadline keep the order of stands.csv. So does `flights`, and `traps` keeps
   that of traps.csv.
+- The deadline counts from the day that the brood is ready, even if cold days hold its flight back.
+- Winter rest never ends, even in a season that runs on into spring. A brood that it keeps in has no
+  deadline, and its stand is listed last, however nearly that brood was ready.
+- There are no sister broods. A brood starts only when the one before it flies.
 - A brood that's ready but still waiting when winter rest begins loses its deadline the day after.
 - The mean and the maximum are filled in separately. A filled-in one is moved if it would put the
   mean above the maximum.
 - A month's normal holds on its 15th, with a straight line to the next month's. A run is refused if
   filling in any day of the season needs a month that's missing, even a day in winter rest. A
   station that no stand uses needs no weather.
+- A date is marked even if the filled-in value made no difference to it. So one missing maximum on a
+  season's first day marks all that station's dates.
 - A reading outside the season only serves as the end of a gap.
 - A repeated station, stand, reading or normal is refused, and so is an unknown name or setting.
 - A stand's name that has a line break and is too long as well is refused for the line break. The
@@ -63,4 +47,6 @@ SPEC.md is a brief, so these were decided without the owner.
   refuses all that the other commands do, even in a stand that has no trap.
 - A catch is shown beside the last flight that's on during it, or else the nearest, and the earlier
   one in a tie. A catch that's wholly outside the season has the verdict `out of season`.
+- A flight is on for all its `flight_days`, even once winter rest has begun, since beetles that have
+  flown are still about. So a swarm early in rest can be `confirmed`.
 - `--csv` puts a ' before a name that a spreadsheet would run as a formula.

@@ -78,6 +78,8 @@ breaks and long text, so stray quotes in those can still hide the rows between t
 - **Filling in.** A gap of up to `longest_gap_days` gets a straight line, and any other missing day
   gets the normals. Warmth adds up, so all that's settled on or after a station's first filled-in or
   estimated day is marked. A deadline can be marked though it falls before that day.
+  **A marked deadline can fall after the real flight,** since normals have no warm spells, and **a
+  stand with `none*` may yet fly,** though it's listed last.
 - **Traps.** A catch is a swarm if its rate reaches `swarm_per_week`, and a flight is on for
   `flight_days`. A swarm is `confirmed` if a flight is on during the catch, and otherwise
   `unexpected`. No swarm is `not seen` if a flight's date is in that period, and otherwise `quiet`.
@@ -137,8 +139,9 @@ A stand's site has to be among those that were followed, and indexes and sums ha
 Otherwise the program stops with the exit code 101, and doesn't print a wrong date.
 
 ## What's only tested
-- Reading the files, and refusing mistakes. That includes finding each stand's station and exposure,
-  each catch's stand and that stand's site, and each station's readings and first filled-in day.
+- Reading the files, and refusing mistakes, such as a misspelled `estimated` or a runaway name. That
+  includes finding each stand's station and exposure, each catch's stand and that stand's site, and
+  each station's readings and first filled-in day.
 - That every missing day is filled in, whether by a straight line or the normals, and with what
   values. Also that a run is refused only for a normal that it needs.
 - That `inspect` and `traps` don't mark what's settled before the first filled-in day.
