@@ -45,10 +45,11 @@ for report in flights traps; do
   expect_refusal $report "stands.csv: line 2000002: stand ${first%%,*} is listed twice"
 done
 
-# Stray quotes that are many pieces apart come before that repeat. Then a tidy piece has a long name.
+# These quotes are many pieces apart, and come before that repeat, so they are the first mistake.
 mv stands.csv whole
 sed -e '1000000s/^/"/' -e '1100000s/,/",/' whole > stands.csv
 expect_refusal traps "stands.csv: stand: can't have a line break in it, on line 1000000"
 
+# This name is in a tidy piece, and its stand has no trap.
 { head -n 20000 whole; printf '%0100000d%s\n' 0 "$first"; } > stands.csv
 expect_refusal traps "stands.csv: stand: can't be longer than 200 characters, on line 20001"
