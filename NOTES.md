@@ -1,16 +1,27 @@
 # Notes
 
+## Open questions
+- Should CSV write a negative `days_left` the same way with and without `--spread`? The ticket's
+  example has `-2` with the option, but a report without it has to stay as it was, with `"-2"`. So
+  they differ, though a CSV reader gets the same cells from both.
+
 ## Rules that must always hold
 1. Every predicted date is the one that a plain day-by-day calculation gives for that stand alone.
 2. No brood skips a stage.
 3. No brood flies on a day below the flight threshold, or once winter rest has begun.
 4. A removal deadline is never on or after the day that its brood flies.
-5. The inspection list has every stand once, with the earliest removal deadline first.
+5. The inspection list has every stand once, with the earliest removal deadline first. With a
+   spread, it's ordered by `earliest`, and then by `deadline`.
 6. A date without a mark stays the same whatever the filled-in days were really like.
 7. A measured temperature is never replaced, and input that makes no sense is refused.
 8. However the heading `estimated` is misspelled, a flagged forecast never passes as measured.
    In a file that does have `estimated`, only that column flags one.
 9. No row of stands.csv is ever swallowed by another stand's name.
+10. If every unmeasured temperature turns out to be within the spread of the one that was used, no
+    flight happens that isn't listed. Each falls from its `earliest` to its `latest`, and so does the
+    deadline that `inspect` would then give. `none` counts as later than any date.
+11. In a row whose `date` or `deadline` has no mark, and in every row with a spread of 0, `earliest`
+    and `latest` both equal it.
 
 ## Other rules
 - A season has at most 366 days, and may run over New Year. Winter rest has to begin within it.
@@ -21,11 +32,11 @@
 - Warmth left over from a stage counts toward the next, but not toward the next brood. Eggs start
   to grow on the day after the flight.
 - `inspect` describes the morning of `--on`, which may be before the season but not after it.
-- Stands with the same deadline keep the order of stands.csv. So does `flights`, and `traps` keeps
-  that of traps.csv.
+- Stands with the same deadline, and with a spread the same `earliest`, keep the order of stands.csv.
+  So does `flights`, and `traps` keeps that of traps.csv.
 - The deadline counts from the day that the brood is ready, even if cold days hold its flight back.
 - Winter rest never ends, even in a season that runs on into spring. A brood that it keeps in has no
-  deadline, and its stand is listed last, however nearly that brood was ready.
+  deadline, and without a spread its stand is listed last, however nearly that brood was ready.
 - There are no sister broods. A brood starts only when the one before it flies.
 - A brood that's ready but still waiting when winter rest begins loses its deadline the day after.
 - The mean and the maximum are filled in separately. A filled-in one is moved if it would put the
@@ -50,3 +61,10 @@
 - A flight is on for all its `flight_days`, even once winter rest has begun, since beetles that have
   flown are still about. So a swarm early in rest can be `confirmed`.
 - `--csv` puts a ' before a name that a spreadsheet would run as a formula.
+- The warm and cool cases move the weather after it has been filled in. A straight line isn't drawn
+  again, and the measured half of a reading stays where it is. Both halves of an estimate move.
+- A moved temperature stops at -90 or 60 °C, and at the same day's measured one where the mean would
+  otherwise be above the maximum. Each case has its own winter rest.
+- A case's deadline for a brood is `none` unless that brood is ready before that case's winter rest
+  begins, and `--on` isn't after the day that it begins.
+- `--spread` goes after the command's name, as `--on` does.
