@@ -31,29 +31,34 @@ WeatherRow is pieces.Row {
 // temperatures are counted from `missing`, so a day with no row is 0.
 type Reading = u32
 
-const is_measured = 1 << 22
+const is_estimated = 1 << 22
 const has_row = 1 << 23
+
+inline fn is_measured(reading: Reading) -> Bool {
+  ((reading & 0x7ff) != 0) & (((reading >> 11) & 0x7ff) != 0) & ((reading & is_estimated) == 0)
+}
 
 inline fn encode(mean: Given, high: Given, is_estimate: Bool) -> Reading {
   // Only a day with both temperatures, and no estimate, counts as measured.
-  claim (result & is_measured != 0) == (mean != missing and high != missing and not is_estimate)
+  claim is_measured(result) == (mean != missing and high != missing and not is_estimate)
+  claim (result & is_estimated != 0) == is_estimate
   claim (result & 0x7ff) + missing == mean, ((result >> 11) & 0x7ff) + missing == high
 
-  is_lacking = is_estimate | (mean == missing) | (high == missing)
   u32(mean - missing)
     | (u32(high - missing) << 11)
     | has_row
-    | if is_lacking { 0 } else { is_measured }
+    | if is_estimate { is_estimated } else { 0 }
 }
 
 // One station's readings by day, up to its last. They start `longest_gap_days` before the season,
 // since those outside it serve as the ends of a gap.
-pub data Record { means: [Given], highs: [Given], measured_days: Size }
+pub data Record { means: [Given], highs: [Given], estimates: [Bool], measured_days: Size }
 
 pub type Records { regions: Regions, by_region: List<Region> }
 
-// A station's means are at `start` in `values`, and its maximums follow them.
-data Region { values: List<Given>, stations: List<Extent> }
+// A station's means are at `start` in `values`, and its maximums follow them. Its `estimates`
+// start half as far in.
+data Region { values: List<Given>, estimates: List<Bool>, stations: List<Extent> }
 data Extent { start: Size, days: Size, measured_days: Size }
 
 pub fn Records.station_count(self) -> Size { @regions.stations }
@@ -64,6 +69,7 @@ pub fn Records.of(self, station: Size) -> Record {
   Record {
     means: region.values[start..][..days],
     highs: region.values[start + days..][..days],
+    estimates: region.estimates[start / 2..][..days],
     measured_days,
   }
 }
@@ -73,12 +79,17 @@ simd fn Region.of(stations: [[Reading]], rules: Thresholds) -> Region {
   extents = stations.map(readings => {
     season = readings[rules.longest_gap_days..][..rules.season.size()]
     days = 1 + (readings.find_last_where(reading => reading != 0) else -1)
-    measured_days = season.find_where(reading => (reading & is_measured) == 0) else season.size
+    measured_days = season.find_where(reading => not is_measured(reading)) else season.size
     Extent { start: replace(edit size, size + 2 * days), days, measured_days }
   })
 
-  var values = List<Given>.filled(size, 0)
+  var values = List<Given>.filled(size, 0), estimates = List.filled(size / 2, false)
   for station, extent in extents {
+    edit flags = estimates[extent.start / 2..][..extent.days]
+    for day, reading in stations[station][..extent.days] {
+      flags[day] = (reading & is_estimated) != 0
+    }
+
     for half in 0..2 {
       edit own = values[extent.start + half * extent.days..][..extent.days]
       for day, reading in stations[station][..extent.days] {
@@ -87,7 +98,7 @@ simd fn Region.of(stations: [[Reading]], rules: Thresholds) -> Region {
     }
   }
 
-  Region { values, stations: extents }
+  Region { values, estimates, stations: extents }
 }
 
 pub fn read(source: Source, stations: Names, rules: Thresholds) -> Records {

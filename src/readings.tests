@@ -28,3 +28,24 @@ test "each of many stations has its own readings, and its own first gap" (seed: 
     }
   }
 }
+
+test "each of many stations has its own estimates" (seed: u64) {
+  var rng = random.new(seed)
+  rules = round_thresholds()
+  flags = List.filled_by(rng.between(60, 300), _ => {
+    List.filled_by(rng.below(5), _ => rng.chance(0.3))
+  })
+
+  var stations = Names("station"), text = "station,date,mean,max,estimated\n"
+  for station, own in flags {
+    stations.add("s{station}")
+    for day, flag in own {
+      text.add("s{station},{rules.season.date_of(day)},,9,{flag}\n")
+    }
+  }
+
+  records = read(source(text), stations, rules)
+  for station, own in flags {
+    expect records.of(station).estimates.last_items(own.size) == own
+  }
+}

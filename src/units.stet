@@ -26,6 +26,9 @@ pub data Temperatures { mean: Celsius, max: Celsius }
 pub type AirShift = Tenths where -190 <= it <= 190
 pub type SunWarming = Tenths where -20 <= it <= 20
 
+// How far off the weather that wasn't measured may be.
+pub type Spread = Tenths where 0 <= it <= 10
+
 // How a stand's temperatures differ from its station's.
 pub data Site {
   station: Size,

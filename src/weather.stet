@@ -3,7 +3,7 @@ import time
 import ./normals { Normals, Stretch }
 import ./readings { Records }
 import ./thresholds { Days, Thresholds }
-import ./units { Degrees, Given, along_line, missing }
+import ./units { Degrees, Given, Spread, along_line, missing }
 
 // How many of a season's days at a station, from its first, were measured in full.
 pub data Coverage { measured_days: Size }
@@ -14,6 +14,9 @@ pub fn Coverage.is_filled_by(self, day: Int) -> Bool { day >= @measured_days }
 
 // Each day's mean and maximum, of which none is missing.
 pub data Filled { means: List<Given>, highs: List<Given>, coverage: Coverage }
+
+// A station's weather if all that wasn't measured is warmer, or cooler, by the spread.
+pub data Cases { expected: Filled, warm: Filled, cool: Filled }
 
 // The failure for a day that only the normals could fill, if they had this month.
 pub data Unfillable { date: time.Date, month: time.Month }
@@ -150,4 +153,44 @@ inline fn completed(
   limit = if high == missing { guessed_high } else { high }
   low = if mean == missing { min(guessed_mean, limit) } else { mean }
   (low, if high == missing { max(guessed_high, low) } else { high })
+}
+
+// `expected` is what `fill` returned for the station.
+pub simd fn Climate.cases(self, station: Size, expected: Filled, spread: Spread) -> Cases {
+  (record, lead) = (@records.of(station), @rules.longest_gap_days)
+  means = measured(record.means, record.estimates, lead, expected.means.size)
+  highs = measured(record.highs, record.estimates, lead, expected.means.size)
+  Cases {
+    expected,
+    warm: expected.moved(means, highs, i16(spread.units)),
+    cool: expected.moved(means, highs, -i16(spread.units)),
+  }
+}
+
+// Returns what was measured on each day of the season, or `missing`. The readings start `lead` days
+// before it.
+inline fn measured(given: [Given], estimates: [Bool], lead: Days, size: Size) -> List<Given> {
+  List.filled_by(size, day => {
+    if lead + day < given.size and not estimates[lead + day] { given[lead + day] } else { missing }
+  })
+}
+
+// Adds `change` to every temperature but those that were measured.
+inline fn Filled.moved(
+  self,
+  measured_means: [Given],
+  measured_highs: [Given],
+  change: i16,
+) -> Filled {
+  var means = copy @means, highs = copy @highs
+  for day in @coverage.measured_days..means.size {
+    (means[day], highs[day]) = completed(
+      measured_means[day],
+      measured_highs[day],
+      (@means[day] + change).clamp(-900, 600),
+      (@highs[day] + change).clamp(-900, 600),
+    )
+  }
+
+  Filled { means, highs, coverage: @coverage }
 }

@@ -130,3 +130,31 @@ test "a wrong row is refused" {
   expect refusal("v,2026-06-01,-999,2").contains("line 2")
   expect refusal("v,2026-06-31,1,2").contains("line 2")
 }
+
+// Returns the first days of June in the warm case and in the cool one, as "mean/max".
+fn moved_by(spread: Spread, lines: [Str]) -> List<Text> {
+  rows = List.filled_by(lines.size, day => "v,2026-06-0{day + 1},{lines[day]}\n")
+  climate = june_climate("station,date,mean,max,estimated\n{rows.join("")}", flat_normals)
+  cases = climate.cases(0, climate.fill(0), spread)
+  [cases.warm, cases.cool].map(case => {
+    case.days()[..lines.size].map(day => "{day.mean}/{day.max}").join(" ").replace(".0", "")
+  })
+}
+
+test "the cases move what was filled in or estimated, and nothing that was measured" {
+  expect moved_by(1.5, ["10,20,", ",,", "12,22,false", "12,22,true", "13,23,", ",,"]) == [
+    "10/20 12.5/22.5 12/22 13.5/23.5 13/23 12.5/16.5",
+    "10/20 9.5/19.5 12/22 10.5/20.5 13/23 9.5/13.5",
+  ]
+}
+
+test "a moved temperature stops at the day's measured one, but not at an estimate" {
+  expect moved_by(5, [",12,"]) == ["12/12", "6/12"]
+  expect moved_by(5, ["14,,"]) == ["14/20", "14/14"]
+  expect moved_by(5, [",12,true"]) == ["16/17", "6/7"]
+  expect moved_by(5, ["14,,true"]) == ["19/20", "9/10"]
+}
+
+test "a moved temperature stops at -90 or 60 degrees" {
+  expect moved_by(10, ["45,55,true", "-85,-75,true"]) == ["55/60 -75/-65", "35/45 -90/-85"]
+}
