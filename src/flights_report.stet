@@ -83,7 +83,7 @@ fn forecast_endings(climate: Climate, codes: [Codes]) -> Forecast<Endings> {
   }
 
   limits = Limits(climate.rules)
-  forecast.make(climate, codes, (days, local) => endings_at(limits, days, local))
+  forecast.make(climate, codes, (_, days, local) => endings_at(limits, days, local))
 }
 
 simd fn endings_at(limits: Limits, days: Filled, sites: [Site]) -> List<Endings> {

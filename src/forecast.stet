@@ -51,20 +51,21 @@ pub fn predict_station<T: Plain>(
   climate: Climate,
   different: SiteSet,
   station: Size,
-  predict: pure fn(Filled, [Site]) -> List<T>,
+  predict: pure fn(Size, Filled, [Site]) -> List<T>,
 ) -> Predicted<T>? {
   local = different.at_station(station)
   if local.is_empty() { return Predicted { per_site: 0, items: [] } }
 
-  items = predict(climate.fill(station) catch _ { return none }, local)
+  items = predict(station, climate.fill(station) catch _ { return none }, local)
   Predicted { per_site: items.size / local.size, items }
 }
 
-// The weather has to have passed `check`. `predict` returns the same number of items for each site.
+// The weather has to have passed `check`. `predict` is given a station, its weather and its sites,
+// and returns the same number of items for each site.
 pub fn make<T: Plain>(
   climate: Climate,
   wanted: [Codes],
-  predict: pure fn(Filled, [Site]) -> List<T>,
+  predict: pure fn(Size, Filled, [Site]) -> List<T>,
 ) -> Forecast<T> {
   claim result.sites.coding == Coding(climate.rules.terrain)
 
@@ -115,7 +116,7 @@ fn fill_shelf<T: Plain>(
   different: SiteSet,
   first: Size,
   edit spans: [Span],
-  predict: pure fn(Filled, [Site]) -> List<T>,
+  predict: pure fn(Size, Filled, [Site]) -> List<T>,
 ) -> List<T> {
   proved require first + spans.size <= climate.station_count()
   claim every station in first..first + spans.size {

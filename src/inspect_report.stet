@@ -156,7 +156,7 @@ fn forecast_visits(climate: Climate, codes: [Codes], today: Int) -> Forecast<Vis
   }
 
   (limits, margin) = (Limits(climate.rules), climate.rules.removal_margin_days)
-  forecast.make(climate, codes, (days, local) => visits_at(limits, days, local, today, margin))
+  forecast.make(climate, codes, (_, days, local) => visits_at(limits, days, local, today, margin))
 }
 
 // The names are sorted too, while they're in the cache, so that the pages can read them in order.
@@ -233,16 +233,6 @@ simd fn sort_piece(edit names: NameList, codes: Codes, found: Forecast<Visit>) -
     by_row: proof_only(visits),
     rows: proof_only(queue.rows),
   }
-}
-
-fn widest(found: Forecast<Visit>, width: pure fn(Visit) -> Size) -> Size {
-  by_shelf = parallel.map(found.shelves, visits => {
-    var most: Size = 0
-    for visit in visits { most = max(most, width(visit)) }
-    most
-  })
-
-  by_shelf.max() else 0
 }
 
 fn in_pages(runs: [Run]) -> List<[Run]> {

@@ -19,6 +19,7 @@ import ./sheet { OutputLost }
 import ./sites { Coding }
 import ./thresholds { Terrain, Thresholds }
 import ./traps
+import ./units { Spread }
 import ./weather { Climate }
 
 // Predicts bark beetle flights, from a folder that has thresholds.json, stations.csv, stands.csv,
@@ -29,15 +30,20 @@ data Options {
 }
 
 type Command =
-  | flights(folder: cli.File)           // list each stand's expected flights
+  | flights(folder: cli.File, Flights)  // list each stand's expected flights
   | traps(folder: cli.File)             // compare the flights with the catches in traps.csv
   | inspect(folder: cli.File, Inspect)  // list the stands by earliest removal deadline
+
+data Flights {
+  spread: Spread?,  // show how early and late it could be, if unmeasured weather is this far off
+}
 
 data Inspect {
   on: time.Date,  // the day to plan from
 }
 
 Options is cli.Cli { command as "COMMAND" }
+Flights is cli.Cli { spread as "--spread DEGREES" }
 Inspect is cli.Cli { on as "--on DATE" }
 
 data BadFile { name: Text, message: Text }
@@ -122,11 +128,15 @@ fn prepare_for(folder: Path) {
 }
 
 fn run(command: Command, is_csv: Bool) {
-  :flights(given) | :traps(given) | :inspect(given, _) = command
+  :flights(given, _) | :traps(given) | :inspect(given, _) = command
   prepare_for(given.path())
   match command {
-    :flights(folder) => {
+    :flights(folder, options) => {
       (stands, climate) = read_folder(folder.path())
+      if options.spread is some(spread) {
+        return reports.flight_ranges(climate, stands.roster.pieces, stands.sites, spread, is_csv)
+      }
+
       reports.flights(climate, stands.roster.pieces, stands.sites, is_csv)
     }
     :traps(folder) => compare_traps(folder.path(), is_csv, may_sift: true)

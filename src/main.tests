@@ -7,6 +7,7 @@ import ./folders { name_parts, pick, random_folder }
 import ./plain_reports { Report }
 import ./rows { BadInput }
 import ./samples { date, random_weather, round_thresholds, thresholds_json }
+import ./units { Tenths }
 
 const stands_csv = """
   stand,station,elevation,exposure
@@ -204,6 +205,7 @@ test "every report and every refusal is the plain version's" (seed: u64) with sc
   folder = random_folder(edit rng)
   rules = folder.rules
   day = rules.season.date_of(rng.between(pick(edit rng, [-2, -2, -9000]), rules.season.size() - 1))
+  spread = Tenths.units(pick(edit rng, [0, 1, 100, rng.below(40), rng.below(101)]))
   with_tool(() => {
     write_file("in/thresholds.json", json.encode(rules))
     write_file("in/stations.csv", folder.stations)
@@ -217,6 +219,7 @@ test "every report and every refusal is the plain version's" (seed: u64) with sc
         expect_plain_output(arguments, () => fail e)
       }
 
+      expect_plain_output("flights in --spread {spread}", () => fail e)
       return
     }
 
@@ -225,6 +228,12 @@ test "every report and every refusal is the plain version's" (seed: u64) with sc
     expect_plain_output(
       "inspect in --on {day}",
       () => plain_reports.inspections(rules, stands, day),
+    )
+
+    (warm, cool) = (folder.read_stands(spread), folder.read_stands(-spread))
+    expect_plain_output(
+      "flights in --spread {spread}",
+      () => plain_reports.flight_ranges(rules, stands, warm, cool),
     )
   })
 }
@@ -554,5 +563,115 @@ test "every stand is listed, or the first runaway name is refused" (seed: u64) w
     listed = csv.rows(run_command("inspect in --on 2026-05-04 --csv").stdout, ',')
     expect listed[1..].map(row => row[0]) == names
     expect csv_rows("traps in") == []
+  })
+}
+
+const spread_thresholds = """
+  \{
+    "season": \{"first_day": "2026-05-01", "last_day": "2026-05-24"},
+    "flight": \{"temperature": 16.5, "spring_degree_days": 20},
+    "growth": \{
+      "base": 8, "ceiling": 30,
+      "degree_days": \{"egg": 20, "larva": 20, "pupa": 20, "young_adult": 20}
+    },
+    "winter_rest": \{
+      "earliest": "2026-05-21", "latest": "2026-05-21", "temperature": 0, "cold_days": 2
+    },
+    "terrain": \{"cooling_per_100_m": 1, "exposures": \{"north": 0, "south": 3}},
+    "traps": \{"swarm_per_week": 500, "flight_days": 3},
+    "longest_gap_days": 1,
+    "removal_margin_days": 2
+  }
+  """
+
+// Each stand is "name,elevation,exposure", and each of May's first days is "mean,max,estimated".
+// The normals are those of `mild_days`.
+fn with_may_normals(rules: Str, stands: [Str], days: [Str], scene: fn()) {
+  places = stands.map(stand => "valley,{stand}\n")
+  lines = List.filled_by(days.size, day => "valley,2026-05-{(day + 1).zero_pad(2)},{days[day]}\n")
+  in_may(() => {
+    write_file("in/thresholds.json", rules)
+    write_file("in/stands.csv", "station,stand,elevation,exposure\n{places.join("")}")
+    write_file("in/weather.csv", "station,date,mean,max,estimated\n{lines.join("")}")
+    write_file(
+      "in/normals.csv",
+      "station,month,mean,max\nvalley,4,18,24\nvalley,5,18,24\nvalley,6,18,24\n",
+    )
+    scene()
+  })
+}
+
+fn mild_days(count: Size) -> List<Str> { List<Str>.filled(count, "18,24,") }
+
+const ridge = "ridge,500,north"
+
+test "a spread lists each flight of the warm case, with its range" with scenarios {
+  stands = [ridge, "pass,1350,north", "peak,2000,north"]
+  with_may_normals(spread_thresholds, stands, mild_days(4), () => {
+    expect_output(
+      "flights in --spread 2",
+      """
+        stand  flight  date         earliest     latest
+        ridge       1  2026-05-03   2026-05-03   2026-05-03
+        ridge       2  2026-05-12*  2026-05-11*  2026-05-14*
+        ridge       3  none*        2026-05-19*  none*
+        pass        1  none*        2026-05-09*  none*
+        peak           none*        none*        none*
+
+        * depends on filled-in weather
+        """,
+    )
+  })
+}
+
+fn expect_flight_ranges(spread: Str, rows: Str) {
+  expect_output(
+    "flights in --spread {spread} --csv",
+    "stand,flight,date,date_filled_in,earliest,latest\n{rows}",
+  )
+}
+
+test "a spread moves a forecast, but not a measured day" with scenarios {
+  days = mild_days(2) + ["14,16.4,", "13,15,true", "13,17,true"]
+  with_may_normals(spread_thresholds.replace("05-21", "05-10"), [ridge], days, () => {
+    expect_flight_ranges("1.5", "ridge,1,2026-05-05,true,2026-05-04,2026-05-06")
+  })
+}
+
+test "a spread stops at the measured half of a reading" with scenarios {
+  rules = spread_thresholds
+    .replace("05-21", "05-06")
+    .replace(`"spring_degree_days": 20`, `"spring_degree_days": 13`)
+    .replace(`"longest_gap_days": 1`, `"longest_gap_days": 0`)
+  with_may_normals(rules, [ridge], [",18.5,", "18,24,", "17,,", "17,,", "17,,"], () => {
+    expect_flight_ranges("10", "ridge,1,2026-05-03,true,2026-05-03,2026-05-04")
+  })
+}
+
+test "each case has its own winter rest" with scenarios {
+  rules = spread_thresholds.replace(
+    `"earliest": "2026-05-21", "latest": "2026-05-21", "temperature": 0`,
+    `"earliest": "2026-05-05", "latest": "2026-05-18", "temperature": 10`,
+  )
+  with_may_normals(rules, [ridge], mild_days(9) + ["11,17,true", "11,17,true"], () => {
+    expect_flight_ranges(
+      "2",
+      "ridge,1,2026-05-03,false,2026-05-03,2026-05-03\nridge,2,2026-05-14,true,2026-05-13,none",
+    )
+  })
+}
+
+fn expect_wrong_spread(arguments: Str) {
+  printed = run_command(arguments)
+  expect printed.exit_code == 2 and printed.stdout == "" and printed.stderr.contains("--spread")
+}
+
+test "a spread is from 0 to 10 degrees, to a tenth, and isn't for traps" with scenarios {
+  in_may(() => {
+    for wrong in ["-1", "-0.1", "10.1", "0.25", "warm", "1,5", "NaN", "9".repeat(30), ""] {
+      expect_wrong_spread("flights in --spread {wrong}")
+    }
+
+    expect_wrong_spread("traps in --spread 2")
   })
 }

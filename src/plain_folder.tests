@@ -43,8 +43,9 @@ fn read_rows<T: csv.Csv + Owned>(file: Str, text: Str, handle: fn(T) fails Refus
   rows.read<T>(text, handle, ["estimated"]) catch e { fail BadInput { message: "{file}: {e}" } }
 }
 
-// Fails with the message for the folder's first mistake.
-pub fn Folder.read_stands(self) -> List<Stand> {
+// Fails with the message for the folder's first mistake. `change` is added to the weather that
+// wasn't measured.
+pub fn Folder.read_stands(self, change: Tenths = 0) -> List<Stand> {
   var names = Names("station"), stations = List<Station>()
   read_rows<StationRow>("stations.csv", @stations, row => {
     names.add(row.station)
@@ -89,10 +90,12 @@ pub fn Folder.read_stands(self) -> List<Stand> {
   for index, site in sites {
     station = stations[site.station]
     days = seasons.get_or_insert_by(site.station, () => dates.map(date => {
-      station.weather_on(date, @rules.longest_gap_days) catch e {
+      expected = station.weather_on(date, @rules.longest_gap_days) catch e {
         lack = "station {names.all[site.station]} needs month {e.month}"
         fail BadInput { message: "normals.csv: {lack}, to fill in its weather for {date}" }
       }
+
+      station.moved(date, expected, change)
     }))
 
     found.push(Stand {
@@ -130,6 +133,20 @@ fn Station.weather_on(self, date: time.Date, longest_gap: Int) -> Temperatures {
     Temperatures { mean: min(mean, highest), max: highest }
   } else {
     Temperatures { mean, max: max(mean, highest) }
+  }
+}
+
+fn Station.moved(self, date: time.Date, expected: Temperatures, change: Tenths) -> Temperatures {
+  mean = max(min(expected.mean + change, 60), -90)
+  highest = max(min(expected.max + change, 60), -90)
+  given = @readings.get(date.day_number())
+  if given is none or given?.estimated == true { return Temperatures { mean, max: highest } }
+
+  match (given?.mean, given?.max) {
+    (some(_), some(_)) => expected
+    (some(known), none) => Temperatures { mean: known, max: max(highest, known) }
+    (none, some(known)) => Temperatures { mean: min(mean, known), max: known }
+    (none, none) => Temperatures { mean, max: highest }
   }
 }
 

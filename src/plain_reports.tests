@@ -5,7 +5,11 @@ import unicode
 import ./plain_folder { Catch, Stand }
 import ./thresholds { Thresholds }
 
-pub type Cell = words(Text) | number(Int?) | prediction(text: Text, is_marked: Bool)
+pub type Cell =
+  | words(Text)
+  | number(Int?)
+  | prediction(text: Text, is_marked: Bool)
+  | bound(text: Text, is_marked: Bool)  // The earliest or the latest date.
 
 pub data Report { headings: Text, rows: List<List<Cell>> }
 
@@ -34,6 +38,36 @@ pub fn flights(rules: Thresholds, stands: [Stand]) -> Report {
   }
 
   Report { headings: "stand,flight,date,date_filled_in", rows }
+}
+
+// It has the mark of the row's own date.
+fn bound_cell(rules: Thresholds, day: Int?, own: Cell) -> Cell {
+  :bound(day.map(known => "{rules.season.date_of(known)}") else "none", own.is_marked())
+}
+
+pub fn flight_ranges(rules: Thresholds, stands: [Stand], warm: [Stand], cool: [Stand]) -> Report {
+  var rows = List<List<Cell>>()
+  for index, stand in stands {
+    (days, late) = (flight_days(stand), flight_days(cool[index]))
+    for earlier, early in flight_days(warm[index]) {
+      date: Cell = if days.get(earlier) is some(day) {
+        date_cell(rules, stand, day, day)
+      } else {
+        :prediction("none", true)
+      }
+
+      range = [bound_cell(rules, early, date), bound_cell(rules, late.get(earlier), date)]
+      rows.push([:words(stand.name), :number(earlier + 1), date, range[0], range[1]])
+    }
+
+    if flight_days(warm[index]).is_empty() {
+      date = date_cell(rules, stand, none, rest(stand))
+      nothing = bound_cell(rules, none, date)
+      rows.push([:words(stand.name), :number(none), date, nothing, nothing])
+    }
+  }
+
+  Report { headings: "stand,flight,date,date_filled_in,earliest,latest", rows }
 }
 
 pub fn inspections(rules: Thresholds, stands: [Stand], date: time.Date) -> Report {
@@ -121,22 +155,24 @@ pub fn catches(rules: Thresholds, all: [(Catch, Stand)]) -> Report {
 
 fn Cell.text(self) -> Text {
   match self {
-    :words(text) | :prediction(text, _) => text
+    :words(text) | :prediction(text, _) | :bound(text, _) => text
     :number(value) => value.map(known => "{known}") else ""
   }
 }
+
+fn Cell.is_marked(self) -> Bool { self is :prediction(_, true) | :bound(_, true) }
 
 pub fn Report.for_terminal(self) -> Text {
   headings = @headings.split(',').filter(name => not name.ends_with("_filled_in"))
   var lines: List<List<Text>> = [headings.map(name => copy name)]
   for row in @rows {
-    lines.push(row.map(cell => cell.text() + if cell is :prediction(_, true) { "*" } else { "" }))
+    lines.push(row.map(cell => cell.text() + if cell.is_marked() { "*" } else { "" }))
   }
 
   numbers = ["flight", "brood", "days_left", "beetles", "days_after"]
   alignments: List<unicode.Align> =
     headings.map(name => if numbers.has(name) { :right } else { :left })
-  has_marks = @rows.any(row => row.any(cell => cell is :prediction(_, true)))
+  has_marks = @rows.any(row => row.any(cell => cell.is_marked()))
   unicode.format_table(lines, alignments)
     + if has_marks { "\n* depends on filled-in weather\n" } else { "" }
 }

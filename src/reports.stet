@@ -1,5 +1,5 @@
 // What each command lists.
-part flights_report, inspect_report, traps_report
+part flights_report, flight_ranges, inspect_report, traps_report
 part proofs/reports, proofs/flights_report, proofs/inspect_report
 
 import parallel
@@ -19,8 +19,8 @@ import ./sheet { Column, Entry, Page, Phrases, Sheet }
 import ./sites { Codes, Coding }
 import ./thresholds { Season, Thresholds }
 import ./traps { Catch, Verdict }
-import ./units { Site }
-import ./weather { Climate, Coverage, Filled }
+import ./units { Site, Spread }
+import ./weather { Cases, Climate, Coverage, Filled }
 
 // The model of the stand with this code, given its station's weather.
 spec fn stand_with(rules: Thresholds, days: Filled, coding: Coding, code: Size) -> Stand {
@@ -47,6 +47,21 @@ fn dates(season: Season, days_earlier: Int = 0) -> List<Entry> {
 }
 
 fn stand_column(widths: [Size]) -> Column { Column("stand", :words, widths.max() else 0) }
+
+// These share the mark of the row's own date, so in CSV they have no column for one.
+fn range_columns(earliest_width: Size) -> List<Column> {
+  [Column("earliest", :words, earliest_width), Column("latest", :words)]
+}
+
+fn widest<T: Plain>(found: Forecast<T>, width: pure fn(T) -> Size) -> Size {
+  by_shelf = parallel.map(found.shelves, items => {
+    var most: Size = 0
+    for item in items { most = max(most, width(item)) }
+    most
+  })
+
+  by_shelf.max() else 0
+}
 
 // A phrase for each flight's number and date, which is at `flight_phrase`. Number 0 is no flight.
 fn flight_phrases(report: Sheet, column: Size, season: Season, most: Size) -> Phrases {

@@ -101,7 +101,7 @@ fn forecast_outlooks(climate: Climate, codes: [Codes]) -> Forecast<u64> {
   }
 
   limits = Limits(climate.rules)
-  forecast.make(climate, codes, (days, local) => outlooks_at(limits, days, local))
+  forecast.make(climate, codes, (_, days, local) => outlooks_at(limits, days, local))
 }
 
 // Each site gets a word for its day of rest and its station's coverage, and then its flights.
