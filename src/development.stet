@@ -481,6 +481,58 @@ inline fn Lanes.mature(
   proof lanes_have_waited_enough(limits, days, sites, broods, self, reached)
 }
 
+// Returns the day on which one brood at each site is ready, if that's before winter rest. The brood
+// needn't be the one that's in the trees today.
+pub simd fn ready_days(limits: Limits, days: Filled, sites: [Site], broods: [i16]) -> List<Day?> {
+  require broods.size == sites.size
+
+  var found = List<Day?>()
+  found.reserve_exact(sites.size)
+  for number in 0..sites.size.ceil_div(lanes) {
+    group = sites.chunk_up_to(number, lanes)
+    var wanted = [i16(0); lanes]
+    wanted[..group.size].copy_from(broods.chunk_up_to(number, lanes))
+    ready_on = group_ready_days(limits, days, group, wanted)
+    for k in 0..group.size {
+      found.push(if ready_on[k] == no_day { none } else { Int(ready_on[k]) })
+    }
+  }
+
+  found
+}
+
+inline fn group_ready_days(
+  limits: Limits,
+  days: Filled,
+  sites: [Site],
+  wanted: [i16; lanes],
+) -> [i16; lanes] {
+  var state = Lanes(limits, days, sites), broods = [i16(0); lanes]
+  (rest, cycle) = (state.rest, limits.shortest_cycle())
+  start = min(state.first_warm_day(limits, days), limits.latest_rest)
+  for from in start..limits.latest_rest by cycle {
+    // A brood can't fly in the batch that it begins in, so it's soon enough to keep it in now.
+    state.keep_in(broods, wanted)
+    state.advance(limits, days, from, min(from + cycle, limits.latest_rest))
+    count_flights(edit broods, state.flown_on)
+  }
+
+  var ready_on = [i16(no_day); lanes]
+  for k in 0..lanes {
+    is_ready = (broods[k] == wanted[k]) & (state.stage[k] == ready) & (state.grown_on[k] < rest[k])
+    ready_on[k] = if is_ready { state.grown_on[k] } else { no_day }
+  }
+
+  ready_on
+}
+
+// Rules out flights in the lanes that have the brood that's wanted.
+inline fn Lanes.keep_in(edit self, broods: [i16; lanes], wanted: [i16; lanes]) {
+  for k in 0..lanes {
+    @rest[k] = if broods[k] == wanted[k] { 0 } else { @rest[k] }
+  }
+}
+
 // Returns how many more cold days in a row would start winter rest, or 0 if it has begun.
 inline fn count_toward_rest(limits: Limits, day: Day, mean: i16, left: Countdown) -> Countdown {
   // Winter rest begins on the latest date or the last of the cold days, no sooner, and never ends.

@@ -23,15 +23,20 @@ fn flight_days(found: FlightTable, rank: Size) -> List<Int> {
   days_before(found.of_site(rank), no_day)
 }
 
+fn plain_ready_day(diary: Diary, brood: Int) -> Day? {
+  rest = diary.rest else panic("rest begins within the season")
+  matured = diary.entries.filter(entry => entry.1 is :ready and entry.0 < rest)
+  matured.get(brood).map(entry => Day(entry.0))
+}
+
 fn plain_morning(diary: Diary, today: Int) -> Morning {
   rest = diary.rest else panic("rest begins within the season")
   past = diary.entries.filter(entry => entry.0 < today)
   brood = past.count(entry => entry.1 is :egg)
-  ready_days = diary.entries.filter(entry => entry.1 is :ready and entry.0 < rest)
   Morning {
     brood,
     stage: past.last()?.1 else :young_adult,
-    ready: ready_days.get(brood).map(entry => Day(entry.0)),
+    ready: plain_ready_day(diary, brood),
     rest,
   }
 }
@@ -53,6 +58,13 @@ fn expect_plain_dates(world: World) {
     for today in [-3, 0, size / 3, limits.latest_rest, size - 1] {
       expect mornings(limits, days, sites, today)
         == expected.map(diary => plain_morning(diary, today))
+    }
+
+    // Neighboring lanes ask for different broods, some of which never begin.
+    for step in [0, 1, 11] {
+      broods = List.filled_by(sites.size, rank => i16(rank % 7 * step))
+      expect ready_days(limits, days, sites, broods)
+        == List.filled_by(sites.size, rank => plain_ready_day(expected[rank], broods[rank]))
     }
   }
 }
