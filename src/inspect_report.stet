@@ -106,30 +106,53 @@ pub fn inspections(
   date: time.Date,
   is_csv: Bool,
 ) {
-  season = climate.rules.season
-  (today, margin) = (season.day_of(date), climate.rules.removal_margin_days)
+  today = climate.rules.season.day_of(date)
   Agenda { found, rounds, runs } = Agenda(climate, edit names, edit codes, today)
-  stages = with_marks(no_day + stage_count, step => Stage.all[step % stage_count].label)
-  deadlines = dates(season, margin)
-  report = Sheet {
-    is_csv,
-    columns: [
-      stand_column(names.map(piece => piece.widest)),
-      Column("brood", :number),
-      Column("stage", :prediction, widest(found, visit => stages[visit.step].width())),
-      Column("deadline", :prediction, widest(found, visit => deadlines[visit.turn].width())),
-      Column("days_left", :number),
-    ],
-  }
+  wording = VisitWording(climate.rules, today)
+  report = Sheet { is_csv, columns: wording.columns(names, found, visit => visit) }
+  (steps, turns) = wording.phrases(report)
+  pages = in_pages(runs)
+  report.print(pages.size, number => visit_page(report, pages[number], names, rounds, steps, turns))
+}
 
+// The first two have an entry for each `step`, and the others for each `turn`.
+data VisitWording {
+  broods: List<Entry>,
+  stages: List<Entry>,
+  deadlines: List<Entry>,
+  days_left: List<Entry>,
+}
+
+fn VisitWording.new(rules: Thresholds, today: Int) -> VisitWording {
+  margin = rules.removal_margin_days
+  stages = with_marks(no_day + stage_count, step => Stage.all[step % stage_count].label)
+  deadlines = dates(rules.season, margin)
   broods = List.filled_by(stages.size, at => Entry("{at / 2 / stage_count}"))
   days_left = List.filled_by(
     deadlines.size,
     at => Entry(if at / 2 == no_day { "" } else { "{at / 2 - margin - today}" }),
   )
-  (steps, turns) = (report.phrases(1, [broods, stages]), report.phrases(3, [deadlines, days_left]))
-  pages = in_pages(runs)
-  report.print(pages.size, number => visit_page(report, pages[number], names, rounds, steps, turns))
+  VisitWording { broods, stages, deadlines, days_left }
+}
+
+fn VisitWording.columns<T: Plain>(
+  self,
+  names: [NameList],
+  found: Forecast<T>,
+  visit_of: pure fn(T) -> Visit,
+) -> List<Column> {
+  [
+    stand_column(names.map(piece => piece.widest)),
+    Column("brood", :number),
+    Column("stage", :prediction, widest(found, item => @stages[visit_of(item).step].width())),
+    Column("deadline", :prediction, widest(found, item => @deadlines[visit_of(item).turn].width())),
+    Column("days_left", :number),
+  ]
+}
+
+// Returns those of the steps, and those of the turns.
+fn VisitWording.phrases(self, report: Sheet) -> (Phrases, Phrases) {
+  (report.phrases(1, [@broods, @stages]), report.phrases(3, [@deadlines, @days_left]))
 }
 
 data Agenda { found: Forecast<Visit>, rounds: List<Round>, runs: List<Run> }

@@ -34,6 +34,12 @@ pub inline fn deadline(stand: Morning, today: Int, margin: Days) -> Deadline? {
   try ready_day(stand, today) - margin
 }
 
+// Returns the deadline for any brood that's ready on this day, even one that has flown or hasn't
+// begun. `rest` is the first day of winter rest.
+pub inline fn brood_deadline(ready: Day?, rest: Day, today: Int, margin: Days) -> Deadline? {
+  if today <= rest { try ready - margin } else { none }
+}
+
 // Returns the last day whose weather can change the deadline. That's later than the deadline, and
 // it includes the days so far, on which the brood might have flown.
 pub inline fn settled_by(stand: Morning, today: Int) -> Int {

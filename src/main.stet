@@ -39,12 +39,13 @@ data Flights {
 }
 
 data Inspect {
-  on: time.Date,  // the day to plan from
+  on: time.Date,    // the day to plan from
+  spread: Spread?,  // show how early and late it could be, if unmeasured weather is this far off
 }
 
 Options is cli.Cli { command as "COMMAND" }
 Flights is cli.Cli { spread as "--spread DEGREES" }
-Inspect is cli.Cli { on as "--on DATE" }
+Inspect is cli.Cli { on as "--on DATE", spread as "--spread DEGREES" }
 
 data BadFile { name: Text, message: Text }
 data SeasonIsOver { last_day: time.Date }
@@ -144,6 +145,12 @@ fn run(command: Command, is_csv: Bool) {
       (stands, climate) = read_folder(folder.path())
       last_day = climate.rules.season.last_day
       if options.on > last_day { fail SeasonIsOver { last_day } }
+      if options.spread is some(spread) {
+        return reports.inspection_ranges(
+          climate, stands.roster, stands.sites, options.on, spread, is_csv,
+        )
+      }
+
       reports.inspections(
         climate,
         (take stands.roster).into_pieces(),

@@ -220,6 +220,7 @@ test "every report and every refusal is the plain version's" (seed: u64) with sc
       }
 
       expect_plain_output("flights in --spread {spread}", () => fail e)
+      expect_plain_output("inspect in --on {day} --spread {spread}", () => fail e)
       return
     }
 
@@ -234,6 +235,10 @@ test "every report and every refusal is the plain version's" (seed: u64) with sc
     expect_plain_output(
       "flights in --spread {spread}",
       () => plain_reports.flight_ranges(rules, stands, warm, cool),
+    )
+    expect_plain_output(
+      "inspect in --on {day} --spread {spread}",
+      () => plain_reports.inspection_ranges(rules, stands, warm, cool, day),
     )
   })
 }
@@ -661,6 +666,61 @@ test "each case has its own winter rest" with scenarios {
   })
 }
 
+test "a spread lists the stands by earliest, and then by deadline" with scenarios {
+  stands = [
+    "peak,2000,north",
+    "upper,1050,north",
+    ridge,
+    "lower,480,north",
+    "pass,1450,north",
+    "bank,650,south",
+  ]
+  with_may_normals(spread_thresholds, stands, mild_days(4), () => {
+    expect_output(
+      "inspect in --on 2026-05-05 --spread 2 --csv",
+      """
+        stand,brood,stage,stage_filled_in,deadline,deadline_filled_in,days_left,earliest,latest
+        upper,0,young adult,false,2026-05-03,true,-2,2026-05-03,2026-05-03
+        bank,1,egg,false,2026-05-08,true,3,2026-05-08,2026-05-10
+        ridge,1,egg,false,2026-05-09,true,4,2026-05-08,2026-05-11
+        lower,1,egg,false,2026-05-09,true,4,2026-05-08,2026-05-11
+        pass,0,young adult,false,none,true,,2026-05-10,none
+        peak,0,young adult,false,none,true,,none,none
+        """,
+    )
+  })
+}
+
+test "each case gives a deadline for the brood that the other has in the trees" with scenarios {
+  stands = ["shady,800,north", ridge, "sunny,500,south"]
+  with_may_normals(spread_thresholds, stands, mild_days(4), () => {
+    expect_output(
+      "inspect in --on 2026-05-13 --spread 2",
+      """
+        stand  brood  stage  deadline     days_left  earliest     latest
+        ridge      2  egg*   2026-05-18*          5  2026-05-08*  none*
+        shady      1  pupa*  2026-05-14*          1  2026-05-11*  2026-05-18*
+        sunny      2  egg*   2026-05-16*          3  2026-05-14*  2026-05-18*
+
+        * depends on filled-in weather
+        """,
+    )
+  })
+}
+
+test "a deadline that has no mark has no range" with scenarios {
+  with_may_normals(spread_thresholds, [ridge, "sunny,500,south"], mild_days(12), () => {
+    expect_output(
+      "inspect in --on 2026-05-05 --spread 3 --csv",
+      """
+        stand,brood,stage,stage_filled_in,deadline,deadline_filled_in,days_left,earliest,latest
+        sunny,1,egg,false,2026-05-08,false,3,2026-05-08,2026-05-08
+        ridge,1,egg,false,2026-05-09,false,4,2026-05-09,2026-05-09
+        """,
+    )
+  })
+}
+
 fn expect_wrong_spread(arguments: Str) {
   printed = run_command(arguments)
   expect printed.exit_code == 2 and printed.stdout == "" and printed.stderr.contains("--spread")
@@ -670,6 +730,7 @@ test "a spread is from 0 to 10 degrees, to a tenth, and isn't for traps" with sc
   in_may(() => {
     for wrong in ["-1", "-0.1", "10.1", "0.25", "warm", "1,5", "NaN", "9".repeat(30), ""] {
       expect_wrong_spread("flights in --spread {wrong}")
+      expect_wrong_spread("inspect in --on 2026-05-04 --spread {wrong}")
     }
 
     expect_wrong_spread("traps in --spread 2")

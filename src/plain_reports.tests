@@ -11,7 +11,7 @@ pub type Cell =
   | prediction(text: Text, is_marked: Bool)
   | bound(text: Text, is_marked: Bool)  // The earliest or the latest date.
 
-pub data Report { headings: Text, rows: List<List<Cell>> }
+pub data Report { headings: Text, rows: List<List<Cell>>, quotes_signs: Bool = true }
 
 fn flight_days(stand: Stand) -> List<Int> {
   stand.diary.entries.filter(entry => entry.1 is :egg).map(entry => entry.0)
@@ -70,37 +70,66 @@ pub fn flight_ranges(rules: Thresholds, stands: [Stand], warm: [Stand], cool: [S
   Report { headings: "stand,flight,date,date_filled_in,earliest,latest", rows }
 }
 
-pub fn inspections(rules: Thresholds, stands: [Stand], date: time.Date) -> Report {
-  today = rules.season.day_of(date)
-  var visits = List<(Int, List<Cell>)>()
-  for stand in stands {
-    past = stand.diary.entries.filter(entry => entry.0 < today)
-    brood = past.count(entry => entry.1 is :egg)
-    var deadline: Int? = none, settled_by = rest(stand)
-    if stand.diary.entries.filter(entry => entry.1 is :ready).get(brood) is some((ready, _)) {
-      if ready < rest(stand) and today <= rest(stand) {
-        (deadline, settled_by) = (ready - rules.removal_margin_days, max(ready, today - 1))
-      }
-    }
+fn brood_on(stand: Stand, today: Int) -> Int { flight_days(stand).count(day => day < today) }
 
-    stage = past.last()?.1 else :young_adult
-    visits.push(
-      (
-        deadline else Int.max_value(),
-        [
-          :words(stand.name),
-          :number(brood),
-          :prediction(stage.label, today > stand.measured_days),
-          date_cell(rules, stand, deadline, settled_by),
-          :number(deadline.map(day => day - today)),
-        ],
-      )
-    )
+fn deadline_for(rules: Thresholds, stand: Stand, brood: Int, today: Int) -> Int? {
+  (ready, _) = try stand.diary.entries.filter(entry => entry.1 is :ready).get(brood)
+  if ready < rest(stand) and today <= rest(stand) {
+    ready - rules.removal_margin_days
+  } else {
+    none
   }
+}
+
+fn none_last(day: Int?) -> Int { day else Int.max_value() }
+
+// Returns a stand's deadline and its row.
+fn visit(rules: Thresholds, stand: Stand, today: Int) -> (Int?, List<Cell>) {
+  brood = brood_on(stand, today)
+  deadline = deadline_for(rules, stand, brood, today)
+  settled_by = deadline.map(day => max(day + rules.removal_margin_days, today - 1)) else rest(stand)
+  stage = stand.diary.entries.last_where(entry => entry.0 < today)?.1 else :young_adult
+  row: List<Cell> = [
+    :words(stand.name),
+    :number(brood),
+    :prediction(stage.label, today > stand.measured_days),
+    date_cell(rules, stand, deadline, settled_by),
+    :number(deadline.map(day => day - today)),
+  ]
+
+  (deadline, row)
+}
+
+const visit_headings = "stand,brood,stage,stage_filled_in,deadline,deadline_filled_in,days_left"
+
+pub fn inspections(rules: Thresholds, stands: [Stand], date: time.Date) -> Report {
+  visits = stands.map(stand => visit(rules, stand, rules.season.day_of(date)))
+  Report {
+    headings: visit_headings,
+    rows: visits.sorted_by(one => none_last(one.0)).map(one => one.1),
+  }
+}
+
+pub fn inspection_ranges(
+  rules: Thresholds,
+  stands: [Stand],
+  warm: [Stand],
+  cool: [Stand],
+  date: time.Date,
+) -> Report {
+  today = rules.season.day_of(date)
+  visits = List.filled_by(stands.size, index => {
+    (deadline, row) = visit(rules, stands[index], today)
+    earliest = deadline_for(rules, warm[index], brood_on(cool[index], today), today)
+    latest = deadline_for(rules, cool[index], brood_on(warm[index], today), today)
+    range = [earliest, latest].map(day => bound_cell(rules, day, row[3]))
+    ((none_last(earliest), none_last(deadline)), row + range)
+  })
 
   Report {
-    headings: "stand,brood,stage,stage_filled_in,deadline,deadline_filled_in,days_left",
-    rows: visits.sorted_by(visit => visit.0).map(visit => visit.1),
+    headings: "{visit_headings},earliest,latest",
+    rows: visits.sorted_by(one => one.0).map(one => one.1),
+    quotes_signs: false,
   }
 }
 
@@ -177,16 +206,20 @@ pub fn Report.for_terminal(self) -> Text {
     + if has_marks { "\n* depends on filled-in weather\n" } else { "" }
 }
 
+// The writer doesn't take this for a sign, and no generated name has it.
+const minus = "MINUS"
+
 pub fn Report.as_csv(self) -> Text {
   var writer = csv.Writer.for_people(',', line_ending: :lf)
   for heading in @headings.split(',') { writer.write_cell(heading) }
   for row in @rows {
     writer.end_row()
     for cell in row {
-      writer.write_cell(cell.text())
+      hides_sign = cell is :number(_) and not @quotes_signs
+      writer.write_cell(if hides_sign { cell.text().replace("-", minus) } else { cell.text() })
       if cell is :prediction(_, is_marked) { writer.write_cell("{is_marked}") }
     }
   }
 
-  writer.take_text()
+  writer.take_text().replace(minus, "-")
 }

@@ -1,5 +1,5 @@
 // What each command lists.
-part flights_report, flight_ranges, inspect_report, traps_report
+part flights_report, flight_ranges, inspect_report, visit_ranges, traps_report
 part proofs/reports, proofs/flights_report, proofs/inspect_report
 
 import parallel
@@ -47,6 +47,13 @@ fn dates(season: Season, days_earlier: Int = 0) -> List<Entry> {
 }
 
 fn stand_column(widths: [Size]) -> Column { Column("stand", :words, widths.max() else 0) }
+
+inline fn names_of(report: Sheet, stands: Roster, numbers: [u32]) -> Labels {
+  var names = report.labels(numbers.size)
+  are_simple = stands.pieces.all(list => list.is_simple)
+  for batch in numbers.chunks(roster.batch_size) { names.add_each(stands.names(batch), are_simple) }
+  names
+}
 
 // These share the mark of the row's own date, so in CSV they have no column for one.
 fn range_columns(earliest_width: Size) -> List<Column> {

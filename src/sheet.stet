@@ -24,8 +24,8 @@ pub data Entry { text: Text, is_marked: Bool = false }
 pub fn Entry.new(take text: Text, is_marked: Bool = false) -> Entry { Entry { text, is_marked } }
 pub fn Entry.width(self) -> Size { @text.size + Int(@is_marked) }
 
-// The first column has the names.
-pub data Sheet { is_csv: Bool, columns: List<Column> }
+// The first column has the names. Without `quotes_signs`, CSV has a negative number bare.
+pub data Sheet { is_csv: Bool, quotes_signs: Bool = true, columns: List<Column> }
 
 pub fn Sheet.width(self, column: Size) -> Size {
   max(@columns[column].heading.size, @columns[column].widest)
@@ -61,7 +61,7 @@ pub fn Sheet.phrases(self, first_column: Size, columns: [List<Entry>]) -> Phrase
       text.clear()
       for offset, entries in columns {
         if entries[row].is_marked { traits.flags |= has_mark }
-        if @is_csv and entries[row].text.starts_with("-") {
+        if @is_csv and @quotes_signs and entries[row].text.starts_with("-") {
           is_quoted = true
           traits.flags |= is_quoting
         }

@@ -263,12 +263,7 @@ simd fn catch_page(
   piece: [Catch],
   rows: [CatchRow],
 ) -> Page {
-  var names = report.labels(piece.size)
-  are_simple = stands.pieces.all(list => list.is_simple)
-  for batch in piece.chunks(roster.batch_size) {
-    names.add_each(stands.names(batch.map(caught => caught.stand)), are_simple)
-  }
-
+  names = names_of(report, stands, piece.map(caught => caught.stand))
   var page = Page(piece.size * (names.mean_size() + 72))
   for at, row in rows {
     name = page.start_row(names.get(at))
