@@ -6,7 +6,7 @@ import server/scenarios { CommandResult, read_file, run_command, start_command, 
 import ./folders { name_parts, pick, random_folder }
 import ./plain_reports { Report }
 import ./rows { BadInput }
-import ./samples { date, random_weather, round_thresholds, thresholds_json }
+import ./samples { date, random_thresholds, random_weather, round_thresholds, thresholds_json }
 import ./units { Tenths }
 
 const stands_csv = """
@@ -369,6 +369,14 @@ test "a season can have a flight every fifth day" with scenarios {
     )
     expect csv_rows("flights in").filter(row => row[0] == "slope").map(row => row.join(","))
       == List.filled_by(73, earlier => "slope,{earlier + 1},{days[1 + 5 * earlier]},false")
+    expect csv_rows("flights in --spread 10")
+        .filter(row => row[0] == "slope")
+        .map(row => row[1..].join(","))
+      == List.filled_by(73, earlier => {
+        day = days[1 + 5 * earlier]
+        "{earlier + 1},{day},false,{day},{day}"
+      })
+
     expect csv_rows("traps in").map(row => row[4..].join(","))
       == ["73,2027-05-28,false,1,confirmed,false"]
   })
@@ -734,5 +742,83 @@ test "a spread is from 0 to 10 degrees, to a tenth, and isn't for traps" with sc
     }
 
     expect_wrong_spread("traps in --spread 2")
+  })
+}
+
+// Returns weather.csv as it's known early, and as it could turn out. With no gaps bridged, what's
+// filled in is the normal of 15 and 20 degrees, unless the day's other half is in its way.
+fn early_and_real(edit rng: random.Rng, season: thresholds.Season, spread: Tenths) -> (Text, Text) {
+  var early = "station,date,mean,max,estimated\n"
+  var real = copy early
+  first_gap = rng.below(season.size())
+  all_errors = [-spread, spread, 0, Tenths.units(rng.between(-spread.units, spread.units))]
+  errors = pick(edit rng, [all_errors[..1], all_errors[1..2], all_errors[..2], all_errors[..]])
+  for day, given in random_weather(edit rng, season.size()) {
+    start = "valley,{season.date_of(day)}"
+    (mean_error, max_error) = (pick(edit rng, errors), pick(edit rng, errors))
+    var mean: Tenths = given.mean, highest: Tenths = given.max
+    match if day < first_gap { 0 } else { rng.below(5) } {
+      0 => early.add("{start},{mean},{highest},\n")
+      1 => {
+        early.add("{start},{mean},,\n")
+        highest = max(max(mean, 20) + max_error, mean)
+      }
+      2 => {
+        early.add("{start},,{highest},\n")
+        mean = min(min(highest, 15) + mean_error, highest)
+      }
+      3 => {
+        early.add("{start},{mean},{highest},true\n")
+        (mean, highest) = (mean + mean_error, highest + max_error)
+      }
+      else => (mean, highest) = (15 + mean_error, 20 + max_error)
+    }
+
+    real.add("{start},{mean},{max(mean, highest)},\n")
+  }
+
+  (early, real)
+}
+
+// Each row ends in `earliest` and `latest`. As text, "none" comes after any date.
+fn is_in_range(row: [Text], day: Str) -> Bool { row[row.size - 2] <= day <= row[row.size - 1] }
+
+// The plain version has the same idea of the cases, so this doesn't ask it.
+test "the range holds once weather within the spread has come in" (seed: u64) with scenarios {
+  var rng = random.new(seed)
+  rules = thresholds.Thresholds { ..random_thresholds(edit rng, 60), longest_gap_days: 0 }
+  spread = Tenths.units(pick(edit rng, [0, 5, 20, 100, rng.below(101)]))
+  (early, real) = early_and_real(edit rng, rules.season, spread)
+  stands = List.filled_by(40, at => "s{at},valley,{50 * at},{["north", "south"][at % 2]}\n")
+  usual = List.filled_by(12, month => "valley,{month + 1},15,20\n")
+  inspect = "inspect in --on {rules.season.date_of(rng.between(-1, 59))}"
+  with_tool(() => {
+    write_file("in/thresholds.json", json.encode(rules))
+    write_file("in/stands.csv", "stand,station,elevation,exposure\n{stands.join("")}")
+    write_file("in/normals.csv", "station,month,mean,max\n{usual.join("")}")
+    write_file("in/weather.csv", early)
+    flown = csv_rows("flights in --spread {spread}")
+    visits = csv_rows("{inspect} --spread {spread}")
+    for row in flown {
+      if row[3] == "false" or spread == 0 { expect row[4..] == [row[2], row[2]] }
+    }
+
+    for row in visits {
+      if row[5] == "false" or spread == 0 { expect row[7..] == [row[4], row[4]] }
+    }
+
+    write_file("in/weather.csv", real)
+    happened = Map.of(csv_rows("flights in"), row => ((row[0], row[1]), row[2]))
+    listed = Set.of(flown.map(row => (row[0], row[1])))
+    expect happened.all((flight, day) => day == "none" or listed.has(flight))
+    for row in flown {
+      expect is_in_range(row, happened.get((row[0], row[1])) else "none")
+    }
+
+    deadlines = Map.of(csv_rows(inspect), row => (row[0], row[4]))
+    expect visits.size == deadlines.size
+    for row in visits {
+      expect deadlines.get(row[0]) is some(day) and is_in_range(row, day)
+    }
   })
 }

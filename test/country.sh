@@ -15,6 +15,13 @@ sort -c -t, -k2,2 -k1,1n visits
 seq 0 1999999 > numbers
 cut -d, -f1 visits | sort -n | cmp - numbers
 
+# With a spread, the list goes by earliest first.
+"$PROGRAM" flights . --spread 2 | cut -d' ' -f1 | uniq | head -n 2000001 | cmp - names
+"$PROGRAM" inspect . --on 2026-06-20 --spread 2 --csv | tail -n +2 > ranges
+cut -d, -f1,5,8 ranges | cut -d- -f2- > visits
+sort -c -t, -k3,3 -k2,2 -k1,1n visits
+cut -d, -f1 visits | sort -n | cmp - numbers
+
 # Names are sorted and printed apart from their dates, which no proof covers. So a sample of stands
 # has to get the same rows among the two million as it does in a folder of its own.
 sample() { grep -E '^(stand|[^,]*777),'; }
@@ -22,7 +29,8 @@ mkdir few
 cp thresholds.json stations.csv weather.csv normals.csv few
 sample < stands.csv > few/stands.csv
 sample < traps.csv > few/traps.csv
-for report in flights traps "inspect --on 2026-06-20"; do
+inspect="inspect --on 2026-06-20"
+for report in flights traps "$inspect" "flights --spread 2" "$inspect --spread 2"; do
   "$PROGRAM" $report few --csv > alone
   test "$(wc -l < alone)" -gt 20
   "$PROGRAM" $report . --csv | sample | cmp - alone

@@ -23,6 +23,7 @@ EARLIEST_REST, LATEST_REST = date(2028, 8, 1), date(2028, 10, 5)
 NEEDS = {"egg": 520, "larva": 2040, "pupa": 580, "young_adult": 2380}
 SUN = {"north": -5, "east": 10, "flat": 12, "west": 15, "south": 30}
 FLIGHT, SPRING, BASE, CEILING, COLD, COLD_DAYS, GAP, MARGIN = 165, 500, 83, 240, 100, 4, 3, 7
+SPREAD = 25
 THRESHOLDS = {
     "season": {"first_day": str(FIRST), "last_day": str(LAST)},
     "flight": {"temperature": FLIGHT / 10, "spring_degree_days": SPRING / 10},
@@ -110,6 +111,18 @@ def season_at(station):
     return days, next(day for day in SEASON if day not in means or day not in highs)
 
 
+def moved(station, days, change):
+    """Returns the days with `change` added to all that wasn't measured."""
+    result = []
+    for day, mean, high in days:
+        mean += 0 if day in station["means"] else change
+        high += 0 if day in station["highs"] else change
+        if mean > high:
+            mean, high = (mean, mean) if day in station["means"] else (high, high)
+        result.append((day, mean, high))
+    return result
+
+
 def follow(days, air, sun):
     """Returns each (day, brood, stage) at which a stage begins, and the first day of rest."""
     stages = [*NEEDS, "ready to fly"]
@@ -148,6 +161,23 @@ def inspection_row(today, name, diary, rest, filled):
     return (*start, deadline, ready >= filled or today > filled, (deadline - today).days)
 
 
+def flight_range_rows(outlook, warm, cool):
+    expected, early, late = ({brood: day for day, brood, stage in diary if stage == "egg"}
+                             for diary in (outlook[1], warm[0], cool[0]))
+    name, _, rest, filled = outlook
+    rows = [(name, brood, expected.get(brood, "none"), expected.get(brood, date.max) >= filled,
+             day, late.get(brood, "none")) for brood, day in early.items()]
+    return rows or [(name, "", "none", rest >= filled, "none", "none")]
+
+
+def crossed_deadline(today, own, other):
+    """Returns one case's deadline for the brood that the other has in the trees."""
+    diary, rest = own
+    brood = max(brood for day, brood, _ in other[0] if day < today)
+    ready = next((day for day, b, s in diary if (b, s) == (brood, "ready to fly")), date.max)
+    return ready - timedelta(MARGIN) if ready < rest and today <= rest else "none"
+
+
 def run(*arguments):
     output = subprocess.check_output([os.environ["PROGRAM"], *arguments, "--csv"], text=True)
     return list(csv.reader(output.splitlines()))[1:]
@@ -171,15 +201,25 @@ def main():
         return
 
     seasons = {name: season_at(station) for name, station in stations.items()}
-    outlooks = []
+    moved_seasons = {name: [moved(station, seasons[name][0], by) for by in (SPREAD, -SPREAD)]
+                     for name, station in stations.items()}
+    outlooks, cases = [], []
     for name, station, elevation, exposure in stands:
         days, filled = seasons[station]
         air = nearest(Fraction(65, 1000) * (stations[station]["elevation"] - elevation))
         outlooks.append((name, *follow(days, air, SUN[exposure]), filled))
+        cases.append([follow(days, air, SUN[exposure]) for days in moved_seasons[station]])
 
     check(["flights", "."], [row for outlook in outlooks for row in flight_rows(*outlook)])
+    spread = ["--spread", str(SPREAD / 10)]
+    check(["flights", ".", *spread],
+          [row for outlook, pair in zip(outlooks, cases) for row in flight_range_rows(outlook, *pair)])
     for today in (date(2027, 12, 1), date(2028, 6, 20), date(2028, 8, 25), LAST):
         rows = [inspection_row(today, *outlook) for outlook in outlooks]
+        ranges = [(*row, crossed_deadline(today, warm, cool), crossed_deadline(today, cool, warm))
+                  for row, (warm, cool) in zip(rows, cases)]
+        ranges.sort(key=lambda row: (str(row[7]), str(row[4])))  # "none" comes after any date.
+        check(["inspect", ".", "--on", str(today), *spread], ranges)
         rows.sort(key=lambda row: date.max if row[4] == "none" else row[4])
         check(["inspect", ".", "--on", str(today)], rows)
     assert len(run("traps", ".")) == stand_count
