@@ -177,6 +177,31 @@ pub spec fn Stand.deadline(self, today: Int, margin: Int) -> Int? {
   try @ready_day(@brood(today).number) - margin
 }
 
+// The deadline for any brood, even one that has flown or hasn't begun.
+pub spec fn Stand.deadline_for(self, number: Int, today: Int, margin: Int) -> Int? {
+  if today > @rest() { return none }
+  try @ready_day(number) - margin
+}
+
+// The deadline for the brood that the other has in the trees.
+pub spec fn Stand.crossed_deadline(self, other: Stand, today: Int, margin: Int) -> Int? {
+  @deadline_for(other.brood(today).number, today, margin)
+}
+
+// They differ only in their weather, of which the other's is at least as warm on every day. Like
+// any real stand, they begin their winter rest within a season.
+pub spec fn Stand.is_no_warmer_than(self, other: Stand) -> Bool {
+  is_alike = @rules == other.rules and @air == other.air and @sun == other.sun
+  is_alike and 0 <= @rules.latest_rest < calendar.no_day and every day: Int {
+    @mean(day) <= other.mean(day) and @high(day) <= other.high(day)
+  }
+}
+
+// None is later than any day.
+pub spec fn is_no_later(day: Int?, other: Int?) -> Bool {
+  if other is some(last) { day is some(first) and first <= last }
+}
+
 // They differ only in their weather after this many days.
 pub spec fn Stand.starts_like(self, other: Stand, days: Int) -> Bool {
   @rules == other.rules and @air == other.air and @sun == other.sun and every day in 0..days {
@@ -272,4 +297,27 @@ pub proof fn flights_are_settled(stand: Stand, other: Stand, known: Int) {
   past_is_settled(stand, other, known, today)
   later_flights_follow(stand, today, stand.rules.latest_rest)
   later_flights_follow(other, today, stand.rules.latest_rest)
+}
+
+// Warmer weather has every flight that cooler weather has, and no later.
+pub proof fn warmth_brings_flights_forward(cool: Stand, warm: Stand, earlier: Int) {
+  require cool.is_no_warmer_than(warm)
+  claim is_no_later(warm.flights().get(earlier), cool.flights().get(earlier))
+
+  flights_so_far_are_no_later(cool, warm, cool.rules.latest_rest)
+}
+
+// In any weather between the cool case's and the warm one's, the deadline is between theirs for
+// each other's broods.
+pub proof fn deadline_is_between(cool: Stand, real: Stand, warm: Stand, today: Int, margin: Int) {
+  require cool.is_no_warmer_than(real), real.is_no_warmer_than(warm)
+  claim is_no_later(warm.crossed_deadline(cool, today, margin), real.deadline(today, margin))
+  claim is_no_later(real.deadline(today, margin), cool.crossed_deadline(warm, today, margin))
+
+  warmth_keeps_the_lead(cool, real, today)
+  warmth_keeps_the_lead(real, warm, today)
+  warmth_delays_rest(cool, real)
+  warmth_delays_rest(real, warm)
+  warmth_ripens_sooner(real, real.brood(today).number, warm, cool.brood(today).number)
+  warmth_ripens_sooner(cool, warm.brood(today).number, real, real.brood(today).number)
 }

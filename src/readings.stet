@@ -54,6 +54,11 @@ inline fn encode(mean: Given, high: Given, is_estimate: Bool) -> Reading {
 // since those outside it serve as the ends of a gap.
 pub data Record { means: [Given], highs: [Given], estimates: [Bool], measured_days: Size }
 
+// `values` is its means or its maximums.
+pub inline fn Record.is_measured(self, values: [Given], at: Int) -> Bool {
+  values.get(at) is some(value) and value != missing and @estimates.get(at) == false
+}
+
 pub type Records { regions: Regions, by_region: List<Region> }
 
 // A station's means are at `start` in `values`, and its maximums follow them. Its `estimates`

@@ -1,7 +1,7 @@
 // Fills in the days that a station's readings lack.
 import time
 import ./normals { Normals, Stretch }
-import ./readings { Records }
+import ./readings { Record, Records }
 import ./thresholds { Days, Thresholds }
 import ./units { Degrees, Given, Spread, along_line, missing }
 
@@ -155,42 +155,110 @@ inline fn completed(
   (low, if high == missing { max(guessed_high, low) } else { high })
 }
 
-// `expected` is what `fill` returned for the station.
-pub simd fn Climate.cases(self, station: Size, expected: Filled, spread: Spread) -> Cases {
-  (record, lead) = (@records.of(station), @rules.longest_gap_days)
-  means = measured(record.means, record.estimates, lead, expected.means.size)
-  highs = measured(record.highs, record.estimates, lead, expected.means.size)
-  Cases {
-    expected,
-    warm: expected.moved(means, highs, i16(spread.units)),
-    cool: expected.moved(means, highs, -i16(spread.units)),
+// Whether the season's weather can be `real`, if what wasn't measured is within the spread of
+// what's expected.
+pub spec fn Climate.could_turn_out(
+  self,
+  station: Size,
+  expected: Filled,
+  spread: Spread,
+  real: Filled,
+) -> Bool {
+  if @records.of(station) returns record {
+    is_within(record, @rules.longest_gap_days, expected, spread.units, real)
   }
 }
 
-// Returns what was measured on each day of the season, or `missing`. The readings start `lead` days
-// before it.
-inline fn measured(given: [Given], estimates: [Bool], lead: Days, size: Size) -> List<Given> {
-  List.filled_by(size, day => {
-    if lead + day < given.size and not estimates[lead + day] { given[lead + day] } else { missing }
-  })
+spec fn is_within(record: Record, lead: Days, expected: Filled, spread: Int, real: Filled) -> Bool {
+  real.has_size_of(expected) and every day in 0..real.means.size {
+    is_settled = day < expected.coverage.measured_days
+    (mean_error, high_error) = (
+      if is_settled or record.is_measured(record.means, lead + day) { 0 } else { spread },
+      if is_settled or record.is_measured(record.highs, lead + day) { 0 } else { spread },
+    )
+
+    missing < real.means[day] <= real.highs[day]
+      and -mean_error <= real.means[day] - expected.means[day] <= mean_error
+      and -high_error <= real.highs[day] - expected.highs[day] <= high_error
+  }
 }
 
-// Adds `change` to every temperature but those that were measured.
-inline fn Filled.moved(
-  self,
-  measured_means: [Given],
-  measured_highs: [Given],
-  change: i16,
-) -> Filled {
+spec fn Filled.has_size_of(self, other: Filled) -> Bool {
+  @means.size == other.means.size and @highs.size == other.highs.size and @means.size == @highs.size
+}
+
+pub spec fn Filled.is_no_warmer_than(self, other: Filled) -> Bool {
+  @has_size_of(other) and every day in 0..@means.size {
+    @means[day] <= other.means[day] and @highs[day] <= other.highs[day]
+  }
+}
+
+// They have the same weather on the days that were measured in full.
+pub spec fn Filled.starts_like(self, other: Filled) -> Bool {
+  @has_size_of(other) and every day in 0..min(@coverage.measured_days, @means.size) {
+    @means[day] == other.means[day] and @highs[day] == other.highs[day]
+  }
+}
+
+// `expected` is what `fill` returned for the station.
+pub simd fn Climate.cases(self, station: Size, expected: Filled, spread: Spread) -> Cases {
+  require expected.means.size == expected.highs.size
+  claim result.expected == expected
+  claim expected.starts_like(result.warm), expected.starts_like(result.cool)
+
+  // No weather within the spread is warmer than the warm case, or cooler than the cool one.
+  claim every real: Filled {
+    if @could_turn_out(station, expected, spread, real) {
+      result.cool.is_no_warmer_than(real) and real.is_no_warmer_than(result.warm)
+    }
+  }
+
+  // They go no further than that, since each is such weather itself.
+  claim if @could_turn_out(station, expected, spread, expected) {
+    @could_turn_out(station, expected, spread, result.warm)
+      and @could_turn_out(station, expected, spread, result.cool)
+  }
+
+  (record, lead) = (@records.of(station), @rules.longest_gap_days)
+  Cases {
+    expected,
+    warm: expected.moved(record, lead, i16(spread.units)),
+    cool: expected.moved(record, lead, -i16(spread.units)),
+  }
+}
+
+// Adds `change` to every temperature but those that were measured. The record starts `lead` days
+// before the season.
+inline fn Filled.moved(self, record: Record, lead: Days, change: Change) -> Filled {
+  require @means.size == @highs.size
+  claim @starts_like(result)
+  claim every day in @coverage.measured_days..@means.size {
+    (result.means[day], result.highs[day])
+      == moved_day(record, lead + day, @means[day], @highs[day], change)
+  }
+
   var means = copy @means, highs = copy @highs
   for day in @coverage.measured_days..means.size {
-    (means[day], highs[day]) = completed(
-      measured_means[day],
-      measured_highs[day],
-      (@means[day] + change).clamp(-900, 600),
-      (@highs[day] + change).clamp(-900, 600),
-    )
+    (means[day], highs[day]) = moved_day(record, lead + day, @means[day], @highs[day], change)
   }
 
   Filled { means, highs, coverage: @coverage }
+}
+
+type Change = i16 where -100 <= it <= 100
+
+inline fn moved_day(
+  record: Record,
+  at: Int,
+  mean: Given,
+  high: Given,
+  change: Change,
+) -> (Given, Given) {
+  (new_mean, new_high) = ((mean + change).clamp(-900, 600), (high + change).clamp(-900, 600))
+  match (record.is_measured(record.means, at), record.is_measured(record.highs, at)) {
+    (true, true) => (mean, high)
+    (true, false) => (mean, max(new_high, mean))
+    (false, true) => (min(new_mean, high), high)
+    (false, false) => (new_mean, new_high)
+  }
 }

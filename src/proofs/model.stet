@@ -120,3 +120,75 @@ proof fn later_flights_follow(stand: Stand, today: Int, until: Int) {
 
   if today < until { later_flights_follow(stand, today, until - 1) }
 }
+
+proof fn warmth_shortens_cold_spells(cool: Stand, warm: Stand, day: Int) {
+  require cool.is_no_warmer_than(warm)
+  claim warm.cold_spell(day) <= cool.cold_spell(day)
+
+  if day > 0 { warmth_shortens_cold_spells(cool, warm, day - 1) }
+}
+
+proof fn warmth_delays_rest(cool: Stand, warm: Stand) {
+  require cool.is_no_warmer_than(warm)
+  claim cool.rest() <= warm.rest()
+
+  warmth_shortens_cold_spells(cool, warm, warm.rest() + 1)
+}
+
+// The warmth that it still needs, for this stage and the later ones.
+spec fn Brood.lacks(self, rules: Rules) -> Int {
+  match @stage {
+    :egg => @needed + rules.larva + rules.pupa + rules.young_adult
+    :larva => @needed + rules.pupa + rules.young_adult
+    :pupa => @needed + rules.young_adult
+    :young_adult | :ready => @needed
+  }
+}
+
+spec fn Brood.is_no_further_than(self, other: Brood, rules: Rules) -> Bool {
+  @step() <= other.step()
+    and (@number < other.number or other.stage is :ready or @lacks(rules) >= other.lacks(rules))
+}
+
+// A brood that has begun is at least as far along as one that's just been laid.
+proof fn warmth_is_never_lost(stand: Stand, day: Int) {
+  spec brood = stand.brood(day)
+  spec laid = Brood { number: brood.number, stage: :egg, needed: stand.rules.egg }
+  claim brood.number == 0 or laid.is_no_further_than(brood, stand.rules)
+
+  if day > 0 { warmth_is_never_lost(stand, day - 1) }
+}
+
+proof fn warmth_keeps_the_lead(cool: Stand, warm: Stand, day: Int) {
+  require cool.is_no_warmer_than(warm)
+  claim cool.brood(day).is_no_further_than(warm.brood(day), cool.rules)
+
+  if day > 0 {
+    warmth_keeps_the_lead(cool, warm, day - 1)
+    warmth_delays_rest(cool, warm)
+    warmth_is_never_lost(warm, day)
+    prove cool.mean(day - 1) <= warm.mean(day - 1), cool.high(day - 1) <= warm.high(day - 1)
+  }
+}
+
+proof fn flights_so_far_are_no_later(cool: Stand, warm: Stand, until: Int) {
+  require cool.is_no_warmer_than(warm)
+  claim every earlier, day in cool.flights_before(until) {
+    warm.flights_before(until).get(earlier) is some(sooner) and sooner <= day
+  }
+
+  warmth_keeps_the_lead(cool, warm, until)
+  if until > 0 { flights_so_far_are_no_later(cool, warm, until - 1) }
+}
+
+// In warmer weather, the same brood or an earlier one is ready no later.
+proof fn warmth_ripens_sooner(cool: Stand, number: Int, warm: Stand, earlier: Int) {
+  require cool.is_no_warmer_than(warm), 0 <= earlier <= number
+  claim is_no_later(warm.ready_day(earlier), cool.ready_day(number))
+
+  if cool.ready_day(number) is some(day) {
+    warmth_keeps_the_lead(cool, warm, day + 1)
+    warmth_delays_rest(cool, warm)
+    has_matured(warm, earlier, day + 1)
+  }
+}
