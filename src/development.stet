@@ -485,15 +485,31 @@ inline fn Lanes.mature(
 // needn't be the one that's in the trees today.
 pub simd fn ready_days(limits: Limits, days: Filled, sites: [Site], broods: [i16]) -> List<Day?> {
   require broods.size == sites.size
+  proved require every brood in broods { brood >= 0 }
+  claim result.size == sites.size
+  claim every rank, site in sites {
+    result[rank] == stand_at(limits, days, site).ready_day(broods[rank])
+  }
 
   var found = List<Day?>()
   found.reserve_exact(sites.size)
   for number in 0..sites.size.ceil_div(lanes) {
+    invariant found.size == min(number * lanes, sites.size)
+    invariant every rank, day in found {
+      day == stand_at(limits, days, sites[rank]).ready_day(broods[rank])
+    }
+
     group = sites.chunk_up_to(number, lanes)
     var wanted = [i16(0); lanes]
     wanted[..group.size].copy_from(broods.chunk_up_to(number, lanes))
     ready_on = group_ready_days(limits, days, group, wanted)
     for k in 0..group.size {
+      invariant found.size == number * lanes + k
+      invariant every rank, day in found {
+        day == stand_at(limits, days, sites[rank]).ready_day(broods[rank])
+      }
+
+      prove group[k] == sites[found.size], wanted[k] == broods[found.size]
       found.push(if ready_on[k] == no_day { none } else { Int(ready_on[k]) })
     }
   }
@@ -507,14 +523,41 @@ inline fn group_ready_days(
   sites: [Site],
   wanted: [i16; lanes],
 ) -> [i16; lanes] {
+  proved require every brood in wanted { brood >= 0 }
+  claim every k, site in sites {
+    k < lanes and result[k] == (stand_at(limits, days, site).ready_day(wanted[k]) else no_day)
+  }
+
   var state = Lanes(limits, days, sites), broods = [i16(0); lanes]
   (rest, cycle) = (state.rest, limits.shortest_cycle())
   start = min(state.first_warm_day(limits, days), limits.latest_rest)
+  proof lanes_wait_for_warmth(limits, days, sites, state, start)
+  spec var reached = start
   for from in start..limits.latest_rest by cycle {
+    invariant reached == from, state.are_sound(limits)
+    invariant state.seek(limits, days, sites, broods, wanted, from)
+
+    spec (before, counted) = (state, broods)
+    to = min(from + cycle, limits.latest_rest)
+
     // A brood can't fly in the batch that it begins in, so it's soon enough to keep it in now.
     state.keep_in(broods, wanted)
-    state.advance(limits, days, from, min(from + cycle, limits.latest_rest))
+    state.advance(limits, days, from, to)
     count_flights(edit broods, state.flown_on)
+    prove every k, site in sites {
+      state.lane(k).seeks(limits, stand_at(limits, days, site), broods[k], wanted[k], to)
+    } by {
+      lane_goes_on_seeking(limits, days, site, before.lane(k), counted[k], wanted[k], from, to)
+    }
+
+    spec reached = to
+  }
+
+  prove every k, site in sites {
+    stand_at(limits, days, site).ready_day(wanted[k])
+      == state.lane(k).found(rest[k], broods[k], wanted[k])
+  } by {
+    lane_has_sought_enough(limits, days, site, state.lane(k), broods[k], wanted[k], reached)
   }
 
   var ready_on = [i16(no_day); lanes]
@@ -528,6 +571,8 @@ inline fn group_ready_days(
 
 // Rules out flights in the lanes that have the brood that's wanted.
 inline fn Lanes.keep_in(edit self, broods: [i16; lanes], wanted: [i16; lanes]) {
+  claim every k in 0..lanes { @lane(k) == (old self).lane(k).kept_in(broods[k], wanted[k]) }
+
   for k in 0..lanes {
     @rest[k] = if broods[k] == wanted[k] { 0 } else { @rest[k] }
   }

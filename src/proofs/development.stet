@@ -364,3 +364,93 @@ proof fn lanes_have_waited_enough(
     }
   }
 }
+
+spec fn Lane.kept_in(self, brood: Int, wanted: Int) -> Lane {
+  if brood == wanted { Lane { ..self, rest: 0 } } else { self }
+}
+
+// The lane follows the model until it has the brood that's wanted, and then waits with that.
+spec fn Lane.seeks(self, limits: Limits, stand: Stand, brood: Int, wanted: Int, day: Int) -> Bool {
+  if brood == wanted {
+    return @kept_in(brood, wanted).waits(limits, stand, wanted, day)
+  }
+
+  brood < wanted
+    and brood == stand.brood(day).number
+    and @rest == stand.rest()
+    and @follows(limits, stand, day)
+}
+
+spec fn Lanes.seek(
+  self,
+  limits: Limits,
+  days: Filled,
+  sites: [Site],
+  broods: [i16; lanes],
+  wanted: [i16; lanes],
+  day: Int,
+) -> Bool {
+  sites.size <= lanes and every k, site in sites {
+    @lane(k).seeks(limits, stand_at(limits, days, site), broods[k], wanted[k], day)
+  }
+}
+
+proof fn resting_lane_never_flies(limits: Limits, days: Filled, lane: Lane, from: Int, to: Int) {
+  require lane.rest == 0, 0 <= from <= to
+  decreases to - from
+  claim lane.after(limits, days, from, to).flown_on == no_day
+
+  if from < to { resting_lane_never_flies(limits, days, lane, from, to - 1) }
+}
+
+proof fn lane_goes_on_seeking(
+  limits: Limits,
+  days: Filled,
+  site: Site,
+  lane: Lane,
+  brood: i16,
+  wanted: i16,
+  from: Int,
+  to: Int,
+) {
+  spec stand = stand_at(limits, days, site)
+
+  require 0 <= from <= to <= no_day, to - from <= limits.shortest_cycle()
+  require lane.seeks(limits, stand, brood, wanted, from)
+
+  spec last = lane.kept_in(brood, wanted).after(limits, days, from, to)
+  claim last.seeks(limits, stand, Int(brood) + Int(last.flown_on != no_day), wanted, to)
+
+  if brood == wanted {
+    lane_goes_on_waiting(limits, days, site, wanted, lane.kept_in(brood, wanted), from, to)
+    resting_lane_never_flies(limits, days, lane.kept_in(brood, wanted), from, to)
+  } else {
+    batch_loses_no_flight(limits, days, site, lane, from, to)
+  }
+}
+
+spec fn Lane.found(self, rest: Int, brood: Int, wanted: Int) -> Int? {
+  if brood == wanted and @stage == ready and @grown_on < rest { some(@grown_on) } else { none }
+}
+
+proof fn lane_has_sought_enough(
+  limits: Limits,
+  days: Filled,
+  site: Site,
+  lane: Lane,
+  brood: i16,
+  wanted: i16,
+  day: Int,
+) {
+  spec stand = stand_at(limits, days, site)
+
+  require day >= limits.latest_rest, lane.seeks(limits, stand, brood, wanted, day)
+
+  claim stand.ready_day(wanted) == lane.found(stand.rest(), brood, wanted)
+
+  if brood == wanted and lane.stage == ready {
+    model.matures_once(stand, wanted, lane.grown_on)
+  } else if stand.ready_day(wanted) is some(matured) {
+    model.steps_are_in_order(stand, matured + 1, day)
+  }
+}
