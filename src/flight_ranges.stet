@@ -4,40 +4,196 @@ part of reports
 // The phrases of one row. `flight` has the number and the expected date, or is 0 for no row.
 data FlightRange { flight: u16, earliest: u16, latest: u16 }
 
+spec fn FlightRange.is_right(self, stands: Trio, coverage: Coverage, row: Int) -> Bool {
+  opaque
+
+  (expected, warm, cool) = (
+    stands.expected.flights().get(row),
+    stands.warm.flights().get(row),
+    stands.cool.flights().get(row),
+  )
+  if warm is none and row > 0 { return @flight == 0 }
+
+  (number, is_marked) = if warm is none {
+    (0, stands.expected.rest() >= coverage.measured_days)
+  } else {
+    (row + 1, not (expected is some(day) and day < coverage.measured_days))
+  }
+
+  @flight == 2 * (number * (no_day + 1) + (expected else no_day)) + Int(is_marked)
+    and @earliest == 2 * (warm else no_day) + Int(is_marked)
+    and @latest == 2 * (cool else no_day) + Int(is_marked)
+}
+
+spec fn are_flight_ranges(rows: [FlightRange], stands: Trio, coverage: Coverage) -> Bool {
+  opaque
+
+  max(stands.warm.flights().size, 1) <= rows.size
+    and every row, range in rows { range.is_right(stands, coverage, row) }
+}
+
 inline fn FlightRange.new(
   expected: Flights,
   warm: Flights,
   cool: Flights,
   coverage: Coverage,
   row: Size,
+  stands: ProofOnly<Trio>,
 ) -> FlightRange {
+  proved require stands.expected.has_flights(expected),
+    stands.warm.has_flights(warm),
+    stands.cool.has_flights(cool)
+  claim result.is_right(stands, coverage, row)
+
+  proof calendar.day_reads_back(expected, stands.expected.flights(), row)
+  proof calendar.day_reads_back(warm, stands.warm.flights(), row)
+  proof calendar.day_reads_back(cool, stands.cool.flights(), row)
   flies = warm.day(row) != no_day
   if row > 0 and not flies { return FlightRange { flight: 0, earliest: 0, latest: 0 } }
 
-  // A flight that only the warm case has is marked too, since `no_day` is after any measured day.
-  is_marked = coverage.is_filled_by(if flies { expected.day(row) } else { expected.rest })
+  day = expected.day(row)
+  is_marked = if flies {
+    day == no_day or coverage.is_filled_by(day)
+  } else {
+    coverage.is_filled_by(expected.rest)
+  }
+
   FlightRange {
-    flight: flight_phrase(if flies { row + 1 } else { 0 }, expected.day(row), is_marked),
+    flight: flight_phrase(if flies { row + 1 } else { 0 }, day, is_marked),
     earliest: marked(warm.day(row), is_marked),
     latest: marked(cool.day(row), is_marked),
   }
 }
 
 simd fn flight_ranges_at(limits: Limits, cases: Cases, sites: [Site]) -> List<FlightRange> {
+  // Each site has a row for each flight of the warm case, with the model's dates for each case.
+  claim every rank, site in sites {
+    are_flight_ranges(
+      own_part(result, rank, result.size / sites.size),
+      trio_at(limits, cases, site),
+      cases.expected.coverage,
+    )
+  }
+
   expected = development.flights(limits, cases.expected, sites)
   warm = development.flights(limits, cases.warm, sites)
   cool = development.flights(limits, cases.cool, sites)
-  per_site = flights_per_word * warm.words_per_site
+  (per_site, coverage) = (flights_per_word * warm.words_per_site, cases.expected.coverage)
   var ranges = List<FlightRange>()
   ranges.reserve_exact(sites.size * per_site)
   for rank in 0..sites.size {
+    invariant ranges.size == rank * per_site
+    invariant every done in 0..rank {
+      are_flight_ranges(
+        own_part(ranges, done, per_site),
+        trio_at(limits, cases, sites[done]),
+        coverage,
+      )
+    }
+
+    spec (before, stands) = (ranges, trio_at(limits, cases, sites[rank]))
     (usual, early, late) = (expected.of_site(rank), warm.of_site(rank), cool.of_site(rank))
     for row in 0..per_site {
-      ranges.push(FlightRange(usual, early, late, cases.expected.coverage, row))
+      invariant ranges.size == before.size + row, before.is_prefix_of(ranges)
+      invariant every done in 0..row { ranges[before.size + done].is_right(stands, coverage, done) }
+
+      ranges.push(FlightRange(usual, early, late, coverage, row, proof_only(stands)))
     }
+
+    prove every done in 0..rank {
+      own_part(ranges, done, per_site) == own_part(before, done, per_site)
+    } by {
+      earlier_part_is_kept(before, ranges, done, rank, per_site)
+    }
+
+    prove are_flight_ranges(own_part(ranges, rank, per_site), stands, coverage)
   }
 
   ranges
+}
+
+// In any weather within the spread, no flight happens that isn't listed, and each is in its range.
+pub proof fn flight_ranges_hold(
+  climate: Climate,
+  station: Size,
+  days: Filled,
+  spread: Spread,
+  real: Filled,
+  limits: Limits,
+  sites: [Site],
+  rank: Size,
+  row: Size,
+) {
+  require rank < sites.size,
+    days.means.size == days.highs.size,
+    climate.could_turn_out(station, days, spread, real)
+
+  claim if climate.cases(station, days, spread) returns cases
+      and flight_ranges_at(limits, cases, sites) returns all
+      and development.flights(limits, real, sites) returns table {
+    day = table.of_site(rank).day(row)
+    if own_part(all, rank, all.size / sites.size).get(row) is some(range) and range.flight != 0 {
+      range.earliest / 2 <= day <= range.latest / 2
+        and (day == no_day or range.flight / 2 / (no_day + 1) == row + 1)
+    } else {
+      day == no_day
+    }
+  }
+
+  if climate.cases(station, days, spread) returns cases
+      and development.flights(limits, real, sites) returns table {
+    (stands, stand) = (trio_at(limits, cases, sites[rank]), stand_at(limits, real, sites[rank]))
+    warmer_days_make_a_warmer_stand(limits, cases.cool, real, sites[rank])
+    warmer_days_make_a_warmer_stand(limits, real, cases.warm, sites[rank])
+    model.warmth_brings_flights_forward(stands.cool, stand, row)
+    model.warmth_brings_flights_forward(stand, stands.warm, row)
+    calendar.day_reads_back(table.of_site(rank), stand.flights(), row)
+  }
+}
+
+// A date that isn't marked is its own `earliest` and `latest`.
+pub proof fn unmarked_flights_have_no_range(
+  climate: Climate,
+  station: Size,
+  days: Filled,
+  spread: Spread,
+  limits: Limits,
+  sites: [Site],
+  rank: Size,
+  row: Size,
+) {
+  require rank < sites.size, days.means.size == days.highs.size
+
+  claim if climate.cases(station, days, spread) returns cases
+      and flight_ranges_at(limits, cases, sites) returns all
+      and own_part(all, rank, all.size / sites.size).get(row) is some(range)
+      and range.flight != 0
+      and range.flight % 2 == 0 {
+    range.earliest == range.flight % (2 * (no_day + 1)) and range.latest == range.earliest
+  }
+
+  if climate.cases(station, days, spread) returns cases {
+    stands = trio_at(limits, cases, sites[rank])
+    same_days_start_alike(limits, days, cases.warm, sites[rank])
+    same_days_start_alike(limits, days, cases.cool, sites[rank])
+    model.flights_are_settled(stands.expected, stands.warm, days.coverage.measured_days)
+    model.flights_are_settled(stands.expected, stands.cool, days.coverage.measured_days)
+  }
+}
+
+spec fn are_flight_ranges_for(
+  rows: [FlightRange],
+  climate: Climate,
+  coding: Coding,
+  code: Size,
+  spread: Spread,
+) -> Bool {
+  opaque
+
+  station = coding.station(code)
+  if climate.fill(station) returns days and climate.cases(station, days, spread) returns cases {
+    are_flight_ranges(rows, trio_with(climate.rules, cases, coding, code), days.coverage)
+  }
 }
 
 fn forecast_flight_ranges(
@@ -45,6 +201,24 @@ fn forecast_flight_ranges(
   codes: [Codes],
   spread: Spread,
 ) -> Forecast<FlightRange> {
+  spec coding = result.sites.coding
+  claim coding == Coding(climate.rules.terrain)
+
+  // Each stand's rows are the model's, for its own site and its own station's cases.
+  claim every code: Size {
+    if result.has(code) {
+      are_flight_ranges_for(result.at(code), climate, coding, code, spread)
+    }
+  } by {
+    station = coding.station(code)
+    if result.has(code)
+        and climate.fill(station) returns days
+        and climate.cases(station, days, spread) returns cases
+        and result.sites.at_station(station) returns local {
+      site_has_its_trio(climate.rules, cases, coding, code, local[result.sites.rank(code)])
+    }
+  }
+
   limits = Limits(climate.rules)
   forecast.make(climate, codes, (station, days, local) => {
     flight_ranges_at(limits, climate.cases(station, days, spread), local)

@@ -33,6 +33,25 @@ spec fn stand_with(rules: Thresholds, days: Filled, coding: Coding, code: Size) 
   }
 }
 
+// The models of one stand in each case.
+spec data Trio { expected: Stand, warm: Stand, cool: Stand }
+
+spec fn trio_at(limits: Limits, cases: Cases, site: Site) -> Trio {
+  Trio {
+    expected: stand_at(limits, cases.expected, site),
+    warm: stand_at(limits, cases.warm, site),
+    cool: stand_at(limits, cases.cool, site),
+  }
+}
+
+spec fn trio_with(rules: Thresholds, cases: Cases, coding: Coding, code: Size) -> Trio {
+  Trio {
+    expected: stand_with(rules, cases.expected, coding, code),
+    warm: stand_with(rules, cases.warm, coding, code),
+    cool: stand_with(rules, cases.cool, coding, code),
+  }
+}
+
 // Returns an entry for each value and mark, which is at `marked(value, is_marked)`.
 fn with_marks(count: Size, text: fn(Size) -> Text) -> List<Entry> {
   List.filled_by(2 * count, at => Entry(text(at / 2), at % 2 == 1))
