@@ -35,15 +35,19 @@ inline fn Visit.new(
   }
 }
 
-spec fn Visit.deadline(self, margin: Int) -> Int? {
-  if @turn / 2 == no_day { none } else { @turn / 2 - margin }
+// `turn` has its mark.
+spec fn deadline_at(turn: Int, margin: Int) -> Int? {
+  if turn / 2 == no_day { none } else { turn / 2 - margin }
 }
+
+spec fn Visit.deadline(self, margin: Int) -> Int? { deadline_at(@turn, margin) }
 
 // It has the stand's own brood, stage and deadline. Any that isn't marked would be the same with
 // any other weather after the measured days.
 spec fn Visit.is_right(self, stand: Stand, coverage: Coverage, today: Int, margin: Int) -> Bool {
   @step / 2 == stand.brood(today).step()
     and @deadline(margin) == stand.deadline(today, margin)
+    and (@turn % 2 == 1 or min(today - 1, stand.rest()) < coverage.measured_days)
     and every other: Stand {
       if stand.starts_like(other, coverage.measured_days) {
         (@step % 2 == 1 or @step / 2 == other.brood(today).step())

@@ -4,6 +4,24 @@ part of reports
 // `earliest` and `latest` are turns, with the mark of the visit's own.
 data VisitRange { visit: Visit, earliest: u16, latest: u16 }
 
+// `earliest` is the warm case's deadline for the brood that the cool case has in the trees, and
+// `latest` is the other way round.
+spec fn VisitRange.is_right(
+  self,
+  stands: Trio,
+  coverage: Coverage,
+  today: Int,
+  margin: Int,
+) -> Bool {
+  opaque
+
+  @visit.is_right(stands.expected, coverage, today, margin)
+    and deadline_at(@earliest, margin) == stands.warm.crossed_deadline(stands.cool, today, margin)
+    and deadline_at(@latest, margin) == stands.cool.crossed_deadline(stands.warm, today, margin)
+    and @earliest % 2 == @visit.turn % 2
+    and @latest % 2 == @visit.turn % 2
+}
+
 // Returns one case's turn at each site, for the brood that the other case has in the trees.
 fn crossed_turns(
   limits: Limits,
@@ -14,6 +32,14 @@ fn crossed_turns(
   today: Int,
   margin: thresholds.Days,
 ) -> List<u16> {
+  proved require own.size == sites.size, other.size == sites.size
+  proved require every rank, site in sites { own[rank].rest == stand_at(limits, days, site).rest() }
+  claim result.size == sites.size
+  claim every rank, site in sites {
+    deadline_at(2 * Int(result[rank]), margin)
+      == stand_at(limits, days, site).deadline_for(other[rank].brood, today, margin)
+  }
+
   ready = development.ready_days(limits, days, sites, other.map(stand => i16(stand.brood)))
   List.filled_by(sites.size, rank => {
     inspection.turn(inspection.brood_deadline(ready[rank], own[rank].rest, today, margin), margin)
@@ -27,6 +53,11 @@ fn visit_ranges_at(
   today: Int,
   margin: thresholds.Days,
 ) -> List<VisitRange> {
+  claim result.size == sites.size
+  claim every rank, site in sites {
+    result[rank].is_right(trio_at(limits, cases, site), cases.expected.coverage, today, margin)
+  }
+
   visits = visits_at(limits, cases.expected, sites, today, margin)
   warm = development.mornings(limits, cases.warm, sites, today)
   cool = development.mornings(limits, cases.cool, sites, today)
@@ -42,12 +73,108 @@ fn visit_ranges_at(
   })
 }
 
+// In any weather within the spread, the deadline is in its range.
+pub proof fn visit_ranges_hold(
+  climate: Climate,
+  station: Size,
+  days: Filled,
+  spread: Spread,
+  real: Filled,
+  limits: Limits,
+  sites: [Site],
+  rank: Size,
+  today: Int,
+  margin: thresholds.Days,
+) {
+  require rank < sites.size, days.means.size == days.highs.size
+  require climate.could_turn_out(station, days, spread, real)
+
+  claim if climate.cases(station, days, spread) returns cases
+      and visit_ranges_at(limits, cases, sites, today, margin) returns ranges
+      and visits_at(limits, real, sites, today, margin) returns visits {
+    deadline = visits[rank].deadline(margin)
+    model.is_no_later(deadline_at(ranges[rank].earliest, margin), deadline)
+      and model.is_no_later(deadline, deadline_at(ranges[rank].latest, margin))
+  }
+
+  if climate.cases(station, days, spread) returns cases {
+    (stands, stand) = (trio_at(limits, cases, sites[rank]), stand_at(limits, real, sites[rank]))
+    warmer_days_make_a_warmer_stand(limits, cases.cool, real, sites[rank])
+    warmer_days_make_a_warmer_stand(limits, real, cases.warm, sites[rank])
+    model.deadline_is_between(stands.cool, stand, stands.warm, today, margin)
+  }
+}
+
+// A deadline that isn't marked is its own `earliest` and `latest`.
+pub proof fn unmarked_visits_have_no_range(
+  climate: Climate,
+  station: Size,
+  days: Filled,
+  spread: Spread,
+  limits: Limits,
+  sites: [Site],
+  rank: Size,
+  today: Int,
+  margin: thresholds.Days,
+) {
+  require rank < sites.size, days.means.size == days.highs.size
+
+  claim if climate.cases(station, days, spread) returns cases
+      and visit_ranges_at(limits, cases, sites, today, margin) returns ranges
+      and ranges[rank].visit.turn % 2 == 0 {
+    ranges[rank].earliest == ranges[rank].visit.turn
+      and ranges[rank].latest == ranges[rank].visit.turn
+  }
+
+  if climate.cases(station, days, spread) returns cases {
+    (stands, known) = (trio_at(limits, cases, sites[rank]), days.coverage.measured_days)
+    same_days_start_alike(limits, days, cases.warm, sites[rank])
+    same_days_start_alike(limits, days, cases.cool, sites[rank])
+    model.past_is_settled(stands.expected, stands.warm, known, min(today, known))
+    model.past_is_settled(stands.expected, stands.cool, known, min(today, known))
+  }
+}
+
+spec fn VisitRange.is_for(
+  self,
+  climate: Climate,
+  coding: Coding,
+  code: Size,
+  today: Int,
+  spread: Spread,
+) -> Bool {
+  opaque
+
+  (station, margin) = (coding.station(code), climate.rules.removal_margin_days)
+  if climate.fill(station) returns days and climate.cases(station, days, spread) returns cases {
+    @is_right(trio_with(climate.rules, cases, coding, code), days.coverage, today, margin)
+  }
+}
+
 fn forecast_visit_ranges(
   climate: Climate,
   codes: [Codes],
   today: Int,
   spread: Spread,
 ) -> Forecast<VisitRange> {
+  spec coding = result.sites.coding
+  claim coding == Coding(climate.rules.terrain)
+
+  // Each stand's row is the model's, for its own site and its own station's cases.
+  claim every code: Size {
+    if result.has(code) and result.at(code).first() is some(range) {
+      range.is_for(climate, coding, code, today, spread)
+    }
+  } by {
+    station = coding.station(code)
+    if result.has(code)
+        and climate.fill(station) returns days
+        and climate.cases(station, days, spread) returns cases
+        and result.sites.at_station(station) returns local {
+      site_has_its_trio(climate.rules, cases, coding, code, local[result.sites.rank(code)])
+    }
+  }
+
   (limits, margin) = (Limits(climate.rules), climate.rules.removal_margin_days)
   forecast.make(climate, codes, (station, days, local) => {
     visit_ranges_at(limits, climate.cases(station, days, spread), local, today, margin)
@@ -57,20 +184,64 @@ fn forecast_visit_ranges(
 // `stand` is its number in the `Roster`.
 data Stop { stand: u32, range: VisitRange }
 
-inline fn Stop.urgency(self) -> Int {
-  Int(@range.earliest / 2) * (no_day + 1) + @range.visit.turn / 2
+inline fn Stop.sort_key(self) -> Int {
+  (Int(@range.earliest / 2) << 47) + (Int(@range.visit.turn / 2) << 32) + @stand
+}
+
+// By `earliest`, then by deadline, and then as in stands.csv. The turn for none is the last.
+spec fn Stop.comes_before(self, other: Stop) -> Bool {
+  (earliest, other_earliest) = (@range.earliest / 2, other.range.earliest / 2)
+  (turn, other_turn) = (@range.visit.turn / 2, other.range.visit.turn / 2)
+  earliest < other_earliest
+    or earliest == other_earliest
+      and (turn < other_turn or turn == other_turn and @stand < other.stand)
+}
+
+fn piece_ranges(found: Forecast<VisitRange>, codes: Codes) -> List<VisitRange> {
+  claim result.size == codes.size()
+  claim every row, range in result {
+    found.has(codes.at(row)) and found.at(codes.at(row)).first() == range
+  }
+
+  found.find(codes).map(own => own[0])
 }
 
 // Two turns make too many groups for a queue in each piece, so this sorts all the stands at once.
-fn sorted_stops(found: Forecast<VisitRange>, codes: [Codes]) -> List<Stop> {
-  by_piece = parallel.map(codes, piece => found.find(piece).map(own => own[0]))
-  var stops = List<Stop>()
-  stops.reserve_exact(by_piece.sum(ranges => ranges.size))
-  for ranges in take by_piece {
-    for range in ranges { stops.push(Stop { stand: u32(stops.size), range }) }
+fn sorted_stops(take by_piece: List<List<VisitRange>>) -> List<Stop> {
+  spec all = (old by_piece).flat_map(ranges => ranges)
+
+  // Every stand is listed once, with its own range, and in order.
+  claim result.size == all.size, every stop in result { all.get(stop.stand) == stop.range }
+  claim every stand in 0..all.size {
+    any stop in result { stop.stand == stand }
   }
 
-  parallel.sort_by_int(edit stops, stop => stop.urgency())
+  claim every later in 0..result.size {
+    every earlier in 0..later { result[earlier].comes_before(result[later]) }
+  }
+
+  var stops = numbered(by_piece)
+  parallel.sort_by_int(edit stops, stop => stop.sort_key())
+  stops
+}
+
+fn numbered(take by_piece: List<List<VisitRange>>) -> List<Stop> {
+  claim result.map(stop => stop.range) == (old by_piece).flat_map(ranges => ranges)
+  claim every at, stop in result { stop.stand == at }
+
+  var stops = List<Stop>()
+  stops.reserve_exact(by_piece.sum(ranges => ranges.size))
+  for piece, ranges in take by_piece {
+    invariant stops.map(stop => stop.range) == (old by_piece)[..piece].flat_map(own => own)
+
+    spec before = stops.map(stop => stop.range)
+    for row, range in ranges {
+      invariant stops.map(stop => stop.range) == before + ranges[..row]
+
+      stops.push(Stop { stand: u32(stops.size), range })
+    }
+  }
+
   stops
 }
 
@@ -84,7 +255,7 @@ pub fn inspection_ranges(
 ) {
   today = climate.rules.season.day_of(date)
   found = forecast_visit_ranges(climate, codes, today, spread)
-  stops = sorted_stops(found, codes)
+  stops = sorted_stops(parallel.map(codes, piece => piece_ranges(found, piece)))
   wording = VisitWording(climate.rules, today)
   earliest_width = widest(found, range => wording.deadlines[range.earliest].width())
   report = Sheet {
