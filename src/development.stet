@@ -504,12 +504,6 @@ pub simd fn ready_days(limits: Limits, days: Filled, sites: [Site], broods: [i16
     wanted[..group.size].copy_from(broods.chunk_up_to(number, lanes))
     ready_on = group_ready_days(limits, days, group, wanted)
     for k in 0..group.size {
-      invariant found.size == number * lanes + k
-      invariant every rank, day in found {
-        day == stand_at(limits, days, sites[rank]).ready_day(broods[rank])
-      }
-
-      prove group[k] == sites[found.size], wanted[k] == broods[found.size]
       found.push(if ready_on[k] == no_day { none } else { Int(ready_on[k]) })
     }
   }

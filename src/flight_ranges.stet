@@ -45,9 +45,10 @@ inline fn FlightRange.new(
     stands.cool.has_flights(cool)
   claim result.is_right(stands, coverage, row)
 
+  // Each case's day for this row is the model's.
+  proof calendar.day_reads_back(cool, stands.cool.flights(), row)
   proof calendar.day_reads_back(expected, stands.expected.flights(), row)
   proof calendar.day_reads_back(warm, stands.warm.flights(), row)
-  proof calendar.day_reads_back(cool, stands.cool.flights(), row)
   flies = warm.day(row) != no_day
   if row > 0 and not flies { return FlightRange { flight: 0, earliest: 0, latest: 0 } }
 
@@ -94,7 +95,6 @@ simd fn flight_ranges_at(limits: Limits, cases: Cases, sites: [Site]) -> List<Fl
     spec (before, stands) = (ranges, trio_at(limits, cases, sites[rank]))
     (usual, early, late) = (expected.of_site(rank), warm.of_site(rank), cool.of_site(rank))
     for row in 0..per_site {
-      invariant ranges.size == before.size + row, before.is_prefix_of(ranges)
       invariant every done in 0..row { ranges[before.size + done].is_right(stands, coverage, done) }
 
       ranges.push(FlightRange(usual, early, late, coverage, row, proof_only(stands)))
@@ -105,8 +105,6 @@ simd fn flight_ranges_at(limits: Limits, cases: Cases, sites: [Site]) -> List<Fl
     } by {
       earlier_part_is_kept(before, ranges, done, rank, per_site)
     }
-
-    prove are_flight_ranges(own_part(ranges, rank, per_site), stands, coverage)
   }
 
   ranges

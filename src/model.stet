@@ -314,6 +314,7 @@ pub proof fn deadline_is_between(cool: Stand, real: Stand, warm: Stand, today: I
   claim is_no_later(warm.crossed_deadline(cool, today, margin), real.deadline(today, margin))
   claim is_no_later(real.deadline(today, margin), cool.crossed_deadline(warm, today, margin))
 
+  // The real brood is between the cases' broods, and so is the real day of rest.
   warmth_keeps_the_lead(cool, real, today)
   warmth_keeps_the_lead(real, warm, today)
   warmth_delays_rest(cool, real)

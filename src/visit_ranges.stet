@@ -99,8 +99,6 @@ pub proof fn visit_ranges_hold(
 
   if climate.cases(station, days, spread) returns cases {
     (stands, stand) = (trio_at(limits, cases, sites[rank]), stand_at(limits, real, sites[rank]))
-    warmer_days_make_a_warmer_stand(limits, cases.cool, real, sites[rank])
-    warmer_days_make_a_warmer_stand(limits, real, cases.warm, sites[rank])
     model.deadline_is_between(stands.cool, stand, stands.warm, today, margin)
   }
 }
@@ -128,8 +126,6 @@ pub proof fn unmarked_visits_have_no_range(
 
   if climate.cases(station, days, spread) returns cases {
     (stands, known) = (trio_at(limits, cases, sites[rank]), days.coverage.measured_days)
-    same_days_start_alike(limits, days, cases.warm, sites[rank])
-    same_days_start_alike(limits, days, cases.cool, sites[rank])
     model.past_is_settled(stands.expected, stands.warm, known, min(today, known))
     model.past_is_settled(stands.expected, stands.cool, known, min(today, known))
   }
@@ -231,9 +227,7 @@ fn numbered(take by_piece: List<List<VisitRange>>) -> List<Stop> {
 
   var stops = List<Stop>()
   stops.reserve_exact(by_piece.sum(ranges => ranges.size))
-  for piece, ranges in take by_piece {
-    invariant stops.map(stop => stop.range) == (old by_piece)[..piece].flat_map(own => own)
-
+  for ranges in take by_piece {
     spec before = stops.map(stop => stop.range)
     for row, range in ranges {
       invariant stops.map(stop => stop.range) == before + ranges[..row]

@@ -395,14 +395,6 @@ spec fn Lanes.seek(
   }
 }
 
-proof fn resting_lane_never_flies(limits: Limits, days: Filled, lane: Lane, from: Int, to: Int) {
-  require lane.rest == 0, 0 <= from <= to
-  decreases to - from
-  claim lane.after(limits, days, from, to).flown_on == no_day
-
-  if from < to { resting_lane_never_flies(limits, days, lane, from, to - 1) }
-}
-
 proof fn lane_goes_on_seeking(
   limits: Limits,
   days: Filled,
@@ -421,9 +413,9 @@ proof fn lane_goes_on_seeking(
   spec last = lane.kept_in(brood, wanted).after(limits, days, from, to)
   claim last.seeks(limits, stand, Int(brood) + Int(last.flown_on != no_day), wanted, to)
 
+  // A batch has one flight at most, so a lane can't pass the brood that's wanted.
   if brood == wanted {
     lane_goes_on_waiting(limits, days, site, wanted, lane.kept_in(brood, wanted), from, to)
-    resting_lane_never_flies(limits, days, lane.kept_in(brood, wanted), from, to)
   } else {
     batch_loses_no_flight(limits, days, site, lane, from, to)
   }

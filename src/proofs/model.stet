@@ -167,7 +167,6 @@ proof fn warmth_keeps_the_lead(cool: Stand, warm: Stand, day: Int) {
     warmth_keeps_the_lead(cool, warm, day - 1)
     warmth_delays_rest(cool, warm)
     warmth_is_never_lost(warm, day)
-    prove cool.mean(day - 1) <= warm.mean(day - 1), cool.high(day - 1) <= warm.high(day - 1)
   }
 }
 
