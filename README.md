@@ -39,6 +39,50 @@ for removing infested trees. The numbers in example/ are made up, so use your ow
 `--csv` prints CSV, with each mark in a column of its own. The exit code is 1 for a mistake in a
 file, 2 for a wrong command line or a file that can't be read, and 3 if the output is incomplete.
 
+## How early and how late
+Normals have no warm spells. To allow for that, give `flights` or `inspect` `--spread DEGREES`, which
+says how far off the weather that wasn't measured may be, from 0 to 10 °C, to a tenth.
+
+    $ tmp/beetles flights example --spread 2
+    stand        flight  date         earliest     latest
+    sunny-slope       1  2026-04-19   2026-04-19   2026-04-19
+    sunny-slope       2  2026-06-15   2026-06-15   2026-06-15
+    sunny-slope       3  2026-07-31*  2026-07-26*  2026-08-08*
+    shady-slope       1  2026-05-03   2026-05-03   2026-05-03
+    shady-slope       2  2026-07-08*  2026-07-05*  2026-07-12*
+    mill-road         1  2026-05-02   2026-05-02   2026-05-02
+    mill-road         2  2026-07-04*  2026-07-02*  2026-07-08*
+    mill-road         3  none*        2026-08-18*  none*
+    high-pass         1  2026-05-28   2026-05-28   2026-05-28
+    high-pass         2  none*        2026-08-16*  none*
+
+    * depends on filled-in weather
+
+    $ tmp/beetles inspect example --on 2026-06-20 --spread 2
+    stand        brood  stage        deadline     days_left  earliest     latest
+    mill-road        1  young adult  2026-06-26*          6  2026-06-24*  2026-06-30*
+    shady-slope      1  young adult  2026-06-30*         10  2026-06-27*  2026-07-04*
+    sunny-slope      2  egg          2026-07-23*         33  2026-07-18*  2026-07-31*
+    high-pass        1  larva        none*                   2026-08-08*  none*
+
+    * depends on filled-in weather
+
+The *warm case* raises every mean and maximum that was filled in or flagged `estimated` by the
+spread, and the *cool case* lowers them. The old columns are still the expected case. `earliest` and
+`latest` share the mark of the row's `date` or `deadline`, and have no mark columns in CSV.
+
+- `flights` has a row for each flight of the warm case. `earliest` is its date there, and `latest`
+  its date in the cool case. A case that doesn't have that flight shows `none`.
+- In `inspect`, the cases may have different broods in the trees. So `earliest` is the warm case's
+  deadline for the cool case's brood, even if that has flown, and `latest` is the cool case's for the
+  warm case's brood, even if that hasn't begun. The list goes by `earliest` and then by `deadline`,
+  each with `none` last. `days_left` still counts to `deadline`.
+
+If every unmeasured temperature turns out to be within the spread, no flight happens that isn't
+listed, and each flight and deadline is in its range, where `none` is later than any date. **The
+range is no probability,** and **a single day that's further off than the spread can put a flight
+outside it.** To be in time in all such weather, remove the trees by `earliest`.
+
 ## The folder
 The CSV files are UTF-8, with commas and a header. Temperatures are in °C, to a tenth of a degree,
 and elevations are in whole meters.
@@ -79,7 +123,7 @@ breaks and long text, so stray quotes in those can still hide the rows between t
   gets the normals. Warmth adds up, so all that's settled on or after a station's first filled-in or
   estimated day is marked. A deadline can be marked though it falls before that day.
   **A marked deadline can fall after the real flight,** since normals have no warm spells, and **a
-  stand with `none*` may yet fly,** though it's listed last.
+  stand with `none*` may yet fly,** though it's listed last. `--spread` allows for both.
 - **Traps.** A catch is a swarm if its rate reaches `swarm_per_week`, and a flight is on for
   `flight_days`. A swarm is `confirmed` if a flight is on during the catch, and otherwise
   `unexpected`. No swarm is `not seen` if a flight's date is in that period, and otherwise `quiet`.
@@ -98,7 +142,8 @@ cores with AVX-512, as a table or as CSV:
 That's with the files in the system's cache and the output thrown away. Saving the 140 MB that
 `flights` prints brings it to about 80 ms. With only AVX2 a report takes a tenth longer, and on one
 core up to 200 ms. Quoted cells with long, accented names take about three times as long. A file
-that has a mistake is read again a row at a time, which takes up to a second.
+that has a mistake is read again a row at a time, which takes up to a second. With `--spread`,
+`flights` takes about one and a half times as long, and `inspect` twice, in up to 120 MB.
 
     bench/country.py tmp/country && bench/measure.py tmp/country tmp/beetles
 
@@ -121,8 +166,16 @@ src/guarantees.stet sets their results side by side.
 - **The deadline** is exactly the margin before the brood that's in the trees is ready, and is none
   only if winter rest keeps that brood in. If any listed flight is still to come, there's a
   deadline, and it's more than the margin before that flight.
-- **The inspection list** has every stand once, with its own deadline, earliest first and with none
-  last. Ties keep the order of stands.csv. Cutting it into pages loses and repeats nothing.
+- **The inspection list,** without a spread, has every stand once, with its own deadline, earliest
+  first and with none last. Ties keep the order of stands.csv. Cutting it into pages loses and
+  repeats nothing.
+- **The range.** In any weather whose unmeasured temperatures are within the spread, every flight is
+  listed, and each flight and deadline is from its `earliest` to its `latest`. Those are the dates of
+  the warm and cool cases, as described above, and an unmarked date equals both. With a spread, the
+  inspection list has every stand once, by `earliest`, then `deadline`, then as in stands.csv.
+- **The cases** are the warmest and the coolest weather within the spread, and move no measured
+  temperature, provided that every day was filled in, with no mean above its maximum. That proviso
+  is only tested, and so is keeping track of which readings were estimates.
 - **Marks.** An unmarked flight, stage, deadline, `none` or trap verdict stays the same whatever the
   weather is from its station's first filled-in day on. Finding that day is only tested.
 - **Traps.** A catch's verdict follows the rule above, for all its stand's flights. The flight
@@ -145,12 +198,15 @@ Otherwise the program stops with the exit code 101, and doesn't print a wrong da
 - That every missing day is filled in, whether by a straight line or the normals, and with what
   values. Also that a run is refused only for a normal that it needs.
 - That `inspect` and `traps` don't mark what's settled before the first filled-in day.
+- That `earliest` and `latest` equal a marked date if the spread is 0, and refusing a wrong spread.
+- With a spread, handing each piece of stands.csv to the inspection list's sort, and cutting the
+  list into pages.
 - Printing: that each row is printed once, in order, beside its own stand's name, with its numbers
   spelled as the right dates and marks.
 
 For those, every report and refusal is compared with a plain version's, byte for byte, on generated
 folders (src/plain_folder.tests and src/plain_reports.tests). The two find their columns with the
 same code, which has tests of its own. Another test supplies the weather that was missing, and
-checks that no unmarked answer changes. test/large.py compares the built program with a second plain
-version on 10,000 stands. test/country.sh checks the rows' order at full size, and that a sample of
-stands gets the same rows there as alone.
+checks that no unmarked answer changes, and a third that the range holds. test/large.py compares the
+built program with a second plain version on 10,000 stands. test/country.sh checks the rows' order
+at full size, and that a sample of stands gets the same rows there as alone.
