@@ -18,8 +18,8 @@
    In a file that does have `estimated`, only that column flags one.
 9. No row of stands.csv is ever swallowed by another stand's name.
 10. If every unmeasured temperature turns out to be within the spread of the one that was used, no
-    flight happens that isn't listed. Each falls from its `earliest` to its `latest`, and so does the
-    deadline that `inspect` would then give. `none` counts as later than any date.
+    flight happens that isn't listed. Each falls from its `earliest` to its `latest`, and so does
+    the deadline that `inspect` would then give. `none` counts as later than any date.
 11. In a row whose `date` or `deadline` has no mark, and in every row with a spread of 0, `earliest`
     and `latest` both equal it.
 
@@ -28,12 +28,13 @@
 - Temperatures are from -90 to 60 °C, and elevations from -500 to 9,000 m. A lapse rate is within
   2 °C per 100 m, and an exposure within 20 °C. A brood's stages need at most 3,000 degree-days in
   all, and so does spring.
-- Shifts for elevation and filled-in values are rounded to a tenth of a degree, and a half rounds up.
+- Shifts for elevation and filled-in values are rounded to a tenth of a degree, and a half rounds
+  up.
 - Warmth left over from a stage counts toward the next, but not toward the next brood. Eggs start
   to grow on the day after the flight.
 - `inspect` describes the morning of `--on`, which may be before the season but not after it.
-- Stands with the same deadline, and with a spread the same `earliest`, keep the order of stands.csv.
-  So does `flights`, and `traps` keeps that of traps.csv.
+- Stands with the same deadline, and with a spread the same `earliest`, keep the order of
+  stands.csv. So does `flights`, and `traps` keeps that of traps.csv.
 - The deadline counts from the day that the brood is ready, even if cold days hold its flight back.
 - Winter rest never ends, even in a season that runs on into spring. A brood that it keeps in has no
   deadline, and without a spread its stand is listed last, however nearly that brood was ready.

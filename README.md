@@ -40,8 +40,8 @@ for removing infested trees. The numbers in example/ are made up, so use your ow
 file, 2 for a wrong command line or a file that can't be read, and 3 if the output is incomplete.
 
 ## How early and how late
-Normals have no warm spells. To allow for that, give `flights` or `inspect` `--spread DEGREES`, which
-says how far off the weather that wasn't measured may be, from 0 to 10 °C, to a tenth.
+Normals have no warm spells. To allow for that, give `flights` or `inspect` `--spread DEGREES`,
+which says how far off the weather that wasn't measured may be, from 0 to 10 °C, to a tenth.
 
     $ tmp/beetles flights example --spread 2
     stand        flight  date         earliest     latest
@@ -74,9 +74,9 @@ spread, and the *cool case* lowers them. The old columns are still the expected 
 - `flights` has a row for each flight of the warm case. `earliest` is its date there, and `latest`
   its date in the cool case. A case that doesn't have that flight shows `none`.
 - In `inspect`, the cases may have different broods in the trees. So `earliest` is the warm case's
-  deadline for the cool case's brood, even if that has flown, and `latest` is the cool case's for the
-  warm case's brood, even if that hasn't begun. The list goes by `earliest` and then by `deadline`,
-  each with `none` last. `days_left` still counts to `deadline`.
+  deadline for the cool case's brood, even if that has flown, and `latest` is the cool case's for
+  the warm case's brood, even if that hasn't begun. The list goes by `earliest` and then by
+  `deadline`, each with `none` last. `days_left` still counts to `deadline`.
 
 If every unmeasured temperature turns out to be within the spread, no flight happens that isn't
 listed, and each flight and deadline is in its range, where `none` is later than any date. **The
@@ -170,9 +170,9 @@ src/guarantees.stet sets their results side by side.
   first and with none last. Ties keep the order of stands.csv. Cutting it into pages loses and
   repeats nothing.
 - **The range.** In any weather whose unmeasured temperatures are within the spread, every flight is
-  listed, and each flight and deadline is from its `earliest` to its `latest`. Those are the dates of
-  the warm and cool cases, as described above, and an unmarked date equals both. With a spread, the
-  inspection list has every stand once, by `earliest`, then `deadline`, then as in stands.csv.
+  listed, and each flight and deadline is from its `earliest` to its `latest`. Those are the dates
+  of the warm and cool cases, as described above, and an unmarked date equals both. With a spread,
+  the inspection list has every stand once, by `earliest`, then `deadline`, then as in stands.csv.
 - **The cases** are the warmest and the coolest weather within the spread, and move no measured
   temperature, provided that every day was filled in, with no mean above its maximum. That proviso
   is only tested, and so is keeping track of which readings were estimates.

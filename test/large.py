@@ -212,8 +212,8 @@ def main():
 
     check(["flights", "."], [row for outlook in outlooks for row in flight_rows(*outlook)])
     spread = ["--spread", str(SPREAD / 10)]
-    check(["flights", ".", *spread],
-          [row for outlook, pair in zip(outlooks, cases) for row in flight_range_rows(outlook, *pair)])
+    check(["flights", ".", *spread], [row for outlook, pair in zip(outlooks, cases)
+                                      for row in flight_range_rows(outlook, *pair)])
     for today in (date(2027, 12, 1), date(2028, 6, 20), date(2028, 8, 25), LAST):
         rows = [inspection_row(today, *outlook) for outlook in outlooks]
         ranges = [(*row, crossed_deadline(today, warm, cool), crossed_deadline(today, cool, warm))
