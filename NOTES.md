@@ -1,9 +1,10 @@
 # Notes
 
 ## Open questions
-- Should CSV write a negative `days_left` the same way with and without `--spread`? The ticket's
-  example has `-2` with the option, but a report without it has to stay as it was, with `"-2"`. So
-  they differ, though a CSV reader gets the same cells from both.
+- With `--weekdays` and a `removal_margin_days` of 0, where should a Sunday go if its brood flies on
+  the Monday? The ticket says Monday, which breaks rule 4, so it goes to the Friday before. That
+  makes Monday's weather count, so rule 6 can add a mark, though the ticket says that marks stay.
+  Sending every Sunday to Friday with that margin would add no mark, but would move more dates.
 
 ## Rules that must always hold
 1. Every predicted date is the one that a plain day-by-day calculation gives for that stand alone.
@@ -11,7 +12,7 @@
 3. No brood flies on a day below the flight threshold, or once winter rest has begun.
 4. A removal deadline is never on or after the day that its brood flies.
 5. The inspection list has every stand once, with the earliest removal deadline first. With a
-   spread, it's ordered by `earliest`, and then by `deadline`.
+   spread, it's ordered by `earliest`, and then by `deadline`. Those are the dates that are shown.
 6. A date without a mark stays the same whatever the filled-in days were really like.
 7. A measured temperature is never replaced, and input that makes no sense is refused.
 8. However the heading `estimated` is misspelled, a flagged forecast never passes as measured.
@@ -22,6 +23,8 @@
     the deadline that `inspect` would then give. `none` counts as later than any date.
 11. In a row whose `date` or `deadline` has no mark, and in every row with a spread of 0, `earliest`
     and `latest` both equal it.
+12. With `--weekdays`, no date in the list falls on a Saturday or a Sunday.
+13. A date that's already on a weekday never moves.
 
 ## Other rules
 - A season has at most 366 days, and may run over New Year. Winter rest has to begin within it.
@@ -61,11 +64,17 @@
   one in a tie. A catch that's wholly outside the season has the verdict `out of season`.
 - A flight is on for all its `flight_days`, even once winter rest has begun, since beetles that have
   flown are still about. So a swarm early in rest can be `confirmed`.
-- `--csv` puts a ' before a name that a spreadsheet would run as a formula.
+- `--csv` puts a ' before a name that a spreadsheet would run as a formula. A negative number is
+  bare, unless its row is quoted because the name looks like a formula.
 - The warm and cool cases move the weather after it has been filled in. A straight line isn't drawn
   again, and the measured half of a reading stays where it is. Both halves of an estimate move.
 - A moved temperature stops at -90 or 60 °C, and at the same day's measured one where the mean would
   otherwise be above the maximum. Each case has its own winter rest.
 - A case's deadline for a brood is `none` unless that brood is ready before that case's winter rest
   begins, and `--on` isn't after the day that it begins.
-- `--spread` goes after the command's name, as `--on` does.
+- `--spread` and `--weekdays` go after the command's name, as `--on` does.
+- `--weekdays` moves a Saturday to the Friday before and a Sunday to the Monday after, even if the
+  date has passed, or lands before `--on` or outside the season. `days_left` counts to that date.
+- With a margin of 0, a Sunday goes to the Friday before if its brood flies on the Monday, and it's
+  marked if that Monday's weather was filled in. `earliest` and `latest` go by their own case's
+  flight.
