@@ -125,7 +125,6 @@ test "catches are compared with the flights" with scenarios {
   })
 }
 
-// The writer quotes a cell with a leading sign, as part of keeping formulas out of spreadsheets.
 test "CSV has the marks in their own columns" with scenarios {
   with_tool(() => {
     write_file("in/stands.csv", stands_csv.replace("shade", `"shade, upper"`))
@@ -133,7 +132,7 @@ test "CSV has the marks in their own columns" with scenarios {
       "inspect in --on 2026-06-10 --csv",
       """
         stand,brood,stage,stage_filled_in,deadline,deadline_filled_in,days_left
-        slope,1,young adult,false,2026-06-08,false,"-2"
+        slope,1,young adult,false,2026-06-08,false,-2
         "shade, upper",1,larva,false,2026-06-12,true,2
         summit,0,young adult,false,none,true,
         """,
@@ -820,5 +819,44 @@ test "the range holds once weather within the spread has come in" (seed: u64) wi
     for row in visits {
       expect deadlines.get(row[0]) is some(day) and is_in_range(row, day)
     }
+  })
+}
+
+const visit_headings = "stand,brood,stage,stage_filled_in,deadline,deadline_filled_in,days_left"
+const mill = "mill,600,north"
+
+test "CSV has a negative number bare, and the cells after it too" with scenarios {
+  with_may_normals(spread_thresholds, [ridge, mill], mild_days(24), () => {
+    expect_output(
+      "inspect in --on 2026-05-11 --csv",
+      """
+        {visit_headings}
+        ridge,1,young adult,false,2026-05-09,false,-2
+        mill,1,pupa,false,2026-05-11,false,0
+        """,
+    )
+
+    headings = "stand,first_day,last_day,beetles"
+    write_file(
+      "in/traps.csv",
+      "{headings}\nridge,2026-05-01,2026-05-02,4\nridge,2026-05-03,2026-05-05,900\n",
+    )
+    expect_output(
+      "traps in --csv",
+      """
+        {headings},flight,date,date_filled_in,days_after,verdict,verdict_filled_in
+        ridge,2026-05-01,2026-05-02,4,1,2026-05-03,false,-1,quiet,false
+        ridge,2026-05-03,2026-05-05,900,1,2026-05-03,false,0,confirmed,false
+        """,
+    )
+  })
+}
+
+test "the row of a name that looks like a formula is quoted throughout" with scenarios {
+  with_may_normals(spread_thresholds, ["={ridge}"], mild_days(24), () => {
+    expect_output(
+      "inspect in --on 2026-05-11 --csv",
+      "{visit_headings}\n" + `"'=ridge","1","young adult","false","2026-05-09","false","-2"`,
+    )
   })
 }

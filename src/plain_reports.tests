@@ -11,7 +11,7 @@ pub type Cell =
   | prediction(text: Text, is_marked: Bool)
   | bound(text: Text, is_marked: Bool)  // The earliest or the latest date.
 
-pub data Report { headings: Text, rows: List<List<Cell>>, quotes_signs: Bool = true }
+pub data Report { headings: Text, rows: List<List<Cell>> }
 
 fn flight_days(stand: Stand) -> List<Int> {
   stand.diary.entries.filter(entry => entry.1 is :egg).map(entry => entry.0)
@@ -129,7 +129,6 @@ pub fn inspection_ranges(
   Report {
     headings: "{visit_headings},earliest,latest",
     rows: visits.sorted_by(one => one.0).map(one => one.1),
-    quotes_signs: false,
   }
 }
 
@@ -215,7 +214,7 @@ pub fn Report.as_csv(self) -> Text {
   for row in @rows {
     writer.end_row()
     for cell in row {
-      hides_sign = cell is :number(_) and not @quotes_signs
+      hides_sign = cell is :number(_)
       writer.write_cell(if hides_sign { cell.text().replace("-", minus) } else { cell.text() })
       if cell is :prediction(_, is_marked) { writer.write_cell("{is_marked}") }
     }

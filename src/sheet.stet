@@ -24,8 +24,8 @@ pub data Entry { text: Text, is_marked: Bool = false }
 pub fn Entry.new(take text: Text, is_marked: Bool = false) -> Entry { Entry { text, is_marked } }
 pub fn Entry.width(self) -> Size { @text.size + Int(@is_marked) }
 
-// The first column has the names. Without `quotes_signs`, CSV has a negative number bare.
-pub data Sheet { is_csv: Bool, quotes_signs: Bool = true, columns: List<Column> }
+// The first column has the names.
+pub data Sheet { is_csv: Bool, columns: List<Column> }
 
 pub fn Sheet.width(self, column: Size) -> Size {
   max(@columns[column].heading.size, @columns[column].widest)
@@ -37,7 +37,7 @@ pub fn Sheet.labels(self, count: Size) -> Labels {
 
 const phrase_size = 32
 
-// In CSV, a cell that starts with a sign is quoted, and so are the rest of its row, as
+// In CSV, a name that looks like a formula is quoted, and so is the rest of its row, as
 // `csv.Writer.for_people` has it. So a phrase has a second form, for when that has happened.
 const is_quoting = 1
 const has_mark = 2
@@ -57,15 +57,10 @@ pub fn Sheet.phrases(self, first_column: Size, columns: [List<Entry>]) -> Phrase
   for row in 0..columns[0].size {
     var traits = Traits { sizes: [0, 0], flags: 0 }
     for form in 0..=Int(@is_csv) {
-      var is_quoted = form == is_quoting
+      is_quoted = form == is_quoting
       text.clear()
       for offset, entries in columns {
         if entries[row].is_marked { traits.flags |= has_mark }
-        if @is_csv and @quotes_signs and entries[row].text.starts_with("-") {
-          is_quoted = true
-          traits.flags |= is_quoting
-        }
-
         @add_cell(edit text, first_column + offset, entries[row], is_quoted)
       }
 
@@ -89,7 +84,7 @@ pub fn Sheet.phrases(self, first_column: Size, columns: [List<Entry>]) -> Phrase
 
 pub inline fn Phrases.count(self) -> Size { @traits.size }
 
-// Joins each of these, none of which may have a sign, with each of the others in turn.
+// Joins each of these with each of the others in turn.
 pub fn Phrases.followed_by(self, others: Phrases) -> Phrases {
   var made = Phrases { longest: @longest + others.longest }
   for first, before in @traits {

@@ -254,7 +254,6 @@ pub fn inspection_ranges(
   earliest_width = widest(found, range => wording.deadlines[range.earliest].width())
   report = Sheet {
     is_csv,
-    quotes_signs: false,
     columns: wording.columns(stands.pieces, found, range => range.visit)
       + range_columns(earliest_width),
   }
