@@ -37,7 +37,7 @@ inline fn Visit.new(
 
 // `turn` has its mark.
 spec fn deadline_at(turn: Int, margin: Int) -> Int? {
-  if turn / 2 == no_day { none } else { turn / 2 - margin }
+  if turn / 2 == no_turn { none } else { turn / 2 - max_days_back - margin }
 }
 
 spec fn Visit.deadline(self, margin: Int) -> Int? { deadline_at(@turn, margin) }
@@ -128,13 +128,17 @@ data VisitWording {
 }
 
 fn VisitWording.new(rules: Thresholds, today: Int) -> VisitWording {
-  margin = rules.removal_margin_days
+  first_deadline = -rules.removal_margin_days - max_days_back
   stages = with_marks(no_day + stage_count, step => Stage.all[step % stage_count].label)
-  deadlines = dates(rules.season, margin)
+  deadlines = with_marks(no_turn + 1, turn => {
+    if turn >= rules.season.size() + max_days_back { return "none" }
+    rules.season.date_text(first_deadline + turn)
+  })
+
   broods = List.filled_by(stages.size, at => Entry("{at / 2 / stage_count}"))
   days_left = List.filled_by(
     deadlines.size,
-    at => Entry(if at / 2 == no_day { "" } else { "{at / 2 - margin - today}" }),
+    at => Entry(if at / 2 == no_turn { "" } else { "{first_deadline + at / 2 - today}" }),
   )
   VisitWording { broods, stages, deadlines, days_left }
 }

@@ -6,9 +6,10 @@ import ./grouping
 import ./model { Stand }
 import ./thresholds { Days }
 import ./units { Day, max_season_days }
+import ./workweek { max_days_back }
 
 // A day of the season, or one before it.
-pub type Deadline = Int where -max_season_days <= it < max_season_days
+pub type Deadline = Int where -max_season_days - max_days_back <= it < max_season_days
 
 // Returns the day on which the brood that's in the trees this morning is, or was, ready to fly.
 // It's none if winter rest keeps that brood in.
@@ -64,9 +65,12 @@ pub proof fn later_weather_keeps_the_deadline(
   }
 }
 
-// A stand's *turn* is its deadline plus the margin, which is a day of the season, or else `no_day`.
+// That of a stand with no deadline, which is the last.
+pub const no_turn = no_day + max_days_back
+
+// A stand's *turn* is its deadline, counted from the earliest that there can be with this margin.
 pub inline fn turn(last_day: Deadline?, margin: Days) -> u16 {
-  u16(last_day.map(day => day + margin) else no_day)
+  u16(last_day.map(day => day + margin + max_days_back) else no_turn)
 }
 
 // The rows of one piece of stands.csv by turn, and where among them each turn starts.
@@ -74,17 +78,17 @@ pub data Queue { rows: List<u16>, starts: List<u32> }
 
 // Stands with the same turn keep their order.
 pub fn queue(turns: [u16]) -> Queue {
-  require turns.size <= 1 << 16, every day in turns { day <= no_day }
+  require turns.size <= 1 << 16, every day in turns { day <= no_turn }
 
   // Each turn's part has just the stands with that turn, once each and in their first order.
-  claim result.rows.size == turns.size, result.starts.size == no_day + 2
+  claim result.rows.size == turns.size, result.starts.size == no_turn + 2
   claim grouping.is_order(turns, result.rows, result.starts)
 
   // Every stand is listed once, and none comes after one with a later turn.
   claim every row in 0..turns.size { result.rows.has(u16(row)) }
   claim every later in 1..turns.size { turns[result.rows[later - 1]] <= turns[result.rows[later]] }
 
-  (rows, starts) = grouping.order(turns, no_day + 1)
+  (rows, starts) = grouping.order(turns, no_turn + 1)
   proof grouping.order_is_sorted(turns, rows, starts)
   Queue { rows, starts }
 }
@@ -96,8 +100,8 @@ pub data Run { piece: u32, from: u32, to: u32 }
 pub spec data Piece { turns: List<u16>, rows: List<u16> }
 
 pub spec fn Piece.is_queued(self, starts: [u32]) -> Bool {
-  starts.size == no_day + 2
-    and @turns.all(day => day <= no_day)
+  starts.size == no_turn + 2
+    and @turns.all(day => day <= no_turn)
     and grouping.is_order(@turns, @rows, starts)
 }
 
@@ -145,7 +149,7 @@ pub fn plan(queues: [[u32]], pieces: ProofOnly<List<Piece>>) -> List<Run> {
     every run in result { run.fits(pieces) }
 
   var runs = List<Run>()
-  for day in 0..no_day + 1 {
+  for day in 0..no_turn + 1 {
     for piece, starts in queues {
       // Just the stands that come before this piece's with this turn are listed so far.
       invariant is_merged(pieces, runs, day, piece)

@@ -860,3 +860,22 @@ test "the row of a name that looks like a formula is quoted throughout" with sce
     )
   })
 }
+
+// The brood is ready on the first day that a season can have, and the margin is the longest.
+fn in_year_one(scene: fn()) {
+  rules = spread_thresholds
+    .replace("2026-05", "0001-01")
+    .replace(`"spring_degree_days": 20`, `"spring_degree_days": 1`)
+    .replace(`"removal_margin_days": 2`, `"removal_margin_days": 366`)
+  with_may_normals(rules, [ridge], [], () => {
+    usual = [12, 1, 2].map(month => "valley,{month},18,24\n")
+    write_file("in/normals.csv", "station,month,mean,max\n{usual.join("")}")
+    scene()
+  })
+}
+
+test "the earliest deadline that there can be is printed" with scenarios {
+  in_year_one(() => {
+    expect csv_rows("inspect in --on 0001-01-01")[0][4..] == ["0000-01-01", "true", "-366"]
+  })
+}

@@ -10,7 +10,7 @@ import ./calendar {
 }
 import ./development { Limits, stand_at }
 import ./forecast { Forecast, own_part }
-import ./inspection { Piece, Run }
+import ./inspection { Piece, Run, no_turn }
 import ./labels { Labels }
 import ./model { Stand }
 import ./name_list { NameList }
@@ -21,6 +21,7 @@ import ./thresholds { Season, Thresholds }
 import ./traps { Catch, Verdict }
 import ./units { Site, Spread }
 import ./weather { Cases, Climate, Coverage, Filled }
+import ./workweek { max_days_back }
 
 // The model of the stand with this code, given its station's weather.
 spec fn stand_with(rules: Thresholds, days: Filled, coding: Coding, code: Size) -> Stand {
@@ -59,9 +60,9 @@ fn with_marks(count: Size, text: fn(Size) -> Text) -> List<Entry> {
 
 inline fn marked(value: Int, is_marked: Bool) -> u16 { u16(2 * value + Int(is_marked)) }
 
-fn dates(season: Season, days_earlier: Int = 0) -> List<Entry> {
+fn dates(season: Season) -> List<Entry> {
   with_marks(no_day + 1, day => {
-    if day < season.size() { "{season.date_of(day - days_earlier)}" } else { "none" }
+    if day < season.size() { "{season.date_of(day)}" } else { "none" }
   })
 }
 

@@ -88,3 +88,9 @@ pub fn Season.day_of(self, date: time.Date) -> Int { date.day_number() - @first_
 pub fn Season.date_of(self, day: Int) -> time.Date {
   time.Date.from_day_number(@first_day.day_number() + day)
 }
+
+// A deadline that's moved off a weekend can be just before the year 0, where there's no Date.
+pub fn Season.date_text(self, day: Int) -> Text {
+  days_short = @day_of(time.Date { year: 0, month: 1, day: 1 }) - day
+  if days_short > 0 { "-0001-12-{32 - days_short}" } else { "{@date_of(day)}" }
+}

@@ -44,7 +44,7 @@ proof fn one_more_is_merged(
   day: Int,
   piece: Int,
 ) {
-  require 0 <= day <= no_day, 0 <= piece < pieces.size, pieces[piece].is_queued(starts)
+  require 0 <= day <= no_turn, 0 <= piece < pieces.size, pieces[piece].is_queued(starts)
   require is_merged(pieces, before, day, piece)
   require if starts[day] < starts[day + 1] {
     piece <= u32.max_value()
