@@ -5,12 +5,16 @@ data Visit { step: u16, turn: u16 }
 
 inline fn Visit.new(
   stand: Morning,
+  flies_at_once: Bool,
   coverage: Coverage,
   today: Int,
   margin: thresholds.Days,
+  week: Week?,
 ) -> Visit {
   claim every modeled: Stand {
-    if modeled.has_morning(today, stand) { result.is_right(modeled, coverage, today, margin) }
+    if modeled.has_morning(today, stand) and flies_at_once == modeled.flies_at_once(stand.ready) {
+      result.is_right(modeled, coverage, today, margin, week)
+    }
   }
 
   spec known = coverage.measured_days
@@ -26,11 +30,12 @@ inline fn Visit.new(
     inspection.later_weather_keeps_the_deadline(modeled, other, known, stand, today, margin)
   }
 
+  deadline = inspection.deadline(stand, today, margin)
   Visit {
     step: marked(stand.brood * stage_count + Int(stand.stage), coverage.is_filled_by(today - 1)),
     turn: marked(
-      inspection.turn(inspection.deadline(stand, today, margin), margin),
-      coverage.is_filled_by(inspection.settled_by(stand, today)),
+      inspection.turn(inspection.shown(deadline, margin, week, flies_at_once), margin),
+      coverage.is_filled_by(inspection.shown_settled_by(stand, today, margin, week)),
     ),
   }
 }
@@ -44,14 +49,21 @@ spec fn Visit.deadline(self, margin: Int) -> Int? { deadline_at(@turn, margin) }
 
 // It has the stand's own brood, stage and deadline. Any that isn't marked would be the same with
 // any other weather after the measured days.
-spec fn Visit.is_right(self, stand: Stand, coverage: Coverage, today: Int, margin: Int) -> Bool {
+spec fn Visit.is_right(
+  self,
+  stand: Stand,
+  coverage: Coverage,
+  today: Int,
+  margin: Int,
+  week: Week?,
+) -> Bool {
   @step / 2 == stand.brood(today).step()
-    and @deadline(margin) == stand.deadline(today, margin)
+    and @deadline(margin) == stand.shown_deadline(today, margin, week)
     and (@turn % 2 == 1 or min(today - 1, stand.rest()) < coverage.measured_days)
     and every other: Stand {
       if stand.starts_like(other, coverage.measured_days) {
         (@step % 2 == 1 or @step / 2 == other.brood(today).step())
-          and (@turn % 2 == 1 or @deadline(margin) == other.deadline(today, margin))
+          and (@turn % 2 == 1 or @deadline(margin) == other.shown_deadline(today, margin, week))
       }
     }
 }
@@ -62,14 +74,19 @@ inline fn visits_at(
   sites: [Site],
   today: Int,
   margin: thresholds.Days,
+  week: Week?,
 ) -> List<Visit> {
   claim result.size == sites.size
   claim every rank, site in sites {
-    result[rank].is_right(stand_at(limits, days, site), days.coverage, today, margin)
+    result[rank].is_right(stand_at(limits, days, site), days.coverage, today, margin, week)
   }
 
-  development.mornings(limits, days, sites, today)
-    .map(stand => Visit(stand, days.coverage, today, margin))
+  mornings = development.mornings(limits, days, sites, today)
+  List.filled_by(sites.size, rank => {
+    stand = mornings[rank]
+    at_once = development.flies_at_once(limits, days, sites[rank], stand.ready, stand.rest)
+    Visit(stand, at_once, days.coverage, today, margin, week)
+  })
 }
 
 // One piece of stands.csv, in the order of its queue. `by_row` is in that of the file.
@@ -108,10 +125,11 @@ pub fn inspections(
   take names: List<NameList>,
   take codes: List<Codes>,
   date: time.Date,
+  week: Week?,
   is_csv: Bool,
 ) {
   today = climate.rules.season.day_of(date)
-  Agenda { found, rounds, runs } = Agenda(climate, edit names, edit codes, today)
+  Agenda { found, rounds, runs } = Agenda(climate, edit names, edit codes, today, week)
   wording = VisitWording(climate.rules, today)
   report = Sheet { is_csv, columns: wording.columns(names, found, visit => visit) }
   (steps, turns) = wording.phrases(report)
@@ -165,7 +183,14 @@ fn VisitWording.phrases(self, report: Sheet) -> (Phrases, Phrases) {
 
 data Agenda { found: Forecast<Visit>, rounds: List<Round>, runs: List<Run> }
 
-spec fn Visit.is_for(self, climate: Climate, coding: Coding, code: Size, today: Int) -> Bool {
+spec fn Visit.is_for(
+  self,
+  climate: Climate,
+  coding: Coding,
+  code: Size,
+  today: Int,
+  week: Week?,
+) -> Bool {
   opaque
 
   if climate.fill(coding.station(code)) returns days {
@@ -174,24 +199,35 @@ spec fn Visit.is_for(self, climate: Climate, coding: Coding, code: Size, today: 
       days.coverage,
       today,
       climate.rules.removal_margin_days,
+      week,
     )
   }
 }
 
-fn forecast_visits(climate: Climate, codes: [Codes], today: Int) -> Forecast<Visit> {
+fn forecast_visits(climate: Climate, codes: [Codes], today: Int, week: Week?) -> Forecast<Visit> {
   claim result.sites.coding == Coding(climate.rules.terrain)
   claim every code: Size {
     if result.has(code) and result.at(code).first() is some(visit) {
-      visit.is_for(climate, result.sites.coding, code, today)
+      visit.is_for(climate, result.sites.coding, code, today, week)
     }
   }
 
   (limits, margin) = (Limits(climate.rules), climate.rules.removal_margin_days)
-  forecast.make(climate, codes, (_, days, local) => visits_at(limits, days, local, today, margin))
+  forecast.make(
+    climate,
+    codes,
+    (_, days, local) => visits_at(limits, days, local, today, margin, week),
+  )
 }
 
 // The names are sorted too, while they're in the cache, so that the pages can read them in order.
-fn Agenda.new(climate: Climate, edit names: [NameList], edit codes: [Codes], today: Int) -> Agenda {
+fn Agenda.new(
+  climate: Climate,
+  edit names: [NameList],
+  edit codes: [Codes],
+  today: Int,
+  week: Week?,
+) -> Agenda {
   spec pieces = result.rounds.map(round => round.piece())
   spec stands = inspection.listed(pieces, result.runs)
   spec visits = shown(result.rounds, result.runs)
@@ -200,7 +236,7 @@ fn Agenda.new(climate: Climate, edit names: [NameList], edit codes: [Codes], tod
   claim result.rounds.size == names.size, result.found.sites.coding == Coding(climate.rules.terrain)
   claim every piece, round in result.rounds {
     (old codes).get(piece) is some(own)
-      and round.is_for(climate, result.found.sites.coding, own, today)
+      and round.is_for(climate, result.found.sites.coding, own, today, week)
   }
 
   // Every stand is listed once, with those.
@@ -212,13 +248,13 @@ fn Agenda.new(climate: Climate, edit names: [NameList], edit codes: [Codes], tod
     turns_order_deadlines(result.rounds, stands, visits, climate.rules.removal_margin_days)
   }
 
-  found = forecast_visits(climate, codes, today)
+  found = forecast_visits(climate, codes, today, week)
   var rounds = List.filled(names.size, Round {})
   parallel.each_index(names.size, piece => {
     invariant rounds.size == names.size, piece <= codes.size
     invariant every done in 0..piece {
       rounds[done].is_queued()
-        and rounds[done].is_for(climate, found.sites.coding, (old codes)[done], today)
+        and rounds[done].is_for(climate, found.sites.coding, (old codes)[done], today, week)
     }
 
     rounds[piece] = sort_piece(edit names[piece], codes[piece].take(), found)
@@ -232,9 +268,16 @@ fn Agenda.new(climate: Climate, edit names: [NameList], edit codes: [Codes], tod
   Agenda { found, rounds, runs }
 }
 
-spec fn Round.is_for(self, climate: Climate, coding: Coding, codes: Codes, today: Int) -> Bool {
+spec fn Round.is_for(
+  self,
+  climate: Climate,
+  coding: Coding,
+  codes: Codes,
+  today: Int,
+  week: Week?,
+) -> Bool {
   @by_row.size == codes.size()
-    and every row, visit in @by_row { visit.is_for(climate, coding, codes.at(row), today) }
+    and every row, visit in @by_row { visit.is_for(climate, coding, codes.at(row), today, week) }
 }
 
 spec fn are_earliest_first(visits: [Visit], margin: Int) -> Bool {

@@ -21,6 +21,7 @@ import ./thresholds { Terrain, Thresholds }
 import ./traps
 import ./units { Spread }
 import ./weather { Climate }
+import ./workweek { Week }
 
 // Predicts bark beetle flights, from a folder that has thresholds.json, stations.csv, stands.csv,
 // weather.csv and normals.csv.
@@ -41,6 +42,7 @@ data Flights {
 data Inspect {
   on: time.Date,    // the day to plan from
   spread: Spread?,  // show how early and late it could be, if unmeasured weather is this far off
+  weekdays: Bool,   // move each deadline that's on a weekend to a weekday
 }
 
 Options is cli.Cli { command as "COMMAND" }
@@ -145,9 +147,10 @@ fn run(command: Command, is_csv: Bool) {
       (stands, climate) = read_folder(folder.path())
       last_day = climate.rules.season.last_day
       if options.on > last_day { fail SeasonIsOver { last_day } }
+      week = if options.weekdays { some(Week(climate.rules.season)) } else { none }
       if options.spread is some(spread) {
         return reports.inspection_ranges(
-          climate, stands.roster, stands.sites, options.on, spread, is_csv,
+          climate, stands.roster, stands.sites, options.on, week, spread, is_csv,
         )
       }
 
@@ -156,6 +159,7 @@ fn run(command: Command, is_csv: Bool) {
         (take stands.roster).into_pieces(),
         take stands.sites,
         options.on,
+        week,
         is_csv,
       )
     }

@@ -861,12 +861,15 @@ test "the row of a name that looks like a formula is quoted throughout" with sce
   })
 }
 
+fn with_margin(days: Int) -> Text {
+  spread_thresholds.replace(`"removal_margin_days": 2`, "\"removal_margin_days\": {days}")
+}
+
 // The brood is ready on the first day that a season can have, and the margin is the longest.
 fn in_year_one(scene: fn()) {
-  rules = spread_thresholds
+  rules = with_margin(366)
     .replace("2026-05", "0001-01")
     .replace(`"spring_degree_days": 20`, `"spring_degree_days": 1`)
-    .replace(`"removal_margin_days": 2`, `"removal_margin_days": 366`)
   with_may_normals(rules, [ridge], [], () => {
     usual = [12, 1, 2].map(month => "valley,{month},18,24\n")
     write_file("in/normals.csv", "station,month,mean,max\n{usual.join("")}")
@@ -877,5 +880,126 @@ fn in_year_one(scene: fn()) {
 test "the earliest deadline that there can be is printed" with scenarios {
   in_year_one(() => {
     expect csv_rows("inspect in --on 0001-01-01")[0][4..] == ["0000-01-01", "true", "-366"]
+    expect csv_rows("inspect in --on 0001-01-01 --weekdays")[0][4..]
+      == ["-0001-12-31", "true", "-367"]
   })
+}
+
+const shady = "shady,700,north"
+const hillside = ["peak,2000,north", shady, ridge, mill, "bank,500,south", "sunny,300,south"]
+
+test "a Saturday moves to Friday, and a Sunday to Monday" with scenarios {
+  with_may_normals(spread_thresholds, hillside, mild_days(4), () => {
+    expect_output(
+      "inspect in --on 2026-05-05 --weekdays",
+      """
+        stand  brood  stage        deadline     days_left
+        sunny      1  egg          2026-05-07*          2
+        ridge      1  egg          2026-05-08*          3
+        bank       1  egg          2026-05-08*          3
+        mill       1  egg          2026-05-11*          6
+        shady      1  egg          2026-05-12*          7
+        peak       0  young adult  none*
+
+        * depends on filled-in weather
+        """,
+    )
+  })
+}
+
+test "stands that tie once they're moved keep their order" with scenarios {
+  with_may_normals(with_margin(3), ["upper,800,north", shady, mill, ridge], mild_days(24), () => {
+    expect_output(
+      "inspect in --on 2026-05-06 --weekdays --csv",
+      """
+        {visit_headings}
+        ridge,1,larva,false,2026-05-08,false,2
+        shady,1,egg,false,2026-05-11,false,5
+        mill,1,egg,false,2026-05-11,false,5
+        upper,1,egg,false,2026-05-13,false,7
+        """,
+    )
+  })
+}
+
+test "earliest and latest move off the weekend too" with scenarios {
+  with_may_normals(spread_thresholds, hillside + ["pass,1350,north"], mild_days(4), () => {
+    expect_output(
+      "inspect in --on 2026-05-05 --weekdays --spread 2",
+      """
+        stand  brood  stage        deadline     days_left  earliest     latest
+        sunny      1  egg          2026-05-07*          2  2026-05-06*  2026-05-07*
+        pass       0  young adult  2026-05-12*          7  2026-05-06*  none*
+        bank       1  egg          2026-05-08*          3  2026-05-07*  2026-05-08*
+        ridge      1  egg          2026-05-08*          3  2026-05-08*  2026-05-11*
+        mill       1  egg          2026-05-11*          6  2026-05-11*  2026-05-14*
+        shady      1  egg          2026-05-12*          7  2026-05-11*  2026-05-15*
+        peak       0  young adult  none*                   none*        none*
+
+        * depends on filled-in weather
+        """,
+    )
+  })
+}
+
+test "a deadline can move to before the day that's planned from" with scenarios {
+  with_may_normals(spread_thresholds, [ridge, mill], mild_days(24), () => {
+    expect_output(
+      "inspect in --on 2026-05-09 --weekdays --csv",
+      """
+        {visit_headings}
+        ridge,1,pupa,false,2026-05-08,false,-1
+        mill,1,larva,false,2026-05-11,false,2
+        """,
+    )
+  })
+}
+
+test "a deadline moves even if it's before the season" with scenarios {
+  with_may_normals(with_margin(7), [shady, ridge], mild_days(24), () => {
+    expect_output(
+      "inspect in --on 2026-05-01 --weekdays --spread 1 --csv",
+      """
+        {visit_headings},earliest,latest
+        ridge,0,young adult,false,2026-04-24,false,-7,2026-04-24,2026-04-24
+        shady,0,young adult,false,2026-04-27,false,-4,2026-04-27,2026-04-27
+        """,
+    )
+  })
+}
+
+test "only inspect takes --weekdays" with scenarios {
+  in_may(() => {
+    printed = run_command("{each("flights", "traps")} in --weekdays")
+    expect printed.exit_code == 2 and printed.stdout == "" and printed.stderr.contains("--weekdays")
+  })
+}
+
+// The ridge's beetles are ready on Sunday 3 May. The cells are those from its deadline on.
+fn expect_sunday_to_become(rules: Str, monday: Str, cells: Str) {
+  with_may_normals(rules, [ridge], ["8,24,"] + mild_days(2) + [monday], () => {
+    inspect = "inspect in --on 2026-05-01"
+    expect csv_rows(inspect)[0][4..] == ["2026-05-03", "false", "2"]
+
+    moved = csv_rows("{inspect} --weekdays --spread 1")[0]
+    expect moved[4..].join(",") == cells
+    expect csv_rows("{inspect} --weekdays")[0] == moved[..7]
+  })
+}
+
+test "a Sunday goes back to Friday if its brood flies on the Monday" with scenarios {
+  expect_sunday_to_become(with_margin(0), "12,16.5,", "2026-05-01,false,0,2026-05-01,2026-05-01")
+}
+
+test "a Sunday goes on to a Monday that's too cold for a flight" with scenarios {
+  expect_sunday_to_become(with_margin(0), "12,16.4,", "2026-05-04,false,3,2026-05-04,2026-05-04")
+}
+
+test "a Sunday goes on to a Monday on which winter rest begins" with scenarios {
+  rules = with_margin(0).replace("05-21", "05-04")
+  expect_sunday_to_become(rules, "18,24,", "2026-05-04,false,3,2026-05-04,2026-05-04")
+}
+
+test "a Sunday is marked if a forecast decides which way it goes" with scenarios {
+  expect_sunday_to_become(with_margin(0), "12,17,true", "2026-05-01,true,0,2026-05-01,2026-05-04")
 }

@@ -7,6 +7,7 @@ part proofs/model
 
 import ./calendar { Flights, Morning, Stage, stage_count }
 import ./thresholds { Thresholds }
+import ./workweek { Week, saturday, sunday }
 
 pub spec data Rules {
   flight: Int,
@@ -100,6 +101,11 @@ pub spec fn Stand.is_fit_to_fly(self, day: Int) -> Bool {
   day < @rest() and @high(day) >= @rules.flight
 }
 
+// Whether a brood that's ready on this day flies on the next.
+pub spec fn Stand.flies_at_once(self, ready: Int?) -> Bool {
+  ready is some(day) and @is_fit_to_fly(day + 1)
+}
+
 // The brood that's in the trees on the morning of a day.
 pub spec fn Stand.brood(self, day: Int) -> Brood {
   claim result.number >= 0
@@ -186,6 +192,20 @@ pub spec fn Stand.deadline_for(self, number: Int, today: Int, margin: Int) -> In
 // The deadline for the brood that the other has in the trees.
 pub spec fn Stand.crossed_deadline(self, other: Stand, today: Int, margin: Int) -> Int? {
   @deadline_for(other.brood(today).number, today, margin)
+}
+
+// The date that's shown for one of its deadlines. There's a `week` only with `--weekdays`. With no
+// margin, a deadline is the day on which its brood is ready.
+pub spec fn Stand.shown(self, deadline: Int?, margin: Int, week: Week?) -> Int? {
+  day = try deadline
+  weekday = week?.weekday(day) else return day
+  if weekday == saturday { return day - 1 }
+  if weekday != sunday { return day }
+  if margin == 0 and @flies_at_once(day) { day - 2 } else { day + 1 }
+}
+
+pub spec fn Stand.shown_deadline(self, today: Int, margin: Int, week: Week?) -> Int? {
+  @shown(@deadline(today, margin), margin, week)
 }
 
 // They differ only in their weather, of which the other's is at least as warm on every day. Like

@@ -21,7 +21,7 @@ import ./thresholds { Season, Thresholds }
 import ./traps { Catch, Verdict }
 import ./units { Site, Spread }
 import ./weather { Cases, Climate, Coverage, Filled }
-import ./workweek { max_days_back }
+import ./workweek { Week, max_days_back }
 
 // The model of the stand with this code, given its station's weather.
 spec fn stand_with(rules: Thresholds, days: Filled, coding: Coding, code: Size) -> Stand {

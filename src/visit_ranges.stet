@@ -12,12 +12,15 @@ spec fn VisitRange.is_right(
   coverage: Coverage,
   today: Int,
   margin: Int,
+  week: Week?,
 ) -> Bool {
   opaque
 
-  @visit.is_right(stands.expected, coverage, today, margin)
-    and deadline_at(@earliest, margin) == stands.warm.crossed_deadline(stands.cool, today, margin)
-    and deadline_at(@latest, margin) == stands.cool.crossed_deadline(stands.warm, today, margin)
+  early = stands.warm.crossed_deadline(stands.cool, today, margin)
+  late = stands.cool.crossed_deadline(stands.warm, today, margin)
+  @visit.is_right(stands.expected, coverage, today, margin, week)
+    and deadline_at(@earliest, margin) == stands.warm.shown(early, margin, week)
+    and deadline_at(@latest, margin) == stands.cool.shown(late, margin, week)
     and @earliest % 2 == @visit.turn % 2
     and @latest % 2 == @visit.turn % 2
 }
@@ -31,18 +34,22 @@ fn crossed_turns(
   other: [Morning],
   today: Int,
   margin: thresholds.Days,
+  week: Week?,
 ) -> List<u16> {
   proved require own.size == sites.size, other.size == sites.size
   proved require every rank, site in sites { own[rank].rest == stand_at(limits, days, site).rest() }
   claim result.size == sites.size
   claim every rank, site in sites {
+    stand = stand_at(limits, days, site)
     deadline_at(2 * Int(result[rank]), margin)
-      == stand_at(limits, days, site).deadline_for(other[rank].brood, today, margin)
+      == stand.shown(stand.deadline_for(other[rank].brood, today, margin), margin, week)
   }
 
   ready = development.ready_days(limits, days, sites, other.map(stand => i16(stand.brood)))
   List.filled_by(sites.size, rank => {
-    inspection.turn(inspection.brood_deadline(ready[rank], own[rank].rest, today, margin), margin)
+    deadline = inspection.brood_deadline(ready[rank], own[rank].rest, today, margin)
+    at_once = development.flies_at_once(limits, days, sites[rank], ready[rank], own[rank].rest)
+    inspection.turn(inspection.shown(deadline, margin, week, at_once), margin)
   })
 }
 
@@ -52,17 +59,24 @@ fn visit_ranges_at(
   sites: [Site],
   today: Int,
   margin: thresholds.Days,
+  week: Week?,
 ) -> List<VisitRange> {
   claim result.size == sites.size
   claim every rank, site in sites {
-    result[rank].is_right(trio_at(limits, cases, site), cases.expected.coverage, today, margin)
+    result[rank].is_right(
+      trio_at(limits, cases, site),
+      cases.expected.coverage,
+      today,
+      margin,
+      week,
+    )
   }
 
-  visits = visits_at(limits, cases.expected, sites, today, margin)
+  visits = visits_at(limits, cases.expected, sites, today, margin, week)
   warm = development.mornings(limits, cases.warm, sites, today)
   cool = development.mornings(limits, cases.cool, sites, today)
-  earliest = crossed_turns(limits, cases.warm, sites, warm, cool, today, margin)
-  latest = crossed_turns(limits, cases.cool, sites, cool, warm, today, margin)
+  earliest = crossed_turns(limits, cases.warm, sites, warm, cool, today, margin, week)
+  latest = crossed_turns(limits, cases.cool, sites, cool, warm, today, margin, week)
   List.filled_by(sites.size, rank => {
     is_marked = visits[rank].turn % 2 == 1
     VisitRange {
@@ -85,13 +99,14 @@ pub proof fn visit_ranges_hold(
   rank: Size,
   today: Int,
   margin: thresholds.Days,
+  week: Week?,
 ) {
   require rank < sites.size, days.means.size == days.highs.size
   require climate.could_turn_out(station, days, spread, real)
 
   claim if climate.cases(station, days, spread) returns cases
-      and visit_ranges_at(limits, cases, sites, today, margin) returns ranges
-      and visits_at(limits, real, sites, today, margin) returns visits {
+      and visit_ranges_at(limits, cases, sites, today, margin, week) returns ranges
+      and visits_at(limits, real, sites, today, margin, week) returns visits {
     deadline = visits[rank].deadline(margin)
     model.is_no_later(deadline_at(ranges[rank].earliest, margin), deadline)
       and model.is_no_later(deadline, deadline_at(ranges[rank].latest, margin))
@@ -114,11 +129,12 @@ pub proof fn unmarked_visits_have_no_range(
   rank: Size,
   today: Int,
   margin: thresholds.Days,
+  week: Week?,
 ) {
   require rank < sites.size, days.means.size == days.highs.size
 
   claim if climate.cases(station, days, spread) returns cases
-      and visit_ranges_at(limits, cases, sites, today, margin) returns ranges
+      and visit_ranges_at(limits, cases, sites, today, margin, week) returns ranges
       and ranges[rank].visit.turn % 2 == 0 {
     ranges[rank].earliest == ranges[rank].visit.turn
       and ranges[rank].latest == ranges[rank].visit.turn
@@ -137,13 +153,14 @@ spec fn VisitRange.is_for(
   coding: Coding,
   code: Size,
   today: Int,
+  week: Week?,
   spread: Spread,
 ) -> Bool {
   opaque
 
   (station, margin) = (coding.station(code), climate.rules.removal_margin_days)
   if climate.fill(station) returns days and climate.cases(station, days, spread) returns cases {
-    @is_right(trio_with(climate.rules, cases, coding, code), days.coverage, today, margin)
+    @is_right(trio_with(climate.rules, cases, coding, code), days.coverage, today, margin, week)
   }
 }
 
@@ -151,6 +168,7 @@ fn forecast_visit_ranges(
   climate: Climate,
   codes: [Codes],
   today: Int,
+  week: Week?,
   spread: Spread,
 ) -> Forecast<VisitRange> {
   spec coding = result.sites.coding
@@ -159,7 +177,7 @@ fn forecast_visit_ranges(
   // Each stand's row is the model's, for its own site and its own station's cases.
   claim every code: Size {
     if result.has(code) and result.at(code).first() is some(range) {
-      range.is_for(climate, coding, code, today, spread)
+      range.is_for(climate, coding, code, today, week, spread)
     }
   } by {
     station = coding.station(code)
@@ -173,7 +191,7 @@ fn forecast_visit_ranges(
 
   (limits, margin) = (Limits(climate.rules), climate.rules.removal_margin_days)
   forecast.make(climate, codes, (station, days, local) => {
-    visit_ranges_at(limits, climate.cases(station, days, spread), local, today, margin)
+    visit_ranges_at(limits, climate.cases(station, days, spread), local, today, margin, week)
   })
 }
 
@@ -244,11 +262,12 @@ pub fn inspection_ranges(
   stands: Roster,
   codes: [Codes],
   date: time.Date,
+  week: Week?,
   spread: Spread,
   is_csv: Bool,
 ) {
   today = climate.rules.season.day_of(date)
-  found = forecast_visit_ranges(climate, codes, today, spread)
+  found = forecast_visit_ranges(climate, codes, today, week, spread)
   stops = sorted_stops(parallel.map(codes, piece => piece_ranges(found, piece)))
   wording = VisitWording(climate.rules, today)
   earliest_width = widest(found, range => wording.deadlines[range.earliest].width())
