@@ -225,20 +225,21 @@ test "every report and every refusal is the plain version's" (seed: u64) with sc
 
     expect_plain_output("flights in", () => plain_reports.flights(rules, stands))
     expect_plain_output("traps in", () => plain_reports.catches(rules, folder.read_catches(stands)))
-    expect_plain_output(
-      "inspect in --on {day}",
-      () => plain_reports.inspections(rules, stands, day),
-    )
 
     (warm, cool) = (folder.read_stands(spread), folder.read_stands(-spread))
     expect_plain_output(
       "flights in --spread {spread}",
       () => plain_reports.flight_ranges(rules, stands, warm, cool),
     )
-    expect_plain_output(
-      "inspect in --on {day} --spread {spread}",
-      () => plain_reports.inspection_ranges(rules, stands, warm, cool, day),
-    )
+
+    for weekdays in [false, true] {
+      inspect = "inspect in --on {day}{if weekdays { " --weekdays" } else { "" }}"
+      expect_plain_output(inspect, () => plain_reports.inspections(rules, stands, day, weekdays))
+      expect_plain_output(
+        "{inspect} --spread {spread}",
+        () => plain_reports.inspection_ranges(rules, stands, warm, cool, day, weekdays),
+      )
+    }
   })
 }
 
@@ -779,6 +780,18 @@ fn early_and_real(edit rng: random.Rng, season: thresholds.Season, spread: Tenth
   (early, real)
 }
 
+fn on_a_long_slope(rules: thresholds.Thresholds, weather: Str, scene: fn()) {
+  stands = List.filled_by(40, at => "s{at},valley,{50 * at},{["north", "south"][at % 2]}\n")
+  usual = List.filled_by(12, month => "valley,{month + 1},15,20\n")
+  with_tool(() => {
+    write_file("in/thresholds.json", json.encode(rules))
+    write_file("in/stands.csv", "stand,station,elevation,exposure\n{stands.join("")}")
+    write_file("in/normals.csv", "station,month,mean,max\n{usual.join("")}")
+    write_file("in/weather.csv", weather)
+    scene()
+  })
+}
+
 // Each row ends in `earliest` and `latest`. As text, "none" comes after any date.
 fn is_in_range(row: [Text], day: Str) -> Bool { row[row.size - 2] <= day <= row[row.size - 1] }
 
@@ -788,14 +801,8 @@ test "the range holds once weather within the spread has come in" (seed: u64) wi
   rules = thresholds.Thresholds { ..random_thresholds(edit rng, 60), longest_gap_days: 0 }
   spread = Tenths.units(pick(edit rng, [0, 5, 20, 100, rng.below(101)]))
   (early, real) = early_and_real(edit rng, rules.season, spread)
-  stands = List.filled_by(40, at => "s{at},valley,{50 * at},{["north", "south"][at % 2]}\n")
-  usual = List.filled_by(12, month => "valley,{month + 1},15,20\n")
   inspect = "inspect in --on {rules.season.date_of(rng.between(-1, 59))}"
-  with_tool(() => {
-    write_file("in/thresholds.json", json.encode(rules))
-    write_file("in/stands.csv", "stand,station,elevation,exposure\n{stands.join("")}")
-    write_file("in/normals.csv", "station,month,mean,max\n{usual.join("")}")
-    write_file("in/weather.csv", early)
+  on_a_long_slope(rules, early, () => {
     flown = csv_rows("flights in --spread {spread}")
     visits = csv_rows("{inspect} --spread {spread}")
     for row in flown {
@@ -1002,4 +1009,46 @@ test "a Sunday goes on to a Monday on which winter rest begins" with scenarios {
 
 test "a Sunday is marked if a forecast decides which way it goes" with scenarios {
   expect_sunday_to_become(with_margin(0), "12,17,true", "2026-05-01,true,0,2026-05-01,2026-05-04")
+}
+
+fn is_weekend(cell: Str) -> Bool { cell != "none" and date(cell).weekday() > 5 }
+
+fn rows_by_stand(arguments: Str) -> Map<Text, List<Text>> {
+  Map.of(csv_rows(arguments), row => (row[0], row))
+}
+
+// This doesn't ask the plain version, or say which way a date moves.
+test "--weekdays keeps every rule, before and after the weather is in" (seed: u64) with scenarios {
+  var rng = random.new(seed)
+  rules = thresholds.Thresholds {
+    ..random_thresholds(edit rng, 20),
+    longest_gap_days: 0,
+    removal_margin_days: pick(edit rng, [0, 0, 0, 1, rng.below(9)]),
+  }
+
+  spread = Tenths.units(pick(edit rng, [0, 20, 100, 100]))
+  (early, real) = early_and_real(edit rng, rules.season, spread)
+  inspect = "inspect in --on {rules.season.date_of(rng.between(-1, 12))}"
+  on_a_long_slope(rules, early, () => {
+    (unmoved, visits) = (
+      rows_by_stand("{inspect} --spread {spread}"),
+      rows_by_stand("{inspect} --spread {spread} --weekdays"),
+    )
+    write_file("in/weather.csv", real)
+    settled = rows_by_stand("{inspect} --weekdays")
+    flown = Map.of(csv_rows("flights in"), row => ((row[0], row[1].to_int()), row[2]))
+    expect visits.size == unmoved.size
+    for stand, row in visits {
+      (some(before), some(after)) = (unmoved.get(stand), settled.get(stand)) else panic("it's lost")
+      for at in [4, 7, 8] {
+        expect not is_weekend(row[at]) and (row[at] == before[at] or is_weekend(before[at]))
+      }
+
+      expect is_in_range(row, after[4])
+      if row[5] == "false" or spread == 0 { expect row[7..] == [row[4], row[4]] }
+      if flown.get((stand, after[1].to_int().map(brood => brood + 1))) is some(flight) {
+        expect after[4] < flight
+      }
+    }
+  })
 }

@@ -81,13 +81,29 @@ fn deadline_for(rules: Thresholds, stand: Stand, brood: Int, today: Int) -> Int?
   }
 }
 
+fn weekday(rules: Thresholds, day: Int) -> Int { rules.season.date_of(day).weekday() }
+
+// With `weekdays`, it's the nearest weekday that's before the brood's flight.
+fn shown_deadline(rules: Thresholds, stand: Stand, brood: Int, today: Int, weekdays: Bool) -> Int? {
+  deadline = try deadline_for(rules, stand, brood, today)
+  if not weekdays { return deadline }
+  flight = none_last(flight_days(stand).get(brood))
+  nearest_first = [0, -1, 1, -2].map(shift => deadline + shift)
+  nearest_first.first_where(day => weekday(rules, day) <= 5 and day < flight)
+}
+
 fn none_last(day: Int?) -> Int { day else Int.max_value() }
 
 // Returns a stand's deadline and its row.
-fn visit(rules: Thresholds, stand: Stand, today: Int) -> (Int?, List<Cell>) {
+fn visit(rules: Thresholds, stand: Stand, today: Int, weekdays: Bool) -> (Int?, List<Cell>) {
   brood = brood_on(stand, today)
-  deadline = deadline_for(rules, stand, brood, today)
-  settled_by = deadline.map(day => max(day + rules.removal_margin_days, today - 1)) else rest(stand)
+  deadline = shown_deadline(rules, stand, brood, today, weekdays)
+  var settled_by = rest(stand)
+  if deadline_for(rules, stand, brood, today) is some(day) {
+    needs_monday = weekdays and weekday(rules, day) == 7
+    settled_by = max(day + max(rules.removal_margin_days, Int(needs_monday)), today - 1)
+  }
+
   stage = stand.diary.entries.last_where(entry => entry.0 < today)?.1 else :young_adult
   row: List<Cell> = [
     :words(stand.name),
@@ -102,8 +118,8 @@ fn visit(rules: Thresholds, stand: Stand, today: Int) -> (Int?, List<Cell>) {
 
 const visit_headings = "stand,brood,stage,stage_filled_in,deadline,deadline_filled_in,days_left"
 
-pub fn inspections(rules: Thresholds, stands: [Stand], date: time.Date) -> Report {
-  visits = stands.map(stand => visit(rules, stand, rules.season.day_of(date)))
+pub fn inspections(rules: Thresholds, stands: [Stand], date: time.Date, weekdays: Bool) -> Report {
+  visits = stands.map(stand => visit(rules, stand, rules.season.day_of(date), weekdays))
   Report {
     headings: visit_headings,
     rows: visits.sorted_by(one => none_last(one.0)).map(one => one.1),
@@ -116,12 +132,13 @@ pub fn inspection_ranges(
   warm: [Stand],
   cool: [Stand],
   date: time.Date,
+  weekdays: Bool,
 ) -> Report {
   today = rules.season.day_of(date)
   visits = List.filled_by(stands.size, index => {
-    (deadline, row) = visit(rules, stands[index], today)
-    earliest = deadline_for(rules, warm[index], brood_on(cool[index], today), today)
-    latest = deadline_for(rules, cool[index], brood_on(warm[index], today), today)
+    (deadline, row) = visit(rules, stands[index], today, weekdays)
+    earliest = shown_deadline(rules, warm[index], brood_on(cool[index], today), today, weekdays)
+    latest = shown_deadline(rules, cool[index], brood_on(warm[index], today), today, weekdays)
     range = [earliest, latest].map(day => bound_cell(rules, day, row[3]))
     ((none_last(earliest), none_last(deadline)), row + range)
   })
