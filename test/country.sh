@@ -22,6 +22,14 @@ cut -d, -f1,5,8 ranges | cut -d- -f2- > visits
 sort -c -t, -k3,3 -k2,2 -k1,1n visits
 cut -d, -f1 visits | sort -n | cmp - numbers
 
+# Dates that are moved off the weekend are in order too, and so are the ties that they make.
+"$PROGRAM" inspect . --on 2026-06-20 --weekdays --csv | tail -n +2 > moved
+cut -d, -f1,5 moved | cut -d- -f2- > visits
+sort -c -t, -k2,2 -k1,1n visits
+cut -d, -f1 visits | sort -n | cmp - numbers
+cut -d, -f2 visits | uniq | grep -vx none | date -u -f - +%u | sort -u > weekdays
+seq 1 5 | cmp - weekdays
+
 # Names are sorted and printed apart from their dates, which no proof covers. So a sample of stands
 # has to get the same rows among the two million as it does in a folder of its own.
 sample() { grep -E '^(stand|[^,]*777),'; }
@@ -30,7 +38,8 @@ cp thresholds.json stations.csv weather.csv normals.csv few
 sample < stands.csv > few/stands.csv
 sample < traps.csv > few/traps.csv
 inspect="inspect --on 2026-06-20"
-for report in flights traps "$inspect" "flights --spread 2" "$inspect --spread 2"; do
+for report in flights traps "$inspect" "flights --spread 2" "$inspect --spread 2" \
+    "$inspect --weekdays" "$inspect --weekdays --spread 2"; do
   "$PROGRAM" $report few --csv > alone
   test "$(wc -l < alone)" -gt 20
   "$PROGRAM" $report . --csv | sample | cmp - alone

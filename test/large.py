@@ -178,6 +178,14 @@ def crossed_deadline(today, own, other):
     return ready - timedelta(MARGIN) if ready < rest and today <= rest else "none"
 
 
+def off_the_weekend(today, row):
+    """Moves a row's dates to the nearest weekday. The margin leaves room for a Monday."""
+    row = [cell + timedelta({5: -1, 6: 1}.get(cell.weekday(), 0)) if isinstance(cell, date)
+           else cell for cell in row]
+    row[6] = "" if row[4] == "none" else (row[4] - today).days
+    return row
+
+
 def run(*arguments):
     output = subprocess.check_output([os.environ["PROGRAM"], *arguments, "--csv"], text=True)
     return list(csv.reader(output.splitlines()))[1:]
@@ -189,6 +197,12 @@ def check(arguments, rows):
     for got, wanted in zip(printed, expected):
         assert got == wanted, f"{arguments}: printed {got}, and not {wanted}"
     assert len(printed) == len(expected), f"{arguments}: printed {len(printed)} rows"
+
+
+def check_inspections(arguments, spread, ranges):
+    # As text, "none" comes after any date.
+    check([*arguments, *spread], sorted(ranges, key=lambda row: (str(row[7]), str(row[4]))))
+    check(arguments, sorted((row[:7] for row in ranges), key=lambda row: str(row[4])))
 
 
 def main():
@@ -218,10 +232,10 @@ def main():
         rows = [inspection_row(today, *outlook) for outlook in outlooks]
         ranges = [(*row, crossed_deadline(today, warm, cool), crossed_deadline(today, cool, warm))
                   for row, (warm, cool) in zip(rows, cases)]
-        ranges.sort(key=lambda row: (str(row[7]), str(row[4])))  # "none" comes after any date.
-        check(["inspect", ".", "--on", str(today), *spread], ranges)
-        rows.sort(key=lambda row: date.max if row[4] == "none" else row[4])
-        check(["inspect", ".", "--on", str(today)], rows)
+        inspect = ["inspect", ".", "--on", str(today)]
+        check_inspections(inspect, spread, ranges)
+        check_inspections([*inspect, "--weekdays"], spread,
+                          [off_the_weekend(today, row) for row in ranges])
     assert len(run("traps", ".")) == stand_count
 
 
