@@ -116,6 +116,10 @@ pub inline fn flies_at_once(
   ready_on: Day?,
   rest: Day,
 ) -> Bool {
+  claim if rest == stand_at(limits, days, site).rest() {
+    result == stand_at(limits, days, site).flies_at_once(ready_on)
+  }
+
   ready_on is some(day) and day + 1 < rest and days.highs[day + 1] + site.air.units >= limits.flight
 }
 

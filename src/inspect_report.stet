@@ -22,8 +22,9 @@ inline fn Visit.new(
     every other: Stand {
       if modeled.has_morning(today, stand) and modeled.starts_like(other, known) {
         (today > known or modeled.brood(today) == other.brood(today))
-          and (inspection.settled_by(stand, today) >= known
-            or modeled.deadline(today, margin) == other.deadline(today, margin))
+          and (inspection.shown_settled_by(stand, today, margin, week) >= known
+            or modeled.shown_deadline(today, margin, week)
+              == other.shown_deadline(today, margin, week))
       }
     }
   } by {

@@ -198,7 +198,7 @@ pub spec fn Stand.crossed_deadline(self, other: Stand, today: Int, margin: Int) 
 // margin, a deadline is the day on which its brood is ready.
 pub spec fn Stand.shown(self, deadline: Int?, margin: Int, week: Week?) -> Int? {
   day = try deadline
-  weekday = week?.weekday(day) else return day
+  weekday = week?.falls_on(day) else return day
   if weekday == saturday { return day - 1 }
   if weekday != sunday { return day }
   if margin == 0 and @flies_at_once(day) { day - 2 } else { day + 1 }
@@ -341,4 +341,19 @@ pub proof fn deadline_is_between(cool: Stand, real: Stand, warm: Stand, today: I
   warmth_delays_rest(real, warm)
   warmth_ripens_sooner(real, real.brood(today).number, warm, cool.brood(today).number)
   warmth_ripens_sooner(cool, warm.brood(today).number, real, real.brood(today).number)
+}
+
+// Moving two deadlines off the weekend keeps their order, if the earlier one has warmer weather.
+pub proof fn moving_keeps_the_order(
+  warm: Stand,
+  early: Int?,
+  cool: Stand,
+  late: Int?,
+  margin: Int,
+  week: Week?,
+) {
+  require cool.is_no_warmer_than(warm), is_no_later(early, late)
+  claim is_no_later(warm.shown(early, margin, week), cool.shown(late, margin, week))
+
+  warmth_delays_rest(cool, warm)
 }

@@ -115,6 +115,11 @@ pub proof fn visit_ranges_hold(
   if climate.cases(station, days, spread) returns cases {
     (stands, stand) = (trio_at(limits, cases, sites[rank]), stand_at(limits, real, sites[rank]))
     model.deadline_is_between(stands.cool, stand, stands.warm, today, margin)
+    early = stands.warm.crossed_deadline(stands.cool, today, margin)
+    late = stands.cool.crossed_deadline(stands.warm, today, margin)
+    own = stand.deadline(today, margin)
+    model.moving_keeps_the_order(stands.warm, early, stand, own, margin, week)
+    model.moving_keeps_the_order(stand, own, stands.cool, late, margin, week)
   }
 }
 

@@ -1,4 +1,5 @@
 // Crews work from Monday to Friday. Days are counted from the season's first, and may be before it.
+import time
 import ./thresholds { Season }
 
 pub type Weekday = Int where 1 <= it <= 7
@@ -11,9 +12,18 @@ pub const max_days_back = 2
 
 pub data Week { season_starts_on: Weekday }
 
-pub fn Week.new(season: Season) -> Week { Week { season_starts_on: season.first_day.weekday() } }
+pub spec fn Week.falls_on(self, day: Int) -> Int { (@season_starts_on + day + 6).floor_mod(7) + 1 }
+
+pub fn Week.new(season: Season) -> Week {
+  // Its days of the week are the calendar's.
+  claim every date: time.Date { result.falls_on(season.day_of(date)) == date.weekday() }
+
+  Week { season_starts_on: season.first_day.weekday() }
+}
 
 pub inline fn Week.weekday(self, day: Int) -> Weekday {
+  claim result == @falls_on(day)
+
   (@season_starts_on - 1 + day).floor_mod(7) + 1
 }
 
