@@ -1,0 +1,104 @@
+// What `--weekdays` must never do. These claims don't use the model's rule for moving a date.
+part of reports
+
+// The date that's shown isn't on a weekend. None stays none, and a weekday stays where it is.
+spec fn keeps_to_weekdays(season: Season, was: Int?, shown: Int?) -> Bool {
+  opaque
+
+  (was is none) == (shown is none) and every date: time.Date {
+    day = season.day_of(date)
+    if date.weekday() > 5 { shown != day } else { was != day or shown == day }
+  }
+}
+
+proof fn model_keeps_to_weekdays(season: Season, stand: Stand, deadline: Int?, margin: Int) {
+  claim keeps_to_weekdays(season, deadline, stand.shown(deadline, margin, Week(season)))
+}
+
+// No deadline is on a weekend, no other moves, and the brood and stage stay as they are.
+pub proof fn deadlines_keep_to_weekdays(
+  season: Season,
+  limits: Limits,
+  days: Filled,
+  sites: [Site],
+  rank: Size,
+  today: Int,
+  margin: thresholds.Days,
+) {
+  require rank < sites.size
+
+  claim if visits_at(limits, days, sites, today, margin, none) returns unmoved
+      and visits_at(limits, days, sites, today, margin, Week(season)) returns moved {
+    keeps_to_weekdays(season, unmoved[rank].deadline(margin), moved[rank].deadline(margin))
+      and moved[rank].step / 2 == unmoved[rank].step / 2
+  }
+
+  stand = stand_at(limits, days, sites[rank])
+  model_keeps_to_weekdays(season, stand, stand.deadline(today, margin), margin)
+}
+
+// The same goes for all three dates of a row with a spread.
+pub proof fn ranges_keep_to_weekdays(
+  season: Season,
+  limits: Limits,
+  cases: Cases,
+  sites: [Site],
+  rank: Size,
+  today: Int,
+  margin: thresholds.Days,
+) {
+  require rank < sites.size
+
+  claim if visit_ranges_at(limits, cases, sites, today, margin, none) returns unmoved
+      and visit_ranges_at(limits, cases, sites, today, margin, Week(season)) returns moved {
+    (before, after) = (unmoved[rank], moved[rank])
+    keeps_to_weekdays(season, before.visit.deadline(margin), after.visit.deadline(margin))
+      and keeps_to_weekdays(
+        season,
+        deadline_at(before.earliest, margin),
+        deadline_at(after.earliest, margin),
+      )
+      and keeps_to_weekdays(
+        season,
+        deadline_at(before.latest, margin),
+        deadline_at(after.latest, margin),
+      )
+  }
+
+  Trio { expected, warm, cool } = trio_at(limits, cases, sites[rank])
+  model_keeps_to_weekdays(season, expected, expected.deadline(today, margin), margin)
+  model_keeps_to_weekdays(season, warm, warm.crossed_deadline(cool, today, margin), margin)
+  model_keeps_to_weekdays(season, cool, cool.crossed_deadline(warm, today, margin), margin)
+}
+
+// Even with no margin, the deadline that's shown is before every listed flight that's yet to come.
+pub proof fn shown_deadline_comes_before_every_flight(
+  limits: Limits,
+  days: Filled,
+  sites: [Site],
+  rank: Size,
+  today: Int,
+  margin: thresholds.Days,
+  week: Week?,
+  earlier: Size,
+) {
+  require rank < sites.size
+
+  claim if development.flights(limits, days, sites) returns table
+      and visits_at(limits, days, sites, today, margin, week) returns visits {
+    flight = table.of_site(rank).day(earlier)
+    flight == no_day
+      or flight < today
+      or visits[rank].deadline(margin) is some(day) and day < flight
+  }
+
+  stand = stand_at(limits, days, sites[rank])
+  if development.flights(limits, days, sites) returns table {
+    calendar.day_reads_back(table.of_site(rank), stand.flights(), earlier)
+  }
+
+  model.flights_are_possible(stand, stand.rules.latest_rest)
+  if stand.flights().get(earlier) is some(flight) and flight >= today {
+    model.deadline_comes_first(stand, today, margin, flight)
+  }
+}
