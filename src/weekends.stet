@@ -32,9 +32,6 @@ pub proof fn deadlines_keep_to_weekdays(
     keeps_to_weekdays(season, unmoved[rank].deadline(margin), moved[rank].deadline(margin))
       and moved[rank].step / 2 == unmoved[rank].step / 2
   }
-
-  stand = stand_at(limits, days, sites[rank])
-  model_keeps_to_weekdays(season, stand, stand.deadline(today, margin), margin)
 }
 
 // The same goes for all three dates of a row with a spread.
@@ -65,6 +62,7 @@ pub proof fn ranges_keep_to_weekdays(
       )
   }
 
+  // Each date is moved by its own case.
   Trio { expected, warm, cool } = trio_at(limits, cases, sites[rank])
   model_keeps_to_weekdays(season, expected, expected.deadline(today, margin), margin)
   model_keeps_to_weekdays(season, warm, warm.crossed_deadline(cool, today, margin), margin)
