@@ -36,8 +36,9 @@ for removing infested trees. The numbers in example/ are made up, so use your ow
 
     * depends on filled-in weather
 
-`--csv` prints CSV, with each mark in a column of its own. The exit code is 1 for a mistake in a
-file, 2 for a wrong command line or a file that can't be read, and 3 if the output is incomplete.
+`--csv` prints CSV, with each mark in a column of its own, and negative numbers bare. The exit code
+is 1 for a mistake in a file, 2 for a wrong command line or a file that can't be read, and 3 if the
+output is incomplete.
 
 ## How early and how late
 Normals have no warm spells. To allow for that, give `flights` or `inspect` `--spread DEGREES`,
@@ -82,6 +83,27 @@ If every unmeasured temperature turns out to be within the spread, no flight hap
 listed, and each flight and deadline is in its range, where `none` is later than any date. **The
 range is no probability,** and **a single day that's further off than the spread can put a flight
 outside it.** To be in time in all such weather, remove the trees by `earliest`.
+
+## Keeping off the weekend
+Give `inspect` `--weekdays` to move a Saturday's deadline to the Friday before, and a Sunday's to
+the Monday after. **Public holidays aren't allowed for.** Here sunny-slope's was Sunday 7 June.
+
+    $ tmp/beetles inspect example --on 2026-05-21 --weekdays
+    stand        brood  stage        deadline     days_left
+    high-pass        0  young adult  2026-05-19          -2
+    sunny-slope      1  larva        2026-06-08          18
+    mill-road        1  larva        2026-06-26*         36
+    shady-slope      1  larva        2026-06-30*         40
+
+    * depends on filled-in weather
+
+`earliest` and `latest` move in the same way. `days_left` and the list's order go by the dates that
+are shown. A date moves even if it has passed, or lands before `--on` or outside the season.
+
+Moving to Monday uses up a day of the margin. **If `removal_margin_days` is 0, a Sunday whose brood
+flies on the Monday goes to the Friday before,** since Monday would be too late. So with that
+margin, a Sunday's deadline is also marked if that Monday's weather was filled in. No other mark
+changes.
 
 ## The folder
 The CSV files are UTF-8, with commas and a header. Temperatures are in °C, to a tenth of a degree,
@@ -163,9 +185,13 @@ src/guarantees.stet sets their results side by side.
   rest. No brood skips a stage, and each stage takes at least a day.
 - **Winter rest** begins on the day that completes the first long enough cold spell, or else on the
   latest date, and never sooner.
-- **The deadline** is exactly the margin before the brood that's in the trees is ready, and is none
-  only if winter rest keeps that brood in. If any listed flight is still to come, there's a
-  deadline, and it's more than the margin before that flight.
+- **The deadline,** without `--weekdays`, is exactly the margin before the brood that's in the trees
+  is ready, and is none only if winter rest keeps that brood in. If any listed flight is still to
+  come, there's a deadline, and it's more than the margin before that flight.
+- **With `--weekdays`,** each `deadline`, `earliest` and `latest` moves as described above. None of
+  them is on a Saturday or a Sunday, one that was on a weekday doesn't move, and `none`, the brood
+  and the stage stay. `deadline` is still before every listed flight that's to come. What's said
+  below of the list, the range and the marks holds for the dates that are shown.
 - **The inspection list,** without a spread, has every stand once, with its own deadline, earliest
   first and with none last. Ties keep the order of stands.csv. Cutting it into pages loses and
   repeats nothing.
@@ -197,8 +223,10 @@ Otherwise the program stops with the exit code 101, and doesn't print a wrong da
   each station's readings and first filled-in day.
 - That every missing day is filled in, whether by a straight line or the normals, and with what
   values. Also that a run is refused only for a normal that it needs.
-- That `inspect` and `traps` don't mark what's settled before the first filled-in day.
-- That `earliest` and `latest` equal a marked date if the spread is 0, and refusing a wrong spread.
+- That `inspect` and `traps` don't mark what's settled before the first filled-in day, and that
+  `--weekdays` changes no mark but the one described above.
+- That `earliest` and `latest` equal a marked date if the spread is 0, and refusing a wrong spread
+  or a misplaced `--weekdays`.
 - With a spread, handing each piece of stands.csv to the inspection list's sort, and cutting the
   list into pages.
 - Printing: that each row is printed once, in order, beside its own stand's name, with its numbers
@@ -207,6 +235,7 @@ Otherwise the program stops with the exit code 101, and doesn't print a wrong da
 For those, every report and refusal is compared with a plain version's, byte for byte, on generated
 folders (src/plain_folder.tests and src/plain_reports.tests). The two find their columns with the
 same code, which has tests of its own. Another test supplies the weather that was missing, and
-checks that no unmarked answer changes, and a third that the range holds. test/large.py compares the
-built program with a second plain version on 10,000 stands. test/country.sh checks the rows' order
-at full size, and that a sample of stands gets the same rows there as alone.
+checks that no unmarked answer changes, a third that the range holds, and a fourth both of those for
+deadlines with `--weekdays`. test/large.py compares the built program with a second plain version on
+10,000 stands. test/country.sh checks the rows' order at full size, and that a sample of stands gets
+the same rows there as alone.

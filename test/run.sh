@@ -18,6 +18,7 @@ expect_shown traps example
 expect_shown inspect example --on 2026-06-20
 expect_shown flights example --spread 2
 expect_shown inspect example --on 2026-06-20 --spread 2
+expect_shown inspect example --on 2026-05-21 --weekdays
 
 code=0
 "$PROGRAM" flights missing 2> err || code=$?
