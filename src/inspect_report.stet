@@ -12,7 +12,8 @@ inline fn Visit.new(
   week: Week?,
 ) -> Visit {
   claim every modeled: Stand {
-    if modeled.has_morning(today, stand) and flies_at_once == modeled.flies_at_once(stand.ready) {
+    if modeled.has_morning(today, stand)
+        and (week is none or flies_at_once == modeled.flies_at_once(stand.ready)) {
       result.is_right(modeled, coverage, today, margin, week)
     }
   }
@@ -85,7 +86,8 @@ inline fn visits_at(
   mornings = development.mornings(limits, days, sites, today)
   List.filled_by(sites.size, rank => {
     stand = mornings[rank]
-    at_once = development.flies_at_once(limits, days, sites[rank], stand.ready, stand.rest)
+    at_once = week is not none
+      and development.flies_at_once(limits, days, sites[rank], stand.ready, stand.rest)
     Visit(stand, at_once, days.coverage, today, margin, week)
   })
 }

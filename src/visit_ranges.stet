@@ -48,7 +48,8 @@ fn crossed_turns(
   ready = development.ready_days(limits, days, sites, other.map(stand => i16(stand.brood)))
   List.filled_by(sites.size, rank => {
     deadline = inspection.brood_deadline(ready[rank], own[rank].rest, today, margin)
-    at_once = development.flies_at_once(limits, days, sites[rank], ready[rank], own[rank].rest)
+    at_once = week is not none
+      and development.flies_at_once(limits, days, sites[rank], ready[rank], own[rank].rest)
     inspection.turn(inspection.shown(deadline, margin, week, at_once), margin)
   })
 }
