@@ -176,21 +176,22 @@ only follows those that have a catch.
 ## What's proved
 src/model.stet states the model for one stand, a day at a time. The vector lanes and a plain version
 (src/plain.stet) are each proved to follow it, for any thresholds, weather and stands, and
-src/guarantees.stet sets their results side by side.
+src/guarantees.stet sets their results side by side. A stand's *site* is its station, its shift in
+temperature for elevation, and its sun. An *expected flight* is one in the `date` column.
 
 - **Dates.** Each stand gets the plain version's flights, day of winter rest, brood and stage, for
-  its own site and its own station's weather. That covers sharing a lane, the quick step, the
-  batches of days, none of which can have two flights, and packing the flights.
-- **Flights.** A listed flight is on a day that's warm enough at that stand, and before its winter
-  rest. No brood skips a stage, and each stage takes at least a day.
+  its own site and its own station's weather, whichever stands are worked out beside it.
+- **Flights.** An expected flight is on a day that's warm enough at that stand, and before its
+  winter rest. No brood skips a stage, and each stage takes at least a day.
 - **Winter rest** begins on the day that completes the first long enough cold spell, or else on the
   latest date, and never sooner.
 - **The deadline,** without `--weekdays`, is exactly the margin before the brood that's in the trees
-  is ready, and is none only if winter rest keeps that brood in. If any listed flight is still to
-  come, there's a deadline, and it's more than the margin before that flight.
+  is ready, and is none only if winter rest keeps that brood in. If an expected flight is still to
+  come, there's a deadline, and it's more than the margin before that flight. That doesn't go for
+  the earlier and extra flights that `--spread` lists.
 - **With `--weekdays`,** each `deadline`, `earliest` and `latest` moves as described above. None of
   them is on a Saturday or a Sunday, one that was on a weekday doesn't move, and `none`, the brood
-  and the stage stay. `deadline` is still before every listed flight that's to come. What's said
+  and the stage stay. `deadline` is still before every expected flight that's to come. What's said
   below of the list, the range and the marks holds for the dates that are shown.
 - **The inspection list,** without a spread, has every stand once, with its own deadline, earliest
   first and with none last. Ties keep the order of stands.csv. Cutting it into pages loses and
@@ -200,18 +201,21 @@ src/guarantees.stet sets their results side by side.
   of the warm and cool cases, as described above, and an unmarked date equals both. With a spread,
   the inspection list has every stand once, by `earliest`, then `deadline`, then as in stands.csv.
 - **The cases** are the warmest and the coolest weather within the spread, and move no measured
-  temperature, provided that every day was filled in, with no mean above its maximum. That proviso
-  is only tested, and so is keeping track of which readings were estimates.
+  temperature, provided that filling in leaves no day missing and no mean above its maximum. That
+  proviso is only tested.
 - **Marks.** An unmarked flight, stage, deadline, `none` or trap verdict stays the same whatever the
-  weather is from its station's first filled-in day on. Finding that day is only tested.
+  weather is from its station's first filled-in day on.
 - **Traps.** A catch's verdict follows the rule above, for all its stand's flights. The flight
   beside it is the last one that's on, or else the nearest, with its own number and `days_after`.
 - **Weather.** Filling in keeps every temperature that was read for a day of the season. A value on
   a straight line, and a shift for elevation, are rounded to the nearest tenth.
 
 The proofs start from what has been read from the files: the thresholds, each stand's site, and each
-station's readings. They stop at the numbers that stand for a row's cells, before those are given a
-name and turned into text. They're about runs that finish, and don't rule out a crash.
+station's readings. The range, the cases and the marks all rely on knowing which temperatures were
+measured, and which day is the first that wasn't. Finding those is only tested.
+
+The proofs stop at each stand's or catch's answers. Putting those in a row beside the right name,
+and printing it, are only tested. The proofs are about runs that finish, and don't rule out a crash.
 
 ## What's checked as it runs
 A stand's site has to be among those that were followed, and indexes and sums have to be in range.
@@ -225,12 +229,13 @@ Otherwise the program stops with the exit code 101, and doesn't print a wrong da
   values. Also that a run is refused only for a normal that it needs.
 - That `inspect` and `traps` don't mark what's settled before the first filled-in day, and that
   `--weekdays` changes no mark but the one described above.
-- That `earliest` and `latest` equal a marked date if the spread is 0, and refusing a wrong spread
-  or a misplaced `--weekdays`.
+- That `earliest` and `latest` equal a marked date if the spread is 0.
+- Counting `days_left`.
+- Handing `--on`, `--spread` and `--weekdays` to the proved code, and refusing a wrong option.
 - With a spread, handing each piece of stands.csv to the inspection list's sort, and cutting the
   list into pages.
 - Printing: that each row is printed once, in order, beside its own stand's name, with its numbers
-  spelled as the right dates and marks.
+  spelled as the right dates and marks. That includes CSV's quoting.
 
 For those, every report and refusal is compared with a plain version's, byte for byte, on generated
 folders (src/plain_folder.tests and src/plain_reports.tests). The two find their columns with the
