@@ -1052,3 +1052,46 @@ test "--weekdays keeps every rule, before and after the weather is in" (seed: u6
     }
   })
 }
+
+fn line_break_in(file: Str, line: Int) -> Text {
+  "{file}.csv: line {line}: a cell has a line break in it, perhaps from a stray quote"
+}
+
+test "ditto marks can't give a stand another's site" with scenarios {
+  in_may(() => {
+    write_file(
+      "in/stands.csv",
+      """
+        stand,note,station,elevation,exposure
+        ridge,pine,valley,500,north
+        shady,spruce,valley,700,north
+        sunny,",valley,300,north
+        mill,",valley,1000,north
+        """,
+    )
+    expect_all_to_refuse(line_break_in("stands", 4))
+  })
+}
+
+test "ditto marks can't hide a catch" with scenarios {
+  in_may(() => {
+    write_file(
+      "in/traps.csv",
+      """
+        stand,first_day,last_day,beetles,note
+        ridge,2026-05-01,2026-05-02,900,wet
+        ridge,2026-05-03,2026-05-04,20,"
+        ridge,2026-05-05,2026-05-06,1500,"
+        """,
+    )
+    expect_refusal("traps in", 1, line_break_in("traps", 3))
+  })
+}
+
+test "a heading can't have a line break" with scenarios {
+  in_may(() => {
+    headings = "mean,max,estimated,\"read\nby\""
+    write_file("in/weather.csv", may_weather(headings, "18,24,,hand", "18,24,,hand"))
+    expect_all_to_refuse(line_break_in("weather", 1))
+  })
+}
