@@ -1095,3 +1095,45 @@ test "a heading can't have a line break" with scenarios {
     expect_all_to_refuse(line_break_in("weather", 1))
   })
 }
+
+// The plain version reads its rows with the same function, so this doesn't ask it.
+test "a line break in any cell is refused, and no other note matters" (seed: u64) with scenarios {
+  var rng = random.new(seed)
+  ending = pick(edit rng, ["\n", "\r\n"])
+  notes = ["", "pine", "x".repeat(5000), `"spruce, 24"" wide"`, `""""`, `""`]
+  breaks = [`"`, `"`, "\"a\nb\"", "\"a\r\nb\"", "\"a\rb\"", "\"\n\"", "a\rb"]
+  with_tool(() => {
+    write_file("in/weather.csv", "station,date,mean,max,estimated\nvalley,2026-06-01,30,30,\n")
+    before = run_command("traps in")
+    for file in ["stations", "stands", "weather", "normals", "traps"] {
+      original = read_file("in/{file}.csv") else panic("it was written")
+      rows = csv.rows(original, ',')
+      at = rng.between(0, rows[0].size)
+      var whole = "", broken = "", first_line: Int? = none
+      for row in rows {
+        gap = ending.repeat(rng.below(2))
+        var cells = copy row
+        cells.insert(at, pick(edit rng, notes))
+        whole.add("{gap}{cells.join(",")}{ending}")
+        broken.add(gap)
+        if rng.chance(0.4) {
+          first_line = first_line else broken.count("\n") + 1
+          cells[at] = "pine"
+          cells[pick(edit rng, [at, rng.below(cells.size)])] = pick(edit rng, breaks)
+          if rng.chance(0.1) { cells.insert(0, "extra") }
+        }
+
+        broken.add("{cells.join(",")}{ending}")
+      }
+
+      if first_line is some(line) {
+        write_file("in/{file}.csv", broken)
+        expect_refusal("traps in", 1, line_break_in(file, line))
+        if file != "traps" { expect_refusal("flights in", 1, line_break_in(file, line)) }
+      }
+
+      write_file("in/{file}.csv", whole.trim_suffix(pick(edit rng, ["", ending])))
+      expect run_command("traps in") == CommandResult { stdout: before.stdout }
+    }
+  })
+}

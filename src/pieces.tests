@@ -1,4 +1,6 @@
+import random
 import system { FakeDisk }
+import ./folders { pick }
 
 with Fs, Disk, FileInfo, FileControl = FakeDisk.new()
 
@@ -60,4 +62,33 @@ test "the first mistake is reported, whichever piece has it" {
   }
 
   expect false
+}
+
+fn pairs_or_mistake(text: Str, piece_size: PieceSize) -> (List<Pair>, Text) {
+  (read_pairs(text, piece_size) catch BadInput(mistake) { return ([], mistake.message) }, "")
+}
+
+// Each line is read alone first, with blank lines in place of those before it.
+test "no line becomes part of another row, wherever the file is cut" (seed: u64) {
+  var rng = random.new(seed)
+  (header, ending) = ("name,note,count\n", pick(edit rng, ["\n", "\r\n"]))
+  usual = ["a", "b".repeat(rng.between(1, 130)), `"c,d"`, `""""`]
+  stray = [`"`, `"`, `"e`, `f"`, `"g""`, `g,h"`, "\"\r\"", "i\rj"]
+  var text = copy header, pairs = List<Pair>(), mistake = ""
+  for row in 0..6 {
+    cells = List.filled_by(2, _ => {
+      if rng.chance(0.15) { pick(edit rng, stray) } else { pick(edit rng, usual) }
+    })
+
+    line = "{cells.join(",")},{if rng.chance(0.05) { "x" } else { "{row}" }}{ending}"
+    text.add(line)
+    if mistake.is_empty() {
+      (alone, wrong) = pairs_or_mistake(header + "\n".repeat(row) + line, usual_size)
+      (pairs, mistake) = (if wrong.is_empty() { pairs + alone } else { [] }, wrong)
+    }
+  }
+
+  for size in [1, rng.between(2, 99), usual_size] {
+    expect pairs_or_mistake(text, size) == (pairs, mistake)
+  }
 }
