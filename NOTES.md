@@ -17,7 +17,7 @@
 7. A measured temperature is never replaced, and input that makes no sense is refused.
 8. However the heading `estimated` is misspelled, a flagged forecast never passes as measured.
    In a file that does have `estimated`, only that column flags one.
-9. No row of stands.csv is ever swallowed by another stand's name.
+9. No line of a CSV file ever becomes part of another row.
 10. If every unmeasured temperature turns out to be within the spread of the one that was used, no
     flight happens that isn't listed. Each falls from its `earliest` to its `latest`, and so does
     the deadline that `inspect` would then give. `none` counts as later than any date.
@@ -52,9 +52,11 @@
   season's first day marks all that station's dates.
 - A reading outside the season only serves as the end of a gap.
 - A repeated station, stand, reading or normal is refused, and so is an unknown name or setting.
-- A stand's name that has a line break and is too long as well is refused for the line break. The
-  names of stations and exposures may have line breaks, and be any length.
-- A column that's used can't be there twice, and the cells of any others are ignored. So are the
+- A row that has a line break in a cell is refused for that, whatever else is wrong with it, unless
+  a misplaced quote comes first. A quote that's still open at a line's ending counts as a line
+  break, even if it's never closed, and so does a CR with no LF after it.
+- The names of stations and exposures may be any length.
+- A column that's used can't be there twice, and the values in any others are ignored. So are the
   spaces and tabs around a cell, the case of a heading, and any invisible characters around one.
 - A file that isn't UTF-8, a pipe, and a link that leads out of the folder all count as files that
   can't be read.

@@ -123,10 +123,13 @@ since that column could be `estimated` misspelled. That includes quality flags a
 blank heading. An empty `estimated` column will do if everything was measured. A forecast that isn't
 flagged in that column counts as measured, and gets no mark.
 
-A stand's name in stands.csv is refused if it has a line break in it, or more than 200 characters
-(Unicode code points, without the CSV quoting and the spaces and tabs around it). A line break there
-usually means a stray quote on the line that's reported. Columns that aren't used may hold line
-breaks and long text, so stray quotes in those can still hide the rows between them.
+Each row is one line. A line break (LF or CR) in any cell is refused, even in a heading or in a
+column that isn't used. It usually means a stray quote, such as a ditto mark, on the line that's
+reported. A cell that isn't used may be long, and may hold commas and doubled quotes if it's quoted.
+The last line needn't have an ending, so **a file that was cut short can pass unnoticed.**
+
+A stand's name in stands.csv is refused if it has more than 200 characters (Unicode code points,
+without the CSV quoting and the spaces and tabs around it).
 
 ## The model
 - **Temperature.** A stand's air is its station's, less `cooling_per_100_m` of height. Its exposure
@@ -222,9 +225,9 @@ A stand's site has to be among those that were followed, and indexes and sums ha
 Otherwise the program stops with the exit code 101, and doesn't print a wrong date.
 
 ## What's only tested
-- Reading the files, and refusing mistakes, such as a misspelled `estimated` or a runaway name. That
-  includes finding each stand's station and exposure, each catch's stand and that stand's site, and
-  each station's readings and first filled-in day.
+- Reading the files, and refusing mistakes, such as a misspelled `estimated` or a line break in a
+  cell. That includes finding each stand's station and exposure, each catch's stand and that stand's
+  site, and each station's readings and first filled-in day.
 - That every missing day is filled in, whether by a straight line or the normals, and with what
   values. Also that a run is refused only for a normal that it needs.
 - That `inspect` and `traps` don't mark what's settled before the first filled-in day, and that
@@ -238,9 +241,9 @@ Otherwise the program stops with the exit code 101, and doesn't print a wrong da
   spelled as the right dates and marks. That includes CSV's quoting.
 
 For those, every report and refusal is compared with a plain version's, byte for byte, on generated
-folders (src/plain_folder.tests and src/plain_reports.tests). The two find their columns with the
-same code, which has tests of its own. Another test supplies the weather that was missing, and
-checks that no unmarked answer changes, a third that the range holds, and a fourth both of those for
-deadlines with `--weekdays`. test/large.py compares the built program with a second plain version on
-10,000 stands. test/country.sh checks the rows' order at full size, and that a sample of stands gets
-the same rows there as alone.
+folders (src/plain_folder.tests and src/plain_reports.tests). The two find their rows and columns
+with the same code, which has tests of its own. Another test supplies the weather that was missing,
+and checks that no unmarked answer changes, a third that the range holds, and a fourth both of those
+for deadlines with `--weekdays`. test/large.py compares the built program with a second plain
+version on 10,000 stands. test/country.sh checks the rows' order at full size, and that a sample of
+stands gets the same rows there as alone.

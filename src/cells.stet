@@ -12,23 +12,10 @@ const block = 64
 
 // Cell n starts at `starts[n]`, and one byte separates it from the next. A row has `width` cells,
 // and `columns` says where in it the wanted ones are.
-pub type Cells {
-  bytes: [u8],
-  starts: List<Size>,
-  width: Size,
-  columns: List<Size>,
-  rows: Size,
-  has_line_breaks: Bool,  // Inside any wanted cell.
-}
+pub type Cells { bytes: [u8], starts: List<Size>, width: Size, columns: List<Size>, rows: Size }
 
 // Values are read a column at a time, since short loops keep their state in registers.
-pub type Column {
-  bytes: [u8],
-  starts: [Size],
-  width: Size,
-  pub readonly rows: Size,
-  may_have_line_breaks: Bool,
-}
+pub type Column { bytes: [u8], starts: [Size], width: Size, pub readonly rows: Size }
 
 pub data Cell { bytes: [u8], start: Int, size: Int }
 
@@ -38,7 +25,6 @@ pub fn Cells.wanted(self) -> List<Column> {
     starts: @starts[min(first, @starts.size)..],
     width: @width,
     rows: @rows,
-    may_have_line_breaks: @has_line_breaks,
   })
 }
 
@@ -68,15 +54,7 @@ pub fn Collected.parse<P: Owned>(take self, parse: fn(Cells) -> P?) -> P? {
   @bytes.grow_by(padding, 0)
   columns: List<Size> = List.filled_by(@width, column => column)
   rows = (@starts.size - 1) / @width
-  has_line_breaks = has_line_break(@bytes)
-  parse(Cells {
-    bytes: @bytes,
-    starts: take @starts,
-    width: @width,
-    columns,
-    rows,
-    has_line_breaks,
-  })
+  parse(Cells { bytes: @bytes, starts: take @starts, width: @width, columns, rows })
 }
 
 pub fn as_column<P: Owned>(texts: [Text], read: fn(Column) -> P?) -> P? {
@@ -107,7 +85,7 @@ pub fn Cells.split(bytes: [u8], from: Size, to: Size, count: Size, columns: [Siz
     if bytes[end - 1] != '\n' or width > count and bytes[end - 2] != '\r' { return none }
   }
 
-  Cells { bytes, starts, width, columns, rows, has_line_breaks: false }
+  Cells { bytes, starts, width, columns, rows }
 }
 
 // `ends` has a bit for each byte that ends a cell.
@@ -165,6 +143,30 @@ simd fn find_starts(blocks: [u64], edit starts: [Size]) {
   }
 }
 
+// Returns where a cell first has a line break. That's an LF or a CR after an odd number of quotes,
+// or a CR with no LF after it.
+pub simd fn find_line_break(text: [u8]) -> Size? {
+  var tail = [u8(0); block + 1], is_open: u64 = 0
+  for start in 0..text.size by block {
+    rest = text[start..]
+    if rest.size <= block { tail[..rest.size].copy_from(rest) }
+    bytes = if rest.size <= block { tail[..] } else { rest[..block + 1] }
+    line_feed = masks.bitmask_x64(k => bytes[k] == '\n')
+    carriage = masks.bitmask_x64(k => bytes[k] == '\r')
+    before_line_feed = masks.bitmask_x64(k => bytes[k + 1] == '\n')
+
+    // Each quote flips its own bit and all the later ones.
+    var quoted = masks.bitmask_x64(k => bytes[k] == '"') ^ is_open
+    for step in 0..6 { quoted ^= quoted <<% (1 << step) }
+    is_open = quoted >> 63
+
+    breaks = ((line_feed | carriage) & quoted) | (carriage & ~before_line_feed)
+    if breaks != 0 { return start + masks.first_set_bit(breaks) }
+  }
+
+  none
+}
+
 pub inline fn Cell.text(self) -> [u8] { @bytes[@start..@start + @size] }
 
 // Copies whole vectors, so it may change up to `padding` bytes after the copy.
@@ -173,13 +175,10 @@ pub inline fn Cell.copy_to(self, edit to: [u8], at: Int) {
   if @size > 32 { to[at..at + @size].copy_from(@text()) }
 }
 
-pub fn has_line_break(text: [u8]) -> Bool { text.has('\n') or text.has('\r') }
-
-// Returns whether every cell is one line, of at most this many code points.
-pub simd fn Column.are_short_lines(self, longest: Size) -> Bool {
+// Returns whether every cell has at most this many code points.
+pub simd fn Column.are_short(self, longest: Size) -> Bool {
   for row in 0..@rows {
     cell = @get(row)
-    if @may_have_line_breaks and has_line_break(cell.text()) { return false }
     if cell.size > longest and cell.text().count(byte => (byte & 0xc0) != 0x80) > longest {
       return false
     }

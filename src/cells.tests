@@ -29,6 +29,19 @@ test "only tidy lines are split, wherever they fall in a vector" {
   expect split(" a,b\n") is none
 }
 
+test "a line break in a cell is found, wherever it falls in a vector" {
+  lead = "x".repeat(each(0, 1) * 64 + each(52..66))
+  for whole in ["\"a\"\"\"\r\n\"\"\n", ",\r\n", ",\"a"] {
+    expect find_line_break(lead + whole) is none
+  }
+
+  for broken in [",\"\n", ",\"\r", "\"\"\r\n\"a\"\"\n", "\r"] {
+    expect find_line_break(lead + broken + each("", "\"\n")) == lead.size + broken.size - 1
+  }
+
+  expect find_line_break("\"{lead}\r\n\"") == lead.size + 1
+}
+
 test "a number is read as the library reads it, or not at all" {
   letters = ["", "-", ".", "/", "0", "9", ":", "ö"]
   for code in 0..8.pow(5) {

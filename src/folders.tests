@@ -43,7 +43,8 @@ pub fn pick<T: Copy>(edit rng: Rng, choices: [T]) -> T { choices[rng.below(choic
 pub fn random_folder(edit rng: Rng) -> Folder {
   rules = random_rules(edit rng)
   season = rules.season
-  stations = random_names(edit rng, rng.between(1, 4))
+  named = random_names(edit rng, rng.between(1, 4))
+  stations = if rng.chance(0.15) { named } else { named.map(name => on_one_line(name)) }
   drawn = random_names(edit rng, pick(edit rng, [0, 1, 9, 40, 90]))
   stands = if rng.chance(0.15) { drawn } else { Set.of(drawn.map(fit_for_a_stand)).keys() }
   exposures = rules.terrain.exposures.keys()
@@ -104,7 +105,7 @@ fn random_rules(edit rng: Rng) -> Thresholds {
 
   rules.terrain.cooling_per_100_m = LapseRate.units(pick(edit rng, [65, 65, 0, 200, -200]))
   for name in random_names(edit rng, pick(edit rng, [0, 3, 30])) {
-    rules.terrain.exposures[name] = Tenths.units(rng.between(-40, 40))
+    rules.terrain.exposures[on_one_line(name)] = Tenths.units(rng.between(-40, 40))
   }
 
   Thresholds {
@@ -136,9 +137,11 @@ pub fn random_names(edit rng: Rng, count: Size) -> List<Text> {
   names.keys()
 }
 
-// Without this, a folder with many odd names would hardly ever get as far as a report.
+// Without these two, a folder with many odd names would hardly ever get as far as a report.
+pub fn on_one_line(name: Str) -> Text { name.replace("\n", "\u{b}").replace("\r", "\u{c}") }
+
 fn fit_for_a_stand(name: Text) -> Text {
-  letters = name.replace("\n", "\u{b}").replace("\r", "\u{c}").char_list()
+  letters = on_one_line(name).char_list()
   letters.first_items(200).map(letter => "{letter}").join("").trim_chars(ascii_set(" \t"))
 }
 

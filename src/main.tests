@@ -3,7 +3,7 @@ import csv
 import json
 import random
 import server/scenarios { CommandResult, read_file, run_command, start_command, write_file }
-import ./folders { name_parts, pick, random_folder }
+import ./folders { name_parts, on_one_line, pick, random_folder }
 import ./plain_reports { Report }
 import ./rows { BadInput }
 import ./samples { date, random_thresholds, random_weather, round_thresholds, thresholds_json }
@@ -253,7 +253,7 @@ fn with_other_columns(edit rng: random.Rng, text: Str) -> Text {
     heading = "{pick(edit rng, unseen)}{typed}{pick(edit rng, unseen)}"
   }
 
-  others = ["", "flag", "Flag", pick(edit rng, name_parts)]
+  others = ["", "flag", "Flag", on_one_line(pick(edit rng, name_parts))]
   for _ in 0..rng.below(6) {
     at = rng.between(0, lines[0].size)
     for edit line in lines { line.insert(at, pick(edit rng, others)) }
@@ -493,8 +493,8 @@ test "forecasts are marked or refused, whatever their heading is" (seed: u64) wi
   })
 }
 
-fn name_has_line_break(line: Int) -> Text {
-  "stands.csv: stand: can't have a line break in it, on line {line}"
+fn line_break_in(file: Str, line: Int) -> Text {
+  "{file}.csv: line {line}: a cell has a line break in it, perhaps from a stray quote"
 }
 
 fn name_is_too_long(line: Int) -> Text {
@@ -505,7 +505,7 @@ test "stray quotes can't join stands into one name" with scenarios {
   in_may(() => {
     joined = "\"mill,valley,500,north\nbrook,valley,500,north\npass\",valley,500,north\n"
     write_file("in/stands.csv", one_stand + joined)
-    expect_all_to_refuse(name_has_line_break(3))
+    expect_all_to_refuse(line_break_in("stands", 3))
   })
 }
 
@@ -523,13 +523,11 @@ test "a stand's name can have 200 characters, and no more" with scenarios {
   })
 }
 
-test "a column that isn't used may have line breaks and long text" with scenarios {
+test "a column that isn't used may have long text and quotes, but no line break" with scenarios {
   in_may(() => {
-    note = "\"two\nlines {"x".repeat(300)}\""
-    write_file(
-      "in/stands.csv",
-      "stand,station,elevation,exposure,notes\nridge,valley,500,north,{note}\n",
-    )
+    note = "\"spruce, 24\"\" {"x".repeat(300)}\""
+    stands = "stand,station,elevation,exposure,notes\nridge,valley,500,north,{note}"
+    write_file("in/stands.csv", stands + each("\n", ""))
     expect_output(
       "flights in",
       """
@@ -538,6 +536,9 @@ test "a column that isn't used may have line breaks and long text" with scenario
         ridge       2  2026-05-08
         """,
     )
+
+    write_file("in/stands.csv", stands.replace("spruce, ", "two\nlines "))
+    expect_all_to_refuse(line_break_in("stands", 2))
   })
 }
 
@@ -545,7 +546,7 @@ test "a column that isn't used may have line breaks and long text" with scenario
 test "every stand is listed, or the first runaway name is refused" (seed: u64) with scenarios {
   var rng = random.new(seed)
   ending = pick(edit rng, ["\n", "\r\n"])
-  note = pick(edit rng, ["", "x".repeat(300), "\"two{ending}lines\""])
+  note = pick(edit rng, ["", "x".repeat(300), `"two, ""three"""`])
   letters = ["a", "ö", "森", "🌲", "\u{301}", "\u{2028}", ",", "\""][..rng.between(1, 8)]
   var text = "station,stand,elevation,exposure,notes{ending}"
   var names = List<Text>(), mistakes = List<Text>()
@@ -556,7 +557,7 @@ test "every stand is listed, or the first runaway name is refused" (seed: u64) w
     if rng.chance(0.1) {
       hidden_rows = ",500,north,{ending}valley,hidden".repeat(rng.between(1, 9))
       parts.insert(rng.between(0, length), pick(edit rng, ["\n", "\r", hidden_rows]))
-      mistakes.push(name_has_line_break(line))
+      mistakes.push(line_break_in("stands", line))
     } else if length > 200 {
       mistakes.push(name_is_too_long(line))
     }
@@ -1051,10 +1052,6 @@ test "--weekdays keeps every rule, before and after the weather is in" (seed: u6
       }
     }
   })
-}
-
-fn line_break_in(file: Str, line: Int) -> Text {
-  "{file}.csv: line {line}: a cell has a line break in it, perhaps from a stray quote"
 }
 
 test "ditto marks can't give a stand another's site" with scenarios {

@@ -61,8 +61,8 @@ pub fn skim<R: Row + csv.Csv + Owned, P: Copy + Owned>(
 
 data Unparsed {}
 
-// Cuts the file at line feeds. If one of those is in a quoted cell, the piece before it has a quote
-// that isn't closed, so this returns none. It also does for a file that's being changed.
+// Cuts the file at line feeds, since each row is one line. Returns none for a mistake, and also for
+// a file that's being changed.
 fn parse_file<R: Row + csv.Csv + Owned, P: Copy + Owned>(
   path: Path,
   piece_size: PieceSize,
@@ -149,6 +149,8 @@ fn Piece.parse<R: Row + csv.Csv + Owned, P: Owned>(
   if Cells.split(@bytes, @from, @to, header.count, header.columns) is some(tidy) {
     if parse(tidy) is some(part) { return part }
   }
+
+  if cells.find_line_break(@bytes[@from..@to]) is not none { return none }
 
   text = header.text + try @bytes[@from..@to].utf8()
   var unquoted = cells.Collected(header.columns.size)

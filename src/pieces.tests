@@ -35,14 +35,14 @@ test "a file has the same rows wherever it's cut" {
     "name,count",
     "name,count\na,1\nbö,22\nc,333",
     "count,name\r\n1,a\r\n\r\n2,\u{feff}b\r\n+3,c\r\n",
-    "\u{feff}\nname,count\n\"a,1\nb,2\nc\",3\nd,4\n",
+    "\u{feff}\nname,count\n\"a,1,\"\"b\"\",2\",3\nd,4\n",
     "name,count\na,1\n{"b".repeat(700)},2\nc,3\n",
   )
 
   for size in 1..40 { expect read_pairs(text, size) == csv.decode<Pair>(text, ',') }
 }
 
-test "a file whose cells have no line breaks is never read whole" {
+test "a file that has no mistake is never read whole" {
   io.save("pairs.csv", "name,count\n" + "a,1\n\"b\", 2\n".repeat(50))
   expect parse_file<Pair, List<Pair>>("pairs.csv", each(1..15), [], parse_pairs)?.flatten().size
     == 100
@@ -51,6 +51,7 @@ test "a file whose cells have no line breaks is never read whole" {
 test "the first mistake is reported, whichever piece has it" {
   size = each(1, 5, 100)
   expect read_pairs("name,count\na,1\nb,2\r", size) fails BadInput(_)
+  expect read_pairs("\u{feff}\nname,count\n\"a,1\nb,2\nc\",3\nd,4\n", size) fails BadInput(_)
   expect read_pairs(concat(["name,count\na,x\n", [0xff], ",2\n"]), size) fails io.Error {
     reason: :not_utf8,
     ..,
@@ -66,6 +67,11 @@ test "the first mistake is reported, whichever piece has it" {
 
 fn pairs_or_mistake(text: Str, piece_size: PieceSize) -> (List<Pair>, Text) {
   (read_pairs(text, piece_size) catch BadInput(mistake) { return ([], mistake.message) }, "")
+}
+
+test "a quote in the middle of a cell isn't taken for a line break" {
+  (_, mistake) = pairs_or_mistake("name,count\n{each(`24" a,1`, `"a"b",1`, `a,1,2"`)}\nb\",2\n", 5)
+  expect mistake.contains("line 2") and not mistake.contains("line break")
 }
 
 // Each line is read alone first, with blank lines in place of those before it.

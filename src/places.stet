@@ -16,12 +16,8 @@ type Elevation = Int where lowest <= it <= highest
 const lowest = -500
 const highest = 9000
 
-// Two stray quotes would otherwise make one name of all the rows between them, and a table pads
-// every row to its longest name.
-type OneLine = Name where not cells.has_line_break(it), "can't have a line break in it"
-
-type StandName = OneLine
-  where it.char_count() <= longest_name, "can't be longer than 200 characters"
+// A table pads every row to its longest name.
+type StandName = Name where it.char_count() <= longest_name, "can't be longer than 200 characters"
 
 const longest_name = 200
 
@@ -130,7 +126,7 @@ data Part { names: NameList, hashes: Hashes, sites: Codes, unsifted: Hashes? = n
 simd fn parse_stands(cells: Cells, known: Known, purpose: Purpose) -> Part? {
   [names, station_names, elevations, exposure_names] =
     cells.wanted() else panic("there's a column for each field")
-  if not names.are_short_lines(longest_name) { return none }
+  if not names.are_short(longest_name) { return none }
 
   stations = try known.stations.find_all(station_names)
   heights = try elevations.integers(lowest, highest)

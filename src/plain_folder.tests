@@ -19,8 +19,7 @@ pub data Stand { name: Text, diary: plain.Diary, measured_days: Int }
 pub data Catch { stand: Name, first_day: time.Date, last_day: time.Date, beetles: u32 }
 
 type Elevation = Int where -500 <= it <= 9000
-type OneLine = Name where it.chars.all(c => c is not '\n' | '\r'), "can't have a line break in it"
-type StandName = OneLine where it.char_list().size <= 200, "can't be longer than 200 characters"
+type StandName = Name where it.char_list().size <= 200, "can't be longer than 200 characters"
 
 data StationRow { station: Name, elevation: Elevation }
 data StandRow { stand: StandName, station: Name, elevation: Elevation, exposure: Name }
@@ -41,6 +40,10 @@ data Station {
 
 fn read_rows<T: csv.Csv + Owned>(file: Str, text: Str, handle: fn(T) fails Refusal) {
   rows.read<T>(text, handle, ["estimated"]) catch e { fail BadInput { message: "{file}: {e}" } }
+
+  // That's the program's own reader, so this checks that what it accepts has no line break.
+  accepted = csv.rows(text, ',') catch e { panic("it was accepted: {e}") }
+  expect accepted.all(row => row.all(cell => not cell.has('\n') and not cell.has('\r')))
 }
 
 // Fails with the message for the folder's first mistake. `change` is added to the weather that

@@ -1,6 +1,7 @@
 // Reads the rows of the input files, and says on which line one is wrong.
 import csv
 import unicode
+import ./cells
 
 pub type Name = Text where not it.is_empty(), "can't be blank"
 
@@ -27,22 +28,38 @@ pub data Header {
   columns: List<Size>,  // Where each field's is among them.
 }
 
-// Returns where the first row that isn't blank ends.
+// Returns where the first line that isn't blank ends.
 pub fn header_size(text: [u8]) -> Size? {
   mark = if text.starts_with("\u{feff}") { 3 } else { 0 }
-  var is_quoted = false
-  for at in text.skip(mark, ascii_set("\r\n"))..text.size {
-    if text[at] == '"' { is_quoted = not is_quoted }
-    if text[at] == '\n' and not is_quoted { return at + 1 }
+  start = text.skip(mark, ascii_set("\r\n"))
+  start + try text[start..].find('\n') + 1
+}
+
+// Returns where the first row that has a line break in a cell begins. The csv library would accept
+// that row, and so let two stray quotes join all the lines between them.
+fn broken_row(text: Str) -> Size? {
+  at = try cells.find_line_break(text)
+  start = text[..at].find_last('\n').map(end => end + 1) else 0
+
+  // A quote in the middle of a cell opens nothing, and the library refuses that line by itself.
+  _ = csv.rows(text[start..at + 1], ',') catch e {
+    if e.kind is not :unclosed_quote | :bare_cr { return none }
   }
 
-  none
+  start
+}
+
+fn line_break_after(earlier_lines: Str) -> BadInput {
+  line = earlier_lines.count("\n") + 1
+  BadInput { message: "line {line}: a cell has a line break in it, perhaps from a stray quote" }
 }
 
 // Columns are found by name, and any others are ignored. But one of those could be an optional
 // column that's misspelled, so only a file that has no others can leave that out.
 pub fn Header.read<T: csv.Csv>(text: Str, optional_columns: [Str]) -> Header fails BadInput {
   lines = text[..header_size(text) else text.size]
+  if broken_row(lines) is some(start) { fail line_break_after(lines[..start]) }
+
   var reader = csv.reader(lines, ',')
   _ = reader.next() catch e { fail BadInput { message: "{e}" } }
 
@@ -78,12 +95,15 @@ pub fn read<T: csv.Csv + Owned>(
 ) fails BadInput {
   options = csv.RecordOptions { trim_cells: true, allow_missing: optional_columns }
   header = Header.read<T>(text, optional_columns)
-  renamed = header.text + text[header.size..]
+  end = broken_row(text) else text.size
+  renamed = header.text + text[header.size..end]
   var reader = csv.named_reader(renamed, ',') catch e { panic("the header was checked: {e}") }
   while (reader.next() catch e { fail BadInput { message: "{e}" } }) {
     row = reader.decode<T>(options) catch e { fail BadInput { message: "{e}" } }
     handle(row) catch e { fail BadInput { message: "line {reader.line}: {e.reason}" } }
   }
+
+  if end < text.size { fail line_break_after(text[..end]) }
 }
 
 // The names of the stations or of the stands, numbered in the order of their file.

@@ -65,7 +65,12 @@ done
 # These quotes are many pieces apart, and come before that repeat, so they are the first mistake.
 mv stands.csv whole
 sed -e '1000000s/^/"/' -e '1100000s/,/",/' whole > stands.csv
-expect_refusal traps "stands.csv: stand: can't have a line break in it, on line 1000000"
+line_break="a cell has a line break in it, perhaps from a stray quote"
+expect_refusal traps "stands.csv: line 1000000: $line_break"
+
+# These ditto marks are in one piece, in a column that isn't used.
+sed -e 's/$/,note/' -e '1500000,1500001s/note$/"/' -e '$d' whole > stands.csv
+expect_refusal flights "stands.csv: line 1500000: $line_break"
 
 # This name is in a tidy piece, and its stand has no trap.
 { head -n 20000 whole; printf '%0100000d%s\n' 0 "$first"; } > stands.csv
