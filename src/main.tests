@@ -1012,6 +1012,66 @@ test "a Sunday is marked if a forecast decides which way it goes" with scenarios
   expect_sunday_to_become(with_margin(0), "12,17,true", "2026-05-01,true,0,2026-05-01,2026-05-04")
 }
 
+// April's first five days are measured, and the brood is ready on the last, which is a Sunday. The
+// normals say that Monday is too cold for a flight.
+test "a safe Sunday doesn't move to a Monday that may turn out warm" with scenarios {
+  rules = with_margin(0)
+    .replace("2026-05-01", "2026-04-01")
+    .replace("2026-05-21", "2026-04-15")
+    .replace("2026-05-24", "2026-04-15")
+    .replace(`"spring_degree_days": 20`, `"spring_degree_days": 50`)
+  measured = [1, 2, 3, 4, 5].map(day => "valley,2026-04-0{day},18.3,22\n")
+  in_may(() => {
+    write_file("in/thresholds.json", rules)
+    write_file("in/weather.csv", "station,date,mean,max\n{measured.join("")}")
+    write_file("in/normals.csv", "station,month,mean,max\nvalley,3,3,8\nvalley,4,7,12\n")
+    expect csv_rows("inspect in --on 2026-04-03")[0][4..] == ["2026-04-05", "false", "2"]
+    expect csv_rows("inspect in --on 2026-04-03 --weekdays")[0][4..] == ["2026-04-03", "false", "0"]
+  })
+}
+
+// With no margin, and normals that are too cold for a flight.
+fn before_a_cold_spell(spring: Int, scene: fn()) {
+  rules = with_margin(0).replace(`"spring_degree_days": 20`, "\"spring_degree_days\": {spring}")
+  with_may_normals(rules, [shady, ridge, "sunny,300,south"], mild_days(3), () => {
+    usual = [4, 5, 6].map(month => "valley,{month},14,15\n")
+    write_file("in/normals.csv", "station,month,mean,max\n{usual.join("")}")
+    scene()
+  })
+}
+
+test "with no margin, a Sunday is listed among the Fridays" with scenarios {
+  before_a_cold_spell(
+    30,
+    () => expect_output(
+      "inspect in --on 2026-05-01 --weekdays",
+      """
+        stand  brood  stage        deadline     days_left
+        ridge      0  young adult  2026-05-01           0
+        sunny      0  young adult  2026-05-01           0
+        shady      0  young adult  2026-05-05*          4
+
+        * depends on filled-in weather
+        """,
+    ),
+  )
+}
+
+test "with no margin, a Sunday goes to Friday in earliest and latest too" with scenarios {
+  before_a_cold_spell(
+    72,
+    () => expect_output(
+      "inspect in --on 2026-05-02 --weekdays --spread 1 --csv",
+      """
+        {visit_headings},earliest,latest
+        sunny,0,young adult,false,2026-05-06,true,4,2026-05-06,2026-05-06
+        ridge,0,young adult,false,2026-05-08,true,6,2026-05-08,2026-05-12
+        shady,0,young adult,false,2026-05-15,true,13,2026-05-13,2026-05-19
+        """,
+    ),
+  )
+}
+
 fn is_weekend(cell: Str) -> Bool { cell != "none" and date(cell).weekday() > 5 }
 
 fn rows_by_stand(arguments: Str) -> Map<Text, List<Text>> {
