@@ -1103,8 +1103,15 @@ test "--weekdays keeps every rule, before and after the weather is in" (seed: u6
       (some(before), some(after)) = (unmoved.get(stand), settled.get(stand)) else panic("it's lost")
       for at in [4, 7, 8] {
         expect not is_weekend(row[at]) and (row[at] == before[at] or is_weekend(before[at]))
+
+        // The brood is ready when the margin has passed.
+        if row[at] != "none" {
+          expect date(row[at]).day_number()
+            <= date(before[at]).day_number() + rules.removal_margin_days
+        }
       }
 
+      expect [row[3], row[5]] == [before[3], before[5]]
       expect is_in_range(row, after[4])
       if row[5] == "false" or spread == 0 { expect row[7..] == [row[4], row[4]] }
       if flown.get((stand, after[1].to_int().map(brood => brood + 1))) is some(flight) {
