@@ -1,11 +1,5 @@
 # Notes
 
-## Open questions
-- With `--weekdays` and a `removal_margin_days` of 0, where should a Sunday go if its brood flies on
-  the Monday? The ticket says Monday, which breaks rule 4, so it goes to the Friday before. That
-  makes Monday's weather count, so rule 6 can add a mark, though the ticket says that marks stay.
-  Sending every Sunday to Friday with that margin would add no mark, but would move more dates.
-
 ## Rules that must always hold
 1. Every predicted date is the one that a plain day-by-day calculation gives for that stand alone.
 2. No brood skips a stage.
@@ -25,6 +19,8 @@
     and `latest` both equal it.
 12. With `--weekdays`, no date in the list falls on a Saturday or a Sunday.
 13. A date that's already on a weekday never moves.
+14. `--weekdays` never moves a deadline past the day on which its brood is ready, and never changes
+    a mark.
 
 ## Other rules
 - A season has at most 366 days, and may run over New Year. Winter rest has to begin within it.
@@ -75,8 +71,3 @@
 - A case's deadline for a brood is `none` unless that brood is ready before that case's winter rest
   begins, and `--on` isn't after the day that it begins.
 - `--spread` and `--weekdays` go after the command's name, as `--on` does.
-- `--weekdays` moves a Saturday to the Friday before and a Sunday to the Monday after, even if the
-  date has passed, or lands before `--on` or outside the season. `days_left` counts to that date.
-- With a margin of 0, a Sunday goes to the Friday before if its brood flies on the Monday, and it's
-  marked if that Monday's weather was filled in. `earliest` and `latest` go by their own case's
-  flight.

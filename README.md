@@ -100,10 +100,9 @@ the Monday after. **Public holidays aren't allowed for.** Here sunny-slope's was
 `earliest` and `latest` move in the same way. `days_left` and the list's order go by the dates that
 are shown. A date moves even if it has passed, or lands before `--on` or outside the season.
 
-Moving to Monday uses up a day of the margin. **If `removal_margin_days` is 0, a Sunday whose brood
-flies on the Monday goes to the Friday before,** since Monday would be too late. So with that
-margin, a Sunday's deadline is also marked if that Monday's weather was filled in. No other mark
-changes.
+Moving to Monday uses up a day of the margin. **If `removal_margin_days` is 0, every Sunday goes to
+the Friday before,** since its brood could fly on the Monday. So no deadline moves past the day on
+which its brood is ready. No mark changes.
 
 ## The folder
 The CSV files are UTF-8, with commas and a header. Temperatures are in °C, to a tenth of a degree,
@@ -194,7 +193,8 @@ temperature for elevation, and its sun. An *expected flight* is one in the `date
   the earlier and extra flights that `--spread` lists.
 - **With `--weekdays`,** each `deadline`, `earliest` and `latest` moves as described above. None of
   them is on a Saturday or a Sunday, one that was on a weekday doesn't move, and `none`, the brood
-  and the stage stay. `deadline` is still before every expected flight that's to come. What's said
+  and the stage stay. None is after the day on which its brood is ready in its own case, so
+  `deadline` is still before every expected flight that's to come. No mark changes. What's said
   below of the list, the range and the marks holds for the dates that are shown.
 - **The inspection list,** without a spread, has every stand once, with its own deadline, earliest
   first and with none last. Ties keep the order of stands.csv. Cutting it into pages loses and
@@ -230,8 +230,7 @@ Otherwise the program stops with the exit code 101, and doesn't print a wrong da
   site, and each station's readings and first filled-in day.
 - That every missing day is filled in, whether by a straight line or the normals, and with what
   values. Also that a run is refused only for a normal that it needs.
-- That `inspect` and `traps` don't mark what's settled before the first filled-in day, and that
-  `--weekdays` changes no mark but the one described above.
+- That `inspect` and `traps` don't mark what's settled before the first filled-in day.
 - That `earliest` and `latest` equal a marked date if the spread is 0.
 - Counting `days_left`.
 - Handing `--on`, `--spread` and `--weekdays` to the proved code, and refusing a wrong option.

@@ -108,21 +108,6 @@ fn Limits.has_long_stages(self) -> Bool {
   @egg_end > 0 and shortest >= @ceiling - @base
 }
 
-// Whether a brood that's ready on this day flies on the next. `rest` is the site's own.
-pub inline fn flies_at_once(
-  limits: Limits,
-  days: Filled,
-  site: Site,
-  ready_on: Day?,
-  rest: Day,
-) -> Bool {
-  claim if rest == stand_at(limits, days, site).rest() {
-    result == stand_at(limits, days, site).flies_at_once(ready_on)
-  }
-
-  ready_on is some(day) and day + 1 < rest and days.highs[day + 1] + site.air.units >= limits.flight
-}
-
 data Lanes {
   air: [Shift; lanes],
   bark: [BarkShift; lanes],

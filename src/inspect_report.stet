@@ -5,17 +5,13 @@ data Visit { step: u16, turn: u16 }
 
 inline fn Visit.new(
   stand: Morning,
-  flies_at_once: Bool,
   coverage: Coverage,
   today: Int,
   margin: thresholds.Days,
   week: Week?,
 ) -> Visit {
   claim every modeled: Stand {
-    if modeled.has_morning(today, stand)
-        and (week is none or flies_at_once == modeled.flies_at_once(stand.ready)) {
-      result.is_right(modeled, coverage, today, margin, week)
-    }
+    if modeled.has_morning(today, stand) { result.is_right(modeled, coverage, today, margin, week) }
   }
 
   spec known = coverage.measured_days
@@ -23,9 +19,8 @@ inline fn Visit.new(
     every other: Stand {
       if modeled.has_morning(today, stand) and modeled.starts_like(other, known) {
         (today > known or modeled.brood(today) == other.brood(today))
-          and (inspection.shown_settled_by(stand, today, margin, week) >= known
-            or modeled.shown_deadline(today, margin, week)
-              == other.shown_deadline(today, margin, week))
+          and (inspection.settled_by(stand, today) >= known
+            or modeled.deadline(today, margin) == other.deadline(today, margin))
       }
     }
   } by {
@@ -36,8 +31,8 @@ inline fn Visit.new(
   Visit {
     step: marked(stand.brood * stage_count + Int(stand.stage), coverage.is_filled_by(today - 1)),
     turn: marked(
-      inspection.turn(inspection.shown(deadline, margin, week, flies_at_once), margin),
-      coverage.is_filled_by(inspection.shown_settled_by(stand, today, margin, week)),
+      inspection.turn(inspection.shown(deadline, margin, week), margin),
+      coverage.is_filled_by(inspection.settled_by(stand, today)),
     ),
   }
 }
@@ -83,13 +78,8 @@ inline fn visits_at(
     result[rank].is_right(stand_at(limits, days, site), days.coverage, today, margin, week)
   }
 
-  mornings = development.mornings(limits, days, sites, today)
-  List.filled_by(sites.size, rank => {
-    stand = mornings[rank]
-    at_once = week is not none
-      and development.flies_at_once(limits, days, sites[rank], stand.ready, stand.rest)
-    Visit(stand, at_once, days.coverage, today, margin, week)
-  })
+  development.mornings(limits, days, sites, today)
+    .map(stand => Visit(stand, days.coverage, today, margin, week))
 }
 
 // One piece of stands.csv, in the order of its queue. `by_row` is in that of the file.

@@ -6,7 +6,7 @@ import ./grouping
 import ./model { Stand }
 import ./thresholds { Days }
 import ./units { Day, max_season_days }
-import ./workweek { Week, max_days_back, sunday }
+import ./workweek { Week, max_days_back }
 
 // A day of the season, or one before it.
 pub type Deadline = Int where -max_season_days - max_days_back <= it < max_season_days
@@ -47,27 +47,11 @@ pub inline fn settled_by(stand: Morning, today: Int) -> Int {
   if ready_day(stand, today) is some(ready) { max(ready + 1, today) - 1 } else { stand.rest }
 }
 
-// Given a `week`, this moves a deadline off the weekend, but never onto the day of its brood's
-// flight. That's at least a day after the brood is ready, so any margin leaves room for a Monday.
-pub inline fn shown(
-  last_day: Deadline?,
-  margin: Days,
-  week: Week?,
-  flies_at_once: Bool,
-) -> Deadline? {
+// Given a `week`, this moves a deadline off the weekend, but never past the day on which its brood
+// is ready. With no margin the deadline is that day, and any other margin leaves room for a Monday.
+pub inline fn shown(last_day: Deadline?, margin: Days, week: Week?) -> Deadline? {
   day = try last_day
-  week?.working_day(day, margin == 0 and flies_at_once) else day
-}
-
-// Returns the last day whose weather can change the deadline that's shown. With no margin, it takes
-// Monday's to say which way a Sunday moves.
-pub inline fn shown_settled_by(stand: Morning, today: Int, margin: Days, week: Week?) -> Int {
-  settled = settled_by(stand, today)
-  if margin == 0 and ready_day(stand, today) is some(day) and week?.weekday(day) == sunday {
-    max(settled, day + 1)
-  } else {
-    settled
-  }
+  week?.working_day(day, is_monday_too_late: margin == 0) else day
 }
 
 pub proof fn later_weather_keeps_the_deadline(

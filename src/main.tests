@@ -983,33 +983,26 @@ test "only inspect takes --weekdays" with scenarios {
   })
 }
 
-// The ridge's beetles are ready on Sunday 3 May. The cells are those from its deadline on.
-fn expect_sunday_to_become(rules: Str, monday: Str, cells: Str) {
+// The ridge's beetles are ready on Sunday 3 May. Monday is just warm enough for a flight, just too
+// cold, or only forecast, and winter rest may begin on it.
+test "with no margin, a Sunday goes back to Friday whatever Monday is like" with scenarios {
+  rules = with_margin(0).replace("05-21", each("05-21", "05-04"))
+  monday = each("12,16.5,", "12,16.4,", "18,24,", "12,17,true")
   with_may_normals(rules, [ridge], ["8,24,"] + mild_days(2) + [monday], () => {
     inspect = "inspect in --on 2026-05-01"
     expect csv_rows(inspect)[0][4..] == ["2026-05-03", "false", "2"]
 
     moved = csv_rows("{inspect} --weekdays --spread 1")[0]
-    expect moved[4..].join(",") == cells
+    expect moved[4..].join(",") == "2026-05-01,false,0,2026-05-01,2026-05-01"
     expect csv_rows("{inspect} --weekdays")[0] == moved[..7]
   })
 }
 
-test "a Sunday goes back to Friday if its brood flies on the Monday" with scenarios {
-  expect_sunday_to_become(with_margin(0), "12,16.5,", "2026-05-01,false,0,2026-05-01,2026-05-01")
-}
-
-test "a Sunday goes on to a Monday that's too cold for a flight" with scenarios {
-  expect_sunday_to_become(with_margin(0), "12,16.4,", "2026-05-04,false,3,2026-05-04,2026-05-04")
-}
-
-test "a Sunday goes on to a Monday on which winter rest begins" with scenarios {
-  rules = with_margin(0).replace("05-21", "05-04")
-  expect_sunday_to_become(rules, "18,24,", "2026-05-04,false,3,2026-05-04,2026-05-04")
-}
-
-test "a Sunday is marked if a forecast decides which way it goes" with scenarios {
-  expect_sunday_to_become(with_margin(0), "12,17,true", "2026-05-01,true,0,2026-05-01,2026-05-04")
+test "with a margin of one day, a Sunday goes on to the Monday" with scenarios {
+  with_may_normals(with_margin(1), [shady], ["8,24,"] + mild_days(4), () => {
+    expect csv_rows("inspect in --on 2026-05-01")[0][4..] == ["2026-05-03", "false", "2"]
+    expect csv_rows("inspect in --on 2026-05-01 --weekdays")[0][4..] == ["2026-05-04", "false", "3"]
+  })
 }
 
 // April's first five days are measured, and the brood is ready on the last, which is a Sunday. The

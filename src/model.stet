@@ -101,11 +101,6 @@ pub spec fn Stand.is_fit_to_fly(self, day: Int) -> Bool {
   day < @rest() and @high(day) >= @rules.flight
 }
 
-// Whether a brood that's ready on this day flies on the next.
-pub spec fn Stand.flies_at_once(self, ready: Int?) -> Bool {
-  ready is some(day) and @is_fit_to_fly(day + 1)
-}
-
 // The brood that's in the trees on the morning of a day.
 pub spec fn Stand.brood(self, day: Int) -> Brood {
   claim result.number >= 0
@@ -194,18 +189,17 @@ pub spec fn Stand.crossed_deadline(self, other: Stand, today: Int, margin: Int) 
   @deadline_for(other.brood(today).number, today, margin)
 }
 
-// The date that's shown for one of its deadlines. There's a `week` only with `--weekdays`. With no
-// margin, a deadline is the day on which its brood is ready.
-pub spec fn Stand.shown(self, deadline: Int?, margin: Int, week: Week?) -> Int? {
+// The date that's shown for a deadline. There's a `week` only with `--weekdays`.
+pub spec fn shown(deadline: Int?, margin: Int, week: Week?) -> Int? {
   day = try deadline
   weekday = week?.falls_on(day) else return day
   if weekday == saturday { return day - 1 }
   if weekday != sunday { return day }
-  if margin == 0 and @flies_at_once(day) { day - 2 } else { day + 1 }
+  if margin == 0 { day - 2 } else { day + 1 }
 }
 
 pub spec fn Stand.shown_deadline(self, today: Int, margin: Int, week: Week?) -> Int? {
-  @shown(@deadline(today, margin), margin, week)
+  shown(@deadline(today, margin), margin, week)
 }
 
 // They differ only in their weather, of which the other's is at least as warm on every day. Like
@@ -343,17 +337,8 @@ pub proof fn deadline_is_between(cool: Stand, real: Stand, warm: Stand, today: I
   warmth_ripens_sooner(cool, warm.brood(today).number, real, real.brood(today).number)
 }
 
-// Moving two deadlines off the weekend keeps their order, if the earlier one has warmer weather.
-pub proof fn moving_keeps_the_order(
-  warm: Stand,
-  early: Int?,
-  cool: Stand,
-  late: Int?,
-  margin: Int,
-  week: Week?,
-) {
-  require cool.is_no_warmer_than(warm), is_no_later(early, late)
-  claim is_no_later(warm.shown(early, margin, week), cool.shown(late, margin, week))
-
-  warmth_delays_rest(cool, warm)
+// Moving two deadlines off the weekend keeps their order.
+pub proof fn moving_keeps_the_order(early: Int?, late: Int?, margin: Int, week: Week?) {
+  require is_no_later(early, late)
+  claim is_no_later(shown(early, margin, week), shown(late, margin, week))
 }

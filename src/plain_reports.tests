@@ -83,13 +83,13 @@ fn deadline_for(rules: Thresholds, stand: Stand, brood: Int, today: Int) -> Int?
 
 fn weekday(rules: Thresholds, day: Int) -> Int { rules.season.date_of(day).weekday() }
 
-// With `weekdays`, it's the nearest weekday that's before the brood's flight.
+// With `weekdays`, it's the nearest weekday that isn't after the day on which the brood is ready.
 fn shown_deadline(rules: Thresholds, stand: Stand, brood: Int, today: Int, weekdays: Bool) -> Int? {
   deadline = try deadline_for(rules, stand, brood, today)
   if not weekdays { return deadline }
-  flight = none_last(flight_days(stand).get(brood))
+  ready = deadline + rules.removal_margin_days
   nearest_first = [0, -1, 1, -2].map(shift => deadline + shift)
-  nearest_first.first_where(day => weekday(rules, day) <= 5 and day < flight)
+  nearest_first.first_where(day => weekday(rules, day) <= 5 and day <= ready)
 }
 
 fn none_last(day: Int?) -> Int { day else Int.max_value() }
@@ -100,8 +100,7 @@ fn visit(rules: Thresholds, stand: Stand, today: Int, weekdays: Bool) -> (Int?, 
   deadline = shown_deadline(rules, stand, brood, today, weekdays)
   var settled_by = rest(stand)
   if deadline_for(rules, stand, brood, today) is some(day) {
-    needs_monday = weekdays and weekday(rules, day) == 7
-    settled_by = max(day + max(rules.removal_margin_days, Int(needs_monday)), today - 1)
+    settled_by = max(day + rules.removal_margin_days, today - 1)
   }
 
   stage = stand.diary.entries.last_where(entry => entry.0 < today)?.1 else :young_adult

@@ -19,8 +19,8 @@ spec fn VisitRange.is_right(
   early = stands.warm.crossed_deadline(stands.cool, today, margin)
   late = stands.cool.crossed_deadline(stands.warm, today, margin)
   @visit.is_right(stands.expected, coverage, today, margin, week)
-    and deadline_at(@earliest, margin) == stands.warm.shown(early, margin, week)
-    and deadline_at(@latest, margin) == stands.cool.shown(late, margin, week)
+    and deadline_at(@earliest, margin) == model.shown(early, margin, week)
+    and deadline_at(@latest, margin) == model.shown(late, margin, week)
     and @earliest % 2 == @visit.turn % 2
     and @latest % 2 == @visit.turn % 2
 }
@@ -42,15 +42,13 @@ fn crossed_turns(
   claim every rank, site in sites {
     stand = stand_at(limits, days, site)
     deadline_at(2 * Int(result[rank]), margin)
-      == stand.shown(stand.deadline_for(other[rank].brood, today, margin), margin, week)
+      == model.shown(stand.deadline_for(other[rank].brood, today, margin), margin, week)
   }
 
   ready = development.ready_days(limits, days, sites, other.map(stand => i16(stand.brood)))
   List.filled_by(sites.size, rank => {
     deadline = inspection.brood_deadline(ready[rank], own[rank].rest, today, margin)
-    at_once = week is not none
-      and development.flies_at_once(limits, days, sites[rank], ready[rank], own[rank].rest)
-    inspection.turn(inspection.shown(deadline, margin, week, at_once), margin)
+    inspection.turn(inspection.shown(deadline, margin, week), margin)
   })
 }
 
@@ -119,8 +117,8 @@ pub proof fn visit_ranges_hold(
     early = stands.warm.crossed_deadline(stands.cool, today, margin)
     late = stands.cool.crossed_deadline(stands.warm, today, margin)
     own = stand.deadline(today, margin)
-    model.moving_keeps_the_order(stands.warm, early, stand, own, margin, week)
-    model.moving_keeps_the_order(stand, own, stands.cool, late, margin, week)
+    model.moving_keeps_the_order(early, own, margin, week)
+    model.moving_keeps_the_order(own, late, margin, week)
   }
 }
 

@@ -11,8 +11,8 @@ spec fn keeps_to_weekdays(season: Season, was: Int?, shown: Int?) -> Bool {
   }
 }
 
-proof fn model_keeps_to_weekdays(season: Season, stand: Stand, deadline: Int?, margin: Int) {
-  claim keeps_to_weekdays(season, deadline, stand.shown(deadline, margin, Week(season)))
+proof fn model_keeps_to_weekdays(season: Season, deadline: Int?, margin: Int) {
+  claim keeps_to_weekdays(season, deadline, model.shown(deadline, margin, Week(season)))
 }
 
 // No deadline is on a weekend, no other moves, and the brood and stage stay as they are.
@@ -62,11 +62,10 @@ pub proof fn ranges_keep_to_weekdays(
       )
   }
 
-  // Each date is moved by its own case.
   Trio { expected, warm, cool } = trio_at(limits, cases, sites[rank])
-  model_keeps_to_weekdays(season, expected, expected.deadline(today, margin), margin)
-  model_keeps_to_weekdays(season, warm, warm.crossed_deadline(cool, today, margin), margin)
-  model_keeps_to_weekdays(season, cool, cool.crossed_deadline(warm, today, margin), margin)
+  model_keeps_to_weekdays(season, expected.deadline(today, margin), margin)
+  model_keeps_to_weekdays(season, warm.crossed_deadline(cool, today, margin), margin)
+  model_keeps_to_weekdays(season, cool.crossed_deadline(warm, today, margin), margin)
 }
 
 // A brood can fly on any day after it's ready, however cold that day was expected to be.
@@ -114,16 +113,41 @@ pub proof fn ranges_are_in_time(
 
 // A stand's stage and deadline have the marks that they have without the option.
 pub proof fn weekdays_change_no_mark(
-  stand: Morning,
-  flies_at_once: Bool,
-  coverage: Coverage,
+  limits: Limits,
+  days: Filled,
+  sites: [Site],
+  rank: Size,
   today: Int,
   margin: thresholds.Days,
   week: Week,
 ) {
-  claim if Visit(stand, flies_at_once, coverage, today, margin, none) returns unmoved
-      and Visit(stand, flies_at_once, coverage, today, margin, week) returns moved {
-    moved.step == unmoved.step and moved.turn % 2 == unmoved.turn % 2
+  require rank < sites.size
+
+  claim if visits_at(limits, days, sites, today, margin, none) returns unmoved
+      and visits_at(limits, days, sites, today, margin, week) returns moved {
+    moved[rank].step == unmoved[rank].step and moved[rank].turn % 2 == unmoved[rank].turn % 2
+  }
+}
+
+// Nor does a row with a spread get any other mark.
+pub proof fn weekdays_change_no_range_mark(
+  limits: Limits,
+  cases: Cases,
+  sites: [Site],
+  rank: Size,
+  today: Int,
+  margin: thresholds.Days,
+  week: Week,
+) {
+  require rank < sites.size
+
+  claim if visit_ranges_at(limits, cases, sites, today, margin, none) returns unmoved
+      and visit_ranges_at(limits, cases, sites, today, margin, week) returns moved {
+    (before, after) = (unmoved[rank], moved[rank])
+    after.visit.step == before.visit.step
+      and after.visit.turn % 2 == before.visit.turn % 2
+      and after.earliest % 2 == before.earliest % 2
+      and after.latest % 2 == before.latest % 2
   }
 }
 
