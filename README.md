@@ -130,6 +130,15 @@ The last line needn't have an ending, so **a file that was cut short can pass un
 A stand's name in stands.csv is refused if it has more than 200 characters (Unicode code points,
 without the CSV quoting and the spaces and tabs around it).
 
+In traps.csv, **`first_day` and `last_day` both count,** so `first_day` is the day after the trap
+was set or last emptied. If it's emptied on Monday 1 June and again on Monday 8 June, that week is:
+
+    stand,first_day,last_day,beetles
+    sunny-slope,2026-06-02,2026-06-08,550
+
+That's seven days, and a swarm if `swarm_per_week` is 500. With a `first_day` of `2026-06-01` it
+would count as eight days, or 481 beetles a week, which is no swarm.
+
 ## The model
 - **Temperature.** A stand's air is its station's, less `cooling_per_100_m` of height. Its exposure
   adds some degrees under the bark, which speeds growth but doesn't make a day fit for flying.

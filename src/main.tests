@@ -860,6 +860,30 @@ test "CSV has a negative number bare, and the cells after it too" with scenarios
   })
 }
 
+// The flight is on 13 May, and 4 and 11 May are Mondays.
+fn expect_mondays_catch(stand: Str, cell: Str) {
+  rules = spread_thresholds.replace(`"spring_degree_days": 20`, `"spring_degree_days": 120`)
+  with_may_normals(rules, ["{stand},500,north"], mild_days(24), () => {
+    headings = "stand,first_day,last_day,beetles"
+    write_file(
+      "in/traps.csv",
+      "{headings}\n{stand},2026-05-04,2026-05-11,550\n{stand},2026-05-05,2026-05-11,550\n",
+    )
+    expect_output(
+      "traps in --csv",
+      """
+        {headings},flight,date,date_filled_in,days_after,verdict,verdict_filled_in
+        {cell},2026-05-04,2026-05-11,550,1,2026-05-13,false,-2,quiet,false
+        {cell},2026-05-05,2026-05-11,550,1,2026-05-13,false,-2,unexpected,false
+        """,
+    )
+  })
+}
+
+test "a catch's first and last days both count" with scenarios {
+  expect_mondays_catch("ridge", "ridge")
+}
+
 test "the row of a name that looks like a formula is quoted throughout" with scenarios {
   with_may_normals(spread_thresholds, ["={ridge}"], mild_days(24), () => {
     expect_output(
