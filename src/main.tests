@@ -893,6 +893,28 @@ test "the row of a name that looks like a formula is quoted throughout" with sce
   })
 }
 
+// Each stand's deadline was two days ago.
+fn expect_overdue_rows(names: [Str], rows: Str) {
+  stands = names.map(name => "{name},500,north")
+  with_may_normals(spread_thresholds, stands.map(stand => stand[..]), mild_days(4), () => {
+    expect_output("inspect in --on 2026-05-02 --csv", "{visit_headings}\n{rows}")
+  })
+}
+
+test "an ordinary name that's quoted leaves the rest of its row bare" with scenarios {
+  expect_overdue_rows(["ID104", "#12", "(old) 12", "Abt. 12 - Nord", "=1+2"], """
+    "ID104",0,young adult,false,2026-04-30,false,-2
+    "#12",0,young adult,false,2026-04-30,false,-2
+    "(old) 12",0,young adult,false,2026-04-30,false,-2
+    "Abt. 12 - Nord",0,young adult,false,2026-04-30,false,-2
+    "'=1+2","0","young adult","false","2026-04-30","false","-2"
+    """)
+}
+
+test "a catch's row is bare after an ordinary name too" with scenarios {
+  expect_mondays_catch("ID104", `"ID104"`)
+}
+
 fn with_margin(days: Int) -> Text {
   spread_thresholds.replace(`"removal_margin_days": 2`, "\"removal_margin_days\": {days}")
 }
