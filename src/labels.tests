@@ -1,7 +1,7 @@
-import csv
 import random
 import unicode
 import ./folders { random_names }
+import ./plain_reports { csv_line }
 
 fn expect_as_the_libraries_print(names: [Text]) {
   list = cells.as_column(names, column => NameList.of(column)) else panic("none is empty")
@@ -9,19 +9,16 @@ fn expect_as_the_libraries_print(names: [Text]) {
   in_table.add(list, 0, list.count)
   in_csv.add(list, 0, list.count)
 
-  var lines = "", rows = "", writer = csv.Writer.for_people(',', line_ending: :lf)
+  var lines = "", rows = ""
   for at, name in names {
     lines.add("{in_table.get(at).text.text().utf8_lossy()}  1\n")
     label = in_csv.get(at)
-    rows.add("{label.text.text().utf8_lossy()},{if label.quotes_rest { `"1"` } else { "1" }}\n")
-    writer.write_cell(name)
-    writer.write_cell("1")
-    writer.end_row()
+    rows.add("{label.text.text().utf8_lossy()},{if label.quotes_rest { `"-1"` } else { "-1" }}\n")
   }
 
   cells: List<List<Text>> = names.map(name => [name, "1"])
   expect lines == unicode.format_table(cells, [])
-  expect rows == writer.take_text()
+  expect rows == names.map(name => csv_line(name, ["-1"])).join("")
 }
 
 test "every character of one or two bytes is printed as the libraries would" {
@@ -40,6 +37,14 @@ test "generated names are printed as the libraries would" (seed: u64) {
 
 test "a sign is judged by the letter before it, even across vectors" {
   expect_as_the_libraries_print(["a".repeat(each(61..66)) + each("-1", " -1", "ö+1")])
+}
+
+test "a name is a formula if it gets a ' anywhere, or begins with a sign" {
+  formulas = ["=a", "'=a", "a;=b", "sep=a", "＝a", "-5", "+49 30"]
+  others = ["'tis", "a=b", "a@b", "a;-1", "−5", "a\"b", "\u{feff}a"]
+  expect formulas.all(name => csv_line(name, ["-1"]).ends_with(",\"-1\"\n"))
+  expect others.all(name => csv_line(name, ["-1"]).ends_with(",-1\n"))
+  expect_as_the_libraries_print((formulas[..] + others).map(name => "{name}"))
 }
 
 test "a piece may have no names" { expect_as_the_libraries_print([]) }

@@ -221,20 +221,32 @@ pub fn Report.for_terminal(self) -> Text {
     + if has_marks { "\n* depends on filled-in weather\n" } else { "" }
 }
 
-// The writer doesn't take this for a sign, and no generated name has it.
-const minus = "MINUS"
+fn for_spreadsheet(cells: [Text]) -> Text {
+  var writer = csv.Writer.for_people(',', line_ending: :lf)
+  writer.write_row(cells)
+  writer.take_text()
+}
+
+// A name is always written as the library writes it. The other cells are bare, unless the name
+// doesn't read back as it was, or begins with a sign.
+pub fn csv_line(name: Text, others: [Text]) -> Text {
+  alone = for_spreadsheet([name])
+  read_back = csv.rows(alone, ',') catch e { panic("the library wrote it: {e}") }
+  if read_back != [[name]] or name[0] is '+' | '-' { return for_spreadsheet([name] + others) }
+  "{alone.trim_suffix("\n")},{others.join(",")}\n"
+}
 
 pub fn Report.as_csv(self) -> Text {
-  var writer = csv.Writer.for_people(',', line_ending: :lf)
-  for heading in @headings.split(',') { writer.write_cell(heading) }
+  var text = "{@headings}\n"
   for row in @rows {
-    writer.end_row()
-    for cell in row {
-      hides_sign = cell is :number(_)
-      writer.write_cell(if hides_sign { cell.text().replace("-", minus) } else { cell.text() })
-      if cell is :prediction(_, is_marked) { writer.write_cell("{is_marked}") }
+    var others = List<Text>()
+    for cell in row[1..] {
+      others.push(cell.text())
+      if cell is :prediction(_, is_marked) { others.push("{is_marked}") }
     }
+
+    text.add(csv_line(row[0].text(), others))
   }
 
-  writer.take_text().replace(minus, "-")
+  text
 }
