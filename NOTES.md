@@ -62,8 +62,8 @@
   one in a tie. A catch that's wholly outside the season has the verdict `out of season`.
 - A flight is on for all its `flight_days`, even once winter rest has begun, since beetles that have
   flown are still about. So a swarm early in rest can be `confirmed`.
-- `--csv` puts a ' before a name that a spreadsheet would run as a formula. A negative number is
-  bare, unless its row is quoted because the name looks like a formula.
+- `--csv` puts a ' before a name that a spreadsheet would run as a formula, or before such a part of
+  one, as in `a;'=b`. Either counts as the added `'`, but one that the name already had doesn't.
 - The warm and cool cases move the weather after it has been filled in. A straight line isn't drawn
   again, and the measured half of a reading stays where it is. Both halves of an estimate move.
 - A moved temperature stops at -90 or 60 °C, and at the same day's measured one where the mean would

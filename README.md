@@ -36,9 +36,12 @@ for removing infested trees. The numbers in example/ are made up, so use your ow
 
     * depends on filled-in weather
 
-`--csv` prints CSV, with each mark in a column of its own, and negative numbers bare. The exit code
-is 1 for a mistake in a file, 2 for a wrong command line or a file that can't be read, and 3 if the
-output is incomplete.
+`--csv` prints CSV, with each mark in a column of its own. A name may be quoted, but the cells after
+it are bare, negative numbers included. The exception is a name that looks like a formula, which is
+one that gets an added `'` or begins with `+` or `-`. Every cell of its row is quoted.
+
+The exit code is 1 for a mistake in a file, 2 for a wrong command line or a file that can't be read,
+and 3 if the output is incomplete.
 
 ## How early and how late
 Normals have no warm spells. To allow for that, give `flights` or `inspect` `--spread DEGREES`,

@@ -93,13 +93,12 @@ simd fn Labels.add_any(edit self, name: Cell) {
     }
     :table(width) => @push(name.text(), after: width - (name.size - letters.extra_bytes))
     :csv if letters.is_exotic or letters.has_signs => {
-      (shown, quotes_rest) = spelling.for_csv(name)
-      @quotes_rest[@count] = quotes_rest
+      (shown, is_formula) = spelling.for_csv(name)
+      @quotes_rest[@count] = is_formula
       @push(shown)
     }
     :csv => {
-      @quotes_rest[@count] = not spelling.starts_plainly(name)
-      quotes = Int(@quotes_rest[@count] or letters.has_commas)
+      quotes = Int(letters.has_commas or not spelling.starts_plainly(name))
       @push(name.text(), quotes, quotes, '"')
     }
   }

@@ -66,11 +66,12 @@ pub fn for_terminal(name: Cell) -> (Text, Size) {
   (shown.trim_suffix("  |"), blank.trim_suffix("  |\n").size)
 }
 
-// Returns any name as a row's first cell, and whether the cells after it have to be quoted too.
+// Returns any name as a row's first cell, and whether it looks like a formula. It does if it gets
+// an added ', or begins with a sign.
 pub fn for_csv(name: Cell) -> (Text, Bool) {
+  text = name.text().utf8_lossy()
   var writer = csv.Writer.for_people(',', line_ending: :lf)
-  writer.write_cell(name.text().utf8_lossy())
-  writer.write_cell("")
+  writer.write_cell(text)
   row = writer.take_text()
-  (row.cut_last(',').0, row.ends_with("\"\n"))
+  (row.trim_suffix("\n"), row.count("'") > text.count("'") or text[0] is '+' | '-')
 }
