@@ -911,6 +911,13 @@ test "an ordinary name that's quoted leaves the rest of its row bare" with scena
     """)
 }
 
+test "a stand named I isn't quoted for the D of the next one" with scenarios {
+  expect_overdue_rows(["I", "Dürrberg"], """
+    I,0,young adult,false,2026-04-30,false,-2
+    Dürrberg,0,young adult,false,2026-04-30,false,-2
+    """)
+}
+
 test "a catch's row is bare after an ordinary name too" with scenarios {
   expect_mondays_catch("ID104", `"ID104"`)
 }
