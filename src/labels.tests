@@ -47,6 +47,14 @@ test "a name is a formula if it gets a ' anywhere, or begins with a sign" {
   expect_as_the_libraries_print((formulas[..] + others).map(name => "{name}"))
 }
 
+test "every short name is printed the same beside any other" {
+  letters = ["a", "I", "D", "1", "ö", "森", ",", ";", "-", "=", "'", "#"]
+  names: List<Text> = letters.flat_map(first => ([""][..] + letters).map(next => first + next))
+  for name in names {
+    for other in names { expect_as_the_libraries_print([name, other]) }
+  }
+}
+
 test "a piece may have no names" { expect_as_the_libraries_print([]) }
 
 test "every short mix of letters and signs is printed as the libraries would" {

@@ -922,6 +922,44 @@ test "a catch's row is bare after an ordinary name too" with scenarios {
   expect_mondays_catch("ID104", `"ID104"`)
 }
 
+fn lines_after_headings(arguments: Str) -> List<Text> {
+  printed = run_command("{arguments} --csv")
+  expect printed.exit_code == 0
+  printed.stdout.lines()[1..].map(line => copy line)
+}
+
+// Returns the rows of each report, in alphabetical order. Each stand has a name and an elevation.
+fn csv_reports_for(stands: [(Text, Int)]) -> List<Text> {
+  var places = "stand,station,elevation,exposure\n", catches = "stand,first_day,last_day,beetles\n"
+  for (name, elevation) in stands {
+    cell = if name.has(',') { "\"{name}\"" } else { name }
+    places.add("{cell},valley,{elevation},north\n")
+    catches.add("{cell},2026-05-01,2026-05-02,{elevation}\n")
+  }
+
+  write_file("in/stands.csv", places)
+  write_file("in/traps.csv", catches)
+  inspect = "inspect in --on 2026-05-02"
+  commands = ["flights in", "traps in", inspect, "flights in --spread 2", "{inspect} --spread 2"]
+  commands
+    .flat_map(command => lines_after_headings(command).map(row => "{command}: {row}"))
+    .sorted()
+}
+
+// The names are so short that two of them can spell what would matter in one.
+test "a stand's CSV rows are the same among any others as alone" (seed: u64) with scenarios {
+  var rng = random.new(seed)
+  parts = ["I", "D", "ö", "-", "1", ";", "=", "'", ",", "#", "森"][..rng.between(3, 11)]
+  names = Set.of(List.filled_by(8, _ => {
+    List.filled_by(rng.between(1, 2), _ => pick(edit rng, parts)).join("")
+  }))
+
+  stands = names.keys().map(name => (name, pick(edit rng, [500, 500, 700, 2000])))
+  with_may_normals(spread_thresholds, [], mild_days(4), () => {
+    expect csv_reports_for(stands) == stands.flat_map(stand => csv_reports_for([stand])).sorted()
+  })
+}
+
 fn with_margin(days: Int) -> Text {
   spread_thresholds.replace(`"removal_margin_days": 2`, "\"removal_margin_days\": {days}")
 }
