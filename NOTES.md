@@ -21,6 +21,7 @@
 13. A date that's already on a weekday never moves.
 14. `--weekdays` never moves a deadline past the day on which its brood is ready, and never changes
     a mark.
+15. A row of a CSV report is written the same, whatever other stands there are.
 
 ## Other rules
 - A season has at most 366 days, and may run over New Year. Winter rest has to begin within it.

@@ -249,7 +249,8 @@ Otherwise the program stops with the exit code 101, and doesn't print a wrong da
 - With a spread, handing each piece of stands.csv to the inspection list's sort, and cutting the
   list into pages.
 - Printing: that each row is printed once, in order, beside its own stand's name, with its numbers
-  spelled as the right dates and marks. That includes CSV's quoting.
+  spelled as the right dates and marks. That includes CSV's quoting, and that no other stand changes
+  it.
 
 For those, every report and refusal is compared with a plain version's, byte for byte, on generated
 folders (src/plain_folder.tests and src/plain_reports.tests). The two find their rows and columns

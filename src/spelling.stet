@@ -48,10 +48,11 @@ pub simd fn is_simple(text: Cell) -> Bool {
 const may_come_first: List<Bool> =
   List.filled_by(256, byte => u8(byte).is_letter() or u8(byte).is_digit() or byte >= 0x80)
 
-// A spreadsheet takes a file that starts with ID for another format.
+// A spreadsheet takes a file that starts with ID for another format. The byte after a name may
+// be the next one's first.
 pub inline fn starts_plainly(name: Cell) -> Bool {
   pair = name.bytes.load_le16(name.start)
-  may_come_first[pair & 0xff] & (pair != u16('I') + (u16('D') << 8))
+  may_come_first[pair & 0xff] & ((name.size < 2) | (pair != u16('I') + (u16('D') << 8)))
 }
 
 pub simd fn width(name: Cell) -> Size {
