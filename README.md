@@ -205,7 +205,7 @@ temperature for elevation, and its sun. An *expected flight* is one in the `date
   the earlier and extra flights that `--spread` lists.
 - **With `--weekdays`,** each `deadline`, `earliest` and `latest` moves as described above. None of
   them is on a Saturday or a Sunday, one that was on a weekday doesn't move, and `none`, the brood
-  and the stage stay. None is after the day on which its brood is ready in its own case, so
+  and the stage stay. No date is after the day on which its brood is ready in its own case, so
   `deadline` is still before every expected flight that's to come. No mark changes. What's said
   below of the list, the range and the marks holds for the dates that are shown.
 - **The inspection list,** without a spread, has every stand once, with its own deadline, earliest

@@ -62,6 +62,7 @@ pub proof fn ranges_keep_to_weekdays(
       )
   }
 
+  // All three dates are moved by the same rule.
   Trio { expected, warm, cool } = trio_at(limits, cases, sites[rank])
   model_keeps_to_weekdays(season, expected.deadline(today, margin), margin)
   model_keeps_to_weekdays(season, warm.crossed_deadline(cool, today, margin), margin)
@@ -177,7 +178,6 @@ pub proof fn shown_deadline_comes_before_every_flight(
     calendar.day_reads_back(table.of_site(rank), stand.flights(), earlier)
   }
 
-  model.flights_are_possible(stand, stand.rules.latest_rest)
   if stand.flights().get(earlier) is some(flight) and flight >= today {
     model.deadline_comes_first(stand, today, margin, flight)
   }
