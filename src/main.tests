@@ -9,6 +9,11 @@ import ./rows { BadInput }
 import ./samples { date, random_thresholds, random_weather, round_thresholds, thresholds_json }
 import ./units { Tenths }
 
+// Runs a scene on a simulated machine that has the real main, and these files.
+pub fn with_files(files: [(Str, [u8])], scene: fn()) {
+  scenarios.run(main, autostart: false, files: files, scene)
+}
+
 const stands_csv = """
   stand,station,elevation,exposure
   summit,valley,2500,north
@@ -52,77 +57,6 @@ fn expect_output(arguments: Str, lines: Str) {
 
 fn expect_refusal(arguments: Str, exit_code: u8, message: Str) {
   expect run_command(arguments) == CommandResult { exit_code, stderr: "beetles: {message}\n" }
-}
-
-test "flights are listed, and those after the measured weather are marked" with scenarios {
-  with_tool(
-    () => expect_output(
-      "flights in",
-      """
-        stand   flight  date
-        summit          none*
-        shade        1  2026-06-04
-        shade        2  2026-06-15*
-        slope        1  2026-06-03
-        slope        2  2026-06-11
-        slope        3  2026-06-19*
-
-        * depends on filled-in weather
-        """,
-    )
-  )
-}
-
-test "stands are listed by deadline, which moves on once a brood has flown" with scenarios {
-  with_tool(() => {
-    expect_output(
-      "inspect in --on 2026-06-10",
-      """
-        stand   brood  stage        deadline     days_left
-        slope       1  young adult  2026-06-08          -2
-        shade       1  larva        2026-06-12*          2
-        summit      0  young adult  none*
-
-        * depends on filled-in weather
-        """,
-    )
-    expect_output(
-      "inspect in --on 2026-06-14",
-      """
-        stand   brood  stage         deadline     days_left
-        shade       1  young adult*  2026-06-12*         -2
-        slope       2  larva*        2026-06-16*          2
-        summit      0  young adult*  none*
-
-        * depends on filled-in weather
-        """,
-    )
-    expect_refusal(
-      "inspect in --on 2026-07-01",
-      2,
-      "--on is after the season, which ends on 2026-06-30",
-    )
-  })
-}
-
-test "catches are compared with the flights" with scenarios {
-  with_tool(() => {
-    expect_output(
-      "traps in",
-      """
-        stand   first_day   last_day    beetles  flight  date         days_after  verdict
-        slope   2026-06-01  2026-06-07      300       1  2026-06-03            0  confirmed
-        shade   2026-06-01  2026-06-07        4       1  2026-06-04            0  not seen
-        shade   2026-06-08  2026-06-12      300       2  2026-06-15*          -3  unexpected
-        summit  2026-06-08  2026-06-14        0          none*                    quiet*
-
-        * depends on filled-in weather
-        """,
-    )
-
-    write_file("in/traps.csv", "{traps_csv}\nshade,2026-06-08,2026-06-07,1")
-    expect_refusal("traps in", 1, "traps.csv: line 6: first_day is after last_day")
-  })
 }
 
 test "CSV has the marks in their own columns" with scenarios {
@@ -342,44 +276,6 @@ fn expect_unmarked_cells_kept(early: [List<Text>], late: [List<Text>], columns: 
   expect early.filter(
     row => row[mark] == "false" and not kept.has(columns.map(column => row[column]))
   ) == []
-}
-
-test "a season can have a flight every fifth day" with scenarios {
-  var rules = round_thresholds()
-  rules.season.last_day = date("2027-06-01")
-  rules.winter_rest.latest = rules.season.last_day
-  rules.flight.spring_degree_days = 0.1
-  rules.growth.degree_days = thresholds.StageNeeds {
-    egg: 0.1,
-    larva: 0.1,
-    pupa: 0.1,
-    young_adult: 0.1,
-  }
-
-  days = rules.season.first_day.through(rules.season.last_day)
-  with_tool(() => {
-    write_file("in/thresholds.json", json.encode(rules))
-    write_file(
-      "in/weather.csv",
-      "station,date,mean,max\n{days.map(day => "valley,{day},17,22\n").join("")}",
-    )
-    write_file(
-      "in/traps.csv",
-      "stand,first_day,last_day,beetles\nslope,2027-05-29,2027-05-30,300\n",
-    )
-    expect csv_rows("flights in").filter(row => row[0] == "slope").map(row => row.join(","))
-      == List.filled_by(73, earlier => "slope,{earlier + 1},{days[1 + 5 * earlier]},false")
-    expect csv_rows("flights in --spread 10")
-        .filter(row => row[0] == "slope")
-        .map(row => row[1..].join(","))
-      == List.filled_by(73, earlier => {
-        day = days[1 + 5 * earlier]
-        "{earlier + 1},{day},false,{day},{day}"
-      })
-
-    expect csv_rows("traps in").map(row => row[4..].join(","))
-      == ["73,2027-05-28,false,1,confirmed,false"]
-  })
 }
 
 const may_thresholds = """
@@ -878,10 +774,6 @@ fn expect_mondays_catch(stand: Str, cell: Str) {
         """,
     )
   })
-}
-
-test "a catch's first and last days both count" with scenarios {
-  expect_mondays_catch("ridge", "ridge")
 }
 
 test "the row of a name that looks like a formula is quoted throughout" with scenarios {
