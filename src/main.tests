@@ -4,8 +4,6 @@ import json
 import random
 import server/scenarios { CommandResult, read_file, run_command, start_command, write_file }
 import ./folders { name_parts, on_one_line, pick, random_folder }
-import ./plain_reports { Report }
-import ./rows { BadInput }
 import ./samples { date, random_thresholds, random_weather, round_thresholds, thresholds_json }
 import ./units { Tenths }
 
@@ -77,106 +75,6 @@ test "CSV has the marks in their own columns" with scenarios {
   })
 }
 
-test "a mistake in a file is reported with the file's name" with scenarios {
-  with_tool(() => {
-    write_file("in/normals.csv", "station,month,mean,max\n")
-    expect_refusal(
-      "flights in",
-      1,
-      "normals.csv: station valley needs month 5, to fill in its weather for 2026-06-13",
-    )
-
-    write_file("in/stands.csv", "{stands_csv}\nfar,hill,1,north")
-    expect_refusal("flights in", 1, "stands.csv: line 5: there's no station named hill")
-    expect_refusal("flights out", 2, `"out/thresholds.json": no such file or folder`)
-  })
-}
-
-test "a season that ends on a 15th doesn't need the next month's normal" with scenarios {
-  with_tool(() => {
-    write_file(
-      "in/thresholds.json",
-      thresholds_json.replace("06-30", "06-15").replace("06-25", "06-15"),
-    )
-    with_july = csv_rows("flights in")
-    write_file("in/normals.csv", "station,month,mean,max\nvalley,5,17,22\nvalley,6,17,22\n")
-    expect csv_rows("flights in") == with_july
-  })
-}
-
-test "traps refuses a stand that lacks weather, even if it has no trap" with scenarios {
-  with_tool(() => {
-    write_file("in/stands.csv", "{stands_csv}\nfar,unused,1,north")
-    write_file("in/traps.csv", "stand,first_day,last_day,beetles\n")
-    expect_refusal(
-      "traps in",
-      1,
-      "normals.csv: station unused needs month 5, to fill in its weather for 2026-06-01",
-    )
-  })
-}
-
-test "a reader that goes away ends the tool with 141" with scenarios {
-  with_tool(() => {
-    process = start_command("flights in")
-    process.close_output()
-    expect process.wait_for_exit(1m) == 141
-  })
-}
-
-fn expect_plain_output(arguments: Str, plain: fn() -> Report fails BadInput) {
-  report = plain() catch e {
-    return expect_refusal(arguments, 1, "{system.unquoted_line(e.message)}")
-  }
-
-  expect run_command(arguments) == CommandResult { stdout: report.for_terminal() }
-  expect run_command("{arguments} --csv") == CommandResult { stdout: report.as_csv() }
-}
-
-test "every report and every refusal is the plain version's" (seed: u64) with scenarios {
-  var rng = random.new(seed)
-  folder = random_folder(edit rng)
-  rules = folder.rules
-  day = rules.season.date_of(rng.between(pick(edit rng, [-2, -2, -9000]), rules.season.size() - 1))
-  spread = Tenths.units(pick(edit rng, [0, 1, 100, rng.below(40), rng.below(101)]))
-  with_tool(() => {
-    write_file("in/thresholds.json", json.encode(rules))
-    write_file("in/stations.csv", folder.stations)
-    write_file("in/stands.csv", folder.stands)
-    write_file("in/weather.csv", folder.weather)
-    write_file("in/normals.csv", folder.normals)
-    write_file("in/traps.csv", folder.traps)
-
-    stands = folder.read_stands() catch e {
-      for arguments in ["flights in", "traps in", "inspect in --on {day}"] {
-        expect_plain_output(arguments, () => fail e)
-      }
-
-      expect_plain_output("flights in --spread {spread}", () => fail e)
-      expect_plain_output("inspect in --on {day} --spread {spread}", () => fail e)
-      return
-    }
-
-    expect_plain_output("flights in", () => plain_reports.flights(rules, stands))
-    expect_plain_output("traps in", () => plain_reports.catches(rules, folder.read_catches(stands)))
-
-    (warm, cool) = (folder.read_stands(spread), folder.read_stands(-spread))
-    expect_plain_output(
-      "flights in --spread {spread}",
-      () => plain_reports.flight_ranges(rules, stands, warm, cool),
-    )
-
-    for weekdays in [false, true] {
-      inspect = "inspect in --on {day}{if weekdays { " --weekdays" } else { "" }}"
-      expect_plain_output(inspect, () => plain_reports.inspections(rules, stands, day, weekdays))
-      expect_plain_output(
-        "{inspect} --spread {spread}",
-        () => plain_reports.inspection_ranges(rules, stands, warm, cool, day, weekdays),
-      )
-    }
-  })
-}
-
 // Returns the same rows, with other columns among their own, and their headings typed in other
 // ways.
 fn with_other_columns(edit rng: random.Rng, text: Str) -> Text {
@@ -228,54 +126,6 @@ fn csv_rows(arguments: Str) -> List<List<Text>> {
   printed = run_command("{arguments} --csv")
   expect printed.exit_code == 0
   printed.stdout.replace("\"", "").lines()[1..].map(line => line.split(',').map(cell => copy cell))
-}
-
-// The plain version has the same idea of what to mark, so this doesn't ask it.
-test "an unmarked answer stands once the real weather has come in" (seed: u64) with scenarios {
-  var rng = random.new(seed)
-  june = date("2026-06-01").through(date("2026-06-30"))
-  real = random_weather(edit rng, june.size)
-  first_gap = rng.below(20)
-  var early = "station,date,mean,max,estimated\n"
-  var late = copy early, catches = "stand,first_day,last_day,beetles\n"
-  for day, when in june {
-    whole = "valley,{when},{real[day].mean},{real[day].max},\n"
-    lacking: List<Text> = [
-      "",
-      "valley,{when},{real[day].mean},,\n",
-      "valley,{when},,{real[day].max},\n",
-      "valley,{when},{pick(edit rng, ["0,0", "30,30"])},true\n",
-    ]
-    is_measured = day < first_gap or day > first_gap and rng.chance(0.5)
-    early.add(if is_measured { whole } else { pick(edit rng, lacking) })
-    late.add(whole)
-    catches.add("s{day},{when},{when},{rng.below(20)}\n")
-  }
-
-  stands = List.filled_by(60, at => "s{at},valley,{30 * at},{["north", "south"][at % 2]}\n")
-  inspect = "inspect in --on {june[first_gap + rng.below(2)]}"
-  with_tool(() => {
-    write_file("in/stands.csv", "stand,station,elevation,exposure\n{stands.join("")}")
-    write_file("in/traps.csv", catches)
-    write_file("in/weather.csv", early)
-    (flown, caught, visits) = (csv_rows("flights in"), csv_rows("traps in"), csv_rows(inspect))
-
-    write_file("in/weather.csv", late)
-    expect_unmarked_cells_kept(flown, csv_rows("flights in"), [0, 1, 2], mark: 3)
-    (real_catches, real_visits) = (csv_rows("traps in"), csv_rows(inspect))
-    expect_unmarked_cells_kept(caught, real_catches, [0, 4, 5, 7], mark: 6)
-    expect_unmarked_cells_kept(caught, real_catches, [0, 8], mark: 9)
-    expect_unmarked_cells_kept(visits, real_visits, [0, 1, 2], mark: 3)
-    expect_unmarked_cells_kept(visits, real_visits, [0, 4, 6], mark: 5)
-  })
-}
-
-fn expect_unmarked_cells_kept(early: [List<Text>], late: [List<Text>], columns: [Int], mark: Int) {
-  expect late.all(row => row[mark] == "false")
-  kept = late.map(row => columns.map(column => row[column]))
-  expect early.filter(
-    row => row[mark] == "false" and not kept.has(columns.map(column => row[column]))
-  ) == []
 }
 
 const may_thresholds = """
@@ -626,22 +476,6 @@ test "a deadline that has no mark has no range" with scenarios {
   })
 }
 
-fn expect_wrong_spread(arguments: Str) {
-  printed = run_command(arguments)
-  expect printed.exit_code == 2 and printed.stdout == "" and printed.stderr.contains("--spread")
-}
-
-test "a spread is from 0 to 10 degrees, to a tenth, and isn't for traps" with scenarios {
-  in_may(() => {
-    for wrong in ["-1", "-0.1", "10.1", "0.25", "warm", "1,5", "NaN", "9".repeat(30), ""] {
-      expect_wrong_spread("flights in --spread {wrong}")
-      expect_wrong_spread("inspect in --on 2026-05-04 --spread {wrong}")
-    }
-
-    expect_wrong_spread("traps in --spread 2")
-  })
-}
-
 // Returns weather.csv as it's known early, and as it could turn out. With no gaps bridged, what's
 // filled in is the normal of 15 and 20 degrees, unless the day's other half is in its way.
 fn early_and_real(edit rng: random.Rng, season: thresholds.Season, spread: Tenths) -> (Text, Text) {
@@ -956,13 +790,6 @@ test "a deadline moves even if it's before the season" with scenarios {
         shady,0,young adult,false,2026-04-27,false,-4,2026-04-27,2026-04-27
         """,
     )
-  })
-}
-
-test "only inspect takes --weekdays" with scenarios {
-  in_may(() => {
-    printed = run_command("{each("flights", "traps")} in --weekdays")
-    expect printed.exit_code == 2 and printed.stdout == "" and printed.stderr.contains("--weekdays")
   })
 }
 

@@ -79,6 +79,13 @@ pub fn south(name: Str, elevation: Int) -> Text { "{name},valley,{elevation},sou
 
 pub const ridge = north("ridge", 500)
 
+// These are named s0, s1 and so on. Each is `rise` higher than the last, and faces the other way.
+pub fn long_slope(count: Size, rise: Int) -> List<Text> {
+  List.filled_by(count, at => {
+    if at % 2 == 0 { north("s{at}", rise * at) } else { south("s{at}", rise * at) }
+  })
+}
+
 pub fn Sample.set_stands(edit self, rows: [Text]) {
   @set_rows("stands", "stand,station,elevation,exposure", rows)
 }
@@ -91,11 +98,23 @@ fn Reading.cells(self) -> Text {
 }
 
 pub fn measured(mean: Tenths?, high: Tenths?) -> Reading { Reading { mean, max: high } }
+
+pub fn forecast(mean: Tenths, high: Tenths) -> Reading {
+  Reading { mean, max: high, is_forecast: true }
+}
+
+pub fn no_reading() -> Reading { measured(none, none) }
 pub fn mild_days(count: Size) -> List<Reading> { List.filled(count, measured(18, 24)) }
 
 // The valley has these readings, from the season's first day on. The normals fill in the rest.
 pub fn Sample.set_weather(edit self, days: [Reading]) {
-  rows = List.filled_by(days.size, day => "valley,{@rules.season.date_of(day)},{days[day].cells()}")
+  var rows = List<Text>()
+  for day, reading in days {
+    if reading != no_reading() {
+      rows.push("valley,{@rules.season.date_of(day)},{reading.cells()}")
+    }
+  }
+
   @set_rows("weather", "station,date,mean,max,estimated", rows)
 }
 
