@@ -1,5 +1,4 @@
 // These tests run the real main on a simulated machine.
-import csv
 import json
 import random
 import server/scenarios { CommandResult, read_file, run_command, start_command, write_file }
@@ -75,52 +74,6 @@ test "CSV has the marks in their own columns" with scenarios {
   })
 }
 
-// Returns the same rows, with other columns among their own, and their headings typed in other
-// ways.
-fn with_other_columns(edit rng: random.Rng, text: Str) -> Text {
-  var lines = csv.rows(text, ',')
-  unseen = ["", "", " ", "\t", "\u{a0}", "\u{200b}", "\u{feff}"]
-  for edit heading in lines[0] {
-    typed: Text = if rng.chance(0.5) { heading.upper_ascii() } else { heading }
-    heading = "{pick(edit rng, unseen)}{typed}{pick(edit rng, unseen)}"
-  }
-
-  others = ["", "flag", "Flag", on_one_line(pick(edit rng, name_parts))]
-  for _ in 0..rng.below(6) {
-    at = rng.between(0, lines[0].size)
-    for edit line in lines { line.insert(at, pick(edit rng, others)) }
-  }
-
-  var writer = csv.Writer.for_programs(',')
-  for line in lines { writer.write_row(line) }
-  "\n".repeat(rng.below(3)) + writer.take_text()
-}
-
-// The plain version finds its columns with the same function, so this doesn't ask it.
-test "other columns change no report, and hide no mistake" (seed: u64) with scenarios {
-  var rng = random.new(seed)
-  with_tool(() => {
-    write_file("in/weather.csv", "station,date,mean,max,estimated\nvalley,2026-06-01,30,30,true\n")
-    commands = ["flights in", "traps in", "inspect in --on 2026-06-02"]
-    before = commands.map(arguments => csv_rows(arguments))
-    for name in ["stations", "stands", "weather", "normals", "traps"] {
-      text = read_file("in/{name}.csv") else panic("it was written")
-      write_file("in/{name}.csv", with_other_columns(edit rng, text))
-    }
-
-    expect commands.map(arguments => csv_rows(arguments)) == before
-
-    twice = with_other_columns(edit rng, "station,elevation,elevation\nvalley,500,900\n")
-    write_file("in/stations.csv", twice)
-    expect_refusal("flights in", 1, "stations.csv: two columns are named elevation")
-
-    valid = with_other_columns(edit rng, "station,elevation\nvalley,500\n")
-    write_file("in/stations.csv", "{valid}\"")
-    line = valid.count("\n") + 1
-    expect_refusal("flights in", 1, "stations.csv: a quote isn't closed, on line {line}")
-  })
-}
-
 // Returns the cells of a report's rows, without the header.
 fn csv_rows(arguments: Str) -> List<List<Text>> {
   printed = run_command("{arguments} --csv")
@@ -146,7 +99,6 @@ const may_thresholds = """
   }
   """
 
-const may_commands = ["flights in", "traps in", "inspect in --on 2026-05-04"]
 const one_stand = "stand,station,elevation,exposure\nridge,valley,500,north\n"
 
 // Each row has the station and the date, and then the `early` cells, or from 6 May the `late` ones.
@@ -170,160 +122,6 @@ fn in_may(scene: fn()) {
     ],
     scene,
   )
-}
-
-fn expect_all_to_refuse(message: Str) {
-  for arguments in may_commands { expect_refusal(arguments, 1, message) }
-}
-
-const needs_estimated = "weather.csv: there's no column named estimated, which a file with other "
-  + "columns needs (an empty column will do if everything was measured)"
-
-test "weather that has another column is refused without estimated" with scenarios {
-  weather = each(
-    may_weather("mean,max,estimate", "18,24,", "18,24,true"),
-    may_weather("mean,flag,max,flag", "18,ok,24,ok", "18,ok,24,ok"),
-    may_weather("mean,max,", "18,24,", "18,24,true"),
-  )
-
-  in_may(() => {
-    write_file("in/weather.csv", weather)
-    expect_all_to_refuse(needs_estimated)
-  })
-}
-
-test "weather that has estimated may have other columns too" with scenarios {
-  in_may(() => {
-    write_file(
-      "in/weather.csv",
-      may_weather("mean,flag,max,flag,Estimated", "18,ok,24,ok,", "18,ok,24,ok,true"),
-    )
-    expect_output(
-      "flights in",
-      """
-        stand  flight  date
-        ridge       1  2026-05-03
-        ridge       2  2026-05-08*
-
-        * depends on filled-in weather
-        """,
-    )
-  })
-}
-
-// The plain version finds its columns with the same function, so this doesn't ask it.
-test "forecasts are marked or refused, whatever their heading is" (seed: u64) with scenarios {
-  var rng = random.new(seed)
-  from = rng.between(0, 9)
-  to = rng.between(from, 9)
-  slip = pick(edit rng, ["", "", "e", "d", "_", "?", "é", "a b", "a\u{200b}b", "forecast"])
-  mistyped = "estimated"[..from] + slip + "estimated"[to..]
-  heading: Text = pick(edit rng, [mistyped, mistyped, "estimated", ""])
-  flagged = may_weather("mean,max,{heading}", "18,24,", "18,24,true")
-  measured = with_other_columns(edit rng, may_weather("mean,max", "18,24", "18,24"))
-  in_may(() => {
-    unmarked = may_commands.map(arguments => csv_rows(arguments))
-    write_file("in/weather.csv", measured)
-    if csv.rows(measured, ',')[0].size == 4 {
-      expect may_commands.map(arguments => csv_rows(arguments)) == unmarked
-    } else {
-      expect_all_to_refuse(needs_estimated)
-    }
-
-    write_file("in/weather.csv", with_other_columns(edit rng, flagged))
-    if heading == "estimated" {
-      expect csv_rows("flights in").map(row => row[3]) == ["false", "true"]
-    } else {
-      expect_all_to_refuse(needs_estimated)
-    }
-  })
-}
-
-fn line_break_in(file: Str, line: Int) -> Text {
-  "{file}.csv: line {line}: a cell has a line break in it, perhaps from a stray quote"
-}
-
-fn name_is_too_long(line: Int) -> Text {
-  "stands.csv: stand: can't be longer than 200 characters, on line {line}"
-}
-
-test "stray quotes can't join stands into one name" with scenarios {
-  in_may(() => {
-    joined = "\"mill,valley,500,north\nbrook,valley,500,north\npass\",valley,500,north\n"
-    write_file("in/stands.csv", one_stand + joined)
-    expect_all_to_refuse(line_break_in("stands", 3))
-  })
-}
-
-test "a stand's name can have 200 characters, and no more" with scenarios {
-  in_may(() => {
-    name = "ü".repeat(200)
-    write_file("in/stands.csv", one_stand.replace("ridge", " {name} "))
-    expect_output(
-      "flights in --csv",
-      "stand,flight,date,date_filled_in\n{name},1,2026-05-03,false\n{name},2,2026-05-08,false",
-    )
-
-    write_file("in/stands.csv", "{one_stand}{"x".repeat(each(201, 100_000))},valley,500,north\n")
-    expect_all_to_refuse(name_is_too_long(3))
-  })
-}
-
-test "a column that isn't used may have long text and quotes, but no line break" with scenarios {
-  in_may(() => {
-    note = "\"spruce, 24\"\" {"x".repeat(300)}\""
-    stands = "stand,station,elevation,exposure,notes\nridge,valley,500,north,{note}"
-    write_file("in/stands.csv", stands + each("\n", ""))
-    expect_output(
-      "flights in",
-      """
-        stand  flight  date
-        ridge       1  2026-05-03
-        ridge       2  2026-05-08
-        """,
-    )
-
-    write_file("in/stands.csv", stands.replace("spruce, ", "two\nlines "))
-    expect_all_to_refuse(line_break_in("stands", 2))
-  })
-}
-
-// Each name starts with its row's own letter, and is built to a known number of code points.
-test "every stand is listed, or the first runaway name is refused" (seed: u64) with scenarios {
-  var rng = random.new(seed)
-  ending = pick(edit rng, ["\n", "\r\n"])
-  note = pick(edit rng, ["", "x".repeat(300), `"two, ""three"""`])
-  letters = ["a", "ö", "森", "🌲", "\u{301}", "\u{2028}", ",", "\""][..rng.between(1, 8)]
-  var text = "station,stand,elevation,exposure,notes{ending}"
-  var names = List<Text>(), mistakes = List<Text>()
-  for initial in "rstuvw".chars {
-    line = text.count("\n") + 1
-    length = if rng.chance(0.1) { rng.between(201, 203) } else { pick(edit rng, [1, 32, 65, 200]) }
-    var parts: List<Text> = ["{initial}"] + List.filled_by(length - 1, _ => pick(edit rng, letters))
-    if rng.chance(0.1) {
-      hidden_rows = ",500,north,{ending}valley,hidden".repeat(rng.between(1, 9))
-      parts.insert(rng.between(0, length), pick(edit rng, ["\n", "\r", hidden_rows]))
-      mistakes.push(line_break_in("stands", line))
-    } else if length > 200 {
-      mistakes.push(name_is_too_long(line))
-    }
-
-    name = parts.join("")
-    var cell = "{pick(edit rng, ["", "", " \t"])}{name}{pick(edit rng, ["", "", "\t "])}"
-    if cell.find_in(ascii_set(",\"\r\n")) is not none { cell = "\"{cell.replace("\"", "\"\"")}\"" }
-    text.add("valley,{cell},{pick(edit rng, ["500", "500", "+500"])},north,{note}{ending}")
-    names.push(name)
-  }
-
-  in_may(() => {
-    write_file("in/stands.csv", text)
-    write_file("in/traps.csv", "stand,first_day,last_day,beetles\n")
-    if mistakes.first() is some(first) { return expect_all_to_refuse(first) }
-
-    listed = csv.rows(run_command("inspect in --on 2026-05-04 --csv").stdout, ',')
-    expect listed[1..].map(row => row[0]) == names
-    expect csv_rows("traps in") == []
-  })
 }
 
 const spread_thresholds = """
@@ -920,87 +718,6 @@ test "--weekdays keeps every rule, before and after the weather is in" (seed: u6
       if flown.get((stand, after[1].to_int().map(brood => brood + 1))) is some(flight) {
         expect after[4] < flight
       }
-    }
-  })
-}
-
-test "ditto marks can't give a stand another's site" with scenarios {
-  in_may(() => {
-    write_file(
-      "in/stands.csv",
-      """
-        stand,note,station,elevation,exposure
-        ridge,pine,valley,500,north
-        shady,spruce,valley,700,north
-        sunny,",valley,300,north
-        mill,",valley,1000,north
-        """,
-    )
-    expect_all_to_refuse(line_break_in("stands", 4))
-  })
-}
-
-test "ditto marks can't hide a catch" with scenarios {
-  in_may(() => {
-    write_file(
-      "in/traps.csv",
-      """
-        stand,first_day,last_day,beetles,note
-        ridge,2026-05-01,2026-05-02,900,wet
-        ridge,2026-05-03,2026-05-04,20,"
-        ridge,2026-05-05,2026-05-06,1500,"
-        """,
-    )
-    expect_refusal("traps in", 1, line_break_in("traps", 3))
-  })
-}
-
-test "a heading can't have a line break" with scenarios {
-  in_may(() => {
-    headings = "mean,max,estimated,\"read\nby\""
-    write_file("in/weather.csv", may_weather(headings, "18,24,,hand", "18,24,,hand"))
-    expect_all_to_refuse(line_break_in("weather", 1))
-  })
-}
-
-// The plain version reads its rows with the same function, so this doesn't ask it.
-test "a line break in any cell is refused, and no other note matters" (seed: u64) with scenarios {
-  var rng = random.new(seed)
-  ending = pick(edit rng, ["\n", "\r\n"])
-  notes = ["", "pine", "x".repeat(5000), `"spruce, 24"" wide"`, `""""`, `""`]
-  breaks = [`"`, `"`, "\"a\nb\"", "\"a\r\nb\"", "\"a\rb\"", "\"\n\"", "a\rb"]
-  with_tool(() => {
-    write_file("in/weather.csv", "station,date,mean,max,estimated\nvalley,2026-06-01,30,30,\n")
-    before = run_command("traps in")
-    for file in ["stations", "stands", "weather", "normals", "traps"] {
-      original = read_file("in/{file}.csv") else panic("it was written")
-      rows = csv.rows(original, ',')
-      at = rng.between(0, rows[0].size)
-      var whole = "", broken = "", first_line: Int? = none
-      for row in rows {
-        gap = ending.repeat(rng.below(2))
-        var cells = copy row
-        cells.insert(at, pick(edit rng, notes))
-        whole.add("{gap}{cells.join(",")}{ending}")
-        broken.add(gap)
-        if rng.chance(0.4) {
-          first_line = first_line else broken.count("\n") + 1
-          cells[at] = "pine"
-          cells[pick(edit rng, [at, rng.below(cells.size)])] = pick(edit rng, breaks)
-          if rng.chance(0.1) { cells.insert(0, "extra") }
-        }
-
-        broken.add("{cells.join(",")}{ending}")
-      }
-
-      if first_line is some(line) {
-        write_file("in/{file}.csv", broken)
-        expect_refusal("traps in", 1, line_break_in(file, line))
-        if file != "traps" { expect_refusal("flights in", 1, line_break_in(file, line)) }
-      }
-
-      write_file("in/{file}.csv", whole.trim_suffix(pick(edit rng, ["", ending])))
-      expect run_command("traps in") == CommandResult { stdout: before.stdout }
     }
   })
 }

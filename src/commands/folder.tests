@@ -1,6 +1,6 @@
 // What a folder has to hold, and how a mistake in it is reported.
 import server/scenarios
-import ./sample { Sample, mild_days }
+import ./sample { Sample, commands, mild_days }
 
 test "a mistake in a file is reported with the file's name" with scenarios {
   var folder = Sample()
@@ -23,8 +23,9 @@ test "a mistake in a file is reported with the file's name" with scenarios {
 test "a season whose weather is complete needs no normals.csv" with scenarios {
   var folder = Sample()
   folder.csv_files.swap_remove("normals")
-  command = each("flights in", "traps in", "inspect in --on 2026-05-04")
-  expect folder.output(command) == Sample().output(command)
+  for arguments in commands {
+    expect folder.output(arguments) == Sample().output(arguments)
+  }
 }
 
 test "a season that ends on a 15th doesn't need the next month's normal" with scenarios {

@@ -8,6 +8,8 @@ import ../samples { date }
 import ../thresholds { Flight, Growth, Season, StageNeeds, Terrain, Thresholds, Traps, WinterRest }
 import ../units { Tenths }
 
+pub const file_names = ["stations", "stands", "weather", "normals", "traps"]
+
 // A command finds these files in the folder `in`. `csv_files` goes by name, without the ".csv".
 pub data Sample { rules: Thresholds, csv_files: Map<Text, Text> }
 
@@ -149,6 +151,12 @@ pub fn Sample.output(self, arguments: Str) -> Text {
 
 pub fn Sample.expect_refusal(self, arguments: Str, message: Str, exit_code: Int = 1) {
   expect @run(arguments) == CommandResult { exit_code, stderr: "beetles: {message}\n" }
+}
+
+pub const commands = ["flights in", "traps in", "inspect in --on 2026-05-04"]
+
+pub fn Sample.expect_all_to_refuse(self, message: Str) {
+  for arguments in commands { @expect_refusal(arguments, message) }
 }
 
 // A report's cells, by their headings in CSV.
