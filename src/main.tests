@@ -56,24 +56,6 @@ fn expect_refusal(arguments: Str, exit_code: u8, message: Str) {
   expect run_command(arguments) == CommandResult { exit_code, stderr: "beetles: {message}\n" }
 }
 
-test "CSV has the marks in their own columns" with scenarios {
-  with_tool(() => {
-    write_file("in/stands.csv", stands_csv.replace("shade", `"shade, upper"`))
-    expect_output(
-      "inspect in --on 2026-06-10 --csv",
-      """
-        stand,brood,stage,stage_filled_in,deadline,deadline_filled_in,days_left
-        slope,1,young adult,false,2026-06-08,false,-2
-        "shade, upper",1,larva,false,2026-06-12,true,2
-        summit,0,young adult,false,none,true,
-        """,
-    )
-
-    write_file("in/stands.csv", "stand,station,elevation,exposure\n")
-    expect_output("flights in --csv", "stand,flight,date,date_filled_in")
-  })
-}
-
 // Returns the cells of a report's rows, without the header.
 fn csv_rows(arguments: Str) -> List<List<Text>> {
   printed = run_command("{arguments} --csv")
@@ -360,129 +342,6 @@ test "the range holds once weather within the spread has come in" (seed: u64) wi
 
 const visit_headings = "stand,brood,stage,stage_filled_in,deadline,deadline_filled_in,days_left"
 const mill = "mill,600,north"
-
-test "CSV has a negative number bare, and the cells after it too" with scenarios {
-  with_may_normals(spread_thresholds, [ridge, mill], mild_days(24), () => {
-    expect_output(
-      "inspect in --on 2026-05-11 --csv",
-      """
-        {visit_headings}
-        ridge,1,young adult,false,2026-05-09,false,-2
-        mill,1,pupa,false,2026-05-11,false,0
-        """,
-    )
-
-    headings = "stand,first_day,last_day,beetles"
-    write_file(
-      "in/traps.csv",
-      "{headings}\nridge,2026-05-01,2026-05-02,4\nridge,2026-05-03,2026-05-05,900\n",
-    )
-    expect_output(
-      "traps in --csv",
-      """
-        {headings},flight,date,date_filled_in,days_after,verdict,verdict_filled_in
-        ridge,2026-05-01,2026-05-02,4,1,2026-05-03,false,-1,quiet,false
-        ridge,2026-05-03,2026-05-05,900,1,2026-05-03,false,0,confirmed,false
-        """,
-    )
-  })
-}
-
-// The flight is on 13 May, and 4 and 11 May are Mondays.
-fn expect_mondays_catch(stand: Str, cell: Str) {
-  rules = spread_thresholds.replace(`"spring_degree_days": 20`, `"spring_degree_days": 120`)
-  with_may_normals(rules, ["{stand},500,north"], mild_days(24), () => {
-    headings = "stand,first_day,last_day,beetles"
-    write_file(
-      "in/traps.csv",
-      "{headings}\n{stand},2026-05-04,2026-05-11,550\n{stand},2026-05-05,2026-05-11,550\n",
-    )
-    expect_output(
-      "traps in --csv",
-      """
-        {headings},flight,date,date_filled_in,days_after,verdict,verdict_filled_in
-        {cell},2026-05-04,2026-05-11,550,1,2026-05-13,false,-2,quiet,false
-        {cell},2026-05-05,2026-05-11,550,1,2026-05-13,false,-2,unexpected,false
-        """,
-    )
-  })
-}
-
-test "the row of a name that looks like a formula is quoted throughout" with scenarios {
-  with_may_normals(spread_thresholds, ["={ridge}"], mild_days(24), () => {
-    expect_output(
-      "inspect in --on 2026-05-11 --csv",
-      "{visit_headings}\n" + `"'=ridge","1","young adult","false","2026-05-09","false","-2"`,
-    )
-  })
-}
-
-// Each stand's deadline was two days ago.
-fn expect_overdue_rows(names: [Str], rows: Str) {
-  stands = names.map(name => "{name},500,north")
-  with_may_normals(spread_thresholds, stands.map(stand => stand[..]), mild_days(4), () => {
-    expect_output("inspect in --on 2026-05-02 --csv", "{visit_headings}\n{rows}")
-  })
-}
-
-test "an ordinary name that's quoted leaves the rest of its row bare" with scenarios {
-  expect_overdue_rows(["ID104", "#12", "(old) 12", "Abt. 12 - Nord", "=1+2"], """
-    "ID104",0,young adult,false,2026-04-30,false,-2
-    "#12",0,young adult,false,2026-04-30,false,-2
-    "(old) 12",0,young adult,false,2026-04-30,false,-2
-    "Abt. 12 - Nord",0,young adult,false,2026-04-30,false,-2
-    "'=1+2","0","young adult","false","2026-04-30","false","-2"
-    """)
-}
-
-test "a stand named I isn't quoted for the D of the next one" with scenarios {
-  expect_overdue_rows(["I", "Dürrberg"], """
-    I,0,young adult,false,2026-04-30,false,-2
-    Dürrberg,0,young adult,false,2026-04-30,false,-2
-    """)
-}
-
-test "a catch's row is bare after an ordinary name too" with scenarios {
-  expect_mondays_catch("ID104", `"ID104"`)
-}
-
-fn lines_after_headings(arguments: Str) -> List<Text> {
-  printed = run_command("{arguments} --csv")
-  expect printed.exit_code == 0
-  printed.stdout.lines()[1..].map(line => copy line)
-}
-
-// Returns the rows of each report, in alphabetical order. Each stand has a name and an elevation.
-fn csv_reports_for(stands: [(Text, Int)]) -> List<Text> {
-  var places = "stand,station,elevation,exposure\n", catches = "stand,first_day,last_day,beetles\n"
-  for (name, elevation) in stands {
-    cell = if name.has(',') { "\"{name}\"" } else { name }
-    places.add("{cell},valley,{elevation},north\n")
-    catches.add("{cell},2026-05-01,2026-05-02,{elevation}\n")
-  }
-
-  write_file("in/stands.csv", places)
-  write_file("in/traps.csv", catches)
-  inspect = "inspect in --on 2026-05-02"
-  commands = ["flights in", "traps in", inspect, "flights in --spread 2", "{inspect} --spread 2"]
-  commands
-    .flat_map(command => lines_after_headings(command).map(row => "{command}: {row}"))
-    .sorted()
-}
-
-// The names are so short that two of them can spell what would matter in one.
-test "a stand's CSV rows are the same among any others as alone" (seed: u64) with scenarios {
-  var rng = random.new(seed)
-  parts = ["I", "D", "ö", "-", "1", ";", "=", "'", ",", "#", "森"][..rng.between(3, 11)]
-  names = Set.of(List.filled_by(8, _ => {
-    List.filled_by(rng.between(1, 2), _ => pick(edit rng, parts)).join("")
-  }))
-
-  stands = names.keys().map(name => (name, pick(edit rng, [500, 500, 700, 2000])))
-  with_may_normals(spread_thresholds, [], mild_days(4), () => {
-    expect csv_reports_for(stands) == stands.flat_map(stand => csv_reports_for([stand])).sorted()
-  })
-}
 
 fn with_margin(days: Int) -> Text {
   spread_thresholds.replace(`"removal_margin_days": 2`, "\"removal_margin_days\": {days}")

@@ -159,6 +159,8 @@ pub fn Sample.expect_all_to_refuse(self, message: Str) {
   for arguments in commands { @expect_refusal(arguments, message) }
 }
 
+pub const visit_headings = "stand,brood,stage,stage_filled_in,deadline,deadline_filled_in,days_left"
+
 // A report's cells, by their headings in CSV.
 pub type Row = Map<Text, Text>
 
