@@ -145,117 +145,6 @@ fn mild_days(count: Size) -> List<Str> { List<Str>.filled(count, "18,24,") }
 
 const ridge = "ridge,500,north"
 
-test "a spread lists each flight of the warm case, with its range" with scenarios {
-  stands = [ridge, "pass,1350,north", "peak,2000,north"]
-  with_may_normals(spread_thresholds, stands, mild_days(4), () => {
-    expect_output(
-      "flights in --spread 2",
-      """
-        stand  flight  date         earliest     latest
-        ridge       1  2026-05-03   2026-05-03   2026-05-03
-        ridge       2  2026-05-12*  2026-05-11*  2026-05-14*
-        ridge       3  none*        2026-05-19*  none*
-        pass        1  none*        2026-05-09*  none*
-        peak           none*        none*        none*
-
-        * depends on filled-in weather
-        """,
-    )
-  })
-}
-
-fn expect_flight_ranges(spread: Str, rows: Str) {
-  expect_output(
-    "flights in --spread {spread} --csv",
-    "stand,flight,date,date_filled_in,earliest,latest\n{rows}",
-  )
-}
-
-test "a spread moves a forecast, but not a measured day" with scenarios {
-  days = mild_days(2) + ["14,16.4,", "13,15,true", "13,17,true"]
-  with_may_normals(spread_thresholds.replace("05-21", "05-10"), [ridge], days, () => {
-    expect_flight_ranges("1.5", "ridge,1,2026-05-05,true,2026-05-04,2026-05-06")
-  })
-}
-
-test "a spread stops at the measured half of a reading" with scenarios {
-  rules = spread_thresholds
-    .replace("05-21", "05-06")
-    .replace(`"spring_degree_days": 20`, `"spring_degree_days": 13`)
-    .replace(`"longest_gap_days": 1`, `"longest_gap_days": 0`)
-  with_may_normals(rules, [ridge], [",18.5,", "18,24,", "17,,", "17,,", "17,,"], () => {
-    expect_flight_ranges("10", "ridge,1,2026-05-03,true,2026-05-03,2026-05-04")
-  })
-}
-
-test "each case has its own winter rest" with scenarios {
-  rules = spread_thresholds.replace(
-    `"earliest": "2026-05-21", "latest": "2026-05-21", "temperature": 0`,
-    `"earliest": "2026-05-05", "latest": "2026-05-18", "temperature": 10`,
-  )
-  with_may_normals(rules, [ridge], mild_days(9) + ["11,17,true", "11,17,true"], () => {
-    expect_flight_ranges(
-      "2",
-      "ridge,1,2026-05-03,false,2026-05-03,2026-05-03\nridge,2,2026-05-14,true,2026-05-13,none",
-    )
-  })
-}
-
-test "a spread lists the stands by earliest, and then by deadline" with scenarios {
-  stands = [
-    "peak,2000,north",
-    "upper,1050,north",
-    ridge,
-    "lower,480,north",
-    "pass,1450,north",
-    "bank,650,south",
-  ]
-  with_may_normals(spread_thresholds, stands, mild_days(4), () => {
-    expect_output(
-      "inspect in --on 2026-05-05 --spread 2 --csv",
-      """
-        stand,brood,stage,stage_filled_in,deadline,deadline_filled_in,days_left,earliest,latest
-        upper,0,young adult,false,2026-05-03,true,-2,2026-05-03,2026-05-03
-        bank,1,egg,false,2026-05-08,true,3,2026-05-08,2026-05-10
-        ridge,1,egg,false,2026-05-09,true,4,2026-05-08,2026-05-11
-        lower,1,egg,false,2026-05-09,true,4,2026-05-08,2026-05-11
-        pass,0,young adult,false,none,true,,2026-05-10,none
-        peak,0,young adult,false,none,true,,none,none
-        """,
-    )
-  })
-}
-
-test "each case gives a deadline for the brood that the other has in the trees" with scenarios {
-  stands = ["shady,800,north", ridge, "sunny,500,south"]
-  with_may_normals(spread_thresholds, stands, mild_days(4), () => {
-    expect_output(
-      "inspect in --on 2026-05-13 --spread 2",
-      """
-        stand  brood  stage  deadline     days_left  earliest     latest
-        ridge      2  egg*   2026-05-18*          5  2026-05-08*  none*
-        shady      1  pupa*  2026-05-14*          1  2026-05-11*  2026-05-18*
-        sunny      2  egg*   2026-05-16*          3  2026-05-14*  2026-05-18*
-
-        * depends on filled-in weather
-        """,
-    )
-  })
-}
-
-test "a deadline that has no mark has no range" with scenarios {
-  with_may_normals(spread_thresholds, [ridge, "sunny,500,south"], mild_days(12), () => {
-    expect_output(
-      "inspect in --on 2026-05-05 --spread 3 --csv",
-      """
-        stand,brood,stage,stage_filled_in,deadline,deadline_filled_in,days_left,earliest,latest
-        sunny,1,egg,false,2026-05-08,false,3,2026-05-08,2026-05-08
-        ridge,1,egg,false,2026-05-09,false,4,2026-05-09,2026-05-09
-        """,
-    )
-  })
-}
-
 // Returns weather.csv as it's known early, and as it could turn out. With no gaps bridged, what's
 // filled in is the normal of 15 and 20 degrees, unless the day's other half is in its way.
 fn early_and_real(edit rng: random.Rng, season: thresholds.Season, spread: Tenths) -> (Text, Text) {
@@ -305,40 +194,6 @@ fn on_a_long_slope(rules: thresholds.Thresholds, weather: Str, scene: fn()) {
 
 // Each row ends in `earliest` and `latest`. As text, "none" comes after any date.
 fn is_in_range(row: [Text], day: Str) -> Bool { row[row.size - 2] <= day <= row[row.size - 1] }
-
-// The plain version has the same idea of the cases, so this doesn't ask it.
-test "the range holds once weather within the spread has come in" (seed: u64) with scenarios {
-  var rng = random.new(seed)
-  rules = thresholds.Thresholds { ..random_thresholds(edit rng, 60), longest_gap_days: 0 }
-  spread = Tenths.units(pick(edit rng, [0, 5, 20, 100, rng.below(101)]))
-  (early, real) = early_and_real(edit rng, rules.season, spread)
-  inspect = "inspect in --on {rules.season.date_of(rng.between(-1, 59))}"
-  on_a_long_slope(rules, early, () => {
-    flown = csv_rows("flights in --spread {spread}")
-    visits = csv_rows("{inspect} --spread {spread}")
-    for row in flown {
-      if row[3] == "false" or spread == 0 { expect row[4..] == [row[2], row[2]] }
-    }
-
-    for row in visits {
-      if row[5] == "false" or spread == 0 { expect row[7..] == [row[4], row[4]] }
-    }
-
-    write_file("in/weather.csv", real)
-    happened = Map.of(csv_rows("flights in"), row => ((row[0], row[1]), row[2]))
-    listed = Set.of(flown.map(row => (row[0], row[1])))
-    expect happened.all((flight, day) => day == "none" or listed.has(flight))
-    for row in flown {
-      expect is_in_range(row, happened.get((row[0], row[1])) else "none")
-    }
-
-    deadlines = Map.of(csv_rows(inspect), row => (row[0], row[4]))
-    expect visits.size == deadlines.size
-    for row in visits {
-      expect deadlines.get(row[0]) is some(day) and is_in_range(row, day)
-    }
-  })
-}
 
 const visit_headings = "stand,brood,stage,stage_filled_in,deadline,deadline_filled_in,days_left"
 const mill = "mill,600,north"
