@@ -1,6 +1,6 @@
 // What a folder has to hold, and how a mistake in it is reported.
 import server/scenarios
-import ./sample { Sample, commands, mild_days }
+import ./sample { Sample, commands, mild_days, north, ridge, south }
 
 test "a mistake in a file is reported with the file's name" with scenarios {
   var folder = Sample()
@@ -45,4 +45,20 @@ test "traps refuses a stand that lacks weather, even if it has no trap" with sce
     "traps in",
     "normals.csv: station unused needs month 4, to fill in its weather for 2026-05-01",
   )
+}
+
+test "the day after a 15th needs the next month's normal" with scenarios {
+  var folder = Sample()
+  folder.set_weather(mild_days(4))
+  folder.set_normals(months: [4, 5], mean: 18, high: 24)
+  folder.expect_refusal(
+    "flights in",
+    "normals.csv: station valley needs month 6, to fill in its weather for 2026-05-16",
+  )
+}
+
+test "traps refuses a stand that's listed twice, even if it has no trap" with scenarios {
+  var folder = Sample()
+  folder.set_stands([north("mill", 600), ridge, south("mill", 700)])
+  folder.expect_refusal("traps in", "stands.csv: line 4: stand mill is listed twice")
 }

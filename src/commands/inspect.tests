@@ -1,6 +1,6 @@
 // What `inspect` lists, with neither --spread nor --weekdays.
 import server/scenarios
-import ./sample { Sample, mild_days, north, ridge, south }
+import ./sample { Sample, measured, mild_days, north, ridge, south }
 
 test "stands are listed by deadline, which moves on once a brood has flown" with scenarios {
   var folder = Sample()
@@ -24,6 +24,28 @@ test "stands are listed by deadline, which moves on once a brood has flown" with
     summit      0  young adult*  none*
 
     * depends on filled-in weather
+    """
+}
+
+// Winter rest begins on 4 May, except in Šumava, which is low enough to stay warm.
+test "a brood that's still waiting loses its deadline the day after rest begins" with scenarios {
+  var folder = Sample()
+  folder.set_winter_rest(earliest: "2026-05-03", latest: "2026-05-21")
+  folder.rules.winter_rest.temperature = 10
+  folder.set_stands([north("森林", 900), ridge, north("Šumava", 0)])
+  folder.set_weather(mild_days(2) + List.filled(22, measured(9, 12)))
+  expect folder.output("inspect in --on 2026-05-04") == """
+    stand   brood  stage         deadline    days_left
+    ridge       0  ready to fly  2026-04-30         -4
+    Šumava      1  egg           2026-05-15         11
+    森林        0  young adult   none
+    """
+
+  expect folder.output("inspect in --on 2026-05-05") == """
+    stand   brood  stage         deadline    days_left
+    Šumava      1  egg           2026-05-15         10
+    森林        0  young adult   none
+    ridge       0  ready to fly  none
     """
 }
 
