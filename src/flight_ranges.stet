@@ -1,8 +1,14 @@
 // The flights with a spread: a row for each flight of the warm case.
 part of reports
 
-// The phrases of one row. `flight` has the number and the expected date, or is 0 for no row.
-data FlightRange { flight: u16, earliest: u16, latest: u16 }
+// One row. `flight` has the number and the expected day, or is `no_row`.
+data FlightRange { flight: MarkedFlight, earliest: Marked, latest: Marked }
+
+const spare_range = FlightRange {
+  flight: no_row,
+  earliest: Marked(0, false),
+  latest: Marked(0, false),
+}
 
 spec fn FlightRange.is_right(self, stands: Trio, coverage: Coverage, row: Int) -> Bool {
   opaque
@@ -12,7 +18,7 @@ spec fn FlightRange.is_right(self, stands: Trio, coverage: Coverage, row: Int) -
     stands.warm.flights().get(row),
     stands.cool.flights().get(row),
   )
-  if warm is none and row > 0 { return @flight == 0 }
+  if warm is none and row > 0 { return @flight == no_row }
 
   (number, is_marked) = if warm is none {
     (0, stands.expected.rest() >= coverage.measured_days)
@@ -20,9 +26,9 @@ spec fn FlightRange.is_right(self, stands: Trio, coverage: Coverage, row: Int) -
     (row + 1, not (expected is some(day) and day < coverage.measured_days))
   }
 
-  @flight == 2 * (number * (no_day + 1) + (expected else no_day)) + Int(is_marked)
-    and @earliest == 2 * (warm else no_day) + Int(is_marked)
-    and @latest == 2 * (cool else no_day) + Int(is_marked)
+  @flight.code == flight_code(number, expected else no_day, is_marked)
+    and @earliest.code == marked_code(warm else no_day, is_marked)
+    and @latest.code == marked_code(cool else no_day, is_marked)
 }
 
 spec fn are_flight_ranges(rows: [FlightRange], stands: Trio, coverage: Coverage) -> Bool {
@@ -50,7 +56,7 @@ inline fn FlightRange.new(
   proof calendar.day_reads_back(expected, stands.expected.flights(), row)
   proof calendar.day_reads_back(warm, stands.warm.flights(), row)
   flies = warm.day(row) != no_day
-  if row > 0 and not flies { return FlightRange { flight: 0, earliest: 0, latest: 0 } }
+  if row > 0 and not flies { return spare_range }
 
   day = expected.day(row)
   is_marked = if flies {
@@ -60,9 +66,9 @@ inline fn FlightRange.new(
   }
 
   FlightRange {
-    flight: flight_phrase(if flies { row + 1 } else { 0 }, day, is_marked),
-    earliest: marked(warm.day(row), is_marked),
-    latest: marked(cool.day(row), is_marked),
+    flight: MarkedFlight(if flies { row + 1 } else { 0 }, day, is_marked),
+    earliest: Marked(warm.day(row), is_marked),
+    latest: Marked(cool.day(row), is_marked),
   }
 }
 
@@ -130,9 +136,10 @@ pub proof fn flight_ranges_hold(
       and flight_ranges_at(limits, cases, sites) returns all
       and development.flights(limits, real, sites) returns table {
     day = table.of_site(rank).day(row)
-    if own_part(all, rank, all.size / sites.size).get(row) is some(range) and range.flight != 0 {
-      range.earliest / 2 <= day <= range.latest / 2
-        and (day == no_day or range.flight / 2 / (no_day + 1) == row + 1)
+    if own_part(all, rank, all.size / sites.size).get(row) is some(range)
+        and range.flight != no_row {
+      range.earliest.value() <= day <= range.latest.value()
+        and (day == no_day or range.flight.number() == row + 1)
     } else {
       day == no_day
     }
@@ -165,9 +172,9 @@ pub proof fn unmarked_flights_have_no_range(
   claim if climate.cases(station, days, spread) returns cases
       and flight_ranges_at(limits, cases, sites) returns all
       and own_part(all, rank, all.size / sites.size).get(row) is some(range)
-      and range.flight != 0
-      and range.flight % 2 == 0 {
-    range.earliest == range.flight % (2 * (no_day + 1)) and range.latest == range.earliest
+      and range.flight != no_row
+      and not range.flight.day().is_marked() {
+    range.earliest == range.flight.day() and range.latest == range.earliest
   }
 
   if climate.cases(station, days, spread) returns cases {
@@ -234,8 +241,9 @@ pub fn flight_ranges(
   days = dates(climate.rules.season)
   widths = days.map(day => day.width())
   date_width =
-    widest(found, row => if row.flight == 0 { 0 } else { widths[row.flight % (2 * (no_day + 1))] })
-  earliest_width = widest(found, row => if row.flight == 0 { 0 } else { widths[row.earliest] })
+    widest(found, row => if row.flight == no_row { 0 } else { widths[row.flight.day().code] })
+  earliest_width =
+    widest(found, row => if row.flight == no_row { 0 } else { widths[row.earliest.code] })
   report = Sheet {
     is_csv,
     columns: [
@@ -263,16 +271,16 @@ simd fn flight_range_page(
   earliest: Phrases,
   latest: Phrases,
 ) -> Page {
-  count = by_stand.sum(rows => rows.count(row => row.flight != 0))
+  count = by_stand.sum(rows => rows.count(row => row.flight != no_row))
   var page = Page(count * (stands.mean_size() + flown.longest + earliest.longest + latest.longest))
   for stand, rows in by_stand {
     for row in rows {
-      if row.flight == 0 { continue }
+      if row.flight == no_row { continue }
       name = page.start_row(stands.get(stand))
       page.add_row(name, [
-        page.pick(flown, row.flight),
-        page.pick(earliest, row.earliest),
-        page.pick(latest, row.latest),
+        page.pick(flown, row.flight.code),
+        page.pick(earliest, row.earliest.code),
+        page.pick(latest, row.latest.code),
       ])
     }
   }

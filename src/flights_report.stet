@@ -1,6 +1,6 @@
 part of reports
 
-// The phrases that end up to four of a stand's rows, in 16 bits each, with 0 for no row.
+// What ends up to four of a stand's rows. Each has 16 bits, for the code of its `MarkedFlight`.
 type Endings = u64
 
 pub fn flights(climate: Climate, names: [NameList], codes: [Codes], is_csv: Bool) {
@@ -25,13 +25,17 @@ pub fn flights(climate: Climate, names: [NameList], codes: [Codes], is_csv: Bool
   })
 }
 
-// The phrase that ends one of a stand's rows, or 0 if it has no such row.
+// The code that ends one of a stand's rows, or that of `no_row` if it has no such row.
 spec fn ending(stand: Stand, coverage: Coverage, row: Int) -> Int {
   if stand.flights().get(row) is some(day) {
-    return 2 * ((row + 1) * (no_day + 1) + day) + Int(day >= coverage.measured_days)
+    return flight_code(row + 1, day, day >= coverage.measured_days)
   }
 
-  if row == 0 { 2 * no_day + Int(stand.rest() >= coverage.measured_days) } else { 0 }
+  if row == 0 {
+    flight_code(0, no_day, stand.rest() >= coverage.measured_days)
+  } else {
+    no_row.code
+  }
 }
 
 spec fn are_endings(words: [Endings], stand: Stand, coverage: Coverage) -> Bool {
@@ -53,8 +57,8 @@ pub proof fn unmarked_flights_are_settled(
 ) {
   require stand.starts_like(other, coverage.measured_days)
 
-  spec phrase = ending(stand, coverage, row)
-  claim if phrase != 0 and phrase % 2 == 0 { ending(other, coverage, row) == phrase }
+  spec code = ending(stand, coverage, row)
+  claim if code != no_row.code and not has_mark(code) { ending(other, coverage, row) == code }
 
   model.flights_are_settled(stand, other, coverage.measured_days)
 }
@@ -129,17 +133,17 @@ simd fn endings_at(limits: Limits, days: Filled, sites: [Site]) -> List<Endings>
 }
 
 const first_four: Endings =
-  [0, 1, 2, 3].sum(at => u64(flight_phrase(at + 1, 0, false)) << (16 * at))
+  [0, 1, 2, 3].sum(at => u64(MarkedFlight(at + 1, 0, false).code) << (16 * at))
 
-// Works out `flight_phrase` for four flights at once, as if they were a stand's first.
+// Does what `MarkedFlight.new` does, to four flights at once, as if they were a stand's first.
 inline fn as_first_four(days: u64, marked_from: thresholds.Days) -> Endings {
   claim is_first_four(result, days, marked_from)
 
-  (marks, spare) = (from_day_on(days, marked_from), from_day_on(days, no_day))
-  phrases = first_four + 2 * days + marks
-  proof if has_days_in_order(days) { fields_add_up(phrases, days, marks) }
-  proof fields_are_cleared(phrases, spare)
-  phrases & ~(spare * 0xffff)
+  (marked, spare) = (from_day_on(days, marked_from), from_day_on(days, no_day))
+  codes = first_four + 2 * days + marked
+  proof if has_days_in_order(days) { fields_add_up(codes, days, marked) }
+  proof fields_are_cleared(codes, spare)
+  codes & ~(spare * 0xffff)
 }
 
 // Gives a site with no flight its one row, and any flight after the fourth its number.
@@ -163,7 +167,7 @@ inline fn finish_site(
   }
 
   if own[0] == 0 {
-    own[0] = flight_phrase(0, no_day, coverage.is_filled_by(flown.rest))
+    own[0] = MarkedFlight(0, no_day, coverage.is_filled_by(flown.rest)).code
   }
 
   for part in 1..own.size {
@@ -174,7 +178,7 @@ inline fn finish_site(
     }
 
     own[part] =
-      renumbered(own[part], flown.words[part], flight_phrase(part * flights_per_word, 0, false))
+      renumbered(own[part], flown.words[part], MarkedFlight(part * flights_per_word, 0, false).code)
   }
 }
 

@@ -1,7 +1,7 @@
 part of reports
 
-// Both are marked. `step` counts through the stages of every brood.
-data Visit { step: u16, turn: u16 }
+// The value of `step` counts through the stages of every brood, and that of `turn` is a `Turn`.
+data Visit { step: Marked, turn: Marked }
 
 inline fn Visit.new(
   stand: Morning,
@@ -29,20 +29,19 @@ inline fn Visit.new(
 
   deadline = inspection.deadline(stand, today, margin)
   Visit {
-    step: marked(stand.brood * stage_count + Int(stand.stage), coverage.is_filled_by(today - 1)),
-    turn: marked(
+    step: Marked(stand.brood * stage_count + Int(stand.stage), coverage.is_filled_by(today - 1)),
+    turn: Marked(
       inspection.turn(inspection.shown(deadline, margin, week), margin),
       coverage.is_filled_by(inspection.settled_by(stand, today)),
     ),
   }
 }
 
-// `turn` has its mark.
 spec fn deadline_at(turn: Int, margin: Int) -> Int? {
-  if turn / 2 == no_turn { none } else { turn / 2 - max_days_back - margin }
+  if turn == no_turn { none } else { turn - max_days_back - margin }
 }
 
-spec fn Visit.deadline(self, margin: Int) -> Int? { deadline_at(@turn, margin) }
+spec fn Visit.deadline(self, margin: Int) -> Int? { deadline_at(@turn.value(), margin) }
 
 // It has the stand's own brood, stage and deadline. Any that isn't marked would be the same with
 // any other weather after the measured days.
@@ -54,13 +53,13 @@ spec fn Visit.is_right(
   margin: Int,
   week: Week?,
 ) -> Bool {
-  @step / 2 == stand.brood(today).step()
+  @step.value() == stand.brood(today).step()
     and @deadline(margin) == stand.shown_deadline(today, margin, week)
-    and (@turn % 2 == 1 or min(today - 1, stand.rest()) < coverage.measured_days)
+    and (@turn.is_marked() or min(today - 1, stand.rest()) < coverage.measured_days)
     and every other: Stand {
       if stand.starts_like(other, coverage.measured_days) {
-        (@step % 2 == 1 or @step / 2 == other.brood(today).step())
-          and (@turn % 2 == 1 or @deadline(margin) == other.shown_deadline(today, margin, week))
+        (@step.is_marked() or @step.value() == other.brood(today).step())
+          and (@turn.is_marked() or @deadline(margin) == other.shown_deadline(today, margin, week))
       }
     }
 }
@@ -91,7 +90,7 @@ data Round {
 }
 
 spec fn Round.piece(self) -> Piece {
-  Piece { turns: @by_row.map(visit => u16(visit.turn / 2)), rows: @rows }
+  Piece { turns: @by_row.map(visit => visit.turn.value()), rows: @rows }
 }
 
 spec fn Round.is_queued(self) -> Bool {
@@ -130,7 +129,7 @@ pub fn inspections(
   report.print(pages.size, number => visit_page(report, pages[number], names, rounds, steps, turns))
 }
 
-// The first two have an entry for each `step`, and the others for each `turn`.
+// The first two have an entry for each code of a `step`, and the others for each code of a `turn`.
 data VisitWording {
   broods: List<Entry>,
   stages: List<Entry>,
@@ -140,17 +139,18 @@ data VisitWording {
 
 fn VisitWording.new(rules: Thresholds, today: Int) -> VisitWording {
   first_deadline = -rules.removal_margin_days - max_days_back
-  stages = with_marks(no_day + stage_count, step => Stage.all[step % stage_count].label)
-  deadlines = with_marks(no_turn + 1, turn => {
+  (steps, turns) = (no_day + stage_count, no_turn + 1)
+  stages = with_marks(steps, step => Stage.all[step % stage_count].label)
+  deadlines = with_marks(turns, turn => {
     if turn >= rules.season.size() + max_days_back { return "none" }
     rules.season.date_text(first_deadline + turn)
   })
 
-  broods = List.filled_by(stages.size, at => Entry("{at / 2 / stage_count}"))
-  days_left = List.filled_by(
-    deadlines.size,
-    at => Entry(if at / 2 == no_turn { "" } else { "{first_deadline + at / 2 - today}" }),
-  )
+  broods = marks.all_below(steps).map(step => Entry("{step.value() / stage_count}"))
+  days_left = marks.all_below(turns).map(turn => {
+    Entry(if turn.value() == no_turn { "" } else { "{first_deadline + turn.value() - today}" })
+  })
+
   VisitWording { broods, stages, deadlines, days_left }
 }
 
@@ -163,8 +163,12 @@ fn VisitWording.columns<T: Plain>(
   [
     stand_column(names.map(piece => piece.widest)),
     Column("brood", :number),
-    Column("stage", :prediction, widest(found, item => @stages[visit_of(item).step].width())),
-    Column("deadline", :prediction, widest(found, item => @deadlines[visit_of(item).turn].width())),
+    Column("stage", :prediction, widest(found, item => @stages[visit_of(item).step.code].width())),
+    Column(
+      "deadline",
+      :prediction,
+      widest(found, item => @deadlines[visit_of(item).turn.code].width()),
+    ),
     Column("days_left", :number),
   ]
 }
@@ -292,7 +296,7 @@ simd fn sort_piece(edit names: NameList, codes: Codes, found: Forecast<Visit>) -
   visits = found.find(codes).map(own => own[0])
 
   // allow(slow-guard): it's one vector pass over a list that's in the cache.
-  queue = inspection.queue(visits.map(visit => visit.turn / 2))
+  queue = inspection.queue(visits.map(visit => visit.turn.value()))
   names.reorder(queue.rows)
   Round {
     visits: queue.rows.map(row => visits[row]),
@@ -335,7 +339,7 @@ simd fn visit_page(
   var page = Page(count * (stands.mean_size() + steps.longest + turns.longest))
   for row, visit in visits {
     name = page.start_row(stands.get(row))
-    page.add_row(name, [page.pick(steps, visit.step), page.pick(turns, visit.turn)])
+    page.add_row(name, [page.pick(steps, visit.step.code), page.pick(turns, visit.turn.code)])
   }
 
   page

@@ -72,11 +72,14 @@ pub proof fn later_weather_keeps_the_deadline(
   }
 }
 
+// A stand's *turn* is its deadline, counted from the earliest that there can be with its margin. It
+// has no mark, though a `Marked` may hold one as its value.
+pub type Turn = u16
+
 // That of a stand with no deadline, which is the last.
 pub const no_turn = no_day + max_days_back
 
-// A stand's *turn* is its deadline, counted from the earliest that there can be with this margin.
-pub inline fn turn(last_day: Deadline?, margin: Days) -> u16 {
+pub inline fn turn(last_day: Deadline?, margin: Days) -> Turn {
   u16(last_day.map(day => day + margin + max_days_back) else no_turn)
 }
 
@@ -84,7 +87,7 @@ pub inline fn turn(last_day: Deadline?, margin: Days) -> u16 {
 pub data Queue { rows: List<u16>, starts: List<u32> }
 
 // Stands with the same turn keep their order.
-pub fn queue(turns: [u16]) -> Queue {
+pub fn queue(turns: [Turn]) -> Queue {
   require turns.size <= 1 << 16, every day in turns { day <= no_turn }
 
   // Each turn's part has just the stands with that turn, once each and in their first order.
@@ -104,7 +107,7 @@ pub fn queue(turns: [u16]) -> Queue {
 pub data Run { piece: u32, from: u32, to: u32 }
 
 // One piece of stands.csv: each row's turn, and the `rows` of its queue.
-pub spec data Piece { turns: List<u16>, rows: List<u16> }
+pub spec data Piece { turns: List<Turn>, rows: List<u16> }
 
 pub spec fn Piece.is_queued(self, starts: [u32]) -> Bool {
   starts.size == no_turn + 2

@@ -10,8 +10,9 @@ import ./calendar {
 }
 import ./development { Limits, stand_at }
 import ./forecast { Forecast, own_part }
-import ./inspection { Piece, Run, no_turn }
+import ./inspection { Piece, Run, Turn, no_turn }
 import ./labels { Labels }
+import ./marks { Marked, MarkedFlight, flight_code, has_mark, marked_code, no_row }
 import ./model { Stand }
 import ./name_list { NameList }
 import ./roster { Roster }
@@ -53,12 +54,10 @@ spec fn trio_with(rules: Thresholds, cases: Cases, coding: Coding, code: Size) -
   }
 }
 
-// Returns an entry for each value and mark, which is at `marked(value, is_marked)`.
+// Returns an entry for each value and mark, which is at the code of that `Marked`.
 fn with_marks(count: Size, text: fn(Size) -> Text) -> List<Entry> {
-  List.filled_by(2 * count, at => Entry(text(at / 2), at % 2 == 1))
+  marks.all_below(count).map(one => Entry(text(one.value()), one.is_marked()))
 }
-
-inline fn marked(value: Int, is_marked: Bool) -> u16 { u16(2 * value + Int(is_marked)) }
 
 fn dates(season: Season) -> List<Entry> {
   with_marks(no_day + 1, day => {
@@ -90,14 +89,10 @@ fn widest<T: Plain>(found: Forecast<T>, width: pure fn(T) -> Size) -> Size {
   by_shelf.max() else 0
 }
 
-// A phrase for each flight's number and date, which is at `flight_phrase`. Number 0 is no flight.
+// A phrase for each flight's number and date, which is at the code of that `MarkedFlight`.
 fn flight_phrases(report: Sheet, column: Size, season: Season, most: Size) -> Phrases {
   numbers = List.filled_by(most + 1, number => Entry(if number == 0 { "" } else { "{number}" }))
   report.phrases(column, [numbers]).followed_by(report.phrases(column + 1, [dates(season)]))
-}
-
-inline fn flight_phrase(number: Int, day: Int, is_marked: Bool) -> u16 {
-  marked(number * (no_day + 1) + day, is_marked)
 }
 
 // A page for this many stands or catches stays in the cache.

@@ -5,7 +5,7 @@ const date_size = 10
 // What's needed of one piece's catches before any can be printed.
 data Extent { widest_name: Size = 0, most_beetles: u32 = 0, first_day: Int = 0, last_day: Int = 0 }
 
-data CatchRow { flight: u16, verdict: u16, days_after: i32? }
+data CatchRow { flight: MarkedFlight, verdict: Marked, days_after: i32? }
 
 // `days` starts at `first_day`. `gaps` has a blank, and then starts at `first_gap`.
 data Wording {
@@ -41,7 +41,7 @@ pub fn catches(
   } else {
     widest_date(pieces.size, piece => {
       catch_rows(pieces[piece], trapped[piece], found, rules)
-          .map(row => flown[row.flight % flown.size].width())
+          .map(row => flown[row.flight.day().code].width())
           .max()
         else 0
     })
@@ -212,12 +212,12 @@ inline fn CatchRow.new(
   (site, coverage) = read_outlook(outlook)
   compared = traps.compare(caught, site, rules, season_days)
   CatchRow {
-    flight: flight_phrase(
+    flight: MarkedFlight(
       compared.flight?.number else 0,
       compared.flight?.day else no_day,
       coverage.is_filled_by(compared.flight_settled_by),
     ),
-    verdict: marked(Int(compared.verdict), coverage.is_filled_by(compared.verdict_settled_by)),
+    verdict: Marked(Int(compared.verdict), coverage.is_filled_by(compared.verdict_settled_by)),
     days_after: compared.flight.map(shown => i32(shown.days_after)),
   }
 }
@@ -239,8 +239,10 @@ pub proof fn unmarked_comparisons_are_settled(
 
   claim if CatchRow(caught, outlook, rules, season_days) returns a
       and CatchRow(caught, other_outlook, rules, season_days) returns b {
-    (a.flight % 2 == 1 or a.flight / 2 == b.flight / 2 and a.days_after == b.days_after)
-      and (a.verdict % 2 == 1 or a.verdict / 2 == b.verdict / 2)
+    is_same_flight =
+      a.flight.number() == b.flight.number() and a.flight.day().value() == b.flight.day().value()
+    (a.flight.day().is_marked() or is_same_flight and a.days_after == b.days_after)
+      and (a.verdict.is_marked() or a.verdict.value() == b.verdict.value())
   }
 
   traps.later_weather_keeps_the_comparison(
@@ -270,7 +272,7 @@ simd fn catch_page(
     first_day = wording.pick_day(edit page, report, season, piece[at].first_day)
     last_day = wording.pick_day(edit page, report, season, piece[at].last_day)
     beetles = page.pick_count(report, 3, piece[at].beetles)
-    flight = page.pick(wording.flights, row.flight)
+    flight = page.pick(wording.flights, row.flight.code)
     gap = wording.pick_gap(edit page, report, row.days_after)
     page.add_row(name, [
       first_day,
@@ -278,7 +280,7 @@ simd fn catch_page(
       beetles,
       flight,
       gap,
-      page.pick(wording.verdicts, row.verdict),
+      page.pick(wording.verdicts, row.verdict.code),
     ])
   }
 

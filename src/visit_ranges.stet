@@ -1,8 +1,8 @@
 // The inspection list with a spread.
 part of reports
 
-// `earliest` and `latest` are turns, with the mark of the visit's own.
-data VisitRange { visit: Visit, earliest: u16, latest: u16 }
+// `earliest` and `latest` each hold a `Turn`, with the mark of the visit's own.
+data VisitRange { visit: Visit, earliest: Marked, latest: Marked }
 
 // `earliest` is the warm case's deadline for the brood that the cool case has in the trees, and
 // `latest` is the other way round.
@@ -19,10 +19,10 @@ spec fn VisitRange.is_right(
   early = stands.warm.crossed_deadline(stands.cool, today, margin)
   late = stands.cool.crossed_deadline(stands.warm, today, margin)
   @visit.is_right(stands.expected, coverage, today, margin, week)
-    and deadline_at(@earliest, margin) == model.shown(early, margin, week)
-    and deadline_at(@latest, margin) == model.shown(late, margin, week)
-    and @earliest % 2 == @visit.turn % 2
-    and @latest % 2 == @visit.turn % 2
+    and deadline_at(@earliest.value(), margin) == model.shown(early, margin, week)
+    and deadline_at(@latest.value(), margin) == model.shown(late, margin, week)
+    and @earliest.is_marked() == @visit.turn.is_marked()
+    and @latest.is_marked() == @visit.turn.is_marked()
 }
 
 // Returns one case's turn at each site, for the brood that the other case has in the trees.
@@ -35,13 +35,13 @@ fn crossed_turns(
   today: Int,
   margin: thresholds.Days,
   week: Week?,
-) -> List<u16> {
+) -> List<Turn> {
   proved require own.size == sites.size, other.size == sites.size
   proved require every rank, site in sites { own[rank].rest == stand_at(limits, days, site).rest() }
   claim result.size == sites.size
   claim every rank, site in sites {
     stand = stand_at(limits, days, site)
-    deadline_at(2 * Int(result[rank]), margin)
+    deadline_at(result[rank], margin)
       == model.shown(stand.deadline_for(other[rank].brood, today, margin), margin, week)
   }
 
@@ -77,11 +77,11 @@ fn visit_ranges_at(
   earliest = crossed_turns(limits, cases.warm, sites, warm, cool, today, margin, week)
   latest = crossed_turns(limits, cases.cool, sites, cool, warm, today, margin, week)
   List.filled_by(sites.size, rank => {
-    is_marked = visits[rank].turn % 2 == 1
+    is_marked = visits[rank].turn.is_marked()
     VisitRange {
       visit: visits[rank],
-      earliest: marked(earliest[rank], is_marked),
-      latest: marked(latest[rank], is_marked),
+      earliest: Marked(earliest[rank], is_marked),
+      latest: Marked(latest[rank], is_marked),
     }
   })
 }
@@ -107,8 +107,8 @@ pub proof fn visit_ranges_hold(
       and visit_ranges_at(limits, cases, sites, today, margin, week) returns ranges
       and visits_at(limits, real, sites, today, margin, week) returns visits {
     deadline = visits[rank].deadline(margin)
-    model.is_no_later(deadline_at(ranges[rank].earliest, margin), deadline)
-      and model.is_no_later(deadline, deadline_at(ranges[rank].latest, margin))
+    model.is_no_later(deadline_at(ranges[rank].earliest.value(), margin), deadline)
+      and model.is_no_later(deadline, deadline_at(ranges[rank].latest.value(), margin))
   }
 
   if climate.cases(station, days, spread) returns cases {
@@ -139,7 +139,7 @@ pub proof fn unmarked_visits_have_no_range(
 
   claim if climate.cases(station, days, spread) returns cases
       and visit_ranges_at(limits, cases, sites, today, margin, week) returns ranges
-      and ranges[rank].visit.turn % 2 == 0 {
+      and not ranges[rank].visit.turn.is_marked() {
     ranges[rank].earliest == ranges[rank].visit.turn
       and ranges[rank].latest == ranges[rank].visit.turn
   }
@@ -202,14 +202,18 @@ fn forecast_visit_ranges(
 // `stand` is its number in the `Roster`.
 data Stop { stand: u32, range: VisitRange }
 
+const stand_bits = 32
+
+// From its highest bits, this has `earliest`, the deadline and the stand. Marks don't count.
 inline fn Stop.sort_key(self) -> Int {
-  (Int(@range.earliest / 2) << 47) + (Int(@range.visit.turn / 2) << 32) + @stand
+  (earliest, turn) = (Int(@range.earliest.value()), Int(@range.visit.turn.value()))
+  (earliest << (marks.value_bits + stand_bits)) + (turn << stand_bits) + @stand
 }
 
 // By `earliest`, then by deadline, and then as in stands.csv. The turn for none is the last.
 spec fn Stop.comes_before(self, other: Stop) -> Bool {
-  (earliest, other_earliest) = (@range.earliest / 2, other.range.earliest / 2)
-  (turn, other_turn) = (@range.visit.turn / 2, other.range.visit.turn / 2)
+  (earliest, other_earliest) = (@range.earliest.value(), other.range.earliest.value())
+  (turn, other_turn) = (@range.visit.turn.value(), other.range.visit.turn.value())
   earliest < other_earliest
     or earliest == other_earliest
       and (turn < other_turn or turn == other_turn and @stand < other.stand)
@@ -274,7 +278,7 @@ pub fn inspection_ranges(
   found = forecast_visit_ranges(climate, codes, today, week, spread)
   stops = sorted_stops(parallel.map(codes, piece => piece_ranges(found, piece)))
   wording = VisitWording(climate.rules, today)
-  earliest_width = widest(found, range => wording.deadlines[range.earliest].width())
+  earliest_width = widest(found, range => wording.deadlines[range.earliest.code].width())
   report = Sheet {
     is_csv,
     columns: wording.columns(stands.pieces, found, range => range.visit)
@@ -300,10 +304,10 @@ simd fn stop_page(report: Sheet, stops: [Stop], stands: Roster, phrases: [Phrase
   for row, stop in stops {
     name = page.start_row(names.get(row))
     page.add_row(name, [
-      page.pick(steps, stop.range.visit.step),
-      page.pick(turns, stop.range.visit.turn),
-      page.pick(earliest, stop.range.earliest),
-      page.pick(latest, stop.range.latest),
+      page.pick(steps, stop.range.visit.step.code),
+      page.pick(turns, stop.range.visit.turn.code),
+      page.pick(earliest, stop.range.earliest.code),
+      page.pick(latest, stop.range.latest.code),
     ])
   }
 

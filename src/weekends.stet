@@ -30,7 +30,7 @@ pub proof fn deadlines_keep_to_weekdays(
   claim if visits_at(limits, days, sites, today, margin, none) returns unmoved
       and visits_at(limits, days, sites, today, margin, Week(season)) returns moved {
     keeps_to_weekdays(season, unmoved[rank].deadline(margin), moved[rank].deadline(margin))
-      and moved[rank].step / 2 == unmoved[rank].step / 2
+      and moved[rank].step.value() == unmoved[rank].step.value()
   }
 }
 
@@ -52,13 +52,13 @@ pub proof fn ranges_keep_to_weekdays(
     keeps_to_weekdays(season, before.visit.deadline(margin), after.visit.deadline(margin))
       and keeps_to_weekdays(
         season,
-        deadline_at(before.earliest, margin),
-        deadline_at(after.earliest, margin),
+        deadline_at(before.earliest.value(), margin),
+        deadline_at(after.earliest.value(), margin),
       )
       and keeps_to_weekdays(
         season,
-        deadline_at(before.latest, margin),
-        deadline_at(after.latest, margin),
+        deadline_at(before.latest.value(), margin),
+        deadline_at(after.latest.value(), margin),
       )
   }
 
@@ -107,8 +107,16 @@ pub proof fn ranges_are_in_time(
   claim if visit_ranges_at(limits, cases, sites, today, margin, week) returns ranges {
     Trio { expected, warm, cool } = trio_at(limits, cases, sites[rank])
     is_in_time(ranges[rank].visit.deadline(margin), expected, expected.brood(today).number)
-      and is_in_time(deadline_at(ranges[rank].earliest, margin), warm, cool.brood(today).number)
-      and is_in_time(deadline_at(ranges[rank].latest, margin), cool, warm.brood(today).number)
+      and is_in_time(
+        deadline_at(ranges[rank].earliest.value(), margin),
+        warm,
+        cool.brood(today).number,
+      )
+      and is_in_time(
+        deadline_at(ranges[rank].latest.value(), margin),
+        cool,
+        warm.brood(today).number,
+      )
   }
 }
 
@@ -126,7 +134,8 @@ pub proof fn weekdays_change_no_mark(
 
   claim if visits_at(limits, days, sites, today, margin, none) returns unmoved
       and visits_at(limits, days, sites, today, margin, week) returns moved {
-    moved[rank].step == unmoved[rank].step and moved[rank].turn % 2 == unmoved[rank].turn % 2
+    moved[rank].step == unmoved[rank].step
+      and moved[rank].turn.is_marked() == unmoved[rank].turn.is_marked()
   }
 }
 
@@ -146,9 +155,9 @@ pub proof fn weekdays_change_no_range_mark(
       and visit_ranges_at(limits, cases, sites, today, margin, week) returns moved {
     (before, after) = (unmoved[rank], moved[rank])
     after.visit.step == before.visit.step
-      and after.visit.turn % 2 == before.visit.turn % 2
-      and after.earliest % 2 == before.earliest % 2
-      and after.latest % 2 == before.latest % 2
+      and after.visit.turn.is_marked() == before.visit.turn.is_marked()
+      and after.earliest.is_marked() == before.earliest.is_marked()
+      and after.latest.is_marked() == before.latest.is_marked()
   }
 }
 

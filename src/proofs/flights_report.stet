@@ -3,12 +3,7 @@ part of reports
 spec fn is_first_four(word: Endings, days: u64, marked_from: Int) -> Bool {
   not has_days_in_order(days) or every at in 0..4 {
     day = field(days, at)
-    field(word, at)
-      == if day == no_day {
-        0
-      } else {
-        2 * ((at + 1) * (no_day + 1) + day) + Int(day >= marked_from)
-      }
+    field(word, at) == if day == no_day { 0 } else { flight_code(at + 1, day, day >= marked_from) }
   }
 }
 
@@ -25,7 +20,7 @@ spec fn is_unnumbered(
       field(days, at) < no_day
         and field(word, at) > 0
         and ending(stand, coverage, row) <= 0xffff
-        and field(word, at) + 2 * part * flights_per_word * (no_day + 1)
+        and field(word, at) + flight_code(part * flights_per_word, 0, false)
           == ending(stand, coverage, row)
     } else {
       field(days, at) == no_day and field(word, at) == 0
@@ -33,17 +28,17 @@ spec fn is_unnumbered(
   }
 }
 
-spec fn first_phrase(days: u64, marks: u64, at: Int) -> Int {
-  2 * ((at + 1) * (no_day + 1) + field(days, at)) + field(marks, at)
+spec fn first_code(days: u64, marked: u64, at: Int) -> Int {
+  flight_code(at + 1, field(days, at), false) + field(marked, at)
 }
 
-proof fn fields_add_up(phrases: u64, days: u64, marks: u64) {
+proof fn fields_add_up(codes: u64, days: u64, marked: u64) {
   require has_days_in_order(days),
-    marks & in_each_field == marks,
-    phrases == first_four + 2 * days + marks
-  claim every at in 0..4 { field(phrases, at) == first_phrase(days, marks, at) }
+    marked & in_each_field == marked,
+    codes == first_four + 2 * days + marked
+  claim every at in 0..4 { field(codes, at) == first_code(days, marked, at) }
 
-  prove every at in 0..4 { field(marks, at) <= 1 } by bits
+  prove every at in 0..4 { field(marked, at) <= 1 } by bits
 }
 
 proof fn fields_are_cleared(word: u64, spare: u64) {
