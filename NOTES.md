@@ -1,6 +1,8 @@
 # Notes
 
 ## Rules that must always hold
+The top of src/guarantees.stet leads from each of these to its claims and tests.
+
 1. Every predicted date is the one that a plain day-by-day calculation gives for that stand alone.
 2. No brood skips a stage.
 3. No brood flies on a day below the flight threshold, or once winter rest has begun.

@@ -48,21 +48,6 @@ spec fn are_endings(words: [Endings], stand: Stand, coverage: Coverage) -> Bool 
   }
 }
 
-// A row that isn't marked would be the same with any other weather after the measured days.
-pub proof fn unmarked_flights_are_settled(
-  stand: Stand,
-  other: Stand,
-  coverage: Coverage,
-  row: Int,
-) {
-  require stand.starts_like(other, coverage.measured_days)
-
-  spec code = ending(stand, coverage, row)
-  claim if code != no_row.code and not has_mark(code) { ending(other, coverage, row) == code }
-
-  model.flights_are_settled(stand, other, coverage.measured_days)
-}
-
 spec fn are_endings_for(words: [Endings], climate: Climate, coding: Coding, code: Size) -> Bool {
   opaque
 

@@ -1,5 +1,40 @@
-// The rules in NOTES.md that compare what several functions return. Only the proofs use the model,
-// and not the claims, so a mistake in the model can't make one true.
+// Where each rule in NOTES.md is claimed or tested. A claim that compares what several functions
+// return is in this file or in guarantees/, whose files are parts of `reports` so that they can see
+// its rows. A claim about one function is on that function.
+//
+//  1. Every date is the plain version's.
+//     Claims: `flights_match_the_plain_version` and `mornings_match_the_plain_version`, below.
+//     Tests: development.tests, commands/plain_version.tests and test/large.py.
+//  2. No brood skips a stage.
+//     Claims: `listed_flights_are_possible`, below, `model.steps_are_in_order` and
+//     `development.develop`.
+//  3. No flight is on a cold day or in winter rest.
+//     Claims: `listed_flights_are_possible`, below, and `model.rest_begins_on_time`.
+//     Tests: development.tests.
+//  4. No deadline is too late.
+//     Claims: guarantees/deadlines.stet. Tests: inspection.tests and commands/weekdays.tests.
+//  5. The inspection list is complete and in order.
+//     Claims: `Agenda.new` in inspect_report.stet, and `sorted_stops` in visit_ranges.stet.
+//     Tests: inspection.tests, commands/inspect.tests, commands/spread.tests and test/country.sh.
+//  6. A date without a mark is settled.
+//     Claims: guarantees/marks.stet. Tests: commands/marks.tests.
+//  7. The range holds.
+//     Claims: guarantees/spread.stet.
+//     Tests: commands/spread.tests, which alone covers a marked date with a spread of 0.
+//  8. `--weekdays` keeps to weekdays, and changes nothing else.
+//     Claims: guarantees/weekdays.stet. Tests: commands/weekdays.tests.
+//  9. No measured temperature is replaced.
+//     Claims: `Climate.fill` and `Climate.cases` in weather.stet. Tests: weather.tests.
+// 10. Nonsense is refused, and no line becomes part of another row.
+//     Tests: commands/folder.tests, commands/line_breaks.tests, commands/plain_version.tests,
+//     pieces.tests, and those of each file's reader.
+// 11. A forecast never passes as measured.
+//     Tests: commands/columns.tests and weather.tests.
+// 12. A CSV row doesn't depend on other stands.
+//     Tests: commands/csv_output.tests and labels.tests.
+//
+// Below, only the proofs use the model, and not the claims, so a mistake in the model can't make
+// one true.
 import ./calendar { no_day, stage_count }
 import ./development { Limits, flights, mornings, stand_at }
 import ./inspection { deadline }
@@ -91,36 +126,5 @@ pub proof fn listed_flights_are_possible(
   if flights(Limits(rules), days, sites) returns table {
     calendar.day_reads_back(table.of_site(rank), stand.flights(), earlier)
     calendar.day_reads_back(table.of_site(rank), stand.flights(), max(earlier - 1, 0))
-  }
-}
-
-// If a site has a listed flight that's still to come, it has a deadline, and that's more than the
-// margin before the flight.
-pub proof fn deadline_comes_before_every_flight(
-  limits: Limits,
-  days: Filled,
-  sites: [Site],
-  rank: Size,
-  today: Int,
-  margin: Days,
-  earlier: Size,
-) {
-  require rank < sites.size
-
-  claim if flights(limits, days, sites) returns table
-      and mornings(limits, days, sites, today) returns found {
-    flight = table.of_site(rank).day(earlier)
-    flight == no_day
-      or flight < today
-      or deadline(found[rank], today, margin) is some(day) and day + margin < flight
-  }
-
-  stand = stand_at(limits, days, sites[rank])
-  if flights(limits, days, sites) returns table {
-    calendar.day_reads_back(table.of_site(rank), stand.flights(), earlier)
-  }
-
-  if stand.flights().get(earlier) is some(flight) and flight >= today {
-    model.deadline_comes_first(stand, today, margin, flight)
   }
 }

@@ -54,24 +54,6 @@ pub inline fn shown(last_day: Deadline?, margin: Days, week: Week?) -> Deadline?
   week?.working_day(day, is_monday_too_late: margin == 0) else day
 }
 
-pub proof fn later_weather_keeps_the_deadline(
-  stand: Stand,
-  other: Stand,
-  known: Int,
-  morning: Morning,
-  today: Int,
-  margin: Days,
-) {
-  require stand.has_morning(today, morning), stand.starts_like(other, known)
-  claim if settled_by(morning, today) < known {
-    other.deadline(today, margin) == stand.deadline(today, margin)
-  }
-
-  if (stand.ready_day(morning.brood) else stand.rest()) < known {
-    model.ready_day_is_settled(stand, other, known, morning.brood)
-  }
-}
-
 // A stand's *turn* is its deadline, counted from the earliest that there can be with its margin. It
 // has no mark, though a `Marked` may hold one as its value.
 pub type Turn = u16

@@ -1,5 +1,6 @@
 // What each command lists.
-part flights_report, flight_ranges, inspect_report, visit_ranges, weekends, traps_report
+part flights_report, flight_ranges, inspect_report, visit_ranges, traps_report
+part guarantees/deadlines, guarantees/marks, guarantees/spread, guarantees/weekdays
 part proofs/reports, proofs/flights_report, proofs/inspect_report
 
 import parallel

@@ -222,41 +222,6 @@ inline fn CatchRow.new(
   }
 }
 
-// A flight or a verdict that isn't marked would be the same with any other weather after the
-// measured days.
-pub proof fn unmarked_comparisons_are_settled(
-  caught: Catch,
-  rules: thresholds.Traps,
-  season_days: Int,
-  coverage: Coverage,
-  stand: Stand,
-  outlook: [u64],
-  other: Stand,
-  other_outlook: [u64],
-) {
-  require is_outlook(outlook, stand, coverage), is_outlook(other_outlook, other, coverage)
-  require stand.starts_like(other, coverage.measured_days)
-
-  claim if CatchRow(caught, outlook, rules, season_days) returns a
-      and CatchRow(caught, other_outlook, rules, season_days) returns b {
-    is_same_flight =
-      a.flight.number() == b.flight.number() and a.flight.day().value() == b.flight.day().value()
-    (a.flight.day().is_marked() or is_same_flight and a.days_after == b.days_after)
-      and (a.verdict.is_marked() or a.verdict.value() == b.verdict.value())
-  }
-
-  traps.later_weather_keeps_the_comparison(
-    caught,
-    rules,
-    season_days,
-    coverage.measured_days,
-    stand,
-    read_outlook(outlook).0,
-    other,
-    read_outlook(other_outlook).0,
-  )
-}
-
 simd fn catch_page(
   report: Sheet,
   wording: Wording,

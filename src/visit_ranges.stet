@@ -86,71 +86,6 @@ fn visit_ranges_at(
   })
 }
 
-// In any weather within the spread, the deadline is in its range.
-pub proof fn visit_ranges_hold(
-  climate: Climate,
-  station: Size,
-  days: Filled,
-  spread: Spread,
-  real: Filled,
-  limits: Limits,
-  sites: [Site],
-  rank: Size,
-  today: Int,
-  margin: thresholds.Days,
-  week: Week?,
-) {
-  require rank < sites.size, days.means.size == days.highs.size
-  require climate.could_turn_out(station, days, spread, real)
-
-  claim if climate.cases(station, days, spread) returns cases
-      and visit_ranges_at(limits, cases, sites, today, margin, week) returns ranges
-      and visits_at(limits, real, sites, today, margin, week) returns visits {
-    deadline = visits[rank].deadline(margin)
-    model.is_no_later(deadline_at(ranges[rank].earliest.value(), margin), deadline)
-      and model.is_no_later(deadline, deadline_at(ranges[rank].latest.value(), margin))
-  }
-
-  if climate.cases(station, days, spread) returns cases {
-    (stands, stand) = (trio_at(limits, cases, sites[rank]), stand_at(limits, real, sites[rank]))
-    model.deadline_is_between(stands.cool, stand, stands.warm, today, margin)
-    early = stands.warm.crossed_deadline(stands.cool, today, margin)
-    late = stands.cool.crossed_deadline(stands.warm, today, margin)
-    own = stand.deadline(today, margin)
-    model.moving_keeps_the_order(early, own, margin, week)
-    model.moving_keeps_the_order(own, late, margin, week)
-  }
-}
-
-// A deadline that isn't marked is its own `earliest` and `latest`.
-pub proof fn unmarked_visits_have_no_range(
-  climate: Climate,
-  station: Size,
-  days: Filled,
-  spread: Spread,
-  limits: Limits,
-  sites: [Site],
-  rank: Size,
-  today: Int,
-  margin: thresholds.Days,
-  week: Week?,
-) {
-  require rank < sites.size, days.means.size == days.highs.size
-
-  claim if climate.cases(station, days, spread) returns cases
-      and visit_ranges_at(limits, cases, sites, today, margin, week) returns ranges
-      and not ranges[rank].visit.turn.is_marked() {
-    ranges[rank].earliest == ranges[rank].visit.turn
-      and ranges[rank].latest == ranges[rank].visit.turn
-  }
-
-  if climate.cases(station, days, spread) returns cases {
-    (stands, known) = (trio_at(limits, cases, sites[rank]), days.coverage.measured_days)
-    model.past_is_settled(stands.expected, stands.warm, known, min(today, known))
-    model.past_is_settled(stands.expected, stands.cool, known, min(today, known))
-  }
-}
-
 spec fn VisitRange.is_for(
   self,
   climate: Climate,

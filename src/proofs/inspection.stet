@@ -58,3 +58,21 @@ proof fn one_more_is_merged(
   more = pieces[piece].rows[starts[day]..starts[day + 1]].map(row => Place { piece, row })
   members_make_a_run(pieces, more, day, piece)
 }
+
+pub proof fn later_weather_keeps_the_deadline(
+  stand: Stand,
+  other: Stand,
+  known: Int,
+  morning: Morning,
+  today: Int,
+  margin: Days,
+) {
+  require stand.has_morning(today, morning), stand.starts_like(other, known)
+  claim if settled_by(morning, today) < known {
+    other.deadline(today, margin) == stand.deadline(today, margin)
+  }
+
+  if (stand.ready_day(morning.brood) else stand.rest()) < known {
+    model.ready_day_is_settled(stand, other, known, morning.brood)
+  }
+}

@@ -51,3 +51,35 @@ proof fn comparison_is_settled(
       and (one.verdict_settled_by >= known or one.verdict == other.verdict)
   }
 }
+
+// No weather after the day that settles a part of a comparison can change that part.
+pub proof fn later_weather_keeps_the_comparison(
+  trapped: Catch,
+  rules: Traps,
+  season_days: Int,
+  known: Int,
+  stand: Stand,
+  flights: Flights,
+  other: Stand,
+  other_flights: Flights,
+) {
+  require stand.has_flights(flights),
+    other.has_flights(other_flights),
+    stand.starts_like(other, known)
+
+  claim if compare(trapped, flights, rules, season_days) returns a
+      and compare(trapped, other_flights, rules, season_days) returns b {
+    (a.flight_settled_by >= known or a.flight == b.flight)
+      and (a.verdict_settled_by >= known or a.verdict == b.verdict)
+  }
+
+  if Neighbors(flights, trapped.last_day) returns a
+      and Neighbors(other_flights, trapped.last_day) returns b {
+    model.flights_are_settled(stand, other, known)
+    sure = if stand.rest() < known { 1 << 40 } else { known }
+    neighbors_are_settled(a, stand.flights(), b, other.flights(), trapped.last_day, sure)
+    comparison_is_settled(
+      trapped, rules, season_days, known, sure, a, flights.rest, b, other_flights.rest,
+    )
+  }
+}
