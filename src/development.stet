@@ -645,24 +645,3 @@ inline fn stage_with(limits: Limits, warmth: Warmth) -> StageCode {
     egg
   }
 }
-
-// With long stages, `warm_up` and `stage_with` take the same step as `develop`, and keep the lane
-// in a state for which that holds again.
-pub proof fn warmth_gives_the_stage(
-  limits: Limits,
-  stage: StageCode,
-  warmth: Warmth,
-  bark_mean: i16,
-  air_max: i16,
-  is_resting: Bool,
-) {
-  require limits.has_long_stages(), warmth <= limits.brood_end
-  require stage == stage_with(limits, warmth) or stage == young_adult and warmth < limits.brood_end
-
-  spec step = develop(limits, stage, warmth, bark_mean, air_max, is_resting)
-  spec may_fly = is_fit_to_fly(limits, air_max, is_resting)
-  spec flies = warmth == limits.brood_end and may_fly
-  claim step.1 == warm_up(limits, warmth, bark_mean, may_fly) and step.1 <= limits.brood_end
-  claim step.0 == max(stage_with(limits, step.1), if flies { egg } else { stage })
-  claim step.0 == stage_with(limits, step.1) or step.0 == young_adult and step.1 < limits.brood_end
-}

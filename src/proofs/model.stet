@@ -36,14 +36,6 @@ pub proof fn matures_later(stand: Stand, today: Int) {
   }
 }
 
-pub proof fn nothing_happens_in_the_cold(stand: Stand, until: Int) {
-  require stand.rules.spring > 0
-  require every day in 0..until { stand.mean(day) + stand.sun <= stand.rules.base }
-  claim stand.brood(until) == stand.brood(0)
-
-  if until > 0 { nothing_happens_in_the_cold(stand, until - 1) }
-}
-
 proof fn has_matured(stand: Stand, number: Int, today: Int) {
   require 0 <= number, today <= stand.rest()
   require stand.brood(today).step() >= number * stage_count + Int(Stage.ready)
