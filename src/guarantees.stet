@@ -87,7 +87,7 @@ pub proof fn mornings_match_the_plain_version(
     diary.rest == Int(morning.rest)
       and morning.brood == past.filter(entry => entry.1 is :egg).size
       and morning.stage == (past.last()?.1 else :young_adult)
-      and deadline(morning, today, margin)
+      and deadline(morning.ready, morning.rest, today, margin)
         == if ready < morning.rest and today <= morning.rest { some(ready - margin) } else { none }
   }
 

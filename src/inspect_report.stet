@@ -27,11 +27,11 @@ inline fn Visit.new(
     inspection.later_weather_keeps_the_deadline(modeled, other, known, stand, today, margin)
   }
 
-  deadline = inspection.deadline(stand, today, margin)
+  deadline = inspection.deadline(stand.ready, stand.rest, today, margin)
   Visit {
     step: Marked(stand.brood * stage_count + Int(stand.stage), coverage.is_filled_by(today - 1)),
     turn: Marked(
-      inspection.turn(inspection.shown(deadline, margin, week), margin),
+      inspection.turn(deadline, margin, week),
       coverage.is_filled_by(inspection.settled_by(stand, today)),
     ),
   }
@@ -99,10 +99,11 @@ spec fn Round.is_queued(self) -> Bool {
     and every at, row in @rows { @by_row.get(row) == @visits[at] }
 }
 
-spec fn shown(rounds: [Round], runs: [Run]) -> List<Visit> {
+// The visits that these runs cover, in their order.
+spec fn visits_in(rounds: [Round], runs: [Run]) -> List<Visit> {
   run = runs.last() else return []
   fits = run.piece < rounds.size and run.from <= run.to <= rounds[run.piece].visits.size
-  shown(rounds, runs[..runs.size - 1])
+  visits_in(rounds, runs[..runs.size - 1])
     + if fits { rounds[run.piece].visits[run.from..run.to] } else { [] }
 }
 
@@ -227,7 +228,7 @@ fn Agenda.new(
 ) -> Agenda {
   spec pieces = result.rounds.map(round => round.piece())
   spec stands = inspection.listed(pieces, result.runs)
-  spec visits = shown(result.rounds, result.runs)
+  spec visits = visits_in(result.rounds, result.runs)
 
   // Each stand's brood, stage and deadline are the model's, for its own site and station.
   claim result.rounds.size == names.size, result.found.sites.coding == Coding(climate.rules.terrain)
@@ -353,7 +354,7 @@ inline fn gather(
   rounds: [Round],
   count: Size,
 ) -> List<Visit> {
-  claim result == shown(rounds, runs)
+  claim result == visits_in(rounds, runs)
 
   var visits = List<Visit>()
   visits.reserve_exact(count)

@@ -11,47 +11,42 @@ import ./workweek { Week, max_days_back }
 // A day of the season, or one before it.
 pub type Deadline = Int where -max_season_days - max_days_back <= it < max_season_days
 
-// Returns the day on which the brood that's in the trees this morning is, or was, ready to fly.
-// It's none if winter rest keeps that brood in.
-inline fn ready_day(stand: Morning, today: Int) -> Day? {
-  if today <= stand.rest { stand.ready } else { none }
-}
-
-// Returns the last day for removing the trees that are infested this morning. It may have passed.
-pub inline fn deadline(stand: Morning, today: Int, margin: Days) -> Deadline? {
+// Returns the last day for removing a brood's trees, which may have passed. It's none if winter
+// rest keeps that brood in. `ready` and `rest` are as in a `Morning`, but the brood may also be one
+// that has flown or hasn't begun.
+pub inline fn deadline(ready: Day?, rest: Day, today: Int, margin: Days) -> Deadline? {
   // If the brood can still fly on some day, there's a deadline, and it's more than the margin
   // before that.
-  claim every flight in 0..stand.rest {
-    if flight >= today and stand.ready is some(ready) and flight > ready {
+  claim every flight in 0..rest {
+    if flight >= today and ready is some(ready_on) and flight > ready_on {
       result is some(day) and day + margin < flight
     }
   }
 
-  // It's exactly the model's day.
+  // It's exactly the model's day, for the brood that's in the trees and for any other.
   claim every modeled: Stand {
-    if modeled.has_morning(today, stand) { result == modeled.deadline(today, margin) }
+    if rest == modeled.rest() and ready == modeled.ready_day(modeled.brood(today).number) {
+      result == modeled.deadline(today, margin)
+    }
   }
 
-  try ready_day(stand, today) - margin
-}
+  claim every modeled: Stand {
+    every brood: Int {
+      if rest == modeled.rest() and ready == modeled.ready_day(brood) {
+        result == modeled.deadline_for(brood, today, margin)
+      }
+    }
+  }
 
-// Returns the deadline for any brood that's ready on this day, even one that has flown or hasn't
-// begun. `rest` is the first day of winter rest.
-pub inline fn brood_deadline(ready: Day?, rest: Day, today: Int, margin: Days) -> Deadline? {
   if today <= rest { try ready - margin } else { none }
 }
 
 // Returns the last day whose weather can change the deadline. That's later than the deadline, and
 // it includes the days so far, on which the brood might have flown.
 pub inline fn settled_by(stand: Morning, today: Int) -> Int {
-  if ready_day(stand, today) is some(ready) { max(ready + 1, today) - 1 } else { stand.rest }
-}
-
-// Given a `week`, this moves a deadline off the weekend, but never past the day on which its brood
-// is ready. With no margin the deadline is that day, and any other margin leaves room for a Monday.
-pub inline fn shown(last_day: Deadline?, margin: Days, week: Week?) -> Deadline? {
-  day = try last_day
-  week?.working_day(day, is_monday_too_late: margin == 0) else day
+  // With no margin, the deadline is the day on which the brood is ready.
+  ready = deadline(stand.ready, stand.rest, today, margin: 0) else return stand.rest
+  max(ready + 1, today) - 1
 }
 
 // A stand's *turn* is its deadline, counted from the earliest that there can be with its margin. It
@@ -61,8 +56,10 @@ pub type Turn = u16
 // That of a stand with no deadline, which is the last.
 pub const no_turn = no_day + max_days_back
 
-pub inline fn turn(last_day: Deadline?, margin: Days) -> Turn {
-  u16(last_day.map(day => day + margin + max_days_back) else no_turn)
+// Given a `week`, it's the turn of the deadline once that has been moved off the weekend.
+pub inline fn turn(last_day: Deadline?, margin: Days, week: Week?) -> Turn {
+  day = last_day else return no_turn
+  u16((week?.working_day(day, margin) else day) + margin + max_days_back)
 }
 
 // The rows of one piece of stands.csv by turn, and where among them each turn starts.

@@ -11,7 +11,7 @@ fn held_back(today: Int, rest: Int = 24) -> Deadline? {
   rules.winter_rest.latest = rules.season.date_of(rest)
   for day in [10, 11, 20, 21, 22, 23] { days[day].max = 16 }
   stands = mornings(Limits(rules), in_lanes(days), [Site { station: 0, air: 0, sun: 5 }], today)
-  deadline(stands[0], today, 3)
+  deadline(stands[0].ready, stands[0].rest, today, 3)
 }
 
 test "a deadline stands until its brood has flown, or winter rest has begun" {
@@ -23,7 +23,7 @@ test "a deadline stands until its brood has flown, or winter rest has begun" {
 
 test "a brood that isn't ready before winter rest has no deadline" {
   expect held_back(13, rest: 19) is none
-  expect deadline(Morning { brood: 0, stage: :young_adult, ready: none, rest: 19 }, 0, 3) is none
+  expect deadline(ready: none, rest: 19, today: 0, margin: 3) is none
 }
 
 test "a deadline is more than the margin before any flight that's still to come" (seed: u64) {
@@ -33,7 +33,8 @@ test "a deadline is more than the margin before any flight that's still to come"
   for index, stand in mornings(Limits(rules), in_lanes(weather[0]), sites, today) {
     for (day, stage) in plain.follow(rules, weather[0], sites[index]).entries {
       if stage is :egg and day >= today {
-        expect deadline(stand, today, margin) is some(last) and last + margin < day
+        expect deadline(stand.ready, stand.rest, today, margin) is some(last)
+          and last + margin < day
       }
     }
   }
@@ -41,7 +42,7 @@ test "a deadline is more than the margin before any flight that's still to come"
 
 // Returns the stands' numbers in the order of inspection, when they come in pieces of three.
 fn planned(deadlines: [Deadline?], margin: Days) -> List<Int> {
-  queues = deadlines.chunks(3).map(piece => queue(piece.map(day => turn(day, margin))))
+  queues = deadlines.chunks(3).map(piece => queue(piece.map(day => turn(day, margin, week: none))))
 
   // A test never works out a proof-only argument.
   plan(queues.map(one => one.starts[..]), proof_only([])).flat_map(run => {
@@ -84,7 +85,8 @@ test "no other weather on the filled-in days changes what isn't marked" (seed: u
       changed = mornings(limits, other, local, today)
       for rank, stand in mornings(limits, given, local, today) {
         if not coverage.is_filled_by(settled_by(stand, today)) {
-          expect deadline(stand, today, 3) == deadline(changed[rank], today, 3)
+          expect deadline(stand.ready, stand.rest, today, 3)
+            == deadline(changed[rank].ready, changed[rank].rest, today, 3)
         }
       }
     }

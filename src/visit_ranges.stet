@@ -47,8 +47,8 @@ fn crossed_turns(
 
   ready = development.ready_days(limits, days, sites, other.map(stand => i16(stand.brood)))
   List.filled_by(sites.size, rank => {
-    deadline = inspection.brood_deadline(ready[rank], own[rank].rest, today, margin)
-    inspection.turn(inspection.shown(deadline, margin, week), margin)
+    deadline = inspection.deadline(ready[rank], own[rank].rest, today, margin)
+    inspection.turn(deadline, margin, week)
   })
 }
 

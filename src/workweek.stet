@@ -1,6 +1,6 @@
 // Crews work from Monday to Friday. Days are counted from the season's first, and may be before it.
 import time
-import ./thresholds { Season }
+import ./thresholds { Days, Season }
 
 pub type Weekday = Int where 1 <= it <= 7
 
@@ -27,10 +27,11 @@ pub inline fn Week.weekday(self, day: Int) -> Weekday {
   (@season_starts_on - 1 + day).floor_mod(7) + 1
 }
 
-// Returns the nearest weekday, except that a Sunday goes back to Friday if Monday is too late.
-pub inline fn Week.working_day(self, day: Int, is_monday_too_late: Bool) -> Int {
-  weekday = @weekday(day)
-  if weekday < saturday { return day }
-  if weekday == saturday { return day - 1 }
-  if is_monday_too_late { day - 2 } else { day + 1 }
+// Moves a deadline to the nearest weekday that isn't after the day on which its brood is ready.
+// With no margin the deadline is that day, and any other margin leaves room for a Monday.
+pub inline fn Week.working_day(self, deadline: Int, margin: Days) -> Int {
+  weekday = @weekday(deadline)
+  if weekday < saturday { return deadline }
+  if weekday == saturday { return deadline - 1 }
+  if margin == 0 { deadline - 2 } else { deadline + 1 }
 }

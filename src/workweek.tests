@@ -14,6 +14,6 @@ test "the days of the week are the calendar's, before the season too" {
 test "only a Saturday or a Sunday moves" {
   week = Week(season_from("2026-05-04"))  // That's a Monday.
   days = [-3, -2, -1, 0, 1, 2, 3, 4, 5, 6, 7]
-  expect days.map(day => week.working_day(day, false)) == [-3, -3, 0, 0, 1, 2, 3, 4, 4, 7, 7]
-  expect days.map(day => week.working_day(day, true)) == [-3, -3, -3, 0, 1, 2, 3, 4, 4, 4, 7]
+  expect days.map(day => week.working_day(day, margin: 1)) == [-3, -3, 0, 0, 1, 2, 3, 4, 4, 7, 7]
+  expect days.map(day => week.working_day(day, margin: 0)) == [-3, -3, -3, 0, 1, 2, 3, 4, 4, 4, 7]
 }

@@ -19,7 +19,8 @@ pub proof fn deadline_comes_before_every_flight(
     flight = table.of_site(rank).day(earlier)
     flight == no_day
       or flight < today
-      or inspection.deadline(found[rank], today, margin) is some(day) and day + margin < flight
+      or inspection.deadline(found[rank].ready, found[rank].rest, today, margin) is some(day)
+        and day + margin < flight
   }
 
   stand = stand_at(limits, days, sites[rank])

@@ -7,7 +7,7 @@ proof fn runs_show_their_own_visits(rounds: [Round], runs: [Run]) {
   require every run in runs { run.fits(pieces) }
   decreases runs.size
 
-  claim has_own_visits(rounds, inspection.listed(pieces, runs), shown(rounds, runs))
+  claim has_own_visits(rounds, inspection.listed(pieces, runs), visits_in(rounds, runs))
 
   if runs.last() is some(run) {
     earlier = runs[..runs.size - 1]
