@@ -13,7 +13,7 @@ const middle = 15
 
 data NormalRow { station: Name, month: time.Month, mean: Celsius, max: Celsius }
 
-NormalRow is csv.Csv
+NormalRow is csv.Csv, rows.Columns
 
 NormalRow is pieces.Row {
   fn cells(self) -> List<Text> { [@station, "{@month}", "{@mean}", "{@max}"] }

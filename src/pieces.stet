@@ -18,24 +18,23 @@ pub const usual_size = 256 * 1024
 pub type Contents = file(Path) | text(Text)
 pub data Source { contents: Contents, piece_size: PieceSize = usual_size }
 
-pub trait Row {
+pub trait Row: rows.Columns {
   // Returns the fields, spelled as the quick readers expect.
   cells(self) -> List<Text>
 }
 
 // Calls `parse` on each piece, and `join` on their results. Either may return none for a mistake,
-// which the csv library or `check` then has to find. Only the last field can be optional.
-pub fn Source.read<R: Row + csv.Csv + Owned, P: Copy + Owned, T: Owned>(
+// which the csv library or `check` then has to find.
+pub fn Source.read<R: Row, P: Copy + Owned, T: Owned>(
   self,
   parse: pure fn(Cells) -> P?,
   join: fn(take List<P>) -> T?,
   check: fn(R) fails Refusal,
-  optional_columns: [Str] = [],
 ) -> T {
   text = match @contents {
     :text(given) => given
     :file(path) => {
-      if parse_file<R, P>(path, @piece_size, optional_columns, parse) is some(parts) {
+      if parse_file<R, P>(path, @piece_size, parse) is some(parts) {
         if join(parts) is some(whole) { return whole }
       }
 
@@ -43,30 +42,26 @@ pub fn Source.read<R: Row + csv.Csv + Owned, P: Copy + Owned, T: Owned>(
     }
   }
 
-  if parse_text<R, P>(text, @piece_size, optional_columns, parse) is some(parts) {
+  if parse_text<R, P>(text, @piece_size, parse) is some(parts) {
     if join(parts) is some(whole) { return whole }
   }
 
-  rows.read<R>(text, check, optional_columns)
+  rows.read<R>(text, check)
   panic("a file is refused only if it has a mistake")
 }
 
 // Only tries the quick way, and returns none if anything stands in it.
-pub fn skim<R: Row + csv.Csv + Owned, P: Copy + Owned>(
-  path: Path,
-  parse: pure fn(Cells) -> P?,
-) -> List<P>? {
-  parse_file<R, P>(path, usual_size, [], parse) catch io.Error(_) { none }
+pub fn skim<R: Row, P: Copy + Owned>(path: Path, parse: pure fn(Cells) -> P?) -> List<P>? {
+  parse_file<R, P>(path, usual_size, parse) catch io.Error(_) { none }
 }
 
 data Unparsed {}
 
 // Cuts the file at line feeds, since each row is one line. Returns none for a mistake, and also for
 // a file that's being changed.
-fn parse_file<R: Row + csv.Csv + Owned, P: Copy + Owned>(
+fn parse_file<R: Row, P: Copy + Owned>(
   path: Path,
   piece_size: PieceSize,
-  optional_columns: [Str],
   parse: pure fn(Cells) -> P?,
 ) -> List<P>? {
   before = try io.stat(path)
@@ -75,13 +70,13 @@ fn parse_file<R: Row + csv.Csv + Owned, P: Copy + Owned>(
   file = io.open(path)
   beginning = try file.read_exact(0, min(before.size, 4096))
   headings = try beginning[..try rows.header_size(beginning)].utf8()
-  header = Header.read<R>(headings, optional_columns) catch BadInput(_) { return none }
+  header = Header.read<R>(headings) catch BadInput(_) { return none }
   count = (before.size - header.size).ceil_div(piece_size)
   offsets = List.filled_by(count, index => header.size + index * piece_size)
   parts = cores.map(offsets, at => {
     piece = Piece.read(file, before.size, at, min(piece_size, before.size - at))
       else fail Unparsed {}
-    piece.parse<R, P>(header, optional_columns, parse) else fail Unparsed {}
+    piece.parse<R, P>(header, parse) else fail Unparsed {}
   }) catch Unparsed(_) {
     return none
   }
@@ -89,19 +84,18 @@ fn parse_file<R: Row + csv.Csv + Owned, P: Copy + Owned>(
   if file.stat() == before { parts } else { none }
 }
 
-fn parse_text<R: Row + csv.Csv + Owned, P: Copy + Owned>(
+fn parse_text<R: Row, P: Copy + Owned>(
   text: Str,
   piece_size: PieceSize,
-  optional_columns: [Str],
   parse: pure fn(Cells) -> P?,
 ) -> List<P>? {
-  header = Header.read<R>(text, optional_columns) catch BadInput(_) { return none }
+  header = Header.read<R>(text) catch BadInput(_) { return none }
   body = text.bytes[header.size..]
   cuts: List<Size> = [0] + split.split_offsets(body, piece_size) + [body.size]
   parallel.filled_by(cuts.size - 1, index => {
     lines = body[cuts[index]..cuts[index + 1]]
     piece = Piece { bytes: lines + [0; padding + 1], from: 0, to: lines.size }
-    piece.parse<R, P>(header, optional_columns, parse) else fail Unparsed {}
+    piece.parse<R, P>(header, parse) else fail Unparsed {}
   }) catch Unparsed(_) {
     return none
   }
@@ -133,12 +127,7 @@ fn line_end(text: [u8], from: Size) -> Size {
 }
 
 // Tries the quickest way first. The library then deals with quotes, and last with odd spellings.
-fn Piece.parse<R: Row + csv.Csv + Owned, P: Owned>(
-  take self,
-  header: Header,
-  optional_columns: [Str],
-  parse: pure fn(Cells) -> P?,
-) -> P? {
+fn Piece.parse<R: Row, P: Owned>(take self, header: Header, parse: pure fn(Cells) -> P?) -> P? {
   // The file's last line needn't have an ending, but it can't have half of one.
   if @from < @to and @bytes[@to - 1] != '\n' {
     if @bytes[@to - 1] == '\r' { return none }
@@ -167,11 +156,7 @@ fn Piece.parse<R: Row + csv.Csv + Owned, P: Owned>(
   if unquoted.parse(parse) is some(part) { return part }
 
   var respelled = cells.Collected(csv.column_names<R>().size)
-  rows.read<R>(
-    text,
-    row => for cell in row.cells() { respelled.add(cell) },
-    optional_columns,
-  ) catch BadInput(_) {
+  rows.read<R>(text, row => for cell in row.cells() { respelled.add(cell) }) catch BadInput(_) {
     return none
   }
 

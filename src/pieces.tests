@@ -6,7 +6,7 @@ with Fs, Disk, FileInfo, FileControl = FakeDisk.new()
 
 data Pair { name: Text, count: u32 }
 
-Pair is csv.Csv
+Pair is csv.Csv, rows.Columns
 
 Pair is Row {
   fn cells(self) -> List<Text> { [@name, "{@count}"] }
@@ -44,8 +44,7 @@ test "a file has the same rows wherever it's cut" {
 
 test "a file that has no mistake is never read whole" {
   io.save("pairs.csv", "name,count\n" + "a,1\n\"b\", 2\n".repeat(50))
-  expect parse_file<Pair, List<Pair>>("pairs.csv", each(1..15), [], parse_pairs)?.flatten().size
-    == 100
+  expect parse_file<Pair, List<Pair>>("pairs.csv", each(1..15), parse_pairs)?.flatten().size == 100
 }
 
 test "the first mistake is reported, whichever piece has it" {

@@ -24,8 +24,8 @@ const longest_name = 200
 data StationRow { station: Name, elevation: Elevation }
 data StandRow { stand: StandName, station: Name, elevation: Elevation, exposure: Name }
 
-StationRow is csv.Csv
-StandRow is csv.Csv
+StationRow is csv.Csv, rows.Columns
+StandRow is csv.Csv, rows.Columns
 
 StationRow is pieces.Row {
   fn cells(self) -> List<Text> { [@station, "{@elevation}"] }

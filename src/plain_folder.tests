@@ -26,11 +26,18 @@ data StandRow { stand: StandName, station: Name, elevation: Elevation, exposure:
 data NormalRow { station: Name, month: time.Month, mean: Celsius, max: Celsius }
 data Reading { station: Name, date: time.Date, mean: Celsius?, max: Celsius?, estimated: Bool? }
 
-StationRow is csv.Csv
-StandRow is csv.Csv
-NormalRow is csv.Csv
+StationRow is csv.Csv, rows.Columns
+StandRow is csv.Csv, rows.Columns
+NormalRow is csv.Csv, rows.Columns
+Catch is csv.Csv, rows.Columns
 Reading is csv.Csv
-Catch is csv.Csv
+
+Reading is rows.Columns {
+  optional = rows.OptionalColumn {
+    name: "estimated",
+    advice: "an empty column will do if everything was measured",
+  }
+}
 
 data Station {
   elevation: Int,
@@ -38,8 +45,8 @@ data Station {
   normals: Map<Int, Temperatures> = Map(),
 }
 
-fn read_rows<T: csv.Csv + Owned>(file: Str, text: Str, handle: fn(T) fails Refusal) {
-  rows.read<T>(text, handle, ["estimated"]) catch e { fail BadInput { message: "{file}: {e}" } }
+fn read_rows<T: rows.Columns>(file: Str, text: Str, handle: fn(T) fails Refusal) {
+  rows.read<T>(text, handle) catch e { fail BadInput { message: "{file}: {e}" } }
 
   // That's the program's own reader, so this checks that what it accepts has no line break.
   accepted = csv.rows(text, ',') catch e { panic("it was accepted: {e}") }

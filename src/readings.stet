@@ -20,6 +20,13 @@ data WeatherRow {
 
 WeatherRow is csv.Csv
 
+WeatherRow is rows.Columns {
+  optional = rows.OptionalColumn {
+    name: "estimated",
+    advice: "an empty column will do if everything was measured",
+  }
+}
+
 WeatherRow is pieces.Row {
   fn cells(self) -> List<Text> {
     given = [@mean, @max].map(value => value.map(known => "{known}") else "")
@@ -125,7 +132,6 @@ pub fn read(source: Source, stations: Names, rules: Thresholds) -> Records {
 
       seen.add(key)
     },
-    optional_columns: ["estimated"],
   )
 }
 

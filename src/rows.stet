@@ -21,6 +21,13 @@ fn column_name(heading: Str) -> Text {
   unicode.trim_where(heading, c => c.is_space() or unicode.is_default_ignorable(c)).lower_ascii()
 }
 
+// A row's type, which has a field for each of its file's columns.
+pub trait Columns: csv.Csv + Owned { const optional: OptionalColumn? = none }
+
+// A column that a file may lack, which has to be the last field. `advice` is for someone whose file
+// is refused for lacking it.
+pub data OptionalColumn { name: Str, advice: Str }
+
 pub data Header {
   size: Size,           // In the file.
   text: Text,           // It has as many lines as in the file, but only the fields' names.
@@ -56,7 +63,7 @@ fn line_break_after(earlier_lines: Str) -> BadInput {
 
 // Columns are found by name, and any others are ignored. But one of those could be an optional
 // column that's misspelled, so only a file that has no others can leave that out.
-pub fn Header.read<T: csv.Csv>(text: Str, optional_columns: [Str]) -> Header fails BadInput {
+pub fn Header.read<T: Columns>(text: Str) -> Header fails BadInput {
   lines = text[..header_size(text) else text.size]
   if broken_row(lines) is some(start) { fail line_break_after(lines[..start]) }
 
@@ -72,10 +79,10 @@ pub fn Header.read<T: csv.Csv>(text: Str, optional_columns: [Str]) -> Header fai
     if count > 1 { fail BadInput { message: "two columns are named {field}" } }
     if count == 1 { continue }
     lack = "there's no column named {field}"
-    if not optional_columns.has(field) { fail BadInput { message: lack } }
+    optional = T.optional else fail BadInput { message: lack }
+    if optional.name != field { fail BadInput { message: lack } }
     if names.has("") {
-      remedy = "an empty column will do if everything was measured"
-      fail BadInput { message: "{lack}, which a file with other columns needs ({remedy})" }
+      fail BadInput { message: "{lack}, which a file with other columns needs ({optional.advice})" }
     }
   }
 
@@ -88,13 +95,10 @@ pub fn Header.read<T: csv.Csv>(text: Str, optional_columns: [Str]) -> Header fai
 }
 
 // Passes each row to `handle`.
-pub fn read<T: csv.Csv + Owned>(
-  text: Str,
-  handle: fn(T) fails Refusal,
-  optional_columns: [Str] = [],
-) fails BadInput {
-  options = csv.RecordOptions { trim_cells: true, allow_missing: optional_columns }
-  header = Header.read<T>(text, optional_columns)
+pub fn read<T: Columns>(text: Str, handle: fn(T) fails Refusal) fails BadInput {
+  header = Header.read<T>(text)
+  allow_missing: List<Str> = if T.optional is some(column) { [column.name] } else { [] }
+  options = csv.RecordOptions { trim_cells: true, allow_missing }
   end = broken_row(text) else text.size
   renamed = header.text + text[header.size..end]
   var reader = csv.named_reader(renamed, ',') catch e { panic("the header was checked: {e}") }

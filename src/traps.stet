@@ -16,7 +16,7 @@ import ./thresholds { Season, Traps }
 // The beetles that one trap caught, from the first day to the last, counting both.
 data CatchRow { stand: Name, first_day: time.Date, last_day: time.Date, beetles: u32 }
 
-CatchRow is csv.Csv
+CatchRow is csv.Csv, rows.Columns
 
 CatchRow is pieces.Row {
   fn cells(self) -> List<Text> { [@stand, "{@first_day}", "{@last_day}", "{@beetles}"] }
