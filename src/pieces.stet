@@ -5,8 +5,6 @@
 import cores
 import csv
 import io
-import parallel
-import csv/split
 import ./cells { Cells, padding }
 import ./rows { BadInput, Header, Refusal }
 
@@ -15,6 +13,7 @@ pub type PieceSize = Size where 0 < it <= usual_size
 
 pub const usual_size = 256 * 1024
 
+// Only tests give a text.
 pub type Contents = file(Path) | text(Text)
 pub data Source { contents: Contents, piece_size: PieceSize = usual_size }
 
@@ -38,11 +37,12 @@ pub fn Source.read<R: Row, P: Copy + Owned, T: Owned>(
         if join(parts) is some(whole) { return whole }
       }
 
+      // It may have no mistake, so the quick readers get a second try, on a copy that can't change.
       io.read_text(path)
     }
   }
 
-  if parse_text<R, P>(text, @piece_size, parse) is some(parts) {
+  if parse_pieces<R, P>(text, :in_memory(text), @piece_size, parse) is some(parts) {
     if join(parts) is some(whole) { return whole }
   }
 
@@ -55,10 +55,10 @@ pub fn skim<R: Row, P: Copy + Owned>(path: Path, parse: pure fn(Cells) -> P?) ->
   parse_file<R, P>(path, usual_size, parse) catch io.Error(_) { none }
 }
 
-data Unparsed {}
+const header_room = 4096
 
-// Cuts the file at line feeds, since each row is one line. Returns none for a mistake, and also for
-// a file that's being changed.
+// Never has the whole file in memory. Returns none for a mistake, but also for a file that's being
+// changed, and for one whose header has no line ending in its first `header_room` bytes.
 fn parse_file<R: Row, P: Copy + Owned>(
   path: Path,
   piece_size: PieceSize,
@@ -68,33 +68,45 @@ fn parse_file<R: Row, P: Copy + Owned>(
   if before.kind is not :file { return none }
 
   file = io.open(path)
-  beginning = try file.read_exact(0, min(before.size, 4096))
+  beginning = try file.read_exact(0, min(before.size, header_room))
   headings = try beginning[..try rows.header_size(beginning)].utf8()
-  header = Header.read<R>(headings) catch BadInput(_) { return none }
-  count = (before.size - header.size).ceil_div(piece_size)
-  offsets = List.filled_by(count, index => header.size + index * piece_size)
-  parts = cores.map(offsets, at => {
-    piece = Piece.read(file, before.size, at, min(piece_size, before.size - at))
-      else fail Unparsed {}
-    piece.parse<R, P>(header, parse) else fail Unparsed {}
-  }) catch Unparsed(_) {
-    return none
-  }
-
+  parts = try parse_pieces<R, P>(headings, :on_disk(file, before.size), piece_size, parse)
   if file.stat() == before { parts } else { none }
 }
 
-fn parse_text<R: Row, P: Copy + Owned>(
-  text: Str,
+// What pieces are cut from.
+type Input = on_disk(read io.File, size: Int) | in_memory([u8])
+
+fn Input.size(self) -> Int {
+  match self {
+    :on_disk(_, size) => size
+    :in_memory(all) => all.size
+  }
+}
+
+// Returns none if the file has shrunk.
+fn Input.read(self, at: Int, size: Size) -> List<u8>? {
+  match self {
+    :on_disk(file, _) => file.read_exact(at, size)
+    :in_memory(all) => copy all[at..at + size]
+  }
+}
+
+data Unparsed {}
+
+// Cuts what follows the header at line feeds, since each row is one line. `beginning` has at least
+// the header.
+fn parse_pieces<R: Row, P: Copy + Owned>(
+  beginning: Str,
+  whole: Input,
   piece_size: PieceSize,
   parse: pure fn(Cells) -> P?,
 ) -> List<P>? {
-  header = Header.read<R>(text) catch BadInput(_) { return none }
-  body = text.bytes[header.size..]
-  cuts: List<Size> = [0] + split.split_offsets(body, piece_size) + [body.size]
-  parallel.filled_by(cuts.size - 1, index => {
-    lines = body[cuts[index]..cuts[index + 1]]
-    piece = Piece { bytes: lines + [0; padding + 1], from: 0, to: lines.size }
+  header = Header.read<R>(beginning) catch BadInput(_) { return none }
+  count = (whole.size() - header.size).ceil_div(piece_size)
+  offsets = List.filled_by(count, index => header.size + index * piece_size)
+  cores.map(offsets, at => {
+    piece = Piece.read(whole, at, min(piece_size, whole.size() - at)) else fail Unparsed {}
     piece.parse<R, P>(header, parse) else fail Unparsed {}
   }) catch Unparsed(_) {
     return none
@@ -105,11 +117,11 @@ fn parse_text<R: Row, P: Copy + Owned>(
 data Piece { bytes: List<u8>, from: Size, to: Size }
 
 // Reads the lines that start within `size` bytes from `at`. Returns none if the file has shrunk.
-fn Piece.read(file: io.File, file_size: Int, at: Int, size: Size) -> Piece? {
+fn Piece.read(whole: Input, at: Int, size: Size) -> Piece? {
   var wanted = size + 256
   loop {
-    available = min(wanted, file_size - at + 1)
-    var bytes = try file.read_exact(at - 1, available)
+    available = min(wanted, whole.size() - at + 1)
+    var bytes = try whole.read(at - 1, available)
     (from, to) = (line_end(bytes, 0), line_end(bytes, size))
     if from > size or to < available - padding or available < wanted {
       bytes[..from].fill(0)

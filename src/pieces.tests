@@ -47,6 +47,16 @@ test "a file that has no mistake is never read whole" {
   expect parse_file<Pair, List<Pair>>("pairs.csv", each(1..15), parse_pairs)?.flatten().size == 100
 }
 
+test "a file whose header is too long for the first try has the same rows" {
+  text = "name,count,{"x".repeat(header_room)}\na,1,\n\"b,c\",22,\r\nd,333,"
+  for size in 1..20 {
+    expect read_pairs(text, size).map(pair => "{pair.name} {pair.count}")
+      == ["a 1", "b,c 22", "d 333"]
+  }
+
+  expect parse_file<Pair, List<Pair>>("pairs.csv", usual_size, parse_pairs) is none
+}
+
 test "the first mistake is reported, whichever piece has it" {
   size = each(1, 5, 100)
   expect read_pairs("name,count\na,1\nb,2\r", size) fails BadInput(_)
