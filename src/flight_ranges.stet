@@ -206,11 +206,11 @@ simd fn flight_range_page(
   for stand, rows in by_stand {
     for row in rows {
       if row.flight == no_row { continue }
-      name = page.start_row(stands.get(stand))
+      name = stands.get(stand)
       page.add_row(name, [
-        page.pick(flown, row.flight.code),
-        page.pick(earliest, row.earliest.code),
-        page.pick(latest, row.latest.code),
+        page.pick(name, flown, row.flight.code),
+        page.pick(name, earliest, row.earliest.code),
+        page.pick(name, latest, row.latest.code),
       ])
     }
   }

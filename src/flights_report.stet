@@ -201,8 +201,8 @@ simd fn flight_rows(found: Forecast<Endings>, codes: Codes) -> FlightRows {
 simd fn flight_page(rows: FlightRows, stands: Labels, endings: Phrases) -> Page {
   var page = Page(rows.count * (stands.mean_size() + endings.longest))
   for row in 0..rows.count {
-    name = page.start_row(stands.get(rows.stands.load_le16(2 * row)))
-    page.add_row(name, [page.pick(endings, rows.endings.load_le16(2 * row))])
+    name = stands.get(rows.stands.load_le16(2 * row))
+    page.add_row(name, [page.pick(name, endings, rows.endings.load_le16(2 * row))])
   }
 
   page

@@ -339,8 +339,11 @@ simd fn visit_page(
   visits = gather(edit stands, runs, names, rounds, count)
   var page = Page(count * (stands.mean_size() + steps.longest + turns.longest))
   for row, visit in visits {
-    name = page.start_row(stands.get(row))
-    page.add_row(name, [page.pick(steps, visit.step.code), page.pick(turns, visit.turn.code)])
+    name = stands.get(row)
+    page.add_row(name, [
+      page.pick(name, steps, visit.step.code),
+      page.pick(name, turns, visit.turn.code),
+    ])
   }
 
   page

@@ -12,7 +12,7 @@ import ./calendar {
 import ./development { Limits, stand_at }
 import ./forecast { Forecast, own_part }
 import ./inspection { Piece, Run, Turn, no_turn }
-import ./labels { Labels }
+import ./labels { Label, Labels }
 import ./marks { Marked, MarkedFlight, flight_code, has_mark, marked_code, no_row }
 import ./model { Stand }
 import ./name_list { NameList }

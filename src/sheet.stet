@@ -4,7 +4,6 @@
 // once, and then only copied. Pages of rows are made on all cores, and printed in order.
 import cores
 import io
-import ./cells { Cell }
 import ./labels { Label, Labels }
 
 // A prediction is marked if it depends on filled-in weather.
@@ -39,13 +38,20 @@ const phrase_size = 32
 
 // In CSV, a name that looks like a formula is quoted, and so is the rest of its row, as
 // `csv.Writer.for_people` has it. So a phrase has a second form, for when that has happened.
-const is_quoting = 1
-const has_mark = 2
+table Form | quote: Str {
+  bare     | ""
+  quoted   | "\""
+}
 
-data Traits { sizes: [u8; 2], flags: u16 }
+inline fn Form.after(name: Label) -> Form {
+  if name.quotes_rest { :quoted } else { :bare }
+}
+
+// `sizes` has one for each form.
+data Traits { sizes: [u8; 2], has_mark: Bool }
 
 pub type Phrases {
-  forms: [List<[u8; phrase_size]>; 2] = [[], []],
+  forms: [List<[u8; phrase_size]>; 2] = [[], []],  // A table has no quoted ones.
   traits: List<Traits> = [],
   pub readonly longest: Size = 0,  // Of those that aren't quoted.
 }
@@ -55,13 +61,12 @@ pub type Phrases {
 pub fn Sheet.phrases(self, first_column: Size, columns: [List<Entry>]) -> Phrases {
   var made = Phrases {}, text = ""
   for row in 0..columns[0].size {
-    var traits = Traits { sizes: [0, 0], flags: 0 }
-    for form in 0..=Int(@is_csv) {
-      is_quoted = form == is_quoting
+    var traits = Traits { sizes: [0, 0], has_mark: columns.any(entries => entries[row].is_marked) }
+    for form in Form.all {
+      if form is :quoted and not @is_csv { continue }
       text.clear()
       for offset, entries in columns {
-        if entries[row].is_marked { traits.flags |= has_mark }
-        @add_cell(edit text, first_column + offset, entries[row], is_quoted)
+        @add_cell(edit text, first_column + offset, entries[row], form)
       }
 
       if first_column + columns.size == @columns.size {
@@ -71,12 +76,12 @@ pub fn Sheet.phrases(self, first_column: Size, columns: [List<Entry>]) -> Phrase
 
       var bytes = [u8(0); phrase_size]
       bytes[..text.size].copy_from(text)
-      made.forms[form].push(bytes)
-      traits.sizes[form] = u8(text.size)
+      made.forms[Int(form)].push(bytes)
+      traits.sizes[Int(form)] = u8(text.size)
     }
 
     made.traits.push(traits)
-    made.longest = max(made.longest, traits.sizes[0])
+    made.longest = max(made.longest, traits.sizes[Int(Form.bare)])
   }
 
   made
@@ -90,7 +95,7 @@ pub fn Phrases.followed_by(self, others: Phrases) -> Phrases {
   for first, before in @traits {
     for second, after in others.traits {
       sizes = [before.sizes[0] + after.sizes[0], before.sizes[1] + after.sizes[1]]
-      made.traits.push(Traits { sizes, flags: before.flags | after.flags })
+      made.traits.push(Traits { sizes, has_mark: before.has_mark or after.has_mark })
       for form, texts in @forms {
         var bytes = texts.get(first) else continue
         bytes[before.sizes[form]..sizes[form]].copy_from(
@@ -104,10 +109,10 @@ pub fn Phrases.followed_by(self, others: Phrases) -> Phrases {
   made
 }
 
-fn Sheet.add_cell(self, edit text: Text, column: Size, entry: Entry, is_quoted: Bool) {
+fn Sheet.add_cell(self, edit text: Text, column: Size, entry: Entry, form: Form) {
   kind = @columns[column].kind
   if @is_csv {
-    quote = if is_quoted { "\"" } else { "" }
+    quote = form.quote
     text.add(",{quote}{entry.text}{quote}")
 
     // A star would stop a date from being read as one, so each mark has its own column.
@@ -122,7 +127,7 @@ fn Sheet.add_cell(self, edit text: Text, column: Size, entry: Entry, is_quoted: 
   }
 }
 
-pub type Page { bytes: List<u8>, flags: u16 = 0 }
+pub type Page { bytes: List<u8>, has_mark: Bool = false }
 
 // The size needn't be exact.
 pub inline fn Page.new(size: Size) -> Page {
@@ -133,26 +138,21 @@ pub inline fn Page.new(size: Size) -> Page {
 
 pub type Phrase { text: [u8; phrase_size], size: u8 }
 
-// A row's phrases are all picked before any is written. On many servers, a load has to wait until
-// the address of every store before it is known.
-pub inline fn Page.start_row(edit self, name: Label) -> Cell {
-  from name
-
-  @flags = (@flags & has_mark) | u16(Int(name.quotes_rest))
-  name.text
-}
-
-pub inline fn Page.pick(edit self, phrases: Phrases, number: Int) -> Phrase {
-  (traits, form) = (phrases.traits[number], @flags & is_quoting)
-  @flags |= traits.flags
+// Returns a phrase for the row that starts with this name. A row's phrases are all picked before
+// any is written. On many servers, a load has to wait until the address of every store before it is
+// known.
+pub inline fn Page.pick(edit self, name: Label, phrases: Phrases, number: Int) -> Phrase {
+  (traits, form) = (phrases.traits[number], Form.after(name))
+  @has_mark |= traits.has_mark
   Phrase {
-    text: phrases.forms[form][number],
-    size: if form == 0 { traits.sizes[0] } else { traits.sizes[1] },
+    text: phrases.forms[Int(form)][number],
+    size: if form is :bare { traits.sizes[0] } else { traits.sizes[1] },
   }
 }
 
 // Adding a whole vector and taking some back is quicker than adding just enough.
-pub inline fn Page.add_row<n>(edit self, name: Cell, phrases: [Phrase; n]) {
+pub inline fn Page.add_row<n>(edit self, label: Label, phrases: [Phrase; n]) {
+  name = label.text
   if name.size <= phrase_size {
     @add(name.bytes[name.start..name.start + phrase_size], name.size)
   } else {
@@ -173,19 +173,31 @@ const four_digits: List<u32> =
   List.filled_by(10_000, number => number.zero_pad(4).bytes.load_le32(0))
 
 // For a value that's too rare to have a phrase ready.
-pub inline fn Page.pick_entry(edit self, sheet: Sheet, column: Size, entry: Entry) -> Phrase {
-  @pick(sheet.phrases(column, [[entry]]), 0)
+pub inline fn Page.pick_entry(
+  edit self,
+  name: Label,
+  sheet: Sheet,
+  column: Size,
+  entry: Entry,
+) -> Phrase {
+  @pick(name, sheet.phrases(column, [[entry]]), 0)
 }
 
 // For a column that has too many values for each to have a phrase.
-pub inline fn Page.pick_count(edit self, sheet: Sheet, column: Size, count: u32) -> Phrase {
-  if count >= 10_000_000 { return @pick_entry(sheet, column, Entry("{count}")) }
+pub inline fn Page.pick_count(
+  edit self,
+  name: Label,
+  sheet: Sheet,
+  column: Size,
+  count: u32,
+) -> Phrase {
+  if count >= 10_000_000 { return @pick_entry(name, sheet, column, Entry("{count}")) }
 
   digits = u64(four_digits[count / 10_000]) | (u64(four_digits[count % 10_000]) << 32)
   zeros = ((digits ^ 0x3030_3030_3030_3030) | (1 << 56)).trailing_zeros() / 8
   var text = [u8(' '); phrase_size]
   if sheet.is_csv {
-    quotes = Int(@flags & is_quoting)
+    quotes = Form.after(name).quote.size
     text[..2].copy_from(",\"")
     text.store_le64(1 + quotes, (digits >> (8 * zeros)) | (u64('"') << (64 - 8 * zeros)))
     Phrase { text, size: u8(9 - zeros + 2 * quotes) }
@@ -215,18 +227,18 @@ pub data OutputLost { reason: io.Error }
 pub fn Sheet.print(self, pages: Size, make: pure fn(Size) -> Page) fails OutputLost {
   write(@headings())
   numbers: List<Size> = List.filled_by(pages, number => number)
-  flags = cores.fold(
+  has_mark = cores.fold(
     numbers,
     :in_order,
-    u16(0),
+    false,
     number => make(number),
-    (edit all, take page) => {
+    (edit so_far, take page) => {
       write(page.bytes)
-      all |= page.flags
+      so_far |= page.has_mark
     },
   )
 
-  if not @is_csv and (flags & has_mark) != 0 { write("\n* depends on filled-in weather\n") }
+  if not @is_csv and has_mark { write("\n* depends on filled-in weather\n") }
 }
 
 fn write(bytes: [u8]) fails OutputLost {

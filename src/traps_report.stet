@@ -233,19 +233,19 @@ simd fn catch_page(
   names = names_of(report, stands, piece.map(caught => caught.stand))
   var page = Page(piece.size * (names.mean_size() + 72))
   for at, row in rows {
-    name = page.start_row(names.get(at))
-    first_day = wording.pick_day(edit page, report, season, piece[at].first_day)
-    last_day = wording.pick_day(edit page, report, season, piece[at].last_day)
-    beetles = page.pick_count(report, 3, piece[at].beetles)
-    flight = page.pick(wording.flights, row.flight.code)
-    gap = wording.pick_gap(edit page, report, row.days_after)
+    name = names.get(at)
+    first_day = wording.pick_day(edit page, name, report, season, piece[at].first_day)
+    last_day = wording.pick_day(edit page, name, report, season, piece[at].last_day)
+    beetles = page.pick_count(name, report, 3, piece[at].beetles)
+    flight = page.pick(name, wording.flights, row.flight.code)
+    gap = wording.pick_gap(edit page, name, report, row.days_after)
     page.add_row(name, [
       first_day,
       last_day,
       beetles,
       flight,
       gap,
-      page.pick(wording.verdicts, row.verdict.code),
+      page.pick(name, wording.verdicts, row.verdict.code),
     ])
   }
 
@@ -256,16 +256,26 @@ simd fn catch_page(
 inline fn Wording.pick_day(
   self,
   edit page: Page,
+  name: Label,
   report: Sheet,
   season: Season,
   day: Int,
 ) -> sheet.Phrase {
-  if 0 <= day - @first_day < @days.count() { return page.pick(@days, day - @first_day) }
-  page.pick_entry(report, 1, Entry("{season.date_of(day)}"))
+  if 0 <= day - @first_day < @days.count() { return page.pick(name, @days, day - @first_day) }
+  page.pick_entry(name, report, 1, Entry("{season.date_of(day)}"))
 }
 
-inline fn Wording.pick_gap(self, edit page: Page, report: Sheet, days_after: i32?) -> sheet.Phrase {
-  gap = days_after else return page.pick(@gaps, 0)
-  if 0 <= gap - @first_gap < @gaps.count() - 1 { return page.pick(@gaps, gap - @first_gap + 1) }
-  page.pick_entry(report, 6, Entry("{gap}"))
+inline fn Wording.pick_gap(
+  self,
+  edit page: Page,
+  name: Label,
+  report: Sheet,
+  days_after: i32?,
+) -> sheet.Phrase {
+  gap = days_after else return page.pick(name, @gaps, 0)
+  if 0 <= gap - @first_gap < @gaps.count() - 1 {
+    return page.pick(name, @gaps, gap - @first_gap + 1)
+  }
+
+  page.pick_entry(name, report, 6, Entry("{gap}"))
 }

@@ -237,12 +237,12 @@ simd fn stop_page(report: Sheet, stops: [Stop], stands: Roster, phrases: [Phrase
   names = names_of(report, stands, stops.map(stop => stop.stand))
   var page = Page(stops.size * (names.mean_size() + phrases.sum(column => column.longest)))
   for row, stop in stops {
-    name = page.start_row(names.get(row))
+    name = names.get(row)
     page.add_row(name, [
-      page.pick(steps, stop.range.visit.step.code),
-      page.pick(turns, stop.range.visit.turn.code),
-      page.pick(earliest, stop.range.earliest.code),
-      page.pick(latest, stop.range.latest.code),
+      page.pick(name, steps, stop.range.visit.step.code),
+      page.pick(name, turns, stop.range.visit.turn.code),
+      page.pick(name, earliest, stop.range.earliest.code),
+      page.pick(name, latest, stop.range.latest.code),
     ])
   }
 
