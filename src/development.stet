@@ -2,7 +2,7 @@
 //
 // The sites in a vector share a station, so a day's weather is the same number in every lane, and
 // the loop over the days has no branch on the data.
-part flight_rows, proofs/development, proofs/flight_rows
+part flight_packing, proofs/development, proofs/flight_packing
 
 import ./calendar { FlightTable, Morning, Stage, flights_per_word, no_day }
 import ./model { Rules, Stand }

@@ -187,7 +187,7 @@ pub fn flight_ranges(
   (earliest, latest) = (report.phrases(3, [days]), report.phrases(4, [days]))
   pages = cut_into_pages(names.map(piece => piece.count))
   report.print(pages.size, number => {
-    Run { piece, from, to } = pages[number]
+    PageRange { piece, from, to } = pages[number]
     var stands = report.labels(to - from)
     stands.add(names[piece], from, to)
     flight_range_page(found.find(codes[piece].part(from, to)), stands, flown, earliest, latest)

@@ -18,7 +18,7 @@ pub fn flights(climate: Climate, names: [NameList], codes: [Codes], is_csv: Bool
   endings = flight_phrases(report, 1, climate.rules.season, most)
   pages = cut_into_pages(names.map(piece => piece.count))
   report.print(pages.size, number => {
-    Run { piece, from, to } = pages[number]
+    PageRange { piece, from, to } = pages[number]
     var stands = report.labels(to - from)
     stands.add(names[piece], from, to)
     flight_page(flight_rows(found, codes[piece].part(from, to)), stands, endings)

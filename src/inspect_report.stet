@@ -89,8 +89,8 @@ data Round {
   rows: ProofOnly<List<u16>> = proof_only([]),
 }
 
-spec fn Round.piece(self) -> Piece {
-  Piece { turns: @by_row.map(visit => visit.turn.value()), rows: @rows }
+spec fn Round.piece(self) -> QueuedPiece {
+  QueuedPiece { turns: @by_row.map(visit => visit.turn.value()), rows: @rows }
 }
 
 spec fn Round.is_queued(self) -> Bool {

@@ -86,9 +86,9 @@ pub fn queue(turns: [Turn]) -> Queue {
 pub data Run { piece: u32, from: u32, to: u32 }
 
 // One piece of stands.csv: each row's turn, and the `rows` of its queue.
-pub spec data Piece { turns: List<Turn>, rows: List<u16> }
+pub spec data QueuedPiece { turns: List<Turn>, rows: List<u16> }
 
-pub spec fn Piece.is_queued(self, starts: [u32]) -> Bool {
+pub spec fn QueuedPiece.is_queued(self, starts: [u32]) -> Bool {
   starts.size == no_turn + 2
     and @turns.all(day => day <= no_turn)
     and grouping.is_order(@turns, @rows, starts)
@@ -97,25 +97,25 @@ pub spec fn Piece.is_queued(self, starts: [u32]) -> Bool {
 pub spec data Place { piece: Int, row: Int }
 
 // It's none if there's no stand there.
-pub spec fn Place.turn(self, pieces: [Piece]) -> Int? {
+pub spec fn Place.turn(self, pieces: [QueuedPiece]) -> Int? {
   Int(try (try pieces.get(@piece)).turns.get(@row))
 }
 
-pub spec fn Run.fits(self, pieces: [Piece]) -> Bool {
+pub spec fn Run.fits(self, pieces: [QueuedPiece]) -> Bool {
   @piece < pieces.size and @from <= @to <= pieces[@piece].rows.size
 }
 
-pub spec fn Run.places(self, pieces: [Piece]) -> List<Place> {
+pub spec fn Run.places(self, pieces: [QueuedPiece]) -> List<Place> {
   if not @fits(pieces) { return [] }
   pieces[@piece].rows[@from..@to].map(row => Place { piece: @piece, row })
 }
 
-pub spec fn listed(pieces: [Piece], runs: [Run]) -> List<Place> {
+pub spec fn listed(pieces: [QueuedPiece], runs: [Run]) -> List<Place> {
   runs.flat_map(run => run.places(pieces))
 }
 
 // By turn, and then as in stands.csv. No stand comes before itself.
-pub spec fn comes_before(pieces: [Piece], a: Place, b: Place) -> Bool {
+pub spec fn comes_before(pieces: [QueuedPiece], a: Place, b: Place) -> Bool {
   a.turn(pieces) is some(first)
     and b.turn(pieces) is some(second)
     and (first < second
@@ -123,7 +123,7 @@ pub spec fn comes_before(pieces: [Piece], a: Place, b: Place) -> Bool {
 }
 
 // The list has every stand once and nothing else, in order.
-pub spec fn is_inspection_order(pieces: [Piece], list: [Place]) -> Bool {
+pub spec fn is_inspection_order(pieces: [QueuedPiece], list: [Place]) -> Bool {
   (every place: Place { list.has(place) == (place.turn(pieces) is not none) })
     and every later in 0..list.size {
       every earlier in 0..later { comes_before(pieces, list[earlier], list[later]) }
@@ -131,7 +131,7 @@ pub spec fn is_inspection_order(pieces: [Piece], list: [Place]) -> Bool {
 }
 
 // Merges the pieces' queues, given their `starts`.
-pub fn plan(queues: [[u32]], pieces: ProofOnly<List<Piece>>) -> List<Run> {
+pub fn plan(queues: [[u32]], pieces: ProofOnly<List<QueuedPiece>>) -> List<Run> {
   proved require pieces.size == queues.size,
     every number, piece in pieces { piece.is_queued(queues[number]) }
   claim is_inspection_order(pieces, listed(pieces, result)),

@@ -48,28 +48,28 @@ pub fn read(source: Source, stations: Names) -> Normals {
   )
 }
 
-data Entry { position: Size, normal: Normal }
+data PlacedNormal { position: Size, normal: Normal }
 
-fn parse(cells: Cells, stations: Lookup) -> List<Entry>? {
+fn parse(cells: Cells, stations: Lookup) -> List<PlacedNormal>? {
   [names, month, mean, highest] = cells.wanted() else panic("there's a column for each field")
   (months, means, highs) =
     (try month.integers(1, 12), try mean.temperatures(), try highest.temperatures())
-  var entries = List<Entry>()
-  entries.reserve(names.rows)
+  var placed = List<PlacedNormal>()
+  placed.reserve(names.rows)
   for row, station in try stations.find_all(names) {
     normal = Normal { mean: try Degrees.of(means[row]), max: try Degrees.of(highs[row]) }
     if normal.mean > normal.max { return none }
-    entries.push(Entry { position: 12 * Int(station) + months[row] - 1, normal })
+    placed.push(PlacedNormal { position: 12 * Int(station) + months[row] - 1, normal })
   }
 
-  entries
+  placed
 }
 
-fn join(parts: [List<Entry>], stations: Size) -> Normals? {
+fn join(parts: [List<PlacedNormal>], stations: Size) -> Normals? {
   var normals = Normals.empty(stations)
   for part in parts {
-    for entry in part {
-      if replace(edit normals.months[entry.position], entry.normal) is not none { return none }
+    for one in part {
+      if replace(edit normals.months[one.position], one.normal) is not none { return none }
     }
   }
 

@@ -70,14 +70,14 @@ pub type Records { regions: Regions, by_region: List<Region> }
 
 // A station's means are at `start` in `values`, and its maximums follow them. Its `estimates`
 // start half as far in.
-data Region { values: List<Given>, estimates: List<Bool>, stations: List<Extent> }
-data Extent { start: Size, days: Size, measured_days: Size }
+data Region { values: List<Given>, estimates: List<Bool>, stations: List<Placement> }
+data Placement { start: Size, days: Size, measured_days: Size }
 
 pub fn Records.station_count(self) -> Size { @regions.stations }
 
 pub fn Records.of(self, station: Size) -> Record {
   region = @by_region[station >> @regions.shift]
-  Extent { start, days, measured_days } = region.stations[station & ((1 << @regions.shift) - 1)]
+  Placement { start, days, measured_days } = region.stations[station & ((1 << @regions.shift) - 1)]
   Record {
     means: region.values[start..][..days],
     highs: region.values[start + days..][..days],
@@ -88,29 +88,29 @@ pub fn Records.of(self, station: Size) -> Record {
 
 simd fn Region.of(stations: [[Reading]], rules: Thresholds) -> Region {
   var size: Size = 0
-  extents = stations.map(readings => {
+  placements = stations.map(readings => {
     season = readings[rules.longest_gap_days..][..rules.season.size()]
     days = 1 + (readings.find_last_where(reading => reading != 0) else -1)
     measured_days = season.find_where(reading => not is_measured(reading)) else season.size
-    Extent { start: replace(edit size, size + 2 * days), days, measured_days }
+    Placement { start: replace(edit size, size + 2 * days), days, measured_days }
   })
 
   var values = List<Given>.filled(size, 0), estimates = List.filled(size / 2, false)
-  for station, extent in extents {
-    edit flags = estimates[extent.start / 2..][..extent.days]
-    for day, reading in stations[station][..extent.days] {
+  for station, placement in placements {
+    edit flags = estimates[placement.start / 2..][..placement.days]
+    for day, reading in stations[station][..placement.days] {
       flags[day] = (reading & is_estimated) != 0
     }
 
     for half in 0..2 {
-      edit own = values[extent.start + half * extent.days..][..extent.days]
-      for day, reading in stations[station][..extent.days] {
+      edit own = values[placement.start + half * placement.days..][..placement.days]
+      for day, reading in stations[station][..placement.days] {
         own[day] = i16((reading >> (11 * half)) & 0x7ff) + missing
       }
     }
   }
 
-  Region { values, estimates, stations: extents }
+  Region { values, estimates, stations: placements }
 }
 
 pub fn read(source: Source, stations: Names, rules: Thresholds) -> Records {

@@ -11,7 +11,7 @@ import ./calendar {
 }
 import ./development { Limits, stand_at }
 import ./forecast { Forecast, own_part }
-import ./inspection { Piece, Run, Turn, no_turn }
+import ./inspection { QueuedPiece, Run, Turn, no_turn }
 import ./labels { Label, Labels }
 import ./marks { Marked, MarkedFlight, flight_code, has_mark, marked_code, no_row }
 import ./model { Stand }
@@ -99,12 +99,15 @@ fn flight_phrases(report: Sheet, column: Size, season: Season, most: Size) -> Ph
 // A page for this many stands or catches stays in the cache.
 const stands_per_page = 2048
 
+// The rows of one piece of a file that make a page.
+data PageRange { piece: u32, from: u32, to: u32 }
+
 // Cuts pieces of these sizes into pages.
-fn cut_into_pages(sizes: [Size]) -> List<Run> {
-  var pages = List<Run>()
+fn cut_into_pages(sizes: [Size]) -> List<PageRange> {
+  var pages = List<PageRange>()
   for piece, size in sizes {
     for from in 0..size by stands_per_page {
-      pages.push(Run {
+      pages.push(PageRange {
         piece: u32(piece),
         from: u32(from),
         to: u32(min(from + stands_per_page, size)),

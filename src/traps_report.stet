@@ -3,9 +3,14 @@ part of reports
 const date_size = 10
 
 // What's needed of one piece's catches before any can be printed.
-data Extent { widest_name: Size = 0, most_beetles: u32 = 0, first_day: Int = 0, last_day: Int = 0 }
+data CatchBounds {
+  widest_name: Size = 0,
+  most_beetles: u32 = 0,
+  first_day: Int = 0,
+  last_day: Int = 0,
+}
 
-data CatchRow { flight: MarkedFlight, verdict: Marked, days_after: i32? }
+data ComparedCatch { flight: MarkedFlight, verdict: Marked, days_after: i32? }
 
 // `days` starts at `first_day`. `gaps` has a blank, and then starts at `first_gap`.
 data Wording {
@@ -27,9 +32,9 @@ pub fn catches(
   rules = climate.rules
   coding = Coding(rules.terrain)
   var trapped = List.filled(pieces.size, coding.pack([]))
-  var extents = List.filled(pieces.size, Extent {})
+  var all_bounds = List.filled(pieces.size, CatchBounds {})
   parallel.each_index(pieces.size, piece => {
-    (trapped[piece], extents[piece]) = survey(pieces[piece], stands, codes, coding)
+    (trapped[piece], all_bounds[piece]) = survey(pieces[piece], stands, codes, coding)
   })
 
   // Only the stands that have traps are followed.
@@ -40,20 +45,21 @@ pub fn catches(
     0
   } else {
     widest_date(pieces.size, piece => {
-      catch_rows(pieces[piece], trapped[piece], found, rules)
+      compare_catches(pieces[piece], trapped[piece], found, rules)
           .map(row => flown[row.flight.day().code].width())
           .max()
         else 0
     })
   }
 
+  most_beetles = all_bounds.map(bounds => bounds.most_beetles).max() else 0
   report = Sheet {
     is_csv,
     columns: [
-      stand_column(extents.map(extent => extent.widest_name)),
+      stand_column(all_bounds.map(bounds => bounds.widest_name)),
       Column("first_day", :words, day_width),
       Column("last_day", :words, day_width),
-      Column("beetles", :number, "{extents.map(extent => extent.most_beetles).max() else 0}".size),
+      Column("beetles", :number, "{most_beetles}".size),
       Column("flight", :number),
       Column("date", :prediction, date_width),
       Column("days_after", :number),
@@ -62,8 +68,8 @@ pub fn catches(
   }
 
   // A day that's more than ten years off is formatted when it comes up.
-  first = max(extents.map(extent => extent.first_day).min() else 0, -10 * no_day)
-  last = min(extents.map(extent => extent.last_day).max() else 0, 10 * no_day)
+  first = max(all_bounds.map(bounds => bounds.first_day).min() else 0, -10 * no_day)
+  last = min(all_bounds.map(bounds => bounds.last_day).max() else 0, 10 * no_day)
   first_gap = first - rules.season.size()
   days = List.filled_by(last - first + 1, at => Entry("{rules.season.date_of(first + at)}"))
   gaps = [Entry("")] + List.filled_by(last - first_gap + 1, at => Entry("{first_gap + at}"))
@@ -83,8 +89,8 @@ pub fn catches(
 
   pages = cut_into_pages(pieces.map(piece => Size(piece.size)))
   report.print(pages.size, number => {
-    Run { piece, from, to } = pages[number]
-    rows = catch_rows(pieces[piece][from..to], trapped[piece].part(from, to), found, rules)
+    PageRange { piece, from, to } = pages[number]
+    rows = compare_catches(pieces[piece][from..to], trapped[piece].part(from, to), found, rules)
     catch_page(report, wording, rules.season, stands, pieces[piece][from..to], rows)
   })
 }
@@ -154,23 +160,28 @@ inline fn read_outlook(words: [u64]) -> (Flights, Coverage) {
 }
 
 // Also returns the site of each catch.
-simd fn survey(piece: [Catch], stands: Roster, codes: [Codes], coding: Coding) -> (Codes, Extent) {
-  var extent = Extent {}
+simd fn survey(
+  piece: [Catch],
+  stands: Roster,
+  codes: [Codes],
+  coding: Coding,
+) -> (Codes, CatchBounds) {
+  var bounds = CatchBounds {}
   for caught in piece {
-    extent.most_beetles = max(extent.most_beetles, caught.beetles)
-    extent.first_day = min(extent.first_day, caught.first_day)
-    extent.last_day = max(extent.last_day, caught.last_day)
+    bounds.most_beetles = max(bounds.most_beetles, caught.beetles)
+    bounds.first_day = min(bounds.first_day, caught.first_day)
+    bounds.last_day = max(bounds.last_day, caught.last_day)
   }
 
   places = piece.map(caught => stands.place_of(caught.stand))
   for place in places {
     names = stands.pieces[place.piece]
-    if names.widest > extent.widest_name {
-      extent.widest_name = max(extent.widest_name, names.width(place.row))
+    if names.widest > bounds.widest_name {
+      bounds.widest_name = max(bounds.widest_name, names.width(place.row))
     }
   }
 
-  (coding.pack(places.map(place => codes[place.piece].get(place.row))), extent)
+  (coding.pack(places.map(place => codes[place.piece].get(place.row))), bounds)
 }
 
 // Nothing is wider than a marked date, and the latest catches nearly always have one.
@@ -179,12 +190,12 @@ fn widest_date(pieces: Size, widest_in: pure fn(Size) -> Size) -> Size {
   parallel.filled_by(pieces, piece => widest_in(piece)).max() else 0
 }
 
-simd fn catch_rows(
+simd fn compare_catches(
   piece: [Catch],
   trapped: Codes,
   found: Forecast<u64>,
   rules: Thresholds,
-) -> List<CatchRow> {
+) -> List<ComparedCatch> {
   // Each catch is compared with its own stand's flights.
   claim result.size == piece.size
   claim every row, caught in piece {
@@ -193,25 +204,28 @@ simd fn catch_rows(
 
   season_days = rules.season.size()
   wanted = found.find(trapped)
-  List.filled_by(piece.size, row => CatchRow(piece[row], wanted[row], rules.traps, season_days))
+  List.filled_by(
+    piece.size,
+    row => ComparedCatch(piece[row], wanted[row], rules.traps, season_days),
+  )
 }
 
-spec fn CatchRow.is_from(self, caught: Catch, outlook: [u64], rules: Thresholds) -> Bool {
+spec fn ComparedCatch.is_from(self, caught: Catch, outlook: [u64], rules: Thresholds) -> Bool {
   if outlook.size <= 1 << 48
-      and CatchRow(caught, outlook, rules.traps, rules.season.size()) returns row {
+      and ComparedCatch(caught, outlook, rules.traps, rules.season.size()) returns row {
     self == row
   }
 }
 
-inline fn CatchRow.new(
+inline fn ComparedCatch.new(
   caught: Catch,
   outlook: [u64],
   rules: thresholds.Traps,
   season_days: Int,
-) -> CatchRow {
+) -> ComparedCatch {
   (site, coverage) = read_outlook(outlook)
   compared = traps.compare(caught, site, rules, season_days)
-  CatchRow {
+  ComparedCatch {
     flight: MarkedFlight(
       compared.flight?.number else 0,
       compared.flight?.day else no_day,
@@ -228,7 +242,7 @@ simd fn catch_page(
   season: Season,
   stands: Roster,
   piece: [Catch],
-  rows: [CatchRow],
+  rows: [ComparedCatch],
 ) -> Page {
   names = names_of(report, stands, piece.map(caught => caught.stand))
   var page = Page(piece.size * (names.mean_size() + 72))

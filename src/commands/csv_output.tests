@@ -86,11 +86,11 @@ test "a stand named I isn't quoted for the D of the next one" with scenarios {
     """
 }
 
-data Stand { name_cell: Text, elevation: Int }
+data StandCells { name_cell: Text, elevation: Int }
 
 // Returns the rows of every report as they're written, in alphabetical order. Each stand has a
 // catch of its own.
-fn written_rows(stands: [Stand]) -> List<Text> {
+fn written_rows(stands: [StandCells]) -> List<Text> {
   var folder = Sample()
   folder.set_stands(stands.map(stand => north(stand.name_cell, stand.elevation)))
   folder.set_catches(
@@ -114,7 +114,7 @@ test "a stand's CSV rows are the same among any others as alone" (seed: u64) wit
     List.filled_by(rng.between(1, 2), _ => pick(edit rng, parts)).join("")
   }))
 
-  stands = names.keys().map(name => Stand {
+  stands = names.keys().map(name => StandCells {
     name_cell: if name.has(',') { "\"{name}\"" } else { name },
     elevation: pick(edit rng, [500, 500, 700, 2000]),
   })

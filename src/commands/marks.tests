@@ -3,10 +3,10 @@ import random
 import server/scenarios
 import ../folders { pick }
 import ../samples { random_weather }
-import ./sample { Row, Sample, cells_of, forecast, long_slope, measured, no_reading }
+import ./sample { ReportRow, Sample, cells_of, forecast, long_slope, measured, no_reading }
 
 // Each early row that has no `mark` has to be among the late ones, as far as these headings go.
-fn expect_unmarked_cells_kept(early: [Row], late: [Row], headings: Str, mark: Str) {
+fn expect_unmarked_cells_kept(early: [ReportRow], late: [ReportRow], headings: Str, mark: Str) {
   expect late.all(row => row[mark] == "false")
   kept = late.map(row => cells_of(row, headings))
   unmarked = early.filter(row => row[mark] == "false").map(row => cells_of(row, headings))

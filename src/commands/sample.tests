@@ -92,24 +92,24 @@ pub fn Sample.set_stands(edit self, rows: [Text]) {
   @set_rows("stands", "stand,station,elevation,exposure", rows)
 }
 
-pub data Reading { mean: Tenths?, max: Tenths?, is_forecast: Bool = false }
+pub data DayWeather { mean: Tenths?, max: Tenths?, is_forecast: Bool = false }
 
-fn Reading.cells(self) -> Text {
+fn DayWeather.cells(self) -> Text {
   halves = [@mean, @max].map(half => half.map(known => "{known}") else "")
   "{halves.join(",")},{if @is_forecast { "true" } else { "" }}"
 }
 
-pub fn measured(mean: Tenths?, high: Tenths?) -> Reading { Reading { mean, max: high } }
+pub fn measured(mean: Tenths?, high: Tenths?) -> DayWeather { DayWeather { mean, max: high } }
 
-pub fn forecast(mean: Tenths, high: Tenths) -> Reading {
-  Reading { mean, max: high, is_forecast: true }
+pub fn forecast(mean: Tenths, high: Tenths) -> DayWeather {
+  DayWeather { mean, max: high, is_forecast: true }
 }
 
-pub fn no_reading() -> Reading { measured(none, none) }
-pub fn mild_days(count: Size) -> List<Reading> { List.filled(count, measured(18, 24)) }
+pub fn no_reading() -> DayWeather { measured(none, none) }
+pub fn mild_days(count: Size) -> List<DayWeather> { List.filled(count, measured(18, 24)) }
 
 // The valley has these readings, from the season's first day on. The normals fill in the rest.
-pub fn Sample.set_weather(edit self, days: [Reading]) {
+pub fn Sample.set_weather(edit self, days: [DayWeather]) {
   var rows = List<Text>()
   for day, reading in days {
     if reading != no_reading() {
@@ -162,9 +162,9 @@ pub fn Sample.expect_all_to_refuse(self, message: Str) {
 pub const visit_headings = "stand,brood,stage,stage_filled_in,deadline,deadline_filled_in,days_left"
 
 // A report's cells, by their headings in CSV.
-pub type Row = Map<Text, Text>
+pub type ReportRow = Map<Text, Text>
 
-pub fn Sample.rows(self, arguments: Str) -> List<Row> {
+pub fn Sample.rows(self, arguments: Str) -> List<ReportRow> {
   lines = csv.rows(@output("{arguments} --csv"), ',') catch e { panic("it isn't CSV: {e}") }
   lines[1..].map(line => Map.of_pairs(List.filled_by(line.size, at => (lines[0][at], line[at]))))
 }
@@ -174,6 +174,6 @@ pub fn Sample.columns(self, arguments: Str, headings: Str) -> List<Text> {
   @rows(arguments).map(row => cells_of(row, headings))
 }
 
-pub fn cells_of(row: Row, headings: Str) -> Text {
+pub fn cells_of(row: ReportRow, headings: Str) -> Text {
   headings.split(',').map(heading => copy row[heading]).join(",")
 }

@@ -6,8 +6,8 @@ import ../samples { random_thresholds, random_weather }
 import ../thresholds { Thresholds }
 import ../units { Tenths }
 import ./sample {
-  Reading, Row, Sample, forecast, long_slope, measured, mild_days, no_reading, north, ridge, south,
-  visit_headings,
+  DayWeather, ReportRow, Sample, forecast, long_slope, measured, mild_days, no_reading, north,
+  ridge, south, visit_headings,
 }
 
 const flight_headings = "stand,flight,date,date_filled_in,earliest,latest"
@@ -114,7 +114,7 @@ test "a deadline that has no mark has no range" with scenarios {
 // bridged, so what's filled in is the normal, unless the day's other half is in its way.
 pub fn early_and_real(edit rng: random.Rng, rules: Thresholds, spread: Tenths) -> (Sample, Sample) {
   (usual_mean, usual_high) = (Tenths.units(150), Tenths.units(200))
-  var known = List<Reading>(), happened = List<Reading>()
+  var known = List<DayWeather>(), happened = List<DayWeather>()
   first_gap = rng.below(rules.season.size())
   all_errors = [-spread, spread, 0, Tenths.units(rng.between(-spread.units, spread.units))]
   errors = pick(edit rng, [all_errors[..1], all_errors[1..2], all_errors[..2], all_errors[..]])
@@ -155,10 +155,10 @@ pub fn early_and_real(edit rng: random.Rng, rules: Thresholds, spread: Tenths) -
 }
 
 // As text, "none" comes after any date.
-pub fn is_in_range(row: Row, day: Str) -> Bool { row["earliest"] <= day <= row["latest"] }
+pub fn is_in_range(row: ReportRow, day: Str) -> Bool { row["earliest"] <= day <= row["latest"] }
 
 // `heading` is that of the row's own date.
-pub fn expect_no_range_if_settled(row: Row, heading: Str, spread: Tenths) {
+pub fn expect_no_range_if_settled(row: ReportRow, heading: Str, spread: Tenths) {
   if row["{heading}_filled_in"] == "false" or spread == 0 {
     expect row["earliest"] == row[heading] and row["latest"] == row[heading]
   }

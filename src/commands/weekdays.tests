@@ -4,7 +4,9 @@ import server/scenarios
 import ../folders { pick }
 import ../samples { date, random_thresholds }
 import ../units { Tenths }
-import ./sample { Row, Sample, forecast, measured, mild_days, north, ridge, south, visit_headings }
+import ./sample {
+  ReportRow, Sample, forecast, measured, mild_days, north, ridge, south, visit_headings,
+}
 import ./spread { early_and_real, expect_no_range_if_settled, is_in_range }
 
 const mill = north("mill", 600)
@@ -177,7 +179,7 @@ test "with no margin, a Sunday goes to Friday in earliest and latest too" with s
 
 fn is_weekend(cell: Str) -> Bool { cell != "none" and date(cell).weekday() > 5 }
 
-fn by_stand(rows: [Row]) -> Map<Text, Row> { Map.of(rows, row => (row["stand"], row)) }
+fn by_stand(rows: [ReportRow]) -> Map<Text, ReportRow> { Map.of(rows, row => (row["stand"], row)) }
 
 // This doesn't ask the plain version, or say which way a date moves.
 test "--weekdays keeps every rule, before and after the weather is in" (seed: u64) with scenarios {

@@ -54,8 +54,8 @@ pub proof fn unmarked_comparisons_are_settled(
   require is_outlook(outlook, stand, coverage), is_outlook(other_outlook, other, coverage)
   require stand.starts_like(other, coverage.measured_days)
 
-  claim if CatchRow(caught, outlook, rules, season_days) returns a
-      and CatchRow(caught, other_outlook, rules, season_days) returns b {
+  claim if ComparedCatch(caught, outlook, rules, season_days) returns a
+      and ComparedCatch(caught, other_outlook, rules, season_days) returns b {
     is_same_flight =
       a.flight.number() == b.flight.number() and a.flight.day().value() == b.flight.day().value()
     (a.flight.day().is_marked() or is_same_flight and a.days_after == b.days_after)

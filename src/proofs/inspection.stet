@@ -1,11 +1,11 @@
 part of inspection
 
 // The runs have just the stands with an earlier turn than `day`, or that turn and an earlier piece.
-spec fn is_merged(pieces: [Piece], runs: [Run], day: Int, piece: Int) -> Bool {
+spec fn is_merged(pieces: [QueuedPiece], runs: [Run], day: Int, piece: Int) -> Bool {
   runs.all(run => run.fits(pieces)) and is_listed_up_to(pieces, listed(pieces, runs), day, piece)
 }
 
-spec fn is_listed_up_to(pieces: [Piece], list: [Place], day: Int, piece: Int) -> Bool {
+spec fn is_listed_up_to(pieces: [QueuedPiece], list: [Place], day: Int, piece: Int) -> Bool {
   is_complete = every place: Place {
     list.has(place)
       == (place.turn(pieces) is some(own) and (own < day or own == day and place.piece < piece))
@@ -16,7 +16,7 @@ spec fn is_listed_up_to(pieces: [Piece], list: [Place], day: Int, piece: Int) ->
   }
 }
 
-spec fn is_run(pieces: [Piece], more: [Place], day: Int, piece: Int) -> Bool {
+spec fn is_run(pieces: [QueuedPiece], more: [Place], day: Int, piece: Int) -> Bool {
   is_complete = every place: Place {
     more.has(place) == (place.turn(pieces) == day and place.piece == piece)
   }
@@ -26,7 +26,7 @@ spec fn is_run(pieces: [Piece], more: [Place], day: Int, piece: Int) -> Bool {
   }
 }
 
-proof fn members_make_a_run(pieces: [Piece], more: [Place], day: Int, piece: Int) {
+proof fn members_make_a_run(pieces: [QueuedPiece], more: [Place], day: Int, piece: Int) {
   require 0 <= piece < pieces.size
 
   spec rows = grouping.members(pieces[piece].turns, day, pieces[piece].turns.size)
@@ -37,7 +37,7 @@ proof fn members_make_a_run(pieces: [Piece], more: [Place], day: Int, piece: Int
 }
 
 proof fn one_more_is_merged(
-  pieces: [Piece],
+  pieces: [QueuedPiece],
   starts: [u32],
   before: [Run],
   after: [Run],

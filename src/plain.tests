@@ -1,6 +1,4 @@
-import ./plain
 import ./samples { round_thresholds }
-import ./units { Site, Temperatures }
 
 test "the plain version, worked by hand" {
   var weather = List.filled(30, Temperatures { mean: 20, max: 25 })
@@ -8,7 +6,7 @@ test "the plain version, worked by hand" {
   weather[11] = Temperatures { mean: 12, max: 16.5 }
   for day in 13..16 { weather[day] = Temperatures { mean: 7.9, max: 20 } }  // Day 13 is too early.
 
-  diary = plain.follow(round_thresholds(), weather, Site { station: 0, air: 0, sun: 0 })
+  diary = follow(round_thresholds(), weather, Site { station: 0, air: 0, sun: 0 })
   expect diary.rest == 15
   expect diary.entries == [
     (1, :ready),
