@@ -26,10 +26,6 @@ The top of src/guarantees.stet leads from each of these to its claims and tests.
 
 ## Other rules
 ### Reading the folder
-- A season has at most 366 days, and may run over New Year. Winter rest has to begin within it.
-- Temperatures are from -90 to 60 °C, and elevations from -500 to 9,000 m. A lapse rate is within
-  2 °C per 100 m, and an exposure within 20 °C. A brood's stages need at most 3,000 degree-days in
-  all, and so does spring.
 - A repeated station, stand, reading or normal is refused, and so is an unknown name or setting.
 - A row that has a line break in a cell is refused for that, whatever else is wrong with it, unless
   a misplaced quote comes first. A quote that's still open at a line's ending counts as a line
@@ -49,8 +45,6 @@ The top of src/guarantees.stet leads from each of these to its claims and tests.
 - A month's normal holds on its 15th, with a straight line to the next month's. A run is refused if
   filling in any day of the season needs a month that's missing, even a day in winter rest. A
   station that no stand uses needs no weather.
-- A date is marked even if the filled-in value made no difference to it. So one missing maximum on a
-  season's first day marks all that station's dates.
 - The warm and cool cases move the weather after it has been filled in. A straight line isn't drawn
   again, and the measured half of a reading stays where it is. Both halves of an estimate move. A
   moved temperature stops at -90 or 60 °C, and at the same day's measured one where the mean would
@@ -59,14 +53,13 @@ The top of src/guarantees.stet leads from each of these to its claims and tests.
 ### The beetles
 - Warmth left over from a stage counts toward the next, but not toward the next brood. Eggs start
   to grow on the day after the flight.
-- There are no sister broods. A brood starts only when the one before it flies.
 - Winter rest never ends, even in a season that runs on into spring. Each case has its own.
 - In any case, a brood has a deadline only if it's ready before winter rest begins, however nearly
   it missed that, and `--on` isn't after the day that rest begins. So a brood that's ready but still
   waiting loses its deadline the day after.
 
 ### The reports
-- `inspect` describes the morning of `--on`, which may be before the season but not after it.
+- `--on` may be before the season, but not after it.
 - `flights` keeps the order of stands.csv, and `traps` that of traps.csv.
 - If two flights are equally near a catch, it's shown beside the earlier one. A catch that's wholly
   outside the season has the verdict `out of season`.
