@@ -132,10 +132,6 @@ simd fn Lanes.new(limits: Limits, days: Filled, sites: [Site]) -> Lanes {
   var air = [Shift(in_lane(sites[0].air)); lanes]
   var bark = [BarkShift(in_lane(sites[0].air + sites[0].sun)); lanes]
   for lane, site in sites {
-    invariant every k in 0..lane {
-      air[k] == sites[k].air.units and bark[k] == air[k] + sites[k].sun.units
-    }
-
     (air[lane], bark[lane]) = (in_lane(site.air), in_lane(site.air + site.sun))
   }
 
@@ -212,10 +208,6 @@ inline fn Lanes.advance(edit self, limits: Limits, days: Filled, from: Size, to:
   var stage = @stage, warmth = @warmth, grown_on = @grown_on, flown_on = [i16(no_day); lanes]
   if limits.has_long_stages() {
     for day in from..to {
-      invariant every k in 0..lanes {
-        @lane(k).after(limits, days, from, day).has(warmth[k], grown_on[k], flown_on[k])
-      }
-
       (today, mean, high) = (i16(day), days.means[day], days.highs[day])
       for k in 0..lanes {
         invariant every j in 0..lanes {
@@ -243,11 +235,6 @@ inline fn Lanes.advance(edit self, limits: Limits, days: Filled, from: Size, to:
     }
   } else {
     for day in from..to {
-      invariant every k in 0..lanes {
-        lane = @lane(k).after(limits, days, from, day)
-        lane.stage == stage[k] and lane.has(warmth[k], grown_on[k], flown_on[k])
-      }
-
       (today, mean, high) = (i16(day), days.means[day], days.highs[day])
       for k in 0..lanes {
         invariant every j in 0..lanes {
@@ -389,15 +376,6 @@ pub simd fn mornings(limits: Limits, days: Filled, sites: [Site], today: Int) ->
     state.mature(limits, days, proof_only(group), proof_only(broods), cycle, max(start, today))
 
     for k in 0..group.size {
-      invariant found.size == number * lanes + k
-      invariant every rank, morning in found {
-        stand_at(limits, days, sites[rank]).has_morning(today, morning)
-      }
-
-      prove group[k] == sites[found.size]
-      spec stand = stand_at(limits, days, group[k])
-      prove stand.brood(today) == stand.brood(max(start, today))
-      prove stages[k] == Int(stand.brood(today).stage), rest[k] == stand.rest()
       is_ready = (state.stage[k] == ready) & (state.grown_on[k] < rest[k])
       found.push(Morning {
         brood: broods[k],

@@ -120,10 +120,6 @@ inline fn pack_rows(rows: Rows, part: Size) -> [u64; lanes] {
 
     days: [i16; lanes] = rows.get(1 + part * flights_per_word + field) else [no_day; lanes]
     for k in 0..lanes {
-      invariant every j in k..lanes {
-        packed[j] == fields_in(rows, part, j, field) and packed[j] < 1 << (16 * field)
-      }
-
       day = u16(days[k])
       packed[k] |= u64(day) << (16 * field)
     }

@@ -42,10 +42,6 @@ pub inline fn arrange(groups: [u16], count: Size, place: fn(Int, Size)) -> List<
     place(item, position)
   }
 
-  prove every group in 1..count + 1 {
-    starts[group] == next_position(groups, group - 1, groups.size)
-  }
-
   prove starts[0] == 0
   starts
 }

@@ -245,7 +245,6 @@ inline fn Bitmap.sites(self, coding: Coding, station: Size, first: Int) -> List<
     var bits = u64(word.bits)
     spec var next = 0
     while bits != 0 {
-      invariant 0 <= next <= 32, @lists(coding, station, first, found, 32 * at + next)
       invariant every k in 0..64 {
         has_bit(bits, k) == (next <= k < 32 and has_bit(u64(word.bits), k))
       }

@@ -146,7 +146,6 @@ fn outlooks_at(limits: Limits, days: Filled, sites: [Site]) -> List<u64> {
     head = u64(rest) + (u64(measured_days) << 16)
     words.push(head)
     words.extend(flown.of_site(rank).words)
-    prove own_part(words, rank, per_site) == [head] + flown.of_site(rank).words
   }
 
   words

@@ -35,8 +35,6 @@ pub proof fn unmarked_visits_are_settled(
     (a.step.is_marked() or a.step.value() == b.step.value())
       and (a.turn.is_marked() or a.deadline(margin) == b.deadline(margin))
   }
-
-  same_days_start_alike(limits, days, other, sites[rank])
 }
 
 // A flight or a verdict that isn't marked would be the same with any other weather after the

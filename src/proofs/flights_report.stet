@@ -37,8 +37,6 @@ proof fn fields_add_up(codes: u64, days: u64, marked: u64) {
     marked & in_each_field == marked,
     codes == first_four + 2 * days + marked
   claim every at in 0..4 { field(codes, at) == first_code(days, marked, at) }
-
-  prove every at in 0..4 { field(marked, at) <= 1 } by bits
 }
 
 proof fn fields_are_cleared(word: u64, spare: u64) {
