@@ -20,7 +20,7 @@
 //     Claims: guarantees/marks.stet. Tests: commands/marks.tests.
 //  7. The range holds.
 //     Claims: guarantees/spread.stet.
-//     Tests: commands/spread.tests, which alone covers a marked date with a spread of 0.
+//     Tests: commands/spread.tests. A marked date with a spread of 0 is only tested.
 //  8. `--weekdays` keeps to weekdays, and changes nothing else.
 //     Claims: guarantees/weekdays.stet. Tests: commands/weekdays.tests.
 //  9. No measured temperature is replaced.

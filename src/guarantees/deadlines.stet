@@ -1,4 +1,4 @@
-// That no deadline is too late. These claims don't use the model's rules for a deadline.
+// That no deadline is too late. These claims don't use the model's rule for a deadline.
 part of reports
 
 // If a site has a listed flight that's still to come, it has a deadline, and that's more than the

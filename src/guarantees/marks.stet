@@ -16,7 +16,7 @@ pub proof fn unmarked_flights_are_settled(
   model.flights_are_settled(stand, other, coverage.measured_days)
 }
 
-// So would a stage or a deadline that isn't marked.
+// The same goes for a stage or a deadline that isn't marked.
 pub proof fn unmarked_visits_are_settled(
   limits: Limits,
   days: Filled,

@@ -100,6 +100,8 @@ pub proof fn unmarked_flights_have_no_range(
 
   if climate.cases(station, days, spread) returns cases {
     stands = trio_at(limits, cases, sites[rank])
+
+    // Both cases have the expected weather on the days that were measured in full.
     same_days_start_alike(limits, days, cases.warm, sites[rank])
     same_days_start_alike(limits, days, cases.cool, sites[rank])
     model.flights_are_settled(stands.expected, stands.warm, days.coverage.measured_days)
